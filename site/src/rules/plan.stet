@@ -1,0 +1,82 @@
+// A plan is all that the tiler decides. The floor is worked out from it, and never changes it.
+import json { Json }
+import ./fixture { Fixture, collide }
+import ./grid { Rect, Room }
+
+pub const most_fixtures = 60
+
+// A slope in millimetres for each metre, so 15 is 1.5%.
+pub type Slope = Int where 1 <= it <= 120
+
+pub data Slopes is Json { least: Slope, most: Slope } where least <= most
+
+pub type Refusal = out_of_place(name: Text) | collision(name: Text, other: Text) | full
+
+pub type Plan { pub readonly room: Room, pub readonly fixtures: List<Fixture>, pub slopes: Slopes }
+  claim is_sound(@room, @fixtures)
+
+pub Plan is Json
+
+// Everything is in the room, with an id of its own, and nothing collides.
+pub fn is_sound(room: Room, fixtures: [Fixture]) -> Bool {
+  fixtures.size <= most_fixtures and every i, a in fixtures {
+    a.fits(room) and every j, b in fixtures { i == j or (a.id != b.id and not collide(a, b)) }
+  }
+}
+
+pub fn Plan.new(room: Room) -> Plan {
+  Plan { room, fixtures: [], slopes: Slopes { least: 10, most: 25 } }
+}
+
+pub fn Plan.find(self, id: u32) -> read Fixture? { @fixtures.first_where(it => it.id == id) }
+
+// Adds a fixture, or replaces the one that has its id.
+pub fn Plan.put(edit self, fixture: Fixture) fails Refusal {
+  claim if fails { identical(self, old self) } else { @fixtures.has(fixture) }
+  claim every other in old @fixtures { other.id == fixture.id or @fixtures.has(other) }
+  claim @room == old @room and @slopes == old @slopes
+
+  if not fixture.fits(@room) { fail Refusal.out_of_place(fixture.name) }
+  if @fixtures.first_where(it => is_in_the_way(it, fixture)) is some(other) {
+    fail Refusal.collision(fixture.name, other.name)
+  }
+
+  if @fixtures.find_where(it => it.id == fixture.id) is some(index) {
+    @fixtures[index] = fixture
+  } else {
+    if @fixtures.size >= most_fixtures { fail Refusal.full }
+    @fixtures.push(fixture)
+  }
+}
+
+fn is_in_the_way(other: Fixture, fixture: Fixture) -> Bool {
+  other.id != fixture.id and (collide(other, fixture) or collide(fixture, other))
+}
+
+pub fn Plan.remove(edit self, id: u32) {
+  claim every fixture in old @fixtures { @fixtures.has(fixture) == (fixture.id != id) }
+
+  if @fixtures.find_where(it => it.id == id) is some(index) { _ = @fixtures.remove(index) }
+}
+
+// Moves the east and south walls, and their doors with them.
+pub fn Plan.resize(edit self, room: Room) fails Refusal {
+  claim if fails { identical(self, old self) } else { @room == room }
+  claim every fixture in old @fixtures {
+    any kept in @fixtures { kept.id == fixture.id and kept.level == fixture.level }
+  }
+
+  var resized = Plan { room, fixtures: [], slopes: @slopes }
+  for fixture in @fixtures {
+    rect = if fixture.kind == :door { follow_wall(fixture.rect, @room, room) } else { fixture.rect }
+    resized.put(Fixture { ..fixture, rect })
+  }
+
+  self = resized
+}
+
+fn follow_wall(door: Rect, from: Room, to: Room) -> Rect {
+  if door.left == from.width { return Rect { ..door, left: to.width, right: to.width } }
+  if door.top == from.depth { return Rect { ..door, top: to.depth, bottom: to.depth } }
+  door
+}
