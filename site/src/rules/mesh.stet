@@ -1,0 +1,99 @@
+// The floor as a network. Nearby cells are linked wherever there's only floor between them, so
+// distances and slopes go round pools and blocks, as water does.
+import ./fixture { Fixture, squares_round }
+import ./grid { Point, Room, grid_mm }
+
+pub type Millimetres = Int where 1 <= it <= 1000
+
+pub data Link { a: Size, b: Size, length: Millimetres }
+
+pub type Mesh {
+  pub readonly room: Room,
+  // How much of each cell is floor, in quarters. A cell by a wall has two.
+  pub readonly quarters: List<u8>,
+  // These are in the order of `a`, and `b` is always an earlier cell.
+  pub readonly links: List<Link>,
+  // Whether each grid square is floor, by the cell at its northwest corner.
+  is_floor: List<Bool>,
+}
+  claim @quarters.size == @room.cell_count()
+  claim every link in @links { link.a < @quarters.size and link.b < @quarters.size }
+
+data Stride { east: Int, north: Int, length: Millimetres }
+
+// With their opposites, these make 32 directions. A distance along them is at most 1.4% more than
+// the straight one.
+const strides: List<Stride> = [
+  (-1, 0),
+  (-3, 1), (-2, 1), (-3, 2), (-1, 1), (-2, 3), (-1, 2), (-1, 3),
+  (0, 1),
+  (1, 3), (1, 2), (2, 3), (1, 1), (3, 2), (2, 1), (3, 1),
+].map(((east, north)) => stride(east, north))
+
+fn stride(east: Int, north: Int) -> Stride {
+  length = (F64(east).hypot(F64(north)) * F64(grid_mm)).round()
+  Stride { east, north, length: length.to_int_clamped(1, 1000) }
+}
+
+pub fn Mesh.new(room: Room, fixtures: [Fixture]) -> Mesh {
+  claim result.room == room
+
+  is_floor = List.filled_by(room.cell_count(), cell => {
+    square = room.point_of(cell)
+    square.x < room.width and square.y < room.depth and not fixtures.any(it => it.covers(square))
+  })
+
+  quarters = List.filled_by(
+    room.cell_count(),
+    cell => u8(
+      squares_round(room.point_of(cell)).count(it => is_floor_at(room, is_floor, it.x, it.y))
+    ),
+  )
+  Mesh { room, quarters, links: link_cells(room, is_floor), is_floor }
+}
+
+pub fn Mesh.size(self) -> Size { @quarters.size }
+
+// Whether the grid square with this northwest corner is floor.
+pub fn Mesh.has_square(self, x: Int, y: Int) -> Bool { is_floor_at(@room, @is_floor, x, y) }
+
+fn is_floor_at(room: Room, is_floor: [Bool], x: Int, y: Int) -> Bool {
+  0 <= x < room.width and 0 <= y < room.depth and is_floor[y * (room.width + 1) + x]
+}
+
+fn link_cells(room: Room, is_floor: [Bool]) -> List<Link> {
+  claim every link in result { link.a < room.cell_count() and link.b < room.cell_count() }
+
+  var links = List<Link>()
+  for a in 0..room.cell_count() {
+    from = room.point_of(a)
+    for stride in strides {
+      to = Point { x: from.x + stride.east, y: from.y - stride.north }
+      if room.has(to) and is_clear(room, is_floor, from, to) {
+        links.push(Link { a, b: room.cell_at(to), length: stride.length })
+      }
+    }
+  }
+
+  links
+}
+
+// A link along the grid needs floor on one side of it. Any other needs the whole box round it.
+fn is_clear(room: Room, is_floor: [Bool], from: Point, to: Point) -> Bool {
+  (left, top) = (min(from.x, to.x), min(from.y, to.y))
+  if from.x == to.x {
+    return is_floor_at(room, is_floor, left, top) or is_floor_at(room, is_floor, left - 1, top)
+  }
+
+  if from.y == to.y {
+    return is_floor_at(room, is_floor, left, top) or is_floor_at(room, is_floor, left, top - 1)
+  }
+
+  for y in top..max(from.y, to.y) {
+    for x in left..max(from.x, to.x) {
+      if not is_floor_at(room, is_floor, x, y) { return false }
+    }
+  }
+
+  true
+}

@@ -1,0 +1,130 @@
+// Carries heights outward across the floor at a steady slope. Heights are in micrometres here, so
+// that a slope in millimetres for each metre, times a length in millimetres, is exact.
+import ./mesh { Link, Mesh }
+import ./plan { Slope }
+
+// A height that was reached by climbing from the cell `source`, over `run` millimetres of floor.
+pub data Reach { height: Int, source: Size, run: Int }
+
+// No link of this surface is steeper than `slope`.
+pub spec fn is_gentle(mesh: Mesh, heights: [Int], slope: Int) -> Bool {
+  heights.size == mesh.size() and every link in mesh.links {
+    (heights[link.a] - heights[link.b]).abs() <= slope * link.length
+  }
+}
+
+// No surface can rise more between these cells than `run` allows, without being too steep
+// somewhere.
+pub spec fn are_within(mesh: Mesh, slope: Int, from: Int, to: Int, run: Int) -> Bool {
+  0 <= from < mesh.size() and 0 <= to < mesh.size() and run >= 0 and every heights: List<Int> {
+    if is_gentle(mesh, heights, slope) { (heights[from] - heights[to]).abs() <= slope * run }
+  }
+}
+
+// The reach really comes from a seed, and has climbed all the way.
+pub spec fn is_earned(mesh: Mesh, seeds: [Int?], slope: Int, cell: Int, reach: Reach) -> Bool {
+  are_within(mesh, slope, reach.source, cell, reach.run)
+    and seeds.get(reach.source) is some(some(seed))
+    and reach.height >= seed + slope * reach.run
+}
+
+// Climbing from one cell to the other finds nothing lower than what's there.
+pub spec fn is_settled(from: Reach?, to: Reach?, rise: Int, floor: Int) -> Bool {
+  if from is some(start) {
+    to is some(end) and end.height <= max(start.height + rise, floor)
+  }
+}
+
+pub spec fn is_settled_along(link: Link, best: [Reach?], slope: Int, floors: [Int]) -> Bool {
+  is_settled(best[link.a], best[link.b], slope * link.length, floors[link.b])
+    and is_settled(best[link.b], best[link.a], slope * link.length, floors[link.a])
+}
+
+// Every reach is earned and is on or above its floor, and no seed has been lost.
+pub spec fn is_progress(
+  mesh: Mesh,
+  seeds: [Int?],
+  slope: Int,
+  floors: [Int],
+  best: [Reach?],
+) -> Bool {
+  best.size == mesh.size() and every cell in 0..best.size {
+    match best[cell] {
+      none => seeds[cell] is none
+      some(reach) => reach.height >= floors[cell]
+        and is_earned(mesh, seeds, slope, cell, reach)
+        and (if seeds[cell] is some(seed) { reach.height <= max(seed, floors[cell]) })
+    }
+  }
+}
+
+// For each cell, finds the lowest height that can be reached by climbing from a seed at `slope`,
+// and never going under `floors`. It's none for a cell that's cut off from every seed.
+pub fn spread(mesh: Mesh, seeds: [Int?], slope: Slope, floors: [Int]) -> List<Reach?> {
+  proved require seeds.size == mesh.size() and floors.size == mesh.size()
+  claim is_progress(mesh, seeds, slope, floors, result)
+  claim every link in mesh.links { is_settled_along(link, result, slope, floors) }
+
+  var best = List.filled_by(mesh.size(), cell => seeds[cell].map(seed => Reach {
+    height: max(seed, floors[cell]),
+    source: cell,
+    run: 0,
+  }))
+
+  // One sweep each way settles an open room. Each corner to be turned may take another.
+  loop {
+    invariant is_progress(mesh, seeds, slope, floors, best)
+
+    var has_changed = false
+    for done, link in mesh.links {
+      invariant is_progress(mesh, seeds, slope, floors, best)
+      invariant has_changed or every it in mesh.links[..done] {
+        is_settled(best[it.b], best[it.a], slope * it.length, floors[it.a])
+      }
+
+      proof extend_run(mesh, slope, link, link.b, link.a, best[link.b])
+      if lower(edit best, link.b, link.a, link.length, slope, floors) { has_changed = true }
+    }
+
+    for done, link in reverse mesh.links {
+      invariant is_progress(mesh, seeds, slope, floors, best)
+      invariant has_changed or every it in mesh.links {
+        is_settled(best[it.b], best[it.a], slope * it.length, floors[it.a])
+      }
+
+      invariant has_changed or every it in mesh.links[done..] {
+        is_settled(best[it.a], best[it.b], slope * it.length, floors[it.b])
+      }
+
+      proof extend_run(mesh, slope, link, link.a, link.b, best[link.a])
+      if lower(edit best, link.a, link.b, link.length, slope, floors) { has_changed = true }
+    }
+
+    if not has_changed { return best }
+  }
+}
+
+// Returns whether climbing from `from` was a lower way to reach `to`.
+fn lower(
+  edit best: List<Reach?>,
+  from: Size,
+  to: Size,
+  length: Int,
+  slope: Slope,
+  floors: [Int],
+) -> Bool {
+  start = best[from] else return false
+  height = max(start.height + slope * length, floors[to])
+  if best[to] is some(end) and end.height <= height { return false }
+  best[to] = Reach { height, source: start.source, run: start.run + length }
+  true
+}
+
+// Going along one more link adds its length to the run.
+proof fn extend_run(mesh: Mesh, slope: Slope, link: Link, from: Size, to: Size, start: Reach?) {
+  require mesh.links.has(link)
+    and ((from, to) == (link.a, link.b) or (from, to) == (link.b, link.a))
+  claim if start is some(reach) and are_within(mesh, slope, reach.source, from, reach.run) {
+    are_within(mesh, slope, reach.source, to, reach.run + link.length)
+  }
+}
