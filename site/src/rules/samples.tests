@@ -1,7 +1,9 @@
 // Short ways to write plans in tests. Places are in steps of 10 cm, and levels in millimetres.
 import ./fixture { Fixture, Kind, Level }
 import ./grid { Point, Rect, Room, Side, rect_at }
-import ./plan { Plan }
+import ./mesh { Mesh }
+import ./plan { Plan, Slopes }
+import ./surface { Surface }
 
 pub fn at(x: Int, y: Int) -> Point { Point { x, y } }
 
@@ -22,6 +24,52 @@ pub fn plan_of(width: Side, depth: Side, fixtures: [Fixture]) -> Plan {
   var plan = Plan(Room { width, depth })
   for index, fixture in fixtures {
     plan.put(Fixture { ..fixture, id: u32(index + 1) }) catch _ { panic("{fixture.name} won't go") }
+  }
+
+  plan
+}
+
+pub fn surface_of(plan: Plan) -> Surface { Surface(plan, Mesh(plan.room, plan.fixtures)) }
+
+// A room 4 m by 2 m, with a channel at 40 mm along all of its west wall. Its floor is the same from
+// north to south, so its heights are easy to work out by hand.
+pub fn corridor(others: [Fixture]) -> Plan {
+  plan_of(40, 20, [thing(:channel, rect(0, 0, 0, 20), 40)] + others)
+}
+
+// The corridor, with a pool or a door across all of its east end. A pool's edge is 3 m along.
+pub fn corridor_to_pool(level: Level) -> Plan {
+  corridor([thing(:pool, rect(30, 0, 10, 20), level)])
+}
+
+pub fn corridor_to_door(level: Level) -> Plan {
+  corridor([thing(:door, rect(40, 0, 0, 20), level)])
+}
+
+type Few = Int where 0 <= it <= 15
+type Rise = Int where 0 <= it <= 40
+
+// What a generated plan is made from. It's kept small, so that things are often close together.
+pub data Piece { kind: Kind, x: Few, y: Few, width: Few, depth: Few, rise: Rise, is_flush: Bool }
+
+pub fn generated_plan(pieces: [Piece], slopes: Slopes) -> Plan {
+  var plan = Plan(Room { width: 18, depth: 15 })
+  plan.slopes = slopes
+  for index, piece in pieces {
+    Piece { x, y, width, depth, .. } = piece
+    place = match piece.kind {
+      :round_drain => rect(x, y, 0, 0)
+      :channel => if width > depth {
+        rect(x, y, width / 2 + 1, 0)
+      } else {
+        rect(x, y, 0, depth / 2 + 1)
+      }
+      :door => if width > depth { rect(x, 15, 3, 0) } else { rect(0, y, 0, 3) }
+      else => rect(x, y, width / 2 + 1, depth / 2 + 1)
+    }
+
+    fixture = thing(piece.kind, place, 30 + piece.rise)
+    plan.put(Fixture { ..fixture, id: u32(index), is_flush: piece.is_flush }) catch _ { continue }
   }
 
   plan

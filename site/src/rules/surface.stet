@@ -1,0 +1,75 @@
+// Builds the sloping surface. It's laid as low as it can be while falling to a drain everywhere,
+// and then held within the steepest slope of every fixed height.
+import ./anchor { Anchor, anchor_at, microns_per_mm }
+import ./demands { Demands, find_demands, is_forced }
+import ./fixture { lowest_level }
+import ./mesh { Link, Mesh }
+import ./plan { Plan, Slopes }
+
+pub type Surface {
+  pub readonly mesh: Mesh,
+  pub readonly slopes: Slopes,
+  pub readonly anchors: List<Anchor?>,
+  pub readonly demands: List<Demands>,
+  // In micrometres above the slab.
+  pub readonly heights: List<Int>,
+}
+  claim @anchors.size == @mesh.size() and @demands.size == @mesh.size()
+  claim @heights.size == @mesh.size()
+  // A link is only ever too steep where there's a conflict, and every conflict is real.
+  claim every link in @mesh.links {
+    if is_steep(@heights, link, @slopes.most) {
+      @demands[link.a].conflict() is not none or @demands[link.b].conflict() is not none
+    }
+  }
+  claim every it in @demands {
+    if it.conflict() is some(conflict) { is_forced(@mesh, @anchors, @slopes.most, conflict) }
+  }
+
+pub fn is_steep(heights: [Int], link: Link, limit: Int) -> Bool {
+  (heights[link.a] - heights[link.b]).abs() > limit * link.length
+}
+
+// The mesh is passed in because it only changes with the pools and blocks, and is slow to make.
+pub fn Surface.new(plan: Plan, take mesh: Mesh) -> Surface {
+  require mesh.room == plan.room
+  claim result.slopes == plan.slopes and result.mesh == old mesh
+  claim every cell, anchor in result.anchors { anchor == anchor_at(plan, plan.room.point_of(cell)) }
+
+  // The floor meets every drain, pool edge and flush door exactly, and is never under a door.
+  claim every fixture in plan.fixtures {
+    every cell, height in result.heights {
+      if fixture.has_level() and fixture.holds(plan.room.point_of(cell)) {
+        level = fixture.level * 1000
+        if fixture.kind == :door and not fixture.is_flush {
+          height >= level
+        } else {
+          height == level
+        }
+      }
+    }
+  }
+
+  anchors = List.filled_by(mesh.size(), cell => anchor_at(plan, plan.room.point_of(cell)))
+  demands = find_demands(mesh, anchors, plan.slopes)
+  heights = List.filled_by(mesh.size(), cell => choose_height(anchors[cell], demands[cell]))
+  Surface { mesh, slopes: plan.slopes, anchors, demands, heights }
+}
+
+fn choose_height(anchor: Anchor?, demands: Demands) -> Int {
+  free = free_height(demands)
+  fixed = anchor else return free
+  if fixed.is_exact() { fixed.height() } else { max(free, fixed.height()) }
+}
+
+fn free_height(demands: Demands) -> Int {
+  // In a conflict, the extra drop is shared out along the way, so that it's a ramp and not a cliff.
+  if demands.least is some(least) and demands.most is some(most) and least.height > most.height {
+    return most.height + (least.height - most.height) * most.run / (least.run + most.run)
+  }
+
+  // A part that no drain reaches lies at the lowest level that can be built.
+  bare = max(demands.least?.height else 0, lowest_level * microns_per_mm)
+  wanted = demands.shedding?.height else bare
+  min(wanted, demands.most?.height else wanted)
+}

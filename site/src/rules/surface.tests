@@ -1,0 +1,86 @@
+import ./fixture { Fixture }
+import ./samples {
+  Piece, at, corridor, corridor_to_door, corridor_to_pool, drain, generated_plan, plan_of, rect,
+  surface_of, thing,
+}
+
+// The heights in millimetres along the middle of a room, at each of these steps from its west wall.
+fn profile(plan: Plan, steps: [Int]) -> List<F64> {
+  surface = surface_of(plan)
+  steps.map(x => F64(surface.heights[plan.room.cell_at(at(x, 10))]) / 1000.0)
+}
+
+test "the floor climbs from a drain at the least slope" {
+  expect profile(corridor([]), [0, 5, 40]) == [40.0, 45.0, 80.0]
+}
+
+test "it steepens to the limit to meet a high pool edge" {
+  expect profile(corridor_to_pool(85), [10, 20, 24, 30]) == [50.0, 60.0, 70.0, 85.0]
+}
+
+test "it dips at the limit to meet a low pool edge" {
+  expect profile(corridor_to_pool(35), [10, 20, 24, 30]) == [50.0, 60.0, 50.0, 35.0]
+}
+
+test "an edge that's too high for the limit gets an even ramp" {
+  expect profile(corridor_to_pool(160), [0, 10, 15, 30]) == [40.0, 80.0, 100.0, 160.0]
+}
+
+test "it rises to a high door, but only dips to a low one that has to be flush" {
+  expect profile(corridor_to_door(95), [30, 40]) == [70.0, 95.0]
+  expect profile(corridor_to_door(60), [30, 40]) == [70.0, 80.0]
+  flush = Fixture { ..thing(:door, rect(40, 0, 0, 20), 60), is_flush: true }
+  expect profile(corridor([flush]), [30, 38, 40]) == [70.0, 65.0, 60.0]
+}
+
+test "two drains meet in a ridge that's nearer to the higher one" {
+  plan = corridor([thing(:channel, rect(40, 0, 0, 20), 50)])
+  expect profile(plan, [24, 25, 26, 40]) == [64.0, 65.0, 64.0, 50.0]
+}
+
+test "with no drain, the floor is level" {
+  expect profile(plan_of(40, 20, []), [0, 40]) == [30.0, 30.0]
+}
+
+test "the floor behind a high edge is raised, so that it isn't dammed" {
+  // A pool leaves a gap of 10 cm by the north wall, where the floor can't be under 97.5 mm.
+  plan = plan_of(80, 20, [drain(0, 0), thing(:pool, rect(30, 1, 10, 19), 100)])
+  expect 135.0 < profile(plan, [80])[0] < 150.0
+}
+
+// The distance over the floor from one cell to every other, by Dijkstra's method.
+fn distances_from(mesh: Mesh, starts: [Size]) -> List<Int?> {
+  var neighbours = List.filled(mesh.size(), List<(Size, Int)>())
+  for link in mesh.links {
+    neighbours[link.a].push((link.b, link.length))
+    neighbours[link.b].push((link.a, link.length))
+  }
+
+  var distances = List<Int?>.filled(mesh.size(), none)
+  var queue = Heap.of(starts.map(cell => (0, cell)), (a, b) => a < b)
+  while queue.pop((a, b) => a < b) is some((distance, cell)) {
+    if distances[cell] is not none { continue }
+    distances[cell] = distance
+    for (next, length) in neighbours[cell] {
+      if distances[next] is none { queue.push((distance + length, next), (a, b) => a < b) }
+    }
+  }
+
+  distances
+}
+
+test "with only drains at one level, each height is the fall to the nearest" (
+  pieces: List<Piece>,
+  slopes: Slopes,
+) {
+  set_time_limit(120s)
+  kept =
+    pieces.filter(it => it.kind.is_drain or it.kind == :block).map(it => Piece { ..it, rise: 10 })
+  surface = surface_of(generated_plan(kept, slopes))
+  outlets = List
+    .filled_by(surface.mesh.size(), cell => Size(cell))
+    .filter(it => surface.anchors[it] is not none)
+  for cell, distance in distances_from(surface.mesh, outlets) {
+    expect surface.heights[cell] == (distance.map(mm => 40_000 + mm * slopes.least) else 30_000)
+  }
+}
