@@ -1,6 +1,6 @@
 // Works out how low and how high each cell may lie, given the fixed heights and the slopes.
 import ./anchor { Anchor, microns_per_mm }
-import ./fixture { highest_level }
+import ./fixture { highest_level, lowest_level }
 import ./mesh { Mesh }
 import ./plan { Slope, Slopes }
 import ./spread { Reach, are_within, spread }
@@ -32,6 +32,10 @@ pub fn find_demands(mesh: Mesh, anchors: [Anchor?], slopes: Slopes) -> List<Dema
   proved require anchors.size == mesh.size()
   claim result.size == mesh.size()
   claim every cell, demands in result { respects(demands, anchors[cell]) }
+  claim every demands in result {
+    is_buildable(demands.most) and is_buildable(demands.shedding)
+  }
+
   claim every link in mesh.links {
     are_in_step(result[link.a], result[link.b], slopes.most * link.length)
       and are_in_step(result[link.b], result[link.a], slopes.most * link.length)
@@ -93,6 +97,10 @@ spec fn respects(demands: Demands, anchor: Anchor?) -> Bool {
         and least.height >= fixed.height()
         and if fixed.is_exact() { demands.most is some(most) and most.height <= fixed.height() }
     }
+}
+
+spec fn is_buildable(demand: Reach?) -> Bool {
+  if demand is some(it) { it.height >= lowest_level * microns_per_mm and it.run >= 0 }
 }
 
 // None of the demands on one cell is more than `rise` above the same demand on another.

@@ -5,7 +5,8 @@ import ./grid { Point, Room, grid_mm }
 
 pub type Millimetres = Int where 1 <= it <= 1000
 
-pub data Link { a: Size, b: Size, length: Millimetres }
+// A link may pass over other cells. The first of those is `a + step`, and the last is `b - step`.
+pub data Link { a: Size, b: Size, length: Millimetres, step: Int }
 
 pub type Mesh {
   pub readonly room: Room,
@@ -19,7 +20,7 @@ pub type Mesh {
   claim @quarters.size == @room.cell_count()
   claim every link in @links { link.a < @quarters.size and link.b < @quarters.size }
 
-data Stride { east: Int, north: Int, length: Millimetres }
+data Stride { east: Int, north: Int, length: Millimetres, step_east: Int, step_north: Int }
 
 // With their opposites, these make 32 directions. A distance along them is at most 1.4% more than
 // the straight one.
@@ -32,7 +33,9 @@ const strides: List<Stride> = [
 
 fn stride(east: Int, north: Int) -> Stride {
   length = (F64(east).hypot(F64(north)) * F64(grid_mm)).round()
-  Stride { east, north, length: length.to_int_clamped(1, 1000) }
+  steps = max(east.abs(), north)
+  (step_east, step_north) = (3 * east / (2 * steps), 3 * north / (2 * steps))
+  Stride { east, north, length: length.to_int_clamped(1, 1000), step_east, step_north }
 }
 
 pub fn Mesh.new(room: Room, fixtures: [Fixture]) -> Mesh {
@@ -70,7 +73,8 @@ fn link_cells(room: Room, is_floor: [Bool]) -> List<Link> {
     for stride in strides {
       to = Point { x: from.x + stride.east, y: from.y - stride.north }
       if room.has(to) and is_clear(room, is_floor, from, to) {
-        links.push(Link { a, b: room.cell_at(to), length: stride.length })
+        step = stride.step_east - stride.step_north * (room.width + 1)
+        links.push(Link { a, b: room.cell_at(to), length: stride.length, step })
       }
     }
   }

@@ -16,6 +16,8 @@ pub type Surface {
 }
   claim @anchors.size == @mesh.size() and @demands.size == @mesh.size()
   claim @heights.size == @mesh.size()
+  // There's always room for a tile above the slab.
+  claim every height in @heights { height >= lowest_level * microns_per_mm }
   // A link is only ever too steep where there's a conflict, and every conflict is real.
   claim every link in @mesh.links {
     if is_steep(@heights, link, @slopes.most) {

@@ -1,0 +1,166 @@
+// Follows the water. It takes the steepest way down from each cell, and stops at a drain or where
+// there's less fall than the tiler asked for.
+import ./mesh { Link }
+import ./surface { Surface }
+
+// Water ends at the drain with this id, or else stands in this cell.
+pub type Fate = outlet(id: u32) | puddle(cell: Size)
+
+// A way down to the cell `to`, with its grade in micrometres for each metre. It's open if it's
+// steep enough to shed water, and doesn't begin by climbing over a ridge.
+pub data Fall { to: Size, grade: Int, is_open: Bool }
+
+pub type Runoff {
+  // The steepest open way down from each cell, or else the steepest, however slight it is.
+  pub readonly falls: List<Fall?>,
+  // Where water goes next from each cell, if it moves at all.
+  pub readonly next: List<Size?>,
+  pub readonly fates: List<Fate>,
+}
+
+pub fn Runoff.new(surface: Surface) -> Runoff {
+  claim result.fates.size == surface.mesh.size() and result.next.size == surface.mesh.size()
+
+  // Each cell is a drain, or is a puddle that has no way out, or shares the fate of a lower cell.
+  claim every cell, fate in result.fates {
+    if outlet_at(surface, cell) is some(id) {
+      fate == :outlet(id)
+    } else if result.next[cell] is some(lower) {
+      fate == result.fates[lower]
+        and any link in surface.mesh.links { sheds(surface, link, cell, lower) }
+    } else {
+      fate == :puddle(cell) and every link in surface.mesh.links {
+        not sheds(surface, link, cell, link.a) and not sheds(surface, link, cell, link.b)
+      }
+    }
+  }
+
+  falls = steepest_falls(surface)
+  next = List.filled_by(falls.size, cell => next_cell(surface, cell, falls[cell]))
+  fates = List.filled_by(falls.size, cell => fate_at(surface, end_of(surface.heights, next, cell)))
+  Runoff { falls, next, fates }
+}
+
+// The link joins these cells, and falls from the first to the second by at least the least slope.
+pub spec fn sheds(surface: Surface, link: Link, from: Int, to: Int) -> Bool {
+  joins(link, from, to)
+    and surface.heights[from] - surface.heights[to] >= surface.slopes.least * link.length
+}
+
+spec fn joins(link: Link, from: Int, to: Int) -> Bool {
+  (link.a == from and link.b == to) or (link.b == from and link.a == to)
+}
+
+pub fn outlet_at(surface: Surface, cell: Size) -> u32? {
+  anchor = try surface.anchors[cell]
+  if anchor.grip == :outlet { anchor.id } else { none }
+}
+
+fn steepest_falls(surface: Surface) -> List<Fall?> {
+  claim result.size == surface.mesh.size()
+  claim every cell, fall in result { is_real(surface, cell, fall) }
+  claim every link in surface.mesh.links { is_covered(surface, link, result) }
+
+  var falls = List<Fall?>.filled(surface.mesh.size(), none)
+  for done, link in surface.mesh.links {
+    invariant falls.size == surface.mesh.size()
+    invariant every cell, fall in falls { is_real(surface, cell, fall) }
+    invariant every it in surface.mesh.links[..done] { is_covered(surface, it, falls) }
+
+    grade = grade_of(surface.heights, link)
+    if grade == 0 { continue }
+    is_a_higher = surface.heights[link.a] > surface.heights[link.b]
+    from = if is_a_higher { link.a } else { link.b }
+    to = if is_a_higher { link.b } else { link.a }
+    passed = if is_a_higher { link.a + link.step } else { link.b - link.step }
+    is_open =
+      grade >= surface.slopes.least * 1000 and surface.heights[passed] <= surface.heights[from]
+    fall = Fall { to, grade, is_open }
+    if is_better(fall, falls[from]) { falls[from] = fall }
+  }
+
+  falls
+}
+
+fn is_better(fall: Fall, best: Fall?) -> Bool {
+  other = best else return true
+  if fall.is_open == other.is_open { fall.grade > other.grade } else { fall.is_open }
+}
+
+// How steep a link is, in micrometres for each metre.
+pub fn grade_of(heights: [Int], link: Link) -> Int {
+  (heights[link.a] - heights[link.b]).abs() * 1000 / link.length
+}
+
+spec fn is_real(surface: Surface, cell: Int, found: Fall?) -> Bool {
+  if found is some(fall) {
+    (not fall.is_open or fall.grade >= surface.slopes.least * 1000)
+      and any link in surface.mesh.links {
+        joins(link, cell, fall.to)
+          and surface.heights[cell] > surface.heights[fall.to]
+          and fall.grade == grade_of(surface.heights, link)
+      }
+  }
+}
+
+// If this link is steep enough to shed water, so is the way that was chosen from its upper end.
+spec fn is_covered(surface: Surface, link: Link, falls: [Fall?]) -> Bool {
+  upper = if surface.heights[link.a] > surface.heights[link.b] { link.a } else { link.b }
+  enough = surface.slopes.least * 1000
+  grade_of(surface.heights, link) < enough or (falls[upper]?.grade else 0) >= enough
+}
+
+fn next_cell(surface: Surface, cell: Size, steepest: Fall?) -> Size? {
+  fall = try steepest
+  if outlet_at(surface, cell) is not none or fall.grade < surface.slopes.least * 1000 {
+    return none
+  }
+
+  fall.to
+}
+
+fn fate_at(surface: Surface, end: Size) -> Fate {
+  if outlet_at(surface, end) is some(id) { :outlet(id) } else { :puddle(end) }
+}
+
+spec fn is_downhill(heights: [Int], next: [Size?]) -> Bool {
+  heights.size == next.size and every cell, step in next {
+    if step is some(lower) { lower < heights.size and 0 <= heights[lower] < heights[cell] }
+  }
+}
+
+spec fn journeys_end(heights: [Int], next: [Size?], cell: Size) -> Size {
+  require is_downhill(heights, next) and cell < next.size
+  decreases max(heights[cell], 0)
+
+  if next[cell] is some(lower) { journeys_end(heights, next, lower) } else { cell }
+}
+
+// Every step goes down, so water can't go round in a circle.
+fn end_of(heights: [Int], next: [Size?], start: Size) -> Size {
+  proved require is_downhill(heights, next) and start < next.size
+  claim result == journeys_end(heights, next, start)
+  claim terminates
+
+  var cell = start
+  while next[cell] is some(lower) {
+    invariant cell < next.size
+    invariant journeys_end(heights, next, cell) == journeys_end(heights, next, start)
+    decreases max(heights[cell], 0)
+
+    cell = lower
+  }
+
+  cell
+}
+
+// The cells that water passes through from `start`, which comes first, until it stops.
+pub fn Runoff.course(self, start: Size) -> List<Size> {
+  var cells: List<Size> = [start], cell = start
+  while @next[cell] is some(lower) {
+    cells.push(lower)
+    cell = lower
+  }
+
+  cells
+}

@@ -1,0 +1,83 @@
+import ./plan { Plan, Slopes }
+import ./samples {
+  Piece, at, corridor, corridor_to_pool, drain, generated_plan, plan_of, rect, surface_of, thing,
+}
+
+// The drain that water reaches from each of these steps along the middle of a room.
+fn outlets(plan: Plan, steps: [Int]) -> List<u32?> {
+  runoff = Runoff(surface_of(plan))
+  steps.map(x => if runoff.fates[plan.room.cell_at(at(x, 10))] is :outlet(id) {
+    some(id)
+  } else {
+    none
+  })
+}
+
+test "water parts at the ridge between two drains" {
+  plan = corridor([thing(:channel, rect(40, 0, 0, 20), 50)])
+  expect outlets(plan, [0, 24, 26, 40]) == [1, 1, 2, 2]
+}
+
+test "water runs back to a pool edge that's too low, and stays there" {
+  expect outlets(corridor_to_pool(35), [19, 21, 30]) == [1, none, none]
+}
+
+test "water doesn't jump a ridge to reach steeper ground" {
+  runoff = Runoff(surface_of(corridor_to_pool(35)))
+  room = corridor([]).room
+  expect room.point_of(runoff.next[room.cell_at(at(19, 10))] else panic("it stands")).x < 19
+}
+
+test "an edge that's just high enough sheds, and one a millimetre lower doesn't" {
+  expect outlets(corridor_to_pool(70), [29, 30]) == [1, 1]
+  expect outlets(corridor_to_pool(69), [29, 30]) == [1, none]
+}
+
+test "water runs square to the contours of an even slope" {
+  runoff = Runoff(surface_of(corridor([])))
+  room = corridor([]).room
+  expect runoff.course(room.cell_at(at(30, 7))).all(cell => room.point_of(cell).y == 7)
+}
+
+test "a part that's walled off from the drain is a puddle" {
+  expect outlets(corridor([thing(:block, rect(20, 0, 2, 20))]), [20, 22]) == [1, none]
+}
+
+test "water goes round a drain that stands above the floor" {
+  expect outlets(corridor([drain(20, 10, 70)]), [19, 20, 21, 35]) == [1, 2, 1, 1]
+}
+
+test "water ends where its fate says, and never stands where it could run" (
+  pieces: List<Piece>,
+  slopes: Slopes,
+) {
+  surface = surface_of(generated_plan(pieces, slopes))
+  runoff = Runoff(surface)
+  var steepest = List.filled(surface.mesh.size(), 0.0)
+  for link in surface.mesh.links {
+    slope = F64(surface.heights[link.a] - surface.heights[link.b]) / F64(link.length)
+    steepest[link.a] = max(steepest[link.a], slope)
+    steepest[link.b] = max(steepest[link.b], -slope)
+  }
+
+  for cell, fate in runoff.fates {
+    end = runoff.course(cell).last() else panic("a course has its start")
+    match fate {
+      :outlet(id) => expect surface.anchors[end]?.id == id
+      :puddle(low) => expect low == end and steepest[end] < F64(slopes.least)
+    }
+  }
+}
+
+test "water only stands where it's cut off, or a fixed height holds the floor down" (
+  pieces: List<Piece>,
+  slopes: Slopes,
+) {
+  surface = surface_of(generated_plan(pieces, slopes))
+  if surface.demands.any(it => it.conflict() is not none) { return }
+  for fate in Runoff(surface).fates {
+    if fate is :puddle(low) and surface.demands[low].shedding is some(shedding) {
+      expect shedding.height > surface.heights[low]
+    }
+  }
+}
