@@ -52,6 +52,14 @@ pub fn Rect.has(self, point: Point) -> Bool {
   @left <= point.x <= @right and @top <= point.y <= @bottom
 }
 
+pub fn Rect.points(self) -> List<Point> {
+  across = @width() + 1
+  List.filled_by(across * (@depth() + 1), i => Point {
+    x: @left + i % across,
+    y: @top + i / across,
+  })
+}
+
 pub fn Rect.is_inside(self, room: Room) -> Bool { @right <= room.width and @bottom <= room.depth }
 
 pub fn Rect.is_along_wall(self, room: Room) -> Bool {

@@ -1,0 +1,118 @@
+// Gathers the cells that have something wrong with them into a few things to tell the tiler.
+import ./anchor { microns_per_mm }
+import ./demands { Conflict }
+import ./fixture { Fixture }
+import ./floor { Floor }
+import ./grid { Point }
+
+// A lip of this height is no more than may be found between two tiles.
+pub const allowed_lip_mm = 2
+
+// Areas are in quarters of a cell, of which there are 400 to the square metre.
+pub type Finding = puddle(Puddle) | steep(Steep) | step(Step)
+
+// `place` is the worst of the points where the water stops. It has no hold if no drain is in reach.
+pub data Puddle { place: Point, area: Int, hold: Hold? }
+
+// The floor has to be at `needed` to fall to `drain`, but `holder` keeps it down to `height`.
+pub data Hold { holder: Fixture, drain: Fixture, needed: Int, height: Int }
+
+// The two fixtures come closest at `from` and `to`, which are `run` millimetres apart.
+pub data Steep { high: Fixture, low: Fixture, from: Point, to: Point, run: Int, area: Int }
+
+// The floor arrives at `place` `rise` micrometres above the door, and is held up there by `cause`.
+pub data Step { door: Fixture, place: Point, rise: Int, cause: Fixture }
+
+pub fn findings_of(floor: Floor) -> List<Finding> {
+  steps = floor.plan.fixtures.filter_map(it => step_at(floor, it))
+  puddles(floor).map(it => Finding.puddle(it))
+    + steep_areas(floor).map(it => Finding.steep(it))
+    + steps.filter(it => to_mm(it.rise) > allowed_lip_mm).map(it => Finding.step(it))
+}
+
+// Rounds micrometres to the nearest millimetre.
+pub fn to_mm(microns: Int) -> Int { (microns + microns_per_mm / 2).floor_div(microns_per_mm) }
+
+fn source_fixture(floor: Floor, cell: Size) -> Fixture {
+  floor.fixture_at(cell) else panic("every demand comes from a fixture")
+}
+
+// There's one for each fixture that holds water back, and one for all the floor that's cut off.
+fn puddles(floor: Floor) -> List<Puddle> {
+  var areas = Map<Size, Int>()
+  for cell, fate in floor.runoff.fates {
+    if fate is :puddle(low) and floor.has_cell(cell) {
+      areas.get_or_insert(low, 0) += floor.surface.mesh.quarters[cell]
+    }
+  }
+
+  var found = Map<u32?, Puddle>()
+  for low, area in areas {
+    here = Puddle { place: floor.plan.room.point_of(low), area, hold: hold_at(floor, low) }
+    edit group = found.get_or_insert(here.hold?.holder.id, Puddle { ..here, area: 0 })
+    if shortfall(here) > shortfall(group) { group = Puddle { ..here, area: group.area } }
+    group.area += area
+  }
+
+  found.values()
+}
+
+fn hold_at(floor: Floor, cell: Size) -> Hold? {
+  demands = floor.surface.demands[cell]
+  (shedding, most) = (try demands.shedding, try demands.most)
+  Hold {
+    holder: source_fixture(floor, most.source),
+    drain: source_fixture(floor, shedding.source),
+    needed: shedding.height,
+    height: floor.surface.heights[cell],
+  }
+}
+
+fn shortfall(puddle: Puddle) -> Int { puddle.hold.map(it => it.needed - it.height) else 0 }
+
+// There's one for each pair of fixtures that are in conflict.
+fn steep_areas(floor: Floor) -> List<Steep> {
+  var found = Map<(u32?, u32?), Steep>()
+  for cell, mark in floor.steep {
+    conflict = mark else continue
+    pair = (floor.surface.anchors[conflict.high]?.id, floor.surface.anchors[conflict.low]?.id)
+    known = found.get(pair)
+    if known is none or conflict.run < (known?.run else 0) {
+      found[pair] = describe_conflict(floor, conflict, known?.area else 0)
+    }
+
+    if edit found.get(pair) is some(steep) { steep.area += floor.surface.mesh.quarters[cell] }
+  }
+
+  found.values()
+}
+
+fn describe_conflict(floor: Floor, conflict: Conflict, area: Int) -> Steep {
+  Steep {
+    high: source_fixture(floor, conflict.high),
+    low: source_fixture(floor, conflict.low),
+    from: floor.plan.room.point_of(conflict.high),
+    to: floor.plan.room.point_of(conflict.low),
+    run: conflict.run,
+    area,
+  }
+}
+
+// The highest step across a door, or none if the floor is level with it all the way across.
+pub fn step_at(floor: Floor, door: Fixture) -> Step? {
+  if door.kind != :door { return none }
+  place = try door.rect.points().max_by(point => floor.height_at(point))
+  height = floor.height_at(place)
+  rise = height - door.level * microns_per_mm
+  if rise <= 0 { return none }
+
+  demands = floor.surface.demands[floor.plan.room.cell_at(place)]
+  least = demands.least else panic("a door makes a demand on its own cells")
+  source = if height > least.height {
+    demands.shedding?.source else least.source
+  } else {
+    least.source
+  }
+
+  Step { door, place, rise, cause: source_fixture(floor, source) }
+}

@@ -1,0 +1,85 @@
+import ./plan { Plan, Slopes }
+import ./samples {
+  Piece, at, corridor, corridor_to_door, corridor_to_pool, drain, generated_plan, plan_of, rect,
+  thing,
+}
+
+fn findings_in(plan: Plan) -> List<Finding> { findings_of(Floor(plan)) }
+
+test "a floor that works has no findings, right up to the limits" {
+  expect findings_in(corridor_to_pool(70)) == [] and findings_in(corridor_to_pool(115)) == []
+  expect findings_in(corridor_to_door(78)) == [] and findings_in(corridor_to_door(140)) == []
+}
+
+test "a steep area names the two heights and the distance between them" {
+  [:steep(steep)] = findings_in(corridor_to_pool(116)) else panic("not one steep area")
+  expect (steep.high.level, steep.low.level, steep.run) == (116, 40, 3000)
+  expect (steep.from.x, steep.to.x) == (30, 0) and steep.area == 6 * 400
+}
+
+test "each pair of heights has its own steep area" {
+  plan = plan_of(80, 20, [
+    drain(10, 10), thing(:door, rect(0, 5, 0, 9), 70), drain(60, 10, 50),
+    thing(:pool, rect(70, 0, 10, 20), 90),
+  ])
+  pairs = findings_in(plan).filter_map(it => if it is :steep(steep) {
+    some((steep.high.id, steep.low.id, steep.run))
+  } else {
+    none
+  })
+
+  expect pairs.sorted() == [(2, 1, 1000), (4, 3, 1000)]
+}
+
+test "a puddle names what holds the floor down, and by how much" {
+  [:puddle(Puddle { place, area, hold: some(hold) })] =
+    findings_in(corridor_to_pool(35)) else panic("not one puddle")
+  expect place.x == 30 and (hold.holder.name, hold.drain.name) == ("Pool", "Channel")
+  expect (hold.needed, hold.height) == (70_000, 35_000)
+
+  // It reaches from the pool to the ridge 1 m away, and half of the ridge's cells.
+  expect area == 840
+}
+
+test "with no drain, the whole floor is one puddle" {
+  [:puddle(puddle)] = findings_in(plan_of(40, 20, [])) else panic("not one puddle")
+  expect puddle.area == 8 * 400 and puddle.hold is none
+}
+
+test "a low door has a step, which is measured where it's highest" {
+  plan = plan_of(40, 20, [drain(0, 0), thing(:door, rect(20, 0, 10, 0), 55)])
+  [:step(step)] = findings_in(plan) else panic("not one step")
+  expect (step.place, step.rise, step.cause.id) == (at(30, 0), 15_000, 1)
+}
+
+test "a step may be caused by a high pool beside the door" {
+  plan = corridor([thing(:door, rect(20, 0, 5, 0), 70), thing(:pool, rect(29, 0, 11, 20), 100)])
+  [:step(step)] = findings_in(plan) else panic("not one step")
+  expect (step.rise, step.cause.name) == (20_000, "Pool")
+}
+
+test "the findings account for every steep cell and every puddle" (
+  pieces: List<Piece>,
+  slopes: Slopes,
+) {
+  floor = Floor(generated_plan(pieces, slopes))
+  var steep = 0, wet = 0
+  for cell, quarters in floor.surface.mesh.quarters {
+    if floor.steep[cell] is not none { steep += quarters }
+    if floor.runoff.fates[cell] is :puddle(_) { wet += quarters }
+  }
+
+  for finding in findings_of(floor) {
+    match finding {
+      :puddle(it) => wet -= it.area
+      :steep(it) => {
+        expect (it.high.level - it.low.level) * 1000 > slopes.most * it.run
+        expect it.high.holds(it.from) and it.low.holds(it.to)
+        steep -= it.area
+      }
+      :step(it) => expect it.cause.id != it.door.id
+    }
+  }
+
+  expect (steep, wet) == (0, 0)
+}
