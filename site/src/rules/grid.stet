@@ -47,6 +47,7 @@ pub fn rect_at(corner: Point, width: Int, depth: Int) -> Rect? {
 pub fn Rect.width(self) -> Int { @right - @left }
 pub fn Rect.depth(self) -> Int { @bottom - @top }
 pub fn Rect.corner(self) -> Point { Point { x: @left, y: @top } }
+pub fn Rect.far_corner(self) -> Point { Point { x: @right, y: @bottom } }
 
 pub fn Rect.has(self, point: Point) -> Bool {
   @left <= point.x <= @right and @top <= point.y <= @bottom

@@ -1,6 +1,6 @@
 // A plan is all that the tiler decides. The floor is worked out from it, and never changes it.
 import json { Json }
-import ./fixture { Fixture, collide }
+import ./fixture { Fixture, Name, collide }
 import ./grid { Rect, Room }
 
 pub const most_fixtures = 60
@@ -10,9 +10,30 @@ pub type Slope = Int where 1 <= it <= 120
 
 pub data Slopes is Json { least: Slope, most: Slope } where least <= most
 
+pub type TileDepth = Int where 0 <= it <= 30, "Enter a thickness from 0 to 30 mm."
+pub type Spare = Int where 0 <= it <= 50, "Enter from 0 to 50%."
+pub type BagYield = Int where 1 <= it <= 1000, "Enter from 1 to 1000 litres."
+pub type LineHeight = Int where 500 <= it <= 2000, "Enter a height from 500 to 2000 mm."
+
+// How the floor will be built. None of this changes its shape.
+pub data Job is Json {
+  // The tile and its adhesive, which lie between the mortar and the finished surface.
+  tile_mm: TileDepth = 12,
+  spare_percent: Spare = 10,
+  bag_litres: BagYield = 13,
+  // The level line round the walls that marks are measured down from, above the slab.
+  line_mm: LineHeight = 1000,
+}
+
 pub type Refusal = out_of_place(name: Text) | collision(name: Text, other: Text) | full
 
-pub type Plan { pub readonly room: Room, pub readonly fixtures: List<Fixture>, pub slopes: Slopes }
+pub type Plan {
+  pub name: Name,
+  pub readonly room: Room,
+  pub readonly fixtures: List<Fixture>,
+  pub slopes: Slopes,
+  pub job: Job,
+}
   claim is_sound(@room, @fixtures)
 
 pub Plan is Json
@@ -25,7 +46,13 @@ pub fn is_sound(room: Room, fixtures: [Fixture]) -> Bool {
 }
 
 pub fn Plan.new(room: Room) -> Plan {
-  Plan { room, fixtures: [], slopes: Slopes { least: 10, most: 25 } }
+  Plan {
+    name: "New floor",
+    room,
+    fixtures: [],
+    slopes: Slopes { least: 10, most: 25 },
+    job: Job {},
+  }
 }
 
 pub fn Plan.find(self, id: u32) -> read Fixture? { @fixtures.first_where(it => it.id == id) }
@@ -66,7 +93,7 @@ pub fn Plan.resize(edit self, room: Room) fails Refusal {
     any kept in @fixtures { kept.id == fixture.id and kept.level == fixture.level }
   }
 
-  var resized = Plan { room, fixtures: [], slopes: @slopes }
+  var resized = Plan { ..self, room, fixtures: [] }
   for fixture in @fixtures {
     rect = if fixture.kind == :door { follow_wall(fixture.rect, @room, room) } else { fixture.rect }
     resized.put(Fixture { ..fixture, rect })

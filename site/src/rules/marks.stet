@@ -1,0 +1,115 @@
+// Chooses the heights to mark on the walls, and on the faces of blocks.
+import ./floor { Floor }
+import ./grid { Point, Rect }
+
+// A line snapped from each mark to the next is never further than this from the floor, in microns.
+pub const tolerance = 1000
+
+const steps_per_metre = 10
+
+pub table Compass | title: Str {
+  north           | "North"
+  east            | "East"
+  south           | "South"
+  west            | "West"
+}
+
+// `along` counts steps from the west or north end of the wall, and `height` is in micrometres.
+pub data Mark { along: Int, height: Int }
+
+// A stretch is a part of a wall that has floor against it all the way, as the marks along it.
+pub data Wall { name: Text, line: Rect, stretches: List<List<Mark>> }
+
+pub fn Wall.length(self) -> Int { @line.width() + @line.depth() }
+
+pub fn Wall.runs_east(self) -> Bool { @line.depth() == 0 }
+
+// Leaves out a wall or a face that no floor touches.
+pub fn walls_of(floor: Floor) -> List<Wall> {
+  room = Rect { left: 0, top: 0, right: floor.plan.room.width, bottom: floor.plan.room.depth }
+  var walls = Compass.all.map(
+    side => mark_wall(floor, "{side.title} wall", side_of(room, side), side is :south | :east)
+  )
+  for block in floor.plan.fixtures.filter(it => it.kind == :block) {
+    for side in Compass.all {
+      name = "{block.name}, {side.name} face"
+      walls.push(mark_wall(floor, name, side_of(block.rect, side), side is :north | :west))
+    }
+  }
+
+  walls.filter(wall => not wall.stretches.is_empty())
+}
+
+fn side_of(rect: Rect, side: Compass) -> Rect {
+  match side {
+    :north => Rect { ..rect, bottom: rect.top }
+    :east => Rect { ..rect, left: rect.right }
+    :south => Rect { ..rect, top: rect.bottom }
+    :west => Rect { ..rect, right: rect.left }
+  }
+}
+
+// `looks_back` says that the floor is to the north or the west of the line.
+fn mark_wall(floor: Floor, name: Str, line: Rect, looks_back: Bool) -> Wall {
+  points = line.points()
+  heights = points.map(point => floor.height_at(point))
+  back = if looks_back { 1 } else { 0 }
+  (east, south) = if line.depth() == 0 { (0, -back) } else { (-back, 0) }
+
+  var stretches = List<List<Mark>>(), start = 0
+  for along, point in points {
+    goes_on =
+      along + 1 < points.size and floor.surface.mesh.has_square(point.x + east, point.y + south)
+    if goes_on { continue }
+    if along > start {
+      stops = choose_stops(heights, start, along, it => is_wanted(floor, points, it))
+      stretches.push(stops.map(it => Mark { along: it, height: heights[it] }))
+    }
+
+    start = along + 1
+  }
+
+  Wall { name, line, stretches }
+}
+
+// Every whole metre gets a mark, and so does each side of a door.
+fn is_wanted(floor: Floor, points: [Point], along: Int) -> Bool {
+  along % steps_per_metre == 0
+    or floor.plan.fixtures.any(
+      it => it.kind == :door
+        and points.has(it.rect.corner())
+        and points.has(it.rect.far_corner())
+        and (points[along] == it.rect.corner() or points[along] == it.rect.far_corner())
+    )
+}
+
+// Goes from `start` to `end`, stopping wherever it's wanted and wherever a straight line would
+// stray.
+fn choose_stops(heights: [Int], start: Int, end: Int, wants: pure fn(Int) -> Bool) -> List<Int> {
+  require 0 <= start < end < heights.size
+  claim result.size >= 2 and result[0] == start and result[result.size - 1] == end
+  claim every i in 1..result.size { is_straight(heights, result[i - 1], result[i]) }
+
+  var stops: List<Int> = [start], from = start
+  for to in start + 1..end {
+    invariant stops.size >= 1 and stops[0] == start and stops[stops.size - 1] == from
+    invariant is_straight(heights, from, to)
+    invariant every i in 1..stops.size { is_straight(heights, stops[i - 1], stops[i]) }
+
+    if wants(to) or not is_straight(heights, from, to + 1) {
+      stops.push(to)
+      from = to
+    }
+  }
+
+  stops.push(end)
+  stops
+}
+
+// Whether a straight line between two places is within the tolerance of every height between them.
+fn is_straight(heights: [Int], from: Int, to: Int) -> Bool {
+  0 <= from < to < heights.size and every at in from + 1..to {
+    on_line = heights[from] * (to - at) + heights[to] * (at - from)
+    (heights[at] * (to - from) - on_line).abs() <= tolerance * (to - from)
+  }
+}

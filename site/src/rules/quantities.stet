@@ -1,0 +1,80 @@
+// Adds up the floor: the area that feeds each drain, and the mortar under it all.
+import ./anchor { microns_per_mm }
+import ./floor { Floor }
+import ./plan { Job }
+import ./surface { Surface }
+
+// Areas are counted in quarters of a cell.
+pub const quarters_per_square_metre = 400
+
+// A quarter of a cell is 2,500 mm², so this many of them hold a litre when they're a micron deep.
+const quarter_microns_per_litre = 400_000
+
+pub data Areas { by_drain: Map<u32, Int>, puddles: Int }
+
+pub fn Areas.whole(self) -> Int { @by_drain.values().sum() + @puddles }
+
+pub fn areas_of(floor: Floor) -> Areas {
+  // No floor is counted twice, and none is left out.
+  claim result.by_drain.values().sum() + result.puddles
+    == floor.surface.mesh.quarters.sum(it => Int(it))
+
+  var by_drain = Map<u32, Int>(), puddles = 0
+  for cell, quarters in floor.surface.mesh.quarters {
+    invariant by_drain.values().sum() + puddles
+      == floor.surface.mesh.quarters[..cell].sum(it => Int(it))
+
+    match floor.runoff.fates[cell] {
+      :outlet(id) => by_drain.get_or_insert(id, 0) += quarters
+      :puddle(_) => puddles += quarters
+    }
+  }
+
+  Areas { by_drain, puddles }
+}
+
+// The bed's depths are in micrometres, and its volume is rounded up to a litre.
+pub data Mortar { litres: Int, bags: Int, thinnest: Int, thickest: Int }
+
+pub fn mortar_for(surface: Surface, job: Job) -> Mortar {
+  // The litres fill the bed, and the bags make those litres and the spare. Neither has one too
+  // many.
+  claim is_just_enough(
+    result.litres,
+    quarter_microns_per_litre,
+    bed_volume(surface, job, surface.heights.size),
+  )
+  claim is_just_enough(result.bags, job.bag_litres * 100, result.litres * (100 + job.spare_percent))
+  claim result.litres >= 0 and result.thinnest >= 0
+
+  var volume = 0, thinnest: Int? = none, thickest = 0
+  for cell, height in surface.heights {
+    invariant volume == bed_volume(surface, job, cell) and volume >= 0 and (thinnest else 0) >= 0
+
+    depth = height - job.tile_mm * microns_per_mm
+    quarters = surface.mesh.quarters[cell]
+    volume += depth * quarters
+    if quarters > 0 {
+      thinnest = min(depth, thinnest else depth)
+      thickest = max(depth, thickest)
+    }
+  }
+
+  litres = volume.ceil_div(quarter_microns_per_litre)
+  bags = (litres * (100 + job.spare_percent)).ceil_div(job.bag_litres * 100)
+  Mortar { litres, bags, thinnest: thinnest else 0, thickest }
+}
+
+// The room between the slab and the tiles, under the first `count` cells.
+pub spec fn bed_volume(surface: Surface, job: Job, count: Int) -> Int {
+  require 0 <= count <= surface.heights.size
+  decreases count
+
+  if count == 0 { return 0 }
+  depth = surface.heights[count - 1] - job.tile_mm * 1000
+  bed_volume(surface, job, count - 1) + depth * surface.mesh.quarters[count - 1]
+}
+
+pub spec fn is_just_enough(count: Int, size: Int, needed: Int) -> Bool {
+  (count - 1) * size < needed <= count * size
+}

@@ -1,0 +1,30 @@
+import ./samples { corridor, corridor_to_pool, drain, plan_of, rect, surface_of, thing }
+
+test "a wedge of mortar is its area times its average depth" {
+  // It's 8 m², and the bed goes from 28 mm to 68 mm. With a tenth spare, that's 32.5 bags.
+  expect mortar_for(surface_of(corridor([])), Job {})
+    == Mortar { litres: 384, bags: 33, thinnest: 28_000, thickest: 68_000 }
+}
+
+test "no mortar goes in a pool" {
+  job = Job { tile_mm: 20, spare_percent: 0, bag_litres: 10 }
+  expect mortar_for(surface_of(corridor_to_pool(70)), job)
+    == Mortar { litres: 210, bags: 21, thinnest: 20_000, thickest: 50_000 }
+}
+
+test "a cone round one drain comes within 1% of its exact volume" {
+  // The mean distance from the middle of a square is 0.3826 of its side, so 15.3 mm of fall here.
+  mortar = mortar_for(surface_of(plan_of(40, 40, [drain(20, 20, 30)])), Job { tile_mm: 30 })
+  expect F64(mortar.litres).is_near(16.0 * 15.304, 2.4)
+}
+
+test "a room that's all pool needs nothing" {
+  surface = surface_of(plan_of(20, 20, [thing(:pool, rect(0, 0, 20, 20))]))
+  expect mortar_for(surface, Job {}) == Mortar { litres: 0, bags: 0, thinnest: 0, thickest: 0 }
+}
+
+test "each drain gets the floor on its side of the ridge" {
+  // The ridge is 2.45 m along, between two rows of cells.
+  areas = areas_of(Floor(corridor([thing(:channel, rect(40, 0, 0, 20), 49)])))
+  expect (areas.by_drain.get(1), areas.by_drain.get(2), areas.puddles) == (1960, 1240, 0)
+}
