@@ -35,3 +35,15 @@ pub fn Floor.has_cell(self, cell: Size) -> Bool { @surface.mesh.quarters[cell] >
 pub fn Floor.fixture_at(self, cell: Size) -> read Fixture? {
   @plan.find((try @surface.anchors[cell]).id)
 }
+
+// The lowest and highest heights on the floor, which are both 0 if there isn't any floor.
+pub fn Floor.height_range(self) -> (Int, Int) {
+  var lowest: Int? = none, highest = 0
+  for cell, height in @surface.heights {
+    if not @has_cell(cell) { continue }
+    lowest = min(height, lowest else height)
+    highest = max(height, highest)
+  }
+
+  (lowest else 0, highest)
+}

@@ -57,6 +57,8 @@ pub fn Plan.new(room: Room) -> Plan {
 
 pub fn Plan.find(self, id: u32) -> read Fixture? { @fixtures.first_where(it => it.id == id) }
 
+pub fn Plan.drains(self) -> List<Fixture> { @fixtures.filter(it => it.kind.is_drain) }
+
 // Adds a fixture, or replaces the one that has its id.
 pub fn Plan.put(edit self, fixture: Fixture) fails Refusal {
   claim if fails { identical(self, old self) } else { @fixtures.has(fixture) }
