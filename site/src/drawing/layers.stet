@@ -2,7 +2,7 @@
 import ../rules/anchor { microns_per_mm }
 import ../rules/floor { Floor }
 import ../rules/grid { Point }
-import ./outline { Outline, Spot, outline, region }
+import ./outline { Outline, Spot, outline, partition, region }
 import ./ridges { heading, inner_ridges }
 
 pub data Catchment { key drain: u32, outline: Outline }
@@ -21,18 +21,21 @@ pub data Layers {
 }
 
 pub fn layers_of(floor: Floor) -> Layers {
-  (mesh, fates) = (floor.surface.mesh, floor.runoff.fates)
-  catchments = floor.plan.drains().map(drain => Catchment {
-    drain: drain.id,
-    outline: region(mesh, fates.map(it => it is :outlet(id) and id == drain.id)),
-  })
+  (mesh, drains) = (floor.surface.mesh, floor.plan.drains())
+
+  // Each drain has a part of the floor, and the puddles have the last one.
+  owners: List<Size> =
+    floor.runoff.fates.map(fate => drains.find_where(it => fate == :outlet(it.id)) else drains.size)
+  parts = partition(mesh, owners, drains.size + 1)
+  catchments =
+    List.filled_by(drains.size, i => Catchment { drain: drains[i].id, outline: parts[i] })
 
   (lowest, highest) = floor.height_range()
   interval = contour_interval((highest - lowest) / microns_per_mm)
   Layers {
     ridges: catchments.map(it => it.outline.edge).join("") + inner_ridges(floor),
     catchments,
-    puddles: region(mesh, fates.map(it => it is :puddle(_))),
+    puddles: parts[drains.size],
     steep: region(mesh, floor.steep.map(it => it is not none)),
     contour_interval: interval,
     contours: contours(floor, lowest, highest, interval),

@@ -73,16 +73,40 @@ fn cut_square(edit found: Outline, x: Int, y: Int, values: [F64; 4]) {
   for pair in crossings.chunks(2) { found.edge.add("M{pair.join("L")}") }
 }
 
-// Outlines the chosen cells. The border is smoothed, but every cell's point stays on its own side.
-pub fn region(mesh: Mesh, is_chosen: [Bool]) -> Outline {
-  if not is_chosen.has(true) { return Outline {} }
-  var field = is_chosen.map(it => if it { 1.0 } else { -1.0 })
-  for _ in 0..2 { field = blur(mesh, blur(mesh, field, 1, 0), 0, 1) }
-  for cell, it in is_chosen {
-    field[cell] = if it { max(field[cell], 0.04) } else { min(field[cell], -0.04) }
+// Shares the floor out among `count` owners, and outlines each one's part. Borders are smoothed,
+// but every cell's point stays in its owner's part, so that even one cell is seen.
+pub fn partition(mesh: Mesh, owners: [Size], count: Size) -> List<Outline> {
+  shares = List.filled_by(count, owner => smoothed(mesh, owners.map(it => if it == owner {
+    1.0
+  } else {
+    0.0
+  })))
+
+  var first = List.filled(owners.size, 0.0), second = List.filled(owners.size, 0.0)
+  for share in shares {
+    for cell, value in share {
+      second[cell] = max(second[cell], min(first[cell], value))
+      first[cell] = max(first[cell], value)
+    }
   }
 
-  outline(mesh, field)
+  List.filled_by(count, owner => outline(mesh, List.filled_by(owners.size, cell => {
+    share = shares[owner][cell]
+    lead = share - if share < first[cell] { first[cell] } else { second[cell] }
+    if owners[cell] == owner { max(lead, least_lead) } else { min(lead, -least_lead) }
+  })))
+}
+
+const least_lead = 0.05
+
+pub fn region(mesh: Mesh, is_chosen: [Bool]) -> Outline {
+  if not is_chosen.has(true) { return Outline {} }
+  partition(mesh, is_chosen.map(it => Size(if it { 0 } else { 1 })), 2)[0]
+}
+
+fn smoothed(mesh: Mesh, take field: List<F64>) -> List<F64> {
+  for _ in 0..2 { field = blur(mesh, blur(mesh, field, 1, 0), 0, 1) }
+  field
 }
 
 // Averages each cell with the floor on either side of it, along one axis.

@@ -1,0 +1,23 @@
+// How the page writes its numbers.
+import ./rules/findings { to_mm }
+import ./rules/quantities { quarters_per_square_metre }
+
+// Steps of the grid are tenths of a metre, and a slope is in tenths of a percent.
+pub type Tenths = Decimal(1)
+
+pub fn metres(steps: Int) -> Text { "{Tenths.units(steps)} m" }
+
+pub fn percent(slope: Int) -> Text { "{Tenths.units(slope)}%" }
+
+// A height above the slab, from micrometres.
+pub fn height_text(microns: Int) -> Text { "+{to_mm(microns)} mm" }
+
+// A small area gets more places, so that one that's there never reads as nothing.
+pub fn area_text(quarters: Int) -> Text {
+  if 0 < quarters < 4 { return "under 0.01 m²" }
+  places = if 0 < quarters < 40 { 2 } else { 1 }
+  "{(F64(quarters) / F64(quarters_per_square_metre)).to_fixed(places)} m²"
+}
+
+expect (metres(25), percent(10), height_text(71_500)) == ("2.5 m", "1.0%", "+72 mm")
+expect [0, 1, 12, 840].map(area_text) == ["0.0 m²", "under 0.01 m²", "0.03 m²", "2.1 m²"]
