@@ -60,9 +60,12 @@ pub fn Fixture.covers(self, square: Point) -> Bool {
 
 // This compares the square's middle with the oval, in half steps so that all numbers are whole.
 fn is_in_oval(rect: Rect, square: Point) -> Bool {
+  proved require rect.has(square)
+
   across = (2 * square.x + 1 - rect.left - rect.right) * rect.depth()
   down = (2 * square.y + 1 - rect.top - rect.bottom) * rect.width()
   size = rect.width() * rect.depth()
+  prove across.abs() <= 50_000 and down.abs() <= 50_000
   across * across + down * down <= size * size
 }
 

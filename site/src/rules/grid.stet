@@ -44,8 +44,8 @@ pub fn rect_at(corner: Point, width: Int, depth: Int) -> Rect? {
   Rect { left, top, right: try Coordinate.of(left + width), bottom: try Coordinate.of(top + depth) }
 }
 
-pub fn Rect.width(self) -> Int { @right - @left }
-pub fn Rect.depth(self) -> Int { @bottom - @top }
+pub fn Rect.width(self) -> Coordinate { @right - @left }
+pub fn Rect.depth(self) -> Coordinate { @bottom - @top }
 pub fn Rect.corner(self) -> Point { Point { x: @left, y: @top } }
 pub fn Rect.far_corner(self) -> Point { Point { x: @right, y: @bottom } }
 

@@ -1,6 +1,6 @@
 // A plan is all that the tiler decides. The floor is worked out from it, and never changes it.
 import json { Json }
-import ./fixture { Fixture, Name, collide }
+import ./fixture { Fixture, Kind, Name, collide }
 import ./grid { Rect, Room }
 
 pub const most_fixtures = 60
@@ -25,7 +25,11 @@ pub data Job is Json {
   line_mm: LineHeight = 1000,
 }
 
-pub type Refusal = out_of_place(name: Text) | collision(name: Text, other: Text) | full
+pub type Refusal =
+  | out_of_place(name: Text)
+  | collision(name: Text, other: Text)
+  | no_space(Kind)
+  | full
 
 pub type Plan {
   pub name: Name,
