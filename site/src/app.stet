@@ -1,5 +1,68 @@
+// The frame of the page, and its keyboard shortcuts.
+import icons { Icon }
+import widgets/shortcuts { Command }
+import widgets/toasts
+import widgets/tooltips
+import ./editor
 import ./views/plan_view { PlanView }
+import ./views/toolbar { Toolbar }
+
+type Shortcut = undo | redo | remove | escape
+
+const commands: List<Command<Shortcut>> = [
+  Command { id: :undo, label: "Undo", keys: "mod+z" },
+  Command { id: :redo, label: "Redo", keys: "mod+shift+z" },
+  Command { id: :remove, label: "Remove what's selected", keys: "delete" },
+  Command { id: :remove, label: "Remove what's selected, on a Mac", keys: "backspace" },
+  Command { id: :escape, label: "Cancel a drag, or select nothing", keys: "escape" },
+]
+
+var listener = shortcuts.Listener()
+
+fn run(shortcut: Shortcut) {
+  match shortcut {
+    :undo => editor.undo()
+    :redo => editor.redo()
+    :remove => editor.remove_selected()
+    :escape => if editor.is_on_trial { editor.drop_trial() } else { editor.select(none) }
+  }
+}
 
 view Page() {
-  <main><PlanView/></main>
+  <div
+    class="app"
+    on.keydown={if @listener.press(event, commands) is some(shortcut) { run(shortcut) }}
+  >
+    <header class="bar">
+      <h1><Icon name={icons.droplets}/>"Wet Floor Drain Planner"</h1>
+      <div class="actions">
+        <button
+          class="ghost icon"
+          aria-label="Undo"
+          data-tip="Undo"
+          disabled={not editor.can_undo}
+          on.click={editor.undo()}
+        >
+          <Icon name={icons.undo_2}/>
+        </button>
+        <button
+          class="ghost icon"
+          aria-label="Redo"
+          data-tip="Redo"
+          disabled={not editor.can_redo}
+          on.click={editor.redo()}
+        >
+          <Icon name={icons.redo_2}/>
+        </button>
+      </div>
+    </header>
+    <main class="workspace">
+      <section class="stage" aria-label="Plan">
+        <Toolbar/>
+        <div class="picture"><PlanView/></div>
+      </section>
+    </main>
+    <toasts.ToastList/>
+    <tooltips.Tooltips/>
+  </div>
 }

@@ -1,12 +1,30 @@
-// The plan that's being worked on, and the floor that follows from it.
+// The plan that's being worked on, its history, and the floor that follows from it.
+import storage
+import extra/undo
+import widgets/toasts
 import ./drawing/layers { layers_of }
 import ./examples { Example }
+import ./rules/arranging
 import ./rules/findings { findings_of }
+import ./rules/fixture { Fixture, Kind }
 import ./rules/floor { Floor }
 import ./rules/mesh { Mesh }
+import ./rules/plan { Plan, Refusal }
 import ./rules/quantities { areas_of, mortar_for }
+import ./words { refusal_text }
 
-pub var plan = Example.hall.plan()
+live saved = storage.slot("plan", Example.hall.plan(), on.outside_change: take_outside_change())
+var history = undo.History<Plan>.new(max_steps: 200)
+
+// A change that's being tried out, as in a drag. It's shown, but isn't saved until it's kept.
+var trial: Plan? = none
+var selected_id: u32? = none
+
+pub live plan: Plan = @trial else @saved.value
+pub live selected: Fixture? = @plan.fixtures.first_where(it => it.id == @selected_id)
+pub live is_on_trial = @trial is not none
+pub live can_undo = @history.can_undo()
+pub live can_redo = @history.can_redo()
 
 // The mesh follows just these two, so it isn't made again while a drain or a door is dragged.
 live room = @plan.room
@@ -18,3 +36,62 @@ pub live findings = findings_of(@floor)
 pub live areas = areas_of(@floor)
 pub live mortar = mortar_for(@floor.surface, @plan.job)
 pub live layers = layers_of(@floor)
+
+// Undo would otherwise wipe out what another tab has just done.
+fn take_outside_change() {
+  @history.clear()
+  @trial = none
+}
+
+pub fn select(id: u32?) { @selected_id = id }
+
+// Makes `next` the plan, as one step that can be undone.
+pub fn replace(next: Plan) {
+  @trial = none
+  if next == @saved.value { return }
+  @history.record(@saved.value)
+  @saved.set(next)
+}
+
+// Makes a change, or else tells the tiler why it can't be made.
+pub fn change(make: fn(edit Plan) fails Refusal) {
+  var next = copy @saved.value
+  make(edit next) catch refusal {
+    toasts.show(refusal_text(refusal), kind: :warning)
+    return
+  }
+
+  replace(next)
+}
+
+pub fn put(fixture: Fixture) { change((edit plan) => plan.put(fixture)) }
+
+pub fn add(kind: Kind) {
+  var added = @selected_id
+  change((edit plan) => added = arranging.add_new(edit plan, kind))
+  @selected_id = added
+}
+
+pub fn remove_selected() {
+  id = @selected_id else return
+  change((edit plan) => plan.remove(id))
+  @selected_id = none
+}
+
+pub fn try_out(next: Plan) { @trial = next }
+
+pub fn keep_trial() { replace(@plan) }
+
+pub fn drop_trial() { @trial = none }
+
+// During a trial, Undo just takes that back.
+pub fn undo() {
+  var earlier = copy @saved.value
+  if @trial is none and @history.undo(edit earlier) { @saved.set(earlier) }
+  @trial = none
+}
+
+pub fn redo() {
+  var later = copy @saved.value
+  if @trial is none and @history.redo(edit later) { @saved.set(later) }
+}

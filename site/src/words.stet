@@ -1,5 +1,6 @@
-// How the page writes its numbers.
+// How the page writes its numbers, and says why something can't be done.
 import ./rules/findings { to_mm }
+import ./rules/plan { Refusal, most_fixtures }
 import ./rules/quantities { quarters_per_square_metre }
 
 // Steps of the grid are tenths of a metre, and a slope is in tenths of a percent.
@@ -17,6 +18,15 @@ pub fn area_text(quarters: Int) -> Text {
   if 0 < quarters < 4 { return "under 0.01 m²" }
   places = if 0 < quarters < 40 { 2 } else { 1 }
   "{(F64(quarters) / F64(quarters_per_square_metre)).to_fixed(places)} m²"
+}
+
+pub fn refusal_text(refusal: Refusal) -> Text {
+  match refusal {
+    :out_of_place(name) => "{name} wouldn't fit in the room."
+    :collision(name, other) => "{name} would run into {other}."
+    :no_space(kind) => "There's no clear space for a new {kind.title.lower_ascii()}."
+    :full => "A plan can hold {most_fixtures} things."
+  }
 }
 
 expect (metres(25), percent(10), height_text(71_500)) == ("2.5 m", "1.0%", "+72 mm")

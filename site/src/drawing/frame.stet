@@ -31,8 +31,8 @@ pub fn Frame.spot_under(self, x: F64, y: F64, element_width: F64, element_height
   }
 }
 
-// These keep clear of blue and red, which mean puddles and steep ground.
-const hues = [150, 42, 275, 88, 330, 178, 62, 300]
+// These are OKLCH hues. They keep clear of blue and red, which mean puddles and steep ground.
+const hues = [165, 85, 305, 125, 355, 195, 60, 328]
 
 // A drain's colour goes by its place among the drains.
 pub fn hue_of(plan: Plan, drain: u32) -> Int {

@@ -12,6 +12,8 @@ pub type Side = Int where 10 <= it <= longest_side
 // x counts steps east from the west wall, and y counts steps south from the north wall.
 pub data Point { x: Int, y: Int }
 
+pub fn Point.plus(self, shift: Point) -> Point { Point { x: @x + shift.x, y: @y + shift.y } }
+
 pub data Room is Json { width: Side, depth: Side }
 
 pub fn Room.cell_count(self) -> Int { (@width + 1) * (@depth + 1) }

@@ -11,7 +11,7 @@ pub fn in_drawing_order(fixtures: [Fixture]) -> List<Fixture> {
   fixtures.sorted_by(it => (not it.is_pool(), it.kind != :block))
 }
 
-pub fn middle_of(rect: Rect) -> Spot {
+fn middle_of(rect: Rect) -> Spot {
   Spot { x: F64(rect.left + rect.right) / 2.0, y: F64(rect.top + rect.bottom) / 2.0 }
 }
 
@@ -24,13 +24,13 @@ pub view Shape(fixture: Fixture, frame: Frame) {
 
   match fixture.kind {
     :round_drain => <g transform="translate({@middle.text()}) scale({frame.unit})">
-      <circle class="drain-ring" r="1.55" fill="hsl({@hue} 52% 38%)"/>
+      <circle class="drain-ring" r="1.55" fill="oklch(0.55 0.12 {@hue})"/>
       <circle class="grate" r="1.05"/>
       <path class="slots" d="M-.5 -.45h1M-.7 0h1.4M-.5 .45h1"/>
     </g>
     :channel => {
       <path class="channel-ring" d={@line}/>
-      <path class="channel" d={@line} stroke="hsl({@hue} 52% 38%)"/>
+      <path class="channel" d={@line} stroke="oklch(0.55 0.12 {@hue})"/>
       <path class="channel-grate" d={@line}/>
       <path class="channel-slots" d={@line}/>
     }

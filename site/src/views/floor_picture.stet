@@ -27,12 +27,12 @@ pub view Ground(frame: Frame, shows_contours: Bool = true, shows_arrows: Bool = 
     <path
       class="catchment"
       d={catchment.outline.area}
-      fill="hsl({hue_of(editor.plan, catchment.drain)} 62% 87%)"
+      fill="oklch(0.945 0.032 {hue_of(editor.plan, catchment.drain)})"
     />
   }
 
   // Each contour shades all that's below it, so the floor darkens toward its drains.
-  <g class="shading" fill-opacity={2.2 / F64(@layers.contours.size + 2)}>
+  <g class="shading" fill-opacity={1.7 / F64(@layers.contours.size + 2)}>
     for contour in @layers.contours { <path d={contour.outline.area}/> }
   </g>
   <path class="puddle" d={@layers.puddles.area} fill="url(#ripples)"/>

@@ -1,23 +1,130 @@
-// The plan that the tiler works on.
-import ../drawing/frame { frame_for }
+// The plan that the tiler works on, whose fixtures move with a pointer or the arrow keys.
+import page
+import extra/zoomable { Zoomable }
+import ../dragging
+import ../drawing/frame { Frame, frame_for }
+import ../drawing/outline { Spot }
 import ../editor
+import ../rules/arranging { Handle, handles_of, moved }
+import ../rules/fixture { Fixture }
+import ../rules/grid { Point }
+import ../words { metres }
 import ./fixture_picture { Label, Shape, in_drawing_order }
 import ./floor_picture { Ground, Walls }
 
+live frame = frame_for(editor.plan.room)
+
 pub view PlanView() {
-  live frame = frame_for(editor.plan.room)
   live fixtures = in_drawing_order(editor.plan.fixtures)
 
-  <svg
-    id="plan"
-    viewBox={@frame.view_box()}
-    style.--unit="{@frame.unit}px"
-    role="group"
-    aria-label="Floor plan"
+  <Zoomable label="Floor plan" fills={true} most={4.0}>
+    <svg
+      id="plan"
+      viewBox={@frame.view_box()}
+      width={@frame.width * 20.0}
+      height={@frame.height * 20.0}
+      style.--unit="{@frame.unit}px"
+      class.dragging={dragging.is_dragging}
+      role="group"
+      aria-label="Fixtures"
+    >
+      <g on.pointerdown={if not editor.is_on_trial { editor.select(none) }}>
+        <Ground frame={@frame}/>
+        <Walls frame={@frame}/>
+      </g>
+      for fixture in @fixtures { <Piece fixture={fixture}/> }
+      for fixture in @fixtures { <Label fixture={fixture} frame={@frame}/> }
+      if editor.selected is some(fixture) {
+        <Halo class="selection" fixture={fixture} reach={1.0}/>
+        for i, handle in handles_of(fixture) key i {
+          <Draggable class="handle" fixture={fixture} handle={handle}>
+            <circle class="reach" cx={handle.point.x} cy={handle.point.y} r={1.5 * @frame.unit}/>
+            <circle class="knob" cx={handle.point.x} cy={handle.point.y} r={0.6 * @frame.unit}/>
+          </Draggable>
+        }
+      }
+
+      if dragging.blocked is some(fixture) { <Halo class="blocked" fixture={fixture} reach={0.8}/> }
+    </svg>
+  </Zoomable>
+}
+
+fn spot_under(event: PointerEvent) -> Spot? {
+  box = try page.rect("#plan")
+  @frame.spot_under(event.client_x - box.x, event.client_y - box.y, box.width, box.height)
+}
+
+view Piece(fixture: Fixture) {
+  <Draggable
+    id="fixture-{fixture.id}"
+    class="piece"
+    fixture={fixture}
+    handle={none}
+    role="button"
+    tabindex="0"
+    aria-label="{fixture.name} on the plan"
+    aria-description="{metres(fixture.rect.left)} from the west wall, {metres(fixture.rect.top)} from the north wall"
+    aria-pressed={editor.selected?.id == fixture.id}
+    on.focus={if not editor.is_on_trial { editor.select(fixture.id) }}
+    on.keydown={nudge(event, fixture)}
   >
-    <Ground frame={@frame}/>
-    <Walls frame={@frame}/>
-    for fixture in @fixtures { <Shape fixture={fixture} frame={@frame}/> }
-    for fixture in @fixtures { <Label fixture={fixture} frame={@frame}/> }
-  </svg>
+    <Halo class="reach" fixture={fixture} reach={if fixture.kind.is_solid { 0.4 } else { 1.5 }}/>
+    <Shape fixture={fixture} frame={@frame}/>
+  </Draggable>
+}
+
+// Its presses and moves stop here, so that they don't also pan the plan.
+view Draggable(fixture: Fixture, handle: Handle?, children: view(), ...g) {
+  <g
+    on.pointerdown={
+      event.stop_propagation()
+      if event.button == 0 and spot_under(event) is some(spot) {
+        dragging.grab(event.id, fixture, handle, spot)
+      }
+    }
+    on.pointermove={
+      if dragging.is_dragging and spot_under(event) is some(spot) { dragging.pull(event.id, spot) }
+    }
+    on.pointerup={dragging.release(event.id)}
+    on.pointercancel={dragging.cancel(event.id)}
+    ...
+  >
+    children()
+  </g>
+}
+
+// An outline round a fixture, where `reach` says how far out it is.
+view Halo(fixture: Fixture, reach: F64, ...rect) {
+  live gap = reach * @frame.unit * if fixture.kind.is_solid { 1.0 } else { 2.1 }
+  live (width, height) =
+    (F64(fixture.rect.width()) + 2.0 * @gap, F64(fixture.rect.depth()) + 2.0 * @gap)
+  live is_round = fixture.kind == :round_pool
+
+  <rect
+    x={F64(fixture.rect.left) - @gap}
+    y={F64(fixture.rect.top) - @gap}
+    width={@width}
+    height={@height}
+    rx={if @is_round { @width / 2.0 } else { @gap }}
+    ry={if @is_round { @height / 2.0 } else { @gap }}
+    ...
+  />
+}
+
+// An arrow key moves a fixture by 10 cm, or with Shift by half a metre.
+fn nudge(event: KeyEvent, fixture: Fixture) {
+  size = if event.shift { 5 } else { 1 }
+  shift = match event.key {
+    "ArrowLeft" => Point { x: -size, y: 0 }
+    "ArrowRight" => Point { x: size, y: 0 }
+    "ArrowUp" => Point { x: 0, y: -size }
+    "ArrowDown" => Point { x: 0, y: size }
+    else => return
+  }
+
+  event.prevent_default()
+  event.stop_propagation()
+  if editor.is_on_trial { return }
+  editor.select(fixture.id)
+  editor.put(moved(fixture, fixture.rect.corner().plus(shift), editor.plan.room))
 }

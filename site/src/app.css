@@ -1,0 +1,23 @@
+.bar {
+  display: flex;
+  flex-wrap: wrap;
+  align-items: center;
+  gap: 0.25rem 1.5rem;
+  padding: 0.5rem 1rem;
+  border-bottom: 1px solid var(--border);
+  background: var(--card);
+}
+
+h1 { display: flex; align-items: center; gap: 0.5rem; margin: 0; font-size: 1.05rem }
+h1 :global(svg) { color: var(--primary-text) }
+.actions { display: flex; align-items: center; gap: 0.25rem; margin-inline-start: auto }
+
+.stage { display: flex; flex-direction: column; min-width: 0; min-height: 0 }
+.picture { position: relative; height: min(80vw, 70dvh) }
+
+/* With room for it, the picture stays put beside a panel that scrolls. */
+@media screen and (min-width: 60rem) {
+  .app { display: flex; flex-direction: column; height: 100dvh }
+  .workspace { display: grid; flex: 1; grid-template: minmax(0, 1fr) / minmax(0, 1fr) 23rem; min-height: 0 }
+  .picture { flex: 1; height: auto; min-height: 0 }
+}

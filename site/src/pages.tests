@@ -1,0 +1,31 @@
+// Helpers for tests that open the page.
+import json
+import test_tabs { BrowserTab, css, open_blank_tab }
+import ./rules/fixture { Fixture }
+import ./rules/plan { Plan }
+
+pub fn open_with(plan: Plan) -> BrowserTab {
+  tab = open_blank_tab()
+  tab.store(:local, "plan", json.encode(plan))
+  tab.resize(1400, 900)
+  tab.visit("/")
+  tab
+}
+
+pub fn saved_plan(tab: BrowserTab) -> Plan {
+  json.try_decode<Plan>(tab.stored(:local, "plan") else "") else panic("no plan is saved")
+}
+
+pub fn saved_fixture(tab: BrowserTab, id: u32) -> Fixture {
+  saved_plan(tab).find(id) else panic("there's no fixture {id}")
+}
+
+// Moves the pointer to a place on the plan, in steps of the grid.
+pub fn point_to(tab: BrowserTab, x: Int, y: Int) { tab.point_at(css("#plan"), F64(x), F64(y)) }
+
+// Drags from one place to another, and keeps the button down.
+pub fn hold_and_move(tab: BrowserTab, from: (Int, Int), to: (Int, Int)) {
+  point_to(tab, from.0, from.1)
+  tab.pointer_down()
+  point_to(tab, to.0, to.1)
+}
