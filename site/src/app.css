@@ -15,9 +15,14 @@ h1 :global(svg) { color: var(--primary-text) }
 .stage { display: flex; flex-direction: column; min-width: 0; min-height: 0 }
 .picture { position: relative; height: min(80vw, 70dvh) }
 
+.panel { border-top: 1px solid var(--border); background: var(--card); font-size: 0.9rem }
+.panel > :global(section) { display: grid; gap: 0.6rem; padding: 0.9rem 1rem; border-bottom: 1px solid var(--border) }
+.panel :global(h2) { margin: 0; font-size: 0.95rem }
+
 /* With room for it, the picture stays put beside a panel that scrolls. */
 @media screen and (min-width: 60rem) {
   .app { display: flex; flex-direction: column; height: 100dvh }
   .workspace { display: grid; flex: 1; grid-template: minmax(0, 1fr) / minmax(0, 1fr) 23rem; min-height: 0 }
+  .panel { overflow-y: auto; border-top: 0; border-inline-start: 1px solid var(--border) }
   .picture { flex: 1; height: auto; min-height: 0 }
 }

@@ -4,7 +4,9 @@ import widgets/shortcuts { Command }
 import widgets/toasts
 import widgets/tooltips
 import ./editor
+import ./views/legend { Legend }
 import ./views/plan_view { PlanView }
+import ./views/results { Catchments, FindingList, Totals }
 import ./views/toolbar { Toolbar }
 
 type Shortcut = undo | redo | remove | escape
@@ -60,7 +62,13 @@ view Page() {
       <section class="stage" aria-label="Plan">
         <Toolbar/>
         <div class="picture"><PlanView/></div>
+        <Legend/>
       </section>
+      <aside class="panel" aria-label="Results and settings">
+        <Totals/>
+        <FindingList/>
+        <Catchments/>
+      </aside>
     </main>
     <toasts.ToastList/>
     <tooltips.Tooltips/>

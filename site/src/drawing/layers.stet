@@ -1,7 +1,7 @@
 // The paths that make up the picture of a floor.
 import ../rules/anchor { microns_per_mm }
 import ../rules/floor { Floor }
-import ../rules/grid { Point }
+import ../rules/grid { Point, Rect }
 import ./outline { Outline, Spot, outline, partition, region }
 import ./ridges { heading, inner_ridges }
 
@@ -79,6 +79,10 @@ pub fn scattered_cells(floor: Floor) -> List<Size> {
 }
 
 pub fn spot_of(point: Point) -> Spot { Spot { x: F64(point.x), y: F64(point.y) } }
+
+pub fn middle_of(rect: Rect) -> Spot {
+  Spot { x: F64(rect.left + rect.right) / 2.0, y: F64(rect.top + rect.bottom) / 2.0 }
+}
 
 // Each arrow begins at its cell, and points the way that water leaves it.
 fn arrows(floor: Floor) -> Text {

@@ -20,8 +20,12 @@ pub data Hold { holder: Fixture, drain: Fixture, needed: Int, height: Int }
 // The two fixtures come closest at `from` and `to`, which are `run` millimetres apart.
 pub data Steep { high: Fixture, low: Fixture, from: Point, to: Point, run: Int, area: Int }
 
+// The slope that the two heights force, in millimetres for each metre, rounded up.
+pub fn Steep.slope(self) -> Int { ((@high.level - @low.level) * 1000).ceil_div(@run) }
+
 // The floor arrives at `place` `rise` micrometres above the door, and is held up there by `cause`.
-pub data Step { door: Fixture, place: Point, rise: Int, cause: Fixture }
+// Either that's the drain that it falls to, or it's something high that's close by.
+pub data Step { door: Fixture, place: Point, rise: Int, cause: Fixture, is_for_fall: Bool }
 
 pub fn findings_of(floor: Floor) -> List<Finding> {
   steps = floor.plan.fixtures.filter_map(it => step_at(floor, it))
@@ -108,11 +112,9 @@ pub fn step_at(floor: Floor, door: Fixture) -> Step? {
 
   demands = floor.surface.demands[floor.plan.room.cell_at(place)]
   least = demands.least else panic("a door makes a demand on its own cells")
-  source = if height > least.height {
-    demands.shedding?.source else least.source
-  } else {
-    least.source
+  if height > least.height and demands.conflict() is none and demands.shedding is some(fall) {
+    return Step { door, place, rise, cause: source_fixture(floor, fall.source), is_for_fall: true }
   }
 
-  Step { door, place, rise, cause: source_fixture(floor, source) }
+  Step { door, place, rise, cause: source_fixture(floor, least.source), is_for_fall: false }
 }

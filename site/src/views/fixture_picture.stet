@@ -1,5 +1,6 @@
 // Draws drains, doors, pools and blocks on the plan, with their names.
 import ../drawing/frame { Frame, hue_of, wall_thickness }
+import ../drawing/layers { middle_of }
 import ../drawing/outline { Spot }
 import ../editor
 import ../rules/fixture { Fixture }
@@ -9,10 +10,6 @@ import ../words { area_text }
 // Pools go under blocks, and both go under the drains and doors.
 pub fn in_drawing_order(fixtures: [Fixture]) -> List<Fixture> {
   fixtures.sorted_by(it => (not it.is_pool(), it.kind != :block))
-}
-
-fn middle_of(rect: Rect) -> Spot {
-  Spot { x: F64(rect.left + rect.right) / 2.0, y: F64(rect.top + rect.bottom) / 2.0 }
 }
 
 pub view Shape(fixture: Fixture, frame: Frame) {

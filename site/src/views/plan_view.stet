@@ -9,6 +9,7 @@ import ../rules/arranging { Handle, handles_of, moved }
 import ../rules/fixture { Fixture }
 import ../rules/grid { Point }
 import ../words { metres }
+import ./finding_marks { FindingMarks }
 import ./fixture_picture { Label, Shape, in_drawing_order }
 import ./floor_picture { Ground, Walls }
 
@@ -34,6 +35,7 @@ pub view PlanView() {
       </g>
       for fixture in @fixtures { <Piece fixture={fixture}/> }
       for fixture in @fixtures { <Label fixture={fixture} frame={@frame}/> }
+      <FindingMarks frame={@frame}/>
       if editor.selected is some(fixture) {
         <Halo class="selection" fixture={fixture} reach={1.0}/>
         for i, handle in handles_of(fixture) key i {

@@ -1,0 +1,90 @@
+// Puts each finding into words: what's wrong, what forces it, and what would put it right.
+import ./rules/anchor { microns_per_mm }
+import ./rules/findings { Finding, Puddle, Steep, Step, to_mm }
+import ./rules/fixture { Fixture }
+import ./rules/plan { Slopes }
+import ./words { area_text, height_text, percent }
+
+pub type Fault = puddle | steep | step
+
+// `subject` is the id of the fixture that's most worth changing.
+pub data Advice { fault: Fault, title: Text, reason: Text, remedy: Text, subject: u32? }
+
+pub fn advice_on(finding: Finding, slopes: Slopes) -> Advice {
+  match finding {
+    :puddle(puddle) => on_puddle(puddle, slopes)
+    :steep(steep) => on_steep(steep, slopes)
+    :step(step) => on_step(step, slopes)
+  }
+}
+
+fn with_level(fixture: Fixture) -> Text { "{fixture.name} (+{fixture.level})" }
+
+fn distance_text(mm: Int) -> Text { "{(F64(mm) / 1000.0).to_fixed(2)} m" }
+
+fn on_puddle(puddle: Puddle, slopes: Slopes) -> Advice {
+  area = area_text(puddle.area)
+  hold = puddle.hold else return Advice {
+    fault: :puddle,
+    title: "Floor with no drain",
+    reason: "Water on {area} has no way to any drain.",
+    remedy: "Add a round drain or a channel there.",
+    subject: none,
+  }
+
+  why = if hold.needed > hold.height {
+    needed = hold.needed.ceil_div(microns_per_mm)
+    "To fall {percent(slopes.least)} to {hold.drain.name}, the floor would have to be at +{needed} mm, "
+      + "but {with_level(hold.holder)} holds it down."
+  } else {
+    "The steep ground beside it leaves less than {percent(slopes.least)} of fall."
+  }
+
+  Advice {
+    fault: :puddle,
+    title: "Puddle by {hold.holder.name}",
+    reason: "Water from {area} collects here. {why}",
+    remedy: if hold.needed > hold.height {
+      "Bring a drain closer, or set it lower."
+    } else {
+      "Ease the steep ground first."
+    },
+    subject: hold.drain.id,
+  }
+}
+
+fn on_steep(steep: Steep, slopes: Slopes) -> Advice {
+  Steep { high, low, run, .. } = steep
+  drop = high.level - low.level
+  enough_cm = (drop * 100).ceil_div(slopes.most)
+  Advice {
+    fault: :steep,
+    title: "Too steep over {area_text(steep.area)}",
+    reason: "{with_level(high)} is {distance_text(run)} from {with_level(low)}. "
+      + "That forces {percent(steep.slope())}, and the limit is {percent(slopes.most)}.",
+    remedy: "They'd have to be {distance_text(enough_cm * 10)} apart, "
+      + "or within {slopes.most * run / 1000} mm of each other in height.",
+    subject: if high.kind.is_drain and not low.kind.is_drain { high.id } else { low.id },
+  }
+}
+
+fn on_step(step: Step, slopes: Slopes) -> Advice {
+  arrival = height_text(step.door.level * microns_per_mm + step.rise)
+  why = if step.is_for_fall {
+    "to fall {percent(slopes.least)} to {step.cause.name}"
+  } else {
+    "because {with_level(step.cause)} is so close"
+  }
+
+  Advice {
+    fault: :step,
+    title: "Step of {to_mm(step.rise)} mm at {step.door.name}",
+    reason: "The door is fixed at +{step.door.level} mm, but the floor has to be at {arrival} there, {why}.",
+    remedy: if step.is_for_fall {
+      "Bring a drain closer, or set it lower."
+    } else {
+      "They need to be further apart."
+    },
+    subject: step.cause.id,
+  }
+}

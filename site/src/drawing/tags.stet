@@ -1,0 +1,78 @@
+// Finds a place on the plan for each finding's tag, where it hides as little as it can.
+import ../advice { Fault }
+import ../rules/findings { Finding, to_mm }
+import ../rules/fixture { Fixture }
+import ../words { percent }
+import ./frame { Frame }
+import ./layers { middle_of, spot_of }
+import ./outline { Spot }
+
+pub data Patch { middle: Spot, half_width: F64, half_height: F64 }
+
+pub data Tag { fault: Fault, text: Text, patch: Patch }
+
+fn Patch.overlaps(self, other: Patch) -> Bool {
+  (@middle.x - other.middle.x).abs() < @half_width + other.half_width
+    and (@middle.y - other.middle.y).abs() < @half_height + other.half_height
+}
+
+pub fn place_tags(findings: [Finding], fixtures: [Fixture], frame: Frame) -> List<Tag> {
+  var taken = fixtures.filter_map(it => label_patch(it, frame)), tags = List<Tag>()
+  for index, finding in findings {
+    (fault, words, spot) = summary_of(finding)
+    text = "{index + 1} · {words}"
+    half_width = (0.37 * F64(text.char_count()) + 0.9) * frame.unit
+    patch =
+      clear_patch(Patch { middle: spot, half_width, half_height: 1.15 * frame.unit }, taken, frame)
+    taken.push(patch)
+    tags.push(Tag { fault, text, patch })
+  }
+
+  tags
+}
+
+fn summary_of(finding: Finding) -> (Fault, Text, Spot) {
+  match finding {
+    :puddle(puddle) => (:puddle, "puddle", spot_of(puddle.place))
+    :steep(steep) => (
+      :steep,
+      "+{steep.high.level} to +{steep.low.level}: {percent(steep.slope())}",
+      spot_of(steep.from).toward(spot_of(steep.to), 0.5),
+    )
+    :step(step) => (:step, "{to_mm(step.rise)} mm step", middle_of(step.door.rect))
+  }
+}
+
+// Roughly where a drain and the words under it are, or a pool's name.
+fn label_patch(fixture: Fixture, frame: Frame) -> Patch? {
+  middle = middle_of(fixture.rect)
+  if fixture.is_pool() {
+    return Patch { middle, half_width: 4.5 * frame.unit, half_height: 2.0 * frame.unit }
+  }
+
+  if not fixture.kind.is_drain { return none }
+  Patch {
+    middle: Spot { ..middle, y: middle.y + 1.8 * frame.unit },
+    half_width: max(F64(fixture.rect.width()) / 2.0, 4.5 * frame.unit),
+    half_height: F64(fixture.rect.depth()) / 2.0 + 3.8 * frame.unit,
+  }
+}
+
+// Tries places further and further above and below, always inside the room.
+fn clear_patch(wanted: Patch, taken: [Patch], frame: Frame) -> Patch {
+  places = [0, -1, 1, -2, 2, -3, 3, -4, 4, -5, 5, -6, 6].map(rows => Patch {
+    ..wanted,
+    middle: Spot {
+      x: inset(wanted.middle.x, wanted.half_width + frame.unit, frame.room.width),
+      y: inset(
+        wanted.middle.y + F64(rows) * 1.3 * frame.unit,
+        wanted.half_height + frame.unit,
+        frame.room.depth,
+      ),
+    },
+  })
+
+  places.first_where(place => not taken.any(it => it.overlaps(place))) else places[0]
+}
+
+fn inset(value: F64, margin: F64, size: Int) -> F64 { max(min(value, F64(size) - margin), margin) }

@@ -1,0 +1,13 @@
+// Says what the lines and colours of the plan mean.
+import ../editor
+import ../words { percent }
+
+pub view Legend() {
+  <ul class="legend" aria-label="Key">
+    <li><span class="key ridge"></span>"Ridge"</li>
+    <li><span class="key contour"></span>"Contour, every {editor.layers.contour_interval} mm"</li>
+    <li><span class="key wet"></span>"Puddle, and the floor that feeds it"</li>
+    <li><span class="key hatched"></span>"Steeper than {percent(editor.plan.slopes.most)}"</li>
+    <li>"Heights are in mm above the slab"</li>
+  </ul>
+}

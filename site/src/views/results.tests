@@ -1,0 +1,64 @@
+import test_tabs { css }
+import ../pages { open_with }
+import ../rules/samples { corridor, corridor_to_door, corridor_to_pool, plan_of, rect, thing }
+
+with test_tabs
+
+test "a sound floor shows its totals, and says that it drains" {
+  tab = open_with(corridor([]))
+  expect tab.texts(css(".totals dd")) == ["8.0 m²", "384 litres", "28–68 mm"]
+  expect tab.is_visible("It all drains, with no steep ground or steps")
+  expect tab.count(css(".tag")) == 0
+}
+
+test "each drain is listed with its own area, which is also on the plan" {
+  tab = open_with(corridor([thing(:channel, rect(40, 0, 0, 20), 49)]))
+  expect tab.texts(css(".catchments td"))
+    == ["Channel", "+40 mm", "4.9 m²", "Channel", "+49 mm", "3.1 m²"]
+  expect tab.texts(css(".on-floor .figure")) == ["+40", "4.9 m²", "+49", "3.1 m²"]
+}
+
+test "a puddle is explained, and taken out of its drain's area" {
+  tab = open_with(corridor_to_pool(35))
+  expect tab.is_visible("1 thing to put right") and tab.is_visible("Puddle by Pool")
+  expect tab.texts(css(".reason")) == [
+    "Water from 2.1 m² collects here. To fall 1.0% to Channel, the floor would have to be at +70 mm, but Pool (+35) holds it down.",
+  ]
+  expect tab.texts(css(".catchments td"))
+    == ["Channel", "+40 mm", "3.9 m²", "Puddles", "", "2.1 m²"]
+  expect tab.texts(css(".tag")) == ["1 · puddle"]
+  expect (tab.attribute(css("path.puddle"), "d") else "").contains("M20 5h10v1h-10z")
+}
+
+test "steep ground is shown with the two heights that force it" {
+  tab = open_with(corridor_to_pool(160))
+  expect tab.is_visible("Too steep over 6.0 m²")
+  expect tab.texts(css(".reason"))
+    == ["Pool (+160) is 3.00 m from Channel (+40). That forces 4.0%, and the limit is 2.5%."]
+  expect tab.has_text(css(".remedy"), "4.80 m apart, or within 75 mm of each other")
+  expect tab.texts(css(".tag")) == ["1 · +160 to +40: 4.0%"]
+  expect tab.attribute(css(".span"), "d") == "M30 0L0 0"
+  tab.click("Select Channel")
+  expect tab.attribute("Channel on the plan", "aria-pressed") == "true"
+}
+
+test "a slope that's barely over the limit doesn't read as the limit" {
+  expect open_with(corridor_to_pool(116)).texts(css(".tag")) == ["1 · +116 to +40: 2.6%"]
+}
+
+test "a step is measured from the door's own height" {
+  tab = open_with(corridor_to_door(66))
+  expect tab.is_visible("Step of 14 mm at Door") and tab.texts(css(".tag")) == ["1 · 14 mm step"]
+  expect tab.texts(css(".reason")) == [
+    "The door is fixed at +66 mm, but the floor has to be at +80 mm there, to fall 1.0% to Channel.",
+  ]
+}
+
+test "an empty room asks for a drain" {
+  expect open_with(plan_of(40, 20, [])).is_visible("Water on 8.0 m² has no way to any drain.")
+}
+
+test "a room with no floor isn't praised" {
+  tab = open_with(plan_of(40, 20, [thing(:pool, rect(0, 0, 40, 20))]))
+  expect tab.is_visible("There's no floor left to lay")
+}
