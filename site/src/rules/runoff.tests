@@ -1,3 +1,5 @@
+import ./floor { Floor }
+import ./quantities { areas_of }
 import ./plan { Plan, Slopes }
 import ./samples {
   Piece, at, corridor, corridor_to_pool, drain, generated_plan, plan_of, rect, surface_of, thing,
@@ -41,6 +43,14 @@ test "water runs square to the contours of an even slope" {
 
 test "a part that's walled off from the drain is a puddle" {
   expect outlets(corridor([thing(:block, rect(20, 0, 2, 20))]), [20, 22]) == [1, none]
+}
+
+test "a drain that's too close to a high pool still takes all the water" {
+  for x in 21..30 {
+    plan = plan_of(40, 20, [drain(x, 10), thing(:pool, rect(30, 0, 10, 20), 75)])
+    floor = Floor(plan)
+    expect areas_of(floor).puddles == 0 and floor.steep.any(it => it is not none)
+  }
 }
 
 test "water goes round a drain that stands above the floor" {

@@ -5,6 +5,7 @@ import ./demands { Demands, find_demands, is_forced }
 import ./fixture { lowest_level }
 import ./mesh { Link, Mesh }
 import ./plan { Plan, Slopes }
+import ./ramps { ramp_heights }
 
 pub type Surface {
   pub readonly mesh: Mesh,
@@ -54,20 +55,21 @@ pub fn Surface.new(plan: Plan, take mesh: Mesh) -> Surface {
 
   anchors = List.filled_by(mesh.size(), cell => anchor_at(plan, plan.room.point_of(cell)))
   demands = find_demands(mesh, anchors, plan.slopes)
-  heights = List.filled_by(mesh.size(), cell => choose_height(anchors[cell], demands[cell]))
+  ramps = ramp_heights(anchors, demands)
+  heights =
+    List.filled_by(mesh.size(), cell => choose_height(anchors[cell], demands[cell], ramps[cell]))
   Surface { mesh, slopes: plan.slopes, anchors, demands, heights }
 }
 
-fn choose_height(anchor: Anchor?, demands: Demands) -> Int {
-  free = free_height(demands)
+fn choose_height(anchor: Anchor?, demands: Demands, ramp: Int) -> Int {
+  free = free_height(demands, ramp)
   fixed = anchor else return free
   if fixed.is_exact() { fixed.height() } else { max(free, fixed.height()) }
 }
 
-fn free_height(demands: Demands) -> Int {
-  // In a conflict, the extra drop is shared out along the way, so that it's a ramp and not a cliff.
+fn free_height(demands: Demands, ramp: Int) -> Int {
   if demands.least is some(least) and demands.most is some(most) and least.height > most.height {
-    return most.height + (least.height - most.height) * most.run / (least.run + most.run)
+    return max(most.height, ramp)
   }
 
   // A part that no drain reaches lies at the lowest level that can be built.
