@@ -4,9 +4,11 @@ import widgets/shortcuts { Command }
 import widgets/toasts
 import widgets/tooltips
 import ./editor
+import ./views/inspector { Inspector }
 import ./views/legend { Legend }
 import ./views/plan_view { PlanView }
 import ./views/results { Catchments, FindingList, Totals }
+import ./views/settings { RoomSettings }
 import ./views/toolbar { Toolbar }
 
 type Shortcut = undo | redo | remove | escape
@@ -66,6 +68,8 @@ view Page() {
       </section>
       <aside class="panel" aria-label="Results and settings">
         <Totals/>
+        <RoomSettings/>
+        <Inspector/>
         <FindingList/>
         <Catchments/>
       </aside>

@@ -1,6 +1,6 @@
 // Where a fixture ends up when it's added, dragged or stretched. Only its place ever changes.
 import ./fixture { Fixture, Kind, Level, Name }
-import ./grid { Point, Rect, Room }
+import ./grid { Compass, Point, Rect, Room }
 import ./plan { Plan, Refusal, most_fixtures }
 
 // A rectangle of this size, as near to `corner` as it can be inside the room.
@@ -85,6 +85,14 @@ pub fn turned(fixture: Fixture, room: Room) -> Fixture {
   Fixture { ..fixture, rect: kept_inside(room, corner, depth, width) }
 }
 
+// Puts a door in the middle of another wall. It's none if the wall is too short.
+pub fn rehung(door: Fixture, wall: Compass, room: Room) -> Fixture? {
+  line = room.rect().side(wall)
+  middle = Point { x: (line.left + line.right) / 2, y: (line.top + line.bottom) / 2 }
+  rect = try door_near(room, middle, door.rect.width() + door.rect.depth())
+  if rect.wall() == wall { Fixture { ..door, rect } } else { none }
+}
+
 table usual_size(kind: Kind) -> (Size, Size) {
   :round_drain => (0, 0)
   :channel     => (12, 0)
@@ -108,8 +116,7 @@ pub fn add_new(edit plan: Plan, kind: Kind) -> u32 fails Refusal {
     level: usual_level(plan, kind),
   }
 
-  whole = Rect { left: 0, top: 0, right: plan.room.width, bottom: plan.room.depth }
-  places = whole.points().map(corner => moved(fixture, corner, plan.room))
+  places = plan.room.rect().points().map(corner => moved(fixture, corner, plan.room))
   for place in places.sorted_by(it => -clearance(plan, it)) {
     plan.put(place) catch _ { continue }
     return id

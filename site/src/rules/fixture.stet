@@ -6,9 +6,9 @@ pub const lowest_level = 30
 pub const highest_level = 400
 
 // The height of a finished surface, in millimetres above the slab.
-pub type Level = Int where lowest_level <= it <= highest_level, "Enter a height from 30 to 400 mm."
+pub type Level = Int where lowest_level <= it <= highest_level
 
-pub type Name = Text where 1 <= it.size <= 60, "Enter a short name."
+pub type Name = Text where 1 <= it.size <= 120
 
 pub table Kind | title: Str    | is_drain: Bool | is_solid: Bool {
   round_drain  | "Round drain" | true           | false

@@ -7,7 +7,9 @@ pub const grid_mm = 100
 // The longest wall, in steps of the grid. A larger room would be too slow to reshape during a drag.
 pub const longest_side = 150
 
-pub type Side = Int where 10 <= it <= longest_side
+pub const shortest_side = 10
+
+pub type Side = Int where shortest_side <= it <= longest_side
 
 // x counts steps east from the west wall, and y counts steps south from the north wall.
 pub data Point { x: Int, y: Int }
@@ -68,6 +70,33 @@ pub fn Rect.is_inside(self, room: Room) -> Bool { @right <= room.width and @bott
 pub fn Rect.is_along_wall(self, room: Room) -> Bool {
   (@width() == 0 and (@left == 0 or @left == room.width))
     or (@depth() == 0 and (@top == 0 or @top == room.depth))
+}
+
+pub fn Room.rect(self) -> Rect { Rect { left: 0, top: 0, right: @width, bottom: @depth } }
+
+pub table Compass | title: Str {
+  north           | "North"
+  east            | "East"
+  south           | "South"
+  west            | "West"
+}
+
+pub fn Rect.side(self, side: Compass) -> Rect {
+  match side {
+    :north => Rect { ..self, bottom: @top }
+    :east => Rect { ..self, left: @right }
+    :south => Rect { ..self, top: @bottom }
+    :west => Rect { ..self, right: @left }
+  }
+}
+
+// The wall that a door is in.
+pub fn Rect.wall(self) -> Compass {
+  if @depth() == 0 {
+    return if @top == 0 { :north } else { :south }
+  }
+
+  if @left == 0 { :west } else { :east }
 }
 
 expect Room { width: 20, depth: 10 }.cell_at(Point { x: 3, y: 2 }) == 45

@@ -1,18 +1,11 @@
 // Chooses the heights to mark on the walls, and on the faces of blocks.
 import ./floor { Floor }
-import ./grid { Point, Rect }
+import ./grid { Compass, Point, Rect }
 
 // A line snapped from each mark to the next is never further than this from the floor, in microns.
 pub const tolerance = 1000
 
 const steps_per_metre = 10
-
-pub table Compass | title: Str {
-  north           | "North"
-  east            | "East"
-  south           | "South"
-  west            | "West"
-}
 
 // `along` counts steps from the west or north end of the wall, and `height` is in micrometres.
 pub data Mark { along: Int, height: Int }
@@ -26,27 +19,18 @@ pub fn Wall.runs_east(self) -> Bool { @line.depth() == 0 }
 
 // Leaves out a wall or a face that no floor touches.
 pub fn walls_of(floor: Floor) -> List<Wall> {
-  room = Rect { left: 0, top: 0, right: floor.plan.room.width, bottom: floor.plan.room.depth }
+  room = floor.plan.room.rect()
   var walls = Compass.all.map(
-    side => mark_wall(floor, "{side.title} wall", side_of(room, side), side is :south | :east)
+    side => mark_wall(floor, "{side.title} wall", room.side(side), side is :south | :east)
   )
   for block in floor.plan.fixtures.filter(it => it.kind == :block) {
     for side in Compass.all {
       name = "{block.name}, {side.name} face"
-      walls.push(mark_wall(floor, name, side_of(block.rect, side), side is :north | :west))
+      walls.push(mark_wall(floor, name, block.rect.side(side), side is :north | :west))
     }
   }
 
   walls.filter(wall => not wall.stretches.is_empty())
-}
-
-fn side_of(rect: Rect, side: Compass) -> Rect {
-  match side {
-    :north => Rect { ..rect, bottom: rect.top }
-    :east => Rect { ..rect, left: rect.right }
-    :south => Rect { ..rect, top: rect.bottom }
-    :west => Rect { ..rect, right: rect.left }
-  }
 }
 
 // `looks_back` says that the floor is to the north or the west of the line.

@@ -4,16 +4,17 @@ import ./fixture { Fixture, Kind, Name, collide }
 import ./grid { Rect, Room }
 
 pub const most_fixtures = 60
+pub const steepest_slope = 120
 
 // A slope in millimetres for each metre, so 15 is 1.5%.
-pub type Slope = Int where 1 <= it <= 120
+pub type Slope = Int where 1 <= it <= steepest_slope
 
 pub data Slopes is Json { least: Slope, most: Slope } where least <= most
 
-pub type TileDepth = Int where 0 <= it <= 30, "Enter a thickness from 0 to 30 mm."
-pub type Spare = Int where 0 <= it <= 50, "Enter from 0 to 50%."
-pub type BagYield = Int where 1 <= it <= 1000, "Enter from 1 to 1000 litres."
-pub type LineHeight = Int where 500 <= it <= 2000, "Enter a height from 500 to 2000 mm."
+pub type TileDepth = Int where 0 <= it <= 30
+pub type Spare = Int where 0 <= it <= 50
+pub type BagYield = Int where 1 <= it <= 1000
+pub type LineHeight = Int where 500 <= it <= 2000
 
 // How the floor will be built. None of this changes its shape.
 pub data Job is Json {

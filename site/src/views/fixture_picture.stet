@@ -4,7 +4,7 @@ import ../drawing/layers { middle_of }
 import ../drawing/outline { Spot }
 import ../editor
 import ../rules/fixture { Fixture }
-import ../rules/grid { Rect }
+import ../rules/grid { Compass, Rect }
 import ../words { area_text }
 
 // Pools go under blocks, and both go under the drains and doors.
@@ -65,16 +65,15 @@ pub view Shape(fixture: Fixture, frame: Frame) {
 }
 
 // The way out of the room through a door.
-fn outward(door: Rect) -> Spot {
-  if door.depth() == 0 {
-    Spot { x: 0.0, y: if door.top == 0 { -1.0 } else { 1.0 } }
-  } else {
-    Spot { x: if door.left == 0 { -1.0 } else { 1.0 }, y: 0.0 }
-  }
+table outward(wall: Compass) -> Spot {
+  :north => Spot { x: 0.0, y: -1.0 }
+  :east  => Spot { x: 1.0, y: 0.0 }
+  :south => Spot { x: 0.0, y: 1.0 }
+  :west  => Spot { x: -1.0, y: 0.0 }
 }
 
 view Door(rect: Rect) {
-  live way = outward(rect)
+  live way = outward(rect.wall())
 
   <path
     class="sill"
@@ -89,7 +88,7 @@ pub view Label(fixture: Fixture, frame: Frame) {
   <g class="label" font-size={@size} text-anchor="middle" aria-hidden="true">
     match fixture.kind {
       :door => {
-        way = outward(fixture.rect)
+        way = outward(fixture.rect.wall())
         distance = wall_thickness + 3.7 * frame.unit
         <text
           class="outside"
