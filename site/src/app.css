@@ -11,6 +11,8 @@
 h1 { display: flex; align-items: center; gap: 0.5rem; margin: 0; font-size: 1.05rem }
 h1 :global(svg) { color: var(--primary-text) }
 .actions { display: flex; align-items: center; gap: 0.25rem; margin-inline-start: auto }
+.screens { border: 0; box-shadow: none }
+.screen { margin: 0; padding: 0 }
 
 .stage { display: flex; flex-direction: column; min-width: 0; min-height: 0 }
 .picture { position: relative; height: min(80vw, 70dvh) }
@@ -22,7 +24,13 @@ h1 :global(svg) { color: var(--primary-text) }
 /* With room for it, the picture stays put beside a panel that scrolls. */
 @media screen and (min-width: 60rem) {
   .app { display: flex; flex-direction: column; height: 100dvh }
-  .workspace { display: grid; flex: 1; grid-template: minmax(0, 1fr) / minmax(0, 1fr) 23rem; min-height: 0 }
+  main { flex: 1; min-height: 0; overflow-y: auto }
+  .screen, .workspace { height: 100% }
+  .workspace { display: grid; grid-template: minmax(0, 1fr) / minmax(0, 1fr) 23rem }
   .panel { overflow-y: auto; border-top: 0; border-inline-start: 1px solid var(--border) }
   .picture { flex: 1; height: auto; min-height: 0 }
+}
+
+@media print {
+  .bar { display: none }
 }

@@ -1,6 +1,7 @@
 // The frame of the page, and its keyboard shortcuts.
 import icons { Icon }
 import widgets/shortcuts { Command }
+import widgets/tabs
 import widgets/toasts
 import widgets/tooltips
 import ./editor
@@ -9,19 +10,36 @@ import ./views/legend { Legend }
 import ./views/plan_view { PlanView }
 import ./views/results { Catchments, FindingList, Totals }
 import ./views/settings { RoomSettings }
+import ./views/sheet { Sheet }
 import ./views/toolbar { Toolbar }
+
+table Screen | title: Str {
+  plan       | "Plan"
+  sheet      | "Setting-out sheet"
+}
 
 type Shortcut = undo | redo | remove | escape
 
-const commands: List<Command<Shortcut>> = [
+const history_commands: List<Command<Shortcut>> = [
   Command { id: :undo, label: "Undo", keys: "mod+z" },
   Command { id: :redo, label: "Redo", keys: "mod+shift+z" },
+]
+
+const selection_commands: List<Command<Shortcut>> = [
   Command { id: :remove, label: "Remove what's selected", keys: "delete" },
   Command { id: :remove, label: "Remove what's selected, on a Mac", keys: "backspace" },
   Command { id: :escape, label: "Cancel a drag, or select nothing", keys: "escape" },
 ]
 
+var screen = Screen.plan
 var listener = shortcuts.Listener()
+
+// The sheet doesn't show the selection, so a stray key mustn't remove it there.
+live commands = if @screen == :sheet {
+  history_commands
+} else {
+  history_commands + selection_commands
+}
 
 fn run(shortcut: Shortcut) {
   match shortcut {
@@ -32,49 +50,76 @@ fn run(shortcut: Shortcut) {
   }
 }
 
+fn show(next: Screen) {
+  editor.drop_trial()
+  @screen = next
+}
+
 view Page() {
   <div
     class="app"
-    on.keydown={if @listener.press(event, commands) is some(shortcut) { run(shortcut) }}
+    on.keydown={if @listener.press(event, @commands) is some(shortcut) { run(shortcut) }}
   >
-    <header class="bar">
-      <h1><Icon name={icons.droplets}/>"Wet Floor Drain Planner"</h1>
-      <div class="actions">
-        <button
-          class="ghost icon"
-          aria-label="Undo"
-          data-tip="Undo"
-          disabled={not editor.can_undo}
-          on.click={editor.undo()}
-        >
-          <Icon name={icons.undo_2}/>
-        </button>
-        <button
-          class="ghost icon"
-          aria-label="Redo"
-          data-tip="Redo"
-          disabled={not editor.can_redo}
-          on.click={editor.redo()}
-        >
-          <Icon name={icons.redo_2}/>
-        </button>
-      </div>
-    </header>
-    <main class="workspace">
-      <section class="stage" aria-label="Plan">
-        <Toolbar/>
-        <div class="picture"><PlanView/></div>
-        <Legend/>
-      </section>
-      <aside class="panel" aria-label="Results and settings">
-        <Totals/>
-        <RoomSettings/>
-        <Inspector/>
-        <FindingList/>
-        <Catchments/>
-      </aside>
+    <Bar/>
+    <main>
+      <tabs.Panel id="screens" class="screen">
+        if @screen == :sheet { <Sheet/> } else { <Workspace/> }
+      </tabs.Panel>
     </main>
     <toasts.ToastList/>
     <tooltips.Tooltips/>
+  </div>
+}
+
+view Bar() {
+  <header class="bar">
+    <h1><Icon name={icons.droplets}/>"Wet Floor Drain Planner"</h1>
+    <tabs.Tabs
+      id="screens"
+      class="screens"
+      aria-label="Views"
+      items={Screen.all}
+      selected={@screen}
+      on.select={show(value)}
+    >
+      view label(tab) { {tab.title} }
+    </tabs.Tabs>
+    <div class="actions">
+      <button
+        class="ghost icon"
+        aria-label="Undo"
+        data-tip="Undo"
+        disabled={not editor.can_undo}
+        on.click={editor.undo()}
+      >
+        <Icon name={icons.undo_2}/>
+      </button>
+      <button
+        class="ghost icon"
+        aria-label="Redo"
+        data-tip="Redo"
+        disabled={not editor.can_redo}
+        on.click={editor.redo()}
+      >
+        <Icon name={icons.redo_2}/>
+      </button>
+    </div>
+  </header>
+}
+
+view Workspace() {
+  <div class="workspace">
+    <section class="stage" aria-label="Picture">
+      <Toolbar/>
+      <div class="picture"><PlanView/></div>
+      <Legend/>
+    </section>
+    <aside class="panel" aria-label="Results and settings">
+      <Totals/>
+      <RoomSettings/>
+      <Inspector/>
+      <FindingList/>
+      <Catchments/>
+    </aside>
   </div>
 }

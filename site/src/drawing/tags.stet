@@ -1,7 +1,9 @@
-// Finds a place on the plan for each finding's tag, where it hides as little as it can.
+// Finds places on the plan for tags and figures, where they hide as little as they can.
 import ../advice { Fault }
 import ../rules/findings { Finding, to_mm }
 import ../rules/fixture { Fixture }
+import ../rules/floor { Floor }
+import ../rules/grid { Point }
 import ../words { percent }
 import ./frame { Frame }
 import ./layers { middle_of, spot_of }
@@ -76,3 +78,19 @@ fn clear_patch(wanted: Patch, taken: [Patch], frame: Frame) -> Patch {
 }
 
 fn inset(value: F64, margin: F64, size: Int) -> F64 { max(min(value, F64(size) - margin), margin) }
+
+// The floor's height at each whole metre, but not at the walls or where a drain's label is.
+pub fn spot_heights(floor: Floor, frame: Frame) -> List<(Point, Int)> {
+  labels = floor.plan.drains().filter_map(it => label_patch(it, frame))
+  frame.room.rect().points().filter_map(point => {
+    if point.x % 10 != 0 or point.y % 10 != 0 { return none }
+    figure = Spot { x: F64(point.x) + frame.unit, y: F64(point.y) - frame.unit }
+    patch = Patch { middle: figure, half_width: frame.unit, half_height: 0.5 * frame.unit }
+    is_open = floor.surface.mesh.quarters[frame.room.cell_at(point)] == 4
+    if is_open and not labels.any(it => it.overlaps(patch)) {
+      some((point, floor.height_at(point)))
+    } else {
+      none
+    }
+  })
+}

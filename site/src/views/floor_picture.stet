@@ -2,7 +2,7 @@
 import ../drawing/frame { Frame, hue_of, wall_thickness }
 import ../editor
 
-pub view Ground(frame: Frame, shows_contours: Bool = true, shows_arrows: Bool = true) {
+pub view Ground(frame: Frame, shows_arrows: Bool = true) {
   live layers = editor.layers
   live stripe = frame.unit * 1.1
 
@@ -37,9 +37,7 @@ pub view Ground(frame: Frame, shows_contours: Bool = true, shows_arrows: Bool = 
   </g>
   <path class="puddle" d={@layers.puddles.area} fill="url(#ripples)"/>
   <path class="steep" d={@layers.steep.area} fill="url(#hatching)"/>
-  if shows_contours {
-    for contour in @layers.contours { <path class="contour" d={contour.outline.edge}/> }
-  }
+  for contour in @layers.contours { <path class="contour" d={contour.outline.edge}/> }
 
   if shows_arrows { <path class="arrows" d={@layers.arrows}/> }
   <path class="ridges" d={@layers.ridges}/>

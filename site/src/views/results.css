@@ -34,7 +34,3 @@
   border-radius: 50%;
   print-color-adjust: exact;
 }
-
-@media print {
-  button { display: none }
-}

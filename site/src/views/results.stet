@@ -22,7 +22,7 @@ pub view Totals() {
   </section>
 }
 
-pub view FindingList() {
+pub view FindingList(can_select: Bool = true) {
   live count = editor.findings.size
 
   <section>
@@ -39,14 +39,18 @@ pub view FindingList() {
     if @count > 0 {
       <ol class="findings">
         for i, finding in editor.findings key i {
-          <FindingRow number={i + 1} advice={advice_on(finding, editor.plan.slopes)}/>
+          <FindingRow
+            number={i + 1}
+            advice={advice_on(finding, editor.plan.slopes)}
+            can_select={can_select}
+          />
         }
       </ol>
     }
   </section>
 }
 
-view FindingRow(number: Int, advice: Advice) {
+view FindingRow(number: Int, advice: Advice, can_select: Bool) {
   <li class="finding-{advice.fault.name}">
     <span class="number-badge">"{number}"</span>
     <div>
@@ -54,7 +58,7 @@ view FindingRow(number: Int, advice: Advice) {
       <p class="reason">{advice.reason}</p>
       <p class="remedy">
         {advice.remedy}
-        if advice.subject is some(id) and editor.plan.find(id) is some(subject) {
+        if can_select and advice.subject is some(id) and editor.plan.find(id) is some(subject) {
           " "
           <button class="link" on.click={editor.select(id)}>"Select {subject.name}"</button>
         }

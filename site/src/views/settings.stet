@@ -1,8 +1,8 @@
 // The fields for the plan as a whole.
 import ../editor
 import ../rules/grid { Room, longest_side, shortest_side }
-import ../rules/plan { Slope, Slopes, steepest_slope }
-import ./measure { Fields, Measure }
+import ../rules/plan { Job, Slope, Slopes, steepest_slope }
+import ./measure { Fields, Measure, NameField }
 
 // Each end of the range pushes the other along, so that they can be entered in either order.
 fn set_least(least: Slope) {
@@ -55,4 +55,50 @@ pub view RoomSettings() {
       />
     </Fields>
   </section>
+}
+
+fn set_job(job: Job) { editor.change((edit plan) => plan.job = job) }
+
+pub view JobSettings() {
+  live job = editor.plan.job
+
+  <Fields>
+    <NameField
+      label="Title"
+      name={editor.plan.name}
+      on.enter={editor.change((edit plan) => plan.name = value)}
+    />
+    <Measure
+      label="Tile and adhesive"
+      unit={:millimetres}
+      amount={@job.tile_mm}
+      low={0}
+      high={30}
+      on.enter={set_job(Job { ..@job, tile_mm: value })}
+    />
+    <Measure
+      label="Level line"
+      unit={:millimetres}
+      amount={@job.line_mm}
+      low={500}
+      high={2000}
+      on.enter={set_job(Job { ..@job, line_mm: value })}
+    />
+    <Measure
+      label="One bag makes"
+      unit={:litres}
+      amount={@job.bag_litres}
+      low={1}
+      high={1000}
+      on.enter={set_job(Job { ..@job, bag_litres: value })}
+    />
+    <Measure
+      label="Spare mortar"
+      unit={:percent}
+      amount={@job.spare_percent}
+      low={0}
+      high={50}
+      on.enter={set_job(Job { ..@job, spare_percent: value })}
+    />
+  </Fields>
 }

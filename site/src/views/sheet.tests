@@ -1,0 +1,82 @@
+import test_tabs { BrowserTab, css }
+import ../pages { enter, open_with, saved_plan }
+import ../rules/plan { Plan }
+import ../rules/samples { corridor, corridor_to_door, corridor_to_pool, plan_of, rect, thing }
+
+with test_tabs
+
+// The sheet as it's printed, where a table draws all its rows and not just those on the screen.
+fn print_sheet(plan: Plan) -> BrowserTab {
+  tab = open_with(plan)
+  tab.click("Setting-out sheet")
+  tab.set_printing(true)
+  tab
+}
+
+// The rows of the nth wall's table, counting from 1.
+fn marks_on(tab: BrowserTab, wall: Int) -> List<Text> {
+  tab.texts(css(".wall:nth-of-type({wall}) td")).chunks(4).list().map(it => it.join(" | "))
+}
+
+test "each wall lists its marks, measured down from the level line" {
+  tab = print_sheet(corridor_to_pool(85))
+  expect tab.texts(css(".wall h3")) == ["North wall 4.0 m", "South wall 4.0 m", "West wall 2.0 m"]
+  expect marks_on(tab, 1) == [
+    "0.0 m | +40 | 960 | 972",
+    "1.0 m | +50 | 950 | 962",
+    "2.0 m | +60 | 940 | 952",
+    "3.0 m | +85 | 915 | 927",
+  ]
+  expect tab.attribute(css(".wall:nth-of-type(1) .edge"), "d")
+    == "M0 -26.4L100 -32.9L200 -39.5L300 -56"
+  expect not tab.is_visible("Print") and not tab.is_visible("Undo")
+}
+
+test "the marks on a side wall start from its north end" {
+  tab = print_sheet(plan_of(20, 30, [thing(:channel, rect(0, 0, 20, 0))]))
+  expect tab.texts(css(".wall:nth-of-type(2) th"))[0] == "From north"
+  expect marks_on(tab, 2).map(it => it[..11])
+    == ["0.0 m | +40", "1.0 m | +50", "2.0 m | +60", "3.0 m | +70"]
+}
+
+test "the job's settings change the marks and the mortar" {
+  tab = open_with(corridor([]))
+  tab.click("Setting-out sheet")
+  expect tab.texts(css(".quantities dd:first-of-type")) == ["8.0 m²", "384 litres", "33 bags"]
+  enter(tab, "Tile and adhesive", "20")
+  enter(tab, "Level line", "1200")
+  enter(tab, "One bag makes", "10")
+  enter(tab, "Spare mortar", "25")
+  enter(tab, "Title", "East wing")
+  tab.set_printing(true)
+  expect tab.texts(css(".quantities dd:first-of-type")) == ["8.0 m²", "320 litres", "40 bags"]
+  expect tab.is_visible("20 to 60 mm deep, under 20 mm of tile") and tab.is_visible("East wing")
+  expect marks_on(tab, 1)[1] == "1.0 m | +50 | 1150 | 1170"
+}
+
+test "a door is printed at its fixed height, with a warning of its step" {
+  tab = print_sheet(corridor_to_door(66))
+  expect tab.texts(css(".fixed td")).chunks(6).list().map(it => it.join(" | ")) == [
+    "Channel | 0.0 m | 0.0 to 2.0 m | +40 | 960 | 8.0 m²",
+    "Door | 4.0 m | 0.0 to 2.0 m | +66 | 934 | ",
+  ]
+  expect tab.is_visible("Step of 14 mm at Door")
+}
+
+test "the printed plan has the height at each metre" {
+  expect print_sheet(corridor([])).texts(css(".spot")) == ["50", "60", "70"]
+}
+
+test "every mark of the largest room is printed" {
+  tab = print_sheet(plan_of(150, 150, [thing(:channel, rect(0, 0, 0, 150))]))
+  expect tab.count(css(".wall td")) == 4 * 16 * 4
+  expect marks_on(tab, 2).last() == "15.0 m | +190 | 810 | 822"
+}
+
+test "Delete does nothing on the sheet, where the selection can't be seen" {
+  tab = open_with(corridor([]))
+  tab.focus("Channel on the plan")
+  tab.click("Setting-out sheet")
+  tab.press("delete")
+  expect saved_plan(tab) == corridor([])
+}
