@@ -6,7 +6,7 @@ import widgets/toasts
 import widgets/tooltips
 import ./editor
 import ./views/inspector { Inspector }
-import ./views/legend { Legend }
+import ./views/legend { Legend, Reading }
 import ./views/plan_view { PlanView }
 import ./views/results { Catchments, FindingList, Totals }
 import ./views/settings { RoomSettings }
@@ -32,6 +32,7 @@ const selection_commands: List<Command<Shortcut>> = [
 ]
 
 var screen = Screen.plan
+var is_wet = false
 var listener = shortcuts.Listener()
 
 // The sheet doesn't show the selection, so a stray key mustn't remove it there.
@@ -110,8 +111,13 @@ view Bar() {
 view Workspace() {
   <div class="workspace">
     <section class="stage" aria-label="Picture">
-      <Toolbar/>
-      <div class="picture"><PlanView/></div>
+      <Toolbar>
+        <button class="small" aria-pressed={@is_wet} on.click={@is_wet = not @is_wet}>
+          <Icon name={icons.shower_head}/>"Run the water"
+        </button>
+      </Toolbar>
+      <div class="picture"><PlanView is_wet={@is_wet}/></div>
+      <Reading/>
       <Legend/>
     </section>
     <aside class="panel" aria-label="Results and settings">

@@ -29,7 +29,7 @@ pub fn grab(pointer: Int, fixture: Fixture, handle: Handle?, from: Spot) {
 
 pub fn pull(pointer: Int, to: Spot) {
   held = @drag else return
-  shift = Point { x: whole_steps(to.x - held.from.x), y: whole_steps(to.y - held.from.y) }
+  shift = Spot { x: to.x - held.from.x, y: to.y - held.from.y }.nearest_point()
   if held.pointer != pointer or shift == held.shift { return }
   @last_drag = Drag { ..held, shift }
 
@@ -47,8 +47,6 @@ pub fn pull(pointer: Int, to: Spot) {
   @refused = none
   editor.try_out(next)
 }
-
-fn whole_steps(distance: F64) -> Int { distance.round().to_int_clamped(-10_000, 10_000) }
 
 // If the pointer is over a place that's refused, the fixture stays where it last could be.
 pub fn release(pointer: Int) {

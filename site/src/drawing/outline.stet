@@ -1,9 +1,14 @@
 // Turns values at the grid's points into SVG paths, whose unit is one step of the grid.
+import ../rules/grid { Point }
 import ../rules/mesh { Mesh }
 
 pub data Spot { x: F64, y: F64 }
 
 pub fn Spot.text(self) -> Text { "{@x.round_to(2)} {@y.round_to(2)}" }
+
+pub fn Spot.nearest_point(self) -> Point { Point { x: whole_steps(@x), y: whole_steps(@y) } }
+
+fn whole_steps(distance: F64) -> Int { distance.round().to_int_clamped(-10_000, 10_000) }
 
 pub fn Spot.toward(self, other: Spot, share: F64) -> Spot {
   Spot { x: @x + (other.x - @x) * share, y: @y + (other.y - @y) * share }

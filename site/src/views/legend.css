@@ -21,3 +21,5 @@ li { display: flex; align-items: center; gap: 0.4rem; margin: 0 }
   background: repeating-linear-gradient(-45deg, var(--steep) 0 2px, #ffd3c4 2px 5px);
   border: 1.5px solid var(--steep);
 }
+
+.reading { max-width: none; margin: 0; padding-inline: 1rem; font-size: 0.85rem; font-variant-numeric: tabular-nums; text-align: center }

@@ -1,5 +1,6 @@
 // Says what the lines and colours of the plan mean.
 import ../editor
+import ../probe
 import ../words { percent }
 
 pub view Legend() {
@@ -10,4 +11,10 @@ pub view Legend() {
     <li><span class="key hatched"></span>"Steeper than {percent(editor.plan.slopes.most)}"</li>
     <li>"Heights are in mm above the slab"</li>
   </ul>
+}
+
+pub view Reading() {
+  <p class="reading" class.muted={probe.reading is none}>
+    {probe.reading else "Point at the floor to read its height, and to follow its water."}
+  </p>
 }

@@ -5,6 +5,7 @@ import ../dragging
 import ../drawing/frame { Frame, frame_for }
 import ../drawing/outline { Spot }
 import ../editor
+import ../probe
 import ../rules/arranging { Handle, handles_of, moved }
 import ../rules/fixture { Fixture }
 import ../rules/grid { Point }
@@ -12,10 +13,11 @@ import ../words { metres }
 import ./finding_marks { FindingMarks }
 import ./fixture_picture { Label, Shape, in_drawing_order }
 import ./floor_picture { Ground, Walls }
+import ./water { RunningWater, Trickle }
 
 live frame = frame_for(editor.plan.room)
 
-pub view PlanView() {
+pub view PlanView(is_wet: Bool) {
   live fixtures = in_drawing_order(editor.plan.fixtures)
 
   <Zoomable label="Floor plan" fills={true} most={4.0}>
@@ -29,8 +31,14 @@ pub view PlanView() {
       role="group"
       aria-label="Fixtures"
     >
-      <g on.pointerdown={if not editor.is_on_trial { editor.select(none) }}>
-        <Ground frame={@frame}/>
+      <g
+        on.pointerdown={press_floor(event)}
+        on.pointermove={probe.move_to(spot_under(event))}
+        on.pointerleave={if not event.touch { probe.move_to(none) }}
+      >
+        <Ground frame={@frame} shows_arrows={not is_wet}/>
+        if is_wet { <RunningWater/> }
+        <Trickle/>
         <Walls frame={@frame}/>
       </g>
       for fixture in @fixtures { <Piece fixture={fixture}/> }
@@ -54,6 +62,12 @@ pub view PlanView() {
 fn spot_under(event: PointerEvent) -> Spot? {
   box = try page.rect("#plan")
   @frame.spot_under(event.client_x - box.x, event.client_y - box.y, box.width, box.height)
+}
+
+// A finger can't hover, so a tap probes the floor too.
+fn press_floor(event: PointerEvent) {
+  if not editor.is_on_trial { editor.select(none) }
+  probe.move_to(spot_under(event))
 }
 
 view Piece(fixture: Fixture) {

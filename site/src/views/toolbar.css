@@ -8,3 +8,5 @@
 
 .toolbar > * { flex: none }
 .muted { margin-inline-end: 0.2rem; font-size: 0.85rem }
+.far { display: flex; gap: 0.4rem; margin-inline-start: auto }
+.far :global([aria-pressed="true"]) { background: var(--primary); color: var(--primary-foreground) }

@@ -20,8 +20,9 @@ fn add(kind: Kind) {
   if editor.selected is some(fixture) { Window.focus("fixture-{fixture.id}") }
 }
 
-pub view Toolbar() {
-  <div class="toolbar" role="group" aria-label="Add to the plan">
+// Its children go at the far end.
+pub view Toolbar(children: view()) {
+  <div class="toolbar" role="group" aria-label="Tools">
     <span class="muted">"Add"</span>
     for kind in Kind.all {
       <button class="small" aria-label="Add {kind.title.lower_ascii()}" on.click={add(kind)}>
@@ -29,5 +30,6 @@ pub view Toolbar() {
         {kind.title}
       </button>
     }
+    <div class="far">children()</div>
   </div>
 }

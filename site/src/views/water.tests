@@ -1,0 +1,35 @@
+import test_tabs { css }
+import ../pages { enter, open_with, point_to }
+import ../rules/samples { corridor, corridor_to_pool }
+
+with test_tabs
+
+test "pointing at the floor reads its height and slope, and traces its water" {
+  tab = open_with(corridor_to_pool(35))
+  point_to(tab, 5, 7)
+  expect tab.texts(css(".reading"))
+    == ["0.5 m east, 0.7 m south · +45 mm · falls 1.0% · runs to Channel"]
+  expect tab.attribute(css(".trickle"), "d") == "M5 7L4 7L3 7L2 7L1 7L0 7"
+  point_to(tab, 26, 7)
+  expect tab.texts(css(".reading"))
+    == ["2.6 m east, 0.7 m south · +45 mm · falls 2.5% · ends in a puddle"]
+  point_to(tab, 35, 7)
+  expect tab.count(css(".trickle")) == 0
+}
+
+test "a reading goes when the room shrinks from under it" {
+  tab = open_with(corridor([]))
+  tab.finger_down(css("#plan"), 35.0, 7.0)
+  tab.finger_up()
+  expect tab.count(css(".trickle")) == 1
+  enter(tab, "Room width", "2")
+  expect tab.count(css(".trickle")) == 0 and tab.is_visible("Channel on the plan")
+}
+
+test "running water takes the place of the arrows" {
+  tab = open_with(corridor([]))
+  tab.click("Run the water")
+  expect tab.count(css(".drops")) == 3 and tab.count(css(".arrows")) == 0
+  tab.click("Run the water")
+  expect tab.count(css(".drops")) == 0 and tab.count(css(".arrows")) == 1
+}
