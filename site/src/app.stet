@@ -7,6 +7,7 @@ import widgets/tooltips
 import ./editor
 import ./views/inspector { Inspector }
 import ./views/legend { Legend, Reading }
+import ./views/model_view { ModelTools, ModelView }
 import ./views/plan_view { PlanView }
 import ./views/results { Catchments, FindingList, Totals }
 import ./views/settings { RoomSettings }
@@ -15,6 +16,7 @@ import ./views/toolbar { Toolbar }
 
 table Screen | title: Str {
   plan       | "Plan"
+  model      | "3D"
   sheet      | "Setting-out sheet"
 }
 
@@ -111,14 +113,19 @@ view Bar() {
 view Workspace() {
   <div class="workspace">
     <section class="stage" aria-label="Picture">
-      <Toolbar>
-        <button class="small" aria-pressed={@is_wet} on.click={@is_wet = not @is_wet}>
-          <Icon name={icons.shower_head}/>"Run the water"
-        </button>
-      </Toolbar>
-      <div class="picture"><PlanView is_wet={@is_wet}/></div>
-      <Reading/>
-      <Legend/>
+      if @screen == :model {
+        <ModelTools/>
+        <div class="picture"><ModelView/></div>
+      } else {
+        <Toolbar>
+          <button class="small" aria-pressed={@is_wet} on.click={@is_wet = not @is_wet}>
+            <Icon name={icons.shower_head}/>"Run the water"
+          </button>
+        </Toolbar>
+        <div class="picture"><PlanView is_wet={@is_wet}/></div>
+        <Reading/>
+        <Legend/>
+      }
     </section>
     <aside class="panel" aria-label="Results and settings">
       <Totals/>
