@@ -5,9 +5,11 @@ import widgets/tabs
 import widgets/toasts
 import widgets/tooltips
 import ./editor
+import ./views/help { Help }
 import ./views/inspector { Inspector }
 import ./views/legend { Legend, Reading }
 import ./views/model_view { ModelTools, ModelView }
+import ./views/plan_files { PlanFiles }
 import ./views/plan_view { PlanView }
 import ./views/results { Catchments, FindingList, Totals }
 import ./views/settings { RoomSettings }
@@ -64,6 +66,11 @@ view Page() {
     on.keydown={if @listener.press(event, @commands) is some(shortcut) { run(shortcut) }}
   >
     <Bar/>
+    if editor.is_saved_plan_unreadable {
+      <p class="alert warning" role="alert">
+        "The plan that was saved here couldn't be read, so this is an example."
+      </p>
+    }
     <main>
       <tabs.Panel id="screens" class="screen">
         if @screen == :sheet { <Sheet/> } else { <Workspace/> }
@@ -106,6 +113,8 @@ view Bar() {
       >
         <Icon name={icons.redo_2}/>
       </button>
+      <PlanFiles/>
+      <Help><shortcuts.Sheet commands={@commands}/></Help>
     </div>
   </header>
 }

@@ -127,3 +127,12 @@ test "the plan can still be changed when the browser's storage is full" {
   tab.click("Add block")
   expect tab.is_visible("Block 1 on the plan")
 }
+
+test "the help opens, and its Escape doesn't reach the plan" {
+  tab = open_with(small_spa())
+  tab.click("Pool on the plan")
+  tab.click("How it works")
+  expect tab.has_text(css("dialog"), "never changed")
+  tab.press("escape")
+  expect tab.count(css("dialog")) == 0 and tab.is_visible("Edge height")
+}

@@ -23,6 +23,7 @@ var selected_id: u32? = none
 pub live plan: Plan = @trial else @saved.value
 pub live selected: Fixture? = @plan.fixtures.first_where(it => it.id == @selected_id)
 pub live is_on_trial = @trial is not none
+pub live is_saved_plan_unreadable = @saved.is_unreadable
 pub live can_undo = @history.can_undo()
 pub live can_redo = @history.can_redo()
 

@@ -1,0 +1,48 @@
+import test_tabs { BrowserTab, css, open_blank_tab }
+import ../pages { open_with, saved_plan }
+import ../rules/samples { corridor, corridor_to_pool }
+
+with test_tabs
+
+fn choose_file(tab: BrowserTab, bytes: [u8]) {
+  tab.add_file("floor.json", "application/json", bytes)
+  tab.type(css("input[type=file]"), "floor.json")
+}
+
+test "a downloaded plan opens again" {
+  tab = open_with(corridor_to_pool(35))
+  tab.click("Download the plan")
+  [file] = tab.downloads() else panic("not one download")
+  tab.click("Start from")
+  tab.click("Empty room")
+  expect file.name == "New floor.json" and tab.is_visible("Floor with no drain")
+  choose_file(tab, file.body)
+  expect saved_plan(tab) == corridor_to_pool(35) and tab.is_visible("Puddle by Pool")
+}
+
+test "a file that isn't a sound plan changes nothing" {
+  tab = open_with(corridor([]))
+  colliding = json.encode(corridor_to_pool(70)).replace(`"left":30`, `"left":0`)
+  for text in ["", "[1]", colliding] {
+    choose_file(tab, text.bytes)
+    expect saved_plan(tab) == corridor([]) and tab.is_disabled("Undo")
+  }
+
+  expect tab.is_visible("floor.json isn't a plan that this page can read.")
+}
+
+test "Undo brings back the plan that an example replaced" {
+  tab = open_with(corridor([]))
+  tab.click("Start from")
+  tab.click("Plunge room")
+  expect saved_plan(tab).name == "Plunge room"
+  tab.click("Undo")
+  expect saved_plan(tab) == corridor([])
+}
+
+test "the page says so if what it saved can't be read" {
+  tab = open_blank_tab()
+  tab.store(:local, "plan", "nonsense")
+  tab.visit("/")
+  expect tab.is_visible("The plan that was saved here couldn't be read, so this is an example.")
+}
