@@ -12,7 +12,7 @@ var last_drag: Drag? = none
 var refused: Fixture? = none
 
 // A drag ends with its trial, which Escape, Undo or another tab may drop at any time.
-live drag: Drag? = if editor.is_on_trial { @last_drag } else { none }
+live drag: Drag? = if editor.trial_reason == :drag { @last_drag } else { none }
 
 pub live is_dragging = @drag is not none
 
@@ -22,7 +22,7 @@ pub live blocked: Fixture? = if @is_dragging { @refused } else { none }
 pub fn grab(pointer: Int, fixture: Fixture, handle: Handle?, from: Spot) {
   if editor.is_on_trial { return }
   editor.select(fixture.id)
-  editor.try_out(editor.plan)
+  editor.try_out(editor.plan, :drag)
   @last_drag = Drag { pointer, fixture, handle, from, shift: Point { x: 0, y: 0 } }
   @refused = none
 }
@@ -45,16 +45,14 @@ pub fn pull(pointer: Int, to: Spot) {
   }
 
   @refused = none
-  editor.try_out(next)
+  editor.try_out(next, :drag)
 }
 
 // If the pointer is over a place that's refused, the fixture stays where it last could be.
 pub fn release(pointer: Int) {
   if @drag?.pointer == pointer { editor.keep_trial() }
-  if not editor.is_on_trial { @last_drag = none }
 }
 
 pub fn cancel(pointer: Int) {
   if @drag?.pointer == pointer { editor.drop_trial() }
-  if not editor.is_on_trial { @last_drag = none }
 }

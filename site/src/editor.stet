@@ -16,12 +16,16 @@ import ./words { refusal_text }
 live saved = storage.slot("plan", Example.hall.plan(), on.outside_change: take_outside_change())
 var history = undo.History<Plan>.new(max_steps: 200)
 
-// A change that's being tried out, as in a drag. It's shown, but isn't saved until it's kept.
-var trial: Plan? = none
+// A trial is a change that's shown, but isn't saved until it's kept. Any other change drops it.
+pub type Reason = drag | search
+data Trial { plan: Plan, reason: Reason }
+
+var trial: Trial? = none
 var selected_id: u32? = none
 
-pub live plan: Plan = @trial else @saved.value
+pub live plan: Plan = @trial?.plan else @saved.value
 pub live selected: Fixture? = @plan.fixtures.first_where(it => it.id == @selected_id)
+pub live trial_reason: Reason? = @trial?.reason
 pub live is_on_trial = @trial is not none
 pub live is_saved_plan_unreadable = @saved.is_unreadable
 pub live can_undo = @history.can_undo()
@@ -79,7 +83,7 @@ pub fn remove_selected() {
   @selected_id = none
 }
 
-pub fn try_out(next: Plan) { @trial = next }
+pub fn try_out(next: Plan, reason: Reason) { @trial = Trial { plan: next, reason } }
 
 pub fn keep_trial() { replace(@plan) }
 

@@ -7,6 +7,7 @@ import ../drawing/frame { hue_of }
 import ../editor
 import ../rules/findings { to_mm }
 import ../words { area_text }
+import ./search_button { SearchButton }
 
 pub view Totals() {
   live mortar = editor.mortar
@@ -22,7 +23,7 @@ pub view Totals() {
   </section>
 }
 
-pub view FindingList(can_select: Bool = true) {
+pub view FindingList(can_edit: Bool = true) {
   live count = editor.findings.size
 
   <section>
@@ -37,12 +38,13 @@ pub view FindingList(can_select: Bool = true) {
       }
     </h2>
     if @count > 0 {
+      if can_edit and not editor.plan.drains().is_empty() { <SearchButton/> }
       <ol class="findings">
         for i, finding in editor.findings key i {
           <FindingRow
             number={i + 1}
             advice={advice_on(finding, editor.plan.slopes)}
-            can_select={can_select}
+            can_edit={can_edit}
           />
         }
       </ol>
@@ -50,7 +52,7 @@ pub view FindingList(can_select: Bool = true) {
   </section>
 }
 
-view FindingRow(number: Int, advice: Advice, can_select: Bool) {
+view FindingRow(number: Int, advice: Advice, can_edit: Bool) {
   <li class="finding-{advice.fault.name}">
     <span class="number-badge">"{number}"</span>
     <div>
@@ -58,7 +60,7 @@ view FindingRow(number: Int, advice: Advice, can_select: Bool) {
       <p class="reason">{advice.reason}</p>
       <p class="remedy">
         {advice.remedy}
-        if can_select and advice.subject is some(id) and editor.plan.find(id) is some(subject) {
+        if can_edit and advice.subject is some(id) and editor.plan.find(id) is some(subject) {
           " "
           <button class="link" on.click={editor.select(id)}>"Select {subject.name}"</button>
         }

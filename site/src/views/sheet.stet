@@ -37,7 +37,7 @@ pub view Sheet() {
       </header>
       <SheetPlan/>
       <Quantities/>
-      <FindingList can_select={false}/>
+      <FindingList can_edit={false}/>
       <FixedHeights/>
       <section>
         <h2>"Marks on the walls"</h2>

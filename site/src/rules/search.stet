@@ -1,0 +1,85 @@
+// Looks for better places for the drains, by trying long moves and then shorter and shorter ones.
+// It takes one try at a time, so that the page can show its progress and be stopped.
+import ./arranging { moved }
+import ./findings { Finding, findings_of, to_mm }
+import ./fixture { Fixture }
+import ./floor { Floor }
+import ./grid { Point }
+import ./mesh { Mesh }
+import ./plan { Plan }
+
+const longest_stride = 16
+
+const directions = [(1, 0), (0, 1), (-1, 0), (0, -1), (1, 1), (-1, 1), (-1, -1), (1, -1)]
+
+pub type Search {
+  pub readonly best: Plan,
+  pub readonly trouble: Int,
+  mesh: Mesh,
+  stride: Int = longest_stride,
+  // Which move of which drain is next, and how many in a row have been no help.
+  move: Size = 0,
+  misses: Size = 0,
+}
+
+pub fn Search.new(floor: Floor) -> Search {
+  claim result.best == floor.plan
+
+  Search { best: floor.plan, trouble: trouble_in(floor), mesh: floor.surface.mesh }
+}
+
+pub fn Search.is_over(self) -> Bool { @trouble == 0 or @stride == 0 }
+
+pub fn Search.try_next(edit self) {
+  claim @trouble <= old @trouble
+
+  // No height changes, and nothing but a drain is touched at all.
+  claim every was in old @best.fixtures {
+    any now in @best.fixtures {
+      now == was or (was.kind.is_drain and now == Fixture { ..was, rect: now.rect })
+    }
+  }
+
+  drains = @best.drains()
+  if @misses >= drains.size * directions.size {
+    (@stride, @move, @misses) = (@stride / 2, 0, 0)
+    return
+  }
+
+  fixture = drains[@move / directions.size % drains.size]
+  (east, south) = directions[@move % directions.size]
+  shift = Point { x: east * @stride, y: south * @stride }
+  var next = copy @best
+  if try_shift(edit next, fixture, shift) {
+    trouble = trouble_in(Floor.on_mesh(next, @mesh))
+    if trouble < @trouble {
+      // The same move is tried again, since it helped.
+      (@best, @trouble, @misses) = (next, trouble, 0)
+      return
+    }
+  }
+
+  (@move, @misses) = (@move + 1, @misses + 1)
+}
+
+fn try_shift(edit plan: Plan, fixture: Fixture, shift: Point) -> Bool {
+  plan.put(moved(fixture, fixture.rect.corner().plus(shift), plan.room)) catch _ { return false }
+  true
+}
+
+// It's zero only if there are no findings. A millimetre of error counts as a quarter of a square
+// metre.
+fn trouble_in(floor: Floor) -> Int {
+  findings_of(floor).sum(finding => {
+    (area, error_mm) = size_of(finding, floor.plan.slopes.most)
+    1 + area + 100 * max(error_mm, 0)
+  })
+}
+
+fn size_of(finding: Finding, limit: Int) -> (Int, Int) {
+  match finding {
+    :puddle(puddle) => (puddle.area, puddle.hold.map(it => to_mm(it.needed - it.height)) else 0)
+    :steep(steep) => (steep.area, steep.high.level - steep.low.level - to_mm(limit * steep.run))
+    :step(step) => (0, to_mm(step.rise))
+  }
+}

@@ -1,0 +1,29 @@
+import ../examples { Example }
+import ./samples { corridor_to_pool, drain, plan_of, rect, thing }
+
+fn searched(plan: Plan) -> Plan {
+  var search = Search(Floor(plan))
+  while not search.is_over() { search.try_next() }
+  search.best
+}
+
+test "a drain is moved away from a pool that's too close" {
+  plan = plan_of(40, 10, [drain(27, 5), thing(:pool, rect(30, 0, 10, 10), 70)])
+  best = searched(plan)
+  expect findings_of(Floor(best)) == [] and best.fixtures[0].rect.left <= 18
+}
+
+test "a sound plan is left alone, and so is one that has no drains" {
+  expect searched(corridor_to_pool(70)) == corridor_to_pool(70)
+  expect searched(plan_of(20, 20, [])) == plan_of(20, 20, [])
+}
+
+test "it gives up on a pool that no place can suit" {
+  expect searched(corridor_to_pool(160)) == corridor_to_pool(160)
+}
+
+test "every example that has drains can be put right by moving them" {
+  set_time_limit(120s)
+  example = each(Example.hall, Example.gallery, Example.rotunda)
+  expect findings_of(Floor(searched(example.plan()))) == []
+}

@@ -1,0 +1,58 @@
+import test_tabs { becomes_true, wait }
+import ../pages { enter, open_with, saved_fixture, saved_plan }
+import ../rules/plan { Plan }
+import ../rules/samples { corridor_to_pool, drain, plan_of, rect, thing }
+
+with test_tabs
+
+const find = "Find better places for the drains"
+
+fn cramped() -> Plan {
+  plan_of(40, 10, [drain(27, 5), thing(:pool, rect(30, 0, 10, 10), 70)])
+}
+
+// Moving the drain west helps, but can never be enough.
+fn hopeless() -> Plan {
+  plan_of(40, 10, [drain(27, 5), thing(:pool, rect(30, 0, 10, 10), 150)])
+}
+
+test "the drains find better places, in one step that can be undone" {
+  tab = open_with(cramped())
+  tab.click(find)
+  expect becomes_true(5s, () => tab.is_visible("The drains have moved, and the floor now works."))
+  expect saved_plan(tab).fixtures.map(it => it.level) == [40, 70] and saved_plan(tab) != cramped()
+  tab.click("Undo")
+  expect saved_plan(tab) == cramped() and tab.is_disabled("Undo")
+}
+
+test "it says so when there's nothing better" {
+  tab = open_with(corridor_to_pool(160))
+  tab.click(find)
+  expect becomes_true(
+    5s,
+    () => tab.is_visible("No better places were found. Try another drain, or other heights."),
+  )
+  expect tab.is_disabled("Undo")
+}
+
+test "Stop keeps the best so far, and Escape keeps nothing" {
+  tab = open_with(hopeless())
+  tab.click(find)
+  wait(200ms)
+  tab.press("escape")
+  wait(2s)
+  expect saved_plan(tab) == hopeless() and tab.is_visible(find)
+  tab.click(find)
+  wait(200ms)
+  tab.click("Stop looking")
+  expect saved_fixture(tab, 1).rect.left < 27
+}
+
+test "a change during the search ends it, and isn't overwritten" {
+  tab = open_with(hopeless())
+  tab.click(find)
+  wait(100ms)
+  enter(tab, "Least slope", "1.5")
+  wait(3s)
+  expect saved_plan(tab).slopes.least == 15 and saved_plan(tab).fixtures == hopeless().fixtures
+}
