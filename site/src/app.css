@@ -15,7 +15,7 @@ h1 :global(svg) { color: var(--primary-text) }
 .screen { margin: 0; padding: 0 }
 
 .stage { display: flex; flex-direction: column; min-width: 0; min-height: 0 }
-.picture { position: relative; overflow: hidden; height: min(80vw, 70dvh) }
+.picture { position: relative; overflow: hidden; height: min(92vw, 70dvh) }
 
 .panel { border-top: 1px solid var(--border); background: var(--card); font-size: 0.9rem }
 .panel > :global(section) { display: grid; gap: 0.6rem; padding: 0.9rem 1rem; border-bottom: 1px solid var(--border) }

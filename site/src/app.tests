@@ -136,3 +136,17 @@ test "the help opens, and its Escape doesn't reach the plan" {
   tab.press("escape")
   expect tab.count(css("dialog")) == 0 and tab.is_visible("Edge height")
 }
+
+test "every screen fits a phone" {
+  tab = open_tab("/")
+  tab.resize(360, 740)
+  for screen in ["Plan", "3D", "Setting-out sheet"] {
+    tab.click(screen)
+    expect not tab.overflows_horizontally(css("html"))
+  }
+}
+
+test "nothing that's clicked or typed at random breaks the page" {
+  set_time_limit(120s)
+  open_with(small_spa()).run_random_steps(120)
+}

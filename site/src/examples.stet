@@ -60,7 +60,7 @@ fn gallery_items() -> List<Item> {
     item("West screen", :block, (23, 0, 1, 14)),
     item("East screen", :block, (46, 0, 1, 14)),
     item("Sauna", :block, (48, 28, 22, 16)),
-    item("Foot bath", :pool, (30, 36, 18, 8), 76),
+    item("Foot bath", :pool, (30, 36, 18, 8), 84),
     item("Entrance", :door, (0, 26, 0, 10), 85),
   ]
 }

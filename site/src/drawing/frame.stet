@@ -6,8 +6,10 @@ import ./outline { Spot }
 // `unit` is about a hundredth of the picture's width, and sizes whatever isn't drawn to scale.
 pub data Frame { room: Room, unit: F64, margin: F64, width: F64, height: F64 }
 
-pub fn frame_for(room: Room) -> Frame {
-  unit = max(max(F64(room.width), F64(room.depth) * 1.4), 30.0) / 100.0
+// On a phone, words and symbols have to be larger against the room, to be read and touched.
+pub fn frame_for(room: Room, is_on_phone: Bool = false) -> Frame {
+  unit = max(max(F64(room.width), F64(room.depth) * 1.4), 30.0)
+    / if is_on_phone { 56.0 } else { 100.0 }
   margin = wall_thickness + 5.5 * unit
   Frame {
     room,
@@ -32,7 +34,7 @@ pub fn Frame.spot_under(self, x: F64, y: F64, element_width: F64, element_height
 }
 
 // These are OKLCH hues. They keep clear of blue and red, which mean puddles and steep ground.
-const hues = [165, 85, 305, 125, 355, 195, 60, 328]
+const hues = [165, 85, 305, 0, 200, 125, 55, 330]
 
 // A drain's colour goes by its place among the drains.
 pub fn hue_of(plan: Plan, drain: u32) -> Int {

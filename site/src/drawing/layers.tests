@@ -1,4 +1,7 @@
-import ../rules/samples { corridor, corridor_to_pool, drain, plan_of, rect, thing }
+import ../rules/plan { Slopes }
+import ../rules/samples {
+  Piece, corridor, corridor_to_pool, drain, generated_plan, plan_of, rect, thing,
+}
 
 // The corners of the straight lines in an edge or a ridge.
 fn spots_in(path: Str) -> List<Spot> {
@@ -50,4 +53,10 @@ test "a single cell is still drawn" {
 
 test "arrows point downhill" {
   expect layers_of(Floor(corridor([]))).arrows.starts_with("M2 2L1.23 2M")
+}
+
+test "any plan can be drawn" (pieces: List<Piece>, slopes: Slopes) {
+  layers = layers_of(Floor(generated_plan(pieces, slopes)))
+  outlines = [layers.puddles, layers.steep] + layers.contours.map(it => it.outline)
+  expect not outlines.any(it => it.area.contains("NaN")) and not layers.ridges.contains("NaN")
 }

@@ -55,6 +55,9 @@ fn crest(floor: Floor, headings: [Spot?], cell: Size, step: Int) -> F64? {
     return none
   }
 
+  // The creases round ground that's too steep would only clutter its hatching.
+  if [cell, cell + step].any(it => floor.surface.demands[it].conflict() is not none) { return none }
+
   // The crest is where the slopes on either side would meet.
   heights = floor.surface.heights
   before = F64(heights[cell] - heights[cell - step])

@@ -23,6 +23,9 @@ pub fn place_tags(findings: [Finding], fixtures: [Fixture], frame: Frame) -> Lis
   for index, finding in findings {
     (fault, words, spot) = summary_of(finding)
     text = "{index + 1} · {words}"
+
+    // A tag stands clear of its own place, which may be a puddle that's smaller than it is.
+    taken.push(Patch { middle: spot, half_width: frame.unit, half_height: frame.unit })
     half_width = (0.37 * F64(text.char_count()) + 0.9) * frame.unit
     patch =
       clear_patch(Patch { middle: spot, half_width, half_height: 1.15 * frame.unit }, taken, frame)

@@ -14,7 +14,7 @@
 
 .coping { fill: #f6f0e1; stroke: #9a8d72; stroke-width: calc(var(--unit) * 0.12) }
 .water { fill: #177a86; stroke: #0f5d68; stroke-width: calc(var(--unit) * 0.2) }
-.block { fill: var(--wall) }
+.block { fill: var(--wall); stroke: var(--wall); stroke-width: calc(var(--unit) * 0.1) }
 .sill { fill: #dcb06a; stroke: #7a5a22; stroke-width: calc(var(--unit) * 0.12) }
 
 .label { font-weight: 650; pointer-events: none }
@@ -24,9 +24,9 @@
 
 .on-floor, .on-water {
   paint-order: stroke;
-  stroke-width: 0.25em;
+  stroke-width: 0.32em;
   stroke-linejoin: round;
 }
 
-.on-floor { fill: #16302f; stroke: rgb(255 255 255 / 0.75) }
+.on-floor { fill: #16302f; stroke: rgb(255 255 255 / 0.85) }
 .on-water { stroke: #177a86 }

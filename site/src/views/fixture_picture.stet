@@ -114,9 +114,10 @@ pub view Label(fixture: Fixture, frame: Frame) {
         } else {
           F64(fixture.rect.top) - 4.2 * frame.unit
         }
-        <text class="on-floor" x={@middle.x} y={y}>
+        x = max(min(@middle.x, F64(frame.room.width) - 5.0 * frame.unit), 5.0 * frame.unit)
+        <text class="on-floor" x={x} y={y}>
           "{fixture.name} "<tspan class="figure">"+{fixture.level}"</tspan>
-          <tspan class="figure" x={@middle.x} dy="1.2em">
+          <tspan class="figure" x={x} dy="1.2em">
             {area_text(editor.areas.by_drain.get(fixture.id) else 0)}
           </tspan>
         </text>

@@ -16,7 +16,7 @@ pub view Inspector() {
     } else {
       <p class="hint">
         <Icon name={icons.move}/>
-        "Drag a drain to reshape the floor. Select a drain, a door or a pool to fix its height."
+        "Drag a drain on the plan to reshape the floor. Select a drain, door or pool to fix its height."
       </p>
     }
   </section>

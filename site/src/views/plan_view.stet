@@ -15,7 +15,20 @@ import ./fixture_picture { Label, Shape, in_drawing_order }
 import ./floor_picture { Ground, Walls }
 import ./water { RunningWater, Trickle }
 
-live frame = frame_for(editor.plan.room)
+// Zoomable shrinks a picture to fit, but never enlarges one.
+const natural_width = 4000.0
+
+const phone = "(max-width: 36rem)"
+
+var is_on_phone = Window.matches_media(phone)
+live frame = frame_for(editor.plan.room, is_on_phone: @is_on_phone)
+
+task follow_window {
+  loop {
+    await Window.wait_for(["resize"])
+    @is_on_phone = Window.matches_media(phone)
+  }
+}
 
 pub view PlanView(is_wet: Bool) {
   live fixtures = in_drawing_order(editor.plan.fixtures)
@@ -24,8 +37,8 @@ pub view PlanView(is_wet: Bool) {
     <svg
       id="plan"
       viewBox={@frame.view_box()}
-      width={@frame.width * 20.0}
-      height={@frame.height * 20.0}
+      width={natural_width}
+      height={natural_width * @frame.height / @frame.width}
       style.--unit="{@frame.unit}px"
       class.dragging={dragging.is_dragging}
       role="group"

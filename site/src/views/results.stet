@@ -88,12 +88,14 @@ fn shares() -> List<Share> {
   rows
 }
 
+// It can't be sorted, since a heading would move from under a click as the findings above it
+// change.
 pub view Catchments() {
   live rows = shares()
   live columns = [
-    data_table.column("name", "Outlet", width: 130),
-    data_table.column("level", "Height", width: 90, numeric: true),
-    data_table.column("area", "Area", width: 110, numeric: true),
+    data_table.column("name", "Outlet", sortable: false, width: 130),
+    data_table.column("level", "Height", sortable: false, width: 90, numeric: true),
+    data_table.column("area", "Area", sortable: false, width: 110, numeric: true),
   ]
   live table = data_table.table(
     @rows,

@@ -31,6 +31,6 @@ p { margin: 0; color: var(--muted-foreground); font-size: 0.9rem }
 
 @media print {
   .controls { display: none }
-  .desk, .sheet { display: block; padding: 0; border: 0 }
+  .desk, .sheet { display: block; padding: 0 0.375rem; border: 0 }
   .sheet > :global(*) { margin-bottom: 1.25rem }
 }

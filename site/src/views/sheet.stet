@@ -43,7 +43,8 @@ pub view Sheet() {
         <h2>"Marks on the walls"</h2>
         <p>
           "Strike a level line round the room, {@plan.job.line_mm} mm above the slab, and measure down "
-          "from it in millimetres. Snap a straight line from each mark to the next."
+          "from it in millimetres, to the top of the tile or of the mortar. "
+          "Snap a straight line from each mark to the next."
         </p>
         <div class="walls">
           for i, wall in @walls key i {

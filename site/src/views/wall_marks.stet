@@ -22,8 +22,8 @@ pub view WallMarks(wall: Wall, job: Job, highest: Int) {
   live columns = [
     ("along", if wall.runs_east() { "From west" } else { "From north" }),
     ("height", "Floor"),
-    ("to_tile", "Line to tile"),
-    ("to_mortar", "Line to mortar"),
+    ("to_tile", "To tile"),
+    ("to_mortar", "To mortar"),
   ].map(
     ((field, label)) => data_table.column(field, label, sortable: false, width: 76, numeric: true)
   )
