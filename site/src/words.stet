@@ -24,6 +24,8 @@ pub fn refusal_text(refusal: Refusal) -> Text {
   match refusal {
     :out_of_place(name) => "{name} wouldn't fit in the room."
     :collision(name, other) => "{name} would run into {other}."
+    :corner(name, other) =>
+      "{name} would only touch {other} at a corner. Overlap them, or leave a gap."
     :no_space(kind) => "There's no clear space for a new {kind.title.lower_ascii()}."
     :full => "A plan can hold {most_fixtures} things."
   }

@@ -83,6 +83,15 @@ pub fn squares_round(point: Point) -> [Point; 4] {
   [Point { x: x - 1, y: y - 1 }, Point { x, y: y - 1 }, Point { x: x - 1, y }, point]
 }
 
+// Two solids that touch only at a corner would share a cell, through which water would seem to
+// pass.
+pub fn meet_at_corner(a: Fixture, b: Fixture) -> Bool {
+  a.kind is :block | :pool
+    and b.kind is :block | :pool
+    and (a.rect.right == b.rect.left or b.rect.right == a.rect.left)
+    and (a.rect.bottom == b.rect.top or b.rect.bottom == a.rect.top)
+}
+
 // One point can't have two fixed heights, and a block mustn't bury a drain or a door. A block may
 // overlap another block or a pool, which is how odd shapes are made.
 pub fn collide(a: Fixture, b: Fixture) -> Bool {
@@ -90,7 +99,10 @@ pub fn collide(a: Fixture, b: Fixture) -> Bool {
     every point: Point { not (a.holds(point) and b.holds(point)) }
   }
 
-  if a.kind.is_solid and b.kind.is_solid and not (a.is_pool() and b.is_pool()) { return false }
+  if a.kind.is_solid and b.kind.is_solid and not (a.is_pool() and b.is_pool()) {
+    return meet_at_corner(a, b)
+  }
+
   for y in max(a.rect.top, b.rect.top)..min(a.rect.bottom, b.rect.bottom) + 1 {
     invariant every point: Point { point.y >= y or not (a.holds(point) and b.holds(point)) }
 

@@ -1,4 +1,5 @@
-import ./samples { at, plan_of, rect, thing }
+import ./plan { Slopes }
+import ./samples { Piece, at, generated_plan, plan_of, rect, thing }
 
 fn mesh_of(fixtures: [Fixture]) -> Mesh {
   plan = plan_of(20, 10, fixtures)
@@ -27,4 +28,28 @@ test "links run along a thin wall, but never through it or across its corner" {
   expect are_linked(mesh, at(10, 2), at(10, 3)) and are_linked(mesh, at(10, 6), at(11, 6))
   expect not are_linked(mesh, at(10, 2), at(11, 2)) and not are_linked(mesh, at(9, 2), at(12, 3))
   expect not are_linked(mesh, at(10, 0), at(11, 0)) and not are_linked(mesh, at(10, 5), at(11, 6))
+}
+
+// The proofs are about links, so they'd say nothing of a pair of neighbours that had none.
+test "each square of floor has its corners linked, and every link is over floor" (
+  pieces: List<Piece>,
+) {
+  plan = generated_plan(pieces, Slopes { least: 10, most: 25 })
+  mesh = Mesh(plan.room, plan.fixtures)
+  pairs = Set.of(mesh.links.map(it => (it.b, it.a)))
+  for square in rect(0, 0, plan.room.width - 1, plan.room.depth - 1).points() {
+    if plan.fixtures.any(it => it.covers(square)) { continue }
+    corners = rect(square.x, square.y, 1, 1).points().map(it => plan.room.cell_at(it))
+    expect corners.all(a => corners.all(b => a >= b or pairs.has((a, b))))
+  }
+
+  for link in mesh.links {
+    (a, b) = (plan.room.point_of(link.a), plan.room.point_of(link.b))
+    expect F64(link.length).is_near(100.0 * F64(a.x - b.x).hypot(F64(a.y - b.y)), 0.5)
+    if a.x == b.x or a.y == b.y { continue }
+    for tenth in [1, 4, 6, 9] {
+      under = at((a.x * tenth + b.x * (10 - tenth)) / 10, (a.y * tenth + b.y * (10 - tenth)) / 10)
+      expect not plan.fixtures.any(it => it.covers(under))
+    }
+  }
 }

@@ -1,6 +1,6 @@
 // A plan is all that the tiler decides. The floor is worked out from it, and never changes it.
 import json { Json }
-import ./fixture { Fixture, Kind, Name, collide }
+import ./fixture { Fixture, Kind, Name, collide, meet_at_corner }
 import ./grid { Rect, Room }
 
 pub const most_fixtures = 60
@@ -29,6 +29,7 @@ pub data Job is Json {
 pub type Refusal =
   | out_of_place(name: Text)
   | collision(name: Text, other: Text)
+  | corner(name: Text, other: Text)
   | no_space(Kind)
   | full
 
@@ -72,6 +73,10 @@ pub fn Plan.put(edit self, fixture: Fixture) fails Refusal {
 
   if not fixture.fits(@room) { fail Refusal.out_of_place(fixture.name) }
   if @fixtures.first_where(it => is_in_the_way(it, fixture)) is some(other) {
+    if meet_at_corner(fixture, other) and not (fixture.is_pool() and other.is_pool()) {
+      fail Refusal.corner(fixture.name, other.name)
+    }
+
     fail Refusal.collision(fixture.name, other.name)
   }
 

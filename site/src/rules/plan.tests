@@ -20,6 +20,12 @@ test "a block can overlap a pool, but can't bury a drain" {
   expect plan.put(thing(:block, rect(28, 3, 4, 4))) fails Refusal.collision("Block", "Round drain")
 }
 
+test "blocks may share a side, but not just a corner" {
+  var plan = plan_of(40, 30, [thing(:block, rect(10, 10, 10, 10))])
+  expect plan.put(thing(:block, rect(20, 5, 5, 5))) fails Refusal.corner("Block", "Block")
+  plan.put(thing(:block, rect(20, 6, 5, 5)))
+}
+
 test "a door has to be in a wall, and everything in the room" {
   var plan = plan_of(40, 30, [])
   expect plan.put(thing(:door, rect(5, 5, 9, 0))) fails Refusal.out_of_place("Door")
