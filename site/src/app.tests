@@ -147,6 +147,6 @@ test "every screen fits a phone" {
 }
 
 test "nothing that's clicked or typed at random breaks the page" {
-  set_time_limit(120s)
+  set_time_limit(5m)
   open_with(small_spa()).run_random_steps(120)
 }

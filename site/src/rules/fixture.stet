@@ -65,6 +65,8 @@ fn is_in_oval(rect: Rect, square: Point) -> Bool {
   across = (2 * square.x + 1 - rect.left - rect.right) * rect.depth()
   down = (2 * square.y + 1 - rect.top - rect.bottom) * rect.width()
   size = rect.width() * rect.depth()
+
+  // These bounds show the prover that the squares can't overflow.
   prove across.abs() <= 50_000 and down.abs() <= 50_000
   across * across + down * down <= size * size
 }

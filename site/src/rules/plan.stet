@@ -1,6 +1,6 @@
 // A plan is all that the tiler decides. The floor is worked out from it, and never changes it.
 import json { Json }
-import ./fixture { Fixture, Kind, Name, collide, meet_at_corner }
+import ./fixture { Fixture, Kind, Name, collide, lowest_level, meet_at_corner }
 import ./grid { Rect, Room }
 
 pub const most_fixtures = 60
@@ -11,10 +11,17 @@ pub type Slope = Int where 1 <= it <= steepest_slope
 
 pub data Slopes is Json { least: Slope, most: Slope } where least <= most
 
-pub type TileDepth = Int where 0 <= it <= 30
-pub type Spare = Int where 0 <= it <= 50
-pub type BagYield = Int where 1 <= it <= 1000
-pub type LineHeight = Int where 500 <= it <= 2000
+// No tile is thicker than the lowest height that can be fixed, so it always clears the slab.
+pub const thickest_tile = lowest_level
+pub const most_spare = 50
+pub const largest_bag = 1000
+pub const lowest_line = 500
+pub const highest_line = 2000
+
+pub type TileDepth = Int where 0 <= it <= thickest_tile
+pub type Spare = Int where 0 <= it <= most_spare
+pub type BagYield = Int where 1 <= it <= largest_bag
+pub type LineHeight = Int where lowest_line <= it <= highest_line
 
 // How the floor will be built. None of this changes its shape.
 pub data Job is Json {

@@ -1,7 +1,10 @@
 // The fields for the plan as a whole.
 import ../editor
 import ../rules/grid { Room, longest_side, shortest_side }
-import ../rules/plan { Job, Slope, Slopes, steepest_slope }
+import ../rules/plan {
+  Job, Slope, Slopes, highest_line, largest_bag, lowest_line, most_spare, steepest_slope,
+  thickest_tile,
+}
 import ./measure { Fields, Measure, NameField }
 
 // Each end of the range pushes the other along, so that they can be entered in either order.
@@ -73,15 +76,15 @@ pub view JobSettings() {
       unit={:millimetres}
       amount={@job.tile_mm}
       low={0}
-      high={30}
+      high={thickest_tile}
       on.enter={set_job(Job { ..@job, tile_mm: value })}
     />
     <Measure
       label="Level line"
       unit={:millimetres}
       amount={@job.line_mm}
-      low={500}
-      high={2000}
+      low={lowest_line}
+      high={highest_line}
       on.enter={set_job(Job { ..@job, line_mm: value })}
     />
     <Measure
@@ -89,7 +92,7 @@ pub view JobSettings() {
       unit={:litres}
       amount={@job.bag_litres}
       low={1}
-      high={1000}
+      high={largest_bag}
       on.enter={set_job(Job { ..@job, bag_litres: value })}
     />
     <Measure
@@ -97,7 +100,7 @@ pub view JobSettings() {
       unit={:percent}
       amount={@job.spare_percent}
       low={0}
-      high={50}
+      high={most_spare}
       on.enter={set_job(Job { ..@job, spare_percent: value })}
     />
   </Fields>
