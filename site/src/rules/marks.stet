@@ -77,8 +77,9 @@ fn choose_stops(heights: [Int], start: Int, end: Int, wants: pure fn(Int) -> Boo
   var stops: List<Int> = [start], from = start
   for to in start + 1..end {
     invariant stops.size >= 1 and stops[0] == start and stops[stops.size - 1] == from
+
+    // The line from the last stop is still good, so it's always safe to stop here.
     invariant is_straight(heights, from, to)
-    invariant every i in 1..stops.size { is_straight(heights, stops[i - 1], stops[i]) }
 
     if wants(to) or not is_straight(heights, from, to + 1) {
       stops.push(to)

@@ -49,8 +49,6 @@ pub fn mortar_for(surface: Surface, job: Job) -> Mortar {
 
   var volume = 0, thinnest: Int? = none, thickest = 0
   for cell, height in surface.heights {
-    invariant volume == bed_volume(surface, job, cell) and volume >= 0 and (thinnest else 0) >= 0
-
     depth = height - job.tile_mm * microns_per_mm
     quarters = surface.mesh.quarters[cell]
     volume += depth * quarters

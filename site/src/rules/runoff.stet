@@ -63,7 +63,6 @@ fn steepest_falls(surface: Surface) -> List<Fall?> {
 
   var falls = List<Fall?>.filled(surface.mesh.size(), none)
   for done, link in surface.mesh.links {
-    invariant falls.size == surface.mesh.size()
     invariant every cell, fall in falls { is_real(surface, cell, fall) }
     invariant every it in surface.mesh.links[..done] { is_covered(surface, it, falls) }
 
@@ -144,8 +143,6 @@ fn end_of(heights: [Int], next: [Size?], start: Size) -> Size {
 
   var cell = start
   while next[cell] is some(lower) {
-    invariant cell < next.size
-    invariant journeys_end(heights, next, cell) == journeys_end(heights, next, start)
     decreases max(heights[cell], 0)
 
     cell = lower

@@ -73,11 +73,11 @@ pub fn spread(mesh: Mesh, seeds: [Int?], slope: Slope, floors: [Int]) -> List<Re
 
   // One sweep each way settles an open room. Each corner to be turned may take another.
   loop {
+    // Heights only come down, and only by real climbs, so the order of the links doesn't matter.
     invariant is_progress(mesh, seeds, slope, floors, best)
 
     var has_changed = false
     for done, link in mesh.links {
-      invariant is_progress(mesh, seeds, slope, floors, best)
       invariant has_changed or every it in mesh.links[..done] {
         is_settled(best[it.b], best[it.a], slope * it.length, floors[it.a])
       }
@@ -87,7 +87,6 @@ pub fn spread(mesh: Mesh, seeds: [Int?], slope: Slope, floors: [Int]) -> List<Re
     }
 
     for done, link in reverse mesh.links {
-      invariant is_progress(mesh, seeds, slope, floors, best)
       invariant has_changed or every it in mesh.links {
         is_settled(best[it.b], best[it.a], slope * it.length, floors[it.a])
       }

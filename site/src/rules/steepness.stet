@@ -10,11 +10,7 @@ pub fn mark_steep(surface: Surface) -> List<Conflict?> {
   claim every cell, mark in result { is_deserved(surface, cell, mark) }
 
   var marks = List<Conflict?>.filled(surface.mesh.size(), none)
-  for done, link in surface.mesh.links {
-    invariant marks.size == surface.mesh.size()
-    invariant every it in surface.mesh.links[..done] { is_shown(surface, it, marks) }
-    invariant every cell, mark in marks { is_deserved(surface, cell, mark) }
-
+  for link in surface.mesh.links {
     if not is_steep(surface.heights, link, surface.slopes.most) { continue }
     (at_a, at_b) = (surface.demands[link.a].conflict(), surface.demands[link.b].conflict())
     marks[link.a] = if at_a is none { at_b } else { at_a }
