@@ -16,6 +16,11 @@ pub fn Anchor.height(self) -> Int { @level * microns_per_mm }
 pub fn Anchor.is_exact(self) -> Bool { @grip != :sill }
 
 pub fn anchor_of(fixture: Fixture) -> Anchor {
+  claim result.id == fixture.id and result.level == fixture.level
+
+  // Water is never counted as gone when it has only reached a pool or a door.
+  claim (result.grip == :outlet) == (fixture.kind is :round_drain | :channel)
+
   grip: Grip = match fixture.kind {
     :round_drain | :channel => :outlet
     :door if not fixture.is_flush => :sill

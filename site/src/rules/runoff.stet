@@ -52,6 +52,9 @@ spec fn joins(link: Link, from: Int, to: Int) -> Bool {
 }
 
 pub fn outlet_at(surface: Surface, cell: Size) -> u32? {
+  claim (result is not none) == (surface.anchors[cell]?.grip == :outlet)
+  claim result is none or result == surface.anchors[cell]?.id
+
   anchor = try surface.anchors[cell]
   if anchor.grip == :outlet { anchor.id } else { none }
 }
