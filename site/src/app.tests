@@ -1,4 +1,4 @@
-import test_tabs { css, open_tab }
+import test_tabs { css, open_blank_tab, open_tab }
 import ./pages { hold_and_move, open_with, point_to, saved_fixture, saved_plan }
 import ./rules/plan { Plan }
 import ./rules/samples { corridor, drain, plan_of, rect, thing }
@@ -149,4 +149,15 @@ test "every screen fits a phone" {
 test "nothing that's clicked or typed at random breaks the page" {
   set_time_limit(5m)
   open_with(small_spa()).run_random_steps(120)
+}
+
+test "a finger drags a drain up a phone's screen, and doesn't scroll the page instead" {
+  tab = open_blank_tab()
+  tab.add_touch_screen()
+  tab.resize(390, 700)
+  tab.visit("/")
+  tab.finger_down(css("#plan"), 48.0, 50.0)
+  tab.finger_move(css("#plan"), 48.0, 30.0)
+  tab.finger_up()
+  expect saved_fixture(tab, 3).rect == rect(48, 30, 0, 0)
 }

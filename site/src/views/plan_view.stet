@@ -102,7 +102,7 @@ view Piece(fixture: Fixture) {
   </Draggable>
 }
 
-// Its presses and moves stop here, so that they don't also pan the plan.
+// A press stops here, so that the drag doesn't also pan the plan.
 view Draggable(fixture: Fixture, handle: Handle?, children: view(), ...g) {
   <g
     on.pointerdown={
