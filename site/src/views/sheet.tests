@@ -29,6 +29,7 @@ test "each wall lists its marks, measured down from the level line" {
   ]
   expect tab.attribute(css(".wall:nth-of-type(1) .edge"), "d")
     == "M0 -26.4L100 -32.9L200 -39.5L300 -56"
+  expect tab.has_text(css(".sheet header"), "4.0 m by 2.0 m, with slopes from 1.0% to 2.5%.")
   expect not tab.is_visible("Print") and not tab.is_visible("Undo")
 }
 

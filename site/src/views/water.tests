@@ -30,6 +30,7 @@ test "running water takes the place of the arrows" {
   tab = open_with(corridor([]))
   tab.click("Run the water")
   expect tab.count(css(".drops")) == 3 and tab.count(css(".arrows")) == 0
+  expect tab.count(css(`.drops[d*="M5 2L4 2L3 2L2 2L1 2L0 2"]`)) == 1
   tab.click("Run the water")
   expect tab.count(css(".drops")) == 0 and tab.count(css(".arrows")) == 1
 }
