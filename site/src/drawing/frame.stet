@@ -34,7 +34,7 @@ pub fn Frame.spot_under(self, x: F64, y: F64, element_width: F64, element_height
 }
 
 // These are OKLCH hues. They keep clear of blue and red, which mean puddles and steep ground.
-const hues = [165, 85, 305, 0, 200, 125, 55, 330]
+const hues = [165, 85, 305, 125, 200, 0, 55, 330]
 
 // A drain's colour goes by its place among the drains.
 pub fn hue_of(plan: Plan, drain: u32) -> Int {

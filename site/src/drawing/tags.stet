@@ -52,7 +52,7 @@ fn summary_of(finding: Finding) -> (Fault, Text, Spot) {
 fn label_patch(fixture: Fixture, frame: Frame) -> Patch? {
   middle = middle_of(fixture.rect)
   if fixture.is_pool() {
-    return Patch { middle, half_width: 4.5 * frame.unit, half_height: 2.0 * frame.unit }
+    return Patch { middle, half_width: 6.0 * frame.unit, half_height: 2.0 * frame.unit }
   }
 
   if not fixture.kind.is_drain { return none }
