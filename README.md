@@ -50,9 +50,9 @@ enough, that the bed never has a negative depth, and that a straight line betwee
 marks stays within 1 mm of the floor's edge, before the marks are rounded.
 
 **Only tested:** that the floor is laid no higher than it needs, that water picks the steepest way,
-finding the steps at doors, gathering marked cells into the list of findings, which walls get marks,
-and all that the page draws, says, prints and saves. The tests compare with answers worked out by
-hand, and with Dijkstra's method on generated rooms.
+finding the steps at doors, gathering marked cells into the list of findings, reading the floor's
+edge off each wall, and all that the page draws, says, prints and saves. The tests compare with
+answers worked out by hand, and with Dijkstra's method on generated rooms.
 
 ## What was decided
 

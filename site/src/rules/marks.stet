@@ -93,6 +93,14 @@ fn choose_stops(heights: [Int], start: Int, end: Int, wants: pure fn(Int) -> Boo
 
 // Whether a straight line between two places is within the tolerance of every height between them.
 fn is_straight(heights: [Int], from: Int, to: Int) -> Bool {
+  // At each place, the floor has risen by that place's share of the whole rise, to a millimetre.
+  claim if result {
+    every at in from..to {
+      share = (heights[to] - heights[from]) * (at - from)
+      ((heights[at] - heights[from]) * (to - from) - share).abs() <= 1000 * (to - from)
+    }
+  }
+
   0 <= from < to < heights.size and every at in from + 1..to {
     on_line = heights[from] * (to - at) + heights[to] * (at - from)
     (heights[at] * (to - from) - on_line).abs() <= tolerance * (to - from)

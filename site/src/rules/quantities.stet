@@ -38,10 +38,10 @@ pub data Mortar { litres: Int, bags: Int, thinnest: Int, thickest: Int }
 
 pub fn mortar_for(surface: Surface, job: Job) -> Mortar {
   // The litres fill the bed, and the bags make those litres and the spare. Neither has one too
-  // many.
+  // many. A litre is a million cubic millimetres, and a quarter of a cell is 50 mm square.
   claim is_just_enough(
     result.litres,
-    quarter_microns_per_litre,
+    1_000_000 * 1000 / (50 * 50),
     bed_volume(surface, job, surface.heights.size),
   )
   claim is_just_enough(result.bags, job.bag_litres * 100, result.litres * (100 + job.spare_percent))
