@@ -1,5 +1,5 @@
 // Where a fixture ends up when it's added, dragged or stretched. Only its place ever changes.
-import ./fixture { Fixture, Kind, Level, Name }
+import ./fixture { Fixture, Kind, Level, Name, is_shifted }
 import ./grid { Compass, Point, Rect, Room }
 import ./plan { Plan, Refusal, most_fixtures }
 
@@ -15,6 +15,7 @@ fn kept_inside(room: Room, corner: Point, width: Size, depth: Size) -> Rect {
 pub fn moved(fixture: Fixture, corner: Point, room: Room) -> Fixture {
   claim result == Fixture { ..fixture, rect: result.rect }
   claim if fixture.fits(room) { result.fits(room) }
+  claim if fixture.fits(room) and fixture.kind != :door { is_shifted(fixture, result) }
 
   (width, depth) = (fixture.rect.width(), fixture.rect.depth())
   if fixture.kind != :door {
@@ -87,6 +88,17 @@ pub fn turned(fixture: Fixture, room: Room) -> Fixture {
 
 // Puts a door in the middle of another wall. It's none if the wall is too short.
 pub fn rehung(door: Fixture, wall: Compass, room: Room) -> Fixture? {
+  spec length = door.rect.width() + door.rect.depth()
+  claim if result is some(hung) { hung == Fixture { ..door, rect: hung.rect } }
+  claim if door.kind == :door and door.fits(room) {
+    match result {
+      some(hung) => hung.fits(room)
+        and hung.rect.wall() == wall
+        and hung.rect.width() + hung.rect.depth() == length
+      none => length > if wall is :north | :south { room.width } else { room.depth }
+    }
+  }
+
   line = room.rect().side(wall)
   middle = Point { x: (line.left + line.right) / 2, y: (line.top + line.bottom) / 2 }
   rect = try door_near(room, middle, door.rect.width() + door.rect.depth())
@@ -104,6 +116,8 @@ table usual_size(kind: Kind) -> (Size, Size) {
 
 // Adds a fixture of the usual size in the clearest place there is, and returns its id.
 pub fn add_new(edit plan: Plan, kind: Kind) -> u32 fails Refusal {
+  claim every fixture in old plan.fixtures { plan.fixtures.has(fixture) }
+
   if plan.fixtures.size >= most_fixtures { fail Refusal.full }
   id = unused_id(plan)
   (width, depth) = usual_size(kind)
@@ -118,6 +132,8 @@ pub fn add_new(edit plan: Plan, kind: Kind) -> u32 fails Refusal {
 
   places = plan.room.rect().points().map(corner => moved(fixture, corner, plan.room))
   for place in places.sorted_by(it => -clearance(plan, it)) {
+    invariant identical(plan, old plan)
+
     plan.put(place) catch _ { continue }
     return id
   }
@@ -142,6 +158,8 @@ fn clearance(plan: Plan, fixture: Fixture) -> Int {
 }
 
 fn unused_id(plan: Plan) -> u32 {
+  claim every fixture in plan.fixtures { fixture.id != result }
+
   var id: u32 = 1
   while plan.find(id) is not none { id += 1 }
   id

@@ -52,3 +52,10 @@ test "anything can be added to an empty room of any size" (kind: Kind, any_room:
   var plan = Plan(any_room)
   expect add_new(edit plan, kind) == 1 and plan.fixtures.size == 1
 }
+
+test "a door is rehung in the middle of a wall, if that's long enough" {
+  door = Fixture { ..thing(:door, rect(5, 0, 10, 0), 66), is_flush: true }
+  expect rehung(door, :east, room) == Fixture { ..door, rect: rect(40, 5, 0, 10) }
+  expect rehung(door, :south, room) == Fixture { ..door, rect: rect(15, 20, 10, 0) }
+  expect rehung(thing(:door, rect(5, 0, 21, 0)), :west, room) is none
+}

@@ -36,6 +36,13 @@ pub fn Fixture.has_level(self) -> Bool { @kind != :block }
 
 pub fn Fixture.is_pool(self) -> Bool { @kind is :pool | :round_pool }
 
+// The two differ in nothing but their place. Their height and their size are the same.
+pub spec fn is_shifted(was: Fixture, now: Fixture) -> Bool {
+  now == Fixture { ..was, rect: now.rect }
+    and now.rect.width() == was.rect.width()
+    and now.rect.depth() == was.rect.depth()
+}
+
 // Whether it has the shape of its kind, and is somewhere that its kind can go.
 pub fn Fixture.fits(self, room: Room) -> Bool {
   (width, depth) = (@rect.width(), @rect.depth())

@@ -1,6 +1,6 @@
 // A plan is all that the tiler decides. The floor is worked out from it, and never changes it.
 import json { Json }
-import ./fixture { Fixture, Kind, Name, collide, lowest_level, meet_at_corner }
+import ./fixture { Fixture, Kind, Name, collide, is_shifted, lowest_level, meet_at_corner }
 import ./grid { Rect, Room }
 
 pub const most_fixtures = 60
@@ -76,7 +76,15 @@ pub fn Plan.drains(self) -> List<Fixture> { @fixtures.filter(it => it.kind.is_dr
 pub fn Plan.put(edit self, fixture: Fixture) fails Refusal {
   claim if fails { identical(self, old self) } else { @fixtures.has(fixture) }
   claim every other in old @fixtures { other.id == fixture.id or @fixtures.has(other) }
-  claim @room == old @room and @slopes == old @slopes
+  claim self == Plan { ..old self, fixtures: @fixtures }
+  claim if succeeds {
+    match (old @fixtures).find_where(it => it.id == fixture.id) {
+      some(index) => @fixtures.size == old @fixtures.size and every i, now in @fixtures {
+        now == if i == index { fixture } else { old @fixtures[i] }
+      }
+      none => @fixtures == old @fixtures + [fixture]
+    }
+  }
 
   if not fixture.fits(@room) { fail Refusal.out_of_place(fixture.name) }
   if @fixtures.first_where(it => is_in_the_way(it, fixture)) is some(other) {
@@ -101,6 +109,8 @@ fn is_in_the_way(other: Fixture, fixture: Fixture) -> Bool {
 
 pub fn Plan.remove(edit self, id: u32) {
   claim every fixture in old @fixtures { @fixtures.has(fixture) == (fixture.id != id) }
+  claim every fixture in @fixtures { (old @fixtures).has(fixture) }
+  claim self == Plan { ..old self, fixtures: @fixtures }
 
   if @fixtures.find_where(it => it.id == id) is some(index) { _ = @fixtures.remove(index) }
 }
@@ -108,17 +118,32 @@ pub fn Plan.remove(edit self, id: u32) {
 // Moves the east and south walls, and their doors with them.
 pub fn Plan.resize(edit self, room: Room) fails Refusal {
   claim if fails { identical(self, old self) } else { @room == room }
-  claim every fixture in old @fixtures {
-    any kept in @fixtures { kept.id == fixture.id and kept.level == fixture.level }
-  }
+  claim @name == old @name and @slopes == old @slopes and @job == old @job
+  claim @fixtures.size == old @fixtures.size
+  claim every i, was in old @fixtures { is_carried(was, @fixtures[i]) }
 
   var resized = Plan { ..self, room, fixtures: [] }
-  for fixture in @fixtures {
+  for done, fixture in @fixtures {
+    invariant resized.fixtures.size == done
+    invariant every i, now in resized.fixtures { is_carried(@fixtures[i], now) }
+
     rect = if fixture.kind == :door { follow_wall(fixture.rect, @room, room) } else { fixture.rect }
     resized.put(Fixture { ..fixture, rect })
   }
 
   self = resized
+}
+
+// Nothing about it has changed, unless it's a door that has gone with its wall.
+spec fn is_carried(was: Fixture, now: Fixture) -> Bool {
+  if was.kind != :door { return now == was }
+  is_as_far_along = if was.rect.depth() == 0 {
+    now.rect.left == was.rect.left
+  } else {
+    now.rect.top == was.rect.top
+  }
+
+  is_shifted(was, now) and now.rect.wall() == was.rect.wall() and is_as_far_along
 }
 
 fn follow_wall(door: Rect, from: Room, to: Room) -> Rect {

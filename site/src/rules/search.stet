@@ -2,7 +2,7 @@
 // It takes one try at a time, so that the page can show its progress and be stopped.
 import ./arranging { moved }
 import ./findings { Finding, findings_of, to_mm }
-import ./fixture { Fixture }
+import ./fixture { Fixture, is_shifted }
 import ./floor { Floor }
 import ./grid { Point }
 import ./mesh { Mesh }
@@ -33,12 +33,7 @@ pub fn Search.is_over(self) -> Bool { @trouble == 0 or @stride == 0 }
 pub fn Search.try_next(edit self) {
   claim @trouble <= old @trouble
 
-  // No height changes, and nothing but a drain is touched at all.
-  claim every was in old @best.fixtures {
-    any now in @best.fixtures {
-      now == was or (was.kind.is_drain and now == Fixture { ..was, rect: now.rect })
-    }
-  }
+  claim has_only_moved_drains(old @best, @best)
 
   drains = @best.drains()
   if @misses >= drains.size * directions.size {
@@ -60,6 +55,16 @@ pub fn Search.try_next(edit self) {
   }
 
   (@move, @misses) = (@move + 1, @misses + 1)
+}
+
+// Nothing has been added or taken away, and all that has changed is where some drains are.
+spec fn has_only_moved_drains(before: Plan, after: Plan) -> Bool {
+  (after.name, after.room, after.slopes, after.job)
+      == (before.name, before.room, before.slopes, before.job)
+    and after.fixtures.size == before.fixtures.size
+    and every i, was in before.fixtures {
+      after.fixtures[i] == was or (was.kind.is_drain and is_shifted(was, after.fixtures[i]))
+    }
 }
 
 fn try_shift(edit plan: Plan, fixture: Fixture, shift: Point) -> Bool {
