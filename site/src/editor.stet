@@ -8,7 +8,7 @@ import ./rules/arranging
 import ./rules/findings { findings_of }
 import ./rules/fixture { Fixture, Kind }
 import ./rules/floor { Floor }
-import ./rules/mesh { Mesh }
+import ./rules/mesh { Mesh, solids_in }
 import ./rules/plan { Plan, Refusal }
 import ./rules/quantities { areas_of, mortar_for }
 import ./words { refusal_text }
@@ -33,7 +33,7 @@ pub live can_redo = @history.can_redo()
 
 // The mesh follows just these two, so it isn't made again while a drain or a door is dragged.
 live room = @plan.room
-live solids = @plan.fixtures.filter(it => it.kind.is_solid)
+live solids = solids_in(@plan.fixtures)
 live mesh = Mesh(@room, @solids)
 
 pub live floor = Floor.on_mesh(@plan, @mesh)

@@ -4,9 +4,9 @@ import ./fixture { Fixture }
 import ./grid { Point }
 import ./mesh { Mesh }
 import ./plan { Plan }
-import ./runoff { Runoff }
-import ./steepness { mark_steep }
-import ./surface { Surface }
+import ./runoff { Runoff, is_runoff_of }
+import ./steepness { are_marks_of, mark_steep }
+import ./surface { Surface, is_surface_of }
 
 pub type Floor {
   pub readonly plan: Plan,
@@ -14,14 +14,21 @@ pub type Floor {
   pub readonly runoff: Runoff,
   pub readonly steep: List<Conflict?>,
 }
-  claim @runoff.fates.size == @surface.mesh.size() and @steep.size == @surface.mesh.size()
+  claim is_surface_of(@plan, @surface)
+  claim is_runoff_of(@surface, @runoff)
+  claim are_marks_of(@surface, @steep)
 
-pub fn Floor.new(plan: Plan) -> Floor { Floor.on_mesh(plan, Mesh(plan.room, plan.fixtures)) }
-
-// The mesh has to be that of the plan's pools and blocks.
-pub fn Floor.on_mesh(plan: Plan, take mesh: Mesh) -> Floor {
+pub fn Floor.new(plan: Plan) -> Floor {
   claim identical(result.plan, plan)
 
+  Floor.on_mesh(plan, Mesh(plan.room, plan.fixtures))
+}
+
+// A mesh is slow to make, so callers keep one. It's only used if it still suits the plan.
+pub fn Floor.on_mesh(plan: Plan, take kept: Mesh) -> Floor {
+  claim identical(result.plan, plan)
+
+  mesh = if kept.is_for(plan) { kept } else { Mesh(plan.room, plan.fixtures) }
   surface = Surface(plan, mesh)
   Floor { plan, runoff: Runoff(surface), steep: mark_steep(surface), surface }
 }

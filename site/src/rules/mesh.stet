@@ -2,6 +2,7 @@
 // distances and slopes go round pools and blocks, as water does.
 import ./fixture { Fixture, squares_round }
 import ./grid { Point, Room, grid_mm }
+import ./plan { Plan }
 
 pub type Millimetres = Int where 1 <= it <= 1000
 
@@ -10,6 +11,8 @@ pub data Link { a: Size, b: Size, length: Millimetres, step: Int }
 
 pub type Mesh {
   pub readonly room: Room,
+  // The pools and blocks that it was made for.
+  pub readonly solids: List<Fixture>,
   // How much of each cell is floor, in quarters. A cell by a wall has two.
   pub readonly quarters: List<u8>,
   // These are in the order of `a`, and `b` is always an earlier cell.
@@ -19,6 +22,10 @@ pub type Mesh {
 }
   claim @quarters.size == @room.cell_count()
   claim every link in @links { link.a < @quarters.size and link.b < @quarters.size }
+  // The rest of it follows from the room and the solids.
+  claim @is_floor == floor_squares(@room, @solids)
+  claim @quarters == count_quarters(@room, @is_floor)
+  claim @links == link_cells(@room, @is_floor)
 
 data Stride { east: Int, north: Int, length: Millimetres, step_east: Int, step_north: Int }
 
@@ -39,20 +46,41 @@ fn stride(east: Int, north: Int) -> Stride {
 }
 
 pub fn Mesh.new(room: Room, fixtures: [Fixture]) -> Mesh {
-  claim result.room == room
+  claim result.room == room and result.solids == solids_in(fixtures)
 
-  is_floor = List.filled_by(room.cell_count(), cell => {
+  solids = solids_in(fixtures)
+  is_floor = floor_squares(room, solids)
+  quarters = count_quarters(room, is_floor)
+  Mesh { room, solids, quarters, links: link_cells(room, is_floor), is_floor }
+}
+
+pub fn solids_in(fixtures: [Fixture]) -> List<Fixture> { fixtures.filter(it => it.kind.is_solid) }
+
+// Whether this is the mesh of the plan's own room, pools and blocks.
+pub fn Mesh.is_for(self, plan: Plan) -> Bool {
+  claim if result {
+    every square: Point {
+      is_inside = 0 <= square.x < plan.room.width and 0 <= square.y < plan.room.depth
+      @has_square(square.x, square.y)
+        == (is_inside and every fixture in plan.fixtures { not fixture.covers(square) })
+    }
+  }
+
+  @room == plan.room and @solids == solids_in(plan.fixtures)
+}
+
+fn floor_squares(room: Room, solids: [Fixture]) -> List<Bool> {
+  List.filled_by(room.cell_count(), cell => {
     square = room.point_of(cell)
-    square.x < room.width and square.y < room.depth and not fixtures.any(it => it.covers(square))
+    square.x < room.width and square.y < room.depth and not solids.any(it => it.covers(square))
   })
+}
 
-  quarters = List.filled_by(
-    room.cell_count(),
-    cell => u8(
-      squares_round(room.point_of(cell)).count(it => is_floor_at(room, is_floor, it.x, it.y))
-    ),
-  )
-  Mesh { room, quarters, links: link_cells(room, is_floor), is_floor }
+fn count_quarters(room: Room, is_floor: [Bool]) -> List<u8> {
+  List.filled_by(room.cell_count(), cell => {
+    squares = squares_round(room.point_of(cell))
+    u8(squares.count(it => is_floor_at(room, is_floor, it.x, it.y)))
+  })
 }
 
 pub fn Mesh.size(self) -> Size { @quarters.size }

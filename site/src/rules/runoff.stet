@@ -19,14 +19,22 @@ pub type Runoff {
 }
 
 pub fn Runoff.new(surface: Surface) -> Runoff {
-  claim result.fates.size == surface.mesh.size() and result.next.size == surface.mesh.size()
+  claim is_runoff_of(surface, result)
 
-  // Each cell is a drain, or is a puddle that has no way out, or shares the fate of a lower cell.
-  claim every cell, fate in result.fates {
+  falls = steepest_falls(surface)
+  next = List.filled_by(falls.size, cell => next_cell(surface, cell, falls[cell]))
+  fates = List.filled_by(falls.size, cell => fate_at(surface, end_of(surface.heights, next, cell)))
+  Runoff { falls, next, fates }
+}
+
+// Each cell is a drain, or is a puddle that has no way out, or shares the fate of a lower cell.
+pub spec fn is_runoff_of(surface: Surface, runoff: Runoff) -> Bool {
+  size = surface.mesh.size()
+  runoff.fates.size == size and runoff.next.size == size and every cell, fate in runoff.fates {
     if outlet_at(surface, cell) is some(id) {
       fate == :outlet(id)
-    } else if result.next[cell] is some(lower) {
-      fate == result.fates[lower]
+    } else if runoff.next[cell] is some(lower) {
+      runoff.fates.get(lower) == fate
         and any link in surface.mesh.links { sheds(surface, link, cell, lower) }
     } else {
       fate == :puddle(cell) and every link in surface.mesh.links {
@@ -34,11 +42,6 @@ pub fn Runoff.new(surface: Surface) -> Runoff {
       }
     }
   }
-
-  falls = steepest_falls(surface)
-  next = List.filled_by(falls.size, cell => next_cell(surface, cell, falls[cell]))
-  fates = List.filled_by(falls.size, cell => fate_at(surface, end_of(surface.heights, next, cell)))
-  Runoff { falls, next, fates }
 }
 
 // The link joins these cells, and falls from the first to the second by at least the least slope.

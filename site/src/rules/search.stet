@@ -21,6 +21,8 @@ pub type Search {
   move: Size = 0,
   misses: Size = 0,
 }
+  // The mesh never has to be made again.
+  claim @mesh.is_for(@best)
 
 pub fn Search.new(floor: Floor) -> Search {
   claim result.best == floor.plan

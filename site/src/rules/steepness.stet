@@ -5,9 +5,7 @@ import ./surface { Surface, is_steep }
 
 // For each cell, gives the conflict that makes it too steep, or none if it isn't.
 pub fn mark_steep(surface: Surface) -> List<Conflict?> {
-  claim result.size == surface.mesh.size()
-  claim every link in surface.mesh.links { is_shown(surface, link, result) }
-  claim every cell, mark in result { is_deserved(surface, cell, mark) }
+  claim are_marks_of(surface, result)
 
   var marks = List<Conflict?>.filled(surface.mesh.size(), none)
   for link in surface.mesh.links {
@@ -18,6 +16,12 @@ pub fn mark_steep(surface: Surface) -> List<Conflict?> {
   }
 
   marks
+}
+
+pub spec fn are_marks_of(surface: Surface, marks: [Conflict?]) -> Bool {
+  marks.size == surface.mesh.size()
+    and (every link in surface.mesh.links { is_shown(surface, link, marks) })
+    and every cell, mark in marks { is_deserved(surface, cell, mark) }
 }
 
 // Both ends of a link that's too steep are marked.

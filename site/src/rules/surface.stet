@@ -35,13 +35,28 @@ pub fn is_steep(heights: [Int], link: Link, limit: Int) -> Bool {
 
 // The mesh is passed in because it only changes with the pools and blocks, and is slow to make.
 pub fn Surface.new(plan: Plan, take mesh: Mesh) -> Surface {
-  require mesh.room == plan.room
-  claim result.slopes == plan.slopes and result.mesh == old mesh
-  claim every cell, anchor in result.anchors { anchor == anchor_at(plan, plan.room.point_of(cell)) }
+  proved require mesh.is_for(plan)
+  claim result.mesh == old mesh and is_surface_of(plan, result)
 
-  // The floor meets every drain, pool edge and flush door exactly, and is never under a door.
-  claim every fixture in plan.fixtures {
-    every cell, height in result.heights {
+  anchors = List.filled_by(mesh.size(), cell => anchor_at(plan, plan.room.point_of(cell)))
+  demands = find_demands(mesh, anchors, plan.slopes)
+  ramps = ramp_heights(anchors, demands)
+  heights =
+    List.filled_by(mesh.size(), cell => choose_height(anchors[cell], demands[cell], ramps[cell]))
+  Surface { mesh, slopes: plan.slopes, anchors, demands, heights }
+}
+
+pub spec fn is_surface_of(plan: Plan, surface: Surface) -> Bool {
+  surface.slopes == plan.slopes
+    and surface.mesh.is_for(plan)
+    and (every cell, it in surface.anchors { it == anchor_at(plan, plan.room.point_of(cell)) })
+    and meets_fixtures(plan, surface.heights)
+}
+
+// The floor meets every drain, pool edge and flush door exactly, and is never under a door.
+pub spec fn meets_fixtures(plan: Plan, heights: [Int]) -> Bool {
+  every fixture in plan.fixtures {
+    every cell, height in heights {
       if fixture.has_level() and fixture.holds(plan.room.point_of(cell)) {
         level = fixture.level * 1000
         if fixture.kind == :door and not fixture.is_flush {
@@ -52,13 +67,6 @@ pub fn Surface.new(plan: Plan, take mesh: Mesh) -> Surface {
       }
     }
   }
-
-  anchors = List.filled_by(mesh.size(), cell => anchor_at(plan, plan.room.point_of(cell)))
-  demands = find_demands(mesh, anchors, plan.slopes)
-  ramps = ramp_heights(anchors, demands)
-  heights =
-    List.filled_by(mesh.size(), cell => choose_height(anchors[cell], demands[cell], ramps[cell]))
-  Surface { mesh, slopes: plan.slopes, anchors, demands, heights }
 }
 
 fn choose_height(anchor: Anchor?, demands: Demands, ramp: Int) -> Int {

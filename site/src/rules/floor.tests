@@ -1,0 +1,12 @@
+import ./samples { corridor, plan_of, rect, thing }
+
+test "a mesh that was kept from other walls, pools or blocks isn't used" {
+  plan = corridor([thing(:block, rect(20, 0, 2, 20))])
+  earlier = each(
+    corridor([]),
+    corridor([thing(:block, rect(21, 0, 2, 20))]),
+    plan_of(41, 20, plan.fixtures),
+  )
+
+  expect Floor.on_mesh(plan, Floor(earlier).surface.mesh) == Floor(plan)
+}
