@@ -4,7 +4,7 @@ import ./fixture { Fixture }
 import ./grid { Point }
 import ./mesh { Mesh }
 import ./plan { Plan }
-import ./runoff { Runoff, is_runoff_of }
+import ./runoff { Runoff, is_an_end, is_runoff_of }
 import ./steepness { are_marks_of, mark_steep }
 import ./surface { Surface, is_surface_of }
 
@@ -16,6 +16,7 @@ pub type Floor {
 }
   claim is_surface_of(@plan, @surface)
   claim is_runoff_of(@surface, @runoff)
+  claim every fate in @runoff.fates { is_an_end(@surface, @runoff, fate) }
   claim are_marks_of(@surface, @steep)
 
 pub fn Floor.new(plan: Plan) -> Floor {

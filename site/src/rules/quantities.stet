@@ -19,10 +19,25 @@ pub fn areas_of(floor: Floor) -> Areas {
   claim result.by_drain.values().sum() + result.puddles
     == floor.surface.mesh.quarters.sum(it => Int(it))
 
+  // Each drain has just the cells that run to it, and the puddles have just those that stand.
+  spec cells = floor.runoff.fates.size
+  claim every id: u32 {
+    (result.by_drain.get(id) else 0) == area_ending_at(floor, id, cells)
+  }
+
+  claim result.puddles == area_ending_at(floor, none, cells)
+
+  // None of it goes to something that the page wouldn't list as a drain.
+  claim every id, _ in result.by_drain {
+    any fixture in floor.plan.fixtures { fixture.id == id and fixture.kind.is_drain }
+  }
+
   var by_drain = Map<u32, Int>(), puddles = 0
   for cell, quarters in floor.surface.mesh.quarters {
     invariant by_drain.values().sum() + puddles
       == floor.surface.mesh.quarters[..cell].sum(it => Int(it))
+    invariant every id: u32 { (by_drain.get(id) else 0) == area_ending_at(floor, id, cell) }
+    invariant puddles == area_ending_at(floor, none, cell)
 
     match floor.runoff.fates[cell] {
       :outlet(id) => by_drain.get_or_insert(id, 0) += quarters
@@ -31,6 +46,21 @@ pub fn areas_of(floor: Floor) -> Areas {
   }
 
   Areas { by_drain, puddles }
+}
+
+// How much of the first `count` cells runs to this drain, or for none, to a puddle.
+pub spec fn area_ending_at(floor: Floor, drain: u32?, count: Int) -> Int {
+  require 0 <= count <= floor.runoff.fates.size
+  decreases count
+
+  if count == 0 { return 0 }
+  ends_there = match floor.runoff.fates[count - 1] {
+    :outlet(id) => drain == id
+    :puddle(_) => drain is none
+  }
+
+  area = if ends_there { Int(floor.surface.mesh.quarters[count - 1]) } else { 0 }
+  area_ending_at(floor, drain, count - 1) + area
 }
 
 // The bed's depths are in micrometres, and its volume is rounded up to a litre.

@@ -28,3 +28,8 @@ test "each drain gets the floor on its side of the ridge" {
   areas = areas_of(Floor(corridor([thing(:channel, rect(40, 0, 0, 20), 49)])))
   expect (areas.by_drain.get(1), areas.by_drain.get(2), areas.puddles) == (1960, 1240, 0)
 }
+
+test "a puddle's floor isn't counted for the drain beside it" {
+  areas = areas_of(Floor(corridor_to_pool(35)))
+  expect (areas.by_drain.get(1), areas.by_drain.size, areas.puddles) == (1560, 1, 840)
+}

@@ -20,6 +20,7 @@ pub type Runoff {
 
 pub fn Runoff.new(surface: Surface) -> Runoff {
   claim is_runoff_of(surface, result)
+  claim every fate in result.fates { is_an_end(surface, result, fate) }
 
   falls = steepest_falls(surface)
   next = List.filled_by(falls.size, cell => next_cell(surface, cell, falls[cell]))
@@ -41,6 +42,14 @@ pub spec fn is_runoff_of(surface: Surface, runoff: Runoff) -> Bool {
         not sheds(surface, link, cell, link.a) and not sheds(surface, link, cell, link.b)
       }
     }
+  }
+}
+
+// The fate names a drain that's really there, or a cell where water really stops.
+pub spec fn is_an_end(surface: Surface, runoff: Runoff, fate: Fate) -> Bool {
+  match fate {
+    :outlet(id) => any anchor in surface.anchors { anchor?.grip == :outlet and anchor?.id == id }
+    :puddle(low) => runoff.fates.get(low) == fate and runoff.next.get(low) is some(none)
   }
 }
 
@@ -136,6 +145,7 @@ spec fn is_downhill(heights: [Int], next: [Size?]) -> Bool {
 
 spec fn journeys_end(heights: [Int], next: [Size?], cell: Size) -> Size {
   require is_downhill(heights, next) and cell < next.size
+  claim result < next.size and next[result] is none
   decreases max(heights[cell], 0)
 
   if next[cell] is some(lower) { journeys_end(heights, next, lower) } else { cell }
