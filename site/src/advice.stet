@@ -1,9 +1,9 @@
 // Puts each finding into words: what's wrong, what forces it, and what would put it right.
 import ./rules/anchor { microns_per_mm }
-import ./rules/findings { Finding, Puddle, Steep, Step, to_mm }
+import ./rules/findings { Finding, Puddle, Steep, Step }
 import ./rules/fixture { Fixture }
 import ./rules/plan { Slopes }
-import ./words { area_text, height_text, percent }
+import ./words { area_text, fine_mm, percent }
 
 pub type Fault = puddle | steep | step
 
@@ -69,7 +69,7 @@ fn on_steep(steep: Steep, slopes: Slopes) -> Advice {
 }
 
 fn on_step(step: Step, slopes: Slopes) -> Advice {
-  arrival = height_text(step.door.level * microns_per_mm + step.rise)
+  arrival = fine_mm(step.door.level * microns_per_mm + step.rise)
   why = if step.is_for_fall {
     "to fall {percent(slopes.least)} to {step.cause.name}"
   } else {
@@ -78,8 +78,8 @@ fn on_step(step: Step, slopes: Slopes) -> Advice {
 
   Advice {
     fault: :step,
-    title: "Step of {to_mm(step.rise)} mm at {step.door.name}",
-    reason: "The door is fixed at +{step.door.level} mm, but the floor has to be at {arrival} there, {why}.",
+    title: "Step of {fine_mm(step.rise)} at {step.door.name}",
+    reason: "The door is fixed at +{step.door.level} mm, but the floor has to be at +{arrival} there, {why}.",
     remedy: if step.is_for_fall {
       "Bring a drain closer, or set it lower."
     } else {

@@ -13,6 +13,12 @@ pub fn percent(slope: Int) -> Text { "{Tenths.units(slope)}%" }
 // A height above the slab, from micrometres.
 pub fn height_text(microns: Int) -> Text { "+{to_mm(microns)} mm" }
 
+// A step is rounded up to a tenth of a millimetre, so that it never reads as one that's allowed.
+pub fn fine_mm(microns: Int) -> Text {
+  tenths = microns.ceil_div(100)
+  if tenths % 10 == 0 { "{tenths / 10} mm" } else { "{Tenths.units(tenths)} mm" }
+}
+
 // A small area gets more places, so that one that's there never reads as nothing.
 pub fn area_text(quarters: Int) -> Text {
   if 0 < quarters < 4 { return "under 0.01 m²" }
@@ -33,3 +39,4 @@ pub fn refusal_text(refusal: Refusal) -> Text {
 
 expect (metres(25), percent(10), height_text(71_500)) == ("2.5 m", "1.0%", "+72 mm")
 expect [0, 1, 12, 840].map(area_text) == ["0.0 m²", "under 0.01 m²", "0.03 m²", "2.1 m²"]
+expect [2001, 2400, 13_950].map(fine_mm) == ["2.1 mm", "2.4 mm", "14 mm"]

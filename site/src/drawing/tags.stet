@@ -1,10 +1,10 @@
 // Finds places on the plan for tags and figures, where they hide as little as they can.
 import ../advice { Fault }
-import ../rules/findings { Finding, to_mm }
+import ../rules/findings { Finding }
 import ../rules/fixture { Fixture }
 import ../rules/floor { Floor }
 import ../rules/grid { Point }
-import ../words { percent }
+import ../words { fine_mm, percent }
 import ./frame { Frame }
 import ./layers { middle_of, spot_of }
 import ./outline { Spot }
@@ -44,7 +44,7 @@ fn summary_of(finding: Finding) -> (Fault, Text, Spot) {
       "+{steep.high.level} to +{steep.low.level}: {percent(steep.slope())}",
       spot_of(steep.from).toward(spot_of(steep.to), 0.5),
     )
-    :step(step) => (:step, "{to_mm(step.rise)} mm step", middle_of(step.door.rect))
+    :step(step) => (:step, "{fine_mm(step.rise)} step", middle_of(step.door.rect))
   }
 }
 

@@ -28,10 +28,50 @@ pub fn Steep.slope(self) -> Int { ((@high.level - @low.level) * 1000).ceil_div(@
 pub data Step { door: Fixture, place: Point, rise: Int, cause: Fixture, is_for_fall: Bool }
 
 pub fn findings_of(floor: Floor) -> List<Finding> {
-  steps = floor.plan.fixtures.filter_map(it => step_at(floor, it))
-  puddles(floor).map(it => Finding.puddle(it))
-    + steep_areas(floor).map(it => Finding.steep(it))
-    + steps.filter(it => to_mm(it.rise) > allowed_lip_mm).map(it => Finding.step(it))
+  // A door is listed if the floor is over 2 mm above any part of it, and otherwise it isn't.
+  claim every door in floor.plan.fixtures {
+    if has_step(floor, door) {
+      any it in result { it is :step(step) and step.door == door }
+    }
+  }
+
+  claim every it in result {
+    if it is :step(step) { step.rise > 2000 and is_true_size(floor, step) }
+  }
+
+  var findings = List<Finding>()
+  for puddle in puddles(floor) { findings.push(:puddle(puddle)) }
+  for steep in steep_areas(floor) { findings.push(:steep(steep)) }
+  for door in floor.plan.fixtures {
+    step = step_at(floor, door) else continue
+    if step.rise > allowed_lip_mm * microns_per_mm { findings.push(:step(step)) }
+  }
+
+  findings
+}
+
+spec fn has_step(floor: Floor, door: Fixture) -> Bool {
+  require floor.plan.fixtures.has(door)
+
+  door.kind == :door
+    and any point: Point { door.rect.has(point) and rise_at(floor, door, point) > 2000 }
+}
+
+// It's at one of the plan's doors, and is the highest step that there is across that door.
+spec fn is_true_size(floor: Floor, step: Step) -> Bool {
+  floor.plan.fixtures.has(step.door)
+    and step.door.kind == :door
+    and step.door.rect.has(step.place)
+    and rise_at(floor, step.door, step.place) == step.rise
+    and every point: Point {
+      if step.door.rect.has(point) { rise_at(floor, step.door, point) <= step.rise }
+    }
+}
+
+spec fn rise_at(floor: Floor, door: Fixture, point: Point) -> Int {
+  require floor.plan.room.has(point)
+
+  floor.surface.heights[floor.plan.room.cell_at(point)] - door.level * 1000
 }
 
 // Rounds micrometres to the nearest millimetre.
@@ -103,7 +143,15 @@ fn describe_conflict(floor: Floor, conflict: Conflict, area: Int) -> Steep {
 }
 
 // The highest step across a door, or none if the floor is level with it all the way across.
-pub fn step_at(floor: Floor, door: Fixture) -> Step? {
+fn step_at(floor: Floor, door: Fixture) -> Step? {
+  proved require floor.plan.fixtures.has(door)
+  claim match result {
+    some(step) => step.door == door and is_true_size(floor, step)
+    none => door.kind != :door or every point: Point {
+      if door.rect.has(point) { rise_at(floor, door, point) <= 0 }
+    }
+  }
+
   if door.kind != :door { return none }
   place = try door.rect.points().max_by(point => floor.height_at(point))
   height = floor.height_at(place)

@@ -1,7 +1,7 @@
 import ./plan { Plan, Slopes }
 import ./samples {
-  Piece, at, corridor, corridor_to_door, corridor_to_pool, drain, generated_plan, plan_of, rect,
-  thing,
+  Piece, at, corridor, corridor_to_door, corridor_to_pool, crowded_plan, drain, generated_plan,
+  plan_of, rect, slight_step, thing,
 }
 
 fn findings_in(plan: Plan) -> List<Finding> { findings_of(Floor(plan)) }
@@ -50,6 +50,31 @@ test "a low door has a step, which is measured where it's highest" {
   plan = plan_of(40, 20, [drain(0, 0), thing(:door, rect(20, 0, 10, 0), 55)])
   [:step(step)] = findings_in(plan) else panic("not one step")
   expect (step.place, step.rise, step.cause.id) == (at(30, 0), 15_000, 1)
+}
+
+test "a step is listed even if it would round to the 2 mm that's allowed" {
+  [:step(step)] = findings_in(slight_step()) else panic("not one step")
+  expect step.rise == 2400
+}
+
+test "each door that has a step is listed once, at its highest" (seed: u32) {
+  floor = Floor(crowded_plan(seed))
+  var wanted = List<(u32, Int)>()
+  for door in floor.plan.fixtures.filter(it => it.kind == :door) {
+    var rise = 0
+    for cell, height in floor.surface.heights {
+      if door.rect.has(floor.plan.room.point_of(cell)) {
+        rise = max(rise, height - door.level * 1000)
+      }
+    }
+
+    if rise > 2000 { wanted.push((door.id, rise)) }
+  }
+
+  listed = findings_of(floor)
+    .filter_map(it => if it is :step(step) { some((step.door.id, step.rise)) } else { none })
+
+  expect listed == wanted
 }
 
 test "a step may be caused by a high pool beside the door" {

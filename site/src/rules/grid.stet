@@ -58,11 +58,21 @@ pub fn Rect.has(self, point: Point) -> Bool {
 }
 
 pub fn Rect.points(self) -> List<Point> {
+  claim every point: Point { result.has(point) == @has(point) }
+
   across = @width() + 1
-  List.filled_by(across * (@depth() + 1), i => Point {
+  points = List.filled_by(across * (@depth() + 1), i => Point {
     x: @left + i % across,
     y: @top + i / across,
   })
+
+  prove every point: Point {
+    if @has(point) {
+      points.get((point.y - @top) * across + point.x - @left) == point
+    }
+  }
+
+  points
 }
 
 pub fn Rect.is_inside(self, room: Room) -> Bool { @right <= room.width and @bottom <= room.depth }

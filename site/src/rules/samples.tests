@@ -1,4 +1,6 @@
 // Short ways to write plans in tests. Places are in steps of 10 cm, and levels in millimetres.
+import random
+import ./arranging { moved }
 import ./fixture { Fixture, Kind, Level }
 import ./grid { Point, Rect, Room, Side, rect_at }
 import ./mesh { Mesh }
@@ -72,5 +74,42 @@ pub fn generated_plan(pieces: [Piece], slopes: Slopes) -> Plan {
     plan.put(Fixture { ..fixture, id: u32(index), is_flush: piece.is_flush }) catch _ { continue }
   }
 
+  plan
+}
+
+// A small room with several things in it, which as a rule has conflicts, puddles and steps.
+pub fn crowded_plan(seed: u32) -> Plan {
+  var rng = random.new(seed)
+  var plan = Plan(Room { width: 10 + rng.below(20), depth: 10 + rng.below(20) })
+  least = 1 + rng.below(20)
+  plan.slopes = Slopes { least, most: least + rng.below(40) }
+  range = [8, 30, 60, 370][rng.below(4)]
+  for id in 0..2 + rng.below(9) {
+    kind = Kind.all[rng.below(Kind.all.size)]
+    (long, short) = (1 + rng.below(9), 1 + rng.below(6))
+    (width, depth) = match kind {
+      :round_drain => (0, 0)
+      :channel | :door => if rng.below(2) == 0 { (long, 0) } else { (0, long) }
+      else => (long, short)
+    }
+
+    fixture = Fixture {
+      ..thing(kind, rect(0, 0, width, depth), 30 + rng.below(range)),
+      id: u32(id),
+      is_flush: rng.below(3) == 0,
+    }
+
+    corner = at(rng.below(plan.room.width + 1), rng.below(plan.room.depth + 1))
+    plan.put(moved(fixture, corner, plan.room)) catch _ { continue }
+  }
+
+  plan
+}
+
+// The floor arrives 2.4 mm above the door.
+pub fn slight_step() -> Plan {
+  var plan =
+    plan_of(34, 20, [thing(:channel, rect(0, 0, 0, 20), 40), thing(:door, rect(34, 5, 0, 9), 75)])
+  plan.slopes = Slopes { least: 11, most: 25 }
   plan
 }

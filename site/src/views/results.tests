@@ -1,6 +1,8 @@
 import test_tabs { css }
 import ../pages { open_with }
-import ../rules/samples { corridor, corridor_to_door, corridor_to_pool, plan_of, rect, thing }
+import ../rules/samples {
+  corridor, corridor_to_door, corridor_to_pool, plan_of, rect, slight_step, thing,
+}
 
 with test_tabs
 
@@ -52,6 +54,12 @@ test "a step is measured from the door's own height" {
   expect tab.texts(css(".reason")) == [
     "The door is fixed at +66 mm, but the floor has to be at +80 mm there, to fall 1.0% to Channel.",
   ]
+}
+
+test "a step that's barely over the limit doesn't read as the limit" {
+  tab = open_with(slight_step())
+  expect tab.is_visible("Step of 2.4 mm at Door") and tab.texts(css(".tag")) == ["1 · 2.4 mm step"]
+  expect tab.has_text(css(".reason"), "fixed at +75 mm, but the floor has to be at +77.4 mm there")
 }
 
 test "an empty room asks for a drain" {
