@@ -15,6 +15,9 @@ pub fn Anchor.height(self) -> Int { @level * microns_per_mm }
 
 pub fn Anchor.is_exact(self) -> Bool { @grip != :sill }
 
+// Whether the floor has to be at exactly one height there.
+pub spec fn is_pinned(anchor: Anchor?) -> Bool { anchor is some(it) and it.is_exact() }
+
 pub fn anchor_of(fixture: Fixture) -> Anchor {
   claim result.id == fixture.id and result.level == fixture.level
 

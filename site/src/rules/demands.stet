@@ -1,125 +1,70 @@
 // Works out how low and how high each cell may lie, given the fixed heights and the slopes.
-import ./anchor { Anchor, microns_per_mm }
-import ./fixture { highest_level, lowest_level }
-import ./mesh { Mesh }
-import ./plan { Slope, Slopes }
-import ./spread { Reach, are_within, spread }
-
-// The fixed heights at the cells `high` and `low` are only `run` millimetres apart, which is too
-// close for the slope between them to be kept within the limit.
-pub data Conflict { high: Size, low: Size, run: Int }
+import ./anchor { Anchor, is_pinned, microns_per_mm }
+import ./conflict { Conflict }
+import ./fixture { lowest_level }
+import ./footings { Footing, allowed_slope, find_footings, is_founded }
+import ./mesh { Link, Mesh }
+import ./plan { Slopes }
+import ./spread { Reach, spread }
 
 // What the fixed heights ask of one cell. `least` is how low it can be without falling too steeply
 // from one of them, and `most` is how high. `shedding` is how high it must be to fall to a drain.
-pub data Demands { least: Reach?, most: Reach?, shedding: Reach? }
+pub data Demands { least: Footing?, most: Reach?, shedding: Reach? }
 
-pub fn Demands.conflict(self) -> Conflict? {
-  (least, most) = (try @least, try @most)
-  if least.height <= most.height { return none }
-  Conflict { high: least.source, low: most.source, run: least.run + most.run }
-}
+pub fn Demands.conflict(self) -> Conflict? { (try @least).conflict }
 
-// No surface at all could meet both fixed heights and keep within the limit.
-pub spec fn is_forced(mesh: Mesh, anchors: [Anchor?], limit: Int, conflict: Conflict) -> Bool {
-  are_within(mesh, limit, conflict.high, conflict.low, conflict.run)
-    and anchors.get(conflict.high) is some(some(high))
-    and anchors.get(conflict.low) is some(some(low))
-    and low.is_exact()
-    and high.height() - low.height() > limit * conflict.run
+// The height that the cell is laid at.
+pub fn Demands.height(self) -> Int {
+  // A part that no drain reaches lies at the lowest level that can be built.
+  bare = max(@least?.height else 0, lowest_level * microns_per_mm)
+  wanted = @shedding?.height else bare
+  min(wanted, @most?.height else wanted)
 }
 
 pub fn find_demands(mesh: Mesh, anchors: [Anchor?], slopes: Slopes) -> List<Demands> {
   proved require anchors.size == mesh.size()
   claim result.size == mesh.size()
-  claim every cell, demands in result { respects(demands, anchors[cell]) }
-  claim every demands in result {
-    is_buildable(demands.most) and is_buildable(demands.shedding)
-  }
+  claim every cell, it in result { is_founded(mesh, anchors, slopes.most, cell, it.least) }
+  claim every cell, it in result { respects(it.height(), anchors[cell]) }
+  claim every link in mesh.links { is_ramped(anchors, result, slopes.most, link) }
 
-  claim every link in mesh.links {
-    are_in_step(result[link.a], result[link.b], slopes.most * link.length)
-      and are_in_step(result[link.b], result[link.a], slopes.most * link.length)
-  }
-
-  claim every demands in result {
-    if demands.conflict() is some(conflict) { is_forced(mesh, anchors, slopes.most, conflict) }
-  }
-
-  least = least_heights(mesh, anchors, slopes.most)
-  most = most_heights(mesh, anchors, slopes.most)
+  least = find_footings(mesh, anchors, slopes.most)
+  floors = least.map(it => it?.height else 0)
+  pins = anchors.map(it => if it is some(a) and a.is_exact() { some(a.height()) } else { none })
   outlets =
     anchors.map(it => if it is some(a) and a.grip == :outlet { some(a.height()) } else { none })
-  floors = List.filled_by(mesh.size(), cell => lower_of(least[cell], most[cell]))
+  most = spread(mesh, pins, slopes.most, floors)
   shedding = spread(mesh, outlets, slopes.least, floors)
-  prove every cell in 0..mesh.size() {
-    if least[cell] is some(down) and most[cell] is some(up) {
-      are_within(mesh, slopes.most, down.source, up.source, down.run + up.run)
-    }
-  } by {
-    join_runs(mesh, slopes.most, cell, least[cell], most[cell])
-  }
-
-  List.filled_by(mesh.size(), cell => Demands {
+  demands = List.filled_by(mesh.size(), cell => Demands {
     least: least[cell],
     most: most[cell],
     shedding: shedding[cell],
   })
+
+  prove every cell, it in demands { it.height() >= floors[cell] }
+  prove every link in mesh.links {
+    rise = slopes.most * link.length
+    demands[link.a].height() <= max(demands[link.b].height() + rise, floors[link.a])
+      and demands[link.b].height() <= max(demands[link.a].height() + rise, floors[link.b])
+  }
+
+  demands
 }
 
-// Climbs as steeply as is allowed from every height that the floor has to meet.
-fn most_heights(mesh: Mesh, anchors: [Anchor?], slope: Slope) -> List<Reach?> {
-  proved require anchors.size == mesh.size()
-
-  seeds = anchors.map(it => if it is some(a) and a.is_exact() { some(a.height()) } else { none })
-  spread(mesh, seeds, slope, List.filled(mesh.size(), 0))
-}
-
-// Falls as steeply as is allowed from every fixed height. That's climbing, when seen from above.
-fn least_heights(mesh: Mesh, anchors: [Anchor?], slope: Slope) -> List<Reach?> {
-  proved require anchors.size == mesh.size()
-
-  ceiling = highest_level * microns_per_mm
-  seeds = anchors.map(it => it.map(anchor => ceiling - anchor.height()))
-  drops = spread(mesh, seeds, slope, List.filled(mesh.size(), 0))
-  drops.map(it => it.map(drop => Reach { ..drop, height: ceiling - drop.height }))
-}
-
-fn lower_of(least: Reach?, most: Reach?) -> Int {
-  height = least?.height else 0
-  min(height, most?.height else height)
-}
-
-// A cell's demands take in its own fixed height, and shedding never takes it under the others.
-spec fn respects(demands: Demands, anchor: Anchor?) -> Bool {
-  (if demands.shedding is some(it) { it.height >= lower_of(demands.least, demands.most) })
+// The height can be built, and is the cell's own fixed height, or for a door at least that.
+pub spec fn respects(height: Int, anchor: Anchor?) -> Bool {
+  height >= lowest_level * microns_per_mm
     and if anchor is some(fixed) {
-      demands.least is some(least)
-        and least.height >= fixed.height()
-        and if fixed.is_exact() { demands.most is some(most) and most.height <= fixed.height() }
+      if fixed.is_exact() { height == fixed.height() } else { height >= fixed.height() }
     }
 }
 
-spec fn is_buildable(demand: Reach?) -> Bool {
-  if demand is some(it) { it.height >= lowest_level * microns_per_mm and it.run >= 0 }
-}
-
-// None of the demands on one cell is more than `rise` above the same demand on another.
-spec fn are_in_step(from: Demands, to: Demands, rise: Int) -> Bool {
-  is_in_step(from.least, to.least, rise)
-    and is_in_step(from.most, to.most, rise)
-    and is_in_step(from.shedding, to.shedding, rise)
-}
-
-spec fn is_in_step(from: Reach?, to: Reach?, rise: Int) -> Bool {
-  if from is some(start) { to is some(end) and end.height <= start.height + rise }
-}
-
-// Two runs that end at one cell make a run between their sources.
-proof fn join_runs(mesh: Mesh, slope: Int, cell: Int, first: Reach?, second: Reach?) {
-  claim if first is some(a)
-      and second is some(b)
-      and are_within(mesh, slope, a.source, cell, a.run)
-      and are_within(mesh, slope, b.source, cell, b.run) {
-    are_within(mesh, slope, a.source, b.source, a.run + b.run)
-  }
+// A link keeps within the limit, or within the slope of the ramp at each end, unless both of its
+// ends are fixed heights.
+pub spec fn is_ramped(anchors: [Anchor?], demands: [Demands], limit: Int, link: Link) -> Bool {
+  (a, b) = (demands[link.a], demands[link.b])
+  gap = (a.height() - b.height()).abs()
+  (is_pinned(anchors[link.a]) and is_pinned(anchors[link.b]))
+    or (gap <= allowed_slope(a.least, b.least, limit) * link.length
+      and gap <= allowed_slope(b.least, a.least, limit) * link.length)
 }

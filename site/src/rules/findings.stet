@@ -1,6 +1,6 @@
 // Gathers the cells that have something wrong with them into a few things to tell the tiler.
 import ./anchor { microns_per_mm }
-import ./demands { Conflict }
+import ./conflict { Conflict }
 import ./fixture { Fixture }
 import ./floor { Floor }
 import ./grid { Point }
@@ -160,7 +160,7 @@ fn step_at(floor: Floor, door: Fixture) -> Step? {
 
   demands = floor.surface.demands[floor.plan.room.cell_at(place)]
   least = demands.least else panic("a door makes a demand on its own cells")
-  if height > least.height and demands.conflict() is none and demands.shedding is some(fall) {
+  if height > least.height and demands.shedding is some(fall) {
     return Step { door, place, rise, cause: source_fixture(floor, fall.source), is_for_fall: true }
   }
 

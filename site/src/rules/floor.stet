@@ -1,5 +1,5 @@
 // Everything that follows from a plan, worked out together so that the parts always agree.
-import ./demands { Conflict }
+import ./conflict { Conflict }
 import ./fixture { Fixture }
 import ./grid { Point }
 import ./mesh { Mesh }

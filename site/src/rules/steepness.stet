@@ -1,5 +1,6 @@
 // Marks the ground that's steeper than the limit, and names the heights that are to blame.
-import ./demands { Conflict, is_forced }
+import ./anchor { microns_per_mm }
+import ./conflict { Conflict, is_forced }
 import ./mesh { Link }
 import ./surface { Surface, is_steep }
 
@@ -8,14 +9,50 @@ pub fn mark_steep(surface: Surface) -> List<Conflict?> {
   claim are_marks_of(surface, result)
 
   var marks = List<Conflict?>.filled(surface.mesh.size(), none)
-  for link in surface.mesh.links {
+  for done, link in surface.mesh.links {
+    invariant marks.size == surface.mesh.size()
+    invariant every it in surface.mesh.links[..done] { is_shown(surface, it, marks) }
+    invariant every cell, mark in marks { is_deserved(surface, cell, mark) }
+
     if not is_steep(surface.heights, link, surface.slopes.most) { continue }
-    (at_a, at_b) = (surface.demands[link.a].conflict(), surface.demands[link.b].conflict())
-    marks[link.a] = if at_a is none { at_b } else { at_a }
-    marks[link.b] = if at_b is none { at_a } else { at_b }
+    spec before = marks
+    marks[link.a] = steeper(marks[link.a], blame(surface, link, link.a, link.b))
+    marks[link.b] = steeper(marks[link.b], blame(surface, link, link.b, link.a))
+    prove every cell, mark in before {
+      if mark is some(was) { marks[cell] is some(now) and now.slope() >= was.slope() }
+    }
+
+    prove is_shown(surface, link, marks)
+    prove every it in surface.mesh.links[..done] { is_shown(surface, it, marks) } by {
+      stays_shown(surface, it, before, marks)
+    }
   }
 
   marks
+}
+
+// The conflict that makes a link too steep, as seen from `cell`. If neither end is on a ramp, both
+// are fixed heights, and they conflict with each other.
+fn blame(surface: Surface, link: Link, cell: Size, other: Size) -> Conflict {
+  proved require surface.mesh.links.has(link)
+    and is_steep(surface.heights, link, surface.slopes.most)
+  proved require (cell, other) == (link.a, link.b) or (cell, other) == (link.b, link.a)
+  claim is_forced(surface.mesh, surface.anchors, surface.slopes.most, result)
+  claim (surface.heights[cell] - surface.heights[other]).abs() <= result.slope() * link.length
+
+  if surface.demands[cell].conflict() is some(own) { return own }
+  if surface.demands[other].conflict() is some(near) { return near }
+  drop = (surface.heights[cell] - surface.heights[other]) / microns_per_mm
+  (high, low) = if drop > 0 { (cell, other) } else { (other, cell) }
+  Conflict { high, low, drop: drop.abs(), run: link.length }
+}
+
+fn steeper(known: Conflict?, conflict: Conflict) -> Conflict {
+  claim result == conflict or result == known
+  claim result.slope() >= conflict.slope()
+  claim if known is some(it) { result.slope() >= it.slope() }
+
+  if known is some(it) and it.slope() >= conflict.slope() { it } else { conflict }
 }
 
 pub spec fn are_marks_of(surface: Surface, marks: [Conflict?]) -> Bool {
@@ -24,10 +61,14 @@ pub spec fn are_marks_of(surface: Surface, marks: [Conflict?]) -> Bool {
     and every cell, mark in marks { is_deserved(surface, cell, mark) }
 }
 
-// Both ends of a link that's too steep are marked.
+// Both ends of a link that's too steep are marked, and it's no steeper than either mark says.
 pub spec fn is_shown(surface: Surface, link: Link, marks: [Conflict?]) -> Bool {
-  if (surface.heights[link.a] - surface.heights[link.b]).abs() > surface.slopes.most * link.length {
-    marks[link.a] is not none and marks[link.b] is not none
+  gap = (surface.heights[link.a] - surface.heights[link.b]).abs()
+  if gap > surface.slopes.most * link.length {
+    marks[link.a] is some(at_a)
+      and marks[link.b] is some(at_b)
+      and gap <= at_a.slope() * link.length
+      and gap <= at_b.slope() * link.length
   }
 }
 
@@ -39,4 +80,17 @@ pub spec fn is_deserved(surface: Surface, cell: Int, mark: Conflict?) -> Bool {
         (link.a == cell or link.b == cell) and is_steep(surface.heights, link, surface.slopes.most)
       }
   }
+}
+
+// A mark only ever gives way to a steeper one, so a link that was shown still is.
+proof fn stays_shown(surface: Surface, link: Link, before: [Conflict?], after: [Conflict?]) {
+  require surface.mesh.links.has(link)
+    and before.size == surface.mesh.size()
+    and after.size == before.size
+  require is_shown(surface, link, before)
+  require every cell, mark in before {
+    if mark is some(was) { after[cell] is some(now) and now.slope() >= was.slope() }
+  }
+
+  claim is_shown(surface, link, after)
 }

@@ -1,11 +1,11 @@
 // Builds the sloping surface. It's laid as low as it can be while falling to a drain everywhere,
 // and then held within the steepest slope of every fixed height.
 import ./anchor { Anchor, anchor_at, microns_per_mm }
-import ./demands { Demands, find_demands, is_forced }
+import ./demands { Demands, find_demands, is_ramped, respects }
 import ./fixture { lowest_level }
+import ./footings { is_founded }
 import ./mesh { Link, Mesh }
 import ./plan { Plan, Slopes }
-import ./ramps { ramp_heights }
 
 pub type Surface {
   pub readonly mesh: Mesh,
@@ -19,15 +19,12 @@ pub type Surface {
   claim @heights.size == @mesh.size()
   // There's always room for a tile above the slab.
   claim every height in @heights { height >= lowest_level * microns_per_mm }
+  claim every cell, height in @heights {
+    height == @demands[cell].height() and respects(height, @anchors[cell])
+  }
   // A link is only ever too steep where there's a conflict, and every conflict is real.
-  claim every link in @mesh.links {
-    if is_steep(@heights, link, @slopes.most) {
-      @demands[link.a].conflict() is not none or @demands[link.b].conflict() is not none
-    }
-  }
-  claim every it in @demands {
-    if it.conflict() is some(conflict) { is_forced(@mesh, @anchors, @slopes.most, conflict) }
-  }
+  claim every link in @mesh.links { is_ramped(@anchors, @demands, @slopes.most, link) }
+  claim every cell, it in @demands { is_founded(@mesh, @anchors, @slopes.most, cell, it.least) }
 
 pub fn is_steep(heights: [Int], link: Link, limit: Int) -> Bool {
   (heights[link.a] - heights[link.b]).abs() > limit * link.length
@@ -40,9 +37,7 @@ pub fn Surface.new(plan: Plan, take mesh: Mesh) -> Surface {
 
   anchors = List.filled_by(mesh.size(), cell => anchor_at(plan, plan.room.point_of(cell)))
   demands = find_demands(mesh, anchors, plan.slopes)
-  ramps = ramp_heights(anchors, demands)
-  heights =
-    List.filled_by(mesh.size(), cell => choose_height(anchors[cell], demands[cell], ramps[cell]))
+  heights = demands.map(it => it.height())
   Surface { mesh, slopes: plan.slopes, anchors, demands, heights }
 }
 
@@ -67,21 +62,4 @@ pub spec fn meets_fixtures(plan: Plan, heights: [Int]) -> Bool {
       }
     }
   }
-}
-
-fn choose_height(anchor: Anchor?, demands: Demands, ramp: Int) -> Int {
-  free = free_height(demands, ramp)
-  fixed = anchor else return free
-  if fixed.is_exact() { fixed.height() } else { max(free, fixed.height()) }
-}
-
-fn free_height(demands: Demands, ramp: Int) -> Int {
-  if demands.least is some(least) and demands.most is some(most) and least.height > most.height {
-    return max(most.height, ramp)
-  }
-
-  // A part that no drain reaches lies at the lowest level that can be built.
-  bare = max(demands.least?.height else 0, lowest_level * microns_per_mm)
-  wanted = demands.shedding?.height else bare
-  min(wanted, demands.most?.height else wanted)
 }

@@ -1,0 +1,150 @@
+// Works out how low each cell may lie. The floor falls from every fixed height at the limit, or
+// down a ramp where the limit is too gentle to reach another.
+import ./anchor { Anchor, is_pinned, microns_per_mm }
+import ./conflict { Conflict, is_forced }
+import ./fixture { highest_level }
+import ./mesh { Link, Mesh }
+import ./plan { Slope }
+import ./ramps {
+  Ramp, Site, are_real, clears_anchor, is_settled, is_surveyed, lay_ramps, ramp_clears,
+  ramp_is_forced, ramps_are_even,
+}
+import ./spread { Reach, spread }
+
+// The cell can't be under `height`, because of the fixed height at `source`. It has a conflict if
+// it's on a ramp.
+pub data Footing { height: Int, source: Size, conflict: Conflict? }
+
+// It's none for a cell that's cut off from every fixed height.
+pub fn find_footings(mesh: Mesh, anchors: [Anchor?], limit: Slope) -> List<Footing?> {
+  proved require anchors.size == mesh.size()
+  claim result.size == mesh.size()
+  claim every cell, footing in result { is_founded(mesh, anchors, limit, cell, footing) }
+  claim every link in mesh.links {
+    are_even(anchors, result, limit, link.a, link.b, link.length)
+      and are_even(anchors, result, limit, link.b, link.a, link.length)
+  }
+
+  least = least_heights(mesh, anchors, limit)
+  site = Site { mesh, anchors, limit, least }
+  ramps = lay_ramps(site)
+  footings = List.filled_by(mesh.size(), cell => footing_of(least[cell], ramps[cell]))
+  prove every cell, footing in footings { is_founded(mesh, anchors, limit, cell, footing) } by {
+    if ramps[cell] is some(ramp) {
+      ramp_is_forced(site, cell, ramp)
+      ramp_clears(site, cell, ramp)
+    }
+  }
+
+  prove every link in mesh.links {
+    are_even(anchors, footings, limit, link.a, link.b, link.length)
+      and are_even(anchors, footings, limit, link.b, link.a, link.length)
+  } by {
+    link_is_even(site, ramps, footings, link.a, link.b, link.length)
+    link_is_even(site, ramps, footings, link.b, link.a, link.length)
+  }
+
+  footings
+}
+
+// Falls as steeply as is allowed from every fixed height. That's climbing, when seen from above.
+fn least_heights(mesh: Mesh, anchors: [Anchor?], limit: Slope) -> List<Reach?> {
+  proved require anchors.size == mesh.size()
+  claim is_surveyed(Site { mesh, anchors, limit, least: result })
+  claim every link in mesh.links {
+    are_close(result[link.a], result[link.b], limit * link.length)
+  }
+
+  ceiling = highest_level * microns_per_mm
+  seeds = anchors.map(it => it.map(anchor => ceiling - anchor.height()))
+  drops = spread(mesh, seeds, limit, List.filled(mesh.size(), 0))
+  drops.map(it => it.map(drop => Reach { ..drop, height: ceiling - drop.height }))
+}
+
+fn footing_of(least: Reach?, ramp: Ramp?) -> Footing? {
+  Reach { height, source, .. } = try least
+  eased = ramp else return Footing { height, source, conflict: none }
+  Footing {
+    height: min(height, eased.height()),
+    source: eased.high.source,
+    conflict: eased.conflict(),
+  }
+}
+
+// It's at the cell's own fixed height, or for a door at least that, and its conflict is real.
+pub spec fn is_founded(
+  mesh: Mesh,
+  anchors: [Anchor?],
+  limit: Int,
+  cell: Int,
+  footing: Footing?,
+) -> Bool {
+  found = footing else return anchors[cell] is none
+  (if found.conflict is some(it) { is_forced(mesh, anchors, limit, it) and it.slope() > limit })
+    and if anchors[cell] is some(fixed) {
+      found.height >= fixed.height()
+        and if fixed.is_exact() { found.height == fixed.height() and found.conflict is none }
+    }
+}
+
+// The slope that a link may have, as seen from the end whose footing comes first.
+pub spec fn allowed_slope(own: Footing?, near: Footing?, limit: Int) -> Int {
+  if own is some(footing) and footing.conflict is some(it) { return it.slope() }
+  if near is some(footing) and footing.conflict is some(it) { return it.slope() }
+  limit
+}
+
+// Unless both cells are pinned, the footings keep within the slope that's allowed between them.
+pub spec fn are_even(
+  anchors: [Anchor?],
+  footings: [Footing?],
+  limit: Int,
+  cell: Int,
+  other: Int,
+  length: Int,
+) -> Bool {
+  gap = (footings[cell]?.height else 0) - (footings[other]?.height else 0)
+  (is_pinned(anchors[cell]) and is_pinned(anchors[other]))
+    or gap.abs() <= allowed_slope(footings[cell], footings[other], limit) * length
+}
+
+spec fn are_close(a: Reach?, b: Reach?, rise: Int) -> Bool {
+  (a is none) == (b is none) and ((a?.height else 0) - (b?.height else 0)).abs() <= rise
+}
+
+proof fn link_is_even(
+  site: Site,
+  ramps: [Ramp?],
+  footings: [Footing?],
+  cell: Size,
+  other: Size,
+  length: Size,
+) {
+  require is_surveyed(site)
+    and are_real(site, ramps)
+    and footings.size == ramps.size
+    and cell < ramps.size
+    and other < ramps.size
+  require footings[cell] == footing_of(site.least[cell], ramps[cell])
+    and footings[other] == footing_of(site.least[other], ramps[other])
+  require clears_anchor(site, cell, ramps[cell]) and clears_anchor(site, other, ramps[other])
+  require is_settled(site, ramps, cell, other, length)
+    and is_settled(site, ramps, other, cell, length)
+  require are_close(site.least[cell], site.least[other], site.limit * length)
+  claim are_even(site.anchors, footings, site.limit, cell, other, length)
+
+  if ramps[cell] is some(own) {
+    ramp_is_forced(site, cell, own)
+    ramp_clears(site, cell, own)
+  }
+
+  if ramps[other] is some(near) {
+    ramp_is_forced(site, other, near)
+    ramp_clears(site, other, near)
+  }
+
+  if ramps[cell] is some(own) and ramps[other] is some(near) {
+    ramps_are_even(site, cell, own, other, near, length)
+    ramps_are_even(site, other, near, cell, own, length)
+  }
+}
