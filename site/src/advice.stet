@@ -32,23 +32,13 @@ fn on_puddle(puddle: Puddle, slopes: Slopes) -> Advice {
     subject: none,
   }
 
-  why = if hold.needed > hold.height {
-    needed = hold.needed.ceil_div(microns_per_mm)
-    "To fall {percent(slopes.least)} to {hold.drain.name}, the floor would have to be at +{needed} mm, "
-      + "but {with_level(hold.holder)} holds it down."
-  } else {
-    "The steep ground beside it leaves less than {percent(slopes.least)} of fall."
-  }
-
+  needed = hold.needed.ceil_div(microns_per_mm)
   Advice {
     fault: :puddle,
     title: "Puddle by {hold.holder.name}",
-    reason: "Water from {area} collects here. {why}",
-    remedy: if hold.needed > hold.height {
-      "Bring a drain closer, or set it lower."
-    } else {
-      "Ease the steep ground first."
-    },
+    reason: "Water from {area} collects here. To fall {percent(slopes.least)} to {hold.drain.name}, "
+      + "the floor would have to be at +{needed} mm, but {with_level(hold.holder)} holds it down.",
+    remedy: "Bring a drain closer, or set it lower.",
     subject: hold.drain.id,
   }
 }

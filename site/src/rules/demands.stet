@@ -2,10 +2,10 @@
 import ./anchor { Anchor, is_pinned, microns_per_mm }
 import ./conflict { Conflict }
 import ./fixture { lowest_level }
-import ./footings { Footing, allowed_slope, find_footings, is_founded }
-import ./mesh { Link, Mesh }
+import ./footings { Footing, allowed_slope, find_footings, is_founded, is_needed }
+import ./mesh { Link, Mesh, joins }
 import ./plan { Slopes }
-import ./spread { Reach, spread }
+import ./spread { Reach, is_settled, spread }
 
 // What the fixed heights ask of one cell. `least` is how low it can be without falling too steeply
 // from one of them, and `most` is how high. `shedding` is how high it must be to fall to a drain.
@@ -27,6 +27,8 @@ pub fn find_demands(mesh: Mesh, anchors: [Anchor?], slopes: Slopes) -> List<Dema
   claim every cell, it in result { is_founded(mesh, anchors, slopes.most, cell, it.least) }
   claim every cell, it in result { respects(it.height(), anchors[cell]) }
   claim every link in mesh.links { is_ramped(anchors, result, slopes.most, link) }
+  claim is_lowest_shedding(mesh, anchors, slopes, result)
+  claim every cell in 0..result.size { sheds_if_it_can(mesh, anchors, slopes.least, result, cell) }
 
   least = find_footings(mesh, anchors, slopes.most)
   floors = least.map(it => it?.height else 0)
@@ -67,4 +69,44 @@ pub spec fn is_ramped(anchors: [Anchor?], demands: [Demands], limit: Int, link: 
   (is_pinned(anchors[link.a]) and is_pinned(anchors[link.b]))
     or (gap <= allowed_slope(a.least, b.least, limit) * link.length
       and gap <= allowed_slope(b.least, a.least, limit) * link.length)
+}
+
+// Shedding starts at each drain's own height, and climbs no more than the least slope and the
+// footings call for.
+pub spec fn is_lowest_shedding(
+  mesh: Mesh,
+  anchors: [Anchor?],
+  slopes: Slopes,
+  demands: [Demands],
+) -> Bool {
+  (every cell, it in demands {
+    is_needed(mesh, anchors, slopes.most, cell, it.least)
+      and if anchors[cell] is some(drain) and drain.grip == :outlet {
+        it.shedding?.height == drain.height()
+      }
+  })
+    and every link in mesh.links {
+      (a, b, rise) = (demands[link.a], demands[link.b], slopes.least * link.length)
+      is_settled(a.shedding, b.shedding, rise, b.least?.height else 0)
+        and is_settled(b.shedding, a.shedding, rise, a.least?.height else 0)
+    }
+}
+
+// A cell that has a drain in reach also has a way down, unless it's that drain, or is an edge
+// that's pinned too low.
+pub spec fn sheds_if_it_can(
+  mesh: Mesh,
+  anchors: [Anchor?],
+  slope: Int,
+  demands: [Demands],
+  cell: Int,
+) -> Bool {
+  needed = demands[cell].shedding else return true
+  anchors[cell]?.grip == :outlet
+    or (anchors[cell]?.grip == :edge and demands[cell].height() < needed.height)
+    or any link in mesh.links {
+      other = if link.a == cell { link.b } else { link.a }
+      joins(link, cell, other)
+        and demands[cell].height() - demands[other].height() >= slope * link.length
+    }
 }

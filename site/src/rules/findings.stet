@@ -102,10 +102,9 @@ fn puddles(floor: Floor) -> List<Puddle> {
 }
 
 fn hold_at(floor: Floor, cell: Size) -> Hold? {
-  demands = floor.surface.demands[cell]
-  (shedding, most) = (try demands.shedding, try demands.most)
+  shedding = try floor.surface.demands[cell].shedding
   Hold {
-    holder: source_fixture(floor, most.source),
+    holder: source_fixture(floor, cell),
     drain: source_fixture(floor, shedding.source),
     needed: shedding.height,
     height: floor.surface.heights[cell],

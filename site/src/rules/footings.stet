@@ -9,7 +9,7 @@ import ./ramps {
   Ramp, Site, are_real, clears_anchor, is_settled, is_surveyed, lay_ramps, ramp_clears,
   ramp_is_forced, ramps_are_even,
 }
-import ./spread { Reach, spread }
+import ./spread { Reach, is_gentle, spread }
 
 // The cell can't be under `height`, because of the fixed height at `source`. It has a conflict if
 // it's on a ramp.
@@ -20,6 +20,7 @@ pub fn find_footings(mesh: Mesh, anchors: [Anchor?], limit: Slope) -> List<Footi
   proved require anchors.size == mesh.size()
   claim result.size == mesh.size()
   claim every cell, footing in result { is_founded(mesh, anchors, limit, cell, footing) }
+  claim every cell, footing in result { is_needed(mesh, anchors, limit, cell, footing) }
   claim every link in mesh.links {
     are_even(anchors, result, limit, link.a, link.b, link.length)
       and are_even(anchors, result, limit, link.b, link.a, link.length)
@@ -85,6 +86,30 @@ pub spec fn is_founded(
       found.height >= fixed.height()
         and if fixed.is_exact() { found.height == fixed.height() and found.conflict is none }
     }
+}
+
+// No floor could be lower there, if it met the fixed heights and kept within the limit.
+pub spec fn is_needed(
+  mesh: Mesh,
+  anchors: [Anchor?],
+  limit: Int,
+  cell: Int,
+  footing: Footing?,
+) -> Bool {
+  found = footing else return true
+  every heights: List<Int> {
+    if is_gentle(mesh, heights, limit) and meets_anchors(anchors, heights) {
+      heights[cell] >= found.height
+    }
+  }
+}
+
+pub spec fn meets_anchors(anchors: [Anchor?], heights: [Int]) -> Bool {
+  heights.size == anchors.size and every cell, anchor in anchors {
+    if anchor is some(it) {
+      if it.is_exact() { heights[cell] == it.height() } else { heights[cell] >= it.height() }
+    }
+  }
 }
 
 // The slope that a link may have, as seen from the end whose footing comes first.

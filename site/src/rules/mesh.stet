@@ -9,6 +9,10 @@ pub type Millimetres = Int where 1 <= it <= 1000
 // A link may pass over other cells. The first of those is `a + step`, and the last is `b - step`.
 pub data Link { a: Size, b: Size, length: Millimetres, step: Int }
 
+pub spec fn joins(link: Link, from: Int, to: Int) -> Bool {
+  (link.a == from and link.b == to) or (link.b == from and link.a == to)
+}
+
 pub type Mesh {
   pub readonly room: Room,
   // The pools and blocks that it was made for.

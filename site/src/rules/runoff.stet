@@ -1,6 +1,6 @@
 // Follows the water. It takes the steepest way down from each cell, and stops at a drain or where
 // there's less fall than the tiler asked for.
-import ./mesh { Link }
+import ./mesh { Link, joins }
 import ./surface { Surface }
 
 // Water ends at the drain with this id, or else stands in this cell.
@@ -57,10 +57,6 @@ pub spec fn is_an_end(surface: Surface, runoff: Runoff, fate: Fate) -> Bool {
 pub spec fn sheds(surface: Surface, link: Link, from: Int, to: Int) -> Bool {
   joins(link, from, to)
     and surface.heights[from] - surface.heights[to] >= surface.slopes.least * link.length
-}
-
-spec fn joins(link: Link, from: Int, to: Int) -> Bool {
-  (link.a == from and link.b == to) or (link.b == from and link.a == to)
 }
 
 pub fn outlet_at(surface: Surface, cell: Size) -> u32? {

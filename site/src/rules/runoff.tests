@@ -1,8 +1,10 @@
 import ./floor { Floor }
+import ./mesh { Mesh }
 import ./quantities { areas_of }
 import ./plan { Plan, Slopes }
 import ./samples {
-  Piece, at, corridor, corridor_to_pool, drain, generated_plan, plan_of, rect, surface_of, thing,
+  Piece, at, corridor, corridor_to_pool, crowded_plan, drain, generated_plan, plan_of, rect,
+  surface_of, thing,
 }
 
 // The drain that water reaches from each of these steps along the middle of a room.
@@ -79,15 +81,41 @@ test "water ends where its fate says, and never stands where it could run" (
   }
 }
 
+test "a ramp doesn't dam the floor behind it" {
+  // The higher drain is 40 cm from the lower, so there's steep ground all round it.
+  floor = Floor(plan_of(60, 40, [drain(10, 8, 62), drain(10, 12, 45)]))
+  expect areas_of(floor).puddles == 0 and floor.steep.any(it => it is not none)
+}
+
+// The cells from which some chain of links leads to a drain, whatever their heights.
+fn cells_with_a_way_out(plan: Plan, mesh: Mesh) -> List<Bool> {
+  drains = plan.drains()
+  var has_way =
+    List.filled_by(mesh.size(), cell => drains.any(it => it.holds(plan.room.point_of(cell))))
+  while mesh.links.any(link => has_way[link.a] != has_way[link.b]) {
+    for link in mesh.links {
+      if has_way[link.a] or has_way[link.b] { (has_way[link.a], has_way[link.b]) = (true, true) }
+    }
+  }
+
+  has_way
+}
+
 test "water only stands where it's cut off, or a fixed height holds the floor down" (
   pieces: List<Piece>,
   slopes: Slopes,
+  seed: u32,
 ) {
-  surface = surface_of(generated_plan(pieces, slopes))
-  if surface.demands.any(it => it.conflict() is not none) { return }
-  for fate in Runoff(surface).fates {
-    if fate is :puddle(low) and surface.demands[low].shedding is some(shedding) {
-      expect shedding.height > surface.heights[low]
+  set_time_limit(120s)
+  for plan in [generated_plan(pieces, slopes), crowded_plan(seed)] {
+    surface = surface_of(plan)
+    has_way = cells_with_a_way_out(plan, surface.mesh)
+    for cell, fate in Runoff(surface).fates {
+      if fate != :puddle(cell) or not has_way[cell] { continue }
+      holder =
+        plan.fixtures.first_where(it => it.has_level() and it.holds(plan.room.point_of(cell)))
+      expect holder is some(it) and (it.is_pool() or (it.kind == :door and it.is_flush))
+      expect (surface.demands[cell].shedding?.height else 0) > surface.heights[cell]
     }
   }
 }

@@ -1,6 +1,6 @@
 // Carries heights outward across the floor at a steady slope. Heights are in micrometres here, so
 // that a slope in millimetres for each metre, times a length in millimetres, is exact.
-import ./mesh { Link, Mesh }
+import ./mesh { Link, Mesh, joins }
 import ./plan { Slope }
 
 // A height that was reached by climbing from the cell `source`, over `run` millimetres of floor.
@@ -58,12 +58,28 @@ pub spec fn is_progress(
   }
 }
 
+// Unless it's a seed, a cell that's been reached has a neighbour that's a whole climb lower.
+pub spec fn is_fed(mesh: Mesh, seeds: [Int?], slope: Int, best: [Reach?], cell: Int) -> Bool {
+  best[cell] is none
+    or seeds[cell] is not none
+    or any link in mesh.links { leads_down(link, slope, best, cell) }
+}
+
+pub spec fn leads_down(link: Link, slope: Int, best: [Reach?], cell: Int) -> Bool {
+  other = if link.a == cell { link.b } else { link.a }
+  joins(link, cell, other)
+    and best[cell] is some(upper)
+    and best[other] is some(under)
+    and upper.height - under.height >= slope * link.length
+}
+
 // For each cell, finds the lowest height that can be reached by climbing from a seed at `slope`,
 // and never going under `floors`. It's none for a cell that's cut off from every seed.
 pub fn spread(mesh: Mesh, seeds: [Int?], slope: Slope, floors: [Int]) -> List<Reach?> {
   proved require seeds.size == mesh.size() and floors.size == mesh.size()
   claim is_progress(mesh, seeds, slope, floors, result)
   claim every link in mesh.links { is_settled_along(link, result, slope, floors) }
+  claim every cell in 0..mesh.size() { is_fed(mesh, seeds, slope, result, cell) }
 
   var best = List.filled_by(mesh.size(), cell => seeds[cell].map(seed => Reach {
     height: max(seed, floors[cell]),
@@ -75,6 +91,7 @@ pub fn spread(mesh: Mesh, seeds: [Int?], slope: Slope, floors: [Int]) -> List<Re
   loop {
     // Heights only come down, and only by real climbs, so the order of the links doesn't matter.
     invariant is_progress(mesh, seeds, slope, floors, best)
+    invariant every cell in 0..mesh.size() { is_fed(mesh, seeds, slope, best, cell) }
 
     var has_changed = false
     for done, link in mesh.links {

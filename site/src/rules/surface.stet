@@ -1,7 +1,7 @@
 // Builds the sloping surface. It's laid as low as it can be while falling to a drain everywhere,
 // and then held within the steepest slope of every fixed height.
 import ./anchor { Anchor, anchor_at, microns_per_mm }
-import ./demands { Demands, find_demands, is_ramped, respects }
+import ./demands { Demands, find_demands, is_lowest_shedding, is_ramped, respects, sheds_if_it_can }
 import ./fixture { lowest_level }
 import ./footings { is_founded }
 import ./mesh { Link, Mesh }
@@ -25,6 +25,11 @@ pub type Surface {
   // A link is only ever too steep where there's a conflict, and every conflict is real.
   claim every link in @mesh.links { is_ramped(@anchors, @demands, @slopes.most, link) }
   claim every cell, it in @demands { is_founded(@mesh, @anchors, @slopes.most, cell, it.least) }
+  // It falls towards a drain wherever it can.
+  claim is_lowest_shedding(@mesh, @anchors, @slopes, @demands)
+  claim every cell in 0..@demands.size {
+    sheds_if_it_can(@mesh, @anchors, @slopes.least, @demands, cell)
+  }
 
 pub fn is_steep(heights: [Int], link: Link, limit: Int) -> Bool {
   (heights[link.a] - heights[link.b]).abs() > limit * link.length

@@ -1,0 +1,67 @@
+// Shows that water stands only where it must, by comparing the floor with any other that could be
+// laid. Nothing here is built into the page.
+import ./floor { Floor }
+import ./footings { meets_anchors }
+import ./mesh { Link, joins }
+import ./spread { is_gentle }
+import ./surface { Surface, meets_fixtures }
+
+// Suppose that water stops at `low`, and that some other floor would take it from there to a drain.
+pub proof fn water_stands_only_where_it_must(floor: Floor, low: Size, other: [Int], route: [Link]) {
+  require floor.runoff.fates.has(:puddle(low)) and other.size == floor.surface.mesh.size()
+  require runs_to_drain(floor.surface, other, low, route)
+
+  // Then `low` is at a pool's edge or a flush door. That holds whatever conflicts the plan has.
+  claim any it in floor.plan.fixtures {
+    (it.is_pool() or (it.kind == :door and it.is_flush)) and it.holds(floor.plan.room.point_of(low))
+  }
+
+  // And that other floor misses a fixed height, or is too steep somewhere.
+  claim not (meets_fixtures(floor.plan, other)
+    and is_gentle(floor.surface.mesh, other, floor.plan.slopes.most))
+
+  surface = floor.surface
+  prove if meets_fixtures(floor.plan, other) { meets_anchors(surface.anchors, other) }
+  shedding_is_lowest(surface, other, low, route)
+  stands_at_edge(floor, low)
+}
+
+// On a floor of these heights, the route leads from `cell` to a drain, and falls by at least the
+// least slope all the way.
+pub spec fn runs_to_drain(surface: Surface, heights: [Int], cell: Size, route: [Link]) -> Bool {
+  require heights.size == surface.mesh.size()
+  decreases route.size
+
+  link =
+    route.first() else return surface.anchors.get(cell) is some(some(it)) and it.grip == :outlet
+  next = if link.a == cell { link.b } else { link.a }
+  surface.mesh.links.has(link)
+    and joins(link, cell, next)
+    and heights[cell] - heights[next] >= surface.slopes.least * link.length
+    and runs_to_drain(surface, heights, next, route[1..])
+}
+
+// Unless it's cut off, water only stops at an edge that's under the height it would need to shed.
+pub proof fn stands_at_edge(floor: Floor, low: Size) {
+  require floor.runoff.fates.has(:puddle(low))
+  claim low < floor.surface.mesh.size()
+  claim if floor.surface.demands[low].shedding is some(needed) {
+    floor.surface.anchors[low]?.grip == :edge and floor.surface.heights[low] < needed.height
+  }
+}
+
+// No floor that keeps the rules can shed a cell's water from lower than the height that was found.
+proof fn shedding_is_lowest(surface: Surface, other: [Int], cell: Size, route: [Link]) {
+  require other.size == surface.mesh.size() and runs_to_drain(surface, other, cell, route)
+  claim cell < other.size and surface.demands[cell].shedding is not none
+  claim if meets_anchors(surface.anchors, other)
+      and is_gentle(surface.mesh, other, surface.slopes.most) {
+    0 <= other[cell] and (surface.demands[cell].shedding?.height else 0) <= other[cell]
+  }
+
+  decreases route.size
+
+  if route.first() is some(link) {
+    shedding_is_lowest(surface, other, if link.a == cell { link.b } else { link.a }, route[1..])
+  }
+}
