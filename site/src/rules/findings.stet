@@ -1,6 +1,7 @@
 // Gathers the cells that have something wrong with them into a few things to tell the tiler.
-import ./anchor { microns_per_mm }
-import ./conflict { Conflict }
+import ./anchor { Anchor, microns_per_mm }
+import ./closest { closest }
+import ./conflict { Conflict, is_forced }
 import ./fixture { Fixture }
 import ./floor { Floor }
 import ./grid { Point }
@@ -113,31 +114,49 @@ fn hold_at(floor: Floor, cell: Size) -> Hold? {
 
 fn shortfall(puddle: Puddle) -> Int { puddle.hold.map(it => it.needed - it.height) else 0 }
 
+// The ground that's marked with one pair of fixtures, and the shortest of its marks.
+data SteepGround { conflict: Conflict, area: Int }
+
 // There's one for each pair of fixtures that are in conflict.
 fn steep_areas(floor: Floor) -> List<Steep> {
-  var found = Map<(u32?, u32?), Steep>()
+  var found = Map<(Anchor?, Anchor?), SteepGround>()
   for cell, mark in floor.steep {
-    conflict = mark else continue
-    pair = (floor.surface.anchors[conflict.high]?.id, floor.surface.anchors[conflict.low]?.id)
-    known = found.get(pair)
-    if known is none or conflict.run < (known?.run else 0) {
-      found[pair] = describe_conflict(floor, conflict, known?.area else 0)
+    invariant every ends, it in found {
+      ends == ends_of(floor, it.conflict) and is_real(floor, it.conflict)
     }
 
-    if edit found.get(pair) is some(steep) { steep.area += floor.surface.mesh.quarters[cell] }
+    conflict = mark else continue
+    edit ground = found.get_or_insert(ends_of(floor, conflict), SteepGround { conflict, area: 0 })
+    if conflict.run < ground.conflict.run { ground.conflict = conflict }
+    ground.area += floor.surface.mesh.quarters[cell]
   }
 
-  found.values()
+  var described = List<Steep>()
+  for _, ground in found { described.push(describe_ground(floor, ground)) }
+  described
 }
 
-fn describe_conflict(floor: Floor, conflict: Conflict, area: Int) -> Steep {
+spec fn is_real(floor: Floor, conflict: Conflict) -> Bool {
+  is_forced(floor.surface.mesh, floor.surface.anchors, floor.plan.slopes.most, conflict)
+}
+
+fn ends_of(floor: Floor, conflict: Conflict) -> (Anchor?, Anchor?) {
+  (floor.surface.anchors[conflict.high], floor.surface.anchors[conflict.low])
+}
+
+fn describe_ground(floor: Floor, ground: SteepGround) -> Steep {
+  proved require is_real(floor, ground.conflict)
+
+  high = source_fixture(floor, ground.conflict.high)
+  low = source_fixture(floor, ground.conflict.low)
+  conflict = closest(floor.surface, ground.conflict, high.rect, low.rect)
   Steep {
-    high: source_fixture(floor, conflict.high),
-    low: source_fixture(floor, conflict.low),
+    high,
+    low,
     from: floor.plan.room.point_of(conflict.high),
     to: floor.plan.room.point_of(conflict.low),
     run: conflict.run,
-    area,
+    area: ground.area,
   }
 }
 

@@ -33,6 +33,8 @@ pub type Mesh {
 
 data Stride { east: Int, north: Int, length: Millimetres, step_east: Int, step_north: Int }
 
+const longest_stride = 3
+
 // With their opposites, these make 32 directions. A distance along them is at most 1.4% more than
 // the straight one.
 const strides: List<Stride> = [
@@ -88,6 +90,23 @@ fn count_quarters(room: Room, is_floor: [Bool]) -> List<u8> {
 }
 
 pub fn Mesh.size(self) -> Size { @quarters.size }
+
+// Each link of a cell is listed under that cell, or under one that's a stride or less after it.
+pub fn Mesh.links_at(self, cell: Size) -> List<Link> {
+  claim every link in result { @links.has(link) and (link.a == cell or link.b == cell) }
+
+  var found = List<Link>()
+  for rows in 0..=longest_stride {
+    below = cell + rows * (@room.width + 1)
+    first = @links.partition_point(it => it.a < below - longest_stride)
+    for link in @links[first..] {
+      if link.a > below + longest_stride { break }
+      if link.a == cell or link.b == cell { found.push(link) }
+    }
+  }
+
+  found
+}
 
 // Whether the grid square with this northwest corner is floor.
 pub fn Mesh.has_square(self, x: Int, y: Int) -> Bool { is_floor_at(@room, @is_floor, x, y) }

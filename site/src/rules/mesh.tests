@@ -53,3 +53,11 @@ test "each square of floor has its corners linked, and every link is over floor"
     }
   }
 }
+
+test "a cell's links are all found, even in the narrowest room" {
+  plan = plan_of(10, 12, [thing(:block, rect(4, 4, 2, 3))])
+  mesh = Mesh(plan.room, plan.fixtures)
+  for cell in 0..mesh.size() {
+    expect mesh.links_at(cell) == mesh.links.filter(it => it.a == cell or it.b == cell)
+  }
+}

@@ -27,7 +27,7 @@ test "there's no cliff where one conflict gives way to another" {
   floor = Floor(plan_of(15, 34, [
     drain(13, 16, 41), drain(14, 13, 63), thing(:pool, rect(6, 20, 5, 2), 79),
   ]))
-  expect forced_slopes(floor).last() == 85 and built_slope(floor) == 85
+  expect forced_slopes(floor) == [70, 85] and built_slope(floor) == 85
   expect floor.height_at(at(14, 13)) - floor.height_at(at(14, 14)) <= 7000
 }
 

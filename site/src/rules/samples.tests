@@ -113,3 +113,24 @@ pub fn slight_step() -> Plan {
   plan.slopes = Slopes { least: 11, most: 25 }
   plan
 }
+
+// The distance over the floor from one cell to every other, by Dijkstra's method.
+pub fn distances_from(mesh: Mesh, starts: [Size]) -> List<Int?> {
+  var neighbours = List.filled(mesh.size(), List<(Size, Int)>())
+  for link in mesh.links {
+    neighbours[link.a].push((link.b, link.length))
+    neighbours[link.b].push((link.a, link.length))
+  }
+
+  var distances = List<Int?>.filled(mesh.size(), none)
+  var queue = Heap.of(starts.map(cell => (0, cell)), (a, b) => a < b)
+  while queue.pop((a, b) => a < b) is some((distance, cell)) {
+    if distances[cell] is not none { continue }
+    distances[cell] = distance
+    for (next, length) in neighbours[cell] {
+      if distances[next] is none { queue.push((distance + length, next), (a, b) => a < b) }
+    }
+  }
+
+  distances
+}

@@ -137,7 +137,7 @@ fn lower(
 }
 
 // Going along one more link adds its length to the run.
-proof fn extend_run(mesh: Mesh, slope: Slope, link: Link, from: Size, to: Size, start: Reach?) {
+pub proof fn extend_run(mesh: Mesh, slope: Slope, link: Link, from: Size, to: Size, start: Reach?) {
   require mesh.links.has(link)
     and ((from, to) == (link.a, link.b) or (from, to) == (link.b, link.a))
   claim if start is some(reach) and are_within(mesh, slope, reach.source, from, reach.run) {

@@ -1,7 +1,7 @@
 import ./fixture { Fixture }
 import ./samples {
-  Piece, at, corridor, corridor_to_door, corridor_to_pool, drain, generated_plan, plan_of, rect,
-  surface_of, thing,
+  Piece, at, corridor, corridor_to_door, corridor_to_pool, distances_from, drain, generated_plan,
+  plan_of, rect, surface_of, thing,
 }
 
 // The heights in millimetres along the middle of a room, at each of these steps from its west wall.
@@ -46,27 +46,6 @@ test "the floor behind a high edge is raised, so that it isn't dammed" {
   // A pool leaves a gap of 10 cm by the north wall, where the floor can't be under 97.5 mm.
   plan = plan_of(80, 20, [drain(0, 0), thing(:pool, rect(30, 1, 10, 19), 100)])
   expect 135.0 < profile(plan, [80])[0] < 150.0
-}
-
-// The distance over the floor from one cell to every other, by Dijkstra's method.
-fn distances_from(mesh: Mesh, starts: [Size]) -> List<Int?> {
-  var neighbours = List.filled(mesh.size(), List<(Size, Int)>())
-  for link in mesh.links {
-    neighbours[link.a].push((link.b, link.length))
-    neighbours[link.b].push((link.a, link.length))
-  }
-
-  var distances = List<Int?>.filled(mesh.size(), none)
-  var queue = Heap.of(starts.map(cell => (0, cell)), (a, b) => a < b)
-  while queue.pop((a, b) => a < b) is some((distance, cell)) {
-    if distances[cell] is not none { continue }
-    distances[cell] = distance
-    for (next, length) in neighbours[cell] {
-      if distances[next] is none { queue.push((distance + length, next), (a, b) => a < b) }
-    }
-  }
-
-  distances
 }
 
 test "with only drains at one level, each height is the fall to the nearest" (
