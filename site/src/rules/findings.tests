@@ -87,7 +87,14 @@ test "the findings account for every steep cell and every puddle" (
   pieces: List<Piece>,
   slopes: Slopes,
 ) {
-  floor = Floor(generated_plan(pieces, slopes))
+  expect_all_accounted_for(Floor(generated_plan(pieces, slopes)))
+}
+
+test "they do so in crowded rooms too" (seed: u32) {
+  expect_all_accounted_for(Floor(crowded_plan(seed)))
+}
+
+fn expect_all_accounted_for(floor: Floor) {
   var steep = 0, wet = 0
   for cell, quarters in floor.surface.mesh.quarters {
     if floor.steep[cell] is not none { steep += quarters }
@@ -96,13 +103,23 @@ test "the findings account for every steep cell and every puddle" (
 
   for finding in findings_of(floor) {
     match finding {
-      :puddle(it) => wet -= it.area
+      :puddle(it) => {
+        if it.hold is some(hold) {
+          expect hold.holder.holds(it.place) and hold.drain.kind.is_drain
+          expect hold.needed > hold.height and hold.height == hold.holder.level * 1000
+        }
+
+        wet -= it.area
+      }
       :steep(it) => {
-        expect (it.high.level - it.low.level) * 1000 > slopes.most * it.run
+        expect (it.high.level - it.low.level) * 1000 > floor.plan.slopes.most * it.run
         expect it.high.holds(it.from) and it.low.holds(it.to)
         steep -= it.area
       }
-      :step(it) => expect it.cause.id != it.door.id
+      :step(it) => {
+        expect it.cause.id != it.door.id
+        expect if it.is_for_fall { it.cause.kind.is_drain } else { it.cause.level > it.door.level }
+      }
     }
   }
 
