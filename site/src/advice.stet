@@ -1,8 +1,11 @@
 // Puts each finding into words: what's wrong, what forces it, and what would put it right.
 import ./rules/anchor { microns_per_mm }
-import ./rules/findings { Finding, Puddle, Steep, Step }
+import ./rules/findings { Finding }
 import ./rules/fixture { Fixture }
 import ./rules/plan { Slopes }
+import ./rules/puddles { Puddle }
+import ./rules/steep_ground { Steep }
+import ./rules/steps { Step }
 import ./words { area_text, fine_mm, percent }
 
 pub type Fault = puddle | steep | step

@@ -1,4 +1,5 @@
 // Everything that follows from a plan, worked out together so that the parts always agree.
+import ./anchor { anchor_of }
 import ./conflict { Conflict }
 import ./fixture { Fixture }
 import ./grid { Point }
@@ -39,9 +40,15 @@ pub fn Floor.height_at(self, point: Point) -> Int { @surface.heights[@plan.room.
 
 pub fn Floor.has_cell(self, cell: Size) -> Bool { @surface.mesh.quarters[cell] > 0 }
 
-// The drain, pool or door that fixes the height of this cell.
-pub fn Floor.fixture_at(self, cell: Size) -> read Fixture? {
-  @plan.find((try @surface.anchors[cell]).id)
+// The drain, pool or door that fixes the height of this cell, which has to have one.
+pub fn Floor.source_at(self, cell: Size) -> Fixture {
+  claim @plan.fixtures.has(result)
+    and result.has_level()
+    and result.holds(@plan.room.point_of(cell))
+  claim @surface.anchors.get(cell) == some(some(anchor_of(result)))
+
+  anchor = @surface.anchors[cell] else panic("every demand comes from a fixture")
+  @plan.find(anchor.id) else panic("an anchor is made from a fixture")
 }
 
 // The lowest and highest heights on the floor, which are both 0 if there isn't any floor.

@@ -1,10 +1,61 @@
-// Shows that water stands only where it must, by comparing the floor with any other that could be
-// laid. Nothing here is built into the page.
+// Gathers the cells where water stands into puddles, and shows that it stands only where it must.
+import ./fixture { Fixture }
 import ./floor { Floor }
 import ./footings { meets_anchors }
+import ./grid { Point }
 import ./mesh { Link, joins }
+import ./quantities { area_ending_at }
 import ./spread { is_gentle }
 import ./surface { Surface, meets_fixtures }
+
+// `place` is the worst of the points where the water stops. It has no hold if no drain is in reach.
+pub data Puddle { place: Point, area: Int, hold: Hold? }
+
+// The floor has to be at `needed` to fall to `drain`, but `holder` keeps it down to `height`.
+pub data Hold { holder: Fixture, drain: Fixture, needed: Int, height: Int }
+
+// There's one for each fixture that holds water back, and one for all the floor that's cut off.
+pub fn puddles_on(floor: Floor) -> List<Puddle> {
+  claim result.sum(it => it.area) == area_ending_at(floor, none, floor.runoff.fates.size)
+  claim every it in result { it.area > 0 }
+
+  var areas = Map<Size, Int>()
+  for cell, fate in floor.runoff.fates {
+    invariant areas.values().sum() == area_ending_at(floor, none, cell)
+    invariant every _, area in areas { area > 0 }
+
+    if fate is :puddle(low) and floor.has_cell(cell) {
+      areas.get_or_insert(low, 0) += floor.surface.mesh.quarters[cell]
+    }
+  }
+
+  var found = Map<u32?, Puddle>()
+  lows = areas.keys()
+  for done, area in areas.values() {
+    invariant found.values().sum(it => it.area) == areas.values()[..done].sum()
+    invariant every _, it in found { it.area > 0 }
+
+    low = lows[done]
+    here = Puddle { place: floor.plan.room.point_of(low), area, hold: hold_at(floor, low) }
+    edit group = found.get_or_insert(here.hold?.holder.id, Puddle { ..here, area: 0 })
+    if shortfall(here) > shortfall(group) { group = Puddle { ..here, area: group.area } }
+    group.area += area
+  }
+
+  found.values()
+}
+
+fn hold_at(floor: Floor, cell: Size) -> Hold? {
+  shedding = try floor.surface.demands[cell].shedding
+  Hold {
+    holder: floor.source_at(cell),
+    drain: floor.source_at(shedding.source),
+    needed: shedding.height,
+    height: floor.surface.heights[cell],
+  }
+}
+
+fn shortfall(puddle: Puddle) -> Int { puddle.hold.map(it => it.needed - it.height) else 0 }
 
 // Suppose that water stops at `low`, and that some other floor would take it from there to a drain.
 pub proof fn water_stands_only_where_it_must(floor: Floor, low: Size, other: [Int], route: [Link]) {

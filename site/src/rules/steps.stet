@@ -1,0 +1,51 @@
+// Finds the steps that are left where the floor arrives above a door.
+import ./anchor { microns_per_mm }
+import ./fixture { Fixture }
+import ./floor { Floor }
+import ./grid { Point }
+
+// The floor arrives at `place` `rise` micrometres above the door, and is held up there by `cause`.
+// Either that's the drain that it falls to, or it's something high that's close by.
+pub data Step { door: Fixture, place: Point, rise: Int, cause: Fixture, is_for_fall: Bool }
+
+// The highest step across a door, or none if the floor is level with it all the way across.
+pub fn step_at(floor: Floor, door: Fixture) -> Step? {
+  proved require floor.plan.fixtures.has(door)
+  claim match result {
+    some(step) => step.door == door and is_true_size(floor, step)
+    none => door.kind != :door or every point: Point {
+      if door.rect.has(point) { rise_at(floor, door, point) <= 0 }
+    }
+  }
+
+  if door.kind != :door { return none }
+  place = try door.rect.points().max_by(point => floor.height_at(point))
+  height = floor.height_at(place)
+  rise = height - door.level * microns_per_mm
+  if rise <= 0 { return none }
+
+  demands = floor.surface.demands[floor.plan.room.cell_at(place)]
+  least = demands.least else panic("a door makes a demand on its own cells")
+  if height > least.height and demands.shedding is some(fall) {
+    return Step { door, place, rise, cause: floor.source_at(fall.source), is_for_fall: true }
+  }
+
+  Step { door, place, rise, cause: floor.source_at(least.source), is_for_fall: false }
+}
+
+// It's at one of the plan's doors, and is the highest step that there is across that door.
+pub spec fn is_true_size(floor: Floor, step: Step) -> Bool {
+  floor.plan.fixtures.has(step.door)
+    and step.door.kind == :door
+    and step.door.rect.has(step.place)
+    and rise_at(floor, step.door, step.place) == step.rise
+    and every point: Point {
+      if step.door.rect.has(point) { rise_at(floor, step.door, point) <= step.rise }
+    }
+}
+
+pub spec fn rise_at(floor: Floor, door: Fixture, point: Point) -> Int {
+  require floor.plan.room.has(point)
+
+  floor.surface.heights[floor.plan.room.cell_at(point)] - door.level * 1000
+}
