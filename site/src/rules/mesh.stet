@@ -118,6 +118,9 @@ fn is_floor_at(room: Room, is_floor: [Bool], x: Int, y: Int) -> Bool {
 fn link_cells(room: Room, is_floor: [Bool]) -> List<Link> {
   claim every link in result { link.a < room.cell_count() and link.b < room.cell_count() }
 
+  // Each link is as long as the gap that it spans, to the nearest millimetre, and is over floor.
+  claim every link in result { is_true_link(room, is_floor, link) }
+
   var links = List<Link>()
   for a in 0..room.cell_count() {
     from = room.point_of(a)
@@ -151,4 +154,12 @@ fn is_clear(room: Room, is_floor: [Bool], from: Point, to: Point) -> Bool {
   }
 
   true
+}
+
+spec fn is_true_link(room: Room, is_floor: [Bool], link: Link) -> Bool {
+  (from, to) = (room.point_of(link.a), room.point_of(link.b))
+  (across, down) = (200 * (from.x - to.x), 200 * (from.y - to.y))
+  (shorter, longer) = (2 * link.length - 1, 2 * link.length + 1)
+  shorter * shorter <= across * across + down * down <= longer * longer
+    and is_clear(room, is_floor, from, to)
 }

@@ -77,6 +77,17 @@ pub proof fn water_stands_only_where_it_must(floor: Floor, low: Size, other: [In
   stands_at_edge(floor, low)
 }
 
+// Nor is any mortar wasted. Wherever a floor that keeps the rules drains, this one is no higher.
+pub proof fn no_floor_drains_from_lower(floor: Floor, cell: Size, other: [Int], route: [Link]) {
+  require is_gentle(floor.surface.mesh, other, floor.plan.slopes.most)
+  require meets_fixtures(floor.plan, other) and runs_to_drain(floor.surface, other, cell, route)
+  claim floor.surface.heights[cell] <= other[cell]
+
+  prove meets_anchors(floor.surface.anchors, other)
+
+  shedding_is_lowest(floor.surface, other, cell, route)
+}
+
 // On a floor of these heights, the route leads from `cell` to a drain, and falls by at least the
 // least slope all the way.
 pub spec fn runs_to_drain(surface: Surface, heights: [Int], cell: Size, route: [Link]) -> Bool {

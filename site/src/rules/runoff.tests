@@ -81,6 +81,26 @@ test "water ends where its fate says, and never stands where it could run" (
   }
 }
 
+test "water that moves has no steeper way to any cell that's next to it" (seed: u32) {
+  surface = surface_of(crowded_plan(seed))
+  (room, heights, runoff) = (surface.mesh.room, surface.heights, Runoff(surface))
+  for link in surface.mesh.links.filter(it => it.length < 200) {
+    (upper, lower) = if heights[link.a] > heights[link.b] {
+      (link.a, link.b)
+    } else {
+      (link.b, link.a)
+    }
+
+    next = runoff.next[upper] else continue
+    (from, to) = (room.point_of(upper), room.point_of(next))
+    length = (100.0 * F64(to.x - from.x).hypot(F64(to.y - from.y))).round()
+
+    // Grades are compared in whole micrometres for each metre.
+    taken = F64(heights[upper] - heights[next]) / length
+    expect taken + 0.001 >= F64(heights[upper] - heights[lower]) / F64(link.length)
+  }
+}
+
 test "a ramp doesn't dam the floor behind it" {
   // The higher drain is 40 cm from the lower, so there's steep ground all round it.
   floor = Floor(plan_of(60, 40, [drain(10, 8, 62), drain(10, 12, 45)]))

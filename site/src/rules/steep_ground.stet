@@ -11,7 +11,13 @@ import ./spread { are_within }
 pub data Steep { high: Fixture, low: Fixture, from: Point, to: Point, run: Int, area: Int }
 
 // The slope that the two heights force, in millimetres for each metre, rounded up.
-pub fn Steep.slope(self) -> Int { ((@high.level - @low.level) * 1000).ceil_div(@run) }
+pub fn Steep.slope(self) -> Int {
+  claim if @run > 0 {
+    (result - 1) * @run < (@high.level - @low.level) * 1000 <= result * @run
+  }
+
+  ((@high.level - @low.level) * 1000).ceil_div(@run)
+}
 
 // The ground that's marked with one pair of fixtures, and the shortest of its marks.
 data SteepGround { conflict: Conflict, area: Int }
