@@ -121,10 +121,25 @@ fn link_cells(room: Room, is_floor: [Bool]) -> List<Link> {
   // Each link is as long as the gap that it spans, to the nearest millimetre, and is over floor.
   claim every link in result { is_true_link(room, is_floor, link) }
 
+  // None is left out, in any of the directions.
+  claim every a in 0..room.cell_count() {
+    every stride in strides { is_linked(room, is_floor, result, a, stride) }
+  }
+
   var links = List<Link>()
   for a in 0..room.cell_count() {
+    invariant every cell in 0..a {
+      every it in strides { is_linked(room, is_floor, links, cell, it) }
+    }
+
     from = room.point_of(a)
-    for stride in strides {
+    for done, stride in strides {
+      invariant every cell in 0..a {
+        every it in strides { is_linked(room, is_floor, links, cell, it) }
+      }
+
+      invariant every it in strides[..done] { is_linked(room, is_floor, links, a, it) }
+
       to = Point { x: from.x + stride.east, y: from.y - stride.north }
       if room.has(to) and is_clear(room, is_floor, from, to) {
         step = stride.step_east - stride.step_north * (room.width + 1)
@@ -162,4 +177,13 @@ spec fn is_true_link(room: Room, is_floor: [Bool], link: Link) -> Bool {
   (shorter, longer) = (2 * link.length - 1, 2 * link.length + 1)
   shorter * shorter <= across * across + down * down <= longer * longer
     and is_clear(room, is_floor, from, to)
+}
+
+// If there's only floor between a cell and the one that's a stride away, a link joins them.
+spec fn is_linked(room: Room, is_floor: [Bool], links: [Link], cell: Size, stride: Stride) -> Bool {
+  from = room.point_of(cell)
+  to = Point { x: from.x + stride.east, y: from.y - stride.north }
+  if room.has(to) and is_clear(room, is_floor, from, to) {
+    any link in links { link.a == cell and link.b == room.cell_at(to) }
+  }
 }
