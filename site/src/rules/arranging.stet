@@ -132,8 +132,6 @@ pub fn add_new(edit plan: Plan, kind: Kind) -> u32 fails Refusal {
 
   places = plan.room.rect().points().map(corner => moved(fixture, corner, plan.room))
   for place in places.sorted_by(it => -clearance(plan, it)) {
-    invariant identical(plan, old plan)
-
     plan.put(place) catch _ { continue }
     return id
   }

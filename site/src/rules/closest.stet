@@ -37,8 +37,6 @@ pub fn closest(surface: Surface, known: Conflict, high: Rect, low: Rect) -> Conf
     }
 
     for link in surface.mesh.links_at(cell) {
-      invariant every it, route in routes { is_shortcut(surface, known, it, route) }
-
       (next, further) = (if link.a == cell { link.b } else { link.a }, run + link.length)
       estimate = further + least_run(room.point_of(next), low)
       if estimate < known.run and further < (routes.get(next)?.run else known.run) {

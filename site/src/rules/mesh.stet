@@ -134,10 +134,6 @@ fn link_cells(room: Room, is_floor: [Bool]) -> List<Link> {
 
     from = room.point_of(a)
     for done, stride in strides {
-      invariant every cell in 0..a {
-        every it in strides { is_linked(room, is_floor, links, cell, it) }
-      }
-
       invariant every it in strides[..done] { is_linked(room, is_floor, links, a, it) }
 
       to = Point { x: from.x + stride.east, y: from.y - stride.north }

@@ -83,8 +83,6 @@ pub proof fn no_floor_drains_from_lower(floor: Floor, cell: Size, other: [Int], 
   require meets_fixtures(floor.plan, other) and runs_to_drain(floor.surface, other, cell, route)
   claim floor.surface.heights[cell] <= other[cell]
 
-  prove meets_anchors(floor.surface.anchors, other)
-
   shedding_is_lowest(floor.surface, other, cell, route)
 }
 

@@ -263,11 +263,7 @@ pub proof fn ramp_clears(site: Site, cell: Size, ramp: Ramp) {
 
   if ramp.run() > 0 {
     rise = ramp.height() - ramp.low.height()
-    prove ramp.drop() * 1000 * ramp.low.run <= rise * ramp.run()
     falls_less(site.limit, 1, ramp.drop() * 1000, ramp.run(), ramp.low.run, rise)
-    if site.anchors.get(cell) is some(some(fixed)) {
-      cancel_run(fixed.height() - ramp.low.height(), rise + 1, ramp.run())
-    }
   }
 }
 
@@ -294,7 +290,6 @@ pub proof fn ramps_are_even(
     if own.drop() * near.run() <= near.drop() * own.run() {
       gentler_is_even(own, own.height(), near, near.height(), length, it.slope())
     } else {
-      prove near.run() > 0
       falls_less(near.drop() * 1000, near.run(), own.drop() * 1000, own.run(), 1, it.slope())
       gentler_is_even(near, near.height(), own, own.height(), length, it.slope())
     }
@@ -319,15 +314,16 @@ proof fn gentler_is_even(
 
   (drop, run) = (gentle.drop() * 1000, gentle.run())
   (below, above) = (steep.high.height() - other, other - steep.low.height())
+
+  // Along either leg of the steeper ramp, the gentler slope would fall less.
   if steep.run() > 0 {
-    prove steep.drop() * 1000 * steep.low.run <= above * steep.run()
     falls_less(drop, run, steep.drop() * 1000, steep.run(), steep.high.run, below + 1)
     falls_less(drop, run, steep.drop() * 1000, steep.run(), steep.low.run, above)
   }
 
   prove drop * steep.high.run < (below + 1) * run
-  prove drop * steep.low.run <= above * run
-  prove drop * length <= slope * length * run
+
+  // So neither height is more than a link's climb above the other.
   cancel_run(other, height + slope * length + 1, run)
   cancel_run(height, other + slope * length + 1, run)
 }

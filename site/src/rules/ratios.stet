@@ -13,15 +13,6 @@ pub proof fn falls_less(
   require run > 0 and steep_run > 0 and distance >= 0 and drop * steep_run <= steep_drop * run
   claim if steep_drop * distance <= fall * steep_run { drop * distance <= fall * run }
   claim if steep_drop * distance < fall * steep_run { drop * distance < fall * run }
-
-  prove drop * steep_run * distance <= steep_drop * run * distance
-  prove if steep_drop * distance <= fall * steep_run {
-    drop * distance * steep_run <= fall * run * steep_run
-  }
-
-  prove if steep_drop * distance < fall * steep_run {
-    drop * distance * steep_run < fall * run * steep_run
-  }
 }
 
 // A slope that's steeper than one that's over the limit is over it too.
@@ -31,8 +22,6 @@ pub proof fn stays_over(limit: Int, drop: Int, run: Int, steep_drop: Int, steep_
     and drop * 1000 > limit * run
     and steep_drop * run > drop * steep_run
   claim steep_drop * 1000 > limit * steep_run
-
-  falls_less(drop * 1000, run, steep_drop * 1000, steep_run, 1, limit)
 }
 
 // Dividing both sides by the run leaves them in the same order.

@@ -91,7 +91,6 @@ pub fn spread(mesh: Mesh, seeds: [Int?], slope: Slope, floors: [Int]) -> List<Re
   loop {
     // Heights only come down, and only by real climbs, so the order of the links doesn't matter.
     invariant is_progress(mesh, seeds, slope, floors, best)
-    invariant every cell in 0..mesh.size() { is_fed(mesh, seeds, slope, best, cell) }
 
     var has_changed = false
     for done, link in mesh.links {

@@ -11,16 +11,11 @@ pub fn mark_steep(surface: Surface) -> List<Conflict?> {
   var marks = List<Conflict?>.filled(surface.mesh.size(), none)
   for done, link in surface.mesh.links {
     invariant marks.size == surface.mesh.size()
-    invariant every it in surface.mesh.links[..done] { is_shown(surface, it, marks) }
-    invariant every cell, mark in marks { is_deserved(surface, cell, mark) }
 
     if not is_steep(surface.heights, link, surface.slopes.most) { continue }
     spec before = marks
     marks[link.a] = steeper(marks[link.a], blame(surface, link, link.a, link.b))
     marks[link.b] = steeper(marks[link.b], blame(surface, link, link.b, link.a))
-    prove every cell, mark in before {
-      if mark is some(was) { marks[cell] is some(now) and now.slope() >= was.slope() }
-    }
 
     prove is_shown(surface, link, marks)
     prove every it in surface.mesh.links[..done] { is_shown(surface, it, marks) } by {
