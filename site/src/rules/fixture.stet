@@ -59,6 +59,13 @@ pub fn Fixture.fits(self, room: Room) -> Bool {
 
 // Whether it takes the place of the floor in the grid square whose northwest corner is given.
 pub fn Fixture.covers(self, square: Point) -> Bool {
+  spec is_under = @rect.has(square) and @rect.has(Point { x: square.x + 1, y: square.y + 1 })
+  claim match @kind {
+    :pool | :block => result == is_under
+    :round_pool => is_under or not result
+    :round_drain | :channel | :door => not result
+  }
+
   @kind.is_solid
     and @rect.left <= square.x < @rect.right
     and @rect.top <= square.y < @rect.bottom

@@ -65,7 +65,8 @@ spec fn has_only_moved_drains(before: Plan, after: Plan) -> Bool {
       == (before.name, before.room, before.slopes, before.job)
     and after.fixtures.size == before.fixtures.size
     and every i, was in before.fixtures {
-      after.fixtures[i] == was or (was.kind.is_drain and is_shifted(was, after.fixtures[i]))
+      after.fixtures[i] == was
+        or (was.kind is :round_drain | :channel and is_shifted(was, after.fixtures[i]))
     }
 }
 
