@@ -25,34 +25,62 @@ Every change can be undone. A plan can be downloaded, and opened again.
 ## The rules, and what's proved
 
 The room is a grid of 10 cm cells, each linked to those near it in 32 directions, wherever there's
-only floor in between. The proofs are about slopes along those links. Making the links, and deciding
-which cells a round pool holds, is only tested.
+only floor in between. The proofs are about heights at those cells, and slopes along those links.
+They hold for every floor that the page or the search builds. It's proved that each is laid round
+its own plan's walls, pools and blocks, even if it was given a grid that was kept from another, and
+that its links have their true lengths.
 
 **Fixed heights are never changed.** It's proved that:
 - The floor meets every drain, pool edge and flush door at exactly its height, and is never below
   any other door.
 - No two fixed heights are ever on the same point.
-- Moving, stretching or turning a fixture, resizing the room, and the search for better places
-  change no fixture's height. The search moves nothing but drains.
+- Moving, stretching or turning a fixture, or putting a door in another wall, changes only the
+  ground that it takes up. Adding or removing one leaves the rest alone.
+- Resizing the room changes no fixture, except that a door goes with its wall.
+- The search changes nothing but where the drains are.
 
 **Every cell drains to exactly one outlet, or is marked as a puddle.** It's proved that:
 - Each cell is a drain, or shares the fate of a cell that it falls to by at least the least slope,
   or has no such way down and is a puddle. Following the water always comes to an end.
-- Only a round drain or a channel counts as an outlet.
-- The drains' areas and the puddles add up to the whole floor.
+- Only the plan's round drains and channels count as outlets.
+- Each drain's area is just the cells that run to it. The listed puddles add up to all the rest.
+- Water stops only where it's cut off from every drain, or at a pool edge or flush door that's too
+  low to shed it. No floor could drain that spot, meet the fixed heights and keep within the limit.
+  Where heights conflict, no floor can do the last two anyway. There "too low" only means too low
+  for the ramps as they're laid, and other ramps might let that edge drain.
 
 **Anything too steep is shown, with the heights that force it.** It's proved that:
 - Both ends of every link that's over the limit are marked, and no other cell is.
-- Each mark names two fixed heights that no floor at all could meet and keep within the limit.
+- Each mark, and each finding, names two fixed heights that no floor at all could meet and keep
+  within the limit.
+- Every link that's over the limit has a finding, and is no steeper than the slope that it gives.
 
-It's also proved that the mortar's litres are the bed's volume rounded up, that the bags are just
-enough, that the bed never has a negative depth, and that a straight line between two chosen wall
-marks stays within 1 mm of the floor's edge, before the marks are rounded.
+**Steps at doors.** It's proved that a door is listed if the floor is over 2 mm above any part of
+it, at the size of its highest step, and that no other door is.
 
-**Only tested:** that the floor is laid no higher than it needs, that water picks the steepest way,
-finding the steps at doors, gathering marked cells into the list of findings, reading the floor's
-edge off each wall, and all that the page draws, says, prints and saves. The tests compare with
-answers worked out by hand, and with Dijkstra's method on generated rooms.
+**Mortar and marks.** It's proved that:
+- No floor that meets the fixed heights and keeps within the limit is lower than this one, at any
+  cell that it drains.
+- The litres are the bed's volume rounded up, the bags are just enough, and the bed never has a
+  negative depth.
+- A straight line between two chosen wall marks stays within 1 mm of the floor's edge, before the
+  marks are rounded.
+
+**Checked as it runs:** a plan that's read from a file or from the browser's storage is refused
+unless everything in it fits and nothing collides.
+
+**Only tested:**
+- Which cells a round pool holds, how much of a cell by a wall is floor, the list of 32 directions,
+  and the test of whether there's only floor along a link. The proofs take these as given.
+- That building a floor comes to an end without a panic.
+- That water picks the steepest way down, and that the search finds anything better.
+- That a finding gives the shortest way between its two heights, the area of steep ground that it
+  gives, which fixture is blamed for a puddle or a step, and that no door is listed twice.
+- Reading the floor's edge off each wall, and the bed's least and greatest depths.
+- That each control makes the change that it names, and all that the page draws, says, prints and
+  saves.
+
+The tests compare with answers worked out by hand, and with Dijkstra's method on generated rooms.
 
 ## What was decided
 
@@ -60,9 +88,11 @@ The brief leaves these open.
 
 - Heights are to the top of the tile, from 30 to 400 mm above a slab that's taken to be level.
 - The floor climbs from each drain at the least slope, which saves mortar. It steepens only to meet
-  a fixed height. Where two of those conflict, it ramps evenly between them.
+  a fixed height. Where two of those conflict, it ramps evenly between them. Beside that ramp, or
+  where several overlap, each cell lies on the steepest one that's forced through it.
 - The floor rises to a high door, but won't dip to a low one, since water would run out of the room.
-  It leaves a step, which is reported if it's over 2 mm. A door can be kept flush instead.
+  It leaves a step, which is reported if it's over 2 mm, rounded up to a tenth. A door can be kept
+  flush instead.
 - A pool isn't an outlet. For one with an overflow gutter, put a channel beside it.
 - Water stands wherever it has less than the least slope. All the floor that runs there is marked
   as the puddle, and a puddle never overflows.
@@ -71,13 +101,14 @@ The brief leaves these open.
 - Between the 32 directions, a slope can be steeper than it's measured, so that 2.5% may be 2.53%.
 - A room is a rectangle from 1 to 15 m each way, with up to 60 things in it, and its doors are in
   its outer walls. Blocks make other shapes. The largest and fullest takes about a third of a
-  second to rebuild, so dragging there is jerky.
+  second to rebuild, and half as long again if heights conflict all over it, so dragging there is
+  jerky.
 
 ## The code
 
 In site/src, rules/ has the model and its claims, and is best read in the order plan, mesh, spread,
-demands, surface, runoff, steepness. drawing/ turns a floor into paths and tiles, editor.stet holds
-the plan and its history, and views/ has the markup.
+ramps, footings, demands, surface, runoff, steepness, floor, findings. drawing/ turns a floor into
+paths and tiles, editor.stet holds the plan and its history, and views/ has the markup.
 
 It uses Stet's look, data_table, zoomable, gestures, undo, uploads, icons, tabs, menus, dialog,
 toasts, tooltips and shortcuts. Two parts that might have fitted were left. widgets/range_slider
