@@ -59,6 +59,16 @@ test "water goes round a drain that stands above the floor" {
   expect outlets(corridor([drain(20, 10, 70)]), [19, 20, 21, 35]) == [1, 2, 1, 1]
 }
 
+test "a channel across the room takes all the water that's behind it" {
+  // The floor would be at 60 mm there anyway, so a higher channel has a steeper slope in front.
+  plan = corridor([thing(:channel, rect(20, 0, 0, 20), each(60, 61, 70))])
+  expect outlets(plan, [19, 20, 21, 40]) == [1, 2, 2, 2]
+
+  floor = Floor(plan)
+  expect floor.height_at(at(21, 10)) - floor.height_at(at(20, 10)) == 1000
+  expect areas_of(floor).by_drain.get(2) == 1640
+}
+
 test "water ends where its fate says, and never stands where it could run" (
   pieces: List<Piece>,
   slopes: Slopes,
