@@ -13,6 +13,11 @@ pub spec fn joins(link: Link, from: Int, to: Int) -> Bool {
   (link.a == from and link.b == to) or (link.b == from and link.a == to)
 }
 
+// Whether the link goes over this cell, on the way between its ends.
+pub spec fn passes(link: Link, cell: Int) -> Bool {
+  cell != link.a and cell != link.b and (cell == link.a + link.step or cell == link.b - link.step)
+}
+
 pub type Mesh {
   pub readonly room: Room,
   // The pools and blocks that it was made for.

@@ -1,6 +1,6 @@
 // Follows the water. It takes the steepest way down from each cell, and stops at a drain or where
 // there's less fall than the tiler asked for.
-import ./mesh { Link, joins }
+import ./mesh { Link, joins, passes }
 import ./surface { Surface }
 
 // Water ends at the drain with this id, or else stands in this cell.
@@ -35,8 +35,9 @@ pub spec fn is_runoff_of(surface: Surface, runoff: Runoff) -> Bool {
     if outlet_at(surface, cell) is some(id) {
       fate == :outlet(id)
     } else if runoff.next[cell] is some(lower) {
-      runoff.fates.get(lower) == fate
-        and any link in surface.mesh.links { sheds(surface, link, cell, lower) }
+      runoff.fates.get(lower) == fate and any link in surface.mesh.links {
+        sheds(surface, link, cell, lower) and is_unbroken(surface, link)
+      }
     } else {
       fate == :puddle(cell) and every link in surface.mesh.links {
         not sheds(surface, link, cell, link.a) and not sheds(surface, link, cell, link.b)
@@ -57,6 +58,11 @@ pub spec fn is_an_end(surface: Surface, runoff: Runoff, fate: Fate) -> Bool {
 pub spec fn sheds(surface: Surface, link: Link, from: Int, to: Int) -> Bool {
   joins(link, from, to)
     and surface.heights[from] - surface.heights[to] >= surface.slopes.least * link.length
+}
+
+// Water can follow the link from one end to the other, without falling into a drain on the way.
+pub spec fn is_unbroken(surface: Surface, link: Link) -> Bool {
+  every cell, anchor in surface.anchors { not (passes(link, cell) and anchor?.grip == :outlet) }
 }
 
 pub fn outlet_at(surface: Surface, cell: Size) -> u32? {

@@ -69,6 +69,21 @@ test "a channel across the room takes all the water that's behind it" {
   expect areas_of(floor).by_drain.get(2) == 1640
 }
 
+// This goes by where the water's line is drawn, and not by the cells that a link says it passes.
+test "water never crosses a drain" (seed: u32) {
+  floor = Floor(crowded_plan(seed))
+  (room, drains) = (floor.plan.room, floor.plan.drains().map(it => it.rect))
+  for cell, next in floor.runoff.next {
+    (from, to) = (room.point_of(cell), room.point_of(next else continue))
+    for sixth in 1..6 {
+      (x, y) = (from.x * (6 - sixth) + to.x * sixth, from.y * (6 - sixth) + to.y * sixth)
+      expect not drains.any(
+        it => 6 * it.left <= x <= 6 * it.right and 6 * it.top <= y <= 6 * it.bottom
+      )
+    }
+  }
+}
+
 test "water ends where its fate says, and never stands where it could run" (
   pieces: List<Piece>,
   slopes: Slopes,
