@@ -25,8 +25,8 @@ Every change can be undone. A plan can be downloaded, and opened again.
 ## The rules, and what's proved
 
 The room is a grid of 10 cm cells, each linked to those near it in 32 directions, wherever there's
-only floor in between. The proofs are about heights at those cells, and slopes along those links.
-They hold for every floor that the page or the search builds. It's proved that each is laid round
+only floor in between, and no drain. The proofs are about heights at those cells, and slopes along
+those links. They hold for every floor that the page or the search builds. It's proved that each is laid round
 its own plan's walls, pools and blocks, even if it was given a grid that was kept from another, and
 that its links have their true lengths.
 
@@ -42,7 +42,7 @@ that its links have their true lengths.
 **Every cell drains to exactly one outlet, or is marked as a puddle.** It's proved that:
 - Each cell is a drain, or shares the fate of a cell that it falls to by at least the least slope,
   or has no such way down and is a puddle. Following the water always comes to an end.
-- Only the plan's round drains and channels count as outlets.
+- Only the plan's round drains and channels count as outlets, and water never crosses one.
 - Each drain's area is just the cells that run to it. The listed puddles add up to all the rest.
 - Water stops only where it's cut off from every drain, or at a pool edge or flush door that's too
   low to shed it. No floor could drain that spot, meet the fixed heights and keep within the limit.

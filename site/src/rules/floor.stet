@@ -27,11 +27,15 @@ pub fn Floor.new(plan: Plan) -> Floor {
 }
 
 // A mesh is slow to make, so callers keep one. It's only used if it still suits the plan.
-pub fn Floor.on_mesh(plan: Plan, take kept: Mesh) -> Floor {
+pub fn Floor.on_mesh(plan: Plan, kept: Mesh) -> Floor {
   claim identical(result.plan, plan)
 
-  mesh = if kept.is_for(plan) { kept } else { Mesh(plan.room, plan.fixtures) }
-  surface = Surface(plan, mesh)
+  surface = if kept.is_for(plan) and kept.is_whole() {
+    Surface(plan, kept)
+  } else {
+    Surface(plan, Mesh(plan.room, plan.fixtures))
+  }
+
   Floor { plan, runoff: Runoff(surface), steep: mark_steep(surface), surface }
 }
 

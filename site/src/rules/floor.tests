@@ -8,5 +8,10 @@ test "a mesh that was kept from other walls, pools or blocks isn't used" {
     plan_of(41, 20, plan.fixtures),
   )
 
-  expect Floor.on_mesh(plan, Floor(earlier).surface.mesh) == Floor(plan)
+  expect Floor.on_mesh(plan, Mesh(earlier.room, earlier.fixtures)) == Floor(plan)
+}
+
+test "nor is one that has lost the links over another plan's drains" {
+  earlier = Floor(corridor([thing(:channel, rect(20, 0, 0, 20))]))
+  expect Floor.on_mesh(corridor([]), earlier.surface.mesh) == Floor(corridor([]))
 }

@@ -26,15 +26,17 @@ pub type Mesh {
   pub readonly quarters: List<u8>,
   // These are in the order of `a`, and `b` is always an earlier cell.
   pub readonly links: List<Link>,
+  // The cells that no link passes over, though one may end there. A new mesh has none.
+  pub readonly barred: List<Bool>,
   // Whether each grid square is floor, by the cell at its northwest corner.
   is_floor: List<Bool>,
 }
-  claim @quarters.size == @room.cell_count()
+  claim @quarters.size == @room.cell_count() and @barred.size == @quarters.size
   claim every link in @links { link.a < @quarters.size and link.b < @quarters.size }
-  // The rest of it follows from the room and the solids.
+  // The rest of it follows from the room, the solids and what's barred.
   claim @is_floor == floor_squares(@room, @solids)
   claim @quarters == count_quarters(@room, @is_floor)
-  claim @links == link_cells(@room, @is_floor)
+  claim @links == link_cells(@room, @is_floor).filter(it => not is_barred(it, @barred))
 
 data Stride { east: Int, north: Int, length: Millimetres, step_east: Int, step_north: Int }
 
@@ -57,12 +59,33 @@ fn stride(east: Int, north: Int) -> Stride {
 }
 
 pub fn Mesh.new(room: Room, fixtures: [Fixture]) -> Mesh {
-  claim result.room == room and result.solids == solids_in(fixtures)
+  claim result.room == room and result.solids == solids_in(fixtures) and result.is_whole()
 
   solids = solids_in(fixtures)
   is_floor = floor_squares(room, solids)
   quarters = count_quarters(room, is_floor)
-  Mesh { room, solids, quarters, links: link_cells(room, is_floor), is_floor }
+  barred = List.filled(quarters.size, false)
+  Mesh { room, solids, quarters, links: link_cells(room, is_floor), barred, is_floor }
+}
+
+pub fn Mesh.is_whole(self) -> Bool { not @barred.has(true) }
+
+// The same mesh, without the links that pass over these cells.
+pub fn Mesh.barring(self, barred: [Bool]) -> Mesh {
+  proved require @is_whole() and barred.size == @size()
+  claim result.room == @room and result.solids == @solids and result.barred == barred
+  claim every link in result.links { not is_barred(link, barred) }
+
+  links = @links.filter(it => not is_barred(it, barred))
+  Mesh { room: @room, solids: @solids, quarters: @quarters, links, barred, is_floor: @is_floor }
+}
+
+pub fn is_barred(link: Link, barred: [Bool]) -> Bool {
+  claim result == any cell, is_chosen in barred { is_chosen and passes(link, cell) }
+
+  [link.a + link.step, link.b - link.step].any(
+    cell => cell != link.a and cell != link.b and barred.get(cell) == true
+  )
 }
 
 pub fn solids_in(fixtures: [Fixture]) -> List<Fixture> { fixtures.filter(it => it.kind.is_solid) }

@@ -22,12 +22,13 @@ pub type Search {
   misses: Size = 0,
 }
   // The mesh never has to be made again.
-  claim @mesh.is_for(@best)
+  claim @mesh.is_for(@best) and @mesh.is_whole()
 
 pub fn Search.new(floor: Floor) -> Search {
   claim result.best == floor.plan
 
-  Search { best: floor.plan, trouble: trouble_in(floor), mesh: floor.surface.mesh }
+  mesh = Mesh(floor.plan.room, floor.plan.fixtures)
+  Search { best: floor.plan, trouble: trouble_in(floor), mesh }
 }
 
 pub fn Search.is_over(self) -> Bool { @trouble == 0 or @stride == 0 }

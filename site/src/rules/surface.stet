@@ -25,6 +25,8 @@ pub type Surface {
   // A link is only ever too steep where there's a conflict, and every conflict is real.
   claim every link in @mesh.links { is_ramped(@anchors, @demands, @slopes.most, link) }
   claim every cell, it in @demands { is_founded(@mesh, @anchors, @slopes.most, cell, it.least) }
+  // A drain is a break in the floor, so no slope is laid or measured across one.
+  claim every cell, anchor in @anchors { @mesh.barred[cell] == (anchor?.grip == :outlet) }
   // It falls towards a drain wherever it can.
   claim is_lowest_shedding(@mesh, @anchors, @slopes, @demands)
   claim every cell in 0..@demands.size {
@@ -36,11 +38,12 @@ pub fn is_steep(heights: [Int], link: Link, limit: Int) -> Bool {
 }
 
 // The mesh is passed in because it only changes with the pools and blocks, and is slow to make.
-pub fn Surface.new(plan: Plan, take mesh: Mesh) -> Surface {
-  proved require mesh.is_for(plan)
-  claim result.mesh == old mesh and is_surface_of(plan, result)
+pub fn Surface.new(plan: Plan, whole: Mesh) -> Surface {
+  proved require whole.is_for(plan) and whole.is_whole()
+  claim is_surface_of(plan, result)
 
-  anchors = List.filled_by(mesh.size(), cell => anchor_at(plan, plan.room.point_of(cell)))
+  anchors = List.filled_by(whole.size(), cell => anchor_at(plan, plan.room.point_of(cell)))
+  mesh = whole.barring(anchors.map(it => it?.grip == :outlet))
   demands = find_demands(mesh, anchors, plan.slopes)
   heights = demands.map(it => it.height())
   Surface { mesh, slopes: plan.slopes, anchors, demands, heights }
