@@ -69,6 +69,14 @@ test "a channel across the room takes all the water that's behind it" {
   expect areas_of(floor).by_drain.get(2) == 1640
 }
 
+test "there's no hollow behind the hump between a high channel and the wall" {
+  var plan = corridor([thing(:channel, rect(20, 1, 0, 19), 90)])
+  plan.slopes = Slopes { least: 10, most: 80 }
+  floor = Floor(plan)
+  expect floor.height_at(at(20, 0)) == 82_000 and floor.height_at(at(21, 0)) >= 82_000
+  expect areas_of(floor).puddles == 0 and floor.steep.all(it => it is none)
+}
+
 // This goes by where the water's line is drawn, and not by the cells that a link says it passes.
 test "water never crosses a drain" (seed: u32) {
   floor = Floor(crowded_plan(seed))
