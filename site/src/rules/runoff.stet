@@ -36,7 +36,7 @@ pub spec fn is_runoff_of(surface: Surface, runoff: Runoff) -> Bool {
       fate == :outlet(id)
     } else if runoff.next[cell] is some(lower) {
       runoff.fates.get(lower) == fate and any link in surface.mesh.links {
-        sheds(surface, link, cell, lower) and is_unbroken(surface, link)
+        sheds(surface, link, cell, lower) and is_unbroken(surface, link, cell)
       }
     } else {
       fate == :puddle(cell) and every link in surface.mesh.links {
@@ -60,9 +60,14 @@ pub spec fn sheds(surface: Surface, link: Link, from: Int, to: Int) -> Bool {
     and surface.heights[from] - surface.heights[to] >= surface.slopes.least * link.length
 }
 
-// Water can follow the link from one end to the other, without falling into a drain on the way.
-pub spec fn is_unbroken(surface: Surface, link: Link) -> Bool {
-  every cell, anchor in surface.anchors { not (passes(link, cell) and anchor?.grip == :outlet) }
+// Water from `from` can follow the link to its end. There's no drain on the way, and no ground
+// that's higher than where it started.
+pub spec fn is_unbroken(surface: Surface, link: Link, from: Int) -> Bool {
+  every cell, height in surface.heights {
+    if passes(link, cell) {
+      surface.anchors[cell]?.grip != :outlet and height <= surface.heights[from]
+    }
+  }
 }
 
 pub fn outlet_at(surface: Surface, cell: Size) -> u32? {

@@ -92,6 +92,35 @@ test "water never crosses a drain" (seed: u32) {
   }
 }
 
+// How high water would rise at each cell before it spilled into a drain, going only from each cell
+// to those that touch it.
+fn spill_heights(surface: Surface) -> List<Int?> {
+  steps =
+    surface.mesh.links.filter(it => it.length < 200).flat_map(it => [(it.a, it.b), (it.b, it.a)])
+  var spills = List.filled_by(
+    surface.mesh.size(),
+    cell => outlet_at(surface, cell).map(_ => surface.heights[cell]),
+  )
+  loop {
+    var has_changed = false
+    for (from, to) in steps {
+      spill = max(spills[to] else continue, surface.heights[from])
+      if spills[from] is some(known) and known <= spill { continue }
+      (spills[from], has_changed) = (spill, true)
+    }
+
+    if not has_changed { return spills }
+  }
+}
+
+test "if the room were flooded, no water would be left on a cell that's said to drain" (seed: u32) {
+  set_time_limit(120s)
+  floor = Floor(crowded_plan(seed))
+  for cell, spill in spill_heights(floor.surface) {
+    if floor.runoff.fates[cell] is :outlet(_) { expect spill == floor.surface.heights[cell] }
+  }
+}
+
 test "water ends where its fate says, and never stands where it could run" (
   pieces: List<Piece>,
   slopes: Slopes,
