@@ -42,6 +42,7 @@ that its links have their true lengths.
 **Every cell drains to exactly one outlet, or is marked as a puddle.** It's proved that:
 - Each cell is a drain, or shares the fate of a cell that it falls to by at least the least slope,
   or has no such way down and is a puddle. Following the water always comes to an end.
+- On the way to that cell, water passes over no ground that's higher than where it started.
 - Only the plan's round drains and channels count as outlets, and water never crosses one.
 - Each drain's area is just the cells that run to it. The listed puddles add up to all the rest.
 - Water stops only where it's cut off from every drain, or at a pool edge or flush door that's too

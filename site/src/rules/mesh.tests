@@ -54,6 +54,20 @@ test "each square of floor has its corners linked, and every link is over floor"
   }
 }
 
+// The proofs take these cells as given.
+test "the cells that a link passes over lie along it, with no gap between them" {
+  mesh = mesh_of([])
+  for link in mesh.links.filter(it => it.length >= 200) {
+    way = [link.a, link.a + link.step, link.b - link.step, link.b].map(it => mesh.room.point_of(it))
+    (east, south) = (way[3].x - way[0].x, way[3].y - way[0].y)
+    for i in 1..4 {
+      expect max((way[i].x - way[i - 1].x).abs(), (way[i].y - way[i - 1].y).abs()) == 1
+      aside = (way[i].x - way[0].x) * south - (way[i].y - way[0].y) * east
+      expect 200 * aside.abs() <= link.length
+    }
+  }
+}
+
 test "a cell's links are all found, even in the narrowest room" {
   plan = plan_of(10, 12, [thing(:block, rect(4, 4, 2, 3))])
   mesh = Mesh(plan.room, plan.fixtures)

@@ -1,5 +1,6 @@
 import ./findings { findings_of }
 import ./floor { Floor }
+import ./mesh { Mesh }
 import ./plan { Plan }
 import ./runoff { grade_of }
 import ./samples { at, corridor, crowded_plan, drain, plan_of, rect, thing }
@@ -45,6 +46,18 @@ test "a door that's too high has a ramp, even though the floor needn't meet it" 
 test "two fixed heights that are side by side are blamed for their own step" {
   floor = Floor(corridor([thing(:channel, rect(1, 0, 0, 20), 50)]))
   expect forced_slopes(floor) == [100] and built_slope(floor) == 100
+}
+
+// No claim covers these. Each is spanned by shorter links, whose lengths add up to 8% more at most.
+test "a link that's left out for a drain or a crest is hardly steeper than those that are kept" (
+  seed: u32,
+) {
+  plan = crowded_plan(seed)
+  floor = Floor(plan)
+  steepest = built_slope(floor) * 1000
+  for link in Mesh(plan.room, plan.fixtures).links {
+    expect grade_of(floor.surface.heights, link) * 100 <= steepest * 108
+  }
 }
 
 // A floor can't be gentler than its steepest conflict, so this is the best that could be built.

@@ -1,5 +1,6 @@
 // Follows the water. It takes the steepest way down from each cell, and stops at a drain or where
 // there's less fall than the tiler asked for.
+import ./crests { crest_on, falls_by, is_open, upper_end }
 import ./mesh { Link, joins, passes }
 import ./surface { Surface }
 
@@ -7,7 +8,7 @@ import ./surface { Surface }
 pub type Fate = outlet(id: u32) | puddle(cell: Size)
 
 // A way down to the cell `to`, with its grade in micrometres for each metre. It's open if it's
-// steep enough to shed water, and doesn't begin by climbing over a ridge.
+// steep enough to shed water, and doesn't go over a crest.
 pub data Fall { to: Size, grade: Int, is_open: Bool }
 
 pub type Runoff {
@@ -90,13 +91,10 @@ fn steepest_falls(surface: Surface) -> List<Fall?> {
 
     grade = grade_of(surface.heights, link)
     if grade == 0 { continue }
-    is_a_higher = surface.heights[link.a] > surface.heights[link.b]
-    from = if is_a_higher { link.a } else { link.b }
-    to = if is_a_higher { link.b } else { link.a }
-    passed = if is_a_higher { link.a + link.step } else { link.b - link.step }
-    is_open =
-      grade >= surface.slopes.least * 1000 and surface.heights[passed] <= surface.heights[from]
-    fall = Fall { to, grade, is_open }
+    from = upper_end(surface.heights, link)
+    to = if from == link.a { link.b } else { link.a }
+    is_enough = falls_by(surface.heights, link, surface.slopes.least)
+    fall = Fall { to, grade, is_open: is_enough and crest_on(surface.heights, link) is none }
     if is_better(fall, falls[from]) { falls[from] = fall }
   }
 
@@ -115,29 +113,24 @@ pub fn grade_of(heights: [Int], link: Link) -> Int {
 
 spec fn is_real(surface: Surface, cell: Int, found: Fall?) -> Bool {
   if found is some(fall) {
-    (not fall.is_open or fall.grade >= surface.slopes.least * 1000)
-      and any link in surface.mesh.links {
-        joins(link, cell, fall.to)
-          and surface.heights[cell] > surface.heights[fall.to]
-          and fall.grade == grade_of(surface.heights, link)
-      }
+    any link in surface.mesh.links {
+      joins(link, cell, fall.to)
+        and surface.heights[cell] > surface.heights[fall.to]
+        and fall.grade == grade_of(surface.heights, link)
+        and fall.is_open == is_open(surface.heights, link, surface.slopes.least)
+    }
   }
 }
 
-// If this link is steep enough to shed water, so is the way that was chosen from its upper end.
+// If this link is open, so is the way that was chosen from its upper end.
 spec fn is_covered(surface: Surface, link: Link, falls: [Fall?]) -> Bool {
-  upper = if surface.heights[link.a] > surface.heights[link.b] { link.a } else { link.b }
-  enough = surface.slopes.least * 1000
-  grade_of(surface.heights, link) < enough or (falls[upper]?.grade else 0) >= enough
+  not is_open(surface.heights, link, surface.slopes.least)
+    or falls[upper_end(surface.heights, link)]?.is_open == true
 }
 
 fn next_cell(surface: Surface, cell: Size, steepest: Fall?) -> Size? {
   fall = try steepest
-  if outlet_at(surface, cell) is not none or fall.grade < surface.slopes.least * 1000 {
-    return none
-  }
-
-  fall.to
+  if fall.is_open and outlet_at(surface, cell) is none { fall.to } else { none }
 }
 
 fn fate_at(surface: Surface, end: Size) -> Fate {

@@ -1,6 +1,7 @@
 // Builds the sloping surface. It's laid as low as it can be while falling to a drain everywhere,
 // and then held within the steepest slope of every fixed height.
 import ./anchor { Anchor, anchor_at, microns_per_mm }
+import ./crests { crests_in_the_way, has_no_hollows }
 import ./demands { Demands, find_demands, is_lowest_shedding, is_ramped, respects, sheds_if_it_can }
 import ./fixture { lowest_level }
 import ./footings { is_founded }
@@ -26,8 +27,9 @@ pub type Surface {
   claim every link in @mesh.links { is_ramped(@anchors, @demands, @slopes.most, link) }
   claim every cell, it in @demands { is_founded(@mesh, @anchors, @slopes.most, cell, it.least) }
   // A drain is a break in the floor, so no slope is laid or measured across one.
-  claim every cell, anchor in @anchors { @mesh.barred[cell] == (anchor?.grip == :outlet) }
-  // It falls towards a drain wherever it can.
+  claim every cell, anchor in @anchors { anchor?.grip != :outlet or @mesh.barred[cell] }
+  // It falls towards a drain wherever it can, and water needn't jump a hump to follow it.
+  claim has_no_hollows(@mesh, @heights, @slopes.least)
   claim is_lowest_shedding(@mesh, @anchors, @slopes, @demands)
   claim every cell in 0..@demands.size {
     sheds_if_it_can(@mesh, @anchors, @slopes.least, @demands, cell)
@@ -43,10 +45,24 @@ pub fn Surface.new(plan: Plan, whole: Mesh) -> Surface {
   claim is_surface_of(plan, result)
 
   anchors = List.filled_by(whole.size(), cell => anchor_at(plan, plan.room.point_of(cell)))
-  mesh = whole.barring(anchors.map(it => it?.grip == :outlet))
-  demands = find_demands(mesh, anchors, plan.slopes)
-  heights = demands.map(it => it.height())
-  Surface { mesh, slopes: plan.slopes, anchors, demands, heights }
+  var barred = anchors.map(it => it?.grip == :outlet)
+
+  // If water would have to jump a crest, the floor is laid again with no links over it. No crest is
+  // found twice, and links between cells that touch are never lost.
+  loop {
+    invariant barred.size == anchors.size
+    invariant every cell, anchor in anchors { anchor?.grip != :outlet or barred[cell] }
+
+    mesh = whole.barring(barred)
+    demands = find_demands(mesh, anchors, plan.slopes)
+    heights = demands.map(it => it.height())
+    crests = crests_in_the_way(mesh, heights, plan.slopes.least)
+    if crests.is_empty() {
+      return Surface { mesh, slopes: plan.slopes, anchors, demands, heights }
+    }
+
+    for crest in crests { barred[crest] = true }
+  }
 }
 
 pub spec fn is_surface_of(plan: Plan, surface: Surface) -> Bool {

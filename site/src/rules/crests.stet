@@ -1,0 +1,71 @@
+// A link can fall from end to end and still pass over a hump, which water couldn't get across.
+import ./mesh { Link, Mesh, passes }
+
+pub fn upper_end(heights: [Int], link: Link) -> Size {
+  if heights[link.a] > heights[link.b] { link.a } else { link.b }
+}
+
+// The highest cell that the link passes over, if that's above both of its ends.
+pub fn crest_on(heights: [Int], link: Link) -> Size? {
+  claim (result is none) == has_no_crest(heights, link)
+
+  (first, last) = (link.a + link.step, link.b - link.step)
+  highest = if heights[first] > heights[last] { first } else { last }
+  if heights[highest] > heights[upper_end(heights, link)] { highest } else { none }
+}
+
+// The crests that hold water back, because every link that falls far enough from some cell goes
+// over one.
+pub fn crests_in_the_way(mesh: Mesh, heights: [Int], slope: Int) -> List<Size> {
+  proved require heights.size == mesh.size()
+  claim if result.is_empty() { has_no_hollows(mesh, heights, slope) }
+
+  var has_way_out = List.filled(heights.size, false), jumps = List<(Size, Size)>()
+  for done, link in mesh.links {
+    invariant has_way_out.size == heights.size
+    invariant every cell, it in has_way_out { not it or can_run_off(mesh, heights, slope, cell) }
+    invariant every it in mesh.links[..done] {
+      upper = upper_end(heights, it)
+      not falls_by(heights, it, slope)
+        or has_way_out[upper]
+        or any jump in jumps { jump.0 == upper }
+    }
+
+    if not falls_by(heights, link, slope) { continue }
+    from = upper_end(heights, link)
+    match crest_on(heights, link) {
+      some(crest) => jumps.push((from, crest))
+      none => has_way_out[from] = true
+    }
+  }
+
+  jumps.filter(((from, _)) => not has_way_out[from]).map(((_, crest)) => crest)
+}
+
+pub fn falls_by(heights: [Int], link: Link, slope: Int) -> Bool {
+  (heights[link.a] - heights[link.b]).abs() >= slope * link.length
+}
+
+pub spec fn has_no_crest(heights: [Int], link: Link) -> Bool {
+  top = max(heights[link.a], heights[link.b])
+  every cell, height in heights { not passes(link, cell) or height <= top }
+}
+
+// If any link falls far enough from a cell, then one does so without going over a crest.
+pub spec fn has_no_hollows(mesh: Mesh, heights: [Int], slope: Int) -> Bool {
+  every link in mesh.links {
+    if falls_by(heights, link, slope) {
+      can_run_off(mesh, heights, slope, upper_end(heights, link))
+    }
+  }
+}
+
+pub spec fn can_run_off(mesh: Mesh, heights: [Int], slope: Int, cell: Int) -> Bool {
+  any link in mesh.links {
+    upper_end(heights, link) == cell and is_open(heights, link, slope)
+  }
+}
+
+pub spec fn is_open(heights: [Int], link: Link, slope: Int) -> Bool {
+  (heights[link.a] - heights[link.b]).abs() >= slope * link.length and has_no_crest(heights, link)
+}
