@@ -101,9 +101,8 @@ The brief leaves these open.
   exactly on a ridge goes wholly to one side.
 - Between the 32 directions, a slope can be steeper than it's measured, so that 2.5% may be 2.53%.
 - A room is a rectangle from 1 to 15 m each way, with up to 60 things in it, and its doors are in
-  its outer walls. Blocks make other shapes. The largest and fullest takes about a third of a
-  second to rebuild, and half as long again if heights conflict all over it, so dragging there is
-  jerky.
+  its outer walls. Blocks make other shapes. The largest and fullest takes over half a second to
+  rebuild, and longer if heights conflict all over it, so dragging there is jerky.
 
 ## The code
 

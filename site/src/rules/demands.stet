@@ -35,8 +35,8 @@ pub fn find_demands(mesh: Mesh, anchors: [Anchor?], slopes: Slopes) -> List<Dema
   pins = anchors.map(it => if it is some(a) and a.is_exact() { some(a.height()) } else { none })
   outlets =
     anchors.map(it => if it is some(a) and a.grip == :outlet { some(a.height()) } else { none })
-  most = spread(mesh, pins, slopes.most, floors)
-  shedding = spread(mesh, outlets, slopes.least, floors)
+  most = spread(mesh, pins, Slopes.only(slopes.most), floors)
+  shedding = spread(mesh, outlets, slopes, floors)
   demands = List.filled_by(mesh.size(), cell => Demands {
     least: least[cell],
     most: most[cell],
@@ -72,7 +72,7 @@ pub spec fn is_ramped(anchors: [Anchor?], demands: [Demands], limit: Int, link: 
 }
 
 // Shedding starts at each drain's own height, and climbs no more than the least slope and the
-// footings call for.
+// footings on its way call for.
 pub spec fn is_lowest_shedding(
   mesh: Mesh,
   anchors: [Anchor?],
@@ -87,9 +87,14 @@ pub spec fn is_lowest_shedding(
   })
     and every link in mesh.links {
       (a, b, rise) = (demands[link.a], demands[link.b], slopes.least * link.length)
-      is_settled(a.shedding, b.shedding, rise, b.least?.height else 0)
-        and is_settled(b.shedding, a.shedding, rise, a.least?.height else 0)
+      hump = max(footing_at(demands, link.a + link.step), footing_at(demands, link.b - link.step))
+      is_settled(a.shedding, b.shedding, rise, max(footing_at(demands, link.b), hump))
+        and is_settled(b.shedding, a.shedding, rise, max(footing_at(demands, link.a), hump))
     }
+}
+
+pub spec fn footing_at(demands: [Demands], cell: Int) -> Int {
+  demands.get(cell)?.least?.height else 0
 }
 
 // A cell that has a drain in reach also has a way down, unless it's that drain, or is an edge

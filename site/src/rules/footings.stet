@@ -4,7 +4,7 @@ import ./anchor { Anchor, is_pinned, microns_per_mm }
 import ./conflict { Conflict, is_forced }
 import ./fixture { highest_level }
 import ./mesh { Link, Mesh }
-import ./plan { Slope }
+import ./plan { Slope, Slopes }
 import ./ramps {
   Ramp, Site, are_real, clears_anchor, is_settled, is_surveyed, lay_ramps, ramp_clears,
   ramp_is_forced, ramps_are_even,
@@ -58,7 +58,7 @@ fn least_heights(mesh: Mesh, anchors: [Anchor?], limit: Slope) -> List<Reach?> {
 
   ceiling = highest_level * microns_per_mm
   seeds = anchors.map(it => it.map(anchor => ceiling - anchor.height()))
-  drops = spread(mesh, seeds, limit, List.filled(mesh.size(), 0))
+  drops = spread(mesh, seeds, Slopes.only(limit), List.filled(mesh.size(), 0))
   drops.map(it => it.map(drop => Reach { ..drop, height: ceiling - drop.height }))
 }
 

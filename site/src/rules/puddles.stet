@@ -1,4 +1,5 @@
 // Gathers the cells where water stands into puddles, and shows that it stands only where it must.
+import ./crests { has_no_crest }
 import ./fixture { Fixture }
 import ./floor { Floor }
 import ./footings { meets_anchors }
@@ -87,7 +88,7 @@ pub proof fn no_floor_drains_from_lower(floor: Floor, cell: Size, other: [Int], 
 }
 
 // On a floor of these heights, the route leads from `cell` to a drain, and falls by at least the
-// least slope all the way.
+// least slope all the way, with no crest to get over.
 pub spec fn runs_to_drain(surface: Surface, heights: [Int], cell: Size, route: [Link]) -> Bool {
   require heights.size == surface.mesh.size()
   decreases route.size
@@ -98,6 +99,7 @@ pub spec fn runs_to_drain(surface: Surface, heights: [Int], cell: Size, route: [
   surface.mesh.links.has(link)
     and joins(link, cell, next)
     and heights[cell] - heights[next] >= surface.slopes.least * link.length
+    and has_no_crest(heights, link)
     and runs_to_drain(surface, heights, next, route[1..])
 }
 

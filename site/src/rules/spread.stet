@@ -1,7 +1,7 @@
 // Carries heights outward across the floor at a steady slope. Heights are in micrometres here, so
 // that a slope in millimetres for each metre, times a length in millimetres, is exact.
 import ./mesh { Link, Mesh, joins }
-import ./plan { Slope }
+import ./plan { Slope, Slopes }
 
 // A height that was reached by climbing from the cell `source`, over `run` millimetres of floor.
 pub data Reach { height: Int, source: Size, run: Int }
@@ -35,9 +35,19 @@ pub spec fn is_settled(from: Reach?, to: Reach?, rise: Int, floor: Int) -> Bool 
   }
 }
 
-pub spec fn is_settled_along(link: Link, best: [Reach?], slope: Int, floors: [Int]) -> Bool {
-  is_settled(best[link.a], best[link.b], slope * link.length, floors[link.b])
-    and is_settled(best[link.b], best[link.a], slope * link.length, floors[link.a])
+// A climb along the link is no steeper than `most`, and is only steeper than `least` to clear the
+// floors on the way.
+pub spec fn is_settled_along(
+  link: Link,
+  from: Size,
+  to: Size,
+  best: [Reach?],
+  slopes: Slopes,
+  floors: [Int],
+) -> Bool {
+  hump = max(floors.get(link.a + link.step) else 0, floors.get(link.b - link.step) else 0)
+  is_settled(best[from], best[to], slopes.most * link.length, floors[to])
+    and is_settled(best[from], best[to], slopes.least * link.length, max(floors[to], hump))
 }
 
 // Every reach is earned and is on or above its floor, and no seed has been lost.
@@ -73,13 +83,17 @@ pub spec fn leads_down(link: Link, slope: Int, best: [Reach?], cell: Int) -> Boo
     and upper.height - under.height >= slope * link.length
 }
 
-// For each cell, finds the lowest height that can be reached by climbing from a seed at `slope`,
-// and never going under `floors`. It's none for a cell that's cut off from every seed.
-pub fn spread(mesh: Mesh, seeds: [Int?], slope: Slope, floors: [Int]) -> List<Reach?> {
+// For each cell, finds the lowest height that can be reached by climbing from a seed at the least
+// slope, and never going under `floors`. It's none for a cell that's cut off from every seed.
+pub fn spread(mesh: Mesh, seeds: [Int?], slopes: Slopes, floors: [Int]) -> List<Reach?> {
   proved require seeds.size == mesh.size() and floors.size == mesh.size()
-  claim is_progress(mesh, seeds, slope, floors, result)
-  claim every link in mesh.links { is_settled_along(link, result, slope, floors) }
-  claim every cell in 0..mesh.size() { is_fed(mesh, seeds, slope, result, cell) }
+  claim is_progress(mesh, seeds, slopes.least, floors, result)
+  claim every link in mesh.links {
+    is_settled_along(link, link.b, link.a, result, slopes, floors)
+      and is_settled_along(link, link.a, link.b, result, slopes, floors)
+  }
+
+  claim every cell in 0..mesh.size() { is_fed(mesh, seeds, slopes.least, result, cell) }
 
   var best = List.filled_by(mesh.size(), cell => seeds[cell].map(seed => Reach {
     height: max(seed, floors[cell]),
@@ -90,29 +104,26 @@ pub fn spread(mesh: Mesh, seeds: [Int?], slope: Slope, floors: [Int]) -> List<Re
   // One sweep each way settles an open room. Each corner to be turned may take another.
   loop {
     // Heights only come down, and only by real climbs, so the order of the links doesn't matter.
-    invariant is_progress(mesh, seeds, slope, floors, best)
+    invariant is_progress(mesh, seeds, slopes.least, floors, best)
 
     var has_changed = false
     for done, link in mesh.links {
-      invariant has_changed or every it in mesh.links[..done] {
-        is_settled(best[it.b], best[it.a], slope * it.length, floors[it.a])
-      }
+      invariant has_changed
+        or every it in mesh.links[..done] { is_settled_along(it, it.b, it.a, best, slopes, floors) }
 
-      proof extend_run(mesh, slope, link, link.b, link.a, best[link.b])
-      if lower(edit best, link.b, link.a, link.length, slope, floors) { has_changed = true }
+      proof extend_run(mesh, slopes.least, link, link.b, link.a, best[link.b])
+      if lower(edit best, link, link.b, link.a, slopes, floors) { has_changed = true }
     }
 
     for done, link in reverse mesh.links {
-      invariant has_changed or every it in mesh.links {
-        is_settled(best[it.b], best[it.a], slope * it.length, floors[it.a])
-      }
+      invariant has_changed
+        or every it in mesh.links { is_settled_along(it, it.b, it.a, best, slopes, floors) }
 
-      invariant has_changed or every it in mesh.links[done..] {
-        is_settled(best[it.a], best[it.b], slope * it.length, floors[it.b])
-      }
+      invariant has_changed
+        or every it in mesh.links[done..] { is_settled_along(it, it.a, it.b, best, slopes, floors) }
 
-      proof extend_run(mesh, slope, link, link.a, link.b, best[link.a])
-      if lower(edit best, link.a, link.b, link.length, slope, floors) { has_changed = true }
+      proof extend_run(mesh, slopes.least, link, link.a, link.b, best[link.a])
+      if lower(edit best, link, link.a, link.b, slopes, floors) { has_changed = true }
     }
 
     if not has_changed { return best }
@@ -122,16 +133,24 @@ pub fn spread(mesh: Mesh, seeds: [Int?], slope: Slope, floors: [Int]) -> List<Re
 // Returns whether climbing from `from` was a lower way to reach `to`.
 fn lower(
   edit best: List<Reach?>,
+  link: Link,
   from: Size,
   to: Size,
-  length: Int,
-  slope: Slope,
+  slopes: Slopes,
   floors: [Int],
 ) -> Bool {
+  proved require from < best.size and to < best.size and floors.size == best.size
+  claim result or (best == old best and is_settled_along(link, from, to, best, slopes, floors))
+
   start = best[from] else return false
-  height = max(start.height + slope * length, floors[to])
+  gentlest = max(start.height + slopes.least * link.length, floors[to])
+  if best[to] is some(end) and end.height <= gentlest { return false }
+
+  // Ending below a hump that the link passes over would leave a hollow behind it.
+  hump = max(floors[link.a + link.step], floors[link.b - link.step])
+  height = max(gentlest, min(hump, start.height + slopes.most * link.length))
   if best[to] is some(end) and end.height <= height { return false }
-  best[to] = Reach { height, source: start.source, run: start.run + length }
+  best[to] = Reach { height, source: start.source, run: start.run + link.length }
   true
 }
 

@@ -8,7 +8,7 @@ fn spread_from(seed: Point, fixtures: [Fixture]) -> (Mesh, List<Reach?>) {
   mesh = Mesh(plan.room, plan.fixtures)
   var seeds = List<Int?>.filled(mesh.size(), none)
   seeds[mesh.room.cell_at(seed)] = 0
-  reaches = spread(mesh, seeds, 10, List.filled(mesh.size(), 0))
+  reaches = spread(mesh, seeds, Slopes.only(10), List.filled(mesh.size(), 0))
   (mesh, reaches)
 }
 
@@ -34,4 +34,16 @@ test "a run winds round walls" {
 test "nothing reaches a part that's walled off" {
   (mesh, reaches) = spread_from(at(5, 5), [thing(:block, rect(10, 0, 1, 30))])
   expect reaches[mesh.room.cell_at(at(11, 5))] is none
+}
+
+test "a climb doesn't end below a hump that it has passed over" {
+  mesh = Mesh(plan_of(40, 30, []).room, [])
+  var seeds = List<Int?>.filled(mesh.size(), none)
+  seeds[0] = 0
+
+  // The hump is 1 m along, and stands 3 mm above the floor in front of it.
+  floors =
+    List.filled_by(mesh.size(), cell => if mesh.room.point_of(cell).x == 10 { 12_000 } else { 0 })
+  reaches = spread(mesh, seeds, Slopes { least: 10, most: 25 }, floors)
+  expect [9, 10, 11].map(cell => reaches[cell]?.height) == [9000, 12_000, 12_000]
 }
