@@ -77,6 +77,14 @@ test "a door moves to another wall, and a channel turns" {
   expect saved_plan(tab).fixtures.size == 2
 }
 
+test "a pool that's too long to turn says so, and isn't cut short" {
+  plan = corridor([thing(:pool, rect(5, 5, 30, 10))])
+  tab = open_with(plan)
+  tab.focus("Pool on the plan")
+  tab.click("Turn")
+  expect saved_plan(tab) == plan and tab.is_visible("Pool wouldn't fit in the room.")
+}
+
 test "each end of the range of slopes pushes the other, and no fixed height moves" {
   tab = open_with(corridor_to_pool(70))
   enter(tab, "Least slope", "3")
