@@ -11,11 +11,19 @@ fn kept_inside(room: Room, corner: Point, width: Size, depth: Size) -> Rect {
   Rect { left, top, right: left + across, bottom: top + down }
 }
 
+// They're the same size, whichever way round they lie. Only a stretch may change that.
+spec fn is_same_size(was: Fixture, now: Fixture) -> Bool {
+  (width, depth) = (now.rect.width(), now.rect.depth())
+  (was.rect.width(), was.rect.depth()) == (width, depth)
+    or (was.rect.width(), was.rect.depth()) == (depth, width)
+}
+
 // Puts its northwest corner at `corner`, or as near as the walls let it.
 pub fn moved(fixture: Fixture, corner: Point, room: Room) -> Fixture {
   claim result == Fixture { ..fixture, rect: result.rect }
   claim if fixture.fits(room) { result.fits(room) }
   claim if fixture.fits(room) and fixture.kind != :door { is_shifted(fixture, result) }
+  claim if fixture.fits(room) { is_same_size(fixture, result) }
 
   (width, depth) = (fixture.rect.width(), fixture.rect.depth())
   if fixture.kind != :door {
@@ -79,6 +87,7 @@ pub fn stretched(fixture: Fixture, pivot: Point, to: Point, room: Room) -> Fixtu
 // Swaps its width and depth, about its middle.
 pub fn turned(fixture: Fixture, room: Room) -> Fixture {
   claim result == Fixture { ..fixture, rect: result.rect }
+  claim is_same_size(fixture, result)
 
   (width, depth) = (fixture.rect.width(), fixture.rect.depth())
   shift = (width - depth) / 2
