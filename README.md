@@ -35,7 +35,8 @@ that its links have their true lengths.
   any other door.
 - No two fixed heights are ever on the same point.
 - Moving, stretching or turning a fixture, or putting a door in another wall, changes only the
-  ground that it takes up. Adding or removing one leaves the rest alone.
+  ground that it takes up, and only stretching changes its size. Adding or removing one leaves the
+  rest alone.
 - Resizing the room changes no fixture, except that a door goes with its wall.
 - The search changes nothing but where the drains are.
 

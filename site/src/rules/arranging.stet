@@ -84,12 +84,17 @@ pub fn stretched(fixture: Fixture, pivot: Point, to: Point, room: Room) -> Fixtu
   Fixture { ..fixture, rect: kept_inside(room, corner, width, depth) }
 }
 
-// Swaps its width and depth, about its middle.
-pub fn turned(fixture: Fixture, room: Room) -> Fixture {
-  claim result == Fixture { ..fixture, rect: result.rect }
-  claim is_same_size(fixture, result)
+// Swaps its width and depth, about its middle. It's none if the room is too small for that.
+pub fn turned(fixture: Fixture, room: Room) -> Fixture? {
+  claim match result {
+    some(it) => it == Fixture { ..fixture, rect: it.rect }
+      and is_same_size(fixture, it)
+      and it.rect.width() == fixture.rect.depth()
+    none => fixture.rect.width() > room.depth or fixture.rect.depth() > room.width
+  }
 
   (width, depth) = (fixture.rect.width(), fixture.rect.depth())
+  if width > room.depth or depth > room.width { return none }
   shift = (width - depth) / 2
   corner = Point { x: fixture.rect.left + shift, y: fixture.rect.top - shift }
   Fixture { ..fixture, rect: kept_inside(room, corner, depth, width) }

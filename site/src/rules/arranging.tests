@@ -31,8 +31,8 @@ test "a channel turns as its end is dragged round, but a door stays in its wall"
 
 test "turning twice brings a channel back" {
   channel = thing(:channel, rect(10, 10, 9, 0))
-  expect turned(channel, room).rect == rect(14, 6, 0, 9)
-  expect turned(turned(channel, room), room) == channel
+  once = turned(channel, room) else panic("there's room to turn it")
+  expect once.rect == rect(14, 6, 0, 9) and turned(once, room) == channel
 }
 
 test "new drains go in the clear, with the next letter and the last level" {

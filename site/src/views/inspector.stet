@@ -26,7 +26,7 @@ view Heading(fixture: Fixture) {
   <header>
     <h2><KindIcon kind={fixture.kind}/>{fixture.kind.title}</h2>
     if fixture.kind is not :round_drain | :door {
-      <button class="ghost small" on.click={editor.put(turned(fixture, editor.plan.room))}>
+      <button class="ghost small" on.click={turn(fixture)}>
         <Icon name={icons.rotate_cw}/>"Turn"
       </button>
     }
@@ -48,6 +48,12 @@ fn reshape(fixture: Fixture, corner: Point, width: Int, depth: Int) {
     rect = rect_at(corner, width, depth) else fail Refusal.out_of_place(fixture.name)
     plan.put(Fixture { ..fixture, rect })
   })
+}
+
+fn turn(fixture: Fixture) {
+  editor.change(
+    (edit plan) => plan.put(turned(fixture, plan.room) else fail Refusal.out_of_place(fixture.name))
+  )
 }
 
 fn rehang(door: Fixture, wall: Compass) {
