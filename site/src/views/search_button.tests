@@ -56,3 +56,12 @@ test "a change during the search ends it, and isn't overwritten" {
   wait(3s)
   expect saved_plan(tab).slopes.least == 15 and saved_plan(tab).fixtures == hopeless().fixtures
 }
+
+test "a drain that's renamed during the search stays where it was" {
+  tab = open_with(hopeless())
+  tab.focus("Round drain on the plan")
+  tab.click(find)
+  wait(200ms)
+  enter(tab, "Name", "Shower")
+  expect saved_fixture(tab, 1).name == "Shower" and saved_fixture(tab, 1).rect.left == 27
+}
