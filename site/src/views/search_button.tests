@@ -65,3 +65,32 @@ test "a drain that's renamed during the search stays where it was" {
   enter(tab, "Name", "Shower")
   expect saved_fixture(tab, 1).name == "Shower" and saved_fixture(tab, 1).rect.left == 27
 }
+
+test "each control of a drain makes the same change, whether or not the search is moving it" {
+  (control, typed) = each(
+    ("Name", "Shower"),
+    ("Grate height", "45"),
+    ("From west", "2"),
+    ("From north", "0.1"),
+    ("Length", "0.3"),
+    ("Turn", ""),
+  )
+
+  plan = plan_of(40, 10, [thing(:channel, rect(27, 3, 0, 4)), hopeless().fixtures[1]])
+  tab = open_with(plan)
+  var outcomes = List<Plan>()
+  for is_searching in [false, true] {
+    tab.focus("Channel on the plan")
+    if is_searching {
+      tab.click(find)
+      wait(200ms)
+      expect tab.is_visible("Stop looking") and tab.value("From west") != "2.7"
+    }
+
+    if typed.is_empty() { tab.click(control) } else { enter(tab, control, typed) }
+    outcomes.push(saved_plan(tab))
+    tab.click("Undo")
+  }
+
+  expect outcomes[0] != plan and outcomes[1] == outcomes[0]
+}
