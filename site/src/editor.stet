@@ -69,7 +69,13 @@ pub fn change(make: fn(edit Plan) fails Refusal) {
   replace(next)
 }
 
-pub fn put(fixture: Fixture) { change((edit plan) => plan.put(fixture)) }
+// Changes one fixture, starting from how it's saved, since the one on show may be on trial. `make`
+// gives none if there's no room for the change.
+pub fn alter(id: u32, make: fn(Fixture) -> Fixture?) {
+  // Another tab may just have removed it.
+  fixture = copy (@saved.value.find(id) else return)
+  change((edit plan) => plan.put(make(fixture) else fail Refusal.out_of_place(fixture.name)))
+}
 
 pub fn add(kind: Kind) {
   var added = @selected_id

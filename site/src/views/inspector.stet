@@ -4,7 +4,6 @@ import ../editor
 import ../rules/arranging { rehung, turned }
 import ../rules/fixture { Fixture, Kind, highest_level, lowest_level }
 import ../rules/grid { Compass, Point, rect_at }
-import ../rules/plan { Refusal }
 import ./measure { Fields, Measure, NameField }
 import ./toolbar { KindIcon }
 
@@ -26,7 +25,10 @@ view Heading(fixture: Fixture) {
   <header>
     <h2><KindIcon kind={fixture.kind}/>{fixture.kind.title}</h2>
     if fixture.kind is not :round_drain | :door {
-      <button class="ghost small" on.click={turn(fixture)}>
+      <button
+        class="ghost small"
+        on.click={editor.alter(fixture.id, it => turned(it, editor.plan.room))}
+      >
         <Icon name={icons.rotate_cw}/>"Turn"
       </button>
     }
@@ -42,24 +44,21 @@ table level_label(kind: Kind) -> Str {
   else                     => "Edge height"
 }
 
-// Gives it a new place and size, or says why it can't have them.
-fn reshape(fixture: Fixture, corner: Point, width: Int, depth: Int) {
-  editor.change((edit plan) => {
-    rect = rect_at(corner, width, depth) else fail Refusal.out_of_place(fixture.name)
-    plan.put(Fixture { ..fixture, rect })
+type Dimension = from_west | from_north | width | depth
+
+// Changes one measurement of its place or size, and leaves the rest.
+fn reshape(id: u32, dimension: Dimension, steps: Int) {
+  editor.alter(id, fixture => {
+    (corner, width, depth) = (fixture.rect.corner(), fixture.rect.width(), fixture.rect.depth())
+    rect = try match dimension {
+      :from_west => rect_at(Point { ..corner, x: steps }, width, depth)
+      :from_north => rect_at(Point { ..corner, y: steps }, width, depth)
+      :width => rect_at(corner, steps, depth)
+      :depth => rect_at(corner, width, steps)
+    }
+
+    Fixture { ..fixture, rect }
   })
-}
-
-fn turn(fixture: Fixture) {
-  editor.change(
-    (edit plan) => plan.put(turned(fixture, plan.room) else fail Refusal.out_of_place(fixture.name))
-  )
-}
-
-fn rehang(door: Fixture, wall: Compass) {
-  editor.change(
-    (edit plan) => plan.put(rehung(door, wall, plan.room) else fail Refusal.out_of_place(door.name))
-  )
 }
 
 view Details(fixture: Fixture) {
@@ -67,7 +66,7 @@ view Details(fixture: Fixture) {
     <NameField
       label="Name"
       name={fixture.name}
-      on.enter={editor.put(Fixture { ..fixture, name: value })}
+      on.enter={editor.alter(fixture.id, it => Fixture { ..it, name: value })}
     />
     if fixture.has_level() {
       <Measure
@@ -76,13 +75,16 @@ view Details(fixture: Fixture) {
         amount={fixture.level}
         low={lowest_level}
         high={highest_level}
-        on.enter={editor.put(Fixture { ..fixture, level: value })}
+        on.enter={editor.alter(fixture.id, it => Fixture { ..it, level: value })}
       />
     }
     if fixture.kind == :door {
       <label>
         <span>"Wall"</span>
-        <select value={fixture.rect.wall()} on.change={rehang(fixture, value)}>
+        <select
+          value={fixture.rect.wall()}
+          on.change={editor.alter(fixture.id, it => rehung(it, value, editor.plan.room))}
+        >
           for wall in Compass.all { <option value={wall.name}>{wall.title}</option> }
         </select>
       </label>
@@ -94,7 +96,7 @@ view Details(fixture: Fixture) {
       <input
         type="checkbox"
         checked={fixture.is_flush}
-        on.change={editor.put(Fixture { ..fixture, is_flush: checked })}
+        on.change={editor.alter(fixture.id, it => Fixture { ..it, is_flush: checked })}
       />
       "Keep the floor flush, even if water collects"
     </label>
@@ -113,7 +115,7 @@ view Place(fixture: Fixture) {
       amount={@corner.x}
       low={0}
       high={@room.width}
-      on.enter={reshape(fixture, Point { ..@corner, x: value }, @width, @depth)}
+      on.enter={reshape(fixture.id, :from_west, value)}
     />
   }
   if not @is_door or @depth > 0 {
@@ -123,7 +125,7 @@ view Place(fixture: Fixture) {
       amount={@corner.y}
       low={0}
       high={@room.depth}
-      on.enter={reshape(fixture, Point { ..@corner, y: value }, @width, @depth)}
+      on.enter={reshape(fixture.id, :from_north, value)}
     />
   }
   if @width > 0 {
@@ -133,7 +135,7 @@ view Place(fixture: Fixture) {
       amount={@width}
       low={1}
       high={@room.width}
-      on.enter={reshape(fixture, @corner, value, @depth)}
+      on.enter={reshape(fixture.id, :width, value)}
     />
   }
   if @depth > 0 {
@@ -143,7 +145,7 @@ view Place(fixture: Fixture) {
       amount={@depth}
       low={1}
       high={@room.depth}
-      on.enter={reshape(fixture, @corner, @width, value)}
+      on.enter={reshape(fixture.id, :depth, value)}
     />
   }
 }

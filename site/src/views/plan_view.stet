@@ -155,5 +155,5 @@ fn nudge(event: KeyEvent, fixture: Fixture) {
   event.stop_propagation()
   if editor.is_on_trial { return }
   editor.select(fixture.id)
-  editor.put(moved(fixture, fixture.rect.corner().plus(shift), editor.plan.room))
+  editor.alter(fixture.id, it => moved(it, it.rect.corner().plus(shift), editor.plan.room))
 }

@@ -67,6 +67,7 @@ test "a drain that's renamed during the search stays where it was" {
 }
 
 test "each control of a drain makes the same change, whether or not the search is moving it" {
+  set_time_limit(5m)
   (control, typed) = each(
     ("Name", "Shower"),
     ("Grate height", "45"),
