@@ -46,6 +46,15 @@ test "a height that's left half typed goes to its own fixture, and not to the ne
   expect tab.value("Grate height") == "55"
 }
 
+test "a height that's just been typed is kept when a finger taps the floor" {
+  tab = open_with(corridor_to_pool(70))
+  tab.click("Pool on the plan")
+  tab.type("Edge height", "75")
+  tab.finger_down(css("#plan"), 15.0, 15.0)
+  tab.finger_up()
+  expect saved_fixture(tab, 2).level == 75 and not tab.is_visible("Edge height")
+}
+
 test "Backspace in a field doesn't remove the fixture, and a blank name is turned down" {
   tab = open_with(corridor([]))
   tab.focus("Channel on the plan")
