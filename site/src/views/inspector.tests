@@ -1,5 +1,5 @@
 import test_tabs { BrowserTab, css }
-import ../pages { enter, open_with, saved_fixture, saved_plan }
+import ../pages { enter, hold_and_move, open_with, saved_fixture, saved_plan }
 import ../rules/plan { Slopes }
 import ../rules/samples { corridor, corridor_to_door, corridor_to_pool, drain, rect, thing }
 
@@ -53,6 +53,32 @@ test "a height that's just been typed is kept when a finger taps the floor" {
   tab.finger_down(css("#plan"), 15.0, 15.0)
   tab.finger_up()
   expect saved_fixture(tab, 2).level == 75 and not tab.is_visible("Edge height")
+}
+
+test "what's been typed is kept, whatever is pressed on the plan next, and that press works too" {
+  set_time_limit(5m)
+  is_finger = each(false, true)
+  tab = open_with(corridor([drain(10, 10), thing(:pool, rect(30, 0, 10, 20), 70)]))
+
+  // It taps the floor and the drain, and drags the drain, the pool's handle and the pool.
+  presses = [(20, 15, 0), (10, 10, 0), (10, 10, 4), (30, 20, -5), (35, 10, -3)]
+  for i, (x, y, shift) in presses {
+    tab.focus("Pool on the plan")
+    tab.type("Edge height", "{71 + i}")
+    if is_finger {
+      tab.finger_down(css("#plan"), F64(x), F64(y))
+      if shift != 0 { tab.finger_move(css("#plan"), F64(x + shift), F64(y)) }
+      tab.finger_up()
+    } else {
+      hold_and_move(tab, (x, y), (x + shift, y))
+      tab.pointer_up()
+    }
+
+    expect saved_fixture(tab, 3).level == 71 + i
+  }
+
+  expect saved_plan(tab).fixtures[1..].map(it => it.rect)
+    == [rect(14, 10, 0, 0), rect(22, 0, 15, 20)]
 }
 
 test "Backspace in a field doesn't remove the fixture, and a blank name is turned down" {
