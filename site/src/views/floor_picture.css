@@ -2,6 +2,8 @@
 path {
   stroke-linecap: round;
   stroke-linejoin: round;
+  /* The slab takes presses, since a path may be redrawn between a finger's arrival and its press. */
+  pointer-events: none;
 }
 
 .slab { fill: #f1ede4 }

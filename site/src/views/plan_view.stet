@@ -1,4 +1,5 @@
 // The plan that the tiler works on, whose fixtures move with a pointer or the arrow keys.
+import browser
 import page
 import extra/zoomable { Zoomable }
 import ../dragging
@@ -43,6 +44,7 @@ pub view PlanView(is_wet: Bool) {
       class.dragging={dragging.is_dragging}
       role="group"
       aria-label="Fixtures"
+      on.pointerenter={if event.touch or event.pen { finish_typing() }}
     >
       <g
         on.pointerdown={press_floor(event)}
@@ -70,6 +72,12 @@ pub view PlanView(is_wet: Bool) {
       if dragging.blocked is some(fixture) { <Halo class="blocked" fixture={fixture} reach={0.8}/> }
     </svg>
   </Zoomable>
+}
+
+// A press may change the selection, which would take a field away with what's been typed in it. Only
+// a mouse's press makes the field report that first, but a finger enters the plan before it presses.
+fn finish_typing() {
+  if document.query_selector("input:focus") is some(field) { field.blur() }
 }
 
 fn spot_under(event: PointerEvent) -> Spot? {
