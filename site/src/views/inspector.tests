@@ -81,6 +81,13 @@ test "what's been typed is kept, whatever is pressed on the plan next, and that 
     == [rect(14, 10, 0, 0), rect(22, 0, 15, 20)]
 }
 
+test "Enter on a fixture goes to its own fields, past the fixtures after it" {
+  tab = open_with(corridor([thing(:block, rect(10, 5, 4, 4)), drain(30, 10)]))
+  tab.press_in("Block on the plan", "enter")
+  tab.press("tab")
+  expect tab.is_focused("Turn") and tab.value("Name") == "Block"
+}
+
 test "Backspace in a field doesn't remove the fixture, and a blank name is turned down" {
   tab = open_with(corridor([]))
   tab.focus("Channel on the plan")
