@@ -34,3 +34,13 @@ pub fn enter(tab: BrowserTab, field: Str, text: Str) {
   tab.type(field, text)
   tab.press("enter")
 }
+
+// Presses Tab until the target has the focus.
+pub fn tab_to(tab: BrowserTab, target: Str) {
+  for _ in 0..40 {
+    tab.press("tab")
+    if tab.is_focused(target) { return }
+  }
+
+  panic("Tab never reaches {target}")
+}

@@ -1,5 +1,5 @@
 import test_tabs { BrowserTab, css }
-import ../pages { enter, hold_and_move, open_with, saved_fixture, saved_plan }
+import ../pages { enter, hold_and_move, open_with, saved_fixture, saved_plan, tab_to }
 import ../rules/plan { Slopes }
 import ../rules/samples { corridor, corridor_to_door, corridor_to_pool, drain, rect, thing }
 
@@ -86,6 +86,23 @@ test "Enter on a fixture goes to its own fields, past the fixtures after it" {
   tab.press_in("Block on the plan", "enter")
   tab.press("tab")
   expect tab.is_focused("Turn") and tab.value("Name") == "Block"
+}
+
+test "with only keys, every fixture of every kind can be reached, and then its fields" {
+  set_time_limit(5m)
+  plan = corridor([
+    drain(10, 10), thing(:door, rect(5, 0, 9, 0)), thing(:pool, rect(30, 0, 10, 8)),
+    thing(:round_pool, rect(30, 12, 6, 6)), thing(:block, rect(20, 5, 4, 4)),
+  ])
+
+  tab = open_with(plan)
+  for fixture in plan.fixtures {
+    tab.focus("Run the water")
+    tab_to(tab, "{fixture.name} on the plan")
+    tab.press(if fixture.id % 2 == 0 { "enter" } else { "space" })
+    tab_to(tab, css(".inspector .name input"))
+    expect tab.value("Name") == fixture.name
+  }
 }
 
 test "Backspace in a field doesn't remove the fixture, and a blank name is turned down" {
