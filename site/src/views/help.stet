@@ -37,7 +37,8 @@ pub view Help(children: view()) {
       </ul>
       <p>
         "Drag anything to move it, or drag its handles to stretch it. The arrow keys move it by 10 cm, "
-        "or with Shift by 50. Use blocks for columns, benches and the corners of an L-shaped room."
+        "or with Shift by 50, and Enter goes to its fields. "
+        "Use blocks for columns, benches and the corners of an L-shaped room."
       </p>
       children()
       <footer><button class="primary" on.click={@is_open = false}>"Close"</button></footer>

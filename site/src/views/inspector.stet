@@ -8,7 +8,7 @@ import ./measure { Fields, Measure, NameField }
 import ./toolbar { KindIcon }
 
 pub view Inspector() {
-  <section class="inspector" aria-label="Selection" tabindex="-1">
+  <section id="inspector" class="inspector" aria-label="Selection" tabindex="-1">
     if editor.selected is some(fixture) {
       <Heading fixture={fixture}/>
       <Details key={fixture.id} fixture={fixture}/>

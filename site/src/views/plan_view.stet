@@ -103,7 +103,7 @@ view Piece(fixture: Fixture) {
     aria-description="{metres(fixture.rect.left)} from the west wall, {metres(fixture.rect.top)} from the north wall"
     aria-pressed={editor.selected?.id == fixture.id}
     on.focus={if not editor.is_on_trial { editor.select(fixture.id) }}
-    on.keydown={nudge(event, fixture)}
+    on.keydown={if event.key is "Enter" | " " { go_to_fields(event, fixture) } else { nudge(event, fixture) }}
   >
     <Halo class="reach" fixture={fixture} reach={if fixture.kind.is_solid { 0.4 } else { 1.5 }}/>
     <Shape fixture={fixture} frame={@frame}/>
@@ -146,6 +146,13 @@ view Halo(fixture: Fixture, reach: F64, ...rect) {
     ry={if @is_round { @height / 2.0 } else { @gap }}
     ...
   />
+}
+
+// Tab would select each of the other fixtures on its way there.
+fn go_to_fields(event: KeyEvent, fixture: Fixture) {
+  event.prevent_default()
+  editor.select(fixture.id)
+  Window.focus("inspector")
 }
 
 // An arrow key moves a fixture by 10 cm, or with Shift by half a metre.
