@@ -1,5 +1,5 @@
 import test_tabs { css }
-import ../pages { enter, open_with, point_to }
+import ../pages { enter, open_with, point_to, tab_to }
 import ../rules/samples { corridor, corridor_to_pool }
 
 with test_tabs
@@ -14,6 +14,21 @@ test "pointing at the floor reads its height and slope, and traces its water" {
   expect tab.texts(css(".reading"))
     == ["2.6 m east, 0.7 m south · +45 mm · falls 2.5% · ends in a puddle"]
   point_to(tab, 35, 7)
+  expect tab.count(css(".trickle")) == 0
+}
+
+test "the floor can be read with the arrow keys, starting from its middle" {
+  tab = open_with(corridor([]))
+  tab.focus("Run the water")
+  tab_to(tab, "The floor")
+  tab.press("left")
+  expect tab.texts(css(".reading"))
+    == ["2.0 m east, 1.0 m south · +60 mm · falls 1.0% · runs to Channel"]
+  tab.press("shift+left")
+  tab.press("up")
+  expect tab.texts(css(".reading"))
+    == ["1.5 m east, 0.9 m south · +55 mm · falls 1.0% · runs to Channel"]
+  tab.press("tab")
   expect tab.count(css(".trickle")) == 0
 }
 
