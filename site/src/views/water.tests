@@ -1,6 +1,7 @@
 import test_tabs { css }
 import ../pages { enter, open_with, point_to, tab_to }
-import ../rules/samples { corridor, corridor_to_pool }
+import ../rules/samples { corridor, corridor_to_pool, drain, plan_of, rect, thing }
+import ../words { metres }
 
 with test_tabs
 
@@ -30,6 +31,31 @@ test "the floor can be read with the arrow keys, starting from its middle" {
     == ["1.5 m east, 0.9 m south · +55 mm · falls 1.0% · runs to Channel"]
   tab.press("tab")
   expect tab.count(css(".trickle")) == 0
+}
+
+test "the keys read what the pointer does, and step over a pool but not out of the room" {
+  set_time_limit(5m)
+  tab = open_with(plan_of(40, 20, [drain(3, 3), thing(:pool, rect(14, 6, 10, 8), 45)]))
+  walk = [
+    ("up", 20, 6), ("shift+up", 20, 1), ("shift+up", 20, 0), ("up", 20, 0), ("shift+down", 20, 5),
+    ("shift+down", 20, 14), ("down", 20, 15), ("shift+right", 25, 15), ("left", 24, 15),
+  ]
+
+  tab.focus("Run the water")
+  tab_to(tab, "The floor")
+  var by_keys = List<(List<Text>, Text?)>()
+  for (key, x, y) in walk {
+    tab.press(key)
+    expect tab.has_text(css(".reading"), "{metres(x)} east, {metres(y)} south")
+    by_keys.push((tab.texts(css(".reading")), tab.attribute(css(".trickle"), "d")))
+  }
+
+  // The pool's own outline takes the pointer along its edge.
+  for i, (_, x, y) in walk {
+    if y == 6 or y == 14 { continue }
+    point_to(tab, x, y)
+    expect by_keys[i] == (tab.texts(css(".reading")), tab.attribute(css(".trickle"), "d"))
+  }
 }
 
 test "a reading goes when the room shrinks from under it" {
