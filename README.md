@@ -15,8 +15,8 @@ It's written in Stet, whose pages are experimental. It has only been tried in Ch
 
 - **Plan.** Add round drains, channels, doors, pools and blocks, and drag or stretch them. The arrow
   keys move them too, and Enter goes to their fields. Select one to type its height, and enter the
-  least and steepest slopes. Point at the floor to follow its water. If something's wrong, "Find
-  better places for the drains" tries moving them for you.
+  least and steepest slopes. Point at the floor to follow its water, or tab to it and use the arrow
+  keys. If something's wrong, "Find better places for the drains" tries moving them for you.
 - **3D** shows the same floor as a model, with its heights stretched.
 - **Setting-out sheet** prints the plan, the heights to mark on each wall, and the mortar to order.
 

@@ -1,8 +1,8 @@
-// The cell that the pointer is over, and what can be said about it.
+// The cell that the pointer or the arrow keys are on, and what can be said about it.
 import ./drawing/outline { Spot }
 import ./editor
 import ./rules/floor { Floor }
-import ./rules/grid { Point }
+import ./rules/grid { Point, longest_side }
 import ./words { height_text, metres }
 
 var place: Point? = none
@@ -17,6 +17,22 @@ pub live cell: Size? = if @place is some(point) and not editor.is_on_trial {
 pub live reading: Text? = @cell.map(it => describe(editor.floor, it))
 
 pub fn move_to(spot: Spot?) { @place = spot.map(it => it.nearest_point()) }
+
+// Goes `steps` places that way, or on to the far side of a pool or a block, or else as far as there's
+// floor. With nowhere to start from, it goes to the floor that's nearest the middle.
+pub fn walk(way: Point, steps: Int) {
+  (floor, room) = (editor.floor, editor.plan.room)
+  if @cell is none {
+    @place = room.rect().points()
+      .filter(it => floor_cell(floor, it) is not none)
+      .min_by(it => (2 * it.x - room.width).pow(2) + (2 * it.y - room.depth).pow(2))
+  } else if @place is some(from) {
+    ahead = List.filled_by(longest_side, i => Point { x: from.x + (i + 1) * way.x, y: from.y + (i + 1) * way.y })
+    @place = ahead[steps - 1..].first_where(it => floor_cell(floor, it) is not none)
+      else ahead.last_where(it => floor_cell(floor, it) is not none)
+      else from
+  }
+}
 
 fn floor_cell(floor: Floor, point: Point) -> Size? {
   if not floor.plan.room.has(point) { return none }

@@ -47,6 +47,12 @@ pub view PlanView(is_wet: Bool) {
       on.pointerenter={if event.touch or event.pen { finish_typing() }}
     >
       <g
+        class="floor"
+        role="application"
+        tabindex="0"
+        aria-label="The floor"
+        on.keydown={if take_arrow(event) is some((way, steps)) { probe.walk(way, steps) }}
+        on.blur={probe.move_to(none)}
         on.pointerdown={press_floor(event)}
         on.pointermove={probe.move_to(spot_under(event))}
         on.pointerleave={if not event.touch { probe.move_to(none) }}
@@ -155,20 +161,25 @@ fn go_to_fields(event: KeyEvent, fixture: Fixture) {
   Window.focus("inspector")
 }
 
-// An arrow key moves a fixture by 10 cm, or with Shift by half a metre.
 fn nudge(event: KeyEvent, fixture: Fixture) {
-  size = if event.shift { 5 } else { 1 }
-  shift = match event.key {
-    "ArrowLeft" => Point { x: -size, y: 0 }
-    "ArrowRight" => Point { x: size, y: 0 }
-    "ArrowUp" => Point { x: 0, y: -size }
-    "ArrowDown" => Point { x: 0, y: size }
-    else => return
+  (way, steps) = take_arrow(event) else return
+  if editor.is_on_trial { return }
+  shift = Point { x: way.x * steps, y: way.y * steps }
+  editor.select(fixture.id)
+  editor.alter(fixture.id, it => moved(it, it.rect.corner().plus(shift), editor.plan.room))
+}
+
+// An arrow key goes 10 cm, or with Shift half a metre. It stops here, so that it doesn't also pan the plan.
+fn take_arrow(event: KeyEvent) -> (Point, Int)? {
+  way = match event.key {
+    "ArrowLeft" => Point { x: -1, y: 0 }
+    "ArrowRight" => Point { x: 1, y: 0 }
+    "ArrowUp" => Point { x: 0, y: -1 }
+    "ArrowDown" => Point { x: 0, y: 1 }
+    else => return none
   }
 
   event.prevent_default()
   event.stop_propagation()
-  if editor.is_on_trial { return }
-  editor.select(fixture.id)
-  editor.alter(fixture.id, it => moved(it, it.rect.corner().plus(shift), editor.plan.room))
+  (way, if event.shift { 5 } else { 1 })
 }
