@@ -1,7 +1,7 @@
 import test_tabs { css }
 import ../pages { open_with }
 import ../rules/samples {
-  corridor, corridor_to_door, corridor_to_pool, plan_of, rect, slight_step, thing,
+  corridor, corridor_to_door, corridor_to_pool, drain, plan_of, rect, slight_step, thing,
 }
 
 with test_tabs
@@ -46,6 +46,13 @@ test "steep ground is shown with the two heights that force it" {
 
 test "a slope that's barely over the limit doesn't read as the limit" {
   expect open_with(corridor_to_pool(116)).texts(css(".tag")) == ["1 · +116 to +40: 2.6%"]
+}
+
+test "two heights that are barely too close don't read as far enough apart" {
+  // They're 1,996 mm apart over the floor.
+  tab = open_with(plan_of(40, 20, [drain(5, 5), drain(24, 11, 90)]))
+  expect tab.has_text(css(".reason"), "is 1.99 m from")
+  expect tab.has_text(css(".remedy"), "They'd have to be 2.00 m apart")
 }
 
 test "a step is measured from the door's own height" {
