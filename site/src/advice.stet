@@ -23,7 +23,10 @@ pub fn advice_on(finding: Finding, slopes: Slopes) -> Advice {
 
 fn with_level(fixture: Fixture) -> Text { "{fixture.name} (+{fixture.level})" }
 
-fn distance_text(mm: Int) -> Text { "{(F64(mm) / 1000.0).to_fixed(2)} m" }
+type Hundredths = Decimal(2)
+
+// It's rounded down, so that a distance that's too short never reads as one that's long enough.
+fn distance_text(mm: Int) -> Text { "{Hundredths.units(mm / 10)} m" }
 
 fn on_puddle(puddle: Puddle, slopes: Slopes) -> Advice {
   area = area_text(puddle.area)
