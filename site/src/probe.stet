@@ -18,16 +18,21 @@ pub live reading: Text? = @cell.map(it => describe(editor.floor, it))
 
 pub fn move_to(spot: Spot?) { @place = spot.map(it => it.nearest_point()) }
 
-// Goes `steps` places that way, or on to the far side of a pool or a block, or else as far as there's
-// floor. With nowhere to start from, it goes to the floor that's nearest the middle.
+// Goes `steps` places that way, or on to the far side of a pool or a block, or else as far as
+// there's floor. With nowhere to start from, it goes to the floor that's nearest the middle.
 pub fn walk(way: Point, steps: Int) {
   (floor, room) = (editor.floor, editor.plan.room)
   if @cell is none {
-    @place = room.rect().points()
+    @place = room.rect()
+      .points()
       .filter(it => floor_cell(floor, it) is not none)
       .min_by(it => (2 * it.x - room.width).pow(2) + (2 * it.y - room.depth).pow(2))
   } else if @place is some(from) {
-    ahead = List.filled_by(longest_side, i => Point { x: from.x + (i + 1) * way.x, y: from.y + (i + 1) * way.y })
+    ahead = List.filled_by(longest_side, i => Point {
+      x: from.x + (i + 1) * way.x,
+      y: from.y + (i + 1) * way.y,
+    })
+
     @place = ahead[steps - 1..].first_where(it => floor_cell(floor, it) is not none)
       else ahead.last_where(it => floor_cell(floor, it) is not none)
       else from

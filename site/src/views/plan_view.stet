@@ -80,8 +80,9 @@ pub view PlanView(is_wet: Bool) {
   </Zoomable>
 }
 
-// A press may change the selection, which would take a field away with what's been typed in it. Only
-// a mouse's press makes the field report that first, but a finger enters the plan before it presses.
+// A press may change the selection, which would take a field away with what's been typed in it.
+// Only a mouse's press makes the field report that first, but a finger enters the plan before it
+// presses.
 fn finish_typing() {
   if document.query_selector("input:focus") is some(field) { field.blur() }
 }
@@ -109,7 +110,9 @@ view Piece(fixture: Fixture) {
     aria-description="{metres(fixture.rect.left)} from the west wall, {metres(fixture.rect.top)} from the north wall"
     aria-pressed={editor.selected?.id == fixture.id}
     on.focus={if not editor.is_on_trial { editor.select(fixture.id) }}
-    on.keydown={if event.key is "Enter" | " " { go_to_fields(event, fixture) } else { nudge(event, fixture) }}
+    on.keydown={
+      if event.key is "Enter" | " " { go_to_fields(event, fixture) } else { nudge(event, fixture) }
+    }
   >
     <Halo class="reach" fixture={fixture} reach={if fixture.kind.is_solid { 0.4 } else { 1.5 }}/>
     <Shape fixture={fixture} frame={@frame}/>
@@ -169,7 +172,8 @@ fn nudge(event: KeyEvent, fixture: Fixture) {
   editor.alter(fixture.id, it => moved(it, it.rect.corner().plus(shift), editor.plan.room))
 }
 
-// An arrow key goes 10 cm, or with Shift half a metre. It stops here, so that it doesn't also pan the plan.
+// An arrow key goes 10 cm, or with Shift half a metre. It stops here, so that it doesn't also pan
+// the plan.
 fn take_arrow(event: KeyEvent) -> (Point, Int)? {
   way = match event.key {
     "ArrowLeft" => Point { x: -1, y: 0 }
