@@ -8,6 +8,7 @@ pub fn upper_end(heights: [Int], link: Link) -> Size {
 // The highest cell that the link passes over, if that's above both of its ends.
 pub fn crest_on(heights: [Int], link: Link) -> Size? {
   claim (result is none) == has_no_crest(heights, link)
+  claim if result is some(cell) { is_crest_on(heights, link, cell) }
 
   (first, last) = (link.a + link.step, link.b - link.step)
   highest = if heights[first] > heights[last] { first } else { last }
@@ -19,10 +20,12 @@ pub fn crest_on(heights: [Int], link: Link) -> Size? {
 pub fn crests_in_the_way(mesh: Mesh, heights: [Int], slope: Int) -> List<Size> {
   proved require heights.size == mesh.size()
   claim if result.is_empty() { has_no_hollows(mesh, heights, slope) }
+  claim every crest in result { is_crest(mesh, heights, crest) }
 
   var has_way_out = List.filled(heights.size, false), jumps = List<(Size, Size)>()
   for done, link in mesh.links {
     invariant has_way_out.size == heights.size
+    invariant every jump in jumps { is_crest(mesh, heights, jump.1) }
     invariant every cell, it in has_way_out { not it or can_run_off(mesh, heights, slope, cell) }
     invariant every it in mesh.links[..done] {
       upper = upper_end(heights, it)
@@ -44,6 +47,16 @@ pub fn crests_in_the_way(mesh: Mesh, heights: [Int], slope: Int) -> List<Size> {
 
 pub fn falls_by(heights: [Int], link: Link, slope: Int) -> Bool {
   (heights[link.a] - heights[link.b]).abs() >= slope * link.length
+}
+
+pub spec fn is_crest(mesh: Mesh, heights: [Int], cell: Int) -> Bool {
+  any link in mesh.links { is_crest_on(heights, link, cell) }
+}
+
+pub spec fn is_crest_on(heights: [Int], link: Link, cell: Int) -> Bool {
+  passes(link, cell)
+    and heights.get(cell) is some(it)
+    and it > max(heights[link.a], heights[link.b])
 }
 
 pub spec fn has_no_crest(heights: [Int], link: Link) -> Bool {
