@@ -11,6 +11,16 @@ It's written in Stet, whose pages are experimental. It has only been tried in Ch
     stet test           # runs its tests, most page tests in Chromium
     stet release        # writes the site to site/dist
 
+## Open questions
+
+- **Should "Start from" and "Open a plan" ask first?** The browser keeps one plan, and they replace
+  it. Undo brings it back, but not after a reload. They could ask, or several plans could be kept.
+- **Where heights conflict, should drainage come before an even ramp?** A ramp can dam a pool's edge
+  that would otherwise drain, and the puddle is then blamed on that edge. Steeper ramps might avoid it.
+- **Should a block be refused where it touches a round pool at just one point?** Water is let through
+  there, though the real gap is a few centimetres at most. Refusing it, as for a square pool, would
+  make any saved plan that has one unreadable.
+
 ## Using it
 
 - **Plan.** Add round drains, channels, doors, pools and blocks, and drag or stretch them. The arrow
@@ -20,15 +30,17 @@ It's written in Stet, whose pages are experimental. It has only been tried in Ch
 - **3D** shows the same floor as a model, with its heights stretched.
 - **Setting-out sheet** prints the plan, the heights to mark on each wall, and the mortar to order.
 
-Every change can be undone. A plan can be downloaded, and opened again.
+The last 200 changes can be undone, until the page is reloaded or another tab changes the plan. A
+plan can be downloaded, and opened again.
 
 ## The rules, and what's proved
 
 The room is a grid of 10 cm cells, each linked to those near it in 32 directions, wherever there's
-only floor in between, and no drain. The proofs are about heights at those cells, and slopes along
-those links. They hold for every floor that the page or the search builds. It's proved that each is laid round
-its own plan's walls, pools and blocks, even if it was given a grid that was kept from another, and
-that its links have their true lengths.
+only floor in between. No link passes over a drain, or over a crest that water would have had to
+jump. The proofs are about heights at those cells, and slopes along those links, even where they
+compare the floor with some other. They hold for every floor that the page or the search builds.
+It's proved that each is laid round its own plan's walls, pools and blocks, even if it was given a
+grid that was kept from another, and that its links have their true lengths.
 
 **Fixed heights are never changed.** It's proved that:
 - The floor meets every drain, pool edge and flush door at exactly its height, and is never below
@@ -73,7 +85,9 @@ unless everything in it fits and nothing collides.
 
 **Only tested:**
 - Which cells a round pool holds, how much of a cell by a wall is floor, the list of 32 directions,
-  and the test of whether there's only floor along a link. The proofs take these as given.
+  the cells that a link passes over, and the test of whether there's only floor along it. The
+  proofs take these as given.
+- That the links which are left out for a drain or a crest are no more than 8% steeper than the rest.
 - That building a floor comes to an end without a panic.
 - That water picks the steepest way down, and that the search finds anything better.
 - That a finding gives the shortest way between its two heights, the area of steep ground that it
@@ -83,6 +97,7 @@ unless everything in it fits and nothing collides.
   saves.
 
 The tests compare with answers worked out by hand, and with Dijkstra's method on generated rooms.
+They also flood those rooms, and look for water that's left where it's said to drain.
 
 ## What was decided
 
@@ -98,9 +113,11 @@ The brief leaves these open.
 - A pool isn't an outlet. For one with an overflow gutter, put a channel beside it.
 - Water stands wherever it has less than the least slope. All the floor that runs there is marked
   as the puddle, and a puddle never overflows.
+- Water that meets a drain ends there. The floor behind a hump is raised to clear it.
 - The border between two drains' areas is drawn as a ridge, even where it's level. A cell that's
   exactly on a ridge goes wholly to one side.
 - Between the 32 directions, a slope can be steeper than it's measured, so that 2.5% may be 2.53%.
+  Straight over a drain or a crest, it may be 2.7%.
 - A room is a rectangle from 1 to 15 m each way, with up to 60 things in it, and its doors are in
   its outer walls. Blocks make other shapes. The largest and fullest takes over half a second to
   rebuild, and longer if heights conflict all over it, so dragging there is jerky.
@@ -108,8 +125,8 @@ The brief leaves these open.
 ## The code
 
 In site/src, rules/ has the model and its claims, and is best read in the order plan, mesh, spread,
-ramps, footings, demands, surface, runoff, steepness, floor, findings. drawing/ turns a floor into
-paths and tiles, editor.stet holds the plan and its history, and views/ has the markup.
+ramps, footings, demands, crests, surface, runoff, steepness, floor, findings. drawing/ turns a floor
+into paths and tiles, editor.stet holds the plan and its history, and views/ has the markup.
 
 It uses Stet's look, data_table, zoomable, gestures, undo, uploads, icons, tabs, menus, dialog,
 toasts, tooltips and shortcuts. Two parts that might have fitted were left. widgets/range_slider
