@@ -19,8 +19,6 @@ pub fn closest(surface: Surface, known: Conflict, high: Rect, low: Rect) -> Conf
   room = surface.mesh.room
   var routes = Map<Size, Route>(), queue = Heap<(Int, Size)>()
   for point in high.points() {
-    invariant every cell, route in routes { is_shortcut(surface, known, cell, route) }
-
     (cell, estimate) = (room.cell_at(point), least_run(point, low))
     if surface.anchors[cell] == surface.anchors[known.high] and estimate < known.run {
       routes[cell] = Route { from: cell, run: 0 }

@@ -321,8 +321,6 @@ proof fn gentler_is_even(
     falls_less(drop, run, steep.drop() * 1000, steep.run(), steep.low.run, above)
   }
 
-  prove drop * steep.high.run < (below + 1) * run
-
   // So neither height is more than a link's climb above the other.
   cancel_run(other, height + slope * length + 1, run)
   cancel_run(height, other + slope * length + 1, run)

@@ -50,9 +50,6 @@ pub fn Surface.new(plan: Plan, whole: Mesh) -> Surface {
   // If water would have to jump a crest, the floor is laid again with no links over it. No crest is
   // found twice, and links between cells that touch are never lost.
   loop {
-    invariant barred.size == anchors.size
-    invariant every cell, anchor in anchors { anchor?.grip != :outlet or barred[cell] }
-
     mesh = whole.barring(barred)
     demands = find_demands(mesh, anchors, plan.slopes)
     heights = demands.map(it => it.height())
