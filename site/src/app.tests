@@ -86,6 +86,18 @@ test "a drag follows the pointer when the plan is zoomed in" {
   expect saved_fixture(tab, 1).rect == rect(24, 12, 0, 0)
 }
 
+test "after the floor is dragged to pan it, the keys still zoom" {
+  tab = open_with(corridor([]))
+  tab.click("Zoom in")
+  test_tabs.wait(1s)
+  hold_and_move(tab, (20, 10), (24, 10))
+  tab.pointer_up()
+  expect tab.is_enabled("Zoom out")
+  tab.press("0")
+  test_tabs.wait(1s)
+  expect tab.is_disabled("Zoom out")
+}
+
 test "a handle stretches a pool" {
   tab = open_with(small_spa())
   tab.click("Pool on the plan")
