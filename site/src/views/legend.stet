@@ -15,6 +15,9 @@ pub view Legend() {
 
 pub view Reading() {
   <p class="reading" class.muted={probe.reading is none}>
-    {probe.reading else "Point at the floor, or use the arrow keys on it, to follow its water."}
+    {
+      probe.reading
+        else "Point at the floor, or tab to it and use the arrow keys, to follow its water."
+    }
   </p>
 }

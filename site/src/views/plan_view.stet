@@ -47,12 +47,6 @@ pub view PlanView(is_wet: Bool) {
       on.pointerenter={if event.touch or event.pen { finish_typing() }}
     >
       <g
-        class="floor"
-        role="application"
-        tabindex="0"
-        aria-label="The floor"
-        on.keydown={if take_arrow(event) is some((way, steps)) { probe.walk(way, steps) }}
-        on.blur={probe.move_to(none)}
         on.pointerdown={press_floor(event)}
         on.pointermove={probe.move_to(spot_under(event))}
         on.pointerleave={if not event.touch { probe.move_to(none) }}
@@ -62,6 +56,7 @@ pub view PlanView(is_wet: Bool) {
         <Trickle/>
         <Walls frame={@frame}/>
       </g>
+      <FloorForKeys/>
       for fixture in @fixtures { <Piece fixture={fixture}/> }
       for fixture in @fixtures { <Label fixture={fixture} frame={@frame}/> }
       <FindingMarks frame={@frame}/>
@@ -96,6 +91,20 @@ fn spot_under(event: PointerEvent) -> Spot? {
 fn press_floor(event: PointerEvent) {
   if not editor.is_on_trial { editor.select(none) }
   probe.move_to(spot_under(event))
+}
+
+// Only Tab reaches this. A press has to leave the focus with Zoomable, whose keys need it.
+view FloorForKeys() {
+  <rect
+    class="floor"
+    width={editor.plan.room.width}
+    height={editor.plan.room.depth}
+    role="application"
+    tabindex="0"
+    aria-label="The floor"
+    on.keydown={if take_arrow(event) is some((way, steps)) { probe.walk(way, steps) }}
+    on.blur={probe.move_to(none)}
+  />
 }
 
 view Piece(fixture: Fixture) {
