@@ -1,7 +1,7 @@
 // Short ways to write plans in tests. Places are in steps of 10 cm, and levels in millimetres.
 import random
 import ./arranging { moved }
-import ./fixture { Fixture, Kind, Level }
+import ./fixture { Fixture, Kind, Level, Name }
 import ./grid { Point, Rect, Room, Side, rect_at }
 import ./mesh { Mesh }
 import ./plan { Plan, Slopes }
@@ -47,6 +47,19 @@ pub fn corridor_to_pool(level: Level) -> Plan {
 pub fn corridor_to_door(level: Level) -> Plan {
   corridor([thing(:door, rect(40, 0, 0, 20), level)])
 }
+
+pub fn named(name: Name, fixture: Fixture) -> Fixture { Fixture { ..fixture, name } }
+
+// A room 6 m by 1 m. Its west wall is a channel, and its east wall is the door Exit.
+pub fn passage(channel: Level, exit: Level, others: [Fixture]) -> Plan {
+  ends = [thing(:channel, rect(0, 0, 0, 10), channel), thing(:door, rect(60, 0, 0, 10), exit)]
+  var plan = plan_of(60, 10, [ends[0], named("Exit", ends[1])] + others)
+  plan.name = "Corridor"
+  plan
+}
+
+// A door halfway along the passage.
+pub fn sauna(level: Level) -> Fixture { named("Sauna", thing(:door, rect(30, 0, 10, 0), level)) }
 
 type Few = Int where 0 <= it <= 15
 type Rise = Int where 0 <= it <= 40

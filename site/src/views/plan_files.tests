@@ -1,12 +1,27 @@
 import test_tabs { BrowserTab, css, open_blank_tab }
 import ../pages { open_with, saved_plan }
-import ../rules/samples { corridor, corridor_to_pool }
+import ../rules/plan { Plan }
+import ../rules/samples { corridor, corridor_to_pool, passage, sauna }
 
 with test_tabs
 
 fn choose_file(tab: BrowserTab, bytes: [u8]) {
   tab.add_file("floor.json", "application/json", bytes)
   tab.type(css("input[type=file]"), "floor.json")
+}
+
+fn choose_example(tab: BrowserTab, title: Str) {
+  tab.click("Start from")
+  tab.click(title)
+}
+
+fn own_plan() -> Plan { passage(40, 100, [sauna(100)]) }
+
+test "choosing an example and then reloading doesn't lose a plan" {
+  tab = open_with(own_plan())
+  choose_example(tab, "Empty room")
+  tab.reload()
+  expect saved_plan(tab) == own_plan()
 }
 
 test "a downloaded plan opens again" {
