@@ -1,6 +1,8 @@
 import test_tabs { BrowserTab, css, open_blank_tab }
+import ../examples { Example }
 import ../pages { open_with, saved_plan }
-import ../rules/plan { Plan }
+import ../rules/grid { Room }
+import ../rules/plan { Plan, Slopes }
 import ../rules/samples { corridor, corridor_to_pool, passage, sauna }
 
 with test_tabs
@@ -22,6 +24,42 @@ test "choosing an example and then reloading doesn't lose a plan" {
   choose_example(tab, "Empty room")
   tab.reload()
   expect saved_plan(tab) == own_plan()
+}
+
+type Way = menu | file
+
+fn bring_in(tab: BrowserTab, example: Example, way: Way) {
+  match way {
+    :menu => choose_example(tab, example.title)
+    :file => choose_file(tab, json.encode(example.plan()).bytes)
+  }
+}
+
+// An example that has had just one change, to each of the things that a plan holds.
+fn changed_examples() -> List<Plan> {
+  var plans = List.filled(5, Example.rotunda.plan())
+  plans[0].name = "My room"
+  plans[1].resize(Room { width: 65, depth: 64 }) catch _ { panic("it has room to grow") }
+  plans[2].remove(1)
+  plans[3].slopes = Slopes { least: 11, most: 25 }
+  plans[4].job.tile_mm = 13
+  plans
+}
+
+test "however little of a plan is the tiler's own, nothing replaces it until they agree" {
+  set_time_limit(120s)
+  (plan, way) = (each(changed_examples()), each(Way.menu, Way.file))
+  tab = open_with(plan)
+  for example in [Example.rotunda, Example.empty] {
+    bring_in(tab, example, way)
+    expect saved_plan(tab) == plan and tab.has_text(css("dialog"), plan.name)
+    tab.press("escape")
+  }
+
+  expect saved_plan(tab) == plan and tab.is_disabled("Undo")
+  bring_in(tab, Example.empty, way)
+  tab.click("Replace")
+  expect saved_plan(tab) == Example.empty.plan()
 }
 
 test "a downloaded plan opens again" {
