@@ -13,8 +13,6 @@ It's written in Stet, whose pages are experimental. It has only been tried in Ch
 
 ## Open questions
 
-- **Should "Start from" and "Open a plan" ask first?** The browser keeps one plan, and they replace
-  it. Undo brings it back, but not after a reload. They could ask, or several plans could be kept.
 - **Where heights conflict, should drainage come before an even ramp?** A ramp can dam a pool's edge
   that would otherwise drain, and the puddle is then blamed on that edge. Steeper ramps might avoid it.
 - **Should a block be refused where it touches a round pool at just one point?** Water is let through
@@ -32,6 +30,9 @@ It's written in Stet, whose pages are experimental. It has only been tried in Ch
 
 The last 200 changes can be undone, until the page is reloaded or another tab changes the plan. A
 plan can be downloaded, and opened again.
+
+The browser keeps one plan, so "Start from" and "Open a plan" ask before they replace it, and offer
+to download it first. They don't ask if it's an unchanged example, or is the same as the new one.
 
 ## The rules, and what's proved
 

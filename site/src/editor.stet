@@ -23,6 +23,11 @@ data Trial { plan: Plan, reason: Reason }
 var trial: Trial? = none
 var selected_id: u32? = none
 
+// A plan from the menu or a file, which is waiting for the tiler to agree to it.
+var incoming: Plan? = none
+
+pub live kept_plan = @saved.value
+pub live is_asking_to_replace = @incoming is not none
 pub live plan: Plan = @trial?.plan else @saved.value
 pub live selected: Fixture? = @plan.fixtures.first_where(it => it.id == @selected_id)
 pub live trial_reason: Reason? = @trial?.reason
@@ -51,12 +56,26 @@ fn take_outside_change() {
 pub fn select(id: u32?) { @selected_id = id }
 
 // Makes `next` the plan, as one step that can be undone.
-pub fn replace(next: Plan) {
+fn replace(next: Plan) {
   @trial = none
   if next == @saved.value { return }
   @history.record(@saved.value)
   @saved.set(next)
 }
+
+// Starts from another plan, but asks first if that would replace any of the tiler's own work.
+pub fn offer(next: Plan) {
+  @incoming = next
+  if next == @kept_plan or Example.all.any(it => it.plan() == @kept_plan) { accept_offer() }
+}
+
+pub fn accept_offer() {
+  next = @incoming.take() else return
+  @selected_id = none
+  replace(next)
+}
+
+pub fn decline_offer() { @incoming = none }
 
 // Makes a change, or else tells the tiler why it can't be made.
 pub fn change(make: fn(edit Plan) fails Refusal) {

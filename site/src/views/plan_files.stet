@@ -4,6 +4,7 @@ import browser
 import icons { Icon }
 import json
 import uploads
+import widgets/dialog
 import widgets/menus
 import widgets/toasts
 import ../editor
@@ -12,11 +13,6 @@ import ../rules/plan { Plan }
 
 // A full plan is under a tenth of this.
 const largest_file = 500_000
-
-fn start_from(plan: Plan) {
-  editor.select(none)
-  editor.replace(plan)
-}
 
 action open_file(file: File) {
   restart if running
@@ -27,18 +23,18 @@ action open_file(file: File) {
     kind: :error,
   )
 
-  start_from(plan)
+  editor.offer(plan)
 }
 
-fn save_file() {
-  Files.download(File([json.encode(editor.plan)], "{editor.plan.name}.json"))
+fn save_file(plan: Plan) {
+  Files.download(File([json.encode(plan)], "{plan.name}.json"))
 }
 
 pub view PlanFiles() {
   <menus.Menu class="ghost">
     view label() { "Start from"<Icon name={icons.chevron_down}/> }
     for example in Example.all {
-      <menus.MenuItem on.click={start_from(example.plan())}>{example.title}</menus.MenuItem>
+      <menus.MenuItem on.click={editor.offer(example.plan())}>{example.title}</menus.MenuItem>
     }
   </menus.Menu>
   <uploads.FileButton
@@ -55,8 +51,30 @@ pub view PlanFiles() {
     class="ghost icon"
     aria-label="Download the plan"
     data-tip="Download the plan"
-    on.click={save_file()}
+    on.click={save_file(editor.plan)}
   >
     <Icon name={icons.download}/>
   </button>
+  if editor.is_asking_to_replace { <ReplaceQuestion/> }
+}
+
+view ReplaceQuestion() {
+  fn download_and_replace() {
+    save_file(editor.kept_plan)
+    editor.accept_offer()
+  }
+
+  <dialog.AlertDialog
+    class="stack"
+    aria-labelledby="replace-question"
+    on.close={editor.decline_offer()}
+  >
+    <h2 id="replace-question">"Replace {editor.kept_plan.name}?"</h2>
+    <p>"This browser keeps just one plan. Undo can bring it back, but not after a reload."</p>
+    <footer>
+      <button autofocus on.click={editor.decline_offer()}>"Cancel"</button>
+      <button on.click={editor.accept_offer()}>"Replace"</button>
+      <button class="primary" on.click={download_and_replace()}>"Download and replace"</button>
+    </footer>
+  </dialog.AlertDialog>
 }
