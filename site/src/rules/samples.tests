@@ -119,6 +119,14 @@ pub fn crowded_plan(seed: u32) -> Plan {
   plan
 }
 
+// The same room, with a least slope that's at the limit or just under it. That leaves the floor
+// hardly any freedom.
+pub fn close_slopes(seed: u32) -> Plan {
+  var plan = crowded_plan(seed)
+  plan.slopes = Slopes { least: max(plan.slopes.most - Int(seed) % 3, 1), most: plan.slopes.most }
+  plan
+}
+
 // The floor arrives 2.4 mm above the door.
 pub fn slight_step() -> Plan {
   var plan =

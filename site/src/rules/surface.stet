@@ -23,6 +23,8 @@ pub type Surface {
   claim every cell, height in @heights {
     height == @demands[cell].height() and respects(height, @anchors[cell])
   }
+  // No link is left out, so what's claimed of the links holds for every straight run.
+  claim @mesh.is_whole()
   // A link is only ever too steep where there's a conflict, and every conflict is real.
   claim every link in @mesh.links { is_ramped(@anchors, @demands, @slopes.most, link) }
   claim every cell, it in @demands { is_founded(@mesh, @anchors, @slopes.most, cell, it.least) }
