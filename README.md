@@ -13,8 +13,13 @@ It's written in Stet, whose pages are experimental. It has only been tried in Ch
 
 ## Open questions
 
-- **Where heights conflict, should drainage come before an even ramp?** A ramp can dam a pool's edge
-  that would otherwise drain, and the puddle is then blamed on that edge. Steeper ramps might avoid it.
+- **Is a puddle the right answer when the slopes leave no room?** If the least slope is over four
+  fifths of the limit, a spot just behind a drain may be unable to shed without a run over that
+  drain being too steep. The limit is kept, and the spot is shown as a puddle. That's about 1 in 600
+  crowded plans whose two slopes are within 0.2% of each other.
+- **Which floors should the mortar be compared with?** Against any that drains everywhere, this one
+  is never too high. Against one that may leave water standing beside its route, it's under 1 mm at
+  1.0% to 2.5%, but can be 1.4 mm at 1.0% to 4.0%. No floor that drains could do better.
 - **Should a block be refused where it touches a round pool at just one point?** Water is let through
   there, though the real gap is a few centimetres at most. Refusing it, as for a square pool, would
   make any saved plan that has one unreadable.
@@ -36,12 +41,12 @@ to download it first. They don't ask if it's an unchanged example, or is the sam
 
 ## The rules, and what's proved
 
-The room is a grid of 10 cm cells, each linked to those near it in 32 directions, wherever there's
-only floor in between. No link passes over a drain, or over a crest that water would have had to
-jump. The proofs are about heights at those cells, and slopes along those links, even where they
-compare the floor with some other. They hold for every floor that the page or the search builds.
-It's proved that each is laid round its own plan's walls, pools and blocks, even if it was given a
-grid that was kept from another, and that its links have their true lengths.
+The room is a grid of 10 cm cells, each linked to those near it in 32 directions, wherever the box
+between them is all floor. So a link is a straight run over clear floor, and may pass over a drain
+or a crest. The proofs are about heights at those cells, and slopes along those links, even where
+they compare the floor with some other. They hold for every floor that the page or the search
+builds. It's proved that each is laid round its own plan's walls, pools and blocks, even if it was
+given a grid that was kept from another, and that its links have their true lengths.
 
 **Fixed heights are never changed.** It's proved that:
 - The floor meets every drain, pool edge and flush door at exactly its height, and is never below
@@ -55,17 +60,19 @@ grid that was kept from another, and that its links have their true lengths.
 
 **Every cell drains to exactly one outlet, or is marked as a puddle.** It's proved that:
 - Each cell is a drain, or shares the fate of a cell that it falls to by at least the least slope,
-  or has no such way down and is a puddle. Following the water always comes to an end.
+  or has no such way down that's open to water, and is a puddle. Following the water always comes to an end.
 - On the way to that cell, water passes over no ground that's higher than where it started.
 - Only the plan's round drains and channels count as outlets, and water never crosses one.
 - Each drain's area is just the cells that run to it. The listed puddles add up to all the rest.
-- Water stops only where it's cut off from every drain, or at a pool edge or flush door that's too
-  low to shed it. No floor could drain that spot, meet the fixed heights and keep within the limit.
-  Where heights conflict, no floor can do the last two anyway. There "too low" only means too low
-  for the ramps as they're laid, and other ramps might let that edge drain.
+- Water stops only where it's cut off from every drain, or is held too low to shed. That's at a pool
+  edge or flush door, or where the floor already falls at the limit over a drain. No floor could
+  drain that spot, meet the fixed heights and keep within the limit. Where heights conflict, no
+  floor can do the last two anyway. There "too low" only means too low for the ramps as they're
+  laid, and other ramps might let that edge drain.
 
 **Anything too steep is shown, with the heights that force it.** It's proved that:
-- Both ends of every link that's over the limit are marked, and no other cell is.
+- Both ends of every link that's over the limit are marked, whatever it passes over, and no other
+  cell is.
 - Each mark, and each finding, names two fixed heights that no floor at all could meet and keep
   within the limit.
 - Every link that's over the limit has a finding, and is no steeper than the slope that it gives.
@@ -81,6 +88,14 @@ it, at the size of its highest step, and that no other door is.
 - A straight line between two chosen wall marks stays within 1 mm of the floor's edge, before the
   marks are rounded.
 
+**Where the comparison is only tested.** A few cells have the ground behind them raised, because
+they turn out to be crests, or are raised themselves to keep a run over a drain within the limit.
+The two proofs about other floors leave out any route over those cells. Tests with a plain model
+cover every route, on plans where no heights conflict:
+- If this floor has no puddles, then no other without puddles is lower anywhere.
+- A floor that drains just one cell can be lower there, by at most 0.75 mm at slopes of 1.0% to
+  2.5%. At any slopes, it's at most the least slope's fall over 14 cm.
+
 **Checked as it runs:** a plan that's read from a file or from the browser's storage is refused
 unless everything in it fits and nothing collides.
 
@@ -88,8 +103,9 @@ unless everything in it fits and nothing collides.
 - Which cells a round pool holds, how much of a cell by a wall is floor, the list of 32 directions,
   the cells that a link passes over, and the test of whether there's only floor along it. The
   proofs take these as given.
-- That the links which are left out for a drain or a crest are no more than 8% steeper than the rest.
-- That building a floor comes to an end without a panic.
+- That building a floor comes to an end without a panic. It's laid again until no crest is in the
+  water's way, and no run is steeper than a conflict forces.
+- That water only stops behind a drain if the least slope is over four fifths of the limit.
 - That water picks the steepest way down, and that the search finds anything better.
 - That a finding gives the shortest way between its two heights, the area of steep ground that it
   gives, which fixture is blamed for a puddle or a step, and that no door is listed twice.
@@ -107,18 +123,20 @@ The brief leaves these open.
 - Heights are to the top of the tile, from 30 to 400 mm above a slab that's taken to be level.
 - The floor climbs from each drain at the least slope, which saves mortar. It steepens only to meet
   a fixed height. Where two of those conflict, it ramps evenly between them. Beside that ramp, or
-  where several overlap, each cell lies on the steepest one that's forced through it.
+  where several overlap, each cell lies on the steepest one that's forced through it. The even ramp
+  is kept even if it dams an edge.
 - The floor rises to a high door, but won't dip to a low one, since water would run out of the room.
   It leaves a step, which is reported if it's over 2 mm, rounded up to a tenth. A door can be kept
   flush instead.
 - A pool isn't an outlet. For one with an overflow gutter, put a channel beside it.
 - Water stands wherever it has less than the least slope. All the floor that runs there is marked
   as the puddle, and a puddle never overflows.
-- Water that meets a drain ends there. The floor behind a hump is raised to clear it.
+- Water that meets a drain ends there. The floor behind a hump is raised to clear it. Where a steep
+  ramp meets a drain, a run from behind the drain can be over the limit too, and is marked.
 - The border between two drains' areas is drawn as a ridge, even where it's level. A cell that's
   exactly on a ridge goes wholly to one side.
 - Between the 32 directions, a slope can be steeper than it's measured, so that 2.5% may be 2.53%.
-  Straight over a drain or a crest, it may be 2.7%.
+  The same goes for a run that shaves the corner of a pool or a block, which is measured round it.
 - A room is a rectangle from 1 to 15 m each way, with up to 60 things in it, and its doors are in
   its outer walls. Blocks make other shapes. The largest and fullest takes over half a second to
   rebuild, and longer if heights conflict all over it, so dragging there is jerky.
@@ -126,7 +144,7 @@ The brief leaves these open.
 ## The code
 
 In site/src, rules/ has the model and its claims, and is best read in the order plan, mesh, spread,
-ramps, footings, demands, crests, surface, runoff, steepness, floor, findings. drawing/ turns a floor
+ramps, footings, blame, groundwork, crests, demands, surface, runoff, steepness, floor, findings. drawing/ turns a floor
 into paths and tiles, editor.stet holds the plan and its history, and views/ has the markup.
 
 It uses Stet's look, data_table, zoomable, gestures, undo, uploads, icons, tabs, menus, dialog,

@@ -16,6 +16,16 @@ pub fn Conflict.slope(self) -> Int {
   (@drop * microns_per_mm).ceil_div(@run)
 }
 
+// The steeper of the two, or the first if they're alike.
+pub fn steeper(first: Conflict?, second: Conflict?) -> Conflict? {
+  claim result == first or result == second
+  claim slope_of(result) == max(slope_of(first), slope_of(second))
+
+  if slope_of(first) >= slope_of(second) { first } else { second }
+}
+
+pub fn slope_of(conflict: Conflict?) -> Int { (conflict else return 0).slope() }
+
 // No surface at all could meet both fixed heights and keep within the limit.
 pub spec fn is_forced(mesh: Mesh, anchors: [Anchor?], limit: Int, conflict: Conflict) -> Bool {
   are_within(mesh, limit, conflict.high, conflict.low, conflict.run)

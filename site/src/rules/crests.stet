@@ -1,5 +1,8 @@
 // A link can fall from end to end and still pass over a hump, which water couldn't get across.
+import ./blame { Causes }
+import ./conflict { slope_of }
 import ./mesh { Link, Mesh, passes }
+import ./spread { Ground, ground_under, is_blocked }
 
 pub fn upper_end(heights: [Int], link: Link) -> Size {
   if heights[link.a] > heights[link.b] { link.a } else { link.b }
@@ -15,29 +18,45 @@ pub fn crest_on(heights: [Int], link: Link) -> Size? {
   if heights[highest] > heights[upper_end(heights, link)] { highest } else { none }
 }
 
+// Whether the floor may have been laid on the trust that water can take this link. That's so if it
+// clears the humps that were known, or falls as steeply as it's allowed to.
+pub fn is_trusted(causes: Causes, grounds: [Ground], heights: [Int], link: Link) -> Bool {
+  heights[upper_end(heights, link)] >= ground_under(link, grounds).hump
+    or falls_by(heights, link, max(causes.limit, slope_of(causes.under(link))))
+}
+
 // The crests that hold water back, because every link that falls far enough from some cell goes
 // over one.
-pub fn crests_in_the_way(mesh: Mesh, heights: [Int], slope: Int) -> List<Size> {
-  proved require heights.size == mesh.size()
-  claim if result.is_empty() { has_no_hollows(mesh, heights, slope) }
+pub fn crests_in_the_way(
+  mesh: Mesh,
+  causes: Causes,
+  grounds: [Ground],
+  heights: [Int],
+  slope: Int,
+) -> List<Size> {
+  proved require heights.size == mesh.size() and every height in heights { height >= 0 }
+  claim if result.is_empty() { has_no_hollows(mesh, causes, grounds, heights, slope) }
   claim every crest in result { is_crest(mesh, heights, crest) }
 
   var has_way_out = List.filled(heights.size, false), jumps = List<(Size, Size)>()
   for done, link in mesh.links {
     invariant has_way_out.size == heights.size
     invariant every jump in jumps { is_crest(mesh, heights, jump.1) }
-    invariant every cell, it in has_way_out { not it or can_run_off(mesh, heights, slope, cell) }
+    invariant every cell, it in has_way_out {
+      not it or can_run_off(mesh, grounds, heights, slope, cell)
+    }
+
     invariant every it in mesh.links[..done] {
       upper = upper_end(heights, it)
-      not falls_by(heights, it, slope)
+      not is_way_down(causes, grounds, heights, it, slope)
         or has_way_out[upper]
         or any jump in jumps { jump.0 == upper }
     }
 
-    if not falls_by(heights, link, slope) { continue }
+    if not falls_by(heights, link, slope) or is_blocked(link, grounds) { continue }
     from = upper_end(heights, link)
     match crest_on(heights, link) {
-      some(crest) => jumps.push((from, crest))
+      some(crest) => if is_trusted(causes, grounds, heights, link) { jumps.push((from, crest)) }
       none => has_way_out[from] = true
     }
   }
@@ -64,18 +83,44 @@ pub spec fn has_no_crest(heights: [Int], link: Link) -> Bool {
   every cell, height in heights { not passes(link, cell) or height <= top }
 }
 
-// If any link falls far enough from a cell, then one does so without going over a crest.
-pub spec fn has_no_hollows(mesh: Mesh, heights: [Int], slope: Int) -> Bool {
+spec fn is_way_down(
+  causes: Causes,
+  grounds: [Ground],
+  heights: [Int],
+  link: Link,
+  slope: Int,
+) -> Bool {
+  falls_by(heights, link, slope)
+    and not is_blocked(link, grounds)
+    and is_trusted(causes, grounds, heights, link)
+}
+
+// If a cell was laid with a way down, then it has one that doesn't go over a crest.
+pub spec fn has_no_hollows(
+  mesh: Mesh,
+  causes: Causes,
+  grounds: [Ground],
+  heights: [Int],
+  slope: Int,
+) -> Bool {
   every link in mesh.links {
-    if falls_by(heights, link, slope) {
-      can_run_off(mesh, heights, slope, upper_end(heights, link))
+    if is_way_down(causes, grounds, heights, link, slope) {
+      can_run_off(mesh, grounds, heights, slope, upper_end(heights, link))
     }
   }
 }
 
-pub spec fn can_run_off(mesh: Mesh, heights: [Int], slope: Int, cell: Int) -> Bool {
+pub spec fn can_run_off(
+  mesh: Mesh,
+  grounds: [Ground],
+  heights: [Int],
+  slope: Int,
+  cell: Int,
+) -> Bool {
   any link in mesh.links {
-    upper_end(heights, link) == cell and is_open(heights, link, slope)
+    upper_end(heights, link) == cell
+      and is_open(heights, link, slope)
+      and not is_blocked(link, grounds)
   }
 }
 

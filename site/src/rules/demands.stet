@@ -1,11 +1,15 @@
 // Works out how low and how high each cell may lie, given the fixed heights and the slopes.
-import ./anchor { Anchor, is_pinned, microns_per_mm }
-import ./conflict { Conflict }
+import ./anchor { Anchor, microns_per_mm }
+import ./blame { Causes, are_real, is_ramped }
+import ./conflict { Conflict, slope_of }
+import ./crests { is_trusted }
 import ./fixture { lowest_level }
-import ./footings { Footing, allowed_slope, find_footings, is_founded, is_needed }
+import ./footings { Footing }
 import ./mesh { Link, Mesh, joins }
-import ./plan { Slopes }
-import ./spread { Reach, is_settled, spread }
+import ./plan { Slope }
+import ./spread {
+  Ground, Reach, are_within, ground_under, is_blocked, is_settled, leads_down, spread,
+}
 
 // What the fixed heights ask of one cell. `least` is how low it can be without falling too steeply
 // from one of them, and `most` is how high. `shedding` is how high it must be to fall to a drain.
@@ -21,33 +25,67 @@ pub fn Demands.height(self) -> Int {
   min(wanted, @most?.height else wanted)
 }
 
-pub fn find_demands(mesh: Mesh, anchors: [Anchor?], slopes: Slopes) -> List<Demands> {
-  proved require anchors.size == mesh.size()
-  claim result.size == mesh.size()
-  claim every cell, it in result { is_founded(mesh, anchors, slopes.most, cell, it.least) }
-  claim every cell, it in result { respects(it.height(), anchors[cell]) }
-  claim every link in mesh.links { is_ramped(anchors, result, slopes.most, link) }
-  claim is_lowest_shedding(mesh, anchors, slopes, result)
-  claim every cell in 0..result.size { sheds_if_it_can(mesh, anchors, slopes.least, result, cell) }
+// `grounds` is what water has to get over. The limit holds along every link, even one that water
+// can't take.
+pub fn find_demands(mesh: Mesh, causes: Causes, least: Slope, grounds: [Ground]) -> List<Demands> {
+  proved require are_real(mesh, causes) and least <= causes.limit and is_ground_of(causes, grounds)
+  proved require every link in mesh.links {
+    is_ramped(causes, causes.footings.map(it => it?.height else 0), link)
+  }
 
-  least = find_footings(mesh, anchors, slopes.most)
-  floors = least.map(it => it?.height else 0)
+  claim result.size == mesh.size()
+  claim every cell, it in result {
+    it.least == causes.footings[cell] and respects(it.height(), causes.anchors[cell])
+  }
+
+  claim is_lowest_shedding(mesh, causes.anchors, least, grounds, result)
+  claim every cell, it in result { is_highest(mesh, causes, cell, it.most) }
+  claim every cell in 0..result.size {
+    sheds_if_it_can(mesh, causes, least, grounds, result, result.map(it => it.height()), cell)
+  }
+
+  // So a cell that's too far below another always has room to be lifted.
+  claim every link in mesh.links {
+    is_ramped(causes, result.map(it => it.most?.height else 0), link)
+  }
+
+  Causes { anchors, footings, strains, limit } = causes
   pins = anchors.map(it => if it is some(a) and a.is_exact() { some(a.height()) } else { none })
   outlets =
     anchors.map(it => if it is some(a) and a.grip == :outlet { some(a.height()) } else { none })
-  most = spread(mesh, pins, Slopes.only(slopes.most), floors)
-  shedding = spread(mesh, outlets, slopes, floors)
+  strained = List.filled_by(mesh.size(), cell => Ground {
+    floor: footings[cell]?.height else 0,
+    slope: slope_of(strains[cell]),
+  })
+
+  most = spread(mesh, pins, limit, strained)
+  shedding = spread(mesh, outlets, least, grounds)
   demands = List.filled_by(mesh.size(), cell => Demands {
-    least: least[cell],
+    least: footings[cell],
     most: most[cell],
     shedding: shedding[cell],
   })
 
-  prove every cell, it in demands { it.height() >= floors[cell] }
+  spec heights = demands.map(it => it.height())
   prove every link in mesh.links {
-    rise = slopes.most * link.length
-    demands[link.a].height() <= max(demands[link.b].height() + rise, floors[link.a])
-      and demands[link.b].height() <= max(demands[link.a].height() + rise, floors[link.b])
+    ground_under(link, strained).slope == slope_of(causes.under(link))
+  }
+
+  prove every cell in 0..demands.size {
+    every link in mesh.links {
+      if leads_down(link, least, grounds, shedding, cell)
+          and shedding[cell]?.height == heights[cell] {
+        is_way_off(causes, least, grounds, heights, false, link, cell)
+      }
+    }
+  }
+
+  prove every cell in 0..demands.size {
+    every link in mesh.links {
+      if leads_down(link, limit, strained, most, cell) and most[cell]?.height == heights[cell] {
+        is_way_off(causes, least, grounds, heights, true, link, cell)
+      }
+    }
   }
 
   demands
@@ -61,57 +99,83 @@ pub spec fn respects(height: Int, anchor: Anchor?) -> Bool {
     }
 }
 
-// A link keeps within the limit, or within the slope of the ramp at each end, unless both of its
-// ends are fixed heights.
-pub spec fn is_ramped(anchors: [Anchor?], demands: [Demands], limit: Int, link: Link) -> Bool {
-  (a, b) = (demands[link.a], demands[link.b])
-  gap = (a.height() - b.height()).abs()
-  (is_pinned(anchors[link.a]) and is_pinned(anchors[link.b]))
-    or (gap <= allowed_slope(a.least, b.least, limit) * link.length
-      and gap <= allowed_slope(b.least, a.least, limit) * link.length)
-}
-
-// Shedding starts at each drain's own height, and climbs no more than the least slope and the
-// footings on its way call for.
-pub spec fn is_lowest_shedding(
-  mesh: Mesh,
-  anchors: [Anchor?],
-  slopes: Slopes,
-  demands: [Demands],
-) -> Bool {
-  (every cell, it in demands {
-    is_needed(mesh, anchors, slopes.most, cell, it.least)
-      and if anchors[cell] is some(drain) and drain.grip == :outlet {
-        it.shedding?.height == drain.height()
-      }
-  })
-    and every link in mesh.links {
-      (a, b, rise) = (demands[link.a], demands[link.b], slopes.least * link.length)
-      hump = max(footing_at(demands, link.a + link.step), footing_at(demands, link.b - link.step))
-      is_settled(a.shedding, b.shedding, rise, max(footing_at(demands, link.b), hump))
-        and is_settled(b.shedding, a.shedding, rise, max(footing_at(demands, link.a), hump))
+// Water can't pass over a drain, and has to get over the footings at least.
+pub spec fn is_ground_of(causes: Causes, grounds: [Ground]) -> Bool {
+  grounds.size == causes.anchors.size
+    and grounds.size == causes.footings.size
+    and every cell, ground in grounds {
+      ground.is_barred == (causes.anchors[cell]?.grip == :outlet)
+        and ground.slope == 0
+        and ground.floor >= (causes.footings[cell]?.height else 0)
     }
 }
 
-pub spec fn footing_at(demands: [Demands], cell: Int) -> Int {
-  demands.get(cell)?.least?.height else 0
+// No floor that meets the fixed heights and keeps within the limit could be higher there.
+pub spec fn is_highest(mesh: Mesh, causes: Causes, cell: Int, most: Reach?) -> Bool {
+  if most is some(reach) {
+    are_within(mesh, causes.limit, reach.source, cell, reach.run)
+      and causes.anchors.get(reach.source) is some(some(pin))
+      and pin.is_exact()
+      and reach.height >= pin.height() + causes.limit * reach.run
+  }
 }
 
-// A cell that has a drain in reach also has a way down, unless it's that drain, or is an edge
-// that's pinned too low.
-pub spec fn sheds_if_it_can(
+// Shedding starts at each drain's own height, and climbs no more than the least slope and the
+// ground on its way call for.
+pub spec fn is_lowest_shedding(
   mesh: Mesh,
   anchors: [Anchor?],
   slope: Int,
+  grounds: [Ground],
   demands: [Demands],
+) -> Bool {
+  (every cell, it in demands {
+    if anchors[cell] is some(drain) and drain.grip == :outlet {
+      it.shedding is some(own) and own.height <= max(drain.height(), grounds[cell].floor)
+    }
+  })
+    and every link in mesh.links {
+      (a, b) = (demands[link.a].shedding, demands[link.b].shedding)
+      is_settled(link, a, link.b, b, slope, grounds)
+        and is_settled(link, b, link.a, a, slope, grounds)
+    }
+}
+
+// A cell that has a drain in reach also has a way down, unless it's that drain, or is held too low.
+// Then it's an edge, or its way down at the limit is closed to water.
+pub spec fn sheds_if_it_can(
+  mesh: Mesh,
+  causes: Causes,
+  slope: Int,
+  grounds: [Ground],
+  demands: [Demands],
+  heights: [Int],
   cell: Int,
 ) -> Bool {
   needed = demands[cell].shedding else return true
-  anchors[cell]?.grip == :outlet
-    or (anchors[cell]?.grip == :edge and demands[cell].height() < needed.height)
+  is_held = heights[cell] < needed.height
+  causes.anchors[cell]?.grip == :outlet
+    or (is_held and causes.anchors[cell]?.grip == :edge)
     or any link in mesh.links {
-      other = if link.a == cell { link.b } else { link.a }
-      joins(link, cell, other)
-        and demands[cell].height() - demands[other].height() >= slope * link.length
+      is_way_off(causes, slope, grounds, heights, is_held, link, cell)
+    }
+}
+
+pub spec fn is_way_off(
+  causes: Causes,
+  slope: Int,
+  grounds: [Ground],
+  heights: [Int],
+  is_held: Bool,
+  link: Link,
+  cell: Int,
+) -> Bool {
+  other = if link.a == cell { link.b } else { link.a }
+  fall = heights[cell] - heights[other]
+  joins(link, cell, other)
+    and if is_blocked(link, grounds) {
+      is_held and fall >= causes.limit * link.length
+    } else {
+      fall >= slope * link.length and is_trusted(causes, grounds, heights, link)
     }
 }

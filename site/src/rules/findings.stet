@@ -1,5 +1,6 @@
 // Gathers the cells that have something wrong with them into a few things to tell the tiler.
 import ./anchor { microns_per_mm }
+import ./blame { is_steep }
 import ./fixture { Fixture }
 import ./floor { Floor }
 import ./grid { Point }
@@ -8,7 +9,6 @@ import ./puddles { Puddle, puddles_on }
 import ./quantities { area_ending_at }
 import ./steep_ground { Steep, is_unavoidable, reports, steep_areas }
 import ./steps { Step, is_true_size, rise_at, step_at }
-import ./surface { is_steep }
 
 // A lip of this height is no more than may be found between two tiles.
 pub const allowed_lip_mm = 2

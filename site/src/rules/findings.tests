@@ -105,8 +105,12 @@ fn expect_all_accounted_for(floor: Floor) {
     match finding {
       :puddle(it) => {
         if it.hold is some(hold) {
-          expect hold.holder.holds(it.place) and hold.drain.kind.is_drain
-          expect hold.needed > hold.height and hold.height == hold.holder.level * 1000
+          expect hold.drain.kind.is_drain and hold.needed > hold.height
+          expect if hold.holder.holds(it.place) {
+            hold.height == hold.holder.level * 1000
+          } else {
+            5 * floor.plan.slopes.least > 4 * floor.plan.slopes.most
+          }
         }
 
         wet -= it.area

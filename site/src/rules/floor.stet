@@ -30,7 +30,7 @@ pub fn Floor.new(plan: Plan) -> Floor {
 pub fn Floor.on_mesh(plan: Plan, kept: Mesh) -> Floor {
   claim identical(result.plan, plan)
 
-  surface = if kept.is_for(plan) and kept.is_whole() {
+  surface = if kept.is_for(plan) {
     Surface(plan, kept)
   } else {
     Surface(plan, Mesh(plan.room, plan.fixtures))

@@ -11,7 +11,7 @@ test "a mesh that was kept from other walls, pools or blocks isn't used" {
   expect Floor.on_mesh(plan, Mesh(earlier.room, earlier.fixtures)) == Floor(plan)
 }
 
-test "nor is one that has lost the links over another plan's drains" {
+test "one that was kept from a plan with other drains makes no difference" {
   earlier = Floor(corridor([thing(:channel, rect(20, 0, 0, 20))]))
   expect Floor.on_mesh(corridor([]), earlier.surface.mesh) == Floor(corridor([]))
 }

@@ -3,31 +3,38 @@
 import ./anchor { Anchor, is_pinned, microns_per_mm }
 import ./conflict { Conflict, is_forced }
 import ./fixture { highest_level }
-import ./mesh { Link, Mesh }
-import ./plan { Slope, Slopes }
+import ./mesh { Link, Mesh, is_barred }
+import ./plan { Slope }
 import ./ramps {
   Ramp, Site, are_real, clears_anchor, is_settled, is_surveyed, lay_ramps, ramp_clears,
   ramp_is_forced, ramps_are_even,
 }
-import ./spread { Reach, is_gentle, spread }
+import ./spread { Ground, Reach, is_gentle, spread }
 
 // The cell can't be under `height`, because of the fixed height at `source`. It has a conflict if
 // it's on a ramp.
 pub data Footing { height: Int, source: Size, conflict: Conflict? }
 
-// It's none for a cell that's cut off from every fixed height.
-pub fn find_footings(mesh: Mesh, anchors: [Anchor?], limit: Slope) -> List<Footing?> {
+// It's none for a cell that's cut off from every fixed height. No ramp is carried over a cell
+// that's `barred`.
+pub fn find_footings(
+  mesh: Mesh,
+  anchors: [Anchor?],
+  limit: Slope,
+  barred: [Bool],
+) -> List<Footing?> {
   proved require anchors.size == mesh.size()
   claim result.size == mesh.size()
   claim every cell, footing in result { is_founded(mesh, anchors, limit, cell, footing) }
   claim every cell, footing in result { is_needed(mesh, anchors, limit, cell, footing) }
   claim every link in mesh.links {
-    are_even(anchors, result, limit, link.a, link.b, link.length)
-      and are_even(anchors, result, limit, link.b, link.a, link.length)
+    is_barred(link, barred)
+      or (are_even(anchors, result, limit, link.a, link.b, link.length)
+        and are_even(anchors, result, limit, link.b, link.a, link.length))
   }
 
   least = least_heights(mesh, anchors, limit)
-  site = Site { mesh, anchors, limit, least }
+  site = Site { mesh, anchors, limit, least, barred }
   ramps = lay_ramps(site)
   footings = List.filled_by(mesh.size(), cell => footing_of(least[cell], ramps[cell]))
   prove every cell, footing in footings { is_founded(mesh, anchors, limit, cell, footing) } by {
@@ -38,11 +45,14 @@ pub fn find_footings(mesh: Mesh, anchors: [Anchor?], limit: Slope) -> List<Footi
   }
 
   prove every link in mesh.links {
-    are_even(anchors, footings, limit, link.a, link.b, link.length)
-      and are_even(anchors, footings, limit, link.b, link.a, link.length)
+    is_barred(link, barred)
+      or (are_even(anchors, footings, limit, link.a, link.b, link.length)
+        and are_even(anchors, footings, limit, link.b, link.a, link.length))
   } by {
-    link_is_even(site, ramps, footings, link.a, link.b, link.length)
-    link_is_even(site, ramps, footings, link.b, link.a, link.length)
+    if not is_barred(link, barred) {
+      link_is_even(site, ramps, footings, link, link.a, link.b)
+      link_is_even(site, ramps, footings, link, link.b, link.a)
+    }
   }
 
   footings
@@ -51,14 +61,14 @@ pub fn find_footings(mesh: Mesh, anchors: [Anchor?], limit: Slope) -> List<Footi
 // Falls as steeply as is allowed from every fixed height. That's climbing, when seen from above.
 fn least_heights(mesh: Mesh, anchors: [Anchor?], limit: Slope) -> List<Reach?> {
   proved require anchors.size == mesh.size()
-  claim is_surveyed(Site { mesh, anchors, limit, least: result })
+  claim is_surveyed(Site { mesh, anchors, limit, least: result, barred: [] })
   claim every link in mesh.links {
     are_close(result[link.a], result[link.b], limit * link.length)
   }
 
   ceiling = highest_level * microns_per_mm
   seeds = anchors.map(it => it.map(anchor => ceiling - anchor.height()))
-  drops = spread(mesh, seeds, Slopes.only(limit), List.filled(mesh.size(), 0))
+  drops = spread(mesh, seeds, limit, List.filled(mesh.size(), Ground {}))
   drops.map(it => it.map(drop => Reach { ..drop, height: ceiling - drop.height }))
 }
 
@@ -141,9 +151,9 @@ proof fn link_is_even(
   site: Site,
   ramps: [Ramp?],
   footings: [Footing?],
+  link: Link,
   cell: Size,
   other: Size,
-  length: Size,
 ) {
   require is_surveyed(site)
     and are_real(site, ramps)
@@ -153,10 +163,11 @@ proof fn link_is_even(
   require footings[cell] == footing_of(site.least[cell], ramps[cell])
     and footings[other] == footing_of(site.least[other], ramps[other])
   require clears_anchor(site, cell, ramps[cell]) and clears_anchor(site, other, ramps[other])
-  require is_settled(site, ramps, cell, other, length)
-    and is_settled(site, ramps, other, cell, length)
-  require are_close(site.least[cell], site.least[other], site.limit * length)
-  claim are_even(site.anchors, footings, site.limit, cell, other, length)
+  require not is_barred(link, site.barred)
+    and is_settled(site, ramps, link, cell, other)
+    and is_settled(site, ramps, link, other, cell)
+  require are_close(site.least[cell], site.least[other], site.limit * link.length)
+  claim are_even(site.anchors, footings, site.limit, cell, other, link.length)
 
   if ramps[cell] is some(own) {
     ramp_is_forced(site, cell, own)
@@ -169,7 +180,7 @@ proof fn link_is_even(
   }
 
   if ramps[cell] is some(own) and ramps[other] is some(near) {
-    ramps_are_even(site, cell, own, other, near, length)
-    ramps_are_even(site, other, near, cell, own, length)
+    ramps_are_even(site, cell, own, other, near, link.length)
+    ramps_are_even(site, other, near, cell, own, link.length)
   }
 }

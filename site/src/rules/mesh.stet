@@ -1,13 +1,16 @@
 // The floor as a network. Nearby cells are linked wherever there's only floor between them, so
 // distances and slopes go round pools and blocks, as water does.
 import ./fixture { Fixture, squares_round }
-import ./grid { Point, Room, grid_mm }
+import ./grid { Point, Room, grid_mm, longest_side }
 import ./plan { Plan }
 
 pub type Millimetres = Int where 1 <= it <= 1000
 
+// From one cell to another that touches it.
+pub type Step = Int where -longest_side - 2 <= it <= longest_side + 2
+
 // A link may pass over other cells. The first of those is `a + step`, and the last is `b - step`.
-pub data Link { a: Size, b: Size, length: Millimetres, step: Int }
+pub data Link { a: Size, b: Size, length: Millimetres, step: Step }
 
 pub spec fn joins(link: Link, from: Int, to: Int) -> Bool {
   (link.a == from and link.b == to) or (link.b == from and link.a == to)
@@ -18,6 +21,20 @@ pub spec fn passes(link: Link, cell: Int) -> Bool {
   cell != link.a and cell != link.b and (cell == link.a + link.step or cell == link.b - link.step)
 }
 
+// The first and last cells that it passes over. It's none if its ends are next to each other.
+pub fn Link.over(self) -> (Int, Int)? {
+  claim every cell: Int {
+    passes(self, cell) == (result is some(it) and (cell == it.0 or cell == it.1))
+  }
+
+  if @step == 0 or @a + @step == @b { none } else { (@a + @step, @b - @step) }
+}
+
+pub fn is_barred(link: Link, barred: [Bool]) -> Bool {
+  (first, last) = link.over() else return false
+  barred.get(first) == true or barred.get(last) == true
+}
+
 pub type Mesh {
   pub readonly room: Room,
   // The pools and blocks that it was made for.
@@ -26,17 +43,15 @@ pub type Mesh {
   pub readonly quarters: List<u8>,
   // These are in the order of `a`, and `b` is always an earlier cell.
   pub readonly links: List<Link>,
-  // The cells that no link passes over, though one may end there. A new mesh has none.
-  pub readonly barred: List<Bool>,
   // Whether each grid square is floor, by the cell at its northwest corner.
   is_floor: List<Bool>,
 }
-  claim @quarters.size == @room.cell_count() and @barred.size == @quarters.size
+  claim @quarters.size == @room.cell_count()
   claim every link in @links { link.a < @quarters.size and link.b < @quarters.size }
-  // The rest of it follows from the room, the solids and what's barred.
+  // The rest of it follows from the room and the solids.
   claim @is_floor == floor_squares(@room, @solids)
   claim @quarters == count_quarters(@room, @is_floor)
-  claim @links == link_cells(@room, @is_floor).filter(it => not is_barred(it, @barred))
+  claim @links == link_cells(@room, @is_floor)
 
 data Stride { east: Int, north: Int, length: Millimetres, step_east: Int, step_north: Int }
 
@@ -59,33 +74,12 @@ fn stride(east: Int, north: Int) -> Stride {
 }
 
 pub fn Mesh.new(room: Room, fixtures: [Fixture]) -> Mesh {
-  claim result.room == room and result.solids == solids_in(fixtures) and result.is_whole()
+  claim result.room == room and result.solids == solids_in(fixtures)
 
   solids = solids_in(fixtures)
   is_floor = floor_squares(room, solids)
   quarters = count_quarters(room, is_floor)
-  barred = List.filled(quarters.size, false)
-  Mesh { room, solids, quarters, links: link_cells(room, is_floor), barred, is_floor }
-}
-
-pub fn Mesh.is_whole(self) -> Bool { not @barred.has(true) }
-
-// The same mesh, without the links that pass over these cells.
-pub fn Mesh.barring(self, barred: [Bool]) -> Mesh {
-  proved require @is_whole() and barred.size == @size()
-  claim result.room == @room and result.solids == @solids and result.barred == barred
-  claim every link in result.links { not is_barred(link, barred) }
-
-  links = @links.filter(it => not is_barred(it, barred))
-  Mesh { room: @room, solids: @solids, quarters: @quarters, links, barred, is_floor: @is_floor }
-}
-
-pub fn is_barred(link: Link, barred: [Bool]) -> Bool {
-  claim result == any cell, is_chosen in barred { is_chosen and passes(link, cell) }
-
-  [link.a + link.step, link.b - link.step].any(
-    cell => cell != link.a and cell != link.b and barred.get(cell) == true
-  )
+  Mesh { room, solids, quarters, links: link_cells(room, is_floor), is_floor }
 }
 
 pub fn solids_in(fixtures: [Fixture]) -> List<Fixture> { fixtures.filter(it => it.kind.is_solid) }

@@ -11,8 +11,6 @@ pub type Slope = Int where 1 <= it <= steepest_slope
 
 pub data Slopes is Json { least: Slope, most: Slope } where least <= most
 
-pub fn Slopes.only(slope: Slope) -> Slopes { Slopes { least: slope, most: slope } }
-
 // No tile is thicker than the lowest height that can be fixed, so it always clears the slab.
 pub const thickest_tile = lowest_level
 pub const most_spare = 50

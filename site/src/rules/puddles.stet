@@ -1,18 +1,20 @@
 // Gathers the cells where water stands into puddles, and shows that it stands only where it must.
-import ./crests { has_no_crest }
+import ./crests { can_run_off, has_no_crest, is_open, upper_end }
 import ./fixture { Fixture }
 import ./floor { Floor }
 import ./footings { meets_anchors }
 import ./grid { Point }
-import ./mesh { Link, joins }
+import ./mesh { Link, joins, passes }
 import ./quantities { area_ending_at }
-import ./spread { is_gentle }
+import ./spread { is_blocked, is_gentle }
 import ./surface { Surface, meets_fixtures }
 
 // `place` is the worst of the points where the water stops. It has no hold if no drain is in reach.
 pub data Puddle { place: Point, area: Int, hold: Hold? }
 
-// The floor has to be at `needed` to fall to `drain`, but `holder` keeps it down to `height`.
+// The floor has to be at `needed` to fall to `drain`, but `holder` keeps it down to `height`. As a
+// rule the place is at the holder's own edge. If not, it's hemmed in, and the limit ties it to the
+// holder.
 pub data Hold { holder: Fixture, drain: Fixture, needed: Int, height: Int }
 
 // There's one for each fixture that holds water back, and one for all the floor that's cut off.
@@ -48,8 +50,9 @@ pub fn puddles_on(floor: Floor) -> List<Puddle> {
 
 fn hold_at(floor: Floor, cell: Size) -> Hold? {
   shedding = try floor.surface.demands[cell].shedding
+  most = floor.surface.demands[cell].most else panic("a drain limits all the floor that it reaches")
   Hold {
-    holder: floor.source_at(cell),
+    holder: floor.source_at(most.source),
     drain: floor.source_at(shedding.source),
     needed: shedding.height,
     height: floor.surface.heights[cell],
@@ -63,8 +66,9 @@ pub proof fn water_stands_only_where_it_must(floor: Floor, low: Size, other: [In
   require floor.runoff.fates.has(:puddle(low)) and other.size == floor.surface.mesh.size()
   require runs_to_drain(floor.surface, other, low, route)
 
-  // Then `low` is at a pool's edge or a flush door. That holds whatever conflicts the plan has.
-  claim any it in floor.plan.fixtures {
+  // Then `low` is at a pool's edge or a flush door, or is hemmed in. That holds whatever conflicts
+  // the plan has.
+  claim is_hemmed_in(floor.surface, low) or any it in floor.plan.fixtures {
     (it.is_pool() or (it.kind == :door and it.is_flush)) and it.holds(floor.plan.room.point_of(low))
   }
 
@@ -75,7 +79,7 @@ pub proof fn water_stands_only_where_it_must(floor: Floor, low: Size, other: [In
   surface = floor.surface
   prove if meets_fixtures(floor.plan, other) { meets_anchors(surface.anchors, other) }
   shedding_is_lowest(surface, other, low, route)
-  stands_at_edge(floor, low)
+  stands_where_held(floor, low)
 }
 
 // Nor is any mortar wasted. Wherever a floor that keeps the rules drains, this one is no higher.
@@ -88,11 +92,13 @@ pub proof fn no_floor_drains_from_lower(floor: Floor, cell: Size, other: [Int], 
 }
 
 // On a floor of these heights, the route leads from `cell` to a drain, and falls by at least the
-// least slope all the way, with no crest to get over.
+// least slope all the way, with no crest or drain to get over. It keeps off the few cells where
+// this surface's ground was raised.
 pub spec fn runs_to_drain(surface: Surface, heights: [Int], cell: Size, route: [Link]) -> Bool {
   require heights.size == surface.mesh.size()
   decreases route.size
 
+  if surface.grounds.get(cell)?.floor != footing_at(surface, cell) { return false }
   link =
     route.first() else return surface.anchors.get(cell) is some(some(it)) and it.grip == :outlet
   next = if link.a == cell { link.b } else { link.a }
@@ -100,16 +106,46 @@ pub spec fn runs_to_drain(surface: Surface, heights: [Int], cell: Size, route: [
     and joins(link, cell, next)
     and heights[cell] - heights[next] >= surface.slopes.least * link.length
     and has_no_crest(heights, link)
+    and not is_blocked(link, surface.grounds)
+    and (every it, ground in surface.grounds {
+      not passes(link, it) or ground.hump == footing_at(surface, it)
+    })
     and runs_to_drain(surface, heights, next, route[1..])
 }
 
-// Unless it's cut off, water only stops at an edge that's under the height it would need to shed.
-pub proof fn stands_at_edge(floor: Floor, low: Size) {
+spec fn footing_at(surface: Surface, cell: Int) -> Int {
+  surface.demands.get(cell)?.least?.height else 0
+}
+
+// The cell can't be any higher, since it already falls at the limit along a link that water can't
+// take.
+pub spec fn is_hemmed_in(surface: Surface, cell: Size) -> Bool {
+  any link in surface.mesh.links {
+    other = if link.a == cell { link.b } else { link.a }
+    joins(link, cell, other)
+      and surface.heights[cell] - surface.heights[other] >= surface.slopes.most * link.length
+      and is_blocked(link, surface.grounds)
+  }
+}
+
+// Unless it's cut off, water only stops where it's held under the height it would need to shed.
+pub proof fn stands_where_held(floor: Floor, low: Size) {
   require floor.runoff.fates.has(:puddle(low))
   claim low < floor.surface.mesh.size()
   claim if floor.surface.demands[low].shedding is some(needed) {
-    floor.surface.anchors[low]?.grip == :edge and floor.surface.heights[low] < needed.height
+    (floor.surface.anchors[low]?.grip == :edge or is_hemmed_in(floor.surface, low))
+      and floor.surface.heights[low] < needed.height
   }
+
+  Surface { mesh, grounds, heights, slopes, .. } = floor.surface
+  prove floor.runoff.fates[low] == :puddle(low) and floor.runoff.next[low] is none
+  prove every link in mesh.links {
+    not (upper_end(heights, link) == low
+      and is_open(heights, link, slopes.least)
+      and not is_blocked(link, grounds))
+  }
+
+  prove not can_run_off(mesh, grounds, heights, slopes.least, low)
 }
 
 // No floor that keeps the rules can shed a cell's water from lower than the height that was found.

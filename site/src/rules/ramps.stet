@@ -4,7 +4,7 @@
 import ./anchor { Anchor, microns_per_mm }
 import ./conflict { Conflict, is_forced }
 import ./fixture { Level }
-import ./mesh { Link, Mesh }
+import ./mesh { Link, Mesh, is_barred }
 import ./plan { Slope }
 import ./ratios { cancel_run, falls_less, stays_over }
 import ./spread { Reach, are_within }
@@ -49,8 +49,8 @@ fn Ramp.is_steeper_to(self, end: End, length: Size) -> Bool {
 }
 
 // What the ramps are laid over. `least` is how low each cell could be, if the floor fell from every
-// fixed height at the limit.
-pub data Site { mesh: read Mesh, anchors: [Anchor?], limit: Slope, least: [Reach?] }
+// fixed height at the limit. No ramp grows along a link that passes over a cell that's `barred`.
+pub data Site { mesh: read Mesh, anchors: [Anchor?], limit: Slope, least: [Reach?], barred: [Bool] }
 
 // Ramps grow outward from the pinned cells, for as long as any cell can find a steeper one. A cell
 // with no conflict is left with none.
@@ -59,8 +59,8 @@ pub fn lay_ramps(site: Site) -> List<Ramp?> {
   claim are_real(site, result)
   claim every cell, ramp in result { clears_anchor(site, cell, ramp) }
   claim every link in site.mesh.links {
-    is_settled(site, result, link.a, link.b, link.length)
-      and is_settled(site, result, link.b, link.a, link.length)
+    is_settled(site, result, link, link.a, link.b)
+      and is_settled(site, result, link, link.b, link.a)
   }
 
   var ramps = List.filled_by(site.mesh.size(), cell => pinned_ramp(cell, site.anchors[cell]))
@@ -72,24 +72,28 @@ pub fn lay_ramps(site: Site) -> List<Ramp?> {
     for done, link in site.mesh.links {
       invariant are_real(site, ramps) and (has_changed or ramps == checked)
       invariant has_changed
-        or every it in site.mesh.links[..done] { is_settled(site, checked, it.b, it.a, it.length) }
+        or every it in site.mesh.links[..done] { is_settled(site, checked, it, it.b, it.a) }
 
       from = ramps[link.b] else continue
       proof extend_ramp(site, link, link.b, link.a, from)
-      ramps[link.a] = steepened(site, link.a, ramps[link.a], from, link.length) else continue
+      steeper = steepened(site, link.a, ramps[link.a], from, link.length) else continue
+      if is_barred(link, site.barred) { continue }
+      ramps[link.a] = steeper
       has_changed = true
     }
 
     for done, link in reverse site.mesh.links {
       invariant are_real(site, ramps) and (has_changed or ramps == checked)
       invariant has_changed
-        or every it in site.mesh.links { is_settled(site, checked, it.b, it.a, it.length) }
+        or every it in site.mesh.links { is_settled(site, checked, it, it.b, it.a) }
       invariant has_changed
-        or every it in site.mesh.links[done..] { is_settled(site, checked, it.a, it.b, it.length) }
+        or every it in site.mesh.links[done..] { is_settled(site, checked, it, it.a, it.b) }
 
       from = ramps[link.a] else continue
       proof extend_ramp(site, link, link.a, link.b, from)
-      ramps[link.b] = steepened(site, link.b, ramps[link.b], from, link.length) else continue
+      steeper = steepened(site, link.b, ramps[link.b], from, link.length) else continue
+      if is_barred(link, site.barred) { continue }
+      ramps[link.b] = steeper
       has_changed = true
     }
 
@@ -225,8 +229,9 @@ pub spec fn clears_anchor(site: Site, cell: Size, ramp: Ramp?) -> Bool {
   }
 }
 
-pub spec fn is_settled(site: Site, ramps: [Ramp?], from: Size, to: Size, length: Size) -> Bool {
-  if ramps[from] is some(near) { is_steepest(site, to, ramps[to], near, length) }
+pub spec fn is_settled(site: Site, ramps: [Ramp?], link: Link, from: Size, to: Size) -> Bool {
+  is_barred(link, site.barred)
+    or if ramps[from] is some(near) { is_steepest(site, to, ramps[to], near, link.length) }
 }
 
 pub spec fn is_steepest(site: Site, cell: Size, own: Ramp?, near: Ramp, length: Size) -> Bool {

@@ -1,6 +1,5 @@
 import ./findings { findings_of }
 import ./floor { Floor }
-import ./mesh { Mesh }
 import ./plan { Plan }
 import ./runoff { grade_of }
 import ./samples { at, corridor, crowded_plan, drain, plan_of, rect, thing }
@@ -48,16 +47,30 @@ test "two fixed heights that are side by side are blamed for their own step" {
   expect forced_slopes(floor) == [100] and built_slope(floor) == 100
 }
 
-// No claim covers these. Each is spanned by shorter links, whose lengths add up to 8% more at most.
-test "a link that's left out for a drain or a crest is hardly steeper than those that are kept" (
-  seed: u32,
-) {
-  plan = crowded_plan(seed)
+test "a ramp ends at a channel, and the floor behind falls to it and is marked too" {
+  plan = corridor([thing(:channel, rect(10, 0, 0, 20), 120)])
+  expect heights_along(plan, 10, [5, 9, 11, 20]) == [80_000, 112_000, 121_000, 130_000]
+
+  // From 10 cm in front of the channel to 10 cm behind, it rises 9 mm.
   floor = Floor(plan)
-  steepest = built_slope(floor) * 1000
-  for link in Mesh(plan.room, plan.fixtures).links {
-    expect grade_of(floor.surface.heights, link) * 100 <= steepest * 108
-  }
+  expect floor.steep[plan.room.cell_at(at(11, 10))]?.drop == 80
+  expect floor.steep[plan.room.cell_at(at(13, 10))] is none and forced_slopes(floor) == [80]
+}
+
+test "a ramp isn't bent by a lower drain that's behind the channel where it ends" {
+  plan = corridor([
+    thing(:channel, rect(30, 0, 0, 20), 70), thing(:door, rect(40, 0, 0, 20), 120),
+    drain(28, 10, 30),
+  ])
+  expect heights_along(plan, 10, [31, 35, 39]) == [75_000, 95_000, 115_000]
+}
+
+test "it's carried over the channel if a run across would be steeper than anything forces" {
+  plan = plan_of(33, 48, [
+    thing(:channel, rect(0, 6, 10, 0), 43), thing(:pool, rect(15, 11, 18, 12), 77), drain(3, 4, 37),
+  ])
+  floor = Floor(plan)
+  expect built_slope(floor) == forced_slopes(floor).last()
 }
 
 // A floor can't be gentler than its steepest conflict, so this is the best that could be built.

@@ -2,6 +2,7 @@
 // there's less fall than the tiler asked for.
 import ./crests { crest_on, falls_by, is_open, upper_end }
 import ./mesh { Link, joins, passes }
+import ./spread { is_blocked }
 import ./surface { Surface }
 
 // Water ends at the drain with this id, or else stands in this cell.
@@ -41,7 +42,8 @@ pub spec fn is_runoff_of(surface: Surface, runoff: Runoff) -> Bool {
       }
     } else {
       fate == :puddle(cell) and every link in surface.mesh.links {
-        not sheds(surface, link, cell, link.a) and not sheds(surface, link, cell, link.b)
+        not ((sheds(surface, link, cell, link.a) or sheds(surface, link, cell, link.b))
+          and is_unbroken(surface, link, cell))
       }
     }
   }
@@ -90,7 +92,7 @@ fn steepest_falls(surface: Surface) -> List<Fall?> {
     invariant every it in surface.mesh.links[..done] { is_covered(surface, it, falls) }
 
     grade = grade_of(surface.heights, link)
-    if grade == 0 { continue }
+    if grade == 0 or is_blocked(link, surface.grounds) { continue }
     from = upper_end(surface.heights, link)
     to = if from == link.a { link.b } else { link.a }
     is_enough = falls_by(surface.heights, link, surface.slopes.least)
@@ -116,6 +118,7 @@ spec fn is_real(surface: Surface, cell: Int, found: Fall?) -> Bool {
     any link in surface.mesh.links {
       joins(link, cell, fall.to)
         and surface.heights[cell] > surface.heights[fall.to]
+        and not is_blocked(link, surface.grounds)
         and fall.grade == grade_of(surface.heights, link)
         and fall.is_open == is_open(surface.heights, link, surface.slopes.least)
     }
@@ -125,6 +128,7 @@ spec fn is_real(surface: Surface, cell: Int, found: Fall?) -> Bool {
 // If this link is open, so is the way that was chosen from its upper end.
 spec fn is_covered(surface: Surface, link: Link, falls: [Fall?]) -> Bool {
   not is_open(surface.heights, link, surface.slopes.least)
+    or is_blocked(link, surface.grounds)
     or falls[upper_end(surface.heights, link)]?.is_open == true
 }
 

@@ -121,6 +121,15 @@ test "if the room were flooded, no water would be left on a cell that's said to 
   }
 }
 
+// Whether the link passes over a drain, or over ground that's above both of its ends.
+fn is_in_the_way(surface: Surface, link: Link) -> Bool {
+  top = max(surface.heights[link.a], surface.heights[link.b])
+  link.length >= 200
+    and [link.a + link.step, link.b - link.step].any(
+      cell => surface.anchors[cell]?.grip == :outlet or surface.heights[cell] > top
+    )
+}
+
 test "water ends where its fate says, and never stands where it could run" (
   pieces: List<Piece>,
   slopes: Slopes,
@@ -130,6 +139,7 @@ test "water ends where its fate says, and never stands where it could run" (
   var steepest = List.filled(surface.mesh.size(), 0.0)
   for link in surface.mesh.links {
     slope = F64(surface.heights[link.a] - surface.heights[link.b]) / F64(link.length)
+    if is_in_the_way(surface, link) { continue }
     steepest[link.a] = max(steepest[link.a], slope)
     steepest[link.b] = max(steepest[link.b], -slope)
   }
@@ -183,6 +193,16 @@ fn cells_with_a_way_out(plan: Plan, mesh: Mesh) -> List<Bool> {
   has_way
 }
 
+// Going round a drain loses up to a fifth of the fall, which matters if there's none to spare.
+fn is_just_behind_drain(plan: Plan, cell: Size) -> Bool {
+  point = plan.room.point_of(cell)
+  5 * plan.slopes.least > 4 * plan.slopes.most
+    and plan.drains().any(
+      drain => drain.rect.points()
+        .any(it => max((it.x - point.x).abs(), (it.y - point.y).abs()) <= 2)
+    )
+}
+
 test "water only stands where it's cut off, or a fixed height holds the floor down" (
   pieces: List<Piece>,
   slopes: Slopes,
@@ -196,7 +216,8 @@ test "water only stands where it's cut off, or a fixed height holds the floor do
       if fate != :puddle(cell) or not has_way[cell] { continue }
       holder =
         plan.fixtures.first_where(it => it.has_level() and it.holds(plan.room.point_of(cell)))
-      expect holder is some(it) and (it.is_pool() or (it.kind == :door and it.is_flush))
+      is_at_edge = holder is some(it) and (it.is_pool() or (it.kind == :door and it.is_flush))
+      expect is_at_edge or is_just_behind_drain(plan, cell)
       expect (surface.demands[cell].shedding?.height else 0) > surface.heights[cell]
     }
   }

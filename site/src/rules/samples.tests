@@ -31,6 +31,11 @@ pub fn plan_of(width: Side, depth: Side, fixtures: [Fixture]) -> Plan {
   plan
 }
 
+pub fn with_slopes(slopes: Slopes, take plan: Plan) -> Plan {
+  plan.slopes = slopes
+  plan
+}
+
 pub fn surface_of(plan: Plan) -> Surface { Surface(plan, Mesh(plan.room, plan.fixtures)) }
 
 // A room 4 m by 2 m, with a channel at 40 mm along all of its west wall. Its floor is the same from
@@ -122,9 +127,11 @@ pub fn crowded_plan(seed: u32) -> Plan {
 // The same room, with a least slope that's at the limit or just under it. That leaves the floor
 // hardly any freedom.
 pub fn close_slopes(seed: u32) -> Plan {
-  var plan = crowded_plan(seed)
-  plan.slopes = Slopes { least: max(plan.slopes.most - Int(seed) % 3, 1), most: plan.slopes.most }
-  plan
+  plan = crowded_plan(seed)
+  with_slopes(
+    Slopes { least: max(plan.slopes.most - Int(seed) % 3, 1), most: plan.slopes.most },
+    plan,
+  )
 }
 
 // The floor arrives 2.4 mm above the door.

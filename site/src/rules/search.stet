@@ -22,7 +22,7 @@ pub type Search {
   misses: Size = 0,
 }
   // The mesh never has to be made again.
-  claim @mesh.is_for(@best) and @mesh.is_whole()
+  claim @mesh.is_for(@best)
 
 pub fn Search.new(floor: Floor) -> Search {
   claim result.best == floor.plan

@@ -8,7 +8,7 @@ fn spread_from(seed: Point, fixtures: [Fixture]) -> (Mesh, List<Reach?>) {
   mesh = Mesh(plan.room, plan.fixtures)
   var seeds = List<Int?>.filled(mesh.size(), none)
   seeds[mesh.room.cell_at(seed)] = 0
-  reaches = spread(mesh, seeds, Slopes.only(10), List.filled(mesh.size(), 0))
+  reaches = spread(mesh, seeds, 10, List.filled(mesh.size(), Ground {}))
   (mesh, reaches)
 }
 
@@ -44,6 +44,6 @@ test "a climb doesn't end below a hump that it has passed over" {
   // The hump is 1 m along, and stands 3 mm above the floor in front of it.
   floors =
     List.filled_by(mesh.size(), cell => if mesh.room.point_of(cell).x == 10 { 12_000 } else { 0 })
-  reaches = spread(mesh, seeds, Slopes { least: 10, most: 25 }, floors)
+  reaches = spread(mesh, seeds, 10, floors.map(it => Ground { floor: it, hump: it }))
   expect [9, 10, 11].map(cell => reaches[cell]?.height) == [9000, 12_000, 12_000]
 }

@@ -1,21 +1,23 @@
 // Marks the ground that's steeper than the limit, and names the heights that are to blame.
-import ./anchor { microns_per_mm }
-import ./conflict { Conflict, is_forced }
+import ./blame { blame_is_real, is_steep }
+import ./conflict { Conflict, is_forced, steeper }
 import ./mesh { Link }
-import ./surface { Surface, is_steep }
+import ./surface { Surface }
 
 // For each cell, gives the conflict that makes it too steep, or none if it isn't.
 pub fn mark_steep(surface: Surface) -> List<Conflict?> {
   claim are_marks_of(surface, result)
 
+  causes = surface.causes()
   var marks = List<Conflict?>.filled(surface.mesh.size(), none)
   for done, link in surface.mesh.links {
     invariant marks.size == surface.mesh.size()
 
     if not is_steep(surface.heights, link, surface.slopes.most) { continue }
+    proof blame_is_real(surface.mesh, causes, link)
     spec before = marks
-    marks[link.a] = steeper(marks[link.a], blame(surface, link, link.a, link.b))
-    marks[link.b] = steeper(marks[link.b], blame(surface, link, link.b, link.a))
+    marks[link.a] = steeper(marks[link.a], causes.blame(link, link.a, link.b))
+    marks[link.b] = steeper(marks[link.b], causes.blame(link, link.b, link.a))
 
     prove is_shown(surface, link, marks)
     prove every it in surface.mesh.links[..done] { is_shown(surface, it, marks) } by {
@@ -24,30 +26,6 @@ pub fn mark_steep(surface: Surface) -> List<Conflict?> {
   }
 
   marks
-}
-
-// The conflict that makes a link too steep, as seen from `cell`. If neither end is on a ramp, both
-// are fixed heights, and they conflict with each other.
-fn blame(surface: Surface, link: Link, cell: Size, other: Size) -> Conflict {
-  proved require surface.mesh.links.has(link)
-    and is_steep(surface.heights, link, surface.slopes.most)
-  proved require (cell, other) == (link.a, link.b) or (cell, other) == (link.b, link.a)
-  claim is_forced(surface.mesh, surface.anchors, surface.slopes.most, result)
-  claim (surface.heights[cell] - surface.heights[other]).abs() <= result.slope() * link.length
-
-  if surface.demands[cell].conflict() is some(own) { return own }
-  if surface.demands[other].conflict() is some(near) { return near }
-  drop = (surface.heights[cell] - surface.heights[other]) / microns_per_mm
-  (high, low) = if drop > 0 { (cell, other) } else { (other, cell) }
-  Conflict { high, low, drop: drop.abs(), run: link.length }
-}
-
-fn steeper(known: Conflict?, conflict: Conflict) -> Conflict {
-  claim result == conflict or result == known
-  claim result.slope() >= conflict.slope()
-  claim if known is some(it) { result.slope() >= it.slope() }
-
-  if known is some(it) and it.slope() >= conflict.slope() { it } else { conflict }
 }
 
 pub spec fn are_marks_of(surface: Surface, marks: [Conflict?]) -> Bool {

@@ -1,66 +1,97 @@
 // Builds the sloping surface. It's laid as low as it can be while falling to a drain everywhere,
 // and then held within the steepest slope of every fixed height.
 import ./anchor { Anchor, anchor_at, microns_per_mm }
+import ./blame { Causes, are_real, is_ramped }
+import ./conflict { Conflict, slope_of, steeper }
 import ./crests { crests_in_the_way, has_no_hollows }
-import ./demands { Demands, find_demands, is_lowest_shedding, is_ramped, respects, sheds_if_it_can }
+import ./demands {
+  Demands, find_demands, is_ground_of, is_highest, is_lowest_shedding, respects, sheds_if_it_can,
+}
 import ./fixture { lowest_level }
-import ./footings { is_founded }
-import ./mesh { Link, Mesh }
+import ./footings { Footing, is_needed }
+import ./groundwork { Groundwork, lay_groundwork }
+import ./mesh { Mesh }
 import ./plan { Plan, Slopes }
+import ./spread { Ground }
 
 pub type Surface {
   pub readonly mesh: Mesh,
   pub readonly slopes: Slopes,
   pub readonly anchors: List<Anchor?>,
+  pub readonly footings: List<Footing?>,
+  pub readonly strains: List<Conflict?>,
+  // What water has to get over, which is the footings unless they've had to be raised.
+  pub readonly grounds: List<Ground>,
   pub readonly demands: List<Demands>,
   // In micrometres above the slab.
   pub readonly heights: List<Int>,
 }
   claim @anchors.size == @mesh.size() and @demands.size == @mesh.size()
-  claim @heights.size == @mesh.size()
+  claim @heights.size == @mesh.size() and @footings.size == @mesh.size()
   // There's always room for a tile above the slab.
   claim every height in @heights { height >= lowest_level * microns_per_mm }
   claim every cell, height in @heights {
-    height == @demands[cell].height() and respects(height, @anchors[cell])
+    height == @demands[cell].height()
+      and @demands[cell].least == @footings[cell]
+      and respects(height, @anchors[cell])
   }
-  // No link is left out, so what's claimed of the links holds for every straight run.
-  claim @mesh.is_whole()
   // A link is only ever too steep where there's a conflict, and every conflict is real.
-  claim every link in @mesh.links { is_ramped(@anchors, @demands, @slopes.most, link) }
-  claim every cell, it in @demands { is_founded(@mesh, @anchors, @slopes.most, cell, it.least) }
-  // A drain is a break in the floor, so no slope is laid or measured across one.
-  claim every cell, anchor in @anchors { anchor?.grip != :outlet or @mesh.barred[cell] }
+  claim every link in @mesh.links { is_ramped(@causes(), @heights, link) }
+  claim are_real(@mesh, @causes())
   // It falls towards a drain wherever it can, and water needn't jump a hump to follow it.
-  claim has_no_hollows(@mesh, @heights, @slopes.least)
-  claim is_lowest_shedding(@mesh, @anchors, @slopes, @demands)
+  claim is_ground_of(@causes(), @grounds)
+  claim has_no_hollows(@mesh, @causes(), @grounds, @heights, @slopes.least)
   claim every cell in 0..@demands.size {
-    sheds_if_it_can(@mesh, @anchors, @slopes.least, @demands, cell)
+    sheds_if_it_can(@mesh, @causes(), @slopes.least, @grounds, @demands, @heights, cell)
   }
+  // What it's held between is no more than any floor would be.
+  claim is_lowest_shedding(@mesh, @anchors, @slopes.least, @grounds, @demands)
+  claim every cell, it in @footings { is_needed(@mesh, @anchors, @slopes.most, cell, it) }
+  claim every cell, it in @demands { is_highest(@mesh, @causes(), cell, it.most) }
 
-pub fn is_steep(heights: [Int], link: Link, limit: Int) -> Bool {
-  (heights[link.a] - heights[link.b]).abs() > limit * link.length
+pub fn Surface.causes(self) -> Causes {
+  Causes { anchors: @anchors, footings: @footings, strains: @strains, limit: @slopes.most }
 }
 
 // The mesh is passed in because it only changes with the pools and blocks, and is slow to make.
-pub fn Surface.new(plan: Plan, whole: Mesh) -> Surface {
-  proved require whole.is_for(plan) and whole.is_whole()
+pub fn Surface.new(plan: Plan, mesh: Mesh) -> Surface {
+  proved require mesh.is_for(plan)
   claim is_surface_of(plan, result)
 
-  anchors = List.filled_by(whole.size(), cell => anchor_at(plan, plan.room.point_of(cell)))
-  var barred = anchors.map(it => it?.grip == :outlet)
+  (slopes, limit) = (plan.slopes, plan.slopes.most)
+  anchors = List.filled_by(mesh.size(), cell => anchor_at(plan, plan.room.point_of(cell)))
+  Groundwork { footings, floors, strains: at_drains } = lay_groundwork(mesh, anchors, limit)
+  var strains = copy at_drains
+  var grounds = List.filled_by(mesh.size(), cell => Ground {
+    floor: floors[cell],
+    hump: floors[cell],
+    is_barred: anchors[cell]?.grip == :outlet,
+  })
 
-  // If water would have to jump a crest, the floor is laid again with no links over it. No crest is
-  // found twice, and links between cells that touch are never lost.
+  // If water would have to jump a crest, the floor is laid again with the ground behind it raised.
+  // If going round a drain has left a link too steep, its lower end is lifted. Each pass only
+  // raises the floor, and never above its `most`.
   loop {
-    mesh = whole.barring(barred)
-    demands = find_demands(mesh, anchors, plan.slopes)
+    invariant are_real(mesh, Causes { anchors, footings, strains, limit })
+    invariant is_ground_of(Causes { anchors, footings, strains, limit }, grounds)
+    invariant every cell, it in at_drains { slope_of(strains[cell]) >= slope_of(it) }
+
+    causes = Causes { anchors, footings, strains, limit }
+    demands = find_demands(mesh, causes, slopes.least, grounds)
     heights = demands.map(it => it.height())
-    crests = crests_in_the_way(mesh, heights, plan.slopes.least)
-    if crests.is_empty() {
-      return Surface { mesh, slopes: plan.slopes, anchors, demands, heights }
+    crests = crests_in_the_way(mesh, causes, grounds, heights, slopes.least)
+    lifts = causes.lifts(mesh, heights)
+    if crests.is_empty() and lifts.is_empty() {
+      return Surface { mesh, slopes, anchors, footings, strains, grounds, demands, heights }
     }
 
-    for crest in crests { barred[crest] = true }
+    found = crests.map(crest => (crest, causes.strain_at(mesh, heights, crest)))
+    for (crest, strain) in found {
+      grounds[crest].hump = max(grounds[crest].hump, heights[crest])
+      strains[crest] = steeper(strains[crest], strain)
+    }
+
+    for (cell, height) in lifts { grounds[cell].floor = max(grounds[cell].floor, height) }
   }
 }
 

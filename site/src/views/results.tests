@@ -1,7 +1,9 @@
 import test_tabs { css }
 import ../pages { open_with }
+import ../rules/plan { Slopes }
 import ../rules/samples {
   corridor, corridor_to_door, corridor_to_pool, drain, plan_of, rect, slight_step, thing,
+  with_slopes,
 }
 
 with test_tabs
@@ -30,6 +32,12 @@ test "a puddle is explained, and taken out of its drain's area" {
     == ["Channel", "+40 mm", "3.9 m²", "Puddles", "", "2.1 m²"]
   expect tab.texts(css(".tag")) == ["1 · puddle"]
   expect (tab.attribute(css("path.puddle"), "d") else "").contains("M20 5h10v1h-10z")
+}
+
+test "a puddle that only the slopes are to blame for says so" {
+  plan = plan_of(14, 10, [drain(4, 4, 31), drain(4, 5, 34)])
+  tab = open_with(with_slopes(Slopes { least: 30, most: 30 }, plan))
+  expect tab.texts(css(".remedy")) == ["Leave more room between the least slope and the limit."]
 }
 
 test "steep ground is shown with the two heights that force it" {
