@@ -134,6 +134,14 @@ pub fn close_slopes(seed: u32) -> Plan {
   )
 }
 
+// A block meets a round pool at the point (17, 20), and between them they close off the east.
+pub fn touching() -> Plan {
+  plan_of(40, 30, [
+    thing(:channel, rect(0, 0, 0, 30), 40), thing(:round_pool, rect(10, 0, 20, 20), 60),
+    thing(:block, rect(15, 20, 2, 10)),
+  ])
+}
+
 // The floor arrives 2.4 mm above the door.
 pub fn slight_step() -> Plan {
   var plan =

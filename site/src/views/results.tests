@@ -2,7 +2,7 @@ import test_tabs { css }
 import ../pages { open_with }
 import ../rules/plan { Slopes }
 import ../rules/samples {
-  corridor, corridor_to_door, corridor_to_pool, drain, plan_of, rect, slight_step, thing,
+  corridor, corridor_to_door, corridor_to_pool, drain, plan_of, rect, slight_step, thing, touching,
   with_slopes,
 }
 
@@ -75,6 +75,13 @@ test "a step that's barely over the limit doesn't read as the limit" {
   tab = open_with(slight_step())
   expect tab.is_visible("Step of 2.4 mm at Door") and tab.texts(css(".tag")) == ["1 · 2.4 mm step"]
   expect tab.has_text(css(".reason"), "fixed at +75 mm, but the floor has to be at +77.4 mm there")
+}
+
+test "a block that touches a round pool at one point closes off the floor behind it" {
+  tab = open_with(touching())
+  expect tab.texts(css(".catchments td"))[..3] == ["Channel", "+40 mm", "3.9 m²"]
+  expect tab.is_visible("Floor with no drain")
+    and tab.is_visible("Water on 4.7 m² has no way to any drain.")
 }
 
 test "an empty room asks for a drain" {
