@@ -133,6 +133,15 @@ pub fn Mesh.links_at(self, cell: Size) -> List<Link> {
 // Whether the grid square with this northwest corner is floor.
 pub fn Mesh.has_square(self, x: Int, y: Int) -> Bool { is_floor_at(@room, @is_floor, x, y) }
 
+// Whether the floor has no width at this cell, since its only two squares meet corner to corner.
+pub fn Mesh.is_pinched(self, cell: Size) -> Bool {
+  Point { x, y } = @room.point_of(cell)
+  is_floor = @has_square(x, y)
+  @has_square(x - 1, y - 1) == is_floor
+    and @has_square(x - 1, y) != is_floor
+    and @has_square(x, y - 1) != is_floor
+}
+
 fn is_floor_at(room: Room, is_floor: [Bool], x: Int, y: Int) -> Bool {
   0 <= x < room.width and 0 <= y < room.depth and is_floor[y * (room.width + 1) + x]
 }

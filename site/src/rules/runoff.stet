@@ -63,14 +63,15 @@ pub spec fn sheds(surface: Surface, link: Link, from: Int, to: Int) -> Bool {
     and surface.heights[from] - surface.heights[to] >= surface.slopes.least * link.length
 }
 
-// Water from `from` can follow the link to its end. There's no drain on the way, and no ground
-// that's higher than where it started.
+// Water from `from` can follow the link to its end. There's no drain on the way, no ground that's
+// higher than where it started, and some width of floor where it arrives.
 pub spec fn is_unbroken(surface: Surface, link: Link, from: Int) -> Bool {
-  every cell, height in surface.heights {
-    if passes(link, cell) {
-      surface.anchors[cell]?.grip != :outlet and height <= surface.heights[from]
+  not surface.mesh.is_pinched(if link.a == from { link.b } else { link.a })
+    and every cell, height in surface.heights {
+      if passes(link, cell) {
+        surface.anchors[cell]?.grip != :outlet and height <= surface.heights[from]
+      }
     }
-  }
 }
 
 pub fn outlet_at(surface: Surface, cell: Size) -> u32? {

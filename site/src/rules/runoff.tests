@@ -1,10 +1,12 @@
+import ./fixture { squares_round }
 import ./floor { Floor }
+import ./grid { Point }
 import ./mesh { Mesh }
 import ./quantities { areas_of }
 import ./plan { Plan, Slopes }
 import ./samples {
-  Piece, at, corridor, corridor_to_pool, crowded_plan, drain, generated_plan, plan_of, rect,
-  surface_of, thing,
+  Piece, at, corridor, corridor_to_pool, crowded_plan, drain, generated_plan, pinched_plan, plan_of,
+  rect, surface_of, thing,
 }
 
 // The drain that water reaches from each of these steps along the middle of a room.
@@ -89,6 +91,45 @@ test "water never crosses a drain" (seed: u32) {
         it => 6 * it.left <= x <= 6 * it.right and 6 * it.top <= y <= 6 * it.bottom
       )
     }
+  }
+}
+
+// Numbers the parts of the floor, by their squares. Squares are only joined if they share a side.
+fn parts_of(floor: Floor) -> Map<Point, Int> {
+  var parts = Map<Point, Int>()
+  for part, start in floor.plan.room.rect().points() {
+    var pending: List<Point> = [start]
+    while pending.pop() is some(it) {
+      if parts.has(it) or not floor.surface.mesh.has_square(it.x, it.y) { continue }
+      parts[it] = part
+      pending.extend([
+        at(it.x - 1, it.y),
+        at(it.x + 1, it.y),
+        at(it.x, it.y - 1),
+        at(it.x, it.y + 1),
+      ])
+    }
+  }
+
+  parts
+}
+
+test "water never leaves its own part of the floor, and a part with no drain is said to need one" (
+  seed: u32,
+) {
+  set_time_limit(120s)
+  floor = Floor(pinched_plan(seed))
+  (room, parts) = (floor.plan.room, parts_of(floor))
+  round = List.filled_by(
+    room.cell_count(),
+    cell => squares_round(room.point_of(cell)).filter_map(it => parts.get(it)),
+  )
+  drained =
+    floor.plan.drains().flat_map(it => it.rect.points()).flat_map(it => round[room.cell_at(it)])
+  for cell, own in round {
+    if own.is_empty() { continue }
+    expect own.any(part => floor.runoff.course(cell).all(it => round[it].has(part)))
+    expect own.any(it => drained.has(it)) == (floor.surface.demands[cell].shedding is not none)
   }
 }
 

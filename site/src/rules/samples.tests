@@ -1,7 +1,7 @@
 // Short ways to write plans in tests. Places are in steps of 10 cm, and levels in millimetres.
 import random
 import ./arranging { moved }
-import ./fixture { Fixture, Kind, Level, Name }
+import ./fixture { Fixture, Kind, Level, Name, squares_round }
 import ./grid { Point, Rect, Room, Side, rect_at }
 import ./mesh { Mesh }
 import ./plan { Plan, Slopes }
@@ -140,6 +140,30 @@ pub fn touching() -> Plan {
     thing(:channel, rect(0, 0, 0, 30), 40), thing(:round_pool, rect(10, 0, 20, 20), 60),
     thing(:block, rect(15, 20, 2, 10)),
   ])
+}
+
+// The crowded room, with a round pool, and blocks that run from its corners out to the walls.
+pub fn pinched_plan(seed: u32) -> Plan {
+  var rng = random.new(seed)
+  crowd = crowded_plan(seed)
+  (width, depth) = (crowd.room.width, crowd.room.depth)
+  place = rect(1 + rng.below(width - 9), rng.below(depth - 9), 3 + rng.below(6), 3 + rng.below(6))
+  pool = thing(:round_pool, place, 30 + rng.below(30))
+  var plan = with_slopes(crowd.slopes, plan_of(width, depth, [pool]))
+  corners = place.points().filter(it => squares_round(it).count(square => pool.covers(square)) == 1)
+  var others = List<Fixture>()
+  for _ in 0..2 {
+    Point { x, y } = corners[rng.below(corners.size)]
+    left = if 2 * x < place.left + place.right { x - 1 } else { x }
+    (top, bottom) = if 2 * y < place.top + place.bottom { (0, y) } else { (y, depth) }
+    others.push(thing(:block, rect(left, top, 1, bottom - top)))
+  }
+
+  for index, it in others + crowd.fixtures {
+    plan.put(Fixture { ..it, id: u32(index + 2) }) catch _ { continue }
+  }
+
+  plan
 }
 
 // The floor arrives 2.4 mm above the door.
