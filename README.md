@@ -20,9 +20,6 @@ It's written in Stet, whose pages are experimental. It has only been tried in Ch
 - **Which floors should the mortar be compared with?** Against any that drains everywhere, this one
   is never too high. Against one that may leave water standing beside its route, it's under 1 mm at
   1.0% to 2.5%, but can be 1.4 mm at 1.0% to 4.0%. No floor that drains could do better.
-- **Should a block be refused where it touches a round pool at just one point?** Water is let through
-  there, though the real gap is a few centimetres at most. Refusing it, as for a square pool, would
-  make any saved plan that has one unreadable.
 
 ## Using it
 
@@ -62,13 +59,14 @@ given a grid that was kept from another, and that its links have their true leng
 - Each cell is a drain, or shares the fate of a cell that it falls to by at least the least slope,
   or has no such way down that's open to water, and is a puddle. Following the water always comes to an end.
 - On the way to that cell, water passes over no ground that's higher than where it started.
+- Water never runs to a point where the floor has no width, so it can't pass one.
 - Only the plan's round drains and channels count as outlets, and water never crosses one.
 - Each drain's area is just the cells that run to it. The listed puddles add up to all the rest.
 - Water stops only where it's cut off from every drain, or is held too low to shed. That's at a pool
-  edge or flush door, or where the floor already falls at the limit over a drain. No floor could
-  drain that spot, meet the fixed heights and keep within the limit. Where heights conflict, no
-  floor can do the last two anyway. There "too low" only means too low for the ramps as they're
-  laid, and other ramps might let that edge drain.
+  edge or flush door, or where the floor already falls at the limit, over a drain or to a point
+  with no width. No floor could drain that spot, meet the fixed heights and keep within the limit.
+  Where heights conflict, no floor can do the last two anyway. There "too low" only means too low
+  for the ramps as they're laid, and other ramps might let that edge drain.
 
 **Anything too steep is shown, with the heights that force it.** It's proved that:
 - Both ends of every link that's over the limit are marked, whatever it passes over, and no other
@@ -101,8 +99,8 @@ unless everything in it fits and nothing collides.
 
 **Only tested:**
 - Which cells a round pool holds, how much of a cell by a wall is floor, the list of 32 directions,
-  the cells that a link passes over, and the test of whether there's only floor along it. The
-  proofs take these as given.
+  the cells that a link passes over, the test of whether there's only floor along it, and which
+  points have no width. The proofs take these as given.
 - That building a floor comes to an end without a panic. It's laid again until no crest is in the
   water's way, and no run is steeper than a conflict forces.
 - That water only stops behind a drain if the least slope is over four fifths of the limit.
@@ -133,6 +131,8 @@ The brief leaves these open.
   as the puddle, and a puddle never overflows.
 - Water that meets a drain ends there. The floor behind a hump is raised to clear it. Where a steep
   ramp meets a drain, a run from behind the drain can be over the limit too, and is marked.
+- Where a block touches a round pool at one point, the touch counts as closed, and no water passes.
+  The plan isn't refused. The one cell that's on the touch goes wholly to one side.
 - The border between two drains' areas is drawn as a ridge, even where it's level. A cell that's
   exactly on a ridge goes wholly to one side.
 - Between the 32 directions, a slope can be steeper than it's measured, so that 2.5% may be 2.53%.

@@ -39,18 +39,17 @@ fn on_puddle(puddle: Puddle, slopes: Slopes) -> Advice {
   }
 
   needed = hold.needed.ceil_div(microns_per_mm)
-  is_at_edge = hold.holder.holds(puddle.place)
   Advice {
     fault: :puddle,
     title: "Puddle by {hold.holder.name}",
     reason: "Water from {area} collects here. To fall {percent(slopes.least)} to {hold.drain.name}, "
       + "the floor would have to be at +{needed} mm, but {with_level(hold.holder)} holds it down.",
-    remedy: if is_at_edge {
+    remedy: if hold.is_at_edge {
       "Bring a drain closer, or set it lower."
     } else {
       "Leave more room between the least slope and the limit."
     },
-    subject: if is_at_edge { hold.drain.id } else { none },
+    subject: if hold.is_at_edge { hold.drain.id } else { none },
   }
 }
 

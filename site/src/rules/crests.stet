@@ -53,8 +53,8 @@ pub fn crests_in_the_way(
         or any jump in jumps { jump.0 == upper }
     }
 
-    if not falls_by(heights, link, slope) or is_blocked(link, grounds) { continue }
     from = upper_end(heights, link)
+    if not falls_by(heights, link, slope) or is_blocked(link, from, grounds) { continue }
     match crest_on(heights, link) {
       some(crest) => if is_trusted(causes, grounds, heights, link) { jumps.push((from, crest)) }
       none => has_way_out[from] = true
@@ -91,7 +91,7 @@ spec fn is_way_down(
   slope: Int,
 ) -> Bool {
   falls_by(heights, link, slope)
-    and not is_blocked(link, grounds)
+    and not is_blocked(link, upper_end(heights, link), grounds)
     and is_trusted(causes, grounds, heights, link)
 }
 
@@ -120,7 +120,7 @@ pub spec fn can_run_off(
   any link in mesh.links {
     upper_end(heights, link) == cell
       and is_open(heights, link, slope)
-      and not is_blocked(link, grounds)
+      and not is_blocked(link, cell, grounds)
   }
 }
 

@@ -173,7 +173,7 @@ pub spec fn is_way_off(
   other = if link.a == cell { link.b } else { link.a }
   fall = heights[cell] - heights[other]
   joins(link, cell, other)
-    and if is_blocked(link, grounds) {
+    and if is_blocked(link, cell, grounds) {
       is_held and fall >= causes.limit * link.length
     } else {
       fall >= slope * link.length and is_trusted(causes, grounds, heights, link)

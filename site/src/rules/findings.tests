@@ -1,7 +1,7 @@
 import ./plan { Plan, Slopes }
 import ./samples {
   Piece, at, corridor, corridor_to_door, corridor_to_pool, crowded_plan, drain, generated_plan,
-  plan_of, rect, slight_step, thing,
+  is_by_pinch, pinched_plan, plan_of, rect, slight_step, thing,
 }
 
 fn findings_in(plan: Plan) -> List<Finding> { findings_of(Floor(plan)) }
@@ -91,7 +91,7 @@ test "the findings account for every steep cell and every puddle" (
 }
 
 test "they do so in crowded rooms too" (seed: u32) {
-  expect_all_accounted_for(Floor(crowded_plan(seed)))
+  for plan in [crowded_plan(seed), pinched_plan(seed)] { expect_all_accounted_for(Floor(plan)) }
 }
 
 fn expect_all_accounted_for(floor: Floor) {
@@ -108,6 +108,8 @@ fn expect_all_accounted_for(floor: Floor) {
           expect hold.drain.kind.is_drain and hold.needed > hold.height
           expect if hold.holder.holds(it.place) {
             hold.height == hold.holder.level * 1000
+          } else if hold.is_at_edge {
+            is_by_pinch(floor.surface.mesh, it.place)
           } else {
             5 * floor.plan.slopes.least > 4 * floor.plan.slopes.most
           }

@@ -1,5 +1,5 @@
 import ./plan { Slopes }
-import ./samples { Piece, at, generated_plan, plan_of, rect, thing }
+import ./samples { Piece, at, generated_plan, plan_of, rect, thing, touching }
 
 fn mesh_of(fixtures: [Fixture]) -> Mesh {
   plan = plan_of(20, 10, fixtures)
@@ -28,6 +28,14 @@ test "links run along a thin wall, but never through it or across its corner" {
   expect are_linked(mesh, at(10, 2), at(10, 3)) and are_linked(mesh, at(10, 6), at(11, 6))
   expect not are_linked(mesh, at(10, 2), at(11, 2)) and not are_linked(mesh, at(9, 2), at(12, 3))
   expect not are_linked(mesh, at(10, 0), at(11, 0)) and not are_linked(mesh, at(10, 5), at(11, 6))
+}
+
+// The proofs take this as given.
+test "the floor is pinched where a block touches a round pool at one point, and nowhere else" {
+  plan = touching()
+  mesh = Mesh(plan.room, plan.fixtures)
+  expect plan.room.rect().points().filter(it => mesh.is_pinched(plan.room.cell_at(it)))
+    == [at(17, 20)]
 }
 
 // The proofs are about links, so they'd say nothing of a pair of neighbours that had none.

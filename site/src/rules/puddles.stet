@@ -6,16 +6,15 @@ import ./footings { meets_anchors }
 import ./grid { Point }
 import ./mesh { Link, joins, passes }
 import ./quantities { area_ending_at }
-import ./spread { is_blocked, is_gentle }
+import ./spread { ground_under, is_blocked, is_gentle, is_settled }
 import ./surface { Surface, meets_fixtures }
 
 // `place` is the worst of the points where the water stops. It has no hold if no drain is in reach.
 pub data Puddle { place: Point, area: Int, hold: Hold? }
 
 // The floor has to be at `needed` to fall to `drain`, but `holder` keeps it down to `height`. As a
-// rule the place is at the holder's own edge. If not, it's hemmed in, and the limit ties it to the
-// holder.
-pub data Hold { holder: Fixture, drain: Fixture, needed: Int, height: Int }
+// rule that's at the holder's own edge. If not, it's behind a drain, and the limit ties the two.
+pub data Hold { holder: Fixture, drain: Fixture, needed: Int, height: Int, is_at_edge: Bool }
 
 // There's one for each fixture that holds water back, and one for all the floor that's cut off.
 pub fn puddles_on(floor: Floor) -> List<Puddle> {
@@ -56,6 +55,8 @@ fn hold_at(floor: Floor, cell: Size) -> Hold? {
     drain: floor.source_at(shedding.source),
     needed: shedding.height,
     height: floor.surface.heights[cell],
+    // Water that would run into a pinch stops just short of it.
+    is_at_edge: most.source == cell or floor.surface.mesh.is_pinched(most.source),
   }
 }
 
@@ -92,8 +93,8 @@ pub proof fn no_floor_drains_from_lower(floor: Floor, cell: Size, other: [Int], 
 }
 
 // On a floor of these heights, the route leads from `cell` to a drain, and falls by at least the
-// least slope all the way, with no crest or drain to get over. It keeps off the few cells where
-// this surface's ground was raised.
+// least slope all the way, with no crest, drain or pinch in its way. It keeps off the few cells
+// where this surface's ground was raised.
 pub spec fn runs_to_drain(surface: Surface, heights: [Int], cell: Size, route: [Link]) -> Bool {
   require heights.size == surface.mesh.size()
   decreases route.size
@@ -106,7 +107,7 @@ pub spec fn runs_to_drain(surface: Surface, heights: [Int], cell: Size, route: [
     and joins(link, cell, next)
     and heights[cell] - heights[next] >= surface.slopes.least * link.length
     and has_no_crest(heights, link)
-    and not is_blocked(link, surface.grounds)
+    and not is_blocked(link, cell, surface.grounds)
     and (every it, ground in surface.grounds {
       not passes(link, it) or ground.hump == footing_at(surface, it)
     })
@@ -124,7 +125,7 @@ pub spec fn is_hemmed_in(surface: Surface, cell: Size) -> Bool {
     other = if link.a == cell { link.b } else { link.a }
     joins(link, cell, other)
       and surface.heights[cell] - surface.heights[other] >= surface.slopes.most * link.length
-      and is_blocked(link, surface.grounds)
+      and is_blocked(link, cell, surface.grounds)
   }
 }
 
@@ -142,7 +143,7 @@ pub proof fn stands_where_held(floor: Floor, low: Size) {
   prove every link in mesh.links {
     not (upper_end(heights, link) == low
       and is_open(heights, link, slopes.least)
-      and not is_blocked(link, grounds))
+      and not is_blocked(link, low, grounds))
   }
 
   prove not can_run_off(mesh, grounds, heights, slopes.least, low)
@@ -160,6 +161,21 @@ proof fn shedding_is_lowest(surface: Surface, other: [Int], cell: Size, route: [
   decreases route.size
 
   if route.first() is some(link) {
-    shedding_is_lowest(surface, other, if link.a == cell { link.b } else { link.a }, route[1..])
+    next = if link.a == cell { link.b } else { link.a }
+    shedding_is_lowest(surface, other, next, route[1..])
+    prove is_settled(
+      link,
+      surface.demands[next].shedding,
+      cell,
+      surface.demands[cell].shedding,
+      surface.slopes.least,
+      surface.grounds,
+    )
+    under = ground_under(link, surface.grounds)
+    prove under.slope == 0
+    prove if meets_anchors(surface.anchors, other)
+        and is_gentle(surface.mesh, other, surface.slopes.most) {
+      surface.grounds[cell].floor <= other[cell] and under.hump <= other[cell]
+    }
   }
 }

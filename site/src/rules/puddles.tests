@@ -34,7 +34,9 @@ fn eased(floor: Floor, ways: [Way], take heights: List<Int>) -> List<Int> {
 // How high each cell has to be to run to a drain, on a floor that's nowhere under `least`.
 fn needed_over(floor: Floor, ways: [Way], least: [Int]) -> List<Int?> {
   is_drain = floor.surface.anchors.map(it => it?.grip == :outlet)
-  open = ways.filter(way => not way.over.any(it => is_drain[it]))
+  open = ways.filter(
+    way => not way.over.any(it => is_drain[it]) and not floor.surface.mesh.is_pinched(way.to)
+  )
   var needed =
     List.filled_by(least.size, cell => if is_drain[cell] { some(least[cell]) } else { none })
   loop {

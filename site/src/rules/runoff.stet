@@ -27,6 +27,13 @@ pub fn Runoff.new(surface: Surface) -> Runoff {
   falls = steepest_falls(surface)
   next = List.filled_by(falls.size, cell => next_cell(surface, cell, falls[cell]))
   fates = List.filled_by(falls.size, cell => fate_at(surface, end_of(surface.heights, next, cell)))
+  prove every link in surface.mesh.links {
+    upper = upper_end(surface.heights, link)
+    is_free(surface, link)
+      == (sheds(surface, link, upper, if upper == link.a { link.b } else { link.a })
+        and is_unbroken(surface, link, upper))
+  }
+
   Runoff { falls, next, fates }
 }
 
@@ -93,8 +100,8 @@ fn steepest_falls(surface: Surface) -> List<Fall?> {
     invariant every it in surface.mesh.links[..done] { is_covered(surface, it, falls) }
 
     grade = grade_of(surface.heights, link)
-    if grade == 0 or is_blocked(link, surface.grounds) { continue }
     from = upper_end(surface.heights, link)
+    if grade == 0 or is_blocked(link, from, surface.grounds) { continue }
     to = if from == link.a { link.b } else { link.a }
     is_enough = falls_by(surface.heights, link, surface.slopes.least)
     fall = Fall { to, grade, is_open: is_enough and crest_on(surface.heights, link) is none }
@@ -119,7 +126,7 @@ spec fn is_real(surface: Surface, cell: Int, found: Fall?) -> Bool {
     any link in surface.mesh.links {
       joins(link, cell, fall.to)
         and surface.heights[cell] > surface.heights[fall.to]
-        and not is_blocked(link, surface.grounds)
+        and not is_blocked(link, cell, surface.grounds)
         and fall.grade == grade_of(surface.heights, link)
         and fall.is_open == is_open(surface.heights, link, surface.slopes.least)
     }
@@ -128,9 +135,12 @@ spec fn is_real(surface: Surface, cell: Int, found: Fall?) -> Bool {
 
 // If this link is open, so is the way that was chosen from its upper end.
 spec fn is_covered(surface: Surface, link: Link, falls: [Fall?]) -> Bool {
-  not is_open(surface.heights, link, surface.slopes.least)
-    or is_blocked(link, surface.grounds)
-    or falls[upper_end(surface.heights, link)]?.is_open == true
+  not is_free(surface, link) or falls[upper_end(surface.heights, link)]?.is_open == true
+}
+
+spec fn is_free(surface: Surface, link: Link) -> Bool {
+  is_open(surface.heights, link, surface.slopes.least)
+    and not is_blocked(link, upper_end(surface.heights, link), surface.grounds)
 }
 
 fn next_cell(surface: Surface, cell: Size, steepest: Fall?) -> Size? {

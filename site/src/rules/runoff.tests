@@ -1,12 +1,11 @@
 import ./fixture { squares_round }
 import ./floor { Floor }
 import ./grid { Point }
-import ./mesh { Mesh }
 import ./quantities { areas_of }
 import ./plan { Plan, Slopes }
 import ./samples {
-  Piece, at, corridor, corridor_to_pool, crowded_plan, drain, generated_plan, pinched_plan, plan_of,
-  rect, surface_of, thing,
+  Piece, at, corridor, corridor_to_pool, crowded_plan, drain, generated_plan, is_by_pinch,
+  pinched_plan, plan_of, rect, surface_of, thing, touching,
 }
 
 // The drain that water reaches from each of these steps along the middle of a room.
@@ -57,6 +56,14 @@ test "a drain that's too close to a high pool still takes all the water" {
   }
 }
 
+test "with a drain on each side of a touch, each takes its own floor" {
+  plan = plan_of(40, 30, touching().fixtures + [drain(30, 25, 40), drain(37, 5, 40)])
+  floor = Floor(plan)
+  expect [at(16, 20), at(18, 21)].map(it => floor.runoff.fates[plan.room.cell_at(it)])
+    == [:outlet(1), :outlet(4)]
+  expect floor.runoff.fates[plan.room.cell_at(at(17, 20))] is :outlet(_)
+}
+
 test "water goes round a drain that stands above the floor" {
   expect outlets(corridor([drain(20, 10, 70)]), [19, 20, 21, 35]) == [1, 2, 1, 1]
 }
@@ -94,8 +101,9 @@ test "water never crosses a drain" (seed: u32) {
   }
 }
 
-// Numbers the parts of the floor, by their squares. Squares are only joined if they share a side.
-fn parts_of(floor: Floor) -> Map<Point, Int> {
+// For each cell, the parts of the floor that it touches. Squares are only in the same part if
+// they're joined by their sides.
+fn parts_round(floor: Floor) -> List<List<Int>> {
   var parts = Map<Point, Int>()
   for part, start in floor.plan.room.rect().points() {
     var pending: List<Point> = [start]
@@ -111,7 +119,7 @@ fn parts_of(floor: Floor) -> Map<Point, Int> {
     }
   }
 
-  parts
+  floor.plan.room.rect().points().map(point => squares_round(point).filter_map(it => parts.get(it)))
 }
 
 test "water never leaves its own part of the floor, and a part with no drain is said to need one" (
@@ -119,25 +127,21 @@ test "water never leaves its own part of the floor, and a part with no drain is 
 ) {
   set_time_limit(120s)
   floor = Floor(pinched_plan(seed))
-  (room, parts) = (floor.plan.room, parts_of(floor))
-  round = List.filled_by(
-    room.cell_count(),
-    cell => squares_round(room.point_of(cell)).filter_map(it => parts.get(it)),
-  )
-  drained =
-    floor.plan.drains().flat_map(it => it.rect.points()).flat_map(it => round[room.cell_at(it)])
+  (round, has_way) = (parts_round(floor), cells_with_a_way_out(floor))
   for cell, own in round {
     if own.is_empty() { continue }
     expect own.any(part => floor.runoff.course(cell).all(it => round[it].has(part)))
-    expect own.any(it => drained.has(it)) == (floor.surface.demands[cell].shedding is not none)
+    expect has_way[cell] == (floor.surface.demands[cell].shedding is not none)
   }
 }
 
 // How high water would rise at each cell before it spilled into a drain, going only from each cell
 // to those that touch it.
 fn spill_heights(surface: Surface) -> List<Int?> {
-  steps =
-    surface.mesh.links.filter(it => it.length < 200).flat_map(it => [(it.a, it.b), (it.b, it.a)])
+  steps = surface.mesh.links
+    .filter(it => it.length < 200)
+    .flat_map(it => [(it.a, it.b), (it.b, it.a)])
+    .filter(it => not surface.mesh.is_pinched(it.1))
   var spills = List.filled_by(
     surface.mesh.size(),
     cell => outlet_at(surface, cell).map(_ => surface.heights[cell]),
@@ -156,9 +160,11 @@ fn spill_heights(surface: Surface) -> List<Int?> {
 
 test "if the room were flooded, no water would be left on a cell that's said to drain" (seed: u32) {
   set_time_limit(120s)
-  floor = Floor(crowded_plan(seed))
-  for cell, spill in spill_heights(floor.surface) {
-    if floor.runoff.fates[cell] is :outlet(_) { expect spill == floor.surface.heights[cell] }
+  for plan in [crowded_plan(seed), pinched_plan(seed)] {
+    floor = Floor(plan)
+    for cell, spill in spill_heights(floor.surface) {
+      if floor.runoff.fates[cell] is :outlet(_) { expect spill == floor.surface.heights[cell] }
+    }
   }
 }
 
@@ -181,8 +187,8 @@ test "water ends where its fate says, and never stands where it could run" (
   for link in surface.mesh.links {
     slope = F64(surface.heights[link.a] - surface.heights[link.b]) / F64(link.length)
     if is_in_the_way(surface, link) { continue }
-    steepest[link.a] = max(steepest[link.a], slope)
-    steepest[link.b] = max(steepest[link.b], -slope)
+    if not surface.mesh.is_pinched(link.b) { steepest[link.a] = max(steepest[link.a], slope) }
+    if not surface.mesh.is_pinched(link.a) { steepest[link.b] = max(steepest[link.b], -slope) }
   }
 
   for cell, fate in runoff.fates {
@@ -204,6 +210,7 @@ test "water that moves has no steeper way to any cell that's next to it" (seed: 
       (link.b, link.a)
     }
 
+    if surface.mesh.is_pinched(lower) { continue }
     next = runoff.next[upper] else continue
     (from, to) = (room.point_of(upper), room.point_of(next))
     length = (100.0 * F64(to.x - from.x).hypot(F64(to.y - from.y))).round()
@@ -220,18 +227,12 @@ test "a ramp doesn't dam the floor behind it" {
   expect areas_of(floor).puddles == 0 and floor.steep.any(it => it is not none)
 }
 
-// The cells from which some chain of links leads to a drain, whatever their heights.
-fn cells_with_a_way_out(plan: Plan, mesh: Mesh) -> List<Bool> {
-  drains = plan.drains()
-  var has_way =
-    List.filled_by(mesh.size(), cell => drains.any(it => it.holds(plan.room.point_of(cell))))
-  while mesh.links.any(link => has_way[link.a] != has_way[link.b]) {
-    for link in mesh.links {
-      if has_way[link.a] or has_way[link.b] { (has_way[link.a], has_way[link.b]) = (true, true) }
-    }
-  }
-
-  has_way
+// The cells that are on the same part of the floor as some drain.
+fn cells_with_a_way_out(floor: Floor) -> List<Bool> {
+  (room, round) = (floor.plan.room, parts_round(floor))
+  drained =
+    floor.plan.drains().flat_map(it => it.rect.points()).flat_map(it => round[room.cell_at(it)])
+  round.map(parts => parts.any(it => drained.has(it)))
 }
 
 // Going round a drain loses up to a fifth of the fall, which matters if there's none to spare.
@@ -250,15 +251,17 @@ test "water only stands where it's cut off, or a fixed height holds the floor do
   seed: u32,
 ) {
   set_time_limit(120s)
-  for plan in [generated_plan(pieces, slopes), crowded_plan(seed)] {
-    surface = surface_of(plan)
-    has_way = cells_with_a_way_out(plan, surface.mesh)
-    for cell, fate in Runoff(surface).fates {
+  for plan in [generated_plan(pieces, slopes), crowded_plan(seed), pinched_plan(seed)] {
+    floor = Floor(plan)
+    (surface, has_way) = (floor.surface, cells_with_a_way_out(floor))
+    for cell, fate in floor.runoff.fates {
       if fate != :puddle(cell) or not has_way[cell] { continue }
       holder =
         plan.fixtures.first_where(it => it.has_level() and it.holds(plan.room.point_of(cell)))
       is_at_edge = holder is some(it) and (it.is_pool() or (it.kind == :door and it.is_flush))
-      expect is_at_edge or is_just_behind_drain(plan, cell)
+      expect is_at_edge
+        or is_just_behind_drain(plan, cell)
+        or is_by_pinch(surface.mesh, plan.room.point_of(cell))
       expect (surface.demands[cell].shedding?.height else 0) > surface.heights[cell]
     }
   }

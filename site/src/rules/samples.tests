@@ -137,7 +137,8 @@ pub fn close_slopes(seed: u32) -> Plan {
 // A block meets a round pool at the point (17, 20), and between them they close off the east.
 pub fn touching() -> Plan {
   plan_of(40, 30, [
-    thing(:channel, rect(0, 0, 0, 30), 40), thing(:round_pool, rect(10, 0, 20, 20), 60),
+    thing(:channel, rect(0, 0, 0, 30), 40),
+    thing(:round_pool, rect(10, 0, 20, 20), 60),
     thing(:block, rect(15, 20, 2, 10)),
   ])
 }
@@ -164,6 +165,11 @@ pub fn pinched_plan(seed: u32) -> Plan {
   }
 
   plan
+}
+
+// Whether the point has a link to one where the floor has no width.
+pub fn is_by_pinch(mesh: Mesh, point: Point) -> Bool {
+  mesh.links_at(mesh.room.cell_at(point)).any(it => mesh.is_pinched(it.a) or mesh.is_pinched(it.b))
 }
 
 // The floor arrives 2.4 mm above the door.

@@ -8,7 +8,14 @@ pub data Reach { height: Int, source: Size, run: Int }
 
 // What a climb has to respect at one cell. It can't end there under `floor`. If it passes over the
 // cell, it can't end under `hump` or be gentler than `slope`, and it can't pass one that's barred.
-pub data Ground { floor: Int = 0, hump: Int = 0, slope: Int = 0, is_barred: Bool = false }
+// It can end at a cell that's closed, but can't go on from there.
+pub data Ground {
+  floor: Int = 0,
+  hump: Int = 0,
+  slope: Int = 0,
+  is_barred: Bool = false,
+  is_closed: Bool = false,
+}
 
 // What a climb has to respect in all the cells that a link passes over.
 pub fn ground_under(link: Link, grounds: [Ground]) -> Ground {
@@ -27,8 +34,11 @@ pub spec fn climb(link: Link, start: Int, to: Size, slope: Int, grounds: [Ground
   max(start + max(slope, under.slope) * link.length, max(under.hump, grounds[to].floor))
 }
 
-// Whether no climb can be made along the link, and so no water can run down it.
-pub fn is_blocked(link: Link, grounds: [Ground]) -> Bool { ground_under(link, grounds).is_barred }
+// Whether no climb can be made along the link to `upper`, and so no water can run down from there.
+pub fn is_blocked(link: Link, upper: Int, grounds: [Ground]) -> Bool {
+  start = if link.a == upper { link.b } else { link.a }
+  ground_under(link, grounds).is_barred or grounds.get(start)?.is_closed == true
+}
 
 // No link of this surface is steeper than `slope`.
 pub spec fn is_gentle(mesh: Mesh, heights: [Int], slope: Int) -> Bool {
@@ -61,7 +71,7 @@ pub spec fn is_settled(
   slope: Int,
   grounds: [Ground],
 ) -> Bool {
-  if from is some(start) and not is_blocked(link, grounds) {
+  if from is some(start) and not is_blocked(link, to, grounds) {
     end is some(it) and it.height <= climb(link, start.height, to, slope, grounds)
   }
 }
@@ -109,7 +119,7 @@ pub spec fn leads_down(
   joins(link, cell, other)
     and best[cell] is some(upper)
     and best[other] is some(under)
-    and not is_blocked(link, grounds)
+    and not is_blocked(link, cell, grounds)
     and upper.height >= climb(link, under.height, cell, slope, grounds)
 }
 
@@ -178,7 +188,7 @@ fn lower(
 
   // Most links are no help even at their gentlest, which is quicker to see.
   if best[to] is some(end) and end.height <= start.height + slope * link.length { return false }
-  if is_blocked(link, grounds) { return false }
+  if is_blocked(link, to, grounds) { return false }
   under = ground_under(link, grounds)
   height =
     max(start.height + max(slope, under.slope) * link.length, max(under.hump, grounds[to].floor))

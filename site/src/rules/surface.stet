@@ -40,6 +40,7 @@ pub type Surface {
   claim are_real(@mesh, @causes())
   // It falls towards a drain wherever it can, and water needn't jump a hump to follow it.
   claim is_ground_of(@causes(), @grounds)
+  claim every cell, ground in @grounds { ground.is_closed == @mesh.is_pinched(cell) }
   claim has_no_hollows(@mesh, @causes(), @grounds, @heights, @slopes.least)
   claim every cell in 0..@demands.size {
     sheds_if_it_can(@mesh, @causes(), @slopes.least, @grounds, @demands, @heights, cell)
@@ -66,6 +67,7 @@ pub fn Surface.new(plan: Plan, mesh: Mesh) -> Surface {
     floor: floors[cell],
     hump: floors[cell],
     is_barred: anchors[cell]?.grip == :outlet,
+    is_closed: mesh.is_pinched(cell),
   })
 
   // If water would have to jump a crest, the floor is laid again with the ground behind it raised.
@@ -74,6 +76,7 @@ pub fn Surface.new(plan: Plan, mesh: Mesh) -> Surface {
   loop {
     invariant are_real(mesh, Causes { anchors, footings, strains, limit })
     invariant is_ground_of(Causes { anchors, footings, strains, limit }, grounds)
+    invariant every cell, ground in grounds { ground.is_closed == mesh.is_pinched(cell) }
     invariant every cell, it in at_drains { slope_of(strains[cell]) >= slope_of(it) }
 
     causes = Causes { anchors, footings, strains, limit }
