@@ -1,9 +1,10 @@
 import test_tabs { css }
 import ../pages { open_with }
+import ../rules/fixture { Fixture }
 import ../rules/plan { Slopes }
 import ../rules/samples {
-  corridor, corridor_to_door, corridor_to_pool, drain, plan_of, rect, slight_step, thing, touching,
-  with_slopes,
+  corridor, corridor_to_door, corridor_to_pool, drain, passage, plan_of, sauna, rect, slight_step,
+  thing, touching, with_slopes,
 }
 
 with test_tabs
@@ -69,6 +70,42 @@ test "a step is measured from the door's own height" {
   expect tab.texts(css(".reason")) == [
     "The door is fixed at +66 mm, but the floor has to be at +80 mm there, to fall 1.0% to Channel.",
   ]
+}
+
+test "a step that comes from a hump names the door that makes it" {
+  tab = open_with(passage(each(40, 30), 100, [sauna(100)]))
+  expect tab.is_visible("1 thing to put right") and tab.is_visible("Step of 8.6 mm at Exit")
+  expect tab.texts(css(".reason")) == [
+    "The door is fixed at +100 mm, but the floor has to be at +108.6 mm there, to fall 1.0% over the hump that Sauna (+100) makes.",
+  ]
+  expect tab.texts(css(".remedy"))
+    == ["Lower Sauna, or put a drain between the hump and the step. Select Sauna"]
+  tab.click("Select Sauna")
+  expect tab.attribute("Sauna on the plan", "aria-pressed") == "true"
+  expect open_with(passage(40, 100, [sauna(90)]))
+    .is_visible("It all drains, with no steep ground or steps")
+}
+
+test "so does a puddle" {
+  var plan = passage(40, 100, [sauna(100)])
+  plan.put(Fixture { ..plan.fixtures[1], is_flush: true })
+  tab = open_with(plan)
+  expect tab.is_visible("1 thing to put right") and tab.is_visible("Puddle by Exit")
+  expect tab.texts(css(".reason")) == [
+    "Water from 0.3 m² collects here. To fall 1.0% over the hump that Sauna (+100) makes, the floor would have to be at +109 mm, but Exit (+100) holds it down.",
+  ]
+  expect tab.texts(css(".remedy"))
+    == ["Lower Sauna, or put a drain between the hump and the puddle. Select Sauna"]
+}
+
+test "with no hump, the drain is to be lowered, unless it's as low as it can be" {
+  (channel, exit, remedy) = each(
+    (50, 100, "Bring a drain closer, or set it lower. Select Channel"),
+    (30, 80, "Bring a drain closer. Select Channel"),
+  )
+
+  tab = open_with(passage(channel, exit, []))
+  expect tab.is_visible("Step of 10 mm at Exit") and tab.texts(css(".remedy")) == [remedy]
 }
 
 test "a step that's barely over the limit doesn't read as the limit" {
