@@ -78,6 +78,13 @@ given a grid that was kept from another, and that its links have their true leng
 **Steps at doors.** It's proved that a door is listed if the floor is over 2 mm above any part of
 it, at the size of its highest step, and that no other door is.
 
+**Advice.** Where a step's or a puddle's height comes from a hump on the water's way, the finding
+names the fixed height that makes the hump, and says to lower it or to put a drain in between. If
+the drain and a hump hold the floor equally high, the hump is blamed. A door or a pool that makes its
+own hump isn't to be lowered, since it would be as far under the floor as before. With no hump, a
+drain is only to be lowered if that would reduce the step or the height needed. It's proved that
+one that's at +30 never is. The rest is tested, by following the advice in generated rooms.
+
 **Mortar and marks.** It's proved that:
 - No floor that meets the fixed heights and keeps within the limit is lower than this one, at any
   cell that it drains.
@@ -144,7 +151,7 @@ The brief leaves these open.
 ## The code
 
 In site/src, rules/ has the model and its claims, and is best read in the order plan, mesh, spread,
-ramps, footings, blame, groundwork, crests, demands, surface, runoff, steepness, floor, findings. drawing/ turns a floor
+ramps, footings, blame, groundwork, crests, demands, surface, runoff, steepness, floor, holdups, findings. drawing/ turns a floor
 into paths and tiles, editor.stet holds the plan and its history, and views/ has the markup.
 
 It uses Stet's look, data_table, zoomable, gestures, undo, uploads, icons, tabs, menus, dialog,

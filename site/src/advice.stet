@@ -2,6 +2,7 @@
 import ./rules/anchor { microns_per_mm }
 import ./rules/findings { Finding }
 import ./rules/fixture { Fixture }
+import ./rules/holdups { Holdup }
 import ./rules/plan { Slopes }
 import ./rules/puddles { Puddle }
 import ./rules/steep_ground { Steep }
@@ -39,17 +40,38 @@ fn on_puddle(puddle: Puddle, slopes: Slopes) -> Advice {
   }
 
   needed = hold.needed.ceil_div(microns_per_mm)
+  (remedy, subject) = if hold.is_at_edge {
+    remedy_for(hold.holdup, hold.drain, hold.holder, :puddle)
+  } else {
+    ("Leave more room between the least slope and the limit.", none)
+  }
+
   Advice {
     fault: :puddle,
     title: "Puddle by {hold.holder.name}",
-    reason: "Water from {area} collects here. To fall {percent(slopes.least)} to {hold.drain.name}, "
+    reason: "Water from {area} collects here. To {fall_text(hold.holdup, hold.drain, slopes)}, "
       + "the floor would have to be at +{needed} mm, but {with_level(hold.holder)} holds it down.",
-    remedy: if hold.is_at_edge {
-      "Bring a drain closer, or set it lower."
-    } else {
-      "Leave more room between the least slope and the limit."
-    },
-    subject: if hold.is_at_edge { hold.drain.id } else { none },
+    remedy,
+    subject,
+  }
+}
+
+fn fall_text(holdup: Holdup, drain: Fixture, slopes: Slopes) -> Text {
+  match holdup {
+    :hump(maker) => "fall {percent(slopes.least)} over the hump that {with_level(maker)} makes"
+    :drain(_) => "fall {percent(slopes.least)} to {drain.name}"
+  }
+}
+
+// What to do about the fault at a door or an edge, and the id of the fixture to change. If that
+// door or edge makes the hump itself, lowering it would leave it as far under the floor as it is.
+fn remedy_for(holdup: Holdup, drain: Fixture, edge: Fixture, fault: Fault) -> (Text, u32?) {
+  between = "a drain between the hump and the {fault.name}"
+  match holdup {
+    :hump(maker) if maker.id == edge.id => ("Put {between}.", maker.id)
+    :hump(maker) => ("Lower {maker.name}, or put {between}.", maker.id)
+    :drain(true) => ("Bring a drain closer, or set it lower.", drain.id)
+    :drain(false) => ("Bring a drain closer.", drain.id)
   }
 }
 
@@ -70,21 +92,22 @@ fn on_steep(steep: Steep, slopes: Slopes) -> Advice {
 
 fn on_step(step: Step, slopes: Slopes) -> Advice {
   arrival = fine_mm(step.door.level * microns_per_mm + step.rise)
-  why = if step.is_for_fall {
-    "to fall {percent(slopes.least)} to {step.cause.name}"
-  } else {
-    "because {with_level(step.cause)} is so close"
+  (why, (remedy, subject)) = match step.holdup {
+    some(holdup) => (
+      "to {fall_text(holdup, step.cause, slopes)}",
+      remedy_for(holdup, step.cause, step.door, :step),
+    )
+    none => (
+      "because {with_level(step.cause)} is so close",
+      ("They need to be further apart.", some(step.cause.id)),
+    )
   }
 
   Advice {
     fault: :step,
     title: "Step of {fine_mm(step.rise)} at {step.door.name}",
     reason: "The door is fixed at +{step.door.level} mm, but the floor has to be at +{arrival} there, {why}.",
-    remedy: if step.is_for_fall {
-      "Bring a drain closer, or set it lower."
-    } else {
-      "They need to be further apart."
-    },
-    subject: step.cause.id,
+    remedy,
+    subject,
   }
 }

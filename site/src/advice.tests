@@ -1,8 +1,8 @@
 import ./rules/findings { findings_of }
 import ./rules/floor { Floor }
-import ./rules/fixture { Level }
+import ./rules/fixture { Fixture, Level }
 import ./rules/plan { Plan }
-import ./rules/samples { crowded_plan, drain, plan_of }
+import ./rules/samples { corridor, crowded_plan, drain, plan_of, rect, thing }
 
 // The number that comes straight after these words.
 fn figure_after(text: Str, words: Str) -> F64 {
@@ -34,27 +34,91 @@ fn trouble_of(finding: Finding) -> (u32, Int)? {
   }
 }
 
-// A hump may be level with something else, which then has to be the one that's blamed.
+// The height at the same door or edge once the fixture is at `level`, and what's blamed for it
+// then.
+fn after_lowering(plan: Plan, fixture: Fixture, level: Int, place: u32) -> (Int, u32?) {
+  var lowered = copy plan
+  lowered.put(Fixture {
+    ..fixture,
+    level: Level.of(level) else panic("it can't be any lower"),
+  }) catch _ {
+    panic("it hasn't moved")
+  }
+
+  for finding in findings_of(Floor(lowered)) {
+    // Water that now stops beside a pinch is a new trouble, whose height can't be compared.
+    if finding is :puddle(it) and it.hold?.holder.holds(it.place) == false { continue }
+    if trouble_of(finding) is some((id, height)) and id == place {
+      return (height, advice_on(finding, plan.slopes).subject)
+    }
+  }
+
+  (0, none)
+}
+
+// It may take more than a millimetre. A hump may be level with something else, which then has to be
+// the one that's blamed.
 fn expect_lowering_helps(plan: Plan, finding: Finding) {
   (place, height) = trouble_of(finding) else return
   advice = advice_on(finding, plan.slopes)
   if not advice.remedy.lower_ascii().contains("lower") { return }
   subject = plan.find(advice.subject else panic("nothing to select")) else panic("it's not there")
-  level = Level.of(subject.level - 1) else panic("{subject.name} can't be any lower")
-  var lowered = copy plan
-  lowered.put(Fixture { ..subject, level }) catch _ { panic("it hasn't moved") }
-  for after in findings_of(Floor(lowered)) {
-    (same_place, new_height) = trouble_of(after) else continue
-    if same_place != place or new_height < height { continue }
-    expect advice.reason.contains("hump") and new_height == height
-    expect advice_on(after, plan.slopes).subject != subject.id
-  }
-
+  outcomes = [subject.level - 1, 30].map(level => after_lowering(plan, subject, level, place))
   expect subject.id != place
+  expect outcomes.any(
+    it => it.0 < height or (advice.reason.contains("hump") and it.1 != subject.id)
+  )
 }
 
 test "whatever the tiler is told to lower, lowering it helps" (seed: u32) {
   set_time_limit(120s)
   plan = crowded_plan(seed)
   for finding in findings_of(Floor(plan)) { expect_lowering_helps(plan, finding) }
+}
+
+fn remedies(plan: Plan) -> List<Text> {
+  findings_of(Floor(plan)).map(it => advice_on(it, plan.slopes).remedy)
+}
+
+// The only way past the pool is along the north wall, where the floor can't be under 60 mm.
+fn behind_pool(channel: Level) -> Plan {
+  plan_of(40, 10, [
+    thing(:channel, rect(0, 0, 0, 10), channel),
+    thing(:pool, rect(20, 4, 5, 6), 70),
+    thing(:door, rect(40, 0, 0, 1), 70),
+  ])
+}
+
+test "if the drain and a hump hold the floor equally high, the hump is blamed" {
+  expect remedies(behind_pool(39)).last()
+    == "Lower Pool, or put a drain between the hump and the step."
+  expect remedies(behind_pool(40)).last()
+    == "Lower Pool, or put a drain between the hump and the step."
+  expect remedies(behind_pool(41)).last() == "Bring a drain closer, or set it lower."
+}
+
+test "a pool that makes its own hump isn't to be lowered" {
+  plan = plan_of(60, 20, [drain(0, 0), thing(:pool, rect(30, 1, 10, 19), 100)])
+  [finding] = findings_of(Floor(plan)) else panic("not one finding")
+  advice = advice_on(finding, plan.slopes)
+  expect advice.reason.contains("the hump that Pool (+100) makes") and advice.subject == 2
+  expect advice.remedy == "Put a drain between the hump and the puddle."
+}
+
+test "a drain isn't to be lowered if another would leave the same trouble" {
+  // Each side of the pool is 3 m from its own channel.
+  channels = [0, 80].map(x => thing(:channel, rect(x, 0, 0, 10)))
+  expect remedies(plan_of(80, 10, channels + [thing(:pool, rect(30, 0, 20, 10), 60)]))
+    == ["Bring a drain closer."]
+
+  // Here the worst places are on the ridge, so either channel would help them both.
+  expect remedies(plan_of(80, 10, channels + [thing(:pool, rect(38, 4, 4, 2), 70)]))
+    == ["Bring a drain closer, or set it lower."]
+}
+
+test "where a low pool keeps a step down, the drain is only to be lowered if it can get under that" {
+  (pool, remedy) =
+    each((60, "Bring a drain closer, or set it lower."), (49, "Bring a drain closer."))
+  plan = corridor([thing(:pool, rect(30, 0, 10, 20), pool), thing(:door, rect(27, 0, 1, 0), 45)])
+  expect remedies(plan).last() == remedy
 }

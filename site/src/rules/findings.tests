@@ -124,7 +124,11 @@ fn expect_all_accounted_for(floor: Floor) {
       }
       :step(it) => {
         expect it.cause.id != it.door.id
-        expect if it.is_for_fall { it.cause.kind.is_drain } else { it.cause.level > it.door.level }
+        expect if it.holdup is not none {
+          it.cause.kind.is_drain
+        } else {
+          it.cause.level > it.door.level
+        }
       }
     }
   }

@@ -4,6 +4,7 @@ import ./fixture { Fixture }
 import ./floor { Floor }
 import ./footings { meets_anchors }
 import ./grid { Point }
+import ./holdups { Holdup, holdup_at }
 import ./mesh { Link, joins, passes }
 import ./quantities { area_ending_at }
 import ./spread { ground_under, is_blocked, is_gentle, is_settled }
@@ -14,7 +15,17 @@ pub data Puddle { place: Point, area: Int, hold: Hold? }
 
 // The floor has to be at `needed` to fall to `drain`, but `holder` keeps it down to `height`. As a
 // rule that's at the holder's own edge. If not, it's behind a drain, and the limit ties the two.
-pub data Hold { holder: Fixture, drain: Fixture, needed: Int, height: Int, is_at_edge: Bool }
+pub data Hold {
+  holder: Fixture,
+  drain: Fixture,
+  needed: Int,
+  height: Int,
+  is_at_edge: Bool,
+  holdup: Holdup,
+}
+
+// The places where one fixture stops the water, and all the floor that runs to them.
+data Basin { lows: List<Size>, area: Int }
 
 // There's one for each fixture that holds water back, and one for all the floor that's cut off.
 pub fn puddles_on(floor: Floor) -> List<Puddle> {
@@ -31,36 +42,63 @@ pub fn puddles_on(floor: Floor) -> List<Puddle> {
     }
   }
 
-  var found = Map<u32?, Puddle>()
+  var found = Map<u32?, Basin>()
   lows = areas.keys()
   for done, area in areas.values() {
     invariant found.values().sum(it => it.area) == areas.values()[..done].sum()
     invariant every _, it in found { it.area > 0 }
 
-    low = lows[done]
-    here = Puddle { place: floor.plan.room.point_of(low), area, hold: hold_at(floor, low) }
-    edit group = found.get_or_insert(here.hold?.holder.id, Puddle { ..here, area: 0 })
-    if shortfall(here) > shortfall(group) { group = Puddle { ..here, area: group.area } }
-    group.area += area
+    edit basin = found.get_or_insert(holder_at(floor, lows[done])?.id, Basin { lows: [], area: 0 })
+    basin.lows.push(lows[done])
+    basin.area += area
   }
 
-  found.values()
+  found.values().map(it => describe_basin(floor, it))
 }
 
-fn hold_at(floor: Floor, cell: Size) -> Hold? {
+fn describe_basin(floor: Floor, basin: Basin) -> Puddle {
+  claim result.area == basin.area
+
+  deepest = basin.lows.map(it => shortfall(floor, it)).max()
+  worst = basin.lows.filter(it => shortfall(floor, it) == deepest)
+  Puddle {
+    place: floor.plan.room.point_of(worst[0]),
+    area: basin.area,
+    hold: hold_at(floor, worst),
+  }
+}
+
+// It's none where the floor is cut off from every drain.
+fn holder_at(floor: Floor, cell: Size) -> Fixture? {
+  demands = floor.surface.demands[cell]
+  if demands.shedding is none { return none }
+  floor.source_at(pin_of(floor, cell))
+}
+
+// The fixed height that keeps the cell from being any higher.
+fn pin_of(floor: Floor, cell: Size) -> Size {
+  floor.surface.demands[cell].most?.source
+    else panic("a drain limits all the floor that it reaches")
+}
+
+fn hold_at(floor: Floor, worst: [Size]) -> Hold? {
+  cell = worst[0]
   shedding = try floor.surface.demands[cell].shedding
-  most = floor.surface.demands[cell].most else panic("a drain limits all the floor that it reaches")
+  (pin, drain) = (pin_of(floor, cell), floor.source_at(shedding.source))
   Hold {
-    holder: floor.source_at(most.source),
-    drain: floor.source_at(shedding.source),
+    holder: floor.source_at(pin),
+    drain,
     needed: shedding.height,
     height: floor.surface.heights[cell],
     // Water that would run into a pinch stops just short of it.
-    is_at_edge: most.source == cell or floor.surface.mesh.is_pinched(most.source),
+    is_at_edge: pin == cell or floor.surface.mesh.is_pinched(pin),
+    holdup: holdup_at(floor, worst, shedding.height, drain),
   }
 }
 
-fn shortfall(puddle: Puddle) -> Int { puddle.hold.map(it => it.needed - it.height) else 0 }
+fn shortfall(floor: Floor, cell: Size) -> Int {
+  floor.surface.demands[cell].shedding.map(it => it.height - floor.surface.heights[cell]) else 0
+}
 
 // Suppose that water stops at `low`, and that some other floor would take it from there to a drain.
 pub proof fn water_stands_only_where_it_must(floor: Floor, low: Size, other: [Int], route: [Link]) {

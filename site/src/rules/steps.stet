@@ -3,10 +3,12 @@ import ./anchor { microns_per_mm }
 import ./fixture { Fixture }
 import ./floor { Floor }
 import ./grid { Point }
+import ./holdups { Holdup, holdup_at }
 
-// The floor arrives at `place` `rise` micrometres above the door, and is held up there by `cause`.
-// Either that's the drain that it falls to, or it's something high that's close by.
-pub data Step { door: Fixture, place: Point, rise: Int, cause: Fixture, is_for_fall: Bool }
+// The floor arrives at `place` `rise` micrometres above the door. If that's for the fall, `cause`
+// is the drain that it falls to, and it has a holdup. Otherwise it's something high that's close
+// by.
+pub data Step { door: Fixture, place: Point, rise: Int, cause: Fixture, holdup: Holdup? }
 
 // The highest step across a door, or none if the floor is level with it all the way across.
 pub fn step_at(floor: Floor, door: Fixture) -> Step? {
@@ -27,10 +29,14 @@ pub fn step_at(floor: Floor, door: Fixture) -> Step? {
   demands = floor.surface.demands[floor.plan.room.cell_at(place)]
   least = demands.least else panic("a door makes a demand on its own cells")
   if height > least.height and demands.shedding is some(fall) {
-    return Step { door, place, rise, cause: floor.source_at(fall.source), is_for_fall: true }
+    cause = floor.source_at(fall.source)
+    worst = door.rect.points()
+      .filter(it => floor.height_at(it) == height)
+      .map(it => floor.plan.room.cell_at(it))
+    return Step { door, place, rise, cause, holdup: holdup_at(floor, worst, height, cause) }
   }
 
-  Step { door, place, rise, cause: floor.source_at(least.source), is_for_fall: false }
+  Step { door, place, rise, cause: floor.source_at(least.source), holdup: none }
 }
 
 // It's at one of the plan's doors, and is the highest step that there is across that door.
