@@ -83,7 +83,8 @@ names the fixed height that makes the hump, and says to lower it or to put a dra
 the drain and a hump hold the floor equally high, the hump is blamed. A door or a pool that makes its
 own hump isn't to be lowered, since it would be as far under the floor as before. With no hump, a
 drain is only to be lowered if that would reduce the step or the height needed. It's proved that
-one that's at +30 never is. The rest is tested, by following the advice in generated rooms.
+one that's at +30 never is. The rest is tested, by following the advice in generated rooms. Where a
+low edge keeps a step down, whether lowering helps is an estimate, which leans to leaving it out.
 
 **Mortar and marks.** It's proved that:
 - No floor that meets the fixed heights and keeps within the limit is lower than this one, at any

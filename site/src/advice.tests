@@ -122,3 +122,9 @@ test "where a low pool keeps a step down, the drain is only to be lowered if it 
   plan = corridor([thing(:pool, rect(30, 0, 10, 20), pool), thing(:door, rect(27, 0, 1, 0), 45)])
   expect remedies(plan).last() == remedy
 }
+
+test "nor if a pool beside the drain would keep the floor as high" {
+  // The drain and the pool are both at +84, and 10 cm apart.
+  plan = crowded_plan(634)
+  for finding in findings_of(Floor(plan)) { expect_lowering_helps(plan, finding) }
+}
