@@ -46,8 +46,6 @@ pub fn Causes.strain_at(self, mesh: Mesh, heights: [Int], cell: Size) -> Conflic
 
   var strain: Conflict? = none
   for link in mesh.links_at(cell) {
-    invariant is_real(mesh, self, strain)
-
     if not is_steep(heights, link, @limit) { continue }
     proof blame_is_real(mesh, self, link)
     strain = steeper(strain, steeper(@blame(link, link.a, link.b), @blame(link, link.b, link.a)))

@@ -1,5 +1,5 @@
 // Gathers the cells where water stands into puddles, and shows that it stands only where it must.
-import ./crests { can_run_off, has_no_crest, is_open, upper_end }
+import ./crests { can_run_off, has_no_crest }
 import ./fixture { Fixture }
 import ./floor { Floor }
 import ./footings { meets_anchors }
@@ -178,12 +178,6 @@ pub proof fn stands_where_held(floor: Floor, low: Size) {
 
   Surface { mesh, grounds, heights, slopes, .. } = floor.surface
   prove floor.runoff.fates[low] == :puddle(low) and floor.runoff.next[low] is none
-  prove every link in mesh.links {
-    not (upper_end(heights, link) == low
-      and is_open(heights, link, slopes.least)
-      and not is_blocked(link, low, grounds))
-  }
-
   prove not can_run_off(mesh, grounds, heights, slopes.least, low)
 }
 

@@ -96,6 +96,7 @@ fn steepest_falls(surface: Surface) -> List<Fall?> {
 
   var falls = List<Fall?>.filled(surface.mesh.size(), none)
   for done, link in surface.mesh.links {
+    // Each fall that's been chosen is along a real link, and gives way only to a better one.
     invariant every cell, fall in falls { is_real(surface, cell, fall) }
     invariant every it in surface.mesh.links[..done] { is_covered(surface, it, falls) }
 
