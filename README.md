@@ -57,7 +57,8 @@ given a grid that was kept from another, and that its links have their true leng
 
 **Every cell drains to exactly one outlet, or is marked as a puddle.** It's proved that:
 - Each cell is a drain, or shares the fate of a cell that it falls to by at least the least slope,
-  or has no such way down that's open to water, and is a puddle. Following the water always comes to an end.
+  or has no such way down that's open to water, and is a puddle. Following the water always comes
+  to an end.
 - On the way to that cell, water passes over no ground that's higher than where it started.
 - Water never runs to a point where the floor has no width, so it can't pass one.
 - Only the plan's round drains and channels count as outlets, and water never crosses one.
@@ -80,15 +81,15 @@ it, at the size of its highest step, and that no other door is.
 
 **Advice.** Where a step's or a puddle's height comes from a hump on the water's way, the finding
 names the fixed height that makes the hump, and says to lower it or to put a drain in between. If
-the drain and a hump hold the floor equally high, the hump is blamed. A door or a pool that makes its
-own hump isn't to be lowered, since it would be as far under the floor as before. With no hump, a
-drain is only to be lowered if that would reduce the step or the height needed. It's proved that
+the drain and a hump hold the floor equally high, the hump is blamed. A door or a pool that makes
+its own hump isn't to be lowered, since it would be as far under the floor as before. With no hump,
+a drain is only to be lowered if that would reduce the step or the height needed. It's proved that
 one that's at +30 never is. The rest is tested, by following the advice in generated rooms. Where a
 low edge keeps a step down, whether lowering helps is an estimate, which leans to leaving it out.
 
 **Mortar and marks.** It's proved that:
 - No floor that meets the fixed heights and keeps within the limit is lower than this one, at any
-  cell that it drains.
+  cell that it drains, but for the few routes that are only tested (see below).
 - The litres are the bed's volume rounded up, the bags are just enough, and the bed never has a
   negative depth.
 - A straight line between two chosen wall marks stays within 1 mm of the floor's edge, before the
@@ -152,8 +153,9 @@ The brief leaves these open.
 ## The code
 
 In site/src, rules/ has the model and its claims, and is best read in the order plan, mesh, spread,
-ramps, footings, blame, groundwork, crests, demands, surface, runoff, steepness, floor, holdups, findings. drawing/ turns a floor
-into paths and tiles, editor.stet holds the plan and its history, and views/ has the markup.
+ramps, footings, blame, groundwork, crests, demands, surface, runoff, steepness, floor, holdups,
+findings. drawing/ turns a floor into paths and tiles, editor.stet holds the plan and its history,
+and views/ has the markup.
 
 It uses Stet's look, data_table, zoomable, gestures, undo, uploads, icons, tabs, menus, dialog,
 toasts, tooltips and shortcuts. Two parts that might have fitted were left. widgets/range_slider
