@@ -12,6 +12,8 @@ pub fn mark_steep(surface: Surface) -> List<Conflict?> {
   var marks = List<Conflict?>.filled(surface.mesh.size(), none)
   for done, link in surface.mesh.links {
     invariant marks.size == surface.mesh.size()
+    invariant every cell, mark in marks { is_deserved(surface, cell, mark) }
+    invariant every it in surface.mesh.links[..done] { is_shown(surface, it, marks) }
 
     if not is_steep(surface.heights, link, surface.slopes.most) { continue }
     proof blame_is_real(surface.mesh, causes, link)
