@@ -11,22 +11,15 @@ It's written in Stet, whose pages are experimental. It has only been tried in Ch
     stet test           # runs its tests, most page tests in Chromium
     stet release        # writes the site to site/dist
 
-## Open questions
-
-- **Is a puddle the right answer when the slopes leave no room?** If the least slope is over four
-  fifths of the limit, a spot just behind a drain may be unable to shed without a run over that
-  drain being too steep. The limit is kept, and the spot is shown as a puddle. That's about 1 in 600
-  crowded plans whose two slopes are within 0.2% of each other.
-- **Which floors should the mortar be compared with?** Against any that drains everywhere, this one
-  is never too high. Against one that may leave water standing beside its route, it's under 1 mm at
-  1.0% to 2.5%, but can be 1.4 mm at 1.0% to 4.0%. No floor that drains could do better.
-
 ## Using it
 
 - **Plan.** Add round drains, channels, doors, pools and blocks, and drag or stretch them. The arrow
   keys move them too, and Enter goes to their fields. Select one to type its height, and enter the
   least and steepest slopes. Point at the floor to follow its water, or tab to it and use the arrow
   keys. If something's wrong, "Find better places for the drains" tries moving them for you.
+- **Slab** has the survey: readings in whole millimetres down from the level line, in up to 31
+  columns and 31 rows. Type them, or paste a whole table with its headings, split by tabs or commas.
+  Set the least bed there, and whether to cut the slab instead of raising the floor.
 - **3D** shows the same floor as a model, with its heights stretched.
 - **Setting-out sheet** prints the plan, the heights to mark on each wall, and the mortar to order.
 
@@ -35,6 +28,28 @@ plan can be downloaded, and opened again.
 
 The browser keeps one plan, so "Start from" and "Open a plan" ask before they replace it, and offer
 to download it first. They don't ask if it's an unchanged example, or is the same as the new one.
+
+## The slab and the bed
+
+Heights are above "zero", which lies the Level line's figure below the line. The slab may be from
+−200 to +200. Changing the line changes the readings shown, and not the slab, and resizing the room
+leaves the survey alone.
+
+Wholly blank rows and columns are ignored. Any other blank takes the nearest reading, or the highest
+slab among those equally near. The slab is bilinear between readings, and outside them is as high as
+their nearest edge. With no readings it's level, at zero.
+
+The floor rises just enough to leave the least bed under the tile, and falls away within the limit.
+Water still clears any hump that this makes, and a step or a puddle that comes of it blames the
+slab. The floor rises no further than drains, pool edges, flush doors and the limit allow, and a
+ramp between conflicting heights stays as it is. If the slab is to be cut instead, it changes no
+height. Either way, each connected patch with less than the least bed is a finding, with the slab to
+cut out. Mortar, bags and bed depths are measured from the slab after those cuts.
+
+These must always hold:
+- Every cell has the least bed, or is marked with enough slab to cut to give it that.
+- The slab never changes a fixed height, and never by itself makes ground too steep.
+- The mortar that's listed just fills the real bed.
 
 ## The rules, and what's proved
 
@@ -127,7 +142,7 @@ They also flood those rooms, and look for water that's left where it's said to d
 
 The brief leaves these open.
 
-- Heights are to the top of the tile, from 30 to 400 mm above a slab that's taken to be level.
+- Heights are to the top of the tile, and are fixed from 30 to 400 mm above zero.
 - The floor climbs from each drain at the least slope, which saves mortar. It steepens only to meet
   a fixed height. Where two of those conflict, it ramps evenly between them. Beside that ramp, or
   where several overlap, each cell lies on the steepest one that's forced through it. The even ramp
@@ -138,6 +153,12 @@ The brief leaves these open.
 - A pool isn't an outlet. For one with an overflow gutter, put a channel beside it.
 - Water stands wherever it has less than the least slope. All the floor that runs there is marked
   as the puddle, and a puddle never overflows.
+- If the least slope is over four fifths of the limit, a spot just behind a drain may be unable to
+  shed without a run over that drain being too steep. The limit is kept, and the spot is shown as a
+  puddle. That's about 1 in 600 crowded plans whose two slopes are within 0.2% of each other.
+- The mortar is compared with floors that drain everywhere, and against those it's never too high.
+  Against one that may leave water standing beside its route, it's under 1 mm at 1.0% to 2.5%, but
+  can be 1.4 mm at 1.0% to 4.0%. No floor that drains could do better.
 - Water that meets a drain ends there. The floor behind a hump is raised to clear it. Where a steep
   ramp meets a drain, a run from behind the drain can be over the limit too, and is marked.
 - Where a block touches a round pool at one point, the touch counts as closed, and no water passes.
