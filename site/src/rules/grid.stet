@@ -3,6 +3,7 @@
 import json { Json }
 
 pub const grid_mm = 100
+pub const steps_per_metre = 10
 
 // The longest wall, in steps of the grid. A larger room would be too slow to reshape during a drag.
 pub const longest_side = 150

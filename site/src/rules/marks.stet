@@ -1,11 +1,9 @@
 // Chooses the heights to mark on the walls, and on the faces of blocks.
 import ./floor { Floor }
-import ./grid { Compass, Point, Rect }
+import ./grid { Compass, Point, Rect, steps_per_metre }
 
 // A line snapped from each mark to the next is never further than this from the floor, in microns.
 pub const tolerance = 1000
-
-const steps_per_metre = 10
 
 // `along` counts steps from the west or north end of the wall, and `height` is in micrometres.
 pub data Mark { along: Int, height: Int }

@@ -2,6 +2,7 @@
 import json { Json }
 import ./fixture { Fixture, Kind, Name, collide, is_shifted, lowest_level, meet_at_corner }
 import ./grid { Rect, Room }
+import ./survey { Survey }
 
 pub const most_fixtures = 60
 pub const steepest_slope = 120
@@ -46,6 +47,7 @@ pub type Plan {
   pub readonly fixtures: List<Fixture>,
   pub slopes: Slopes,
   pub job: Job,
+  pub survey: Survey? = none,
 }
   claim is_sound(@room, @fixtures)
 
@@ -119,6 +121,7 @@ pub fn Plan.remove(edit self, id: u32) {
 pub fn Plan.resize(edit self, room: Room) fails Refusal {
   claim if fails { identical(self, old self) } else { @room == room }
   claim @name == old @name and @slopes == old @slopes and @job == old @job
+  claim @survey == old @survey
   claim @fixtures.size == old @fixtures.size
   claim every i, was in old @fixtures { is_carried(was, @fixtures[i]) }
 

@@ -6,6 +6,7 @@ import ./grid { Point, Rect, Room, Side, rect_at }
 import ./mesh { Mesh }
 import ./plan { Plan, Slopes }
 import ./surface { Surface }
+import ./survey { Lines, SlabLevel, Survey }
 
 pub fn at(x: Int, y: Int) -> Point { Point { x, y } }
 
@@ -178,6 +179,30 @@ pub fn slight_step() -> Plan {
     plan_of(34, 20, [thing(:channel, rect(0, 0, 0, 20), 40), thing(:door, rect(34, 5, 0, 9), 75)])
   plan.slopes = Slopes { least: 11, most: 25 }
   plan
+}
+
+pub fn survey_of(columns: Lines, rows: Lines, levels: List<List<SlabLevel?>>) -> Survey {
+  Survey { columns, rows, levels }
+}
+
+// A few uneven rows and columns over the first 3 m, with some blanks.
+pub fn rough_survey(seed: u32) -> Survey {
+  var rng = random.new(u64(seed) + 1)
+  var lines: List<Lines> = [[], []]
+  for edit found in lines {
+    for place in 0..=30 {
+      if rng.below(7) == 0 { found = found + [place] }
+    }
+  }
+
+  (middle, range) = (rng.below(60), [5, 20, 60, 140][rng.below(4)])
+  levels = lines[1].map(_ => lines[0].map(_ => if rng.below(4) == 0 {
+    none
+  } else {
+    SlabLevel.of(middle - range + rng.below(2 * range))
+  }))
+
+  survey_of(lines[0], lines[1], levels)
 }
 
 // The distance over the floor from one cell to every other, by Dijkstra's method.

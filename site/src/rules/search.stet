@@ -62,8 +62,8 @@ pub fn Search.try_next(edit self) {
 
 // Nothing has been added or taken away, and all that has changed is where some drains are.
 spec fn has_only_moved_drains(before: Plan, after: Plan) -> Bool {
-  (after.name, after.room, after.slopes, after.job)
-      == (before.name, before.room, before.slopes, before.job)
+  (after.name, after.room, after.slopes, after.job, after.survey)
+      == (before.name, before.room, before.slopes, before.job, before.survey)
     and after.fixtures.size == before.fixtures.size
     and every i, was in before.fixtures {
       after.fixtures[i] == was
