@@ -5,7 +5,7 @@ import ./grid { Point, Rect, Room }
 pub const lowest_level = 30
 pub const highest_level = 400
 
-// The height of a finished surface, in millimetres above the slab.
+// The height of a finished surface, in millimetres above zero.
 pub type Level = Int where lowest_level <= it <= highest_level
 
 pub type Name = Text where 1 <= it.size <= 120

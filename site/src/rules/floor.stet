@@ -39,7 +39,7 @@ pub fn Floor.on_mesh(plan: Plan, kept: Mesh) -> Floor {
   Floor { plan, runoff: Runoff(surface), steep: mark_steep(surface), surface }
 }
 
-// In micrometres above the slab.
+// In micrometres above zero.
 pub fn Floor.height_at(self, point: Point) -> Int { @surface.heights[@plan.room.cell_at(point)] }
 
 pub fn Floor.has_cell(self, cell: Size) -> Bool { @surface.mesh.quarters[cell] > 0 }

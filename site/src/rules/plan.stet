@@ -1,5 +1,6 @@
 // A plan is all that the tiler decides. The floor is worked out from it, and never changes it.
 import json { Json }
+import ./anchor { microns_per_mm }
 import ./fixture { Fixture, Kind, Name, collide, is_shifted, lowest_level, meet_at_corner }
 import ./grid { Rect, Room }
 import ./survey { Survey }
@@ -12,27 +13,33 @@ pub type Slope = Int where 1 <= it <= steepest_slope
 
 pub data Slopes is Json { least: Slope, most: Slope } where least <= most
 
-// No tile is thicker than the lowest height that can be fixed, so it always clears the slab.
+// No tile is thicker than the lowest height that can be fixed, so it clears a slab that's at zero.
 pub const thickest_tile = lowest_level
+pub const deepest_least_bed = 100
 pub const most_spare = 50
 pub const largest_bag = 1000
 pub const lowest_line = 500
 pub const highest_line = 2000
 
 pub type TileDepth = Int where 0 <= it <= thickest_tile
+pub type LeastBed = Int where 0 <= it <= deepest_least_bed
 pub type Spare = Int where 0 <= it <= most_spare
 pub type BagYield = Int where 1 <= it <= largest_bag
 pub type LineHeight = Int where lowest_line <= it <= highest_line
 
-// How the floor will be built. None of this changes its shape.
+// How the floor will be built.
 pub data Job is Json {
   // The tile and its adhesive, which lie between the mortar and the finished surface.
   tile_mm: TileDepth = 12,
   spare_percent: Spare = 10,
   bag_litres: BagYield = 13,
-  // The level line round the walls that marks are measured down from, above the slab.
+  // The level line round the walls that marks are measured down from. Zero is this far below it.
   line_mm: LineHeight = 1000,
+  least_bed_mm: LeastBed = 0,
 }
+
+// The least that there has to be between the slab and the top of the tile, in micrometres.
+pub fn Job.build_up(self) -> Int { (@least_bed_mm + @tile_mm) * microns_per_mm }
 
 pub type Refusal =
   | out_of_place(name: Text)

@@ -1,5 +1,5 @@
 // Adds up the floor: the area that feeds each drain, and the mortar under it all.
-import ./anchor { microns_per_mm }
+import ./bed { bed_at, gap_at }
 import ./floor { Floor }
 import ./plan { Job }
 import ./surface { Surface }
@@ -8,7 +8,7 @@ import ./surface { Surface }
 pub const quarters_per_square_metre = 400
 
 // A quarter of a cell is 2,500 mm², so this many of them hold a litre when they're a micron deep.
-const quarter_microns_per_litre = 400_000
+pub const quarter_microns_per_litre = 400_000
 
 pub data Areas { by_drain: Map<u32, Int>, puddles: Int }
 
@@ -76,11 +76,11 @@ pub fn mortar_for(surface: Surface, job: Job) -> Mortar {
   )
   claim is_just_enough(result.bags, job.bag_litres * 100, result.litres * (100 + job.spare_percent))
   claim result.litres >= 0 and result.thinnest >= 0
+  claim surface.mesh.quarters.all(it => it == 0) or result.thinnest >= job.least_bed_mm * 1000
 
   var volume = 0, thinnest: Int? = none, thickest = 0
-  for cell, height in surface.heights {
-    depth = height - job.tile_mm * microns_per_mm
-    quarters = surface.mesh.quarters[cell]
+  for cell, quarters in surface.mesh.quarters {
+    depth = bed_at(surface, job, cell)
     volume += depth * quarters
     if quarters > 0 {
       thinnest = min(depth, thinnest else depth)
@@ -93,13 +93,14 @@ pub fn mortar_for(surface: Surface, job: Job) -> Mortar {
   Mortar { litres, bags, thinnest: thinnest else 0, thickest }
 }
 
-// The room between the slab and the tiles, under the first `count` cells.
+// The room between the slab and the tiles, under the first `count` cells, once the slab has been
+// cut just enough to leave the least bed.
 pub spec fn bed_volume(surface: Surface, job: Job, count: Int) -> Int {
   require 0 <= count <= surface.heights.size
   decreases count
 
   if count == 0 { return 0 }
-  depth = surface.heights[count - 1] - job.tile_mm * 1000
+  depth = max(gap_at(surface, job, count - 1), job.least_bed_mm * 1000)
   bed_volume(surface, job, count - 1) + depth * surface.mesh.quarters[count - 1]
 }
 

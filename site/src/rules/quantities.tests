@@ -1,4 +1,10 @@
-import ./samples { corridor, corridor_to_pool, drain, plan_of, rect, surface_of, thing }
+import ./plan { Plan }
+import ./samples {
+  corridor, corridor_to_pool, drain, exit_corridor, on_slab, plan_of, rect, surface_of, survey_of,
+  thing,
+}
+
+fn mortar_in(plan: Plan) -> Mortar { mortar_for(surface_of(plan), plan.job) }
 
 test "a wedge of mortar is its area times its average depth" {
   // It's 8 m², and the bed goes from 28 mm to 68 mm. With a tenth spare, that's 32.5 bags.
@@ -21,6 +27,24 @@ test "a cone round one drain comes within 1% of its exact volume" {
 test "a room that's all pool needs nothing" {
   surface = surface_of(plan_of(20, 20, [thing(:pool, rect(0, 0, 20, 20))]))
   expect mortar_for(surface, Job {}) == Mortar { litres: 0, bags: 0, thinnest: 0, thickest: 0 }
+}
+
+test "a slab that falls away takes more mortar, and changes no height" {
+  falling = on_slab([(0, 1000), (60, 1030)], 0, exit_corridor())
+  expect mortar_in(exit_corridor()).litres == 696
+  expect mortar_in(falling) == Mortar { litres: 876, bags: 75, thinnest: 28_000, thickest: 118_000 }
+  expect surface_of(falling).heights == surface_of(exit_corridor()).heights
+}
+
+test "a slab that's higher on the whole takes less" {
+  var plan = plan_of(40, 40, [thing(:channel, rect(0, 0, 0, 40))])
+  plan.survey = survey_of([10, 30], [10, 30], [[0, 20], [-8, none]])
+  expect mortar_in(plan).litres == 640
+}
+
+test "where the slab has to be cut, the bed is measured from the cut" {
+  expect mortar_in(on_slab([(0, 950)], 20, exit_corridor(20, is_flush: true)))
+    == Mortar { litres: 91, bags: 8, thinnest: 20_000, thickest: 38_000 }
 }
 
 test "each drain gets the floor on its side of the ridge" {

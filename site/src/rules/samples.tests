@@ -2,9 +2,9 @@
 import random
 import ./arranging { moved }
 import ./fixture { Fixture, Kind, Level, Name, squares_round }
-import ./grid { Point, Rect, Room, Side, rect_at }
+import ./grid { Coordinate, Point, Rect, Room, Side, rect_at }
 import ./mesh { Mesh }
-import ./plan { Plan, Slopes }
+import ./plan { LeastBed, Plan, Slopes }
 import ./surface { Surface }
 import ./survey { Lines, SlabLevel, Survey }
 
@@ -183,6 +183,20 @@ pub fn slight_step() -> Plan {
 
 pub fn survey_of(columns: Lines, rows: Lines, levels: List<List<SlabLevel?>>) -> Survey {
   Survey { columns, rows, levels }
+}
+
+// A room 2 m deep. Its west wall is Channel, at +40, and its east wall is the door Exit, at +100.
+pub fn exit_corridor(width: Side = 60, is_flush: Bool = false) -> Plan {
+  exit = Fixture { ..named("Exit", thing(:door, rect(width, 0, 0, 20), 100)), is_flush }
+  plan_of(width, 20, [thing(:channel, rect(0, 0, 0, 20), 40), exit])
+}
+
+// The plan on a slab with one row of readings, as (place, reading) from a level line at 1000.
+pub fn on_slab(readings: [(Coordinate, Int)], least_bed: LeastBed, take plan: Plan) -> Plan {
+  levels = readings.map(it => SlabLevel.of(1000 - it.1))
+  plan.survey = survey_of(readings.map(it => it.0), [0], [levels])
+  plan.job.least_bed_mm = least_bed
+  plan
 }
 
 // A few uneven rows and columns over the first 3 m, with some blanks.

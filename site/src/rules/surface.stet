@@ -12,6 +12,7 @@ import ./footings { Footing, is_needed }
 import ./groundwork { Groundwork, lay_groundwork }
 import ./mesh { Mesh }
 import ./plan { Plan, Slopes }
+import ./slab { slab_heights }
 import ./spread { Ground }
 
 pub type Surface {
@@ -23,12 +24,14 @@ pub type Surface {
   // What water has to get over, which is the footings unless they've had to be raised.
   pub readonly grounds: List<Ground>,
   pub readonly demands: List<Demands>,
-  // In micrometres above the slab.
+  // Both are in micrometres above zero.
   pub readonly heights: List<Int>,
+  pub readonly slab: List<Int>,
 }
   claim @anchors.size == @mesh.size() and @demands.size == @mesh.size()
   claim @heights.size == @mesh.size() and @footings.size == @mesh.size()
-  // There's always room for a tile above the slab.
+  claim @slab.size == @mesh.size()
+  // There's always room for a tile above zero.
   claim every height in @heights { height >= lowest_level * microns_per_mm }
   claim every cell, height in @heights {
     height == @demands[cell].height()
@@ -61,6 +64,7 @@ pub fn Surface.new(plan: Plan, mesh: Mesh) -> Surface {
 
   (slopes, limit) = (plan.slopes, plan.slopes.most)
   anchors = List.filled_by(mesh.size(), cell => anchor_at(plan, plan.room.point_of(cell)))
+  slab = slab_heights(plan.room, plan.survey)
   Groundwork { footings, floors, strains: at_drains } = lay_groundwork(mesh, anchors, limit)
   var strains = copy at_drains
   var grounds = List.filled_by(mesh.size(), cell => Ground {
@@ -85,7 +89,7 @@ pub fn Surface.new(plan: Plan, mesh: Mesh) -> Surface {
     crests = crests_in_the_way(mesh, causes, grounds, heights, slopes.least)
     lifts = causes.lifts(mesh, heights)
     if crests.is_empty() and lifts.is_empty() {
-      return Surface { mesh, slopes, anchors, footings, strains, grounds, demands, heights }
+      return Surface { mesh, slopes, anchors, footings, strains, grounds, demands, heights, slab }
     }
 
     found = crests.map(crest => (crest, causes.strain_at(mesh, heights, crest)))
@@ -102,6 +106,7 @@ pub spec fn is_surface_of(plan: Plan, surface: Surface) -> Bool {
   surface.slopes == plan.slopes
     and surface.mesh.is_for(plan)
     and (every cell, it in surface.anchors { it == anchor_at(plan, plan.room.point_of(cell)) })
+    and surface.slab == slab_heights(plan.room, plan.survey)
     and meets_fixtures(plan, surface.heights)
 }
 
