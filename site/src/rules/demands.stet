@@ -13,14 +13,15 @@ import ./spread {
 
 // What the fixed heights ask of one cell. `least` is how low it can be without falling too steeply
 // from one of them, and `most` is how high. `shedding` is how high it must be to fall to a drain.
-pub data Demands { least: Footing?, most: Reach?, shedding: Reach? }
+// `ground` is its least height, or more where that has had to be raised.
+pub data Demands { least: Footing?, most: Reach?, shedding: Reach?, ground: Int }
 
 pub fn Demands.conflict(self) -> Conflict? { (try @least).conflict }
 
 // The height that the cell is laid at.
 pub fn Demands.height(self) -> Int {
   // A part that no drain reaches lies at the lowest level that can be built.
-  bare = max(@least?.height else 0, lowest_level * microns_per_mm)
+  bare = max(@ground, lowest_level * microns_per_mm)
   wanted = @shedding?.height else bare
   min(wanted, @most?.height else wanted)
 }
@@ -64,6 +65,7 @@ pub fn find_demands(mesh: Mesh, causes: Causes, least: Slope, grounds: [Ground])
     least: footings[cell],
     most: most[cell],
     shedding: shedding[cell],
+    ground: grounds[cell].floor,
   })
 
   spec heights = demands.map(it => it.height())

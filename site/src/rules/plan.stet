@@ -36,6 +36,8 @@ pub data Job is Json {
   // The level line round the walls that marks are measured down from. Zero is this far below it.
   line_mm: LineHeight = 1000,
   least_bed_mm: LeastBed = 0,
+  // Whether the slab is cut to leave that bed, even where the floor could be raised instead.
+  is_slab_cut: Bool = false,
 }
 
 // The least that there has to be between the slab and the top of the tile, in micrometres.

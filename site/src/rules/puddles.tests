@@ -4,7 +4,7 @@ import random
 import ./arranging { moved }
 import ./fixture { Kind }
 import ./plan { Plan, Slopes }
-import ./samples { at, crowded_plan, drain, plan_of, rect, thing, with_slopes }
+import ./samples { at, crowded_plan, drain, plan_of, rect, roughened, thing, with_slopes }
 
 // A link in one direction. `over` has the cells that it passes.
 data Way { from: Size, to: Size, length: Int, over: List<Size> }
@@ -52,13 +52,29 @@ fn needed_over(floor: Floor, ways: [Way], least: [Int]) -> List<Int?> {
   }
 }
 
+// How high each cell has to be for its fixed height, and for as much of its bed as the pins allow.
+fn asked_of(floor: Floor, ways: [Way]) -> List<Int> {
+  Surface { anchors, slab, mesh, .. } = floor.surface
+  upside_down = eased(floor, ways, anchors.map(it => if it is some(pin) and pin.is_exact() {
+    -pin.height()
+  } else {
+    -1_000_000
+  }))
+
+  build_up = (floor.plan.job.tile_mm + floor.plan.job.least_bed_mm) * 1000
+  List.filled_by(slab.size, cell => {
+    bed = if mesh.quarters[cell] > 0 { min(slab[cell] + build_up, -upside_down[cell]) } else { 0 }
+    max(bed, anchors[cell]?.height() else 30_000)
+  })
+}
+
 // The most by which the floor is higher at one cell than a floor that need only drain that cell.
 // If it has no puddles but where it's cut off, no floor that drains as much can be any lower.
 fn excess_of(plan: Plan) -> Int {
   floor = Floor(plan)
   if floor.steep.any(it => it is not none) { return 0 }
   (heights, ways) = (floor.surface.heights, ways_of(floor))
-  var least = eased(floor, ways, floor.surface.anchors.map(it => it?.height() else 30_000))
+  var least = eased(floor, ways, asked_of(floor, ways))
   var excess = 0
   for cell, needed in needed_over(floor, ways, least) {
     excess = max(excess, heights[cell] - (needed else continue))
@@ -116,6 +132,15 @@ test "at any slopes, the excess is no more than the least fall across one cell" 
 ) {
   set_time_limit(120s)
   expect excess_of(narrows(seed, slopes)) <= 141 * slopes.least
+}
+
+test "on a rough slab, the floor rises just enough to leave the least bed and still drain" (
+  seed: u32,
+) {
+  set_time_limit(120s)
+  for plan in [narrows(seed, usual), crowded_plan(seed)] {
+    expect excess_of(roughened(seed, plan)) <= 141 * plan.slopes.least
+  }
 }
 
 // Another floor could leave the hump's far side level, and so drain what's behind it from lower

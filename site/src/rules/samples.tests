@@ -199,6 +199,9 @@ pub fn on_slab(readings: [(Coordinate, Int)], least_bed: LeastBed, take plan: Pl
   plan
 }
 
+// The slab has a ridge at +40 that's 3 m from the west wall, and the least bed is 25 mm.
+pub fn on_ridge(plan: Plan) -> Plan { on_slab([(20, 1000), (30, 960), (40, 1000)], 25, plan) }
+
 // A few uneven rows and columns over the first 3 m, with some blanks.
 pub fn rough_survey(seed: u32) -> Survey {
   var rng = random.new(u64(seed) + 1)
@@ -217,6 +220,18 @@ pub fn rough_survey(seed: u32) -> Survey {
   }))
 
   survey_of(lines[0], lines[1], levels)
+}
+
+// The plan on a rough slab, which as a rule is too high for its least bed somewhere.
+pub fn roughened(seed: u32, take plan: Plan) -> Plan {
+  plan.survey = rough_survey(seed)
+  plan.job.least_bed_mm = [0, 15, 30, 100][seed / 7 % 4]
+  plan
+}
+
+pub fn with_slab_cut(take plan: Plan) -> Plan {
+  plan.job.is_slab_cut = true
+  plan
 }
 
 // The distance over the floor from one cell to every other, by Dijkstra's method.

@@ -1,8 +1,11 @@
 // Builds the sloping surface. It's laid as low as it can be while falling to a drain everywhere,
-// and then held within the steepest slope of every fixed height.
+// and then held within the steepest slope of every fixed height. Where that leaves less than the
+// least bed, it's raised.
 import ./anchor { Anchor, anchor_at, microns_per_mm }
 import ./blame { Causes, are_real, is_ramped }
 import ./conflict { Conflict, slope_of, steeper }
+import ./caps { cap_round, cap_ways, first_caps, is_no_steeper, overshoots }
+import ./covers { Cover, find_covers }
 import ./crests { crests_in_the_way, has_no_hollows }
 import ./demands {
   Demands, find_demands, is_ground_of, is_highest, is_lowest_shedding, respects, sheds_if_it_can,
@@ -11,7 +14,7 @@ import ./fixture { lowest_level }
 import ./footings { Footing, is_needed }
 import ./groundwork { Groundwork, lay_groundwork }
 import ./mesh { Mesh }
-import ./plan { Plan, Slopes }
+import ./plan { Job, Plan, Slopes }
 import ./slab { slab_heights }
 import ./spread { Ground }
 
@@ -27,6 +30,8 @@ pub type Surface {
   // Both are in micrometres above zero.
   pub readonly heights: List<Int>,
   pub readonly slab: List<Int>,
+  // It's none unless some of the floor was short of its bed, and has been raised if it could be.
+  pub readonly covers: List<Cover>?,
 }
   claim @anchors.size == @mesh.size() and @demands.size == @mesh.size()
   claim @heights.size == @mesh.size() and @footings.size == @mesh.size()
@@ -62,17 +67,89 @@ pub fn Surface.new(plan: Plan, mesh: Mesh) -> Surface {
   proved require mesh.is_for(plan)
   claim is_surface_of(plan, result)
 
-  (slopes, limit) = (plan.slopes, plan.slopes.most)
-  anchors = List.filled_by(mesh.size(), cell => anchor_at(plan, plan.room.point_of(cell)))
+  // Whatever the slab, the floor is no steeper than it would be with none. If the slab is to be cut
+  // instead, no height changes at all.
+  spec without_slab = lay_plain(mesh, anchors_in(plan), plan.slopes)
+  claim is_no_steeper(without_slab, result.heights)
+  claim if plan.job.is_slab_cut { result.heights == without_slab.heights }
+
   slab = slab_heights(plan.room, plan.survey)
-  Groundwork { footings, floors, strains: at_drains } = lay_groundwork(mesh, anchors, limit)
-  var strains = copy at_drains
-  var grounds = List.filled_by(mesh.size(), cell => Ground {
+  needs = needs_of(plan.job, mesh, slab)
+  plain = lay_plain(mesh, anchors_in(plan), plan.slopes)
+  if every cell, need in needs { plain.heights[cell] >= need } { return Surface { ..plain, slab } }
+  Surface { ..raise(plain, needs), slab }
+}
+
+fn anchors_in(plan: Plan) -> List<Anchor?> {
+  List.filled_by(plan.room.cell_count(), cell => anchor_at(plan, plan.room.point_of(cell)))
+}
+
+// How high the least bed calls for each cell to be. It's 0 where it has no say.
+fn needs_of(job: Job, mesh: Mesh, slab: [Int]) -> List<Int> {
+  List.filled_by(mesh.size(), cell => if job.is_slab_cut or mesh.quarters[cell] == 0 {
+    0
+  } else {
+    slab[cell] + job.build_up()
+  })
+}
+
+// The floor as it's laid when the slab is nowhere in its way.
+fn lay_plain(mesh: Mesh, anchors: [Anchor?], slopes: Slopes) -> Surface {
+  proved require anchors.size == mesh.size()
+
+  Groundwork { footings, floors, strains } = lay_groundwork(mesh, anchors, slopes.most)
+  grounds = List.filled_by(mesh.size(), cell => Ground {
     floor: floors[cell],
     hump: floors[cell],
     is_barred: anchors[cell]?.grip == :outlet,
     is_closed: mesh.is_pinched(cell),
   })
+
+  settle(mesh, slopes, anchors, footings, strains, grounds)
+}
+
+// Lays the floor again over the humps that the slab makes. Where heights conflict, clearing a hump
+// may lift a ramp or steepen it. Then the hump is kept lower, and the floor is laid once more.
+fn raise(plain: Surface, needs: [Int]) -> Surface {
+  proved require needs.size == plain.mesh.size()
+  claim is_no_steeper(plain, result.heights)
+
+  Surface { mesh, slopes, anchors, footings, strains, .. } = plain
+  var caps = first_caps(plain), reach = 1
+  loop {
+    covers = find_covers(plain, caps, needs)
+    grounds = List.filled_by(mesh.size(), cell => {
+      (was, height) = (plain.grounds[cell], covers[cell].height)
+      hump = if height > plain.heights[cell] { max(was.hump, height) } else { was.hump }
+      Ground { ..was, floor: max(was.floor, height), hump }
+    })
+
+    raised = settle(mesh, slopes, anchors, footings, strains, grounds)
+    too_high = overshoots(plain, raised)
+    if too_high.is_empty() { return Surface { ..raised, covers } }
+
+    before = copy caps
+    cap_ways(plain, edit caps, too_high)
+
+    // Very rarely that's no help. At worst this comes to cap every cell, which is the plain floor.
+    if caps == before {
+      cap_round(plain, edit caps, too_high[0], reach)
+      reach *= 2
+    }
+  }
+}
+
+// Lays the floor over this ground, on a slab that's at zero.
+fn settle(
+  mesh: Mesh,
+  slopes: Slopes,
+  anchors: [Anchor?],
+  footings: [Footing?],
+  first_strains: [Conflict?],
+  take grounds: List<Ground>,
+) -> Surface {
+  limit = slopes.most
+  var strains: List<Conflict?> = first_strains
 
   // If water would have to jump a crest, the floor is laid again with the ground behind it raised.
   // If going round a drain has left a link too steep, its lower end is lifted. Each pass only
@@ -81,7 +158,7 @@ pub fn Surface.new(plan: Plan, mesh: Mesh) -> Surface {
     invariant are_real(mesh, Causes { anchors, footings, strains, limit })
     invariant is_ground_of(Causes { anchors, footings, strains, limit }, grounds)
     invariant every cell, ground in grounds { ground.is_closed == mesh.is_pinched(cell) }
-    invariant every cell, it in at_drains { slope_of(strains[cell]) >= slope_of(it) }
+    invariant every cell, it in first_strains { slope_of(strains[cell]) >= slope_of(it) }
 
     causes = Causes { anchors, footings, strains, limit }
     demands = find_demands(mesh, causes, slopes.least, grounds)
@@ -89,7 +166,19 @@ pub fn Surface.new(plan: Plan, mesh: Mesh) -> Surface {
     crests = crests_in_the_way(mesh, causes, grounds, heights, slopes.least)
     lifts = causes.lifts(mesh, heights)
     if crests.is_empty() and lifts.is_empty() {
-      return Surface { mesh, slopes, anchors, footings, strains, grounds, demands, heights, slab }
+      slab = List.filled(mesh.size(), 0)
+      return Surface {
+        mesh,
+        slopes,
+        anchors,
+        footings,
+        strains,
+        grounds,
+        demands,
+        heights,
+        slab,
+        covers: none,
+      }
     }
 
     found = crests.map(crest => (crest, causes.strain_at(mesh, heights, crest)))
