@@ -9,6 +9,7 @@
   --puddle: #1565c0;
   --steep: #d0341b;
   --step: #a15c00;
+  --thin: #7b2fbe;
 }
 
 /* The tables hold short figures, so their rows are closer than usual and their columns share the width. */

@@ -7,9 +7,10 @@ import ./rules/plan { Slopes }
 import ./rules/puddles { Puddle }
 import ./rules/steep_ground { Steep }
 import ./rules/steps { Step }
-import ./words { area_text, fine_mm, percent }
+import ./rules/thin { Thin }
+import ./words { area_text, cut_text, fine_mm, percent, place_text }
 
-pub type Fault = puddle | steep | step
+pub type Fault = puddle | steep | step | thin
 
 // `subject` is the id of the fixture that's most worth changing.
 pub data Advice { fault: Fault, title: Text, reason: Text, remedy: Text, subject: u32? }
@@ -19,6 +20,7 @@ pub fn advice_on(finding: Finding, slopes: Slopes) -> Advice {
     :puddle(puddle) => on_puddle(puddle, slopes)
     :steep(steep) => on_steep(steep, slopes)
     :step(step) => on_step(step, slopes)
+    :thin(thin) => on_thin(thin)
   }
 }
 
@@ -109,5 +111,20 @@ fn on_step(step: Step, slopes: Slopes) -> Advice {
     reason: "The door is fixed at +{step.door.level} mm, but the floor has to be at +{arrival} there, {why}.",
     remedy,
     subject,
+  }
+}
+
+fn on_thin(thin: Thin) -> Advice {
+  litres = if thin.litres == 1 { "1 litre" } else { "{thin.litres.with_commas()} litres" }
+  Advice {
+    fault: :thin,
+    title: "Bed too thin",
+    reason: "There's less than the least bed over {area_text(thin.area)}, with {litres} of slab to cut out. "
+      + "The deepest cut is {cut_text(thin.deepest)}, at {place_text(thin.place)}.",
+    remedy: match thin.holder {
+      some(it) => "{with_level(it)} holds the floor down there. Cut the slab back, or raise {it.name}."
+      none => "Cut the slab back before the bed is laid."
+    },
+    subject: thin.holder?.id,
   }
 }

@@ -30,7 +30,7 @@ fn trouble_of(finding: Finding) -> (u32, Int)? {
   match finding {
     :step(step) => (step.door.id, step.door.level * 1000 + step.rise)
     :puddle(puddle) => puddle.hold.map(it => (it.holder.id, it.needed))
-    :steep(_) => none
+    :steep(_) | :thin(_) => none
   }
 }
 

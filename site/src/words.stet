@@ -1,5 +1,7 @@
 // How the page writes its numbers, and says why something can't be done.
+import ./rules/anchor { microns_per_mm }
 import ./rules/findings { to_mm }
+import ./rules/grid { Point }
 import ./rules/plan { Refusal, most_fixtures }
 import ./rules/quantities { quarters_per_square_metre }
 
@@ -12,6 +14,16 @@ pub fn percent(slope: Int) -> Text { "{Tenths.units(slope)}%" }
 
 // A height above the slab, from micrometres.
 pub fn height_text(microns: Int) -> Text { "+{to_mm(microns)} mm" }
+
+// A cut is rounded up, so that it's always deep enough.
+pub fn cut_text(microns: Int) -> Text { "{microns.ceil_div(microns_per_mm)} mm" }
+
+// It reads on from "at".
+pub fn place_text(point: Point) -> Text {
+  across = if point.x == 0 { "the west wall" } else { "{metres(point.x)} from the west wall" }
+  down = if point.y == 0 { "by the north wall" } else { "{metres(point.y)} from the north wall" }
+  "{across}, {down}"
+}
 
 // A step is rounded up to a tenth of a millimetre, so that it never reads as one that's allowed.
 pub fn fine_mm(microns: Int) -> Text {
@@ -40,3 +52,5 @@ pub fn refusal_text(refusal: Refusal) -> Text {
 expect (metres(25), percent(10), height_text(71_500)) == ("2.5 m", "1.0%", "+72 mm")
 expect [0, 1, 12, 840].map(area_text) == ["0.0 m²", "under 0.01 m²", "0.03 m²", "2.1 m²"]
 expect [2001, 2400, 13_950].map(fine_mm) == ["2.1 mm", "2.4 mm", "14 mm"]
+expect [1, 7000, 7001].map(cut_text) == ["1 mm", "7 mm", "8 mm"]
+expect place_text(Point { x: 30, y: 0 }) == "3.0 m from the west wall, by the north wall"

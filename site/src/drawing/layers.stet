@@ -2,6 +2,7 @@
 import ../rules/anchor { microns_per_mm }
 import ../rules/floor { Floor }
 import ../rules/grid { Point, Rect }
+import ../rules/thin { cuts_in }
 import ./outline { Outline, Spot, outline, partition, region }
 import ./ridges { heading, inner_ridges }
 
@@ -14,6 +15,7 @@ pub data Layers {
   catchments: List<Catchment>,
   puddles: Outline,
   steep: Outline,
+  thin: Outline,
   contour_interval: Int,
   contours: List<Contour>,
   ridges: Text,
@@ -37,6 +39,7 @@ pub fn layers_of(floor: Floor) -> Layers {
     catchments,
     puddles: parts[drains.size],
     steep: region(mesh, floor.steep.map(it => it is not none)),
+    thin: region(mesh, cuts_in(floor).map(it => it > 0)),
     contour_interval: interval,
     contours: contours(floor, lowest, highest, interval),
     arrows: arrows(floor),

@@ -4,7 +4,7 @@ import ../rules/findings { Finding }
 import ../rules/fixture { Fixture }
 import ../rules/floor { Floor }
 import ../rules/grid { Point }
-import ../words { fine_mm, percent }
+import ../words { cut_text, fine_mm, percent }
 import ./frame { Frame }
 import ./layers { middle_of, spot_of }
 import ./outline { Spot }
@@ -45,6 +45,7 @@ fn summary_of(finding: Finding) -> (Fault, Text, Spot) {
       spot_of(steep.from).toward(spot_of(steep.to), 0.5),
     )
     :step(step) => (:step, "{fine_mm(step.rise)} step", middle_of(step.door.rect))
+    :thin(thin) => (:thin, "cut {cut_text(thin.deepest)}", spot_of(thin.place))
   }
 }
 

@@ -9,12 +9,13 @@ import ./puddles { Puddle, puddles_on }
 import ./quantities { area_ending_at }
 import ./steep_ground { Steep, is_unavoidable, reports, steep_areas }
 import ./steps { Step, is_true_size, rise_at, step_at }
+import ./thin { Thin, thin_patches }
 
 // A lip of this height is no more than may be found between two tiles.
 pub const allowed_lip_mm = 2
 
 // Areas are in quarters of a cell, of which there are 400 to the square metre.
-pub type Finding = puddle(Puddle) | steep(Steep) | step(Step)
+pub type Finding = puddle(Puddle) | steep(Steep) | step(Step) | thin(Thin)
 
 pub fn findings_of(floor: Floor) -> List<Finding> {
   // Wherever the floor is too steep, a finding names the heights to blame, and a slope that's at
@@ -54,6 +55,8 @@ pub fn findings_of(floor: Floor) -> List<Finding> {
     step = step_at(floor, door) else continue
     if step.rise > allowed_lip_mm * microns_per_mm { findings.push(:step(step)) }
   }
+
+  for thin in thin_patches(floor) { findings.push(:thin(thin)) }
 
   prove every mark in floor.steep {
     if mark is some(conflict) {

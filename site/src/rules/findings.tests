@@ -130,6 +130,7 @@ fn expect_all_accounted_for(floor: Floor) {
           it.cause.level > it.door.level
         }
       }
+      :thin(_) => panic("a slab at zero is never in the way")
     }
   }
 

@@ -90,5 +90,6 @@ fn size_of(finding: Finding, limit: Int) -> (Int, Int) {
     :puddle(puddle) => (puddle.area, puddle.hold.map(it => to_mm(it.needed - it.height)) else 0)
     :steep(steep) => (steep.area, steep.high.level - steep.low.level - to_mm(limit * steep.run))
     :step(step) => (0, to_mm(step.rise))
+    :thin(thin) => (thin.area, to_mm(thin.deepest))
   }
 }

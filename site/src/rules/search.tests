@@ -1,5 +1,5 @@
 import ../examples { Example }
-import ./samples { corridor_to_pool, drain, plan_of, rect, thing }
+import ./samples { corridor_to_pool, drain, on_slab, plan_of, rect, thing }
 
 fn searched(plan: Plan) -> Plan {
   var search = Search(Floor(plan))
@@ -26,4 +26,11 @@ test "every example that has drains can be put right by moving them" {
   set_time_limit(120s)
   example = each(Example.hall, Example.gallery, Example.rotunda)
   expect findings_of(Floor(searched(example.plan()))) == []
+}
+
+test "a drain is moved off a high spot, where it would leave the bed too thin" {
+  plan = on_slab([(0, 960), (20, 1000)], 20, plan_of(40, 10, [drain(3, 5)]))
+  best = searched(plan)
+  expect findings_of(Floor(plan)) is [:thin(_)]
+  expect findings_of(Floor(best)) == [] and best.survey == plan.survey
 }

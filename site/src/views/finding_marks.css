@@ -4,6 +4,7 @@
 .tag-puddle rect { fill: var(--puddle) }
 .tag-steep rect { fill: var(--steep) }
 .tag-step rect { fill: var(--step) }
+.tag-thin rect { fill: var(--thin) }
 
 .lip { stroke: var(--step); stroke-width: calc(var(--unit) * 0.8) }
 .span { stroke: #7d1505; stroke-width: calc(var(--unit) * 0.3) }

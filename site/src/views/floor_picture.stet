@@ -21,6 +21,10 @@ pub view Ground(frame: Frame, shows_arrows: Bool = true) {
       <rect class="ripple-ground" width={@stripe * 2.0} height={@stripe}/>
       <path class="ripple-line" d="M0 .5q.5 -.45 1 0t1 0" transform="scale({@stripe})"/>
     </pattern>
+    <pattern id="chippings" width={@stripe} height={@stripe} patternUnits="userSpaceOnUse">
+      <rect class="chip-ground" width={@stripe} height={@stripe}/>
+      <circle class="chip" cx={@stripe / 2.0} cy={@stripe / 2.0} r={@stripe * 0.2}/>
+    </pattern>
   </defs>
   <rect class="slab" width={frame.room.width} height={frame.room.depth}/>
   for catchment in @layers.catchments {
@@ -37,12 +41,14 @@ pub view Ground(frame: Frame, shows_arrows: Bool = true) {
   </g>
   <path class="puddle" d={@layers.puddles.area} fill="url(#ripples)"/>
   <path class="steep" d={@layers.steep.area} fill="url(#hatching)"/>
+  <path class="thin" d={@layers.thin.area} fill="url(#chippings)"/>
   for contour in @layers.contours { <path class="contour" d={contour.outline.edge}/> }
 
   if shows_arrows { <path class="arrows" d={@layers.arrows}/> }
   <path class="ridges" d={@layers.ridges}/>
   <path class="puddle-edge" d={@layers.puddles.edge}/>
   <path class="steep-edge" d={@layers.steep.edge}/>
+  <path class="thin-edge" d={@layers.thin.edge}/>
 }
 
 // The walls, with a tick and a number at each metre.

@@ -22,4 +22,9 @@ li { display: flex; align-items: center; gap: 0.4rem; margin: 0 }
   border: 1.5px solid var(--steep);
 }
 
+.dotted {
+  background: radial-gradient(var(--thin) 1.2px, #eadcf8 1.6px) 0 0 / 5px 5px;
+  border: 1.5px solid var(--thin);
+}
+
 .reading { max-width: none; margin: 0; padding-inline: 1rem; font-size: 0.85rem; font-variant-numeric: tabular-nums; text-align: center }

@@ -9,6 +9,7 @@ pub view Legend() {
     <li><span class="key contour"></span>"Contour, every {editor.layers.contour_interval} mm"</li>
     <li><span class="key wet"></span>"Puddle, and the floor that feeds it"</li>
     <li><span class="key hatched"></span>"Steeper than {percent(editor.plan.slopes.most)}"</li>
+    <li><span class="key dotted"></span>"Slab to cut"</li>
     <li>"Heights are in mm above the slab"</li>
   </ul>
 }

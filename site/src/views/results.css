@@ -25,6 +25,7 @@
 .finding-puddle .number-badge, .swatch.wet { background: var(--puddle) }
 .finding-steep .number-badge { background: var(--steep) }
 .finding-step .number-badge { background: var(--step) }
+.finding-thin .number-badge { background: var(--thin) }
 
 .swatch {
   display: inline-block;

@@ -1,10 +1,10 @@
 import test_tabs { css }
-import ../pages { open_with }
-import ../rules/fixture { Fixture }
-import ../rules/plan { Slopes }
+import ../pages { enter, open_with }
+import ../rules/fixture { Fixture, Level }
+import ../rules/plan { Plan, Slopes }
 import ../rules/samples {
-  corridor, corridor_to_door, corridor_to_pool, drain, passage, plan_of, sauna, rect, slight_step,
-  thing, touching, with_slopes,
+  corridor, corridor_to_door, corridor_to_pool, drain, exit_corridor, on_ridge, on_slab, passage,
+  plan_of, sauna, rect, slight_step, thing, touching, with_slab_cut, with_slopes,
 }
 
 with test_tabs
@@ -128,4 +128,46 @@ test "an empty room asks for a drain" {
 test "a room with no floor isn't praised" {
   tab = open_with(plan_of(40, 20, [thing(:pool, rect(0, 0, 40, 20))]))
   expect tab.is_visible("There's no floor left to lay")
+}
+
+test "slab that's to be cut is marked, and measured" {
+  tab = open_with(with_slab_cut(on_ridge(exit_corridor())))
+  expect tab.texts(css(".findings strong")) == ["Bed too thin"]
+  expect tab.texts(css(".reason")) == [
+    "There's less than the least bed over 0.8 m², with 3 litres of slab to cut out. The deepest cut is 7 mm, at 3.0 m from the west wall, 1.0 m from the north wall.",
+  ]
+  expect tab.texts(css(".remedy")) == ["Cut the slab back before the bed is laid."]
+  expect tab.texts(css(".totals dd")) == ["12.0 m²", "619 litres", "25–88 mm"]
+  expect tab.texts(css(".tag")) == ["1 · cut 7 mm"]
+  expect (tab.attribute(css("path.thin"), "d") else "").contains("M28 5h3v1h-3z")
+}
+
+fn bedded_channel(level: Level) -> Plan {
+  on_slab([], 40, plan_of(60, 20, [thing(:channel, rect(0, 0, 0, 20), level)]))
+}
+
+test "a thin bed names the fixed height that holds the floor down" {
+  tab = open_with(bedded_channel(40))
+  expect tab.texts(css(".reason")) == [
+    "There's less than the least bed over 0.9 m², with 6 litres of slab to cut out. The deepest cut is 12 mm, at the west wall, 1.0 m from the north wall.",
+  ]
+  expect tab.texts(css(".remedy")) == [
+    "Channel (+40) holds the floor down there. Cut the slab back, or raise Channel. Select Channel",
+  ]
+  expect tab.is_visible("772 litres")
+  tab.click("Select Channel")
+  enter(tab, "Grate height", "52")
+  expect tab.count(css(".findings li")) == 0 and tab.is_visible("840 litres")
+  expect tab.attribute(css("path.thin"), "d") == ""
+}
+
+test "a slab that's too high under a ramp leaves the ramp's own finding as it was" {
+  plan = exit_corridor(20, is_flush: true)
+  ramp = open_with(plan).texts(css(".findings li"))
+  tab = open_with(on_slab([(0, 950)], 20, plan))
+  expect tab.texts(css(".findings strong")) == ["Too steep over 4.0 m²", "Bed too thin"]
+  expect tab.texts(css(".findings li"))[..1] == ramp
+  expect tab.texts(css(".reason"))[1]
+    == "There's less than the least bed over 2.7 m², with 59 litres of slab to cut out. The deepest cut is 42 mm, at the west wall, 1.0 m from the north wall."
+  expect tab.texts(css(".totals dd")) == ["4.0 m²", "91 litres", "20–38 mm"]
 }
