@@ -42,7 +42,7 @@ fn on_puddle(puddle: Puddle, slopes: Slopes) -> Advice {
   }
 
   needed = hold.needed.ceil_div(microns_per_mm)
-  (remedy, subject) = if hold.is_at_edge {
+  (remedy, subject) = if hold.is_at_edge or hold.holdup is :slab(_) {
     remedy_for(hold.holdup, hold.drain, hold.holder, :puddle)
   } else {
     ("Leave more room between the least slope and the limit.", none)
@@ -60,6 +60,9 @@ fn on_puddle(puddle: Puddle, slopes: Slopes) -> Advice {
 
 fn fall_text(holdup: Holdup, drain: Fixture, slopes: Slopes) -> Text {
   match holdup {
+    :slab(hump) if hump.is_behind =>
+      "fall {percent(slopes.least)} over the hump that the slab makes at {place_text(hump.place)}"
+    :slab(hump) => "leave the least bed over the slab at {place_text(hump.place)}"
     :hump(maker) => "fall {percent(slopes.least)} over the hump that {with_level(maker)} makes"
     :drain(_) => "fall {percent(slopes.least)} to {drain.name}"
   }
@@ -70,6 +73,9 @@ fn fall_text(holdup: Holdup, drain: Fixture, slopes: Slopes) -> Text {
 fn remedy_for(holdup: Holdup, drain: Fixture, edge: Fixture, fault: Fault) -> (Text, u32?) {
   between = "a drain between the hump and the {fault.name}"
   match holdup {
+    :slab(hump) if not hump.is_behind and edge.holds(hump.place) =>
+      ("Cut the slab back there.", none)
+    :slab(_) => ("Cut the slab back there, or put {between}.", none)
     :hump(maker) if maker.id == edge.id => ("Put {between}.", maker.id)
     :hump(maker) => ("Lower {maker.name}, or put {between}.", maker.id)
     :drain(true) => ("Bring a drain closer, or set it lower.", drain.id)
@@ -122,7 +128,8 @@ fn on_thin(thin: Thin) -> Advice {
     reason: "There's less than the least bed over {area_text(thin.area)}, with {litres} of slab to cut out. "
       + "The deepest cut is {cut_text(thin.deepest)}, at {place_text(thin.place)}.",
     remedy: match thin.holder {
-      some(it) => "{with_level(it)} holds the floor down there. Cut the slab back, or raise {it.name}."
+      some(it) =>
+        "{with_level(it)} holds the floor down there. Cut the slab back, or raise {it.name}."
       none => "Cut the slab back before the bed is laid."
     },
     subject: thin.holder?.id,

@@ -2,7 +2,9 @@ import ./rules/findings { findings_of }
 import ./rules/floor { Floor }
 import ./rules/fixture { Fixture, Level }
 import ./rules/plan { Plan }
-import ./rules/samples { corridor, crowded_plan, drain, plan_of, rect, thing }
+import ./rules/samples {
+  corridor, crowded_plan, drain, on_ridge, on_slab, plan_of, rect, roughened, thing, with_slab_cut,
+}
 
 // The number that comes straight after these words.
 fn figure_after(text: Str, words: Str) -> F64 {
@@ -74,6 +76,53 @@ test "whatever the tiler is told to lower, lowering it helps" (seed: u32) {
   set_time_limit(120s)
   plan = crowded_plan(seed)
   for finding in findings_of(Floor(plan)) { expect_lowering_helps(plan, finding) }
+}
+
+test "it helps on a rough slab too" (seed: u32) {
+  set_time_limit(120s)
+  plan = roughened(seed, crowded_plan(seed))
+  for finding in findings_of(Floor(plan)) { expect_lowering_helps(plan, finding) }
+}
+
+test "a drain isn't to be lowered where the least bed would keep the step as high" {
+  // The last two have exactly their least bed, so the floor wasn't raised for it.
+  seed = u32(each(231, 3_443_932_687, 8830, 14_395))
+  plan = roughened(seed, crowded_plan(seed))
+  for finding in findings_of(Floor(plan)) { expect_lowering_helps(plan, finding) }
+}
+
+test "a step is blamed on the slab just when the slab makes it higher" (seed: u32) {
+  set_time_limit(120s)
+  plan = roughened(seed, crowded_plan(seed))
+  (floor, plain) = (Floor(plan), Floor(with_slab_cut(plan)))
+  for finding in findings_of(floor) {
+    :step(step) = finding else continue
+    is_higher = step.door.rect.points().all(it => plain.height_at(it) < floor.height_at(step.place))
+    expect advice_on(finding, plan.slopes).reason.contains("the slab") == is_higher
+
+    // The floor really has been raised at the place that's given.
+    if step.holdup is some(:slab(hump)) {
+      expect floor.height_at(hump.place) > plain.height_at(hump.place)
+    }
+  }
+}
+
+test "a door with a high slab right under it needs that cut back, even with no drain" {
+  door = thing(:door, rect(40, 0, 0, 20), 80)
+  plan = on_slab([(38, 1000), (40, 925)], 0, each(corridor([door]), plan_of(40, 20, [door])))
+  steps =
+    findings_of(Floor(plan)).filter(it => it is :step(_)).map(it => advice_on(it, plan.slopes))
+  expect steps.map(it => (it.reason, it.remedy)) == [
+    (
+      "The door is fixed at +80 mm, but the floor has to be at +87 mm there, to leave the least bed over the slab at 4.0 m from the west wall, 1.0 m from the north wall.",
+      "Cut the slab back there.",
+    ),
+  ]
+}
+
+test "a hump in the slab isn't blamed for a step that's in front of it" {
+  plan = on_ridge(corridor([thing(:door, rect(20, 0, 2, 0), 50)]))
+  expect remedies(plan) == ["Bring a drain closer, or set it lower."]
 }
 
 fn remedies(plan: Plan) -> List<Text> {

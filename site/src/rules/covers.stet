@@ -1,11 +1,15 @@
 // Works out how far the floor has to rise to leave the least bed over the slab, where it can.
 import ./caps { Cap }
+import ./demands { Demands }
 import ./spread { Ground, spread }
 import ./surface { Surface }
 
 // The cell can't be under `height`, because of the slab at the cell `hump`. `holder` is the cell of
-// the fixed height that limits how far it can rise, if there's one in reach.
-pub data Cover { height: Int, hump: Size, holder: Size? }
+// the fixed height that limits how far it can rise, if there's one in reach. `plain` is what would
+// be asked of it with no slab in the way.
+pub data Cover { height: Int, hump: Size, holder: Size?, plain: Demands }
+
+pub fn Cover.is_raised(self) -> Bool { @height > @plain.height() }
 
 // `plain` is the floor as it would be on any slab, and `needs` is how high the least bed calls for
 // it to be.
@@ -29,6 +33,6 @@ pub fn find_covers(plain: Surface, caps: [Cap?], needs: [Int]) -> List<Cover> {
   List.filled_by(mesh.size(), cell => {
     drop = drops[cell] else panic("every cell is a seed")
     holder = if ceilings[cell] is some(it) { caps[it.source]?.holder } else { none }
-    Cover { height: top - drop.height, hump: drop.source, holder }
+    Cover { height: top - drop.height, hump: drop.source, holder, plain: plain.demands[cell] }
   })
 }

@@ -5,7 +5,7 @@ import ./quantities { areas_of }
 import ./plan { Plan, Slopes }
 import ./samples {
   Piece, at, corridor, corridor_to_pool, crowded_plan, drain, generated_plan, is_by_pinch,
-  pinched_plan, plan_of, rect, surface_of, thing, touching,
+  pinched_plan, plan_of, rect, roughened, surface_of, thing, touching,
 }
 
 // The drain that water reaches from each of these steps along the middle of a room.
@@ -160,7 +160,7 @@ fn spill_heights(surface: Surface) -> List<Int?> {
 
 test "if the room were flooded, no water would be left on a cell that's said to drain" (seed: u32) {
   set_time_limit(120s)
-  for plan in [crowded_plan(seed), pinched_plan(seed)] {
+  for plan in [crowded_plan(seed), pinched_plan(seed), roughened(seed, crowded_plan(seed))] {
     floor = Floor(plan)
     for cell, spill in spill_heights(floor.surface) {
       if floor.runoff.fates[cell] is :outlet(_) { expect spill == floor.surface.heights[cell] }
@@ -251,7 +251,8 @@ test "water only stands where it's cut off, or a fixed height holds the floor do
   seed: u32,
 ) {
   set_time_limit(120s)
-  for plan in [generated_plan(pieces, slopes), crowded_plan(seed), pinched_plan(seed)] {
+  rough = roughened(seed, crowded_plan(seed))
+  for plan in [generated_plan(pieces, slopes), crowded_plan(seed), pinched_plan(seed), rough] {
     floor = Floor(plan)
     (surface, has_way) = (floor.surface, cells_with_a_way_out(floor))
     for cell, fate in floor.runoff.fates {

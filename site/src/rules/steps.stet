@@ -3,11 +3,11 @@ import ./anchor { microns_per_mm }
 import ./fixture { Fixture }
 import ./floor { Floor }
 import ./grid { Point }
-import ./holdups { Holdup, holdup_at }
+import ./holdups { Holdup, holdup_at, slab_hump_at }
 
 // The floor arrives at `place` `rise` micrometres above the door. If that's for the fall, `cause`
 // is the drain that it falls to, and it has a holdup. Otherwise it's something high that's close
-// by.
+// by, unless the holdup is the slab.
 pub data Step { door: Fixture, place: Point, rise: Int, cause: Fixture, holdup: Holdup? }
 
 // The highest step across a door, or none if the floor is level with it all the way across.
@@ -28,15 +28,16 @@ pub fn step_at(floor: Floor, door: Fixture) -> Step? {
 
   demands = floor.surface.demands[floor.plan.room.cell_at(place)]
   least = demands.least else panic("a door makes a demand on its own cells")
+  worst = door.rect.points()
+    .filter(it => floor.height_at(it) == height)
+    .map(it => floor.plan.room.cell_at(it))
   if height > least.height and demands.shedding is some(fall) {
     cause = floor.source_at(fall.source)
-    worst = door.rect.points()
-      .filter(it => floor.height_at(it) == height)
-      .map(it => floor.plan.room.cell_at(it))
     return Step { door, place, rise, cause, holdup: holdup_at(floor, worst, height, cause) }
   }
 
-  Step { door, place, rise, cause: floor.source_at(least.source), holdup: none }
+  holdup = slab_hump_at(floor, worst, height).map(it => Holdup.slab(it))
+  Step { door, place, rise, cause: floor.source_at(least.source), holdup }
 }
 
 // It's at one of the plan's doors, and is the highest step that there is across that door.

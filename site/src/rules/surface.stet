@@ -120,7 +120,7 @@ fn raise(plain: Surface, needs: [Int]) -> Surface {
     covers = find_covers(plain, caps, needs)
     grounds = List.filled_by(mesh.size(), cell => {
       (was, height) = (plain.grounds[cell], covers[cell].height)
-      hump = if height > plain.heights[cell] { max(was.hump, height) } else { was.hump }
+      hump = if covers[cell].is_raised() { max(was.hump, height) } else { was.hump }
       Ground { ..was, floor: max(was.floor, height), hump }
     })
 

@@ -171,3 +171,24 @@ test "a slab that's too high under a ramp leaves the ramp's own finding as it wa
     == "There's less than the least bed over 2.7 m², with 59 litres of slab to cut out. The deepest cut is 42 mm, at the west wall, 1.0 m from the north wall."
   expect tab.texts(css(".totals dd")) == ["4.0 m²", "91 litres", "20–38 mm"]
 }
+
+test "a step that comes from a ridge in the slab gives its place, and spares the drain" {
+  tab = open_with(on_ridge(exit_corridor()))
+  expect tab.texts(css(".findings strong")) == ["Step of 5.7 mm at Exit"]
+  expect tab.texts(css(".reason")) == [
+    "The door is fixed at +100 mm, but the floor has to be at +105.7 mm there, to fall 1.0% over the hump that the slab makes at 3.0 m from the west wall, 1.1 m from the north wall.",
+  ]
+  expect tab.texts(css(".remedy"))
+    == ["Cut the slab back there, or put a drain between the hump and the step."]
+  expect tab.is_visible("654 litres")
+}
+
+test "so does a puddle behind that ridge" {
+  tab = open_with(on_ridge(exit_corridor(is_flush: true)))
+  expect tab.texts(css(".findings strong")) == ["Puddle by Exit"]
+  expect tab.texts(css(".reason")) == [
+    "Water from 0.5 m² collects here. To fall 1.0% over the hump that the slab makes at 3.0 m from the west wall, 1.1 m from the north wall, the floor would have to be at +106 mm, but Exit (+100) holds it down.",
+  ]
+  expect tab.texts(css(".remedy"))
+    == ["Cut the slab back there, or put a drain between the hump and the puddle."]
+}
