@@ -14,10 +14,12 @@ import ./views/plan_view { PlanView }
 import ./views/results { Catchments, FindingList, Totals }
 import ./views/settings { RoomSettings }
 import ./views/sheet { Sheet }
+import ./views/slab_view { SlabView }
 import ./views/toolbar { Toolbar }
 
 table Screen | title: Str {
   plan       | "Plan"
+  slab       | "Slab"
   model      | "3D"
   sheet      | "Setting-out sheet"
 }
@@ -39,8 +41,8 @@ var screen = Screen.plan
 var is_wet = false
 var listener = shortcuts.Listener()
 
-// The sheet doesn't show the selection, so a stray key mustn't remove it there.
-live commands = if @screen == :sheet {
+// The slab and the sheet don't show the selection, so a stray key mustn't remove it there.
+live commands = if @screen is :slab | :sheet {
   history_commands
 } else {
   history_commands + selection_commands
@@ -125,6 +127,8 @@ view Workspace() {
       if @screen == :model {
         <ModelTools/>
         <div class="picture"><ModelView/></div>
+      } else if @screen == :slab {
+        <SlabView/>
       } else {
         <Toolbar>
           <button class="small" aria-pressed={@is_wet} on.click={@is_wet = not @is_wet}>

@@ -152,7 +152,7 @@ test "the help opens, and its Escape doesn't reach the plan" {
 test "every screen fits a phone" {
   tab = open_tab("/")
   tab.resize(360, 740)
-  for screen in ["Plan", "3D", "Setting-out sheet"] {
+  for screen in ["Plan", "Slab", "3D", "Setting-out sheet"] {
     tab.click(screen)
     expect not tab.overflows_horizontally(css("html"))
   }

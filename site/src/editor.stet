@@ -11,6 +11,7 @@ import ./rules/floor { Floor }
 import ./rules/mesh { Mesh, solids_in }
 import ./rules/plan { Plan, Refusal }
 import ./rules/quantities { areas_of, mortar_for }
+import ./rules/survey { Survey, blank_survey }
 import ./words { refusal_text }
 
 live saved = storage.slot("plan", Example.hall.plan(), on.outside_change: take_outside_change())
@@ -30,6 +31,7 @@ pub live kept_plan = @saved.value
 pub live is_asking_to_replace = @incoming is not none
 pub live plan: Plan = @trial?.plan else @saved.value
 pub live selected: Fixture? = @plan.fixtures.first_where(it => it.id == @selected_id)
+pub live survey: Survey = @kept_plan.survey else blank_survey(@kept_plan.room)
 pub live trial_reason: Reason? = @trial?.reason
 pub live is_on_trial = @trial is not none
 pub live is_saved_plan_unreadable = @saved.is_unreadable
@@ -100,6 +102,11 @@ pub fn add(kind: Kind) {
   var added = @selected_id
   change((edit plan) => added = arranging.add_new(edit plan, kind))
   @selected_id = added
+}
+
+// A table that's just as it started is no survey at all.
+pub fn set_survey(next: Survey) {
+  change((edit plan) => plan.survey = if next == blank_survey(plan.room) { none } else { next })
 }
 
 pub fn remove_selected() {

@@ -1,9 +1,11 @@
 // How the page writes its numbers, and says why something can't be done.
 import ./rules/anchor { microns_per_mm }
 import ./rules/findings { to_mm }
-import ./rules/grid { Point }
+import ./rules/grid { Point, longest_side }
 import ./rules/plan { Refusal, most_fixtures }
 import ./rules/quantities { quarters_per_square_metre }
+import ./rules/survey { furthest_from_zero, most_lines }
+import ./rules/surveying { BadEntry }
 
 // Steps of the grid are tenths of a metre, and a slope is in tenths of a percent.
 pub type Tenths = Decimal(1)
@@ -47,6 +49,27 @@ pub fn refusal_text(refusal: Refusal) -> Text {
     :no_space(kind) => "There's no clear space for a new {kind.title.lower_ascii()}."
     :full => "A plan can hold {most_fixtures} things."
   }
+}
+
+pub fn bad_entry_text(bad: BadEntry, line_mm: Int) -> Text {
+  match bad {
+    :heading(axis, entry) => "{quoted(entry)} can't head a {axis.name}. It has to be from 0 to {metres(longest_side)}, in steps of 0.1."
+    :repeated(axis, entry) => "Two {axis.name}s can't both be headed {quoted(entry)}."
+    :too_many(axis, entry) =>
+      "There's no room for the {axis.name} headed {quoted(entry)}. A table can have {most_lines}."
+    :reading(place, entry) =>
+      "{quoted(entry)} can't be the reading at {place_text(place)}. It has to be from "
+        + "{line_mm - furthest_from_zero} to {line_mm + furthest_from_zero}, in whole millimetres."
+    :unheaded(row, entry) =>
+      "{quoted(entry)}, in the row at {metres(row)}, has no heading above it."
+    :no_table => "A table needs a line of headings, and then a line for each row."
+  }
+}
+
+// What's pasted by mistake may be a whole paragraph.
+fn quoted(entry: Str) -> Text {
+  if entry.is_empty() { return "A blank" }
+  if entry.size > 40 { "“{entry.first_bytes(40)}…”" } else { "“{entry}”" }
 }
 
 expect (metres(25), percent(10), height_text(71_500)) == ("2.5 m", "1.0%", "+72 mm")

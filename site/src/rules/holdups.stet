@@ -87,16 +87,17 @@ pub fn holdup_at(floor: Floor, cells: [Size], height: Int, drain: Fixture) -> Ho
 // Whether the least bed, here or on the water's way, would keep the cell as high as it is.
 fn rests_on_bed(floor: Floor, cell: Size, slack: Int) -> Bool {
   (surface, job) = (floor.surface, floor.plan.job)
-  not job.is_slab_cut and origin_of(surface, cell, slack, (it, least) => {
-    height = match surface.covers {
-      some(covers) => covers[it].height
-      none => surface.slab[it] + job.build_up()
-    }
+  not job.is_slab_cut
+    and origin_of(surface, cell, slack, (it, least) => {
+      height = match surface.covers {
+        some(covers) => covers[it].height
+        none => surface.slab[it] + job.build_up()
+      }
 
-    // No floor is under the lowest level anyway.
-    is_in_the_way = height >= least and height > lowest_level * microns_per_mm
-    if is_in_the_way and surface.anchors[it]?.grip != :outlet { it } else { none }
-  }) is :hump(_)
+      // No floor is under the lowest level anyway.
+      is_in_the_way = height >= least and height > lowest_level * microns_per_mm
+      if is_in_the_way and surface.anchors[it]?.grip != :outlet { it } else { none }
+    }) is :hump(_)
 }
 
 // The height that the reach would have had, with no hump in its way.

@@ -1,9 +1,11 @@
 import test_tabs { BrowserTab, css, open_blank_tab, open_tab, wait }
 import ../examples { Example }
-import ../pages { open_with, saved_plan }
+import ../pages { enter, open_with, saved_plan }
 import ../rules/grid { Room }
 import ../rules/plan { Plan, Slopes }
-import ../rules/samples { corridor, corridor_to_pool, drain, passage, plan_of, rect, sauna, thing }
+import ../rules/samples {
+  corridor, corridor_to_pool, drain, on_slab, passage, plan_of, rect, sauna, thing,
+}
 
 with test_tabs
 
@@ -102,12 +104,15 @@ fn bring_in(tab: BrowserTab, example: Example, way: Way) {
 
 // An example that has had just one change, to each of the things that a plan holds.
 fn changed_examples() -> List<Plan> {
-  var plans = List.filled(5, Example.empty.plan())
+  var plans = List.filled(8, Example.empty.plan())
   plans[0].name = "My room"
   plans[1].resize(Room { width: 61, depth: 40 }) catch _ { panic("it has room to grow") }
   plans[2].put(drain(5, 5)) catch _ { panic("the room is empty") }
   plans[3].slopes = Slopes { least: 11, most: 25 }
   plans[4].job.tile_mm = 13
+  plans[5].job.least_bed_mm = 1
+  plans[6].job.is_slab_cut = true
+  plans[7] = on_slab([(0, 1000)], 0, plans[7])
   plans
 }
 
@@ -136,6 +141,39 @@ test "a downloaded plan opens again" {
   expect file.name == "New floor.json" and tab.is_visible("Floor with no drain")
   choose_file(tab, file.body)
   expect saved_plan(tab) == corridor_to_pool(35) and tab.is_visible("Puddle by Pool")
+}
+
+test "one reading survives a reload and a download, and makes an example the tiler's own" {
+  field = "Reading at 2.0 m east, 1.0 m south"
+  tab = open_with(Example.rotunda.plan())
+  tab.click("Slab")
+  enter(tab, field, "985")
+  tab.reload()
+  tab.click("Slab")
+  expect tab.value(field) == "985"
+  choose_example(tab, "Plunge room")
+  expect tab.is_visible("Replace Plunge room?")
+  tab.click("Download and replace")
+  expect tab.value(field) == ""
+  choose_file(tab, tab.downloads()[0].body)
+  expect tab.value(field) == "985"
+}
+
+// This is as it was downloaded before plans had a survey.
+const old_hall = `{"name":"Thermal hall","room":{"width":96,"depth":64},"fixtures":[{"id":1,"name":"Drain A","kind":"channel","rect":{"left":8,"top":35,"right":32,"bottom":35},"level":48,"is_flush":false},{"id":2,"name":"Drain B","kind":"round_drain","rect":{"left":56,"top":13,"right":56,"bottom":13},"level":42,"is_flush":false},{"id":3,"name":"Drain C","kind":"round_drain","rect":{"left":48,"top":50,"right":48,"bottom":50},"level":42,"is_flush":false},{"id":4,"name":"Warm pool","kind":"pool","rect":{"left":0,"top":0,"right":38,"bottom":22},"level":74,"is_flush":false},{"id":5,"name":"Cold plunge","kind":"round_pool","rect":{"left":66,"top":18,"right":86,"bottom":38},"level":72,"is_flush":false},{"id":6,"name":"Changing rooms","kind":"door","rect":{"left":0,"top":48,"right":0,"bottom":58},"level":72,"is_flush":false},{"id":7,"name":"Steam room","kind":"door","rect":{"left":76,"top":64,"right":86,"bottom":64},"level":72,"is_flush":false},{"id":8,"name":"Bench","kind":"block","rect":{"left":18,"top":58,"right":38,"bottom":64},"level":40,"is_flush":false}],"slopes":{"least":10,"most":25},"job":{"tile_mm":12,"spare_percent":10,"bag_litres":13,"line_mm":1000}}`
+
+test "an older file has no survey, and a slab that's 10 mm lower only takes more mortar" {
+  tab = open_with(Example.empty.plan())
+  choose_file(tab, old_hall.bytes)
+  expect saved_plan(tab) == Example.hall.plan()
+  tab.click("Setting-out sheet")
+  (findings, heights) = (tab.texts(css(".findings li")), tab.texts(css(".spot")))
+  expect tab.is_visible("2,481 litres") and tab.is_visible("210 bags") and findings.size == 2
+  tab.click("Slab")
+  enter(tab, "Reading at 2.0 m east, 1.0 m south", "1010")
+  tab.click("Setting-out sheet")
+  expect tab.is_visible("2,968 litres") and tab.is_visible("252 bags")
+  expect (findings, heights) == (tab.texts(css(".findings li")), tab.texts(css(".spot")))
 }
 
 test "a file that isn't a sound plan changes nothing" {

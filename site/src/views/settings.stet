@@ -2,8 +2,8 @@
 import ../editor
 import ../rules/grid { Room, longest_side, shortest_side }
 import ../rules/plan {
-  Job, Slope, Slopes, highest_line, largest_bag, lowest_line, most_spare, steepest_slope,
-  thickest_tile,
+  Job, Slope, Slopes, deepest_least_bed, highest_line, largest_bag, lowest_line, most_spare,
+  steepest_slope, thickest_tile,
 }
 import ./measure { Fields, Measure, NameField }
 
@@ -79,14 +79,7 @@ pub view JobSettings() {
       high={thickest_tile}
       on.enter={set_job(Job { ..@job, tile_mm: value })}
     />
-    <Measure
-      label="Level line"
-      unit={:millimetres}
-      amount={@job.line_mm}
-      low={lowest_line}
-      high={highest_line}
-      on.enter={set_job(Job { ..@job, line_mm: value })}
-    />
+    <LevelLine/>
     <Measure
       label="One bag makes"
       unit={:litres}
@@ -104,4 +97,42 @@ pub view JobSettings() {
       on.enter={set_job(Job { ..@job, spare_percent: value })}
     />
   </Fields>
+}
+
+view LevelLine() {
+  <Measure
+    label="Level line"
+    unit={:millimetres}
+    amount={editor.plan.job.line_mm}
+    low={lowest_line}
+    high={highest_line}
+    on.enter={set_job(Job { ..editor.plan.job, line_mm: value })}
+  />
+}
+
+pub view BedSettings() {
+  live job = editor.plan.job
+
+  <div class="bed-settings">
+    <Fields>
+      <LevelLine/>
+      <Measure
+        label="Least bed"
+        unit={:millimetres}
+        amount={@job.least_bed_mm}
+        low={0}
+        high={deepest_least_bed}
+        on.enter={set_job(Job { ..@job, least_bed_mm: value })}
+      />
+    </Fields>
+    <label>
+      <input
+        type="checkbox"
+        role="switch"
+        checked={@job.is_slab_cut}
+        on.change={set_job(Job { ..@job, is_slab_cut: checked })}
+      />
+      "Cut the slab instead of raising the floor"
+    </label>
+  </div>
 }

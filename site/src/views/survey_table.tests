@@ -1,0 +1,136 @@
+import test_tabs { BrowserTab, css }
+import ../pages { enter, open_with, saved_plan }
+import ../rules/plan { Plan }
+import ../rules/samples { exit_corridor, on_slab, plan_of, rect, thing }
+
+with test_tabs
+
+fn open_slab(plan: Plan) -> BrowserTab {
+  tab = open_with(plan)
+  tab.click("Slab")
+  tab
+}
+
+fn reading(east: Str, south: Str) -> Text { "Reading at {east} m east, {south} m south" }
+
+fn headings(tab: BrowserTab) -> (List<Text>, List<Text>) {
+  (tab.texts(css("thead .heading")), tab.texts(css("tbody .heading")))
+}
+
+fn totals(tab: BrowserTab) -> List<Text> { tab.texts(css(".totals dd"))[1..] }
+
+fn square_room() -> Plan { plan_of(40, 40, [thing(:channel, rect(0, 0, 0, 40))]) }
+
+const pasted = ",1.0,3.0\n1.0,1000,980\n3.0,1008,"
+
+fn paste_table(tab: BrowserTab, text: Str) {
+  tab.click("Paste a table")
+  tab.type("Headings and readings", text)
+  tab.click("Use this table")
+}
+
+test "the table starts blank, at every metre and the far walls" {
+  tab = open_slab(exit_corridor(25))
+  expect headings(tab) == (["0.0", "1.0", "2.0", "2.5"], ["0.0", "1.0", "2.0"])
+  expect tab.value(reading("2.5", "2.0")) == "" and tab.value("Least bed") == "0"
+  expect not tab.is_checked("Cut the slab instead of raising the floor")
+}
+
+test "readings change the mortar, and the level line changes only the readings" {
+  tab = open_slab(exit_corridor())
+  expect totals(tab) == ["696 litres", "28–88 mm"]
+  enter(tab, reading("0.0", "0.0"), "1000")
+  enter(tab, reading("6.0", "0.0"), "1030")
+  expect totals(tab) == ["876 litres", "28–118 mm"] and tab.count(css(".findings li")) == 0
+  enter(tab, "Level line", "1200")
+  expect (tab.value(reading("0.0", "0.0")), tab.value(reading("6.0", "0.0"))) == ("1200", "1230")
+  expect totals(tab) == ["876 litres", "28–118 mm"]
+}
+
+test "a bad reading is turned down, and clearing the last one leaves no survey" {
+  tab = open_slab(exit_corridor())
+  enter(tab, reading("1.0", "2.0"), "985")
+  enter(tab, reading("1.0", "2.0"), "1201")
+  expect tab.is_visible(
+    "“1201” can't be the reading at 1.0 m from the west wall, 2.0 m from the north wall. It has to be from 800 to 1200, in whole millimetres."
+  )
+  expect tab.value(reading("1.0", "2.0")) == "985"
+  enter(tab, reading("1.0", "2.0"), "")
+  expect saved_plan(tab) == exit_corridor()
+}
+
+test "rows and columns are added in their places, and removed with their readings" {
+  tab = open_slab(on_slab([(0, 1000), (60, 1030)], 0, exit_corridor()))
+  enter(tab, "New column, from the west wall", "2.5")
+  enter(tab, "New row, from the north wall", "15")
+  enter(tab, "New row, from the north wall", "0")
+  expect tab.is_visible("Two rows can't both be headed “0”.")
+  expect headings(tab) == (["0.0", "2.5", "6.0"], ["0.0", "15.0"])
+  expect tab.value(reading("6.0", "0.0")) == "1030" and totals(tab)[0] == "876 litres"
+  tab.click("Remove the column at 0.0 m")
+  expect totals(tab)[0] == "1,056 litres"
+  tab.click("Remove the row at 0.0 m")
+  expect headings(tab) == (["2.5", "6.0"], ["15.0"]) and totals(tab)[0] == "696 litres"
+  tab.click("Remove the row at 15.0 m")
+  expect tab.is_visible("There are no rows.")
+}
+
+test "a pasted table replaces the survey as one step, and a resize leaves it alone" {
+  tab = open_slab(square_room())
+  if each(true, false) {
+    paste_table(tab, pasted)
+  } else {
+    tab.paste(reading("2.0", "1.0"), pasted.replace(",", "\t"))
+  }
+
+  expect headings(tab) == (["1.0", "3.0"], ["1.0", "3.0"]) and totals(tab)[0] == "640 litres"
+  expect tab.value(reading("3.0", "1.0")) == "980" and tab.value(reading("3.0", "3.0")) == ""
+  survey = saved_plan(tab).survey
+  enter(tab, "Room width", "2")
+  expect saved_plan(tab).survey == survey and saved_plan(tab).room.width == 20
+  tab.click("Undo")
+  tab.click("Undo")
+  expect saved_plan(tab) == square_room() and tab.is_disabled("Undo")
+}
+
+test "one bad entry refuses the whole paste, and is named" {
+  tab = open_slab(square_room())
+  for entry in ["98x", "1201", "799"] {
+    paste_table(tab, pasted.replace("980", entry))
+    expect tab.has_text(
+      css("dialog .alert"),
+      "“{entry}” can't be the reading at 3.0 m from the west",
+    )
+    tab.click("Cancel")
+  }
+
+  tab.paste(reading("2.0", "1.0"), pasted.replace(",3.0", ",1.0"))
+  expect tab.is_visible("Two columns can't both be headed “1.0”.")
+  expect saved_plan(tab) == square_room() and tab.is_disabled("Undo")
+  for entry in ["1200", "800"] {
+    paste_table(tab, pasted.replace("980", entry))
+    expect tab.value(reading("3.0", "1.0")) == entry
+    tab.click("Undo")
+    expect saved_plan(tab) == square_room()
+  }
+}
+
+test "the least bed raises the floor, unless the slab is to be cut" {
+  tab = open_slab(on_slab([(20, 1000), (30, 960), (40, 1000)], 0, exit_corridor()))
+  enter(tab, "Least bed", "25")
+  expect tab.texts(css(".findings strong")) == ["Step of 5.7 mm at Exit"]
+  tab.click("Cut the slab instead of raising the floor")
+  expect tab.texts(css(".findings strong")) == ["Bed too thin"]
+  tab.click("Undo")
+  expect not tab.is_checked("Cut the slab instead of raising the floor")
+  enter(tab, "Least bed", "101")
+  expect tab.value("Least bed") == "25" and totals(tab) == ["654 litres", "25–94 mm"]
+}
+
+test "Delete does nothing here, where the selection can't be seen" {
+  tab = open_with(square_room())
+  tab.focus("Channel on the plan")
+  tab.click("Slab")
+  tab.press("delete")
+  expect saved_plan(tab) == square_room()
+}
