@@ -14,8 +14,12 @@ pub fn metres(steps: Int) -> Text { "{Tenths.units(steps)} m" }
 
 pub fn percent(slope: Int) -> Text { "{Tenths.units(slope)}%" }
 
-// A height above the slab, from micrometres.
-pub fn height_text(microns: Int) -> Text { "+{to_mm(microns)} mm" }
+// A height above zero, from micrometres.
+pub fn height_text(microns: Int) -> Text {
+  mm = to_mm(microns)
+  sign = if mm > 0 { "+" } else if mm < 0 { "−" } else { "" }
+  "{sign}{mm.abs()} mm"
+}
 
 // A cut is rounded up, so that it's always deep enough.
 pub fn cut_text(microns: Int) -> Text { "{microns.ceil_div(microns_per_mm)} mm" }
@@ -77,3 +81,4 @@ expect [0, 1, 12, 840].map(area_text) == ["0.0 m²", "under 0.01 m²", "0.03 m²
 expect [2001, 2400, 13_950].map(fine_mm) == ["2.1 mm", "2.4 mm", "14 mm"]
 expect [1, 7000, 7001].map(cut_text) == ["1 mm", "7 mm", "8 mm"]
 expect place_text(Point { x: 30, y: 0 }) == "3.0 m from the west wall, by the north wall"
+expect [-8000, -400, 400].map(height_text) == ["−8 mm", "0 mm", "0 mm"]

@@ -47,7 +47,7 @@ pub fn layers_of(floor: Floor) -> Layers {
 }
 
 // The smallest round number of millimetres that makes no more than about 16 lines.
-fn contour_interval(range: Int) -> Int {
+pub fn contour_interval(range: Int) -> Int {
   [2, 5, 10, 20, 50, 100].first_where(it => range <= 16 * it) else (range / 1600 + 1) * 100
 }
 

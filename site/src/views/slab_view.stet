@@ -1,5 +1,6 @@
 // The slab that's really there: its survey, and how much bed to leave over it.
 import ./settings { BedSettings }
+import ./slab_picture { SlabPicture }
 import ./survey_table { SurveyTable }
 
 pub view SlabView() {
@@ -10,5 +11,6 @@ pub view SlabView() {
       "west wall, and rows from the north wall. A blank takes the nearest reading."
     </p>
     <SurveyTable/>
+    <SlabPicture/>
   </div>
 }
