@@ -1,9 +1,11 @@
 // The cell that the pointer or the arrow keys are on, and what can be said about it.
 import ./drawing/outline { Spot }
 import ./editor
+import ./rules/bed { bed_at, cut_at }
+import ./rules/findings { to_mm }
 import ./rules/floor { Floor }
 import ./rules/grid { Point, longest_side }
-import ./words { height_text, metres }
+import ./words { cut_text, height_text, metres }
 
 var place: Point? = none
 
@@ -53,6 +55,9 @@ fn describe(floor: Floor, at: Size) -> Text {
     :puddle(_) => "ends in a puddle"
   }
 
+  cut = cut_at(floor.surface, floor.plan.job, at)
+  depth = bed_at(floor.surface, floor.plan.job, at)
+  bed = if cut > 0 { "cut {cut_text(cut)}" } else { "bed {to_mm(depth)} mm" }
   "{metres(point.x)} east, {metres(point.y)} south · {height_text(floor.surface.heights[at])} · "
-    + "falls {slope.to_fixed(1)}% · {ending}"
+    + "falls {slope.to_fixed(1)}% · {ending} · slab {height_text(floor.surface.slab[at])} · {bed}"
 }

@@ -1,15 +1,18 @@
 // Chooses the heights to mark on the walls, and on the faces of blocks.
+import ./anchor { microns_per_mm }
+import ./bed { bed_at }
 import ./floor { Floor }
 import ./grid { Compass, Point, Rect, steps_per_metre }
 
 // A line snapped from each mark to the next is never further than this from the floor, in microns.
 pub const tolerance = 1000
 
-// `along` counts steps from the west or north end of the wall, and `height` is in micrometres.
-pub data Mark { along: Int, height: Int }
+// `along` counts steps from the west or north end of the wall, and the rest are in micrometres.
+pub data Mark { along: Int, height: Int, bed: Int }
 
 // A stretch is a part of a wall that has floor against it all the way, as the marks along it.
-pub data Wall { name: Text, line: Rect, stretches: List<List<Mark>> }
+// `slab` has the height that the bed stands on, after any cut, at every step along the wall.
+pub data Wall { name: Text, line: Rect, stretches: List<List<Mark>>, slab: List<Int> }
 
 pub fn Wall.length(self) -> Int { @line.width() + @line.depth() }
 
@@ -35,6 +38,7 @@ pub fn walls_of(floor: Floor) -> List<Wall> {
 fn mark_wall(floor: Floor, name: Str, line: Rect, looks_back: Bool) -> Wall {
   points = line.points()
   heights = points.map(point => floor.height_at(point))
+  beds = points.map(it => bed_at(floor.surface, floor.plan.job, floor.plan.room.cell_at(it)))
   back = if looks_back { 1 } else { 0 }
   (east, south) = if line.depth() == 0 { (0, -back) } else { (-back, 0) }
 
@@ -45,13 +49,19 @@ fn mark_wall(floor: Floor, name: Str, line: Rect, looks_back: Bool) -> Wall {
     if goes_on { continue }
     if along > start {
       stops = choose_stops(heights, start, along, it => is_wanted(floor, points, it))
-      stretches.push(stops.map(it => Mark { along: it, height: heights[it] }))
+      stretches.push(stops.map(it => Mark { along: it, height: heights[it], bed: beds[it] }))
     }
 
     start = along + 1
   }
 
-  Wall { name, line, stretches }
+  tile = floor.plan.job.tile_mm * microns_per_mm
+  Wall {
+    name,
+    line,
+    stretches,
+    slab: List.filled_by(points.size, i => heights[i] - tile - beds[i]),
+  }
 }
 
 // Every whole metre gets a mark, and so does each side of a door.

@@ -20,7 +20,9 @@ pub view Help(children: view()) {
       <p>
         "The floor climbs from each drain at your least slope, which takes the least mortar. "
         "It gets steeper, up to your limit, only to meet a pool edge or a door. "
-        "The heights that you fix are never changed."
+        "It also rises to leave your least bed over the slab, unless you choose to cut that instead. "
+        "The heights that you fix are never changed. They're above zero, which lies the Level line's "
+        "figure below the line."
       </p>
       <ul>
         <li>
@@ -33,6 +35,10 @@ pub view Help(children: view()) {
         <li>
           <strong>"A step"</strong>
           " is where the floor arrives more than {allowed_lip_mm} mm above a door. It won't dip to one unless you ask."
+        </li>
+        <li>
+          <strong>"A thin bed"</strong>
+          " is where the slab has to be cut back, to make room for your least bed."
         </li>
       </ul>
       <p>

@@ -10,7 +10,7 @@ pub view Legend() {
     <li><span class="key wet"></span>"Puddle, and the floor that feeds it"</li>
     <li><span class="key hatched"></span>"Steeper than {percent(editor.plan.slopes.most)}"</li>
     <li><span class="key dotted"></span>"Slab to cut"</li>
-    <li>"Heights are in mm above the slab"</li>
+    <li>"Heights are in mm above zero"</li>
   </ul>
 }
 

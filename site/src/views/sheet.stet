@@ -12,6 +12,7 @@ import ../words { Tenths, area_text, metres, percent }
 import ./finding_marks { FindingMarks }
 import ./fixture_picture { Label, Shape, in_drawing_order }
 import ./floor_picture { Ground, Walls }
+import ./printed_survey { PrintedSurvey }
 import ./results { FindingList }
 import ./settings { JobSettings }
 import ./wall_marks { WallMarks }
@@ -19,6 +20,7 @@ import ./wall_marks { WallMarks }
 pub view Sheet() {
   live plan = editor.plan
   live walls = walls_of(editor.floor)
+  live lowest = min(@walls.flat_map(it => it.slab).min() else 0, 0)
   live highest = editor.floor.height_range().1
 
   <div class="desk">
@@ -32,23 +34,24 @@ pub view Sheet() {
         <p>
           "{metres(@plan.room.width)} by {metres(@plan.room.depth)}, with slopes from "
           "{percent(@plan.slopes.least)} to {percent(@plan.slopes.most)}. "
-          "Heights are in millimetres above a level slab, to the top of the tile. North is up."
+          "Heights are in millimetres above zero, to the top of the tile. North is up."
         </p>
       </header>
       <SheetPlan/>
       <Quantities/>
       <FindingList can_edit={false}/>
       <FixedHeights/>
+      <PrintedSurvey/>
       <section>
         <h2>"Marks on the walls"</h2>
         <p>
-          "Strike a level line round the room, {@plan.job.line_mm} mm above the slab, and measure down "
+          "Strike a level line round the room, {@plan.job.line_mm} mm above zero, and measure down "
           "from it in millimetres, to the top of the tile or of the mortar. "
-          "Snap a straight line from each mark to the next."
+          "Snap a straight line from each mark to the next. The bed's depth is after any cuts."
         </p>
         <div class="walls">
           for i, wall in @walls key i {
-            <WallMarks wall={wall} job={@plan.job} highest={@highest}/>
+            <WallMarks wall={wall} job={@plan.job} lowest={@lowest} highest={@highest}/>
           }
         </div>
       </section>

@@ -1,7 +1,12 @@
 import test_tabs { BrowserTab, css }
 import ../pages { enter, open_with, saved_plan }
+import ../rules/grid { Coordinate }
 import ../rules/plan { Plan }
-import ../rules/samples { corridor, corridor_to_door, corridor_to_pool, plan_of, rect, thing }
+import ../rules/samples {
+  corridor, corridor_to_door, corridor_to_pool, exit_corridor, on_ridge, on_slab, plan_of, rect,
+  thing, with_slab_cut,
+}
+import ../rules/survey { SlabLevel, Survey }
 
 with test_tabs
 
@@ -15,17 +20,17 @@ fn print_sheet(plan: Plan) -> BrowserTab {
 
 // The rows of the nth wall's table, counting from 1.
 fn marks_on(tab: BrowserTab, wall: Int) -> List<Text> {
-  tab.texts(css(".wall:nth-of-type({wall}) td")).chunks(4).list().map(it => it.join(" | "))
+  tab.texts(css(".wall:nth-of-type({wall}) td")).chunks(5).list().map(it => it.join(" | "))
 }
 
 test "each wall lists its marks, measured down from the level line" {
   tab = print_sheet(corridor_to_pool(85))
   expect tab.texts(css(".wall h3")) == ["North wall 4.0 m", "South wall 4.0 m", "West wall 2.0 m"]
   expect marks_on(tab, 1) == [
-    "0.0 m | +40 | 960 | 972",
-    "1.0 m | +50 | 950 | 962",
-    "2.0 m | +60 | 940 | 952",
-    "3.0 m | +85 | 915 | 927",
+    "0.0 m | +40 | 960 | 972 | 28",
+    "1.0 m | +50 | 950 | 962 | 38",
+    "2.0 m | +60 | 940 | 952 | 48",
+    "3.0 m | +85 | 915 | 927 | 73",
   ]
   expect tab.attribute(css(".wall:nth-of-type(1) .edge"), "d")
     == "M0 -26.4L100 -32.9L200 -39.5L300 -56"
@@ -52,7 +57,7 @@ test "the job's settings change the marks and the mortar" {
   tab.set_printing(true)
   expect tab.texts(css(".quantities dd:first-of-type")) == ["8.0 m²", "320 litres", "40 bags"]
   expect tab.is_visible("20 to 60 mm deep, under 20 mm of tile") and tab.is_visible("East wing")
-  expect marks_on(tab, 1)[1] == "1.0 m | +50 | 1150 | 1170"
+  expect marks_on(tab, 1)[1] == "1.0 m | +50 | 1150 | 1170 | 30"
 }
 
 test "a door is printed at its fixed height, with a warning of its step" {
@@ -70,8 +75,47 @@ test "the printed plan has the height at each metre" {
 
 test "every mark of the largest room is printed" {
   tab = print_sheet(plan_of(150, 150, [thing(:channel, rect(0, 0, 0, 150))]))
-  expect tab.count(css(".wall td")) == 4 * 16 * 4
-  expect marks_on(tab, 2).last() == "15.0 m | +190 | 810 | 822"
+  expect tab.count(css(".wall td")) == 4 * 16 * 5
+  expect marks_on(tab, 2).last() == "15.0 m | +190 | 810 | 822 | 178"
+}
+
+test "each mark has its bed, over the slab as it was surveyed" {
+  var plan = on_slab([(0, 1000), (60, 1030)], 0, exit_corridor())
+  plan.job.line_mm = 1200
+  tab = print_sheet(plan)
+  expect marks_on(tab, 2).map(it => it[8..]) == List.filled(3, "+100 | 1100 | 1112 | 118")
+  expect tab.texts(css(".quantities dd:first-of-type")) == ["12.0 m²", "876 litres", "75 bags"]
+  expect tab.texts(css(".survey th")) == ["From north", "0.0 m", "6.0 m"]
+  expect tab.texts(css(".survey td")) == ["0.0 m", "1200", "1230"]
+
+  // The drawing's 56 units go from the slab at -30 to the floor at +100.
+  expect (tab.attribute(css(".wall:nth-of-type(1) .bed"), "d") else "").ends_with("L0 -12.9z")
+}
+
+test "a cut is marked on the printed plan, and the marks' beds are measured from it" {
+  tab = print_sheet(with_slab_cut(on_ridge(exit_corridor())))
+  expect (tab.attribute(css("path.thin"), "d") else "").contains("M28 5h3v1h-3z")
+  expect tab.is_visible("Bed too thin") and marks_on(tab, 1)[3] == "3.0 m | +70 | 930 | 942 | 25"
+  expect tab.has_text(css(".survey"), "The least bed is 25 mm. The slab is cut instead of raising")
+}
+
+test "no height is measured from the slab, which with no readings is said to be level" {
+  tab = print_sheet(corridor([]))
+  expect tab.has_text(css(".sheet header"), "Heights are in millimetres above zero")
+  expect tab.has_text(css(".sheet"), "Strike a level line round the room, 1000 mm above zero")
+  expect tab.texts(css(".survey p"))
+    == ["The least bed is 0 mm. There are no readings, so the slab is taken to be level, at zero."]
+}
+
+test "every reading of the largest survey is printed, and fits across the paper" {
+  var plan = corridor([])
+  lines = List.filled_by(31, i => Coordinate(5 * i))
+  plan.survey = Survey(lines, lines, it => SlabLevel.of(-(it.x + it.y) / 5))
+  tab = print_sheet(plan)
+  tab.resize(700, 1000)
+  cells = tab.texts(css(".survey td"))
+  expect cells.size == 31 * (31 + 3) and cells.last() == "1060"
+  expect not tab.overflows_horizontally(css("html, .survey .part > *"))
 }
 
 test "Delete does nothing on the sheet, where the selection can't be seen" {

@@ -6,39 +6,42 @@ import ../rules/marks { Mark, Wall }
 import ../rules/plan { Job }
 import ../words { metres }
 
-// These are in whole millimetres, worked out from one rounded height so that they add up.
-data Row { along: Int, height: Int, to_tile: Int, to_mortar: Int }
+// These are in whole millimetres. All but the bed are worked out from one rounded height, so that
+// they add up.
+data Row { along: Int, height: Int, to_tile: Int, to_mortar: Int, bed: Int }
 Row is fields.Fields
 
 fn row_for(mark: Mark, job: Job) -> Row {
   height = to_mm(mark.height)
   to_tile = job.line_mm - height
-  Row { along: mark.along, height, to_tile, to_mortar: to_tile + job.tile_mm }
+  Row { along: mark.along, height, to_tile, to_mortar: to_tile + job.tile_mm, bed: to_mm(mark.bed) }
 }
 
-// `highest` is the top of the whole floor, so that every wall is drawn to the same height.
-pub view WallMarks(wall: Wall, job: Job, highest: Int) {
+// `lowest` and `highest` are the same for every wall, so that they're all drawn to one scale.
+pub view WallMarks(wall: Wall, job: Job, lowest: Int, highest: Int) {
   live rows = wall.stretches.flat_map(marks => marks.map(mark => row_for(mark, job)))
   live columns = [
     ("along", if wall.runs_east() { "From west" } else { "From north" }),
     ("height", "Floor"),
     ("to_tile", "To tile"),
     ("to_mortar", "To mortar"),
+    ("bed", "Bed"),
   ].map(
-    ((field, label)) => data_table.column(field, label, sortable: false, width: 76, numeric: true)
+    ((field, label)) => data_table.column(field, label, sortable: false, width: 60, numeric: true)
   )
   live table = data_table.table(@rows, row => "{row.along}", @columns, is_paged: false)
 
   <article class="wall">
     <h3>{wall.name}" "<small>{metres(wall.length())}</small></h3>
-    <Elevation wall={wall} highest={highest}/>
+    <Elevation wall={wall} lowest={lowest} highest={highest}/>
     <data_table.Table table={@table} label="Marks on {wall.name}" cards={false}>
       view cell(row, field) {
         match field {
           "along" => "{metres(row.along)}"
           "height" => "+{row.height}"
           "to_tile" => <strong>"{row.to_tile}"</strong>
-          else => "{row.to_mortar}"
+          "to_mortar" => "{row.to_mortar}"
+          else => "{row.bed}"
         }
       }
     </data_table.Table>
@@ -49,24 +52,30 @@ const drawn_width = 400.0
 const drawn_height = 56.0
 
 // The floor's edge, standing on the slab. Its height is much exaggerated.
-view Elevation(wall: Wall, highest: Int) {
+view Elevation(wall: Wall, lowest: Int, highest: Int) {
   live across = drawn_width / F64(wall.length())
-  live up = drawn_height / F64(max(highest, 1))
+  live up = drawn_height / F64(max(highest - lowest, 1))
+
+  fn spot(along: Int, height: Int) -> (F64, F64) {
+    ((F64(along) * @across).round_to(1), (F64(lowest - height) * @up).round_to(1))
+  }
 
   <svg
     viewBox="-6 {-drawn_height - 6.0} {drawn_width + 12.0} {drawn_height + 12.0}"
     role="img"
     aria-label="The floor along {wall.name}"
   >
+    <rect class="slab" width={drawn_width} height="4"/>
     for i, marks in wall.stretches key i {
-      spots = marks.map(
-        it => ((F64(it.along) * @across).round_to(1), (-F64(it.height) * @up).round_to(1))
-      )
-      edge = spots.map(((x, y)) => "{x} {y}").join("L")
-      <path class="bed" d="M{edge}V0H{spots.first()?.0 else 0.0}z"/>
-      <path class="edge" d="M{edge}"/>
+      spots = marks.map(it => spot(it.along, it.height))
+      (from, to) = (marks[0].along, marks[marks.size - 1].along)
+      base = line_through(List.filled_by(to - from + 1, it => spot(to - it, wall.slab[to - it])))
+      <path class="bed" d="M{line_through(spots)}L{base}z"/>
+      <path class="slab" d="M{base}V1H{spot(to, 0).0}z"/>
+      <path class="edge" d="M{line_through(spots)}"/>
       for j, (x, y) in spots key j { <circle cx={x} cy={y} r="2.6"/> }
     }
-    <rect class="slab" width={drawn_width} height="4"/>
   </svg>
 }
+
+fn line_through(spots: [(F64, F64)]) -> Text { spots.map(((x, y)) => "{x} {y}").join("L") }

@@ -1,6 +1,8 @@
 import test_tabs { css }
 import ../pages { enter, open_with, point_to, tab_to }
-import ../rules/samples { corridor, corridor_to_pool, drain, plan_of, rect, thing }
+import ../rules/samples {
+  corridor, corridor_to_pool, drain, exit_corridor, on_slab, plan_of, rect, thing, with_slab_cut,
+}
 import ../words { metres }
 
 with test_tabs
@@ -9,13 +11,25 @@ test "pointing at the floor reads its height and slope, and traces its water" {
   tab = open_with(corridor_to_pool(35))
   point_to(tab, 5, 7)
   expect tab.texts(css(".reading"))
-    == ["0.5 m east, 0.7 m south · +45 mm · falls 1.0% · runs to Channel"]
+    == ["0.5 m east, 0.7 m south · +45 mm · falls 1.0% · runs to Channel · slab 0 mm · bed 33 mm"]
   expect tab.attribute(css(".trickle"), "d") == "M5 7L4 7L3 7L2 7L1 7L0 7"
   point_to(tab, 26, 7)
   expect tab.texts(css(".reading"))
-    == ["2.6 m east, 0.7 m south · +45 mm · falls 2.5% · ends in a puddle"]
+    == ["2.6 m east, 0.7 m south · +45 mm · falls 2.5% · ends in a puddle · slab 0 mm · bed 33 mm"]
   point_to(tab, 35, 7)
   expect tab.count(css(".trickle")) == 0
+}
+
+test "it also reads the slab, and the bed's depth or the cut" {
+  tab = open_with(with_slab_cut(on_slab([(20, 1008), (30, 960), (40, 1000)], 25, exit_corridor())))
+  for (x, ending) in [
+    (10, "+50 mm · falls 1.0% · runs to Channel · slab −8 mm · bed 46 mm"),
+    (29, "+69 mm · falls 1.0% · runs to Channel · slab +35 mm · cut 4 mm"),
+    (30, "+70 mm · falls 1.0% · runs to Channel · slab +40 mm · cut 7 mm"),
+  ] {
+    point_to(tab, x, 7)
+    expect tab.texts(css(".reading")) == ["{metres(x)} east, 0.7 m south · {ending}"]
+  }
 }
 
 test "the floor can be read with the arrow keys, starting from its middle" {
@@ -24,11 +38,11 @@ test "the floor can be read with the arrow keys, starting from its middle" {
   tab_to(tab, "The floor")
   tab.press("left")
   expect tab.texts(css(".reading"))
-    == ["2.0 m east, 1.0 m south · +60 mm · falls 1.0% · runs to Channel"]
+    == ["2.0 m east, 1.0 m south · +60 mm · falls 1.0% · runs to Channel · slab 0 mm · bed 48 mm"]
   tab.press("shift+left")
   tab.press("up")
   expect tab.texts(css(".reading"))
-    == ["1.5 m east, 0.9 m south · +55 mm · falls 1.0% · runs to Channel"]
+    == ["1.5 m east, 0.9 m south · +55 mm · falls 1.0% · runs to Channel · slab 0 mm · bed 43 mm"]
   tab.press("tab")
   expect tab.count(css(".trickle")) == 0
 }
