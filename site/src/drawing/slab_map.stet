@@ -33,7 +33,12 @@ pub fn slab_map(floor: Floor) -> SlabMap? {
     })
   }
 
-  SlabMap { interval, bands, lowest: extreme(floor, cells, low), highest: extreme(floor, cells, high) }
+  SlabMap {
+    interval,
+    bands,
+    lowest: extreme(floor, cells, low),
+    highest: extreme(floor, cells, high),
+  }
 }
 
 fn extreme(floor: Floor, cells: [Size], height: Int) -> Extreme {

@@ -1,7 +1,8 @@
 // The cells that the slab mustn't raise. The floor round them can only climb at the limit.
-import ./conflict { Conflict }
+import ./conflict { Conflict, is_forced }
+import ./footings { meets_anchors }
 import ./mesh { Link }
-import ./spread { ground_under, is_blocked }
+import ./spread { ground_under, is_blocked, is_gentle }
 import ./surface { Surface }
 
 // The cell can't be raised over `height`, because of the fixed height at the cell `holder`.
@@ -9,6 +10,8 @@ pub data Cap { height: Int, holder: Size }
 
 // A cell that's pinned stays as it is, and so does one that's on a ramp.
 pub fn first_caps(plain: Surface) -> List<Cap?> {
+  claim result.size == plain.mesh.size() and are_bounds(plain, result)
+
   List.filled_by(plain.mesh.size(), cell => {
     height = plain.heights[cell]
     if plain.anchors[cell]?.is_exact() == true { return some(Cap { height, holder: cell }) }
@@ -16,12 +19,33 @@ pub fn first_caps(plain: Surface) -> List<Cap?> {
   })
 }
 
+pub spec fn are_bounds(plain: Surface, caps: [Cap?]) -> Bool {
+  every cell, cap in caps {
+    if cap is some(it) { is_bound(plain, cell, it.height) }
+  }
+}
+
+// No floor that meets the fixed heights and keeps within the limit is over `height` at this cell.
+pub spec fn is_bound(surface: Surface, cell: Int, height: Int) -> Bool {
+  0 <= cell < surface.mesh.size() and every other: List<Int> {
+    if is_gentle(surface.mesh, other, surface.slopes.most)
+        and meets_anchors(surface.anchors, other) {
+      other[cell] <= height
+    }
+  }
+}
+
 // A cell that has risen over `height`, where this conflict leaves it no room to.
 pub data Overshoot { cell: Size, height: Int, conflict: Conflict }
 
 // The cells where raising the floor has moved a ramp, or has steepened a link beyond the limit.
 pub fn overshoots(plain: Surface, raised: Surface) -> List<Overshoot> {
-  proved require raised.mesh == plain.mesh
+  proved require raised.mesh == plain.mesh and raised.slopes == plain.slopes
+  proved require raised.anchors == plain.anchors
+  claim every it in result {
+    is_forced(plain.mesh, plain.anchors, plain.slopes.most, it.conflict)
+  }
+
   claim if result.is_empty() { is_no_steeper(plain, raised.heights) }
 
   var found = List<Overshoot>()
@@ -62,6 +86,8 @@ pub spec fn is_no_steeper(plain: Surface, heights: [Int]) -> Bool {
 // Caps each of those cells, and the way that it shed by on the plain floor, so that it can still
 // shed without rising.
 pub fn cap_ways(plain: Surface, edit caps: List<Cap?>, too_high: [Overshoot]) {
+  claim caps.size == old caps.size
+
   var pending = too_high.map(it => (it.cell, Cap { height: it.height, holder: it.conflict.low }))
   var followed = Map<Size, Int>()
   while pending.pop() is some((cell, cap)) {
@@ -79,6 +105,8 @@ pub fn cap_ways(plain: Surface, edit caps: List<Cap?>, too_high: [Overshoot]) {
 
 // Keeps all the floor that's within `reach` steps of the overshoot as it was.
 pub fn cap_round(plain: Surface, edit caps: List<Cap?>, overshoot: Overshoot, reach: Int) {
+  claim caps.size == old caps.size
+
   middle = plain.mesh.room.point_of(overshoot.cell)
   for cell, height in plain.heights {
     point = plain.mesh.room.point_of(cell)

@@ -1,7 +1,8 @@
 // Works out how far the floor has to rise to leave the least bed over the slab, where it can.
-import ./caps { Cap }
+import ./caps { Cap, are_bounds, is_bound }
 import ./demands { Demands }
-import ./spread { Ground, spread }
+import ./mesh { Mesh }
+import ./spread { Ground, is_gentle, spread }
 import ./surface { Surface }
 
 // The cell can't be under `height`, because of the slab at the cell `hump`. `holder` is the cell of
@@ -15,7 +16,12 @@ pub fn Cover.is_raised(self) -> Bool { @height > @plain.height() }
 // it to be.
 pub fn find_covers(plain: Surface, caps: [Cap?], needs: [Int]) -> List<Cover> {
   proved require caps.size == plain.mesh.size() and needs.size == plain.mesh.size()
+  proved require are_bounds(plain, caps)
   claim result.size == plain.mesh.size()
+  claim every cell, it in result { it.height >= needs[cell] or is_bound(plain, cell, it.height) }
+  claim every cell, it in result {
+    is_called_for(plain.mesh, plain.slopes.most, needs, cell, it)
+  }
 
   (mesh, limit) = (plain.mesh, plain.slopes.most)
   floors = plain.heights.map(it => Ground { floor: it })
@@ -35,4 +41,17 @@ pub fn find_covers(plain: Surface, caps: [Cap?], needs: [Int]) -> List<Cover> {
     holder = if ceilings[cell] is some(it) { caps[it.source]?.holder } else { none }
     Cover { height: top - drop.height, hump: drop.source, holder, plain: plain.demands[cell] }
   })
+}
+
+// No floor could be under the cover, if it met every need and kept within the limit.
+pub spec fn is_called_for(mesh: Mesh, limit: Int, needs: [Int], cell: Int, cover: Cover) -> Bool {
+  0 <= cell < mesh.size() and every heights: List<Int> {
+    if is_gentle(mesh, heights, limit) and meets_needs(needs, heights) {
+      heights[cell] >= cover.height
+    }
+  }
+}
+
+pub spec fn meets_needs(needs: [Int], heights: [Int]) -> Bool {
+  heights.size == needs.size and every cell, need in needs { heights[cell] >= need }
 }

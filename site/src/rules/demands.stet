@@ -26,6 +26,11 @@ pub fn Demands.height(self) -> Int {
   min(wanted, @most?.height else wanted)
 }
 
+// It's laid at least that high, unless it's as high as it may be.
+pub spec fn Demands.reaches(self, height: Int) -> Bool {
+  @height() >= height or @height() == @most?.height
+}
+
 // `grounds` is what water has to get over. The limit holds along every link, even one that water
 // can't take.
 pub fn find_demands(mesh: Mesh, causes: Causes, least: Slope, grounds: [Ground]) -> List<Demands> {
@@ -39,6 +44,7 @@ pub fn find_demands(mesh: Mesh, causes: Causes, least: Slope, grounds: [Ground])
     it.least == causes.footings[cell] and respects(it.height(), causes.anchors[cell])
   }
 
+  claim every cell, it in result { it.reaches(grounds[cell].floor) }
   claim is_lowest_shedding(mesh, causes.anchors, least, grounds, result)
   claim every cell, it in result { is_highest(mesh, causes, cell, it.most) }
   claim every cell in 0..result.size {

@@ -9,7 +9,7 @@ import ./puddles { Puddle, puddles_on }
 import ./quantities { area_ending_at }
 import ./steep_ground { Steep, is_unavoidable, reports, steep_areas }
 import ./steps { Step, is_true_size, rise_at, step_at }
-import ./thin { Thin, thin_patches }
+import ./thin { Thin, cut_volume, is_real_cut, shortfall_at, thin_area, thin_patches }
 
 // A lip of this height is no more than may be found between two tiles.
 pub const allowed_lip_mm = 2
@@ -48,6 +48,22 @@ pub fn findings_of(floor: Floor) -> List<Finding> {
     if it is :step(step) { step.rise > 2000 and is_true_size(floor, step) }
   }
 
+  // The thin patches add up to all the floor that's short of its bed, and their litres and their
+  // deepest cuts are enough to give it that. A litre is 400,000 quarters of a cell, a micron deep.
+  spec cells = floor.surface.mesh.size()
+  claim result.sum(it => if it is :thin(thin) { thin.area } else { 0 }) == thin_area(floor, cells)
+  claim result.sum(it => if it is :thin(thin) { thin.litres } else { 0 }) * 400_000
+    >= cut_volume(floor, cells)
+  claim every cell in 0..cells {
+    shortfall_at(floor, cell) == 0 or any it in result {
+      it is :thin(thin) and thin.deepest >= shortfall_at(floor, cell)
+    }
+  }
+
+  claim every it in result {
+    if it is :thin(thin) { is_real_cut(floor, thin) }
+  }
+
   var findings = List<Finding>()
   for puddle in puddles_on(floor) { findings.push(:puddle(puddle)) }
   for steep in steep_areas(floor) { findings.push(:steep(steep)) }
@@ -56,7 +72,15 @@ pub fn findings_of(floor: Floor) -> List<Finding> {
     if step.rise > allowed_lip_mm * microns_per_mm { findings.push(:step(step)) }
   }
 
-  for thin in thin_patches(floor) { findings.push(:thin(thin)) }
+  patches = thin_patches(floor)
+  prove findings.sum(it => if it is :thin(thin) { thin.litres } else { 0 }) == 0
+  for done, patch in patches {
+    invariant findings.sum(it => if it is :thin(thin) { thin.litres } else { 0 })
+      == patches[..done].sum(it => it.litres)
+    invariant every it in patches[..done] { findings.has(:thin(it)) }
+
+    findings.push(:thin(patch))
+  }
 
   prove every mark in floor.steep {
     if mark is some(conflict) {

@@ -1,4 +1,5 @@
 // Gathers the cells where water stands into puddles, and shows that it stands only where it must.
+import ./covers { meets_needs }
 import ./crests { can_run_off, has_no_crest }
 import ./fixture { Fixture }
 import ./floor { Floor }
@@ -8,7 +9,7 @@ import ./holdups { Holdup, holdup_at }
 import ./mesh { Link, joins, passes }
 import ./quantities { area_ending_at }
 import ./spread { ground_under, is_blocked, is_gentle, is_settled }
-import ./surface { Surface, meets_fixtures }
+import ./surface { Surface, meets_fixtures, needs_of }
 
 // `place` is the worst of the points where the water stops. It has no hold if no drain is in reach.
 pub data Puddle { place: Point, area: Int, hold: Hold? }
@@ -111,8 +112,9 @@ pub proof fn water_stands_only_where_it_must(floor: Floor, low: Size, other: [In
     (it.is_pool() or (it.kind == :door and it.is_flush)) and it.holds(floor.plan.room.point_of(low))
   }
 
-  // And that other floor misses a fixed height, or is too steep somewhere.
+  // And that other floor misses a fixed height, or is too steep somewhere, or is short of its bed.
   claim not (meets_fixtures(floor.plan, other)
+    and leaves_bed(floor, other)
     and is_gentle(floor.surface.mesh, other, floor.plan.slopes.most))
 
   surface = floor.surface
@@ -124,15 +126,22 @@ pub proof fn water_stands_only_where_it_must(floor: Floor, low: Size, other: [In
 // Nor is any mortar wasted. Wherever a floor that keeps the rules drains, this one is no higher.
 pub proof fn no_floor_drains_from_lower(floor: Floor, cell: Size, other: [Int], route: [Link]) {
   require is_gentle(floor.surface.mesh, other, floor.plan.slopes.most)
-  require meets_fixtures(floor.plan, other) and runs_to_drain(floor.surface, other, cell, route)
+  require meets_fixtures(floor.plan, other) and leaves_bed(floor, other)
+  require runs_to_drain(floor.surface, other, cell, route)
   claim floor.surface.heights[cell] <= other[cell]
 
   shedding_is_lowest(floor.surface, other, cell, route)
 }
 
+// If this floor was raised to leave the least bed, then one of these heights leaves it everywhere.
+pub spec fn leaves_bed(floor: Floor, heights: [Int]) -> Bool {
+  floor.surface.covers is none
+    or meets_needs(needs_of(floor.plan.job, floor.surface.mesh, floor.surface.slab), heights)
+}
+
 // On a floor of these heights, the route leads from `cell` to a drain, and falls by at least the
 // least slope all the way, with no crest, drain or pinch in its way. It keeps off the few cells
-// where this surface's ground was raised.
+// where this surface's ground was raised over its footing and its cover.
 pub spec fn runs_to_drain(surface: Surface, heights: [Int], cell: Size, route: [Link]) -> Bool {
   require heights.size == surface.mesh.size()
   decreases route.size
@@ -147,13 +156,26 @@ pub spec fn runs_to_drain(surface: Surface, heights: [Int], cell: Size, route: [
     and has_no_crest(heights, link)
     and not is_blocked(link, cell, surface.grounds)
     and (every it, ground in surface.grounds {
-      not passes(link, it) or ground.hump == footing_at(surface, it)
+      not passes(link, it) or ground.hump <= footing_at(surface, it)
     })
     and runs_to_drain(surface, heights, next, route[1..])
 }
 
 spec fn footing_at(surface: Surface, cell: Int) -> Int {
-  surface.demands.get(cell)?.least?.height else 0
+  max(surface.demands.get(cell)?.least?.height else 0, cover_at(surface, cell))
+}
+
+spec fn cover_at(surface: Surface, cell: Int) -> Int {
+  if surface.covers is some(covers) and covers.get(cell) is some(it) { it.height } else { 0 }
+}
+
+// These heights meet the fixed ones, keep within the limit, and are nowhere under a cover.
+spec fn keeps_rules(surface: Surface, heights: [Int]) -> Bool {
+  meets_anchors(surface.anchors, heights)
+    and is_gentle(surface.mesh, heights, surface.slopes.most)
+    and if surface.covers is some(covers) {
+      every cell, it in covers { heights[cell] >= it.height }
+    }
 }
 
 // The cell can't be any higher, since it already falls at the limit along a link that water can't
@@ -185,8 +207,7 @@ pub proof fn stands_where_held(floor: Floor, low: Size) {
 proof fn shedding_is_lowest(surface: Surface, other: [Int], cell: Size, route: [Link]) {
   require other.size == surface.mesh.size() and runs_to_drain(surface, other, cell, route)
   claim cell < other.size and surface.demands[cell].shedding is not none
-  claim if meets_anchors(surface.anchors, other)
-      and is_gentle(surface.mesh, other, surface.slopes.most) {
+  claim if keeps_rules(surface, other) {
     0 <= other[cell] and (surface.demands[cell].shedding?.height else 0) <= other[cell]
   }
 
@@ -205,8 +226,7 @@ proof fn shedding_is_lowest(surface: Surface, other: [Int], cell: Size, route: [
     )
     under = ground_under(link, surface.grounds)
     prove under.slope == 0
-    prove if meets_anchors(surface.anchors, other)
-        and is_gentle(surface.mesh, other, surface.slopes.most) {
+    prove if keeps_rules(surface, other) {
       surface.grounds[cell].floor <= other[cell] and under.hump <= other[cell]
     }
   }

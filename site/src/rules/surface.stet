@@ -4,8 +4,8 @@
 import ./anchor { Anchor, anchor_at, microns_per_mm }
 import ./blame { Causes, are_real, is_ramped }
 import ./conflict { Conflict, slope_of, steeper }
-import ./caps { cap_round, cap_ways, first_caps, is_no_steeper, overshoots }
-import ./covers { Cover, find_covers }
+import ./caps { are_bounds, cap_round, cap_ways, first_caps, is_bound, is_no_steeper, overshoots }
+import ./covers { Cover, find_covers, is_called_for }
 import ./crests { crests_in_the_way, has_no_hollows }
 import ./demands {
   Demands, find_demands, is_ground_of, is_highest, is_lowest_shedding, respects, sheds_if_it_can,
@@ -35,7 +35,7 @@ pub type Surface {
 }
   claim @anchors.size == @mesh.size() and @demands.size == @mesh.size()
   claim @heights.size == @mesh.size() and @footings.size == @mesh.size()
-  claim @slab.size == @mesh.size()
+  claim @slab.size == @mesh.size() and if @covers is some(it) { it.size == @mesh.size() }
   // There's always room for a tile above zero.
   claim every height in @heights { height >= lowest_level * microns_per_mm }
   claim every cell, height in @heights {
@@ -46,6 +46,7 @@ pub type Surface {
   // A link is only ever too steep where there's a conflict, and every conflict is real.
   claim every link in @mesh.links { is_ramped(@causes(), @heights, link) }
   claim are_real(@mesh, @causes())
+  claim every link in @mesh.links { is_ramped(@causes(), floors_of(@footings), link) }
   // It falls towards a drain wherever it can, and water needn't jump a hump to follow it.
   claim is_ground_of(@causes(), @grounds)
   claim every cell, ground in @grounds { ground.is_closed == @mesh.is_pinched(cell) }
@@ -85,7 +86,7 @@ fn anchors_in(plan: Plan) -> List<Anchor?> {
 }
 
 // How high the least bed calls for each cell to be. It's 0 where it has no say.
-fn needs_of(job: Job, mesh: Mesh, slab: [Int]) -> List<Int> {
+pub fn needs_of(job: Job, mesh: Mesh, slab: [Int]) -> List<Int> {
   List.filled_by(mesh.size(), cell => if job.is_slab_cut or mesh.quarters[cell] == 0 {
     0
   } else {
@@ -94,8 +95,10 @@ fn needs_of(job: Job, mesh: Mesh, slab: [Int]) -> List<Int> {
 }
 
 // The floor as it's laid when the slab is nowhere in its way.
-fn lay_plain(mesh: Mesh, anchors: [Anchor?], slopes: Slopes) -> Surface {
+fn lay_plain(mesh: Mesh, take anchors: List<Anchor?>, slopes: Slopes) -> Surface {
   proved require anchors.size == mesh.size()
+  claim result.mesh == mesh and result.slopes == slopes and result.anchors == old anchors
+  claim result.covers is none
 
   Groundwork { footings, floors, strains } = lay_groundwork(mesh, anchors, slopes.most)
   grounds = List.filled_by(mesh.size(), cell => Ground {
@@ -112,11 +115,15 @@ fn lay_plain(mesh: Mesh, anchors: [Anchor?], slopes: Slopes) -> Surface {
 // may lift a ramp or steepen it. Then the hump is kept lower, and the floor is laid once more.
 fn raise(plain: Surface, needs: [Int]) -> Surface {
   proved require needs.size == plain.mesh.size()
-  claim is_no_steeper(plain, result.heights)
+  claim result.mesh == plain.mesh and result.slopes == plain.slopes
+  claim result.anchors == plain.anchors and is_no_steeper(plain, result.heights)
+  claim is_raised_for(result, needs)
 
   Surface { mesh, slopes, anchors, footings, strains, .. } = plain
   var caps = first_caps(plain), reach = 1
   loop {
+    invariant caps.size == mesh.size() and are_bounds(plain, caps)
+
     covers = find_covers(plain, caps, needs)
     grounds = List.filled_by(mesh.size(), cell => {
       (was, height) = (plain.grounds[cell], covers[cell].height)
@@ -124,7 +131,7 @@ fn raise(plain: Surface, needs: [Int]) -> Surface {
       Ground { ..was, floor: max(was.floor, height), hump }
     })
 
-    raised = settle(mesh, slopes, anchors, footings, strains, grounds)
+    raised = settle(mesh, slopes, copy anchors, copy footings, strains, grounds)
     too_high = overshoots(plain, raised)
     if too_high.is_empty() { return Surface { ..raised, covers } }
 
@@ -143,13 +150,29 @@ fn raise(plain: Surface, needs: [Int]) -> Surface {
 fn settle(
   mesh: Mesh,
   slopes: Slopes,
-  anchors: [Anchor?],
-  footings: [Footing?],
+  take anchors: List<Anchor?>,
+  take footings: List<Footing?>,
   first_strains: [Conflict?],
   take grounds: List<Ground>,
 ) -> Surface {
+  spec first = Causes {
+    anchors: old anchors,
+    footings: old footings,
+    strains: first_strains,
+    limit: slopes.most,
+  }
+
+  proved require are_real(mesh, first) and is_ground_of(first, grounds)
+  proved require every cell, ground in grounds { ground.is_closed == mesh.is_pinched(cell) }
+  proved require every cell, it in footings { is_needed(mesh, anchors, slopes.most, cell, it) }
+  proved require every link in mesh.links { is_ramped(first, floors_of(footings), link) }
+  claim result.mesh == mesh and result.slopes == slopes and result.anchors == old anchors
+  claim result.covers is none
+  claim every cell, ground in old grounds { result.demands[cell].reaches(ground.floor) }
+
   limit = slopes.most
   var strains: List<Conflict?> = first_strains
+  spec first_grounds = grounds
 
   // If water would have to jump a crest, the floor is laid again with the ground behind it raised.
   // If going round a drain has left a link too steep, its lower end is lifted. Each pass only
@@ -159,6 +182,7 @@ fn settle(
     invariant is_ground_of(Causes { anchors, footings, strains, limit }, grounds)
     invariant every cell, ground in grounds { ground.is_closed == mesh.is_pinched(cell) }
     invariant every cell, it in first_strains { slope_of(strains[cell]) >= slope_of(it) }
+    invariant every cell, it in first_grounds { grounds[cell].floor >= it.floor }
 
     causes = Causes { anchors, footings, strains, limit }
     demands = find_demands(mesh, causes, slopes.least, grounds)
@@ -197,7 +221,24 @@ pub spec fn is_surface_of(plan: Plan, surface: Surface) -> Bool {
     and (every cell, it in surface.anchors { it == anchor_at(plan, plan.room.point_of(cell)) })
     and surface.slab == slab_heights(plan.room, plan.survey)
     and meets_fixtures(plan, surface.heights)
+    and is_raised_for(surface, needs_of(plan.job, surface.mesh, surface.slab))
 }
+
+// Each cell is as high as it needs to be, or else as high as any floor could be there. And no cover
+// asks for more than any floor that met those needs would have.
+pub spec fn is_raised_for(surface: Surface, needs: [Int]) -> Bool {
+  needs.size == surface.heights.size
+    and (every cell, height in surface.heights {
+      height >= needs[cell] or is_bound(surface, cell, height)
+    })
+    and if surface.covers is some(covers) {
+      every cell, it in covers {
+        is_called_for(surface.mesh, surface.slopes.most, needs, cell, it)
+      }
+    }
+}
+
+spec fn floors_of(footings: [Footing?]) -> [Int] { footings.map(it => it?.height else 0) }
 
 // The floor meets every drain, pool edge and flush door exactly, and is never under a door.
 pub spec fn meets_fixtures(plan: Plan, heights: [Int]) -> Bool {

@@ -1,5 +1,5 @@
 // Gathers the cells that have less than the least bed into patches of slab to cut out.
-import ./bed { cut_at }
+import ./bed { cut_at, gap_at }
 import ./fixture { Fixture }
 import ./floor { Floor }
 import ./grid { Point }
@@ -15,14 +15,35 @@ data Patch { area: Int = 0, volume: Int = 0, deepest: Int = 0, worst: List<Size>
 
 // How far the slab has to be cut down under each cell.
 pub fn cuts_in(floor: Floor) -> List<Int> {
+  claim result.size == floor.surface.mesh.size()
+  claim every cell, cut in result { cut == shortfall_at(floor, cell) }
+
   List.filled_by(floor.surface.mesh.size(), cell => cut_at(floor.surface, floor.plan.job, cell))
 }
 
 pub fn thin_patches(floor: Floor) -> List<Thin> {
+  spec cells = floor.surface.mesh.size()
+  claim result.sum(it => it.area) == thin_area(floor, cells)
+  claim result.sum(it => it.litres) * 400_000 >= cut_volume(floor, cells)
+  claim every it in result { is_real_cut(floor, it) }
+  claim every cell in 0..cells {
+    shortfall_at(floor, cell) == 0 or any it in result { it.deepest >= shortfall_at(floor, cell) }
+  }
+
   (mesh, cuts) = (floor.surface.mesh, cuts_in(floor))
   starts = patch_starts(mesh, cuts)
   var found = Map<Size?, Patch>()
   for cell, cut in cuts {
+    invariant found.values().sum(it => it.area) == thin_area(floor, cell)
+    invariant found.values().sum(it => it.volume) == cut_volume(floor, cell)
+    invariant every _, it in found {
+      it.deepest > 0 and every deep in it.worst { cuts.get(deep) == it.deepest }
+    }
+
+    invariant every done in 0..cell {
+      cuts[done] == 0 or (found.get(starts[done]) is some(it) and it.deepest >= cuts[done])
+    }
+
     if cut == 0 { continue }
     edit patch = found.get_or_insert(starts[cell], Patch {})
     patch.area += mesh.quarters[cell]
@@ -64,4 +85,44 @@ fn patch_starts(mesh: Mesh, cuts: [Int]) -> List<Size?> {
   }
 
   starts
+}
+
+// How far a cell of floor is short of the least bed, before any cut.
+pub spec fn shortfall_at(floor: Floor, cell: Int) -> Int {
+  require 0 <= cell < floor.surface.mesh.size()
+
+  if floor.surface.mesh.quarters[cell] == 0 { return 0 }
+  max(floor.plan.job.least_bed_mm * 1000 - gap_at(floor.surface, floor.plan.job, cell), 0)
+}
+
+// The floor really is short of its bed at that place, by just the depth that's given.
+pub spec fn is_real_cut(floor: Floor, thin: Thin) -> Bool {
+  thin.deepest > 0 and any cell in 0..floor.surface.mesh.size() {
+    floor.plan.room.point_of(cell) == thin.place and shortfall_at(floor, cell) == thin.deepest
+  }
+}
+
+// How much of the first `count` cells is short of its bed.
+pub spec fn thin_area(floor: Floor, count: Int) -> Int {
+  require 0 <= count <= floor.surface.mesh.size()
+  decreases count
+
+  if count == 0 { return 0 }
+  area = if shortfall_at(floor, count - 1) > 0 {
+    Int(floor.surface.mesh.quarters[count - 1])
+  } else {
+    0
+  }
+
+  thin_area(floor, count - 1) + area
+}
+
+// The slab that's in the bed's way under the first `count` cells.
+pub spec fn cut_volume(floor: Floor, count: Int) -> Int {
+  require 0 <= count <= floor.surface.mesh.size()
+  decreases count
+
+  if count == 0 { return 0 }
+  cut_volume(floor, count - 1)
+    + shortfall_at(floor, count - 1) * floor.surface.mesh.quarters[count - 1]
 }

@@ -35,10 +35,16 @@ Row is fields.Fields
 
 view Readings(survey: Survey, across: List<Coordinate>, line_mm: Int) {
   live rows = survey.rows.map(y => Row { y })
-  live columns = [data_table.column("y", "From north", sortable: false, width: 84)]
-    + across.map(
-      x => data_table.column("{x}", metres(x), sortable: false, width: 56, numeric: true, has_data: false)
+  live columns = [data_table.column("y", "From north", sortable: false, width: 84)] + across.map(
+    x => data_table.column(
+      "{x}",
+      metres(x),
+      sortable: false,
+      width: 56,
+      numeric: true,
+      has_data: false,
     )
+  )
   live table = data_table.table(@rows, row => "{row.y}", @columns, is_paged: false)
 
   <div class="part" style.--columns="{across.size}">
