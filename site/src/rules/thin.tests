@@ -1,7 +1,7 @@
 import ./plan { Plan }
 import ./samples {
-  at, corridor, crowded_plan, exit_corridor, on_ridge, on_slab, pinched_plan, rect, roughened,
-  survey_of, thing, with_slab_cut,
+  at, corridor, crowded_plan, distances_from, exit_corridor, on_ridge, on_slab, pinched_plan, rect,
+  roughened, survey_of, thing, with_slab_cut,
 }
 
 fn patches_in(plan: Plan) -> List<Thin> { thin_patches(Floor(plan)) }
@@ -58,5 +58,22 @@ test "the patches have all the slab that's in the way, and no more than that rou
     expect (patches.map(it => it.deepest).max() else 0) == deepest
     expect -0.000001 < F64(patches.sum(it => it.litres)) - litres <= F64(patches.size)
     expect patches.all(it => (it.holder is none) == plan.job.is_slab_cut)
+  }
+}
+
+test "with no conflict, the floor at the deepest cut has climbed from its holder at the limit" (
+  seed: u32,
+) {
+  set_time_limit(120s)
+  floor = Floor(roughened(seed, crowded_plan(seed)))
+  if floor.steep.any(it => it is not none) { return }
+  room = floor.plan.room
+  for thin in thin_patches(floor) {
+    holder = thin.holder else panic("nothing holds it down")
+    starts = holder.rect.points().filter(it => holder.holds(it)).map(it => room.cell_at(it))
+    run = distances_from(floor.surface.mesh, starts)[room.cell_at(thin.place)]
+    expect run.map(it => holder.level * 1000 + floor.plan.slopes.most * it)
+      == floor.height_at(thin.place)
+    expect holder.kind != :door or holder.is_flush
   }
 }
