@@ -15,13 +15,16 @@ It's written in Stet, whose pages are experimental. It has only been tried in Ch
 
 - **Plan.** Add round drains, channels, doors, pools and blocks, and drag or stretch them. The arrow
   keys move them too, and Enter goes to their fields. Select one to type its height, and enter the
-  least and steepest slopes. Point at the floor to follow its water, or tab to it and use the arrow
-  keys. If something's wrong, "Find better places for the drains" tries moving them for you.
+  least and steepest slopes. Point at the floor to follow its water and read its bed, or tab to it
+  and use the arrow keys. If something's wrong, "Find better places for the drains" tries moving
+  them for you.
 - **Slab** has the survey: readings in whole millimetres down from the level line, in up to 31
   columns and 31 rows. Type them, or paste a whole table with its headings, split by tabs or commas.
   Set the least bed there, and whether to cut the slab instead of raising the floor.
-- **3D** shows the same floor as a model, with its heights stretched.
-- **Setting-out sheet** prints the plan, the heights to mark on each wall, and the mortar to order.
+- **3D** shows the same floor as a model, with its heights stretched. It stands on zero, and doesn't
+  show the slab.
+- **Setting-out sheet** prints the plan, the survey, the heights and beds to mark on each wall, and
+  the mortar to order.
 
 The last 200 changes can be undone, until the page is reloaded or another tab changes the plan. A
 plan can be downloaded, and opened again.
@@ -46,11 +49,6 @@ ramp between conflicting heights stays as it is. If the slab is to be cut instea
 height. Either way, each connected patch with less than the least bed is a finding, with the slab to
 cut out. Mortar, bags and bed depths are measured from the slab after those cuts.
 
-These must always hold:
-- Every cell has the least bed, or is marked with enough slab to cut to give it that.
-- The slab never changes a fixed height, and never by itself makes ground too steep.
-- The mortar that's listed just fills the real bed.
-
 ## The rules, and what's proved
 
 The room is a grid of 10 cm cells, each linked to those near it in 32 directions, wherever the box
@@ -67,7 +65,7 @@ given a grid that was kept from another, and that its links have their true leng
 - Moving, stretching or turning a fixture, or putting a door in another wall, changes only the
   ground that it takes up, and only stretching changes its size. Adding or removing one leaves the
   rest alone.
-- Resizing the room changes no fixture, except that a door goes with its wall.
+- Resizing the room changes no fixture, except that a door goes with its wall, and no reading.
 - The search changes nothing but where the drains are.
 
 **Every cell drains to exactly one outlet, or is marked as a puddle.** It's proved that:
@@ -80,9 +78,10 @@ given a grid that was kept from another, and that its links have their true leng
 - Each drain's area is just the cells that run to it. The listed puddles add up to all the rest.
 - Water stops only where it's cut off from every drain, or is held too low to shed. That's at a pool
   edge or flush door, or where the floor already falls at the limit, over a drain or to a point
-  with no width. No floor could drain that spot, meet the fixed heights and keep within the limit.
-  Where heights conflict, no floor can do the last two anyway. There "too low" only means too low
-  for the ramps as they're laid, and other ramps might let that edge drain.
+  with no width. No floor could drain that spot, meet the fixed heights and keep within the limit,
+  or if this one was raised for its bed, do so and leave that bed everywhere. Where heights conflict,
+  or the bed has to be thin somewhere, no floor can do all that anyway. There "too low" only means
+  too low for the ramps and humps as they're laid, and others might let that edge drain.
 
 **Anything too steep is shown, with the heights that force it.** It's proved that:
 - Both ends of every link that's over the limit are marked, whatever it passes over, and no other
@@ -90,6 +89,20 @@ given a grid that was kept from another, and that its links have their true leng
 - Each mark, and each finding, names two fixed heights that no floor at all could meet and keep
   within the limit.
 - Every link that's over the limit has a finding, and is no steeper than the slope that it gives.
+
+**Every cell has the least bed, or is marked with enough slab to cut to give it that.** It's proved
+that:
+- A cell's cut is just what it's short of the least bed, so after the cuts every cell has that bed.
+- The "Bed too thin" findings add up to just the floor that's short, and their litres to at least
+  all the slab that's in the way. Each deepest cut is the true one at its place, and no cell needs
+  more than the deepest that's listed. Which cells make up each patch is only tested.
+- With the switch off, a cell is only short if no floor that meets the fixed heights and keeps within
+  the limit could be higher there. That says nothing about a plan whose heights conflict.
+
+**The slab never changes a fixed height, and never by itself makes ground too steep.** The proofs
+above hold on any slab. It's also proved that with the switch on, every height is as it is with no
+slab. With it off, no ramp moves, and no link is over the limit unless it's at least as steep with no
+slab. That's checked on every call: if it fails, the humps are kept lower and the floor is laid again.
 
 **Steps at doors.** It's proved that a door is listed if the floor is over 2 mm above any part of
 it, at the size of its highest step, and that no other door is.
@@ -101,12 +114,15 @@ its own hump isn't to be lowered, since it would be as far under the floor as be
 a drain is only to be lowered if that would reduce the step or the height needed. It's proved that
 one that's at +30 never is. The rest is tested, by following the advice in generated rooms. Where a
 low edge keeps a step down, whether lowering helps is an estimate, which leans to leaving it out.
+The slab is blamed first, whenever the step or the height needed would be less without it, even if
+some would remain. If the high spot is right under the door, the advice is only to cut it back.
 
 **Mortar and marks.** It's proved that:
 - No floor that meets the fixed heights and keeps within the limit is lower than this one, at any
-  cell that it drains, but for the few routes that are only tested (see below).
-- The litres are the bed's volume rounded up, the bags are just enough, and the bed never has a
-  negative depth.
+  cell that it drains, but for the few routes that are only tested (see below). If this one was
+  raised for its bed, that's among floors that leave the least bed everywhere.
+- The litres are the volume between the tile and the slab after its cuts, rounded up. The bags are
+  just enough, and the thinnest bed that's listed is never under the least bed.
 - A straight line between two chosen wall marks stays within 1 mm of the floor's edge, before the
   marks are rounded.
 
@@ -114,24 +130,26 @@ low edge keeps a step down, whether lowering helps is an estimate, which leans t
 they turn out to be crests, or are raised themselves to keep a run over a drain within the limit.
 The two proofs about other floors leave out any route over those cells. Tests with a plain model
 cover every route, on plans where no heights conflict:
-- If this floor has no puddles, then no other without puddles is lower anywhere.
+- If this floor has no puddles, then no other without puddles is lower anywhere. On a rough slab,
+  that's among floors that leave as much of the least bed as the fixed heights allow.
 - A floor that drains just one cell can be lower there, by at most 0.75 mm at slopes of 1.0% to
   2.5%. At any slopes, it's at most the least slope's fall over 14 cm.
 
 **Checked as it runs:** a plan that's read from a file or from the browser's storage is refused
-unless everything in it fits and nothing collides.
+unless everything in it fits, nothing collides, and its survey is a whole table that's in range.
 
 **Only tested:**
 - Which cells a round pool holds, how much of a cell by a wall is floor, the list of 32 directions,
   the cells that a link passes over, the test of whether there's only floor along it, and which
   points have no width. The proofs take these as given.
+- The slab's height between the readings, which the proofs also take as given, and reading a table.
 - That building a floor comes to an end without a panic. It's laid again until no crest is in the
-  water's way, and no run is steeper than a conflict forces.
+  water's way, no run is steeper than a conflict forces, and the slab has moved no ramp.
 - That water only stops behind a drain if the least slope is over four fifths of the limit.
 - That water picks the steepest way down, and that the search finds anything better.
 - That a finding gives the shortest way between its two heights, the area of steep ground that it
-  gives, which fixture is blamed for a puddle or a step, and that no door is listed twice.
-- Reading the floor's edge off each wall, and the bed's least and greatest depths.
+  gives, what's blamed for a puddle, a step or a thin bed, and that no door is listed twice.
+- Reading the floor's edge and its bed off each wall, and the bed's least and greatest depths.
 - That each control makes the change that it names, and all that the page draws, says, prints and
   saves.
 
@@ -169,17 +187,26 @@ The brief leaves these open.
   The same goes for a run that shaves the corner of a pool or a block, which is measured round it.
 - A room is a rectangle from 1 to 15 m each way, with up to 60 things in it, and its doors are in
   its outer walls. Blocks make other shapes. The largest and fullest takes over half a second to
-  rebuild, and longer if heights conflict all over it, so dragging there is jerky.
+  rebuild, and longer if heights conflict all over it, so dragging there is jerky. Raising it over
+  a rough slab takes two to four times as long.
+- Until something is entered, there's no survey, and the blank table follows the room's size. A paste
+  replaces the whole table. Its corner is ignored, its headings may come in any order, and a short
+  line ends in blanks. The sheet leaves out blank rows and columns.
+- A cell's slab is taken at its middle. Thin cells are one patch if they meet at a side or a corner.
+- A ramp's own water has to get away too. Where a hump in its way would lift the ramp, that way is
+  kept low and its slab is cut. The ramp's low end is named as what holds the floor down.
 
 ## The code
 
-In site/src, rules/ has the model and its claims, and is best read in the order plan, mesh, spread,
-ramps, footings, blame, groundwork, crests, demands, surface, runoff, steepness, floor, holdups,
-findings. drawing/ turns a floor into paths and tiles, editor.stet holds the plan and its history,
-and views/ has the markup.
+In site/src, rules/ has the model and its claims, and is best read in the order plan, survey, slab,
+mesh, spread, ramps, footings, blame, groundwork, crests, demands, surface, caps, covers, runoff,
+steepness, floor, bed, thin, holdups, findings. drawing/ turns a floor into paths and tiles,
+editor.stet holds the plan and its history, and views/ has the markup.
 
 It uses Stet's look, data_table, zoomable, gestures, undo, uploads, icons, tabs, menus, dialog,
-toasts, tooltips and shortcuts. Two parts that might have fitted were left. widgets/range_slider
+toasts, tooltips and shortcuts. Three parts that might have fitted were left. widgets/range_slider
 only has whole numbers and no event for the end of a drag, and slopes are typed to a tenth of a
 percent, as one step to undo. extra/panes would make the side panel resizable, but that panel needs
-just one width, and moves under the plan on a phone.
+just one width, and moves under the plan on a phone. data_table's grid pastes over the cells at its
+cursor, and has no place in its headings for a button. The survey's paste brings its own headings,
+and each of those can be removed, so it's a plain data table of fields.

@@ -11,6 +11,7 @@ pub fn mark_steep(surface: Surface) -> List<Conflict?> {
   causes = surface.causes()
   var marks = List<Conflict?>.filled(surface.mesh.size(), none)
   for done, link in surface.mesh.links {
+    // The prover can find these two itself, but only by a long search.
     invariant marks.size == surface.mesh.size()
     invariant every cell, mark in marks { is_deserved(surface, cell, mark) }
     invariant every it in surface.mesh.links[..done] { is_shown(surface, it, marks) }
