@@ -102,7 +102,8 @@ that:
 **The slab never changes a fixed height, and never by itself makes ground too steep.** The proofs
 above hold on any slab. It's also proved that with the switch on, every height is as it is with no
 slab. With it off, no ramp moves, and no link is over the limit unless it's at least as steep with no
-slab. That's checked on every call: if it fails, the humps are kept lower and the floor is laid again.
+slab. That's checked on every call: if it fails, the humps are kept lower and the floor is laid
+again.
 
 **Steps at doors.** It's proved that a door is listed if the floor is over 2 mm above any part of
 it, at the size of its highest step, and that no other door is.
@@ -133,7 +134,7 @@ cover every route, on plans where no heights conflict:
 - If this floor has no puddles, then no other without puddles is lower anywhere. On a rough slab,
   that's among floors that leave as much of the least bed as the fixed heights allow.
 - A floor that drains just one cell can be lower there, by at most 0.75 mm at slopes of 1.0% to
-  2.5%. At any slopes, it's at most the least slope's fall over 14 cm.
+  2.5% with no survey. On any slab and at any slopes, it's at most the least slope's fall over 14 cm.
 
 **Checked as it runs:** a plan that's read from a file or from the browser's storage is refused
 unless everything in it fits, nothing collides, and its survey is a whole table that's in range.
