@@ -11,13 +11,21 @@ It's written in Stet, whose pages are experimental. It has only been tried in Ch
     stet test           # runs its tests, most page tests in Chromium
     stet release        # writes the site to site/dist
 
+## Open question
+
+**Should "Raise the low heights" ever raise a pool edge or a flush door?** Its ticket raises whichever
+height is low, but the brief says that doorway and pool edge heights are never changed to make a
+slope work. The brief's rule is kept, so the button raises only round drains and channels. That goes
+for a thin bed too, where the edge would be raised so that the slope from it could clear the slab.
+Such a finding stays listed, and you can still type a new height for the pool or the door.
+
 ## Using it
 
 - **Plan.** Add round drains, channels, doors, pools and blocks, and drag or stretch them. The arrow
   keys move them too, and Enter goes to their fields. Select one to type its height, and enter the
   least and steepest slopes. Point at the floor to follow its water and read its bed, or tab to it
   and use the arrow keys. If something's wrong, "Find better places for the drains" tries moving
-  them for you.
+  them for you, and "Raise the low heights" sets them higher.
 - **Slab** has the survey: readings in whole millimetres down from the level line, in up to 31
   columns and 31 rows. Type them, or paste a whole table with its headings, split by tabs or commas.
   Set the least bed there, and whether to cut the slab instead of raising the floor.
@@ -48,6 +56,23 @@ slab. The floor rises no further than drains, pool edges, flush doors and the li
 ramp between conflicting heights stays as it is. If the slab is to be cut instead, it changes no
 height. Either way, each connected patch with less than the least bed is a finding, with the slab to
 cut out. Mortar, bags and bed depths are measured from the slab after those cuts.
+
+If a step or a puddle blames the slab, but would still be a finding with the switch on, its advice
+ends by saying what cutting alone would leave. That's a step at the same door, or a puddle by the
+same fixture.
+
+## Raising the low heights
+
+The button is there only when it has a drain to raise. It works once, from the findings that are
+listed, as one step to undo, and a message gives each name with its old and new heights.
+
+- For "Too steep", the lower height rises to the least whole millimetre that's within the limit of
+  the higher one, as that was listed.
+- For "Bed too thin", the height that holds the floor down rises by the deepest cut.
+- A height that several findings ask for takes the largest rise. It stops at +400, which is the
+  highest that can be fixed.
+- It can't be pressed during a drag or the search, since those findings are for places that may not
+  be kept.
 
 ## The rules, and what's proved
 
