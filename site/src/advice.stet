@@ -93,7 +93,7 @@ fn on_steep(steep: Steep, slopes: Slopes) -> Advice {
     reason: "{with_level(high)} is {distance_text(run)} from {with_level(low)}. "
       + "That forces {percent(steep.slope())}, and the limit is {percent(slopes.most)}.",
     remedy: "They'd have to be {distance_text(enough_cm * 10)} apart, "
-      + "or within {slopes.most * run / 1000} mm of each other in height.",
+      + "or within {steep.allowed_drop(slopes.most)} mm of each other in height.",
     subject: if high.kind.is_drain and not low.kind.is_drain { high.id } else { low.id },
   }
 }

@@ -1,7 +1,7 @@
 // A plan is all that the tiler decides. The floor is worked out from it, and never changes it.
 import json { Json }
 import ./anchor { microns_per_mm }
-import ./fixture { Fixture, Kind, Name, collide, is_shifted, lowest_level, meet_at_corner }
+import ./fixture { Fixture, Kind, Level, Name, collide, is_shifted, lowest_level, meet_at_corner }
 import ./grid { Rect, Room }
 import ./survey { Survey }
 
@@ -117,6 +117,9 @@ pub fn Plan.put(edit self, fixture: Fixture) fails Refusal {
 fn is_in_the_way(other: Fixture, fixture: Fixture) -> Bool {
   other.id != fixture.id and (collide(other, fixture) or collide(fixture, other))
 }
+
+// A height takes up no ground, so this is never refused.
+pub fn Plan.set_level(edit self, index: Size, level: Level) { @fixtures[index].level = level }
 
 pub fn Plan.remove(edit self, id: u32) {
   claim every fixture in old @fixtures { @fixtures.has(fixture) == (fixture.id != id) }

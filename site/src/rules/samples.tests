@@ -202,6 +202,13 @@ pub fn on_slab(readings: [(Coordinate, Int)], least_bed: LeastBed, take plan: Pl
 // The slab has a ridge at +40 that's 3 m from the west wall, and the least bed is 25 mm.
 pub fn on_ridge(plan: Plan) -> Plan { on_slab([(20, 1000), (30, 960), (40, 1000)], 25, plan) }
 
+// Two channels face each other 6 m apart, on a slab that's too high for both.
+pub fn low_channels() -> Plan {
+  west = named("West", thing(:channel, rect(0, 0, 0, 20), 40))
+  east = named("East", thing(:channel, rect(60, 0, 0, 20), 45))
+  on_slab([(0, 990), (60, 980)], 25, plan_of(60, 20, [west, east]))
+}
+
 // A few uneven rows and columns over the first 3 m, with some blanks.
 pub fn rough_survey(seed: u32) -> Survey {
   var rng = random.new(u64(seed) + 1)

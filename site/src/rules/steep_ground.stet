@@ -19,6 +19,9 @@ pub fn Steep.slope(self) -> Int {
   ((@high.level - @low.level) * 1000).ceil_div(@run)
 }
 
+// The most whole millimetres by which the two heights could differ, and keep within the limit.
+pub fn Steep.allowed_drop(self, limit: Int) -> Int { (limit * @run).floor_div(1000) }
+
 // The ground that's marked with one pair of fixtures, and the shortest of its marks.
 data SteepGround { conflict: Conflict, area: Int }
 
