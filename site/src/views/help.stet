@@ -42,6 +42,10 @@ pub view Help(children: view()) {
         </li>
       </ul>
       <p>
+        "“Raise the low heights” sets drains just as high as steep ground or a thin bed asks. "
+        "It never changes a door or a pool."
+      </p>
+      <p>
         "Drag anything to move it, or drag its handles to stretch it. The arrow keys move it by 10 cm, "
         "or with Shift by 50, and Enter goes to its fields. "
         "Use blocks for columns, benches and the corners of an L-shaped room."

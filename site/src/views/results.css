@@ -4,6 +4,9 @@
 
 .sound { display: flex; align-items: center; gap: 0.45rem; color: var(--primary-text) }
 
+.cures { display: flex; gap: 0.5rem }
+.cures > :global(button) { flex: auto; height: auto; padding-block: 0.35rem; white-space: normal }
+
 .findings { display: grid; gap: 0.75rem; margin: 0; padding: 0; list-style: none }
 .findings li { display: flex; gap: 0.6rem; margin: 0; break-inside: avoid; overflow-wrap: anywhere }
 .findings p { margin: 0.15rem 0 0; font-size: 0.85rem; line-height: 1.4 }

@@ -7,6 +7,7 @@ import ../drawing/frame { hue_of }
 import ../editor
 import ../rules/findings { to_mm }
 import ../words { area_text }
+import ./raise_button { RaiseButton }
 import ./search_button { SearchButton }
 
 pub view Totals() {
@@ -38,7 +39,9 @@ pub view FindingList(can_edit: Bool = true) {
       }
     </h2>
     if @count > 0 {
-      if can_edit and not editor.plan.drains().is_empty() { <SearchButton/> }
+      if can_edit and not editor.plan.drains().is_empty() {
+        <div class="cures"><SearchButton/><RaiseButton/></div>
+      }
       <ol class="findings">
         for i, finding in editor.findings key i {
           <FindingRow
