@@ -14,6 +14,9 @@ h1 :global(svg) { color: var(--primary-text) }
 .screens { border: 0; box-shadow: none }
 .screen { margin: 0; padding: 0 }
 
+/* A press may raise dozens of drains, and its message names them all. */
+.messages :global([data-kind]) { align-items: start; max-height: 50dvh; overflow-y: auto }
+
 .stage { display: flex; flex-direction: column; min-width: 0; min-height: 0 }
 .picture { position: relative; overflow: hidden; height: min(92vw, 70dvh) }
 

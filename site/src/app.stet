@@ -78,7 +78,7 @@ view Page() {
         if @screen == :sheet { <Sheet/> } else { <Workspace/> }
       </tabs.Panel>
     </main>
-    <toasts.ToastList/>
+    <toasts.ToastList class="messages"/>
     <tooltips.Tooltips/>
   </div>
 }

@@ -105,3 +105,23 @@ test "the keyboard can undo a press, though the button has gone" {
   tab.press("control+z")
   expect saved_plan(tab) == low_channels()
 }
+
+test "one press too many doesn't start the search" {
+  tab = open_with(on_slab([(0, 950)], 25, exit_corridor(20)))
+  search = tab.bounding_box("Find better places for the drains")
+  tab.click(raise)
+  expect tab.bounding_box("Find better places for the drains") == search
+}
+
+test "the message for a plan that's full of drains fits on a phone" {
+  set_time_limit(120s)
+  drains = List.filled_by(60, i => drain(2 + i % 10 * 4, 2 + i / 10 * 4))
+  tab = open_with(on_slab([], 29, plan_of(40, 24, drains)))
+  tab.resize(360, 740)
+  tab.click(raise)
+  wait(10s)
+  message = css("[data-kind=success]")
+  expect tab.has_text(message, List.filled(60, "Raised Round drain from +40 to +41.").join(" "))
+  place = tab.bounding_box(message)
+  expect place.y >= 0.0 and place.y + place.height <= 740.0
+}

@@ -4,8 +4,9 @@
 
 .sound { display: flex; align-items: center; gap: 0.45rem; color: var(--primary-text) }
 
-.cures { display: flex; gap: 0.5rem }
-.cures > :global(button) { flex: auto; height: auto; padding-block: 0.35rem; white-space: normal }
+/* Each button keeps its own place, so that one press too many on the second can't start the search. */
+.cures { display: grid; grid-template-columns: 4fr 3fr; gap: 0.5rem }
+.cures > :global(button) { height: auto; padding-block: 0.35rem; white-space: normal }
 
 .findings { display: grid; gap: 0.75rem; margin: 0; padding: 0; list-style: none }
 .findings li { display: flex; gap: 0.6rem; margin: 0; break-inside: avoid; overflow-wrap: anywhere }
