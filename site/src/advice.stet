@@ -15,13 +15,23 @@ pub type Fault = puddle | steep | step | thin
 // `subject` is the id of the fixture that's most worth changing.
 pub data Advice { fault: Fault, title: Text, reason: Text, remedy: Text, subject: u32? }
 
-pub fn advice_on(finding: Finding, slopes: Slopes) -> Advice {
-  match finding {
+// `left` is what would be left of the finding if the slab were cut.
+pub fn advice_on(finding: Finding, slopes: Slopes, left: Finding? = none) -> Advice {
+  var advice = match finding {
     :puddle(puddle) => on_puddle(puddle, slopes)
     :steep(steep) => on_steep(steep, slopes)
     :step(step) => on_step(step, slopes)
     :thin(thin) => on_thin(thin)
   }
+
+  match left {
+    some(:step(step)) =>
+      advice.remedy += " Cutting alone would leave a step of {fine_mm(step.rise)}."
+    some(:puddle(_)) => advice.remedy += " Cutting alone would leave a puddle."
+    else => {}
+  }
+
+  advice
 }
 
 fn with_level(fixture: Fixture) -> Text { "{fixture.name} (+{fixture.level})" }

@@ -5,6 +5,7 @@ import widgets/toasts
 import ./drawing/layers { layers_of }
 import ./examples { Example }
 import ./rules/arranging
+import ./rules/cutting { left_by_cutting }
 import ./rules/findings { findings_of }
 import ./rules/fixture { Fixture, Kind }
 import ./rules/floor { Floor }
@@ -45,6 +46,7 @@ live mesh = Mesh(@room, @solids)
 
 pub live floor = Floor.on_mesh(@plan, @mesh)
 pub live findings = findings_of(@floor)
+pub live leftovers = left_by_cutting(@floor, @findings)
 pub live areas = areas_of(@floor)
 pub live mortar = mortar_for(@floor.surface, @plan.job)
 pub live layers = layers_of(@floor)

@@ -186,8 +186,8 @@ pub fn survey_of(columns: Lines, rows: Lines, levels: List<List<SlabLevel?>>) ->
 }
 
 // A room 2 m deep. Its west wall is Channel, at +40, and its east wall is the door Exit, at +100.
-pub fn exit_corridor(width: Side = 60, is_flush: Bool = false) -> Plan {
-  exit = Fixture { ..named("Exit", thing(:door, rect(width, 0, 0, 20), 100)), is_flush }
+pub fn exit_corridor(width: Side = 60, is_flush: Bool = false, level: Level = 100) -> Plan {
+  exit = Fixture { ..named("Exit", thing(:door, rect(width, 0, 0, 20), level)), is_flush }
   plan_of(width, 20, [thing(:channel, rect(0, 0, 0, 20), 40), exit])
 }
 

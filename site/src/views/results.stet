@@ -46,7 +46,7 @@ pub view FindingList(can_edit: Bool = true) {
         for i, finding in editor.findings key i {
           <FindingRow
             number={i + 1}
-            advice={advice_on(finding, editor.plan.slopes)}
+            advice={advice_on(finding, editor.plan.slopes, left: editor.leftovers[i])}
             can_edit={can_edit}
           />
         }

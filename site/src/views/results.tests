@@ -192,3 +192,32 @@ test "so does a puddle behind that ridge" {
   expect tab.texts(css(".remedy"))
     == ["Cut the slab back there, or put a drain between the hump and the puddle."]
 }
+
+test "the advice ends with what cutting alone would leave, on the sheet too" {
+  (is_flush, title, remedy) = each(
+    (
+      false,
+      "Step of 10.7 mm at Exit",
+      "Cut the slab back there, or put a drain between the hump and the step. Cutting alone would leave a step of 5 mm.",
+    ),
+    (
+      true,
+      "Puddle by Exit",
+      "Cut the slab back there, or put a drain between the hump and the puddle. Cutting alone would leave a puddle.",
+    ),
+  )
+
+  tab = open_with(on_ridge(exit_corridor(is_flush: is_flush, level: 95)))
+  for screen in ["Plan", "Setting-out sheet"] {
+    tab.click(screen)
+    expect tab.texts(css(".findings strong")) == [title] and tab.texts(css(".remedy")) == [remedy]
+    expect tab.has_text(css(".reason"), "the hump that the slab makes")
+  }
+}
+
+test "it doesn't if cutting would leave only the 2 mm that's allowed" {
+  tab = open_with(on_ridge(exit_corridor(level: 98)))
+  expect tab.texts(css(".findings strong")) == ["Step of 7.7 mm at Exit"]
+  expect tab.texts(css(".remedy"))
+    == ["Cut the slab back there, or put a drain between the hump and the step."]
+}
