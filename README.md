@@ -83,7 +83,8 @@ they compare the floor with some other. They hold for every floor that the page 
 builds. It's proved that each is laid round its own plan's walls, pools and blocks, even if it was
 given a grid that was kept from another, and that its links have their true lengths.
 
-**Fixed heights are never changed.** It's proved that:
+**Fixed heights are never changed,** except for the drains that you ask to have raised. It's proved
+that:
 - The floor meets every drain, pool edge and flush door at exactly its height, and is never below
   any other door.
 - No two fixed heights are ever on the same point.
@@ -92,6 +93,10 @@ given a grid that was kept from another, and that its links have their true leng
   rest alone.
 - Resizing the room changes no fixture, except that a door goes with its wall, and no reading.
 - The search changes nothing but where the drains are.
+- Raising the low heights changes nothing but the drains' heights, and lowers none. A drain rises to
+  the least whole millimetre that meets every finding that names it as too low, or to +400 if that's
+  less. That the button passes it the listed findings, and that one Undo takes it back, is only
+  tested.
 
 **Every cell drains to exactly one outlet, or is marked as a puddle.** It's proved that:
 - Each cell is a drain, or shares the fate of a cell that it falls to by at least the least slope,
@@ -142,6 +147,8 @@ one that's at +30 never is. The rest is tested, by following the advice in gener
 low edge keeps a step down, whether lowering helps is an estimate, which leans to leaving it out.
 The slab is blamed first, whenever the step or the height needed would be less without it, even if
 some would remain. If the high spot is right under the door, the advice is only to cut it back.
+What cutting alone would leave is read from a second floor, laid with the switch on. Matching its
+findings to these is only tested.
 
 **Mortar and marks.** It's proved that:
 - No floor that meets the fixed heights and keeps within the limit is lower than this one, at any
@@ -214,20 +221,23 @@ The brief leaves these open.
 - A room is a rectangle from 1 to 15 m each way, with up to 60 things in it, and its doors are in
   its outer walls. Blocks make other shapes. The largest and fullest takes over half a second to
   rebuild, and longer if heights conflict all over it, so dragging there is jerky. Raising it over
-  a rough slab takes two to four times as long.
+  a rough slab takes two to four times as long, and a little more if a finding blames the slab.
 - Until something is entered, there's no survey, and the blank table follows the room's size. A paste
   replaces the whole table. Its corner is ignored, its headings may come in any order, and a short
   line ends in blanks. The sheet leaves out blank rows and columns.
 - A cell's slab is taken at its middle. Thin cells are one patch if they meet at a side or a corner.
 - A ramp's own water has to get away too. Where a hump in its way would lift the ramp, that way is
   kept low and its slab is cut. The ramp's low end is named as what holds the floor down.
+- A thin patch names one height, even if it spans several drains, so those may take several presses.
+- If cutting would only send a puddle's water on to a puddle by some other fixture, the first one
+  counts as cleared.
 
 ## The code
 
 In site/src, rules/ has the model and its claims, and is best read in the order plan, survey, slab,
 mesh, spread, ramps, footings, blame, groundwork, crests, demands, surface, caps, covers, runoff,
-steepness, floor, bed, thin, holdups, findings. drawing/ turns a floor into paths and tiles,
-editor.stet holds the plan and its history, and views/ has the markup.
+steepness, floor, bed, thin, holdups, findings, cutting, raising. drawing/ turns a floor into paths
+and tiles, editor.stet holds the plan and its history, and views/ has the markup.
 
 It uses Stet's look, data_table, zoomable, gestures, undo, uploads, icons, tabs, menus, dialog,
 toasts, tooltips and shortcuts. Three parts that might have fitted were left. widgets/range_slider

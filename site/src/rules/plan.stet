@@ -119,7 +119,14 @@ fn is_in_the_way(other: Fixture, fixture: Fixture) -> Bool {
 }
 
 // A height takes up no ground, so this is never refused.
-pub fn Plan.set_level(edit self, index: Size, level: Level) { @fixtures[index].level = level }
+pub fn Plan.set_level(edit self, index: Size, level: Level) {
+  claim self == Plan { ..old self, fixtures: @fixtures } and @fixtures.size == old @fixtures.size
+  claim every i, was in old @fixtures {
+    @fixtures[i] == if i == index { Fixture { ..was, level } } else { was }
+  }
+
+  @fixtures[index].level = level
+}
 
 pub fn Plan.remove(edit self, id: u32) {
   claim every fixture in old @fixtures { @fixtures.has(fixture) == (fixture.id != id) }
