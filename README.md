@@ -74,117 +74,118 @@ listed, as one step to undo, and a message gives each name with its old and new 
 - It can't be pressed during a drag or the search, since those findings are for places that may not
   be kept.
 
+## Advice on steps and puddles
+
+- The slab is blamed first, whenever the step or the height needed would be less without it, even if
+  some would remain. If the high spot is right under the door, the advice is only to cut it back.
+- Otherwise, if the height comes from a hump on the water's way, the finding names the fixed height
+  that makes the hump, and says to lower it or to put a drain in between. If the drain and a hump
+  hold the floor equally high, the hump is blamed. A door or a pool that makes its own hump isn't to
+  be lowered, since it would be as far under the floor as before.
+- With no hump, a drain is only to be lowered if that would reduce the step or the height needed.
+  Where a low edge keeps a step down, that's an estimate, which leans to leaving the advice out.
+
+It's proved that with no hump, a drain at +30 is never judged worth lowering. The rest is only
+tested, partly by following the advice in generated rooms.
+
 ## The rules, and what's proved
 
-The room is a grid of 10 cm cells, each linked to those near it in 32 directions, wherever the box
-between them is all floor. So a link is a straight run over clear floor, and may pass over a drain
-or a crest. The proofs are about heights at those cells, and slopes along those links, even where
-they compare the floor with some other. They hold for every floor that the page or the search
-builds. It's proved that each is laid round its own plan's walls, pools and blocks, even if it was
-given a grid that was kept from another, and that its links have their true lengths.
+The room is a grid of 10 cm cells. A *link* is a short, straight run over clear floor from one cell
+to another, in one of 32 directions. The proofs are about heights at those cells and slopes along
+those links, so between two directions a limit of 2.5% may be 2.53%. They hold for every floor that
+the page or the search builds, on any slab. It's proved that each floor is laid round its own plan's
+walls, pools and blocks, and that its links have their true lengths.
 
-**Fixed heights are never changed,** except for the drains that you ask to have raised. It's proved
-that:
+Each bullet under the next six rules is proved, except where it says otherwise. Those marked † have
+gaps, which are given after the rules. "The switch" is "Cut the slab instead of raising the floor".
+
+**Fixed heights are never changed,** except for the drains that you ask to have raised.
 - The floor meets every drain, pool edge and flush door at exactly its height, and is never below
-  any other door.
-- No two fixed heights are ever on the same point.
+  any other door. No two fixed heights are on the same point.
 - Moving, stretching or turning a fixture, or putting a door in another wall, changes only the
-  ground that it takes up, and only stretching changes its size. Adding or removing one leaves the
-  rest alone.
-- Resizing the room changes no fixture, except that a door goes with its wall, and no reading.
+  ground that it takes up. Only stretching changes its size. Adding or removing one leaves the rest
+  alone.
+- Resizing the room changes no reading and no fixture, except that a door goes with its wall.
 - The search changes nothing but where the drains are.
-- Raising the low heights changes nothing but the drains' heights, and lowers none. A drain rises to
-  the least whole millimetre that meets every finding that names it as too low, or to +400 if that's
-  less. That the button passes it the listed findings, and that one Undo takes it back, is only
-  tested.
+- Raising the low heights changes only drains' heights, and lowers none. A drain takes the largest
+  rise that its findings ask for and no more, and stops at +400. It isn't proved that this clears
+  them, and for a thin bed it may not.
 
-**Every cell drains to exactly one outlet, or is marked as a puddle.** It's proved that:
-- Each cell is a drain, or shares the fate of a cell that it falls to by at least the least slope,
-  or has no such way down that's open to water, and is a puddle. Following the water always comes
-  to an end.
-- On the way to that cell, water passes over no ground that's higher than where it started.
-- Water never runs to a point where the floor has no width, so it can't pass one.
-- Only the plan's round drains and channels count as outlets, and water never crosses one.
-- Each drain's area is just the cells that run to it. The listed puddles add up to all the rest.
-- Water stops only where it's cut off from every drain, or is held too low to shed. That's at a pool
-  edge or flush door, or where the floor already falls at the limit, over a drain or to a point
-  with no width. No floor could drain that spot, meet the fixed heights and keep within the limit,
-  or if this one was raised for its bed, do so and leave that bed everywhere. Where heights conflict,
-  or the bed has to be thin somewhere, no floor can do all that anyway. There "too low" only means
-  too low for the ramps and humps as they're laid, and others might let that edge drain.
+**Every cell drains to exactly one outlet, or is marked as a puddle.**
+- Water runs from cell to cell, falling by at least the least slope, until it reaches a drain or has
+  no way on. Then it's a puddle.
+- It never crosses a drain, or ground that's higher than the cell it's leaving, or a point where the
+  floor has no width.
+- Only round drains and channels are outlets. Each one's area is just the cells that run to it, and
+  the listed puddles add up to all the rest.
+- Water stops only where it's cut off from every drain, or is held too low to get away. It can be
+  held at a pool edge or a flush door. It can also be held just behind a drain, or beside a point
+  with no width, where the floor already falls at the limit.
+- No other floor could drain the spot where it stops. †
 
-**Anything too steep is shown, with the heights that force it.** It's proved that:
-- Both ends of every link that's over the limit are marked, whatever it passes over, and no other
-  cell is.
-- Each mark, and each finding, names two fixed heights that no floor at all could meet and keep
-  within the limit.
-- Every link that's over the limit has a finding, and is no steeper than the slope that it gives.
+**Anything too steep is shown, with the heights that force it.**
+- Both ends of every link that's over the limit are marked, and no other cell is.
+- Every such link has a finding, and is no steeper than the slope that the finding gives.
+- Each mark and each finding names two fixed heights that no floor could meet and keep within the
+  limit. That they're the two which make that very spot steep is only tested.
 
-**Every cell has the least bed, or is marked with enough slab to cut to give it that.** It's proved
-that:
-- A cell's cut is just what it's short of the least bed, so after the cuts every cell has that bed.
+**Every cell has the least bed, or is marked with enough slab to cut to give it that.**
+- A cell's cut is just what it's short of the least bed.
 - The "Bed too thin" findings add up to just the floor that's short, and their litres to at least
-  all the slab that's in the way. Each deepest cut is the true one at its place, and no cell needs
-  more than the deepest that's listed. Which cells make up each patch is only tested.
-- With the switch off, a cell is only short if no floor that meets the fixed heights and keeps within
-  the limit could be higher there. That says nothing about a plan whose heights conflict.
+  all the slab that's in the way. That the litres aren't too many is only tested.
+- Each listed cut is the true one at its place, and the deepest in the room is listed. That each is
+  the deepest of its own patch is only tested.
+- With the switch off, a cell is only short if no other floor could be higher there. †
 
-**The slab never changes a fixed height, and never by itself makes ground too steep.** The proofs
-above hold on any slab. It's also proved that with the switch on, every height is as it is with no
-slab. With it off, no ramp moves, and no link is over the limit unless it's at least as steep with no
-slab. That's checked on every call: if it fails, the humps are kept lower and the floor is laid
-again.
+**The slab never changes a fixed height, and never by itself makes ground too steep.**
+- With the switch on, every height is as it is with no slab.
+- With it off, no ramp between conflicting heights moves, and no link is over the limit unless it's
+  at least as steep with no slab. This is checked on every call. If the check fails, the humps are
+  kept lower and the floor is laid again.
 
-**Steps at doors.** It's proved that a door is listed if the floor is over 2 mm above any part of
-it, at the size of its highest step, and that no other door is.
-
-**Advice.** Where a step's or a puddle's height comes from a hump on the water's way, the finding
-names the fixed height that makes the hump, and says to lower it or to put a drain in between. If
-the drain and a hump hold the floor equally high, the hump is blamed. A door or a pool that makes
-its own hump isn't to be lowered, since it would be as far under the floor as before. With no hump,
-a drain is only to be lowered if that would reduce the step or the height needed. It's proved that
-one that's at +30 never is. The rest is tested, by following the advice in generated rooms. Where a
-low edge keeps a step down, whether lowering helps is an estimate, which leans to leaving it out.
-The slab is blamed first, whenever the step or the height needed would be less without it, even if
-some would remain. If the high spot is right under the door, the advice is only to cut it back.
-What cutting alone would leave is read from a second floor, laid with the switch on. Matching its
-findings to these is only tested.
-
-**Mortar and marks.** It's proved that:
-- No floor that meets the fixed heights and keeps within the limit is lower than this one, at any
-  cell that it drains, but for the few routes that are only tested (see below). If this one was
-  raised for its bed, that's among floors that leave the least bed everywhere.
+**Steps, mortar and marks are true to the floor.**
+- A door is listed just when the floor is over 2 mm above some part of it, at its highest step.
 - The litres are the volume between the tile and the slab after its cuts, rounded up. The bags are
   just enough, and the thinnest bed that's listed is never under the least bed.
-- A straight line between two chosen wall marks stays within 1 mm of the floor's edge, before the
-  marks are rounded.
+- No mortar is wasted: wherever another floor drains, this one is no higher. †
+- Along an unbroken stretch of wall, a straight line from each mark to the next stays within 1 mm of
+  the floor's edge, before the marks are rounded.
 
-**Where the comparison is only tested.** A few cells have the ground behind them raised, because
-they turn out to be crests, or are raised themselves to keep a run over a drain within the limit.
-The two proofs about other floors leave out any route over those cells. Tests with a plain model
-cover every route, on plans where no heights conflict:
-- If this floor has no puddles, then no other without puddles is lower anywhere. On a rough slab,
-  that's among floors that leave as much of the least bed as the fixed heights allow.
-- A floor that drains just one cell can be lower there, by at most 0.75 mm at slopes of 1.0% to
-  2.5% with no survey. On any slab and at any slopes, it's at most the least slope's fall over 14 cm.
+**† Comparing with other floors.** The other floor has to meet the fixed heights and keep within the
+limit. If this one was raised for its bed, then for puddles and mortar the other has to leave the
+least bed everywhere too. So these proofs have three gaps:
+- **While "Too steep" is listed anywhere, all three say nothing,** since there's no such floor. Some
+  other shape might then drain an edge, cut less slab, or take less mortar.
+- **While "Bed too thin" is listed with the switch off,** those about puddles and mortar say nothing,
+  for the same reason.
+- Those two also leave out water that runs over cells which had to be raised further, to clear a
+  crest or to keep a run over a drain within the limit. It isn't proved that such cells are few.
+  Tests cover every route, on plans with nothing too steep:
+  - If this floor has no puddles, no other without puddles is lower anywhere. On a rough slab, that's
+    among floors that leave as much of the least bed as the fixed heights allow.
+  - A floor that only has to drain one cell can be lower there, by at most the least slope's fall
+    over 14 cm. At 1.0% to 2.5% with no survey, it's at most 0.75 mm.
 
 **Checked as it runs:** a plan that's read from a file or from the browser's storage is refused
 unless everything in it fits, nothing collides, and its survey is a whole table that's in range.
 
 **Only tested:**
-- Which cells a round pool holds, how much of a cell by a wall is floor, the list of 32 directions,
-  the cells that a link passes over, the test of whether there's only floor along it, and which
-  points have no width. The proofs take these as given.
-- The slab's height between the readings, which the proofs also take as given, and reading a table.
-- That building a floor comes to an end without a panic. It's laid again until no crest is in the
-  water's way, no run is steeper than a conflict forces, and the slab has moved no ramp.
-- That water only stops behind a drain if the least slope is over four fifths of the limit.
-- That water picks the steepest way down, and that the search finds anything better.
-- That a finding gives the shortest way between its two heights, the area of steep ground that it
-  gives, what's blamed for a puddle, a step or a thin bed, and that no door is listed twice.
+- The shape of the floor, which the proofs take as given: which cells a round pool holds, how much
+  of a cell by a wall is floor, the 32 directions, what a link passes over and whether that's all
+  floor, and which points have no width.
+- Typing or pasting the survey, and the slab's height between its readings. The proofs about the bed
+  and the mortar take that slab as given.
+- That building a floor comes to an end, without a panic.
+- That water picks the steepest way down, and only stops behind a drain if the least slope is over
+  four fifths of the limit.
+- What a finding blames for a puddle, a step or a thin bed, and what cutting alone would leave.
+- The shortest way between two heights that conflict, the area of their steep ground, which cells
+  make up a thin patch, and that no door is listed twice.
 - Reading the floor's edge and its bed off each wall, and the bed's least and greatest depths.
-- That each control makes the change that it names, and all that the page draws, says, prints and
-  saves.
+- That the search finds anything better.
+- That each control makes the change that it names, that the button raises by the listed findings,
+  and that one Undo takes back a press.
+- All that the page draws, says, prints and saves.
 
 The tests compare with answers worked out by hand, and with Dijkstra's method on generated rooms.
 They also flood those rooms, and look for water that's left where it's said to drain.
