@@ -11,14 +11,6 @@ It's written in Stet, whose pages are experimental. It has only been tried in Ch
     stet test           # runs its tests, most page tests in Chromium
     stet release        # writes the site to site/dist
 
-## Open question
-
-**Should "Raise the low heights" ever raise a pool edge or a flush door?** Its ticket raises whichever
-height is low, but the brief says that doorway and pool edge heights are never changed to make a
-slope work. The brief's rule is kept, so the button raises only round drains and channels. That goes
-for a thin bed too, where the edge would be raised so that the slope from it could clear the slab.
-Such a finding stays listed, and you can still type a new height for the pool or the door.
-
 ## Using it
 
 - **Plan.** Add round drains, channels, doors, pools and blocks, and drag or stretch them. The arrow
@@ -69,6 +61,8 @@ listed, as one step to undo, and a message gives each name with its old and new 
 - For "Too steep", the lower height rises to the least whole millimetre that's within the limit of
   the higher one, as that was listed.
 - For "Bed too thin", the height that holds the floor down rises by the deepest cut.
+- It never raises a pool edge or a door, for a slope or for a thin bed, as the owner has decided.
+  Such a finding stays listed, and you can still type a new height for the pool or the door.
 - A height that several findings ask for takes the largest rise. It stops at +400, which is the
   highest that can be fixed.
 - It can't be pressed during a drag or the search, since those findings are for places that may not
