@@ -134,3 +134,38 @@ test "Delete does nothing here, where the selection can't be seen" {
   tab.press("delete")
   expect saved_plan(tab) == square_room()
 }
+
+test "a paste fills the cell that it's made in, even if that's just been cleared or typed in" {
+  tab = open_slab(square_room())
+  cell = reading("3.0", "1.0")
+  if each(true, false) {
+    enter(tab, cell, "995")
+    tab.type(cell, "")
+  } else {
+    tab.type(cell, "995")
+  }
+
+  tab.paste(cell, pasted)
+  expect tab.value(cell) == "980" and tab.is_focused(cell)
+  for _ in 0..2 {
+    tab.click("Setting-out sheet")
+    tab.set_printing(true)
+    expect tab.texts(css(".survey td")) == ["1.0 m", "1000", "980", "3.0 m", "1008", ""]
+    expect tab.texts(css(".quantities dd:first-of-type"))[1..] == ["640 litres", "55 bags"]
+    tab.set_printing(false)
+    tab.reload()
+  }
+}
+
+test "a thin bed that a paste shows is still listed once the cursor has left its cell" {
+  tab = open_slab(square_room())
+  cell = reading("3.0", "1.0")
+  enter(tab, "Least bed", "25")
+  tab.click("Cut the slab instead of raising the floor")
+  enter(tab, cell, "995")
+  tab.type(cell, "")
+  tab.paste(cell, pasted.replace("980", "950"))
+  tab.press("tab")
+  expect tab.texts(css(".findings strong")) == ["Bed too thin"] and totals(tab)[0] == "483 litres"
+  expect tab.has_text(css(".findings"), "with 83 litres of slab to cut out")
+}
