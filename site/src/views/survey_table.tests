@@ -1,7 +1,9 @@
+import random
 import test_tabs { BrowserTab, css }
 import ../pages { enter, open_with, saved_plan }
 import ../rules/plan { Plan }
 import ../rules/samples { exit_corridor, on_slab, plan_of, rect, thing }
+import ../rules/survey { SlabLevel }
 
 with test_tabs
 
@@ -168,4 +170,56 @@ test "a thin bed that a paste shows is still listed once the cursor has left its
   tab.press("tab")
   expect tab.texts(css(".findings strong")) == ["Bed too thin"] and totals(tab)[0] == "483 litres"
   expect tab.has_text(css(".findings"), "with 83 litres of slab to cut out")
+}
+
+table Entry | text: Str {
+  blank     | ""
+  low       | "1008"
+  high      | "980"
+  bad       | "98x"
+}
+
+// What the survey should hold, and what's been typed at the cursor but not yet entered.
+data ModelTable { readings: List<Text>, cursor: Size = 0, typed: Entry? = none }
+
+fn ModelTable.finish_typing(edit self) {
+  if @typed.take() is some(entry) and entry != :bad { @readings[@cursor] = entry.text }
+}
+
+// The steps are all drawn in one tab, since a new one takes seconds to open.
+test "the cells show what's saved, which is whatever was last entered or pasted" {
+  set_time_limit(5m)
+  tab = open_slab(on_slab([(10, 980), (30, 1008)], 0, square_room()))
+  cells = [reading("1.0", "0.0"), reading("3.0", "0.0")]
+  var model = ModelTable { readings: ["980", "1008"] }, rng = random.new(1)
+  for _ in 0..150 {
+    (cell, entry, other) = (model.cursor, Entry.all[rng.below(4)], Entry.all[rng.below(4)])
+    match rng.below(6) {
+      0 => {
+        tab.focus(cells[1 - cell])
+        model.finish_typing()
+        model.cursor = 1 - cell
+      }
+      1 => {
+        tab.press_in(cells[cell], "enter")
+        model.finish_typing()
+      }
+      2 | 3 => {
+        tab.type(cells[cell], entry.text)
+        model.typed = entry
+      }
+      else => {
+        tab.paste(cells[cell], ",1.0,3.0\n0.0,{entry.text},{other.text}")
+        if entry != :bad and other != :bad {
+          model = ModelTable { readings: [entry.text, other.text], cursor: cell }
+        }
+      }
+    }
+
+    var shown = copy model.readings
+    if model.typed is some(typed) { shown[model.cursor] = typed.text }
+    expect cells.map(it => tab.value(it)) == shown
+    expect saved_plan(tab).survey?.levels
+      == [model.readings.map(it => it.to_int().map(mm => SlabLevel(1000 - mm)))]
+  }
 }
