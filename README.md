@@ -218,8 +218,9 @@ The brief leaves these open.
   rebuild, and longer if heights conflict all over it, so dragging there is jerky. Raising it over
   a rough slab takes two to four times as long, and a little more if a finding blames the slab.
 - Until something is entered, there's no survey, and the blank table follows the room's size. A paste
-  replaces the whole table. Its corner is ignored, its headings may come in any order, and a short
-  line ends in blanks. The sheet leaves out blank rows and columns.
+  that's accepted replaces the whole table, and whatever was half typed in it. Its corner is ignored,
+  its headings may come in any order, and a short line ends in blanks. The sheet leaves out blank
+  rows and columns.
 - A cell's slab is taken at its middle. Thin cells are one patch if they meet at a side or a corner.
 - A ramp's own water has to get away too. Where a hump in its way would lift the ramp, that way is
   kept low and its slab is cut. The ramp's low end is named as what holds the floor down.

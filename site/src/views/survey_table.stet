@@ -1,4 +1,5 @@
 // The table that the survey is typed or pasted into.
+import browser
 import fields
 import icons { Icon }
 import extra/data_table
@@ -11,6 +12,10 @@ import ../rules/surveying { Axis, BadEntry, read_table, with_line, with_reading,
 import ../words { Tenths, bad_entry_text, metres }
 
 live line_mm = editor.kept_plan.job.line_mm
+
+// A field holds on to what's being typed in it, and saves that when it's left. So this is the
+// fields' key, and a pasted table gets new ones.
+var tables_pasted = 0
 
 // Makes the change, or else gives the words for what's wrong with it.
 fn try_change(make: fn(Survey) -> Survey fails BadEntry) -> Text? {
@@ -29,7 +34,9 @@ fn change(make: fn(Survey) -> Survey fails BadEntry) -> Bool {
 fn paste(event: TextEvent) {
   if event.text.trim().lines().size < 2 { return }
   event.prevent_default()
-  _ = change(_ => read_table(event.text, @line_mm))
+  if not change(_ => read_table(event.text, @line_mm)) { return }
+  @tables_pasted += 1
+  if document.query_selector("input:focus") is some(field) { Window.focus(field.id) }
 }
 
 data Row { y: Int }
@@ -87,6 +94,8 @@ view Heading(axis: Axis, line: Int) {
 
 view ReadingField(place: Point) {
   <input
+    key={@tables_pasted}
+    id="reading-{place.x}-{place.y}"
     class="reading-field"
     inputmode="numeric"
     autocomplete="off"
