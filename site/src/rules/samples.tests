@@ -67,6 +67,16 @@ pub fn passage(channel: Level, exit: Level, others: [Fixture]) -> Plan {
 // A door halfway along the passage.
 pub fn sauna(level: Level) -> Fixture { named("Sauna", thing(:door, rect(30, 0, 10, 0), level)) }
 
+// A wall shuts off the west 1.5 m as a shower, whose door is too low for a drain that's far from it.
+pub fn walled_shower(shower_x: Int) -> Plan {
+  plan_of(50, 15, [
+    drain(shower_x, 7, 45),
+    drain(35, 7, 45),
+    thing(:block, rect(15, 0, 1, 15)),
+    thing(:door, rect(0, 3, 0, 8), 48),
+  ])
+}
+
 type Few = Int where 0 <= it <= 15
 type Rise = Int where 0 <= it <= 40
 

@@ -1,5 +1,5 @@
 import ../examples { Example }
-import ./samples { corridor_to_pool, drain, on_slab, plan_of, rect, thing }
+import ./samples { corridor_to_pool, drain, on_slab, plan_of, rect, thing, walled_shower }
 
 fn searched(plan: Plan) -> Plan {
   var search = Search(Floor(plan))
@@ -33,4 +33,22 @@ test "a drain is moved off a high spot, where it would leave the bed too thin" {
   best = searched(plan)
   expect findings_of(Floor(plan)) is [:thin(_)]
   expect findings_of(Floor(best)) == [] and best.survey == plan.survey
+}
+
+fn drains_in_shower(plan: Plan) -> Int { plan.drains().count(it => it.rect.left < 15) }
+
+test "a walled shower keeps its only drain at every try, with or without another outside it" {
+  var plan = walled_shower(13)
+  expect findings_of(Floor(plan)) is [:step(step)] and step.rise.ceil_div(100) == 107
+  if each(false, true) { plan.remove(2) }
+  var search = Search(Floor(plan))
+  while not search.is_over() {
+    search.try_next()
+    expect drains_in_shower(search.best) == 1
+  }
+}
+
+test "a drain is still brought through a wall, to a shower that has none" {
+  best = searched(walled_shower(18))
+  expect drains_in_shower(best) == 1 and findings_of(Floor(best)) == []
 }

@@ -1,7 +1,7 @@
-import test_tabs { becomes_true, wait }
+import test_tabs { becomes_true, css, wait }
 import ../pages { enter, open_with, saved_fixture, saved_plan }
 import ../rules/plan { Plan }
-import ../rules/samples { corridor_to_pool, drain, plan_of, rect, thing }
+import ../rules/samples { corridor_to_pool, drain, plan_of, rect, thing, walled_shower }
 
 with test_tabs
 
@@ -46,6 +46,20 @@ test "Stop keeps the best so far, and Escape keeps nothing" {
   wait(200ms)
   tab.click("Stop looking")
   expect saved_fixture(tab, 1).rect.left < 27
+}
+
+test "a walled shower still has its drain, whether the search ends or is stopped" {
+  tab = open_with(walled_shower(13))
+  expect tab.texts(css(".findings strong")) == ["Step of 10.7 mm at Door"]
+  tab.click(find)
+  if each(true, false) {
+    wait(50ms)
+    tab.click("Stop looking")
+  }
+
+  expect becomes_true(5s, () => not tab.is_visible("Stop looking"))
+  expect saved_plan(tab).drains().count(it => it.rect.left < 15) == 1
+  expect not tab.is_visible("Floor with no drain")
 }
 
 test "a change during the search ends it, and isn't overwritten" {
