@@ -44,6 +44,9 @@ pub fn Floor.height_at(self, point: Point) -> Int { @surface.heights[@plan.room.
 
 pub fn Floor.has_cell(self, cell: Size) -> Bool { @surface.mesh.quarters[cell] > 0 }
 
+// Whether water has no way from this cell to any drain, however the floor is sloped.
+pub fn Floor.is_cut_off(self, cell: Size) -> Bool { @surface.demands[cell].shedding is none }
+
 // The drain, pool or door that fixes the height of this cell, which has to have one.
 pub fn Floor.source_at(self, cell: Size) -> Fixture {
   claim @plan.fixtures.has(result)

@@ -71,8 +71,7 @@ fn describe_basin(floor: Floor, basin: Basin) -> Puddle {
 
 // It's none where the floor is cut off from every drain.
 fn holder_at(floor: Floor, cell: Size) -> Fixture? {
-  demands = floor.surface.demands[cell]
-  if demands.shedding is none { return none }
+  if floor.is_cut_off(cell) { return none }
   floor.source_at(pin_of(floor, cell))
 }
 

@@ -5,7 +5,6 @@ import ./findings { Finding, findings_of, to_mm }
 import ./fixture { Fixture, is_shifted }
 import ./floor { Floor }
 import ./grid { Point }
-import ./mesh { Mesh }
 import ./plan { Plan }
 
 const longest_stride = 16
@@ -13,28 +12,32 @@ const longest_stride = 16
 const directions = [(1, 0), (0, 1), (-1, 0), (0, -1), (1, 1), (-1, 1), (-1, -1), (1, -1)]
 
 pub type Search {
+  start: Floor,
   pub readonly best: Plan,
   pub readonly trouble: Int,
-  mesh: Mesh,
   stride: Int = longest_stride,
   // Which move of which drain is next, and how many in a row have been no help.
   move: Size = 0,
   misses: Size = 0,
 }
   // The mesh never has to be made again.
-  claim @mesh.is_for(@best)
+  claim @start.surface.mesh.is_for(@best)
+  // Wherever it's stopped, floor that had a way to a drain at the start still has one.
+  claim every cell in 0..@start.surface.mesh.size() {
+    @start.is_cut_off(cell) or not Floor(@best).is_cut_off(cell)
+  }
 
-pub fn Search.new(floor: Floor) -> Search {
-  claim result.best == floor.plan
+pub fn Search.new(plan: Plan) -> Search {
+  claim result.best == plan and result.start == Floor(plan)
 
-  mesh = Mesh(floor.plan.room, floor.plan.fixtures)
-  Search { best: floor.plan, trouble: trouble_in(floor), mesh }
+  start = Floor(plan)
+  Search { best: plan, trouble: trouble_in(start), start }
 }
 
 pub fn Search.is_over(self) -> Bool { @trouble == 0 or @stride == 0 }
 
 pub fn Search.try_next(edit self) {
-  claim @trouble <= old @trouble
+  claim @trouble <= old @trouble and @start == old @start
 
   claim has_only_moved_drains(old @best, @best)
 
@@ -49,7 +52,7 @@ pub fn Search.try_next(edit self) {
   shift = Point { x: east * @stride, y: south * @stride }
   var next = copy @best
   if try_shift(edit next, fixture, shift) {
-    trouble = trouble_in(Floor.on_mesh(next, @mesh))
+    trouble = trouble_in(Floor.on_mesh(next, @start.surface.mesh))
     if trouble < @trouble {
       // The same move is tried again, since it helped.
       (@best, @trouble, @misses) = (next, trouble, 0)

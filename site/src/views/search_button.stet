@@ -9,7 +9,7 @@ live is_searching = editor.trial_reason == :search
 task look_for_places {
   run while @is_searching
 
-  var search = Search(editor.floor)
+  var search = Search(editor.plan)
   at_first = search.trouble
   while not search.is_over() {
     _ = await Window.next_frame()
