@@ -116,6 +116,9 @@ gaps, which are given after the rules. "The switch" is "Cut the slab instead of 
   held at a pool edge or a flush door. It can also be held just behind a drain, or beside a point
   with no width, where the floor already falls at the limit.
 - No other floor could drain the spot where it stops. †
+- Floor that isn't cut off from every drain before a search isn't afterwards, wherever it's stopped.
+  The search checks this for each move that it keeps, and may still take a drain through a wall.
+  That floor with a wall between it and every drain is just what counts as cut off is only tested.
 
 **Anything too steep is shown, with the heights that force it.**
 - Both ends of every link that's over the limit are marked, and no other cell is.

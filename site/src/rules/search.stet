@@ -52,8 +52,9 @@ pub fn Search.try_next(edit self) {
   shift = Point { x: east * @stride, y: south * @stride }
   var next = copy @best
   if try_shift(edit next, fixture, shift) {
-    trouble = trouble_in(Floor.on_mesh(next, @start.surface.mesh))
-    if trouble < @trouble {
+    floor = Floor.on_mesh(next, @start.surface.mesh)
+    trouble = trouble_in(floor)
+    if trouble < @trouble and not cuts_off_more(floor, @start) {
       // The same move is tried again, since it helped.
       (@best, @trouble, @misses) = (next, trouble, 0)
       return
@@ -72,6 +73,11 @@ spec fn has_only_moved_drains(before: Plan, after: Plan) -> Bool {
       after.fixtures[i] == was
         or (was.kind is :round_drain | :channel and is_shifted(was, after.fixtures[i]))
     }
+}
+
+// Floor that gains a drain doesn't make up for any that loses one.
+fn cuts_off_more(floor: Floor, start: Floor) -> Bool {
+  any cell in 0..start.surface.mesh.size() { floor.is_cut_off(cell) and not start.is_cut_off(cell) }
 }
 
 fn try_shift(edit plan: Plan, fixture: Fixture, shift: Point) -> Bool {
