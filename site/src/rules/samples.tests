@@ -77,6 +77,16 @@ pub fn walled_shower(shower_x: Int) -> Plan {
   ])
 }
 
+// A room 6 m by 3 m, whose west wall is a channel and whose east 2 m are a pool. A block lies over
+// the pool's edge, from the north wall to `block_end`.
+pub fn screened_pool(level: Level, block_end: Int) -> Plan {
+  plan_of(60, 30, [
+    thing(:channel, rect(0, 0, 0, 30)),
+    thing(:pool, rect(40, 0, 20, 30), level),
+    thing(:block, rect(40, 0, 2, block_end)),
+  ])
+}
+
 type Few = Int where 0 <= it <= 15
 type Rise = Int where 0 <= it <= 40
 

@@ -1,7 +1,7 @@
 import ./fixture { Fixture }
 import ./samples {
   Piece, at, corridor, corridor_to_door, corridor_to_pool, distances_from, drain, generated_plan,
-  plan_of, rect, surface_of, thing,
+  plan_of, rect, screened_pool, surface_of, thing,
 }
 
 // The heights in millimetres along the middle of a room, at each of these steps from its west wall.
@@ -24,6 +24,22 @@ test "it dips at the limit to meet a low pool edge" {
 
 test "an edge that's too high for the limit gets an even ramp" {
   expect profile(corridor_to_pool(160), [0, 10, 15, 30]) == [40.0, 80.0, 100.0, 160.0]
+}
+
+// The heights in micrometres down the line that's 4 m from the west wall, from one step to another.
+fn heights_at_4_m(plan: Plan, from: Int, to: Int) -> List<Int> {
+  surface = surface_of(plan)
+  rect(40, from, 0, to - from).points().map(it => surface.heights[plan.room.cell_at(it)])
+}
+
+test "a pool's edge fixes no height under a block, and all of its own where it's open" {
+  expect heights_at_4_m(screened_pool(200, 30), 0, 30) == List.filled(31, 80_000)
+  expect heights_at_4_m(screened_pool(100, 20), 19, 30) == [97_500] + List.filled(11, 100_000)
+}
+
+test "nor does a round pool's, where it just reaches the block's face" {
+  plan = corridor([thing(:round_pool, rect(20, 0, 20, 20), 200), thing(:block, rect(20, 0, 2, 20))])
+  expect profile(plan, [10, 20]) == [50.0, 60.0]
 }
 
 test "it rises to a high door, but only dips to a low one that has to be flush" {

@@ -1,10 +1,11 @@
 import test_tabs { BrowserTab, css }
 import ../pages { enter, open_with, saved_plan }
+import ../rules/fixture { Level }
 import ../rules/grid { Coordinate }
 import ../rules/plan { Plan }
 import ../rules/samples {
   corridor, corridor_to_door, corridor_to_pool, exit_corridor, on_ridge, on_slab, plan_of, rect,
-  thing, with_slab_cut,
+  screened_pool, thing, with_slab_cut,
 }
 import ../rules/survey { SlabLevel, Survey }
 
@@ -67,6 +68,26 @@ test "a door is printed at its fixed height, with a warning of its step" {
     "Door | 4.0 m | 0.0 to 2.0 m | +66 | 934 | ",
   ]
   expect tab.is_visible("Step of 14 mm at Door")
+}
+
+test "a pool whose edge is all under a block leaves the floor alone" {
+  tab = open_with(screened_pool(each(Level(200), Level(60)), 30))
+  expect tab.count(css(".findings li")) == 0 and not tab.is_visible("Raise the low heights")
+  tab.click("Setting-out sheet")
+  tab.set_printing(true)
+  expect tab.texts(css(".quantities dd:first-of-type"))[1] == "576 litres"
+  expect marks_on(tab, 4).map(it => it[..11])
+    == ["0.0 m | +80", "1.0 m | +80", "2.0 m | +80", "3.0 m | +80"]
+}
+
+test "the floor meets the open part of a pool's edge, right up to the block that hides the rest" {
+  tab = print_sheet(screened_pool(100, 20))
+  expect tab.count(css(".findings li")) == 0
+  expect tab.texts(css(".quantities dd:first-of-type"))[1] == "596 litres"
+  marks = marks_on(tab, 4)
+  expect ["0.0 m | +80 ", "1.0 m | +80 ", "2.0 m | +100"].all(
+    it => marks.any(m => m.starts_with(it))
+  )
 }
 
 test "the printed plan has the height at each metre" {
