@@ -1,5 +1,5 @@
 // The fixed heights of a plan, cell by cell.
-import ./fixture { Fixture, Level }
+import ./fixture { Fixture, Level, squares_round }
 import ./grid { Point }
 import ./plan { Plan }
 
@@ -44,5 +44,28 @@ pub fn anchor_at(plan: Plan, point: Point) -> Anchor? {
     }
   }
 
+  // A pool fixes the floor wherever its edge is open to the floor, and nowhere else.
+  claim every pool in plan.fixtures {
+    if pool.is_pool() and any square in squares_round(point) { is_floor(plan, square) } {
+      (result == anchor_of(pool)) == is_on_open_edge(plan, pool, point)
+    }
+  }
+
   anchor_of(try plan.fixtures.first_where(it => it.has_level() and it.holds(point)))
+}
+
+spec fn is_floor(plan: Plan, square: Point) -> Bool {
+  0 <= square.x < plan.room.width
+    and 0 <= square.y < plan.room.depth
+    and every it in plan.fixtures { not it.covers(square) }
+}
+
+// Two squares lie side by side at the point. One is floor, and the other has only the pool on it.
+spec fn is_on_open_edge(plan: Plan, pool: Fixture, point: Point) -> Bool {
+  any dry in squares_round(point) {
+    is_floor(plan, dry) and any wet in squares_round(point) {
+      (dry.x == wet.x) != (dry.y == wet.y)
+        and every it in plan.fixtures { it.covers(wet) == (it == pool) }
+    }
+  }
 }

@@ -67,7 +67,8 @@ pub fn passage(channel: Level, exit: Level, others: [Fixture]) -> Plan {
 // A door halfway along the passage.
 pub fn sauna(level: Level) -> Fixture { named("Sauna", thing(:door, rect(30, 0, 10, 0), level)) }
 
-// A wall shuts off the west 1.5 m as a shower, whose door is too low for a drain that's far from it.
+// A wall shuts off the west 1.5 m as a shower, whose door is too low for a drain that's far from
+// it.
 pub fn walled_shower(shower_x: Int) -> Plan {
   plan_of(50, 15, [
     drain(shower_x, 7, 45),
