@@ -96,6 +96,8 @@ gaps, which are given after the rules. "The switch" is "Cut the slab instead of 
 **Fixed heights are never changed,** except for the drains that you ask to have raised.
 - The floor meets every drain, pool edge and flush door at exactly its height, and is never below
   any other door. No two fixed heights are on the same point.
+- A pool fixes the floor wherever its edge is open to the floor, right up to any block, and nowhere
+  else. The part that's under a block fixes no height, even where it lies along the block's face.
 - Moving, stretching or turning a fixture, or putting a door in another wall, changes only the
   ground that it takes up. Only stretching changes its size. Adding or removing one leaves the rest
   alone.

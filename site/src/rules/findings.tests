@@ -1,7 +1,7 @@
 import ./plan { Plan, Slopes }
 import ./samples {
-  Piece, at, corridor, corridor_to_door, corridor_to_pool, crowded_plan, drain, generated_plan,
-  is_by_pinch, pinched_plan, plan_of, rect, slight_step, thing,
+  Piece, at, cells_fixed_by, corridor, corridor_to_door, corridor_to_pool, crowded_plan, drain,
+  generated_plan, is_by_pinch, pinched_plan, plan_of, rect, slight_step, thing,
 }
 
 fn findings_in(plan: Plan) -> List<Finding> { findings_of(Floor(plan)) }
@@ -94,6 +94,10 @@ test "they do so in crowded rooms too" (seed: u32) {
   for plan in [crowded_plan(seed), pinched_plan(seed)] { expect_all_accounted_for(Floor(plan)) }
 }
 
+fn is_fixed_by(floor: Floor, fixture: Fixture, point: Point) -> Bool {
+  cells_fixed_by(floor.plan, fixture).has(floor.plan.room.cell_at(point))
+}
+
 fn expect_all_accounted_for(floor: Floor) {
   var steep = 0, wet = 0
   for cell, quarters in floor.surface.mesh.quarters {
@@ -106,7 +110,7 @@ fn expect_all_accounted_for(floor: Floor) {
       :puddle(it) => {
         if it.hold is some(hold) {
           expect hold.drain.kind.is_drain and hold.needed > hold.height
-          expect if hold.holder.holds(it.place) {
+          expect if is_fixed_by(floor, hold.holder, it.place) {
             hold.height == hold.holder.level * 1000
           } else if hold.is_at_edge {
             is_by_pinch(floor.surface.mesh, it.place)
@@ -119,7 +123,7 @@ fn expect_all_accounted_for(floor: Floor) {
       }
       :steep(it) => {
         expect (it.high.level - it.low.level) * 1000 > floor.plan.slopes.most * it.run
-        expect it.high.holds(it.from) and it.low.holds(it.to)
+        expect is_fixed_by(floor, it.high, it.from) and is_fixed_by(floor, it.low, it.to)
         steep -= it.area
       }
       :step(it) => {

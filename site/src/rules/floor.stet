@@ -1,5 +1,5 @@
 // Everything that follows from a plan, worked out together so that the parts always agree.
-import ./anchor { anchor_of }
+import ./anchor { anchor_of, fixes }
 import ./conflict { Conflict }
 import ./fixture { Fixture }
 import ./grid { Point }
@@ -49,9 +49,7 @@ pub fn Floor.is_cut_off(self, cell: Size) -> Bool { @surface.demands[cell].shedd
 
 // The drain, pool or door that fixes the height of this cell, which has to have one.
 pub fn Floor.source_at(self, cell: Size) -> Fixture {
-  claim @plan.fixtures.has(result)
-    and result.has_level()
-    and result.holds(@plan.room.point_of(cell))
+  claim @plan.fixtures.has(result) and fixes(@plan, result, @plan.room.point_of(cell))
   claim @surface.anchors.get(cell) == some(some(anchor_of(result)))
 
   anchor = @surface.anchors[cell] else panic("every demand comes from a fixture")

@@ -1,4 +1,5 @@
 // Gathers the cells where water stands into puddles, and shows that it stands only where it must.
+import ./anchor { fixes }
 import ./covers { meets_needs }
 import ./crests { can_run_off, has_no_crest }
 import ./fixture { Fixture }
@@ -108,7 +109,8 @@ pub proof fn water_stands_only_where_it_must(floor: Floor, low: Size, other: [In
   // Then `low` is at a pool's edge or a flush door, or is hemmed in. That holds whatever conflicts
   // the plan has.
   claim is_hemmed_in(floor.surface, low) or any it in floor.plan.fixtures {
-    (it.is_pool() or (it.kind == :door and it.is_flush)) and it.holds(floor.plan.room.point_of(low))
+    (it.is_pool() or (it.kind == :door and it.is_flush))
+      and fixes(floor.plan, it, floor.plan.room.point_of(low))
   }
 
   // And that other floor misses a fixed height, or is too steep somewhere, or is short of its bed.

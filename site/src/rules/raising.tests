@@ -3,8 +3,8 @@ import ./floor { Floor }
 import ./steep_ground { Steep }
 import ./thin { Thin }
 import ./samples {
-  at, corridor, crowded_plan, distances_from, drain, exit_corridor, low_channels, on_slab, plan_of,
-  rect, roughened, thing, with_slab_cut,
+  at, cells_fixed_by, corridor, crowded_plan, distances_from, drain, exit_corridor, low_channels,
+  on_slab, plan_of, rect, roughened, thing, with_slab_cut,
 }
 
 fn findings_in(plan: Plan) -> List<Finding> { findings_of(Floor(plan)) }
@@ -77,7 +77,7 @@ fn model_level(floor: Floor, finding: Finding, fixture: Fixture) -> Int {
   room = floor.plan.room
   var level: Int = fixture.level
   if finding is :steep(Steep { high, low, .. }) and low == fixture {
-    starts = high.rect.points().filter(it => high.holds(it)).map(it => room.cell_at(it))
+    starts = cells_fixed_by(floor.plan, high)
     distances = distances_from(floor.surface.mesh, starts)
     run = low.rect.points().filter_map(it => distances[room.cell_at(it)]).min() else panic("no way")
     while (high.level - level) * 1000 > floor.plan.slopes.most * run { level += 1 }

@@ -4,8 +4,8 @@ import ./grid { Point }
 import ./quantities { areas_of }
 import ./plan { Plan, Slopes }
 import ./samples {
-  Piece, at, corridor, corridor_to_pool, crowded_plan, drain, generated_plan, is_by_pinch,
-  pinched_plan, plan_of, rect, roughened, surface_of, thing, touching,
+  Piece, at, cells_fixed_by, corridor, corridor_to_pool, crowded_plan, drain, generated_plan,
+  is_by_pinch, pinched_plan, plan_of, rect, roughened, surface_of, thing, touching,
 }
 
 // The drain that water reaches from each of these steps along the middle of a room.
@@ -258,7 +258,7 @@ test "water only stands where it's cut off, or a fixed height holds the floor do
     for cell, fate in floor.runoff.fates {
       if fate != :puddle(cell) or not has_way[cell] { continue }
       holder =
-        plan.fixtures.first_where(it => it.has_level() and it.holds(plan.room.point_of(cell)))
+        plan.fixtures.first_where(it => it.has_level() and cells_fixed_by(plan, it).has(cell))
       is_at_edge = holder is some(it) and (it.is_pool() or (it.kind == :door and it.is_flush))
       expect is_at_edge
         or is_just_behind_drain(plan, cell)

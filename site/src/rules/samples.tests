@@ -2,7 +2,7 @@
 import random
 import ./arranging { moved }
 import ./fixture { Fixture, Kind, Level, Name, squares_round }
-import ./grid { Coordinate, Point, Rect, Room, Side, rect_at }
+import ./grid { Compass, Coordinate, Point, Rect, Room, Side, rect_at }
 import ./mesh { Mesh }
 import ./plan { LeastBed, Plan, Slopes }
 import ./surface { Surface }
@@ -260,6 +260,33 @@ pub fn roughened(seed: u32, take plan: Plan) -> Plan {
 pub fn with_slab_cut(take plan: Plan) -> Plan {
   plan.job.is_slab_cut = true
   plan
+}
+
+// The cells of floor where the fixture has its height. A pool only has it at the ends of the sides
+// that it shares with the floor, in squares that no block is on.
+pub fn cells_fixed_by(plan: Plan, fixture: Fixture) -> List<Size> {
+  if not fixture.is_pool() {
+    return fixture.rect.points().map(it => plan.room.cell_at(it))
+  }
+
+  var cells = List<Size>()
+  for square in fixture.rect.points() {
+    if plan.fixtures.filter(it => it.covers(square)) != [fixture] { continue }
+    for (side, way) in [
+      (Compass.north, at(0, -1)),
+      (Compass.east, at(1, 0)),
+      (Compass.south, at(0, 1)),
+      (Compass.west, at(-1, 0)),
+    ] {
+      next = square.plus(way)
+      is_inside = plan.room.has(next) and plan.room.has(next.plus(at(1, 1)))
+      if is_inside and not plan.fixtures.any(it => it.covers(next)) {
+        cells += rect(square.x, square.y, 1, 1).side(side).points().map(it => plan.room.cell_at(it))
+      }
+    }
+  }
+
+  cells
 }
 
 // The distance over the floor from one cell to every other, by Dijkstra's method.

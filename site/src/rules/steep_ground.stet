@@ -1,5 +1,5 @@
 // Gathers the cells that are marked as steep by the two fixtures that are to blame.
-import ./anchor { Anchor, anchor_of }
+import ./anchor { Anchor, anchor_of, fixes }
 import ./closest { closest }
 import ./conflict { Conflict, is_forced }
 import ./fixture { Fixture }
@@ -96,11 +96,9 @@ pub spec fn reports(floor: Floor, steep: Steep, mark: Conflict) -> Bool {
 pub spec fn is_unavoidable(floor: Floor, steep: Steep) -> Bool {
   (plan, limit) = (floor.plan, floor.plan.slopes.most)
   plan.fixtures.has(steep.high)
-    and steep.high.has_level()
-    and steep.high.holds(steep.from)
+    and fixes(plan, steep.high, steep.from)
     and plan.fixtures.has(steep.low)
-    and steep.low.has_level()
-    and steep.low.holds(steep.to)
+    and fixes(plan, steep.low, steep.to)
     and anchor_of(steep.low).is_exact()
     and are_within(
       floor.surface.mesh,

@@ -1,7 +1,7 @@
 // Builds the sloping surface. It's laid as low as it can be while falling to a drain everywhere,
 // and then held within the steepest slope of every fixed height. Where that leaves less than the
 // least bed, it's raised.
-import ./anchor { Anchor, anchor_at, microns_per_mm }
+import ./anchor { Anchor, anchor_at, fixes, microns_per_mm }
 import ./blame { Causes, are_real, is_ramped }
 import ./conflict { Conflict, slope_of, steeper }
 import ./caps { are_bounds, cap_round, cap_ways, first_caps, is_bound, is_no_steeper, overshoots }
@@ -240,11 +240,11 @@ pub spec fn is_raised_for(surface: Surface, needs: [Int]) -> Bool {
 
 spec fn floors_of(footings: [Footing?]) -> [Int] { footings.map(it => it?.height else 0) }
 
-// The floor meets every drain, pool edge and flush door exactly, and is never under a door.
+// The floor meets every drain, open pool edge and flush door exactly, and is never under a door.
 pub spec fn meets_fixtures(plan: Plan, heights: [Int]) -> Bool {
   every fixture in plan.fixtures {
     every cell, height in heights {
-      if fixture.has_level() and fixture.holds(plan.room.point_of(cell)) {
+      if fixes(plan, fixture, plan.room.point_of(cell)) {
         level = fixture.level * 1000
         if fixture.kind == :door and not fixture.is_flush {
           height >= level

@@ -1,7 +1,7 @@
 import ./plan { Plan }
 import ./samples {
-  at, corridor, crowded_plan, distances_from, exit_corridor, on_ridge, on_slab, pinched_plan, rect,
-  roughened, survey_of, thing, with_slab_cut,
+  at, cells_fixed_by, corridor, crowded_plan, distances_from, exit_corridor, on_ridge, on_slab,
+  pinched_plan, rect, roughened, survey_of, thing, with_slab_cut,
 }
 
 fn patches_in(plan: Plan) -> List<Thin> { thin_patches(Floor(plan)) }
@@ -70,7 +70,7 @@ test "with no conflict, the floor at the deepest cut has climbed from its holder
   room = floor.plan.room
   for thin in thin_patches(floor) {
     holder = thin.holder else panic("nothing holds it down")
-    starts = holder.rect.points().filter(it => holder.holds(it)).map(it => room.cell_at(it))
+    starts = cells_fixed_by(floor.plan, holder)
     run = distances_from(floor.surface.mesh, starts)[room.cell_at(thin.place)]
     expect run.map(it => holder.level * 1000 + floor.plan.slopes.most * it)
       == floor.height_at(thin.place)
