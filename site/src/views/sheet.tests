@@ -1,4 +1,5 @@
 import test_tabs { BrowserTab, css }
+import ../examples { Example }
 import ../pages { enter, open_with, saved_plan }
 import ../rules/fixture { Level }
 import ../rules/grid { Coordinate }
@@ -44,6 +45,30 @@ test "the marks on a side wall start from its north end" {
   expect tab.texts(css(".wall:nth-of-type(2) th"))[0] == "From north"
   expect marks_on(tab, 2).map(it => it[..11])
     == ["0.0 m | +40", "1.0 m | +50", "2.0 m | +60", "3.0 m | +70"]
+}
+
+// Each mark's distance and height, in the table that has this heading.
+fn marks_under(tab: BrowserTab, heading: Str) -> List<Text> {
+  index = tab.texts(css(".wall h3")).find_where(it => it == heading) else return []
+  marks_on(tab, index + 1).map(it => it[..11])
+}
+
+test "each face of a block says where it is, and its marks are measured from the room's walls" {
+  tab = open_with(Example.hall.plan())
+  for _ in 0..3 { tab.click("Add block") }
+  tab.click("Setting-out sheet")
+  tab.set_printing(true)
+  expect marks_under(tab, "Block 2, north face 0.5 m long, 4.8 m from the north wall")
+    == ["5.9 m | +53", "6.4 m | +58"]
+  expect marks_under(tab, "Block 3, north face 0.5 m long, 4.8 m from the north wall")
+    == ["7.4 m | +68", "7.9 m | +73"]
+  expect marks_under(tab, "Block 1, west face 0.5 m long, 4.8 m from the west wall")
+    == ["3.1 m | +61", "3.6 m | +56"]
+  expect marks_under(tab, "Bench, north face 2.0 m long, 5.8 m from the north wall")
+      .map(it => it[..3])
+    == ["1.8", "2.2", "2.8", "3.8"]
+  expect tab.texts(css(".wall h3"))[..4]
+    == ["North wall 9.6 m", "East wall 6.4 m", "South wall 9.6 m", "West wall 6.4 m"]
 }
 
 test "the job's settings change the marks and the mortar" {
