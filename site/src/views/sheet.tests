@@ -1,14 +1,18 @@
+import random
 import test_tabs { BrowserTab, css }
 import ../examples { Example }
 import ../pages { enter, open_with, saved_plan }
-import ../rules/fixture { Level }
-import ../rules/grid { Coordinate }
+import ../rules/findings { to_mm }
+import ../rules/fixture { Fixture, Level }
+import ../rules/floor { Floor }
+import ../rules/grid { Coordinate, Point, Room }
 import ../rules/plan { Plan }
 import ../rules/samples {
-  corridor, corridor_to_door, corridor_to_pool, exit_corridor, on_ridge, on_slab, plan_of, rect,
-  screened_pool, thing, with_slab_cut,
+  at, corridor, corridor_to_door, corridor_to_pool, drain, exit_corridor, on_ridge, on_slab,
+  plan_of, rect, screened_pool, thing, with_slab_cut,
 }
 import ../rules/survey { SlabLevel, Survey }
+import ../words { Tenths }
 
 with test_tabs
 
@@ -69,6 +73,48 @@ test "each face of a block says where it is, and its marks are measured from the
     == ["1.8", "2.2", "2.8", "3.8"]
   expect tab.texts(css(".wall h3"))[..4]
     == ["North wall 9.6 m", "East wall 6.4 m", "South wall 9.6 m", "West wall 6.4 m"]
+}
+
+// A room with a few blocks anywhere in it, which may overlap, and which all have the same name.
+fn columned_plan(seed: u32) -> Plan {
+  var rng = random.new(seed)
+  var plan = plan_of(50, 40, [drain(0, 0), thing(:round_pool, rect(25, 15, 16, 16), 75)])
+  for id in 3..7 {
+    place = rect(rng.below(40), rng.below(34), 1 + rng.below(14), 1 + rng.below(8))
+    plan.put(Fixture { ..thing(:block, place), id: u32(id) }) catch _ { continue }
+  }
+
+  plan
+}
+
+// In steps of the grid, from the number that the text ends with.
+fn last_distance(text: Str) -> Int? { (try Tenths.read(try text.split(' ').list().last())).units }
+
+// Where a tiler with only the sheet would put a mark, from its table's heading and its own row.
+fn place_of_mark(room: Room, heading: Str, row: Str) -> Point? {
+  along = try last_distance(row.cut_text(" m").0)
+  if heading.starts_with("North wall") { return at(along, 0) }
+  if heading.starts_with("South wall") { return at(along, room.depth) }
+  if heading.starts_with("West wall") { return at(0, along) }
+  if heading.starts_with("East wall") { return at(room.width, along) }
+  (before, wall) = heading.cut_text(" m from the ")
+  across = try last_distance(before)
+  if wall == "north wall" { at(along, across) } else { at(across, along) }
+}
+
+test "every mark can be found from the sheet alone, and has the floor's height at that place" {
+  set_time_limit(5m)
+  plan = columned_plan(each(1, 2, 3))
+  (floor, tab) = (Floor(plan), print_sheet(plan))
+  headings = tab.texts(css(".wall h3"))
+  expect headings.size > 8
+  for index, heading in headings {
+    for row in marks_on(tab, index + 1) {
+      place = place_of_mark(plan.room, heading, row) else panic("nothing places {heading}")
+      expect floor.has_cell(plan.room.cell_at(place))
+      expect row.split_text(" | ").list()[1] == "+{to_mm(floor.height_at(place))}"
+    }
+  }
 }
 
 test "the job's settings change the marks and the mortar" {
