@@ -24,7 +24,8 @@ It's written in Stet, whose pages are experimental. It has only been tried in Ch
 - **3D** shows the same floor as a model, with its heights stretched. It stands on zero, and doesn't
   show the slab.
 - **Setting-out sheet** prints the plan, the survey, the heights and beds to mark on each wall, and
-  the mortar to order.
+  the mortar to order. Each face of a block has a table too, whose heading gives its distance from the
+  north or west wall. Every mark is measured from the room's west or north wall.
 
 The last 200 changes can be undone, until the page is reloaded or another tab changes the plan. A
 plan can be downloaded, and opened again.

@@ -12,11 +12,22 @@ pub data Mark { along: Int, height: Int, bed: Int }
 
 // A stretch is a part of a wall that has floor against it all the way, as the marks along it.
 // `slab` has the height that the bed stands on, after any cut, at every step along the wall.
-pub data Wall { name: Text, line: Rect, stretches: List<List<Mark>>, slab: List<Int> }
+pub data Wall {
+  name: Text,
+  line: Rect,
+  stretches: List<List<Mark>>,
+  slab: List<Int>,
+  is_on_block: Bool = false,
+}
 
 pub fn Wall.length(self) -> Int { @line.width() + @line.depth() }
 
 pub fn Wall.runs_east(self) -> Bool { @line.depth() == 0 }
+
+// How far the mark is from the room's west wall, or on a wall that runs south, from its north wall.
+pub fn Wall.distance_to(self, mark: Mark) -> Int {
+  mark.along + if @runs_east() { @line.left } else { @line.top }
+}
 
 // Leaves out a wall or a face that no floor touches.
 pub fn walls_of(floor: Floor) -> List<Wall> {
@@ -27,7 +38,8 @@ pub fn walls_of(floor: Floor) -> List<Wall> {
   for block in floor.plan.fixtures.filter(it => it.kind == :block) {
     for side in Compass.all {
       name = "{block.name}, {side.name} face"
-      walls.push(mark_wall(floor, name, block.rect.side(side), side is :north | :west))
+      face = mark_wall(floor, name, block.rect.side(side), side is :north | :west)
+      walls.push(Wall { ..face, is_on_block: true })
     }
   }
 

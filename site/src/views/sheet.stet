@@ -47,6 +47,7 @@ pub view Sheet() {
         <p>
           "Strike a level line round the room, {@plan.job.line_mm} mm above zero, and measure down "
           "from it in millimetres, to the top of the tile or of the mortar. "
+          "Distances are from the room's west or north wall, on blocks too. "
           "Snap a straight line from each mark to the next. The bed's depth is after any cuts."
         </p>
         <div class="walls">

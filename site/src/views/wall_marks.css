@@ -1,6 +1,7 @@
 .wall { min-width: 0; break-inside: avoid }
 h3 { margin: 0; font-size: 1rem }
 small { color: var(--muted-foreground); font-weight: 400 }
+.placed { display: block }
 svg { display: block; width: 100%; margin-block: 0.3rem }
 
 .bed { fill: light-dark(#e2dccd, #48443b) }

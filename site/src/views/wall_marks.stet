@@ -11,15 +11,24 @@ import ../words { metres }
 data Row { along: Int, height: Int, to_tile: Int, to_mortar: Int, bed: Int }
 Row is fields.Fields
 
-fn row_for(mark: Mark, job: Job) -> Row {
+fn row_for(wall: Wall, mark: Mark, job: Job) -> Row {
   height = to_mm(mark.height)
   to_tile = job.line_mm - height
-  Row { along: mark.along, height, to_tile, to_mortar: to_tile + job.tile_mm, bed: to_mm(mark.bed) }
+  along = wall.distance_to(mark)
+  Row { along, height, to_tile, to_mortar: to_tile + job.tile_mm, bed: to_mm(mark.bed) }
+}
+
+// A block's name may be shared, or missing from the plan, so its faces say where they are.
+fn caption_of(wall: Wall) -> Text {
+  length = metres(wall.length())
+  if not wall.is_on_block { return length }
+  (distance, side) = if wall.runs_east() { (wall.line.top, "north") } else { (wall.line.left, "west") }
+  "{length} long, {metres(distance)} from the {side} wall"
 }
 
 // `lowest` and `highest` are the same for every wall, so that they're all drawn to one scale.
 pub view WallMarks(wall: Wall, job: Job, lowest: Int, highest: Int) {
-  live rows = wall.stretches.flat_map(marks => marks.map(mark => row_for(mark, job)))
+  live rows = wall.stretches.flat_map(marks => marks.map(mark => row_for(wall, mark, job)))
   live columns = [
     ("along", if wall.runs_east() { "From west" } else { "From north" }),
     ("height", "Floor"),
@@ -32,7 +41,7 @@ pub view WallMarks(wall: Wall, job: Job, lowest: Int, highest: Int) {
   live table = data_table.table(@rows, row => "{row.along}", @columns, is_paged: false)
 
   <article class="wall">
-    <h3>{wall.name}" "<small>{metres(wall.length())}</small></h3>
+    <h3>{wall.name}" "<small class.placed={wall.is_on_block}>{caption_of(wall)}</small></h3>
     <Elevation wall={wall} lowest={lowest} highest={highest}/>
     <data_table.Table table={@table} label="Marks on {wall.name}" cards={false}>
       view cell(row, field) {
