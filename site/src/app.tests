@@ -61,7 +61,7 @@ test "Escape or Undo in the middle of a drag puts it back, and the rest of the d
   }
 }
 
-test "an interrupted touch puts it back, and a second finger doesn't take it over" {
+test "an interrupted touch puts it back, and so does a second finger" {
   tab = open_with(small_spa())
   tab.finger_down(css("#plan"), 10.0, 10.0)
   tab.finger_move(css("#plan"), 25.0, 8.0)
@@ -69,12 +69,14 @@ test "an interrupted touch puts it back, and a second finger doesn't take it ove
   expect saved_plan(tab) == small_spa() and tab.attribute(css("path.steep"), "d") == ""
 
   tab.finger_down(css("#plan"), 10.0, 10.0)
+  tab.finger_move(css("#plan"), 25.0, 8.0)
   tab.finger_down(css("#plan"), 35.0, 10.0, finger: 2)
+  expect tab.attribute(css("path.steep"), "d") == ""
   tab.finger_move(css("#plan"), 20.0, 10.0, finger: 2)
   tab.finger_up(finger: 2)
   tab.finger_move(css("#plan"), 12.0, 10.0)
   tab.finger_up()
-  expect saved_plan(tab).fixtures.map(it => it.rect.left) == [12, 30]
+  expect saved_plan(tab) == small_spa() and tab.is_disabled("Undo")
 }
 
 test "a drag follows the pointer when the plan is zoomed in" {
