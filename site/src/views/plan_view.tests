@@ -65,3 +65,51 @@ test "one finger alone drags a pool, and doesn't pan the plan even when that's z
   expect saved_fixture(tab, 5).rect == rect(62, 21, 20, 20)
   expect tab.bounding_box(css("#plan")) == box
 }
+
+// In pixels from the top left corner of the plan's frame, so that zooming doesn't move it.
+data Pixel { x: F64, y: F64 }
+
+// The place that's `share` of the way to the other, or for a negative share, away from it.
+fn Pixel.toward(self, other: Pixel, share: F64) -> Pixel {
+  Pixel { x: @x + share * (other.x - @x), y: @y + share * (other.y - @y) }
+}
+
+fn middle_of(tab: BrowserTab, target: Str) -> Pixel {
+  (picture, box) = (tab.bounding_box(css(".picture")), tab.bounding_boxes(target)[0])
+  Pixel { x: box.x + box.width / 2.0 - picture.x, y: box.y + box.height / 2.0 - picture.y }
+}
+
+test "whatever two fingers land on, they zoom by as much as they spread, and change nothing" {
+  set_time_limit(10m)
+  has_dragged = each(false, true)
+  tab = open_phone()
+  tab.tap("Bench on the plan")
+  (picture, width) = (css(".picture"), plan_width(tab))
+  fixtures = ["Warm pool", "Drain C", "Steam room"].map(it => middle_of(tab, "{it} on the plan"))
+  (handle, floor) = (middle_of(tab, css(".handle")), middle_of(tab, css("#plan")))
+  margin = Pixel { x: 200.0, y: 10.0 }
+  places = fixtures + [handle, floor, margin]
+  for i, first in places {
+    for j, second in places {
+      if i == j { continue }
+      tab.finger_down(picture, first.x, first.y)
+      from = if has_dragged { first.toward(second, 0.3) } else { first }
+      if has_dragged { tab.finger_move(picture, from.x, from.y) }
+      tab.finger_down(picture, second.x, second.y, finger: 2)
+      (one, two) = (from.toward(second, -0.2), second.toward(from, -0.2))
+      tab.finger_move(picture, one.x, one.y)
+      tab.finger_move(picture, two.x, two.y, finger: 2)
+
+      // The finger that's left doesn't go back to dragging.
+      (lifted, left) = if i < j { (1, 2) } else { (2, 1) }
+      tab.finger_up(finger: lifted)
+      tab.finger_move(picture, floor.x, floor.y, finger: left)
+      tab.finger_up(finger: left)
+      expect mortar(tab) == "2,481 litres" and tab.is_disabled("Undo")
+      expect (plan_width(tab) / width).is_near(1.4, 0.02)
+      expect tab.attribute("Bench on the plan", "aria-pressed") == "true"
+      tab.tap("Zoom out")
+      test_tabs.wait(1s)
+    }
+  }
+}
