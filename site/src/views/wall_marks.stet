@@ -22,7 +22,12 @@ fn row_for(wall: Wall, mark: Mark, job: Job) -> Row {
 fn caption_of(wall: Wall) -> Text {
   length = metres(wall.length())
   if not wall.is_on_block { return length }
-  (distance, side) = if wall.runs_east() { (wall.line.top, "north") } else { (wall.line.left, "west") }
+  (distance, side) = if wall.runs_east() {
+    (wall.line.top, "north")
+  } else {
+    (wall.line.left, "west")
+  }
+
   "{length} long, {metres(distance)} from the {side} wall"
 }
 
