@@ -17,7 +17,9 @@ It's written in Stet, whose pages are experimental. It has only been tried in Ch
   keys move them too, and Enter goes to their fields. Select one to type its height, and enter the
   least and steepest slopes. Point at the floor to follow its water and read its bed, or tab to it
   and use the arrow keys. If something's wrong, "Find better places for the drains" tries moving
-  them for you, and "Raise the low heights" sets them higher.
+  them for you, and "Raise the low heights" sets them higher. Two fingers zoom the plan, whatever
+  they land on, and change nothing. If the first has begun to drag, stretch or select something when
+  the second lands, that's put back.
 - **Slab** has the survey: readings in whole millimetres down from the level line, in up to 31
   columns and 31 rows. Type them, or paste a whole table with its headings, split by tabs or commas.
   Set the least bed there, and whether to cut the slab instead of raising the floor.

@@ -72,7 +72,7 @@ test "an interrupted touch puts it back, and so does a second finger" {
   tab.finger_move(css("#plan"), 25.0, 8.0)
   tab.finger_down(css("#plan"), 35.0, 10.0, finger: 2)
   expect tab.attribute(css("path.steep"), "d") == ""
-  tab.finger_move(css("#plan"), 20.0, 10.0, finger: 2)
+  tab.finger_move(css("#plan"), 30.0, 10.0, finger: 2)
   tab.finger_up(finger: 2)
   tab.finger_move(css("#plan"), 12.0, 10.0)
   tab.finger_up()

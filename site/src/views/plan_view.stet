@@ -1,11 +1,12 @@
 // The plan that the tiler works on, whose fixtures move with a pointer or the arrow keys.
 import browser
 import page
-import extra/zoomable { Zoomable }
+import extra/zoomable { Zoom, Zoomable }
 import ../dragging
 import ../drawing/frame { Frame, frame_for }
 import ../drawing/outline { Spot }
 import ../editor
+import ../fingers
 import ../probe
 import ../rules/arranging { Handle, handles_of, moved }
 import ../rules/fixture { Fixture }
@@ -34,7 +35,7 @@ task follow_window {
 pub view PlanView(is_wet: Bool) {
   live fixtures = in_drawing_order(editor.plan.fixtures)
 
-  <Zoomable label="Floor plan" fills={true} most={4.0}>
+  <Stage>
     <svg
       id="plan"
       viewBox={@frame.view_box()}
@@ -72,6 +73,42 @@ pub view PlanView(is_wet: Bool) {
 
       if dragging.blocked is some(fixture) { <Halo class="blocked" fixture={fixture} reach={0.8}/> }
     </svg>
+  </Stage>
+}
+
+// Zoomable hears of every finger, in case a second joins it, and takes over its moves. So a drag is
+// followed from here, and while a finger is on a fixture, any pan that it makes is put back.
+view Stage(children: view()) {
+  var zoom = Zoom.new()
+  var zoom_at_touch = Zoom.new()
+
+  fn hold_still() {
+    if fingers.is_on_fixture { @zoom = @zoom_at_touch }
+  }
+
+  <Zoomable
+    label="Floor plan"
+    fills={true}
+    most={4.0}
+    zoom={edit @zoom}
+    on.mount={fingers.forget()}
+    on.pointerenter={
+      if not event.touch { return }
+      fingers.land(event.id)
+      @zoom_at_touch = @zoom
+    }
+    on.pointermove={
+      hold_still()
+      if dragging.is_dragging and spot_under(event) is some(spot) { dragging.pull(event.id, spot) }
+    }
+    on.pointerup={
+      hold_still()
+      dragging.release(event.id)
+    }
+    on.pointercancel={dragging.cancel(event.id)}
+    on.pointerleave={if event.touch { fingers.lift(event.id) }}
+  >
+    children()
   </Zoomable>
 }
 
@@ -89,7 +126,7 @@ fn spot_under(event: PointerEvent) -> Spot? {
 
 // A finger can't hover, so a tap probes the floor too.
 fn press_floor(event: PointerEvent) {
-  if not editor.is_on_trial { editor.select(none) }
+  if not editor.is_on_trial and not fingers.is_pinching { editor.select(none) }
   probe.move_to(spot_under(event))
 }
 
@@ -128,20 +165,18 @@ view Piece(fixture: Fixture) {
   </Draggable>
 }
 
-// A press stops here, so that the drag doesn't also pan the plan.
+// Any press but a finger's stops here, so that the drag doesn't also pan the plan. The empty
+// handler has its moves reported even outside the plan.
 view Draggable(fixture: Fixture, handle: Handle?, children: view(), ...g) {
   <g
     on.pointerdown={
-      event.stop_propagation()
+      if event.touch and fingers.is_pinching { return }
+      if event.touch { fingers.press_fixture() } else { event.stop_propagation() }
       if event.button == 0 and spot_under(event) is some(spot) {
         dragging.grab(event.id, fixture, handle, spot)
       }
     }
-    on.pointermove={
-      if dragging.is_dragging and spot_under(event) is some(spot) { dragging.pull(event.id, spot) }
-    }
-    on.pointerup={dragging.release(event.id)}
-    on.pointercancel={dragging.cancel(event.id)}
+    on.pointermove={}
     ...
   >
     children()

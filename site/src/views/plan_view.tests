@@ -58,12 +58,40 @@ test "one finger alone drags a pool, and doesn't pan the plan even when that's z
   }
 
   box = tab.bounding_box(css("#plan"))
-  touch(tab, 1, (70, 28))
-  slide(tab, 1, (66, 31))
+  touch(tab, 1, (69, 28))
+  slide(tab, 1, (57, 44))
   tab.finger_up()
   test_tabs.wait(1s)
-  expect saved_fixture(tab, 5).rect == rect(62, 21, 20, 20)
+  expect saved_fixture(tab, 5).rect == rect(54, 34, 20, 20)
   expect tab.bounding_box(css("#plan")) == box
+}
+
+test "a double tap zooms in on the floor, but on a pool it only selects that" {
+  tab = open_phone()
+  width = plan_width(tab)
+  for place in [cold_plunge, open_floor] {
+    for _ in 0..2 {
+      touch(tab, 1, place)
+      tab.finger_up()
+    }
+
+    test_tabs.wait(1s)
+    expect (plan_width(tab) > width) == (place == open_floor)
+    expect tab.is_visible("Edge height") == (place == cold_plunge)
+  }
+}
+
+test "a finger that was down as the plan left the screen doesn't make the next one a pinch" {
+  tab = open_phone()
+  touch(tab, 1, open_floor)
+  tab.press_in("Plan", "right")
+  expect tab.is_visible("Paste a table")
+  tab.finger_up()
+  tab.click("Plan")
+  touch(tab, 1, cold_plunge)
+  slide(tab, 1, (78, 28))
+  tab.finger_up()
+  expect saved_fixture(tab, 5).rect == rect(68, 18, 20, 20)
 }
 
 // In pixels from the top left corner of the plan's frame, so that zooming doesn't move it.
