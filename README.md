@@ -97,8 +97,8 @@ Each bullet under the next six rules is proved, except where it says otherwise. 
 gaps, which are given after the rules. "The switch" is "Cut the slab instead of raising the floor".
 
 **Fixed heights are never changed,** except for the drains that you ask to have raised.
-- The floor meets every drain, pool edge and flush door at exactly its height, and is never below
-  any other door. No two fixed heights are on the same point.
+- The floor meets every drain, open pool edge and flush door at exactly its height, and is never
+  below any other door. No two fixed heights are on the same point.
 - A pool fixes the floor wherever its edge is open to the floor, right up to any block, and nowhere
   else. The part that's under a block fixes no height, even where it lies along the block's face.
 - Moving, stretching or turning a fixture, or putting a door in another wall, changes only the
@@ -122,8 +122,8 @@ gaps, which are given after the rules. "The switch" is "Cut the slab instead of 
   with no width, where the floor already falls at the limit.
 - No other floor could drain the spot where it stops. †
 - Floor that isn't cut off from every drain before a search isn't afterwards, wherever it's stopped.
-  The search checks this for each move that it keeps, and may still take a drain through a wall.
-  That floor with a wall between it and every drain is just what counts as cut off is only tested.
+  This is checked on every move that it keeps, and it may still take a drain through a wall. Finding
+  which floor is cut off is only tested, against a plain flood from the drains.
 
 **Anything too steep is shown, with the heights that force it.**
 - Both ends of every link that's over the limit are marked, and no other cell is.
@@ -241,7 +241,8 @@ The brief leaves these open.
 In site/src, rules/ has the model and its claims, and is best read in the order plan, survey, slab,
 mesh, spread, ramps, footings, blame, groundwork, crests, demands, surface, caps, covers, runoff,
 steepness, floor, bed, thin, holdups, findings, cutting, raising. drawing/ turns a floor into paths
-and tiles, editor.stet holds the plan and its history, and views/ has the markup.
+and tiles, editor.stet holds the plan and its history, dragging.stet and fingers.stet tell a drag
+from a pinch, and views/ has the markup.
 
 It uses Stet's look, data_table, zoomable, gestures, undo, uploads, icons, tabs, menus, dialog,
 toasts, tooltips and shortcuts. Three parts that might have fitted were left. widgets/range_slider
