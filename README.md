@@ -236,6 +236,15 @@ The brief leaves these open.
 - If cutting would only send a puddle's water on to a puddle by some other fixture, the first one
   counts as cleared.
 
+## Limits
+
+- An English Chromium drops a decimal comma, so `0,8` is taken as 8.0.
+- The search may trade a step or a puddle for steep ground, which is then listed. Leaving for
+  another of the page's tabs drops what it has found.
+- Since ties go to one side, a symmetric room's drains can get quite different areas, such as 10.1
+  and 8.8 m².
+- Where heights conflict, "Bed too thin" can name a height that it's no help to raise.
+
 ## The code
 
 In site/src, rules/ has the model and its claims, and is best read in the order plan, survey, slab,
