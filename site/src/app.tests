@@ -1,5 +1,6 @@
 import test_tabs { css, open_blank_tab, open_tab }
-import ./pages { hold_and_move, open_with, point_to, saved_fixture, saved_plan }
+import ./examples { Example }
+import ./pages { enter, hold_and_move, open_with, point_to, saved_fixture, saved_plan }
 import ./rules/plan { Plan }
 import ./rules/samples { corridor, drain, plan_of, rect, thing }
 
@@ -79,6 +80,25 @@ test "an interrupted touch puts it back, and so does a second finger" {
   expect saved_plan(tab) == small_spa() and tab.is_disabled("Undo")
 }
 
+test "a drag that's let go outside the plan ends there, against the wall" {
+  tab = open_with(Example.hall.plan())
+  hold_and_move(tab, (48, 50), (60, 50))
+  tab.hover(css(".totals"))
+  tab.pointer_up()
+  dropped = saved_fixture(tab, 3).rect
+  expect dropped.left == 96
+
+  place = tab.attribute("Drain C on the plan", "aria-description")
+  point_to(tab, 50, 40)
+  expect tab.attribute("Drain C on the plan", "aria-description") == place
+  expect (place else "").starts_with("9.6 m from the west")
+    and saved_fixture(tab, 3).rect == dropped
+
+  tab.click("Undo")
+  expect saved_fixture(tab, 3).rect == rect(48, 50, 0, 0) and tab.is_disabled("Undo")
+  expect tab.texts(css(".totals dd"))[1] == "2,481 litres"
+}
+
 test "a drag follows the pointer when the plan is zoomed in" {
   tab = open_with(plan_of(40, 20, [drain(20, 10)]))
   tab.click("Zoom in")
@@ -133,6 +153,20 @@ test "another tab's change ends a drag, and can't be undone from this one" {
   tab.pointer_up()
   expect tab.is_disabled("Undo") and tab.is_visible("Block 1 on the plan")
   expect saved_fixture(tab, 1).rect == rect(9, 10, 0, 0)
+}
+
+test "the last 200 changes can be undone, and no more" {
+  set_time_limit(5m)
+  tab = open_with(plan_of(10, 10, [drain(5, 5)]))
+  tab.focus("Round drain on the plan")
+  for level in 41..=241 { enter(tab, "Grate height", "{level}") }
+  for _ in 0..200 {
+    expect tab.is_enabled("Undo")
+    tab.click("Undo")
+  }
+
+  expect tab.is_disabled("Undo") and saved_fixture(tab, 1).level == 41
+  expect tab.value("Grate height") == "41"
 }
 
 test "the plan can still be changed when the browser's storage is full" {

@@ -1,7 +1,9 @@
 import test_tabs { BrowserTab, css }
 import ../pages { enter, hold_and_move, open_with, saved_fixture, saved_plan, tab_to }
 import ../rules/plan { Slopes }
-import ../rules/samples { corridor, corridor_to_door, corridor_to_pool, drain, rect, thing }
+import ../rules/samples {
+  corridor, corridor_to_door, corridor_to_pool, drain, named, plan_of, rect, thing,
+}
 
 with test_tabs
 
@@ -35,6 +37,17 @@ test "a place that collides or is outside the room is turned down" {
   enter(tab, "Length", "0.7")
   enter(tab, "From north", "0.4")
   expect saved_fixture(tab, 2).rect == rect(30, 4, 10, 7)
+}
+
+test "a block that would only touch another at a corner is turned down" {
+  tab = open_with(plan_of(40, 30, [
+    named("Column", thing(:block, rect(10, 10, 10, 10))),
+    named("Bench", thing(:block, rect(25, 5, 5, 5))),
+  ]))
+  tab.focus("Bench on the plan")
+  enter(tab, "From west", "2.0")
+  expect tab.is_visible("Bench would only touch Column at a corner. Overlap them, or leave a gap.")
+  expect tab.value("From west") == "2.5" and tab.is_disabled("Undo")
 }
 
 test "a height that's left half typed goes to its own fixture, and not to the next one" {

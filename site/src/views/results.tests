@@ -4,7 +4,7 @@ import ../rules/fixture { Fixture, Level }
 import ../rules/plan { Plan, Slopes }
 import ../rules/samples {
   corridor, corridor_to_door, corridor_to_pool, drain, exit_corridor, on_ridge, on_slab, passage,
-  plan_of, sauna, rect, slight_step, thing, touching, with_slab_cut, with_slopes,
+  plan_of, sauna, rect, screened_pool, slight_step, thing, touching, with_slab_cut, with_slopes,
 }
 
 with test_tabs
@@ -106,6 +106,16 @@ test "with no hump, the drain is to be lowered, unless it's as low as it can be"
 
   tab = open_with(passage(channel, exit, []))
   expect tab.is_visible("Step of 10 mm at Exit") and tab.texts(css(".remedy")) == [remedy]
+}
+
+test "a step that a high pool forces says that they're too close, and offers the pool" {
+  tab = open_with(corridor([
+    thing(:door, rect(20, 0, 5, 0), 70), thing(:pool, rect(29, 0, 11, 20), 100),
+  ]))
+  expect tab.texts(css(".findings strong")) == ["Step of 20 mm at Door"]
+  expect tab.texts(css(".reason"))[0].ends_with("because Pool (+100) is so close.")
+  expect tab.texts(css(".remedy")) == ["They need to be further apart. Select Pool"]
+  expect tab.texts(css(".totals dd"))[1] == "311 litres"
 }
 
 test "a step that's barely over the limit doesn't read as the limit" {
@@ -220,4 +230,26 @@ test "it doesn't if cutting would leave only the 2 mm that's allowed" {
   expect tab.texts(css(".findings strong")) == ["Step of 7.7 mm at Exit"]
   expect tab.texts(css(".remedy"))
     == ["Cut the slab back there, or put a drain between the hump and the step."]
+}
+
+test "a pool that's hidden behind a block doesn't hold the floor down as it rises for its bed" {
+  tab = open_with(on_slab([(20, 1000), (40, 930)], 25, screened_pool(60, 30)))
+  expect tab.count(css(".findings li")) == 0 and tab.texts(css(".totals dd"))[1] == "439 litres"
+  tab.click("Setting-out sheet")
+  expect tab.texts(css(".wall h3"))[3].starts_with("Block, west face")
+  expect tab.texts(css(".wall:nth-of-type(4) td:nth-child(2)")) == List.filled(4, "+107")
+}
+
+test "if the slab by that pool is cut instead, that's the one finding, and its picture says so" {
+  tab = open_with(on_slab([(20, 1000), (40, 930)], 25, screened_pool(60, 30)))
+  tab.click("Slab")
+  expect not tab.has_text(css("figcaption"), "Purple")
+  tab.click("Cut the slab instead of raising the floor")
+  expect tab.texts(css(".findings strong")) == ["Bed too thin"]
+  expect tab.has_text(
+    css(".reason"),
+    "with 44 litres of slab to cut out. The deepest cut is 27 mm,",
+  )
+  expect tab.texts(css(".totals dd"))[1] == "410 litres"
+  expect tab.texts(css("figcaption"))[0].ends_with("Purple is to be cut.")
 }

@@ -48,6 +48,26 @@ test "Stop keeps the best so far, and Escape keeps nothing" {
   expect saved_fixture(tab, 1).rect.left < 27
 }
 
+test "leaving for another of the page's tabs keeps nothing, and the search can be run again" {
+  tab = open_with(hopeless())
+  tab.focus("Round drain on the plan")
+  tab.click(find)
+  wait(200ms)
+  expect tab.is_visible("Stop looking") and tab.value("From west") != "2.7"
+  tab.click("Slab")
+  wait(2s)
+  expect (tab.value("From west"), tab.value("From north")) == ("2.7", "0.5")
+  expect saved_plan(tab) == hopeless() and tab.is_disabled("Undo")
+
+  tab.click(find)
+  expect becomes_true(
+    5s,
+    () => tab.is_visible("That's the best that was found. Try another drain, or other heights."),
+  )
+  expect saved_fixture(tab, 1).rect.left == 0
+  expect tab.has_text(css(".finding-steep"), "That forces 3.7%")
+}
+
 test "a walled shower still has its drain, whether the search ends or is stopped" {
   tab = open_with(walled_shower(13))
   expect tab.texts(css(".findings strong")) == ["Step of 10.7 mm at Door"]

@@ -8,7 +8,7 @@ import ../rules/floor { Floor }
 import ../rules/grid { Coordinate, Point, Room }
 import ../rules/plan { Plan }
 import ../rules/samples {
-  at, corridor, corridor_to_door, corridor_to_pool, drain, exit_corridor, on_ridge, on_slab,
+  at, corridor, corridor_to_door, corridor_to_pool, drain, exit_corridor, named, on_ridge, on_slab,
   plan_of, rect, screened_pool, thing, with_slab_cut,
 }
 import ../rules/survey { SlabLevel, Survey }
@@ -73,6 +73,18 @@ test "each face of a block says where it is, and its marks are measured from the
     == ["1.8", "2.2", "2.8", "3.8"]
   expect tab.texts(css(".wall h3"))[..4]
     == ["North wall 9.6 m", "East wall 6.4 m", "South wall 9.6 m", "West wall 6.4 m"]
+}
+
+test "a face that runs into a pool is marked from the pool's edge, and one that's in it has no table" {
+  tab = print_sheet(plan_of(60, 40, [
+    thing(:channel, rect(0, 0, 0, 40)),
+    thing(:pool, rect(10, 10, 20, 20), 65),
+    named("Screen", thing(:block, rect(20, 15, 30, 5))),
+  ]))
+  expect marks_under(tab, "Screen, north face 3.0 m long, 1.5 m from the north wall")
+    == ["3.0 m | +65", "3.6 m | +79", "4.0 m | +82", "5.0 m | +92"]
+  expect tab.texts(css(".wall h3"))[4..].map(it => Text(it.cut_text(" face").0))
+    == ["Screen, north", "Screen, east", "Screen, south"]
 }
 
 // A room with a few blocks anywhere in it, which may overlap, and which all have the same name.
