@@ -48,7 +48,7 @@ pub live floor = Floor.on_mesh(@plan, @mesh)
 pub live findings = findings_of(@floor)
 pub live leftovers = left_by_cutting(@floor, @findings)
 pub live areas = areas_of(@floor)
-pub live mortar = mortar_for(@floor.surface, @plan.job)
+pub live mortar = mortar_for(@floor)
 pub live layers = layers_of(@floor)
 
 // Undo would otherwise wipe out what another tab has just done.

@@ -55,9 +55,9 @@ fn describe(floor: Floor, at: Size) -> Text {
     :puddle(_) => "ends in a puddle"
   }
 
-  cut = cut_at(floor.surface, floor.plan.job, at)
-  depth = bed_at(floor.surface, floor.plan.job, at)
+  cut = cut_at(floor, at)
+  depth = bed_at(floor, at)
   bed = if cut > 0 { "cut {cut_text(cut)}" } else { "bed {to_mm(depth)} mm" }
   "{metres(point.x)} east, {metres(point.y)} south · {height_text(floor.surface.heights[at])} · "
-    + "falls {slope.to_fixed(1)}% · {ending} · slab {height_text(floor.surface.slab[at])} · {bed}"
+    + "falls {slope.to_fixed(1)}% · {ending} · slab {height_text(floor.slab[at])} · {bed}"
 }

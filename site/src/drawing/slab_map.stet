@@ -16,7 +16,7 @@ pub data SlabMap { interval: Int, bands: List<Band>, lowest: Extreme, highest: E
 
 // It's none if there's no floor.
 pub fn slab_map(floor: Floor) -> SlabMap? {
-  slab = floor.surface.slab
+  slab = floor.slab
   cells = List.filled_by(slab.size, cell => Size(cell)).filter(it => floor.has_cell(it))
   (low, high) = (try cells.map(it => slab[it]).min(), try cells.map(it => slab[it]).max())
   interval = contour_interval((high - low) / microns_per_mm)
@@ -42,6 +42,6 @@ pub fn slab_map(floor: Floor) -> SlabMap? {
 }
 
 fn extreme(floor: Floor, cells: [Size], height: Int) -> Extreme {
-  found = cells.filter(it => floor.surface.slab[it] == height)
+  found = cells.filter(it => floor.slab[it] == height)
   Extreme { place: floor.plan.room.point_of(found[found.size / 2]), height }
 }

@@ -1,21 +1,31 @@
 // Everything that follows from a plan, worked out together so that the parts always agree.
 import ./anchor { anchor_of, fixes }
+import ./bedding { Bedded, is_raised_for, make_room_for_bed, needs_of }
+import ./caps { is_no_steeper }
 import ./conflict { Conflict }
+import ./covers { Cover }
 import ./fixture { Fixture }
 import ./grid { Point }
 import ./mesh { Mesh }
 import ./plan { Plan }
 import ./runoff { Runoff, is_an_end, is_runoff_of }
+import ./slab { slab_heights }
 import ./steepness { are_marks_of, mark_steep }
-import ./surface { Surface, is_surface_of }
+import ./surface { Surface, is_surface_of, lay_plain }
 
 pub type Floor {
   pub readonly plan: Plan,
+  // In micrometres above zero.
+  pub readonly slab: List<Int>,
   pub readonly surface: Surface,
+  // It's none unless the plain floor was short of its bed, and has been raised if it could be.
+  pub readonly covers: List<Cover>?,
   pub readonly runoff: Runoff,
   pub readonly steep: List<Conflict?>,
 }
+  claim @slab == slab_heights(@plan.room, @plan.survey) and @slab.size == @surface.mesh.size()
   claim is_surface_of(@plan, @surface)
+  claim is_raised_for(@surface, @covers, needs_of(@plan.job, @surface.mesh, @slab))
   claim is_runoff_of(@surface, @runoff)
   claim every fate in @runoff.fates { is_an_end(@surface, @runoff, fate) }
   claim are_marks_of(@surface, @steep)
@@ -30,13 +40,24 @@ pub fn Floor.new(plan: Plan) -> Floor {
 pub fn Floor.on_mesh(plan: Plan, kept: Mesh) -> Floor {
   claim identical(result.plan, plan)
 
-  surface = if kept.is_for(plan) {
-    Surface(plan, kept)
-  } else {
-    Surface(plan, Mesh(plan.room, plan.fixtures))
-  }
+  if kept.is_for(plan) { lay(plan, kept) } else { lay(plan, Mesh(plan.room, plan.fixtures)) }
+}
 
-  Floor { plan, runoff: Runoff(surface), steep: mark_steep(surface), surface }
+// It's laid in two stages: first as if there were no slab, and then raised to leave the least bed.
+fn lay(plan: Plan, mesh: Mesh) -> Floor {
+  proved require mesh.is_for(plan)
+  claim identical(result.plan, plan)
+
+  // Whatever the slab, the floor is no steeper than it would be with none. If the slab is to be cut
+  // instead, no height changes at all.
+  spec without_slab = lay_plain(plan, mesh)
+  claim is_no_steeper(without_slab, result.surface.heights)
+  claim if plan.job.is_slab_cut { result.surface.heights == without_slab.heights }
+
+  plain = lay_plain(plan, mesh)
+  slab = slab_heights(plan.room, plan.survey)
+  Bedded { surface, covers } = make_room_for_bed(plain, needs_of(plan.job, mesh, slab))
+  Floor { plan, slab, covers, runoff: Runoff(surface), steep: mark_steep(surface), surface }
 }
 
 // In micrometres above zero.

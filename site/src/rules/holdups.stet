@@ -20,7 +20,7 @@ pub data SlabHump { place: Point, is_behind: Bool }
 // The slab is to blame if none of these cells would have `height`, or need it, but for the slab.
 pub fn slab_hump_at(floor: Floor, cells: [Size], height: Int) -> SlabHump? {
   (surface, room) = (floor.surface, floor.plan.room)
-  some(covers) = surface.covers else return none
+  some(covers) = floor.covers else return none
   if cells.any(it => height <= (covers[it].plain.shedding?.height else covers[it].plain.height())) {
     return none
   }
@@ -66,7 +66,7 @@ pub fn holdup_at(floor: Floor, cells: [Size], height: Int, drain: Fixture) -> Ho
       and most is some(cap)
       and outlet_at(surface, cap.source) == drain.id
       and even_climb(surface, cap, surface.slopes.most) == height
-    match origin_of(surface, cell, slack, (it, least) => maker_at(surface, it, least, drain.id)) {
+    match origin_of(surface, cell, slack, (it, least) => maker_at(floor, it, least, drain.id)) {
       :hump(maker) => {
         if slack == 0 or even_climb(surface, fall, surface.slopes.least) < height {
           return :hump(floor.source_at(maker))
@@ -89,9 +89,9 @@ fn rests_on_bed(floor: Floor, cell: Size, slack: Int) -> Bool {
   (surface, job) = (floor.surface, floor.plan.job)
   not job.is_slab_cut
     and origin_of(surface, cell, slack, (it, least) => {
-      height = match surface.covers {
+      height = match floor.covers {
         some(covers) => covers[it].height
-        none => surface.slab[it] + job.build_up()
+        none => floor.slab[it] + job.build_up()
       }
 
       // No floor is under the lowest level anyway.
@@ -148,8 +148,9 @@ fn origin_of(
 }
 
 // The fixed height that keeps this cell from being under `height`, other than the drain's own.
-fn maker_at(surface: Surface, cell: Size, height: Int, drain: u32) -> Size? {
-  ground = match surface.covers {
+fn maker_at(floor: Floor, cell: Size, height: Int, drain: u32) -> Size? {
+  surface = floor.surface
+  ground = match floor.covers {
     some(covers) => covers[cell].plain.ground
     none => surface.grounds[cell].floor
   }

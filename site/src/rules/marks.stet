@@ -50,7 +50,7 @@ pub fn walls_of(floor: Floor) -> List<Wall> {
 fn mark_wall(floor: Floor, name: Str, line: Rect, looks_back: Bool) -> Wall {
   points = line.points()
   heights = points.map(point => floor.height_at(point))
-  beds = points.map(it => bed_at(floor.surface, floor.plan.job, floor.plan.room.cell_at(it)))
+  beds = points.map(it => bed_at(floor, floor.plan.room.cell_at(it)))
   back = if looks_back { 1 } else { 0 }
   (east, south) = if line.depth() == 0 { (0, -back) } else { (-back, 0) }
 

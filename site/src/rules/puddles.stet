@@ -1,5 +1,6 @@
 // Gathers the cells where water stands into puddles, and shows that it stands only where it must.
 import ./anchor { fixes }
+import ./bedding { needs_of }
 import ./covers { meets_needs }
 import ./crests { can_run_off, has_no_crest }
 import ./fixture { Fixture }
@@ -10,7 +11,7 @@ import ./holdups { Holdup, holdup_at }
 import ./mesh { Link, joins, passes }
 import ./quantities { area_ending_at }
 import ./spread { ground_under, is_blocked, is_gentle, is_settled }
-import ./surface { Surface, meets_fixtures, needs_of }
+import ./surface { Surface, meets_fixtures }
 
 // `place` is the worst of the points where the water stops. It has no hold if no drain is in reach.
 pub data Puddle { place: Point, area: Int, hold: Hold? }
@@ -104,7 +105,7 @@ fn shortfall(floor: Floor, cell: Size) -> Int {
 // Suppose that water stops at `low`, and that some other floor would take it from there to a drain.
 pub proof fn water_stands_only_where_it_must(floor: Floor, low: Size, other: [Int], route: [Link]) {
   require floor.runoff.fates.has(:puddle(low)) and other.size == floor.surface.mesh.size()
-  require runs_to_drain(floor.surface, other, low, route)
+  require runs_to_drain(floor, other, low, route)
 
   // Then `low` is at a pool's edge or a flush door, or is hemmed in. That holds whatever conflicts
   // the plan has.
@@ -118,9 +119,9 @@ pub proof fn water_stands_only_where_it_must(floor: Floor, low: Size, other: [In
     and leaves_bed(floor, other)
     and is_gentle(floor.surface.mesh, other, floor.plan.slopes.most))
 
-  surface = floor.surface
-  prove if meets_fixtures(floor.plan, other) { meets_anchors(surface.anchors, other) }
-  shedding_is_lowest(surface, other, low, route)
+  prove if meets_fixtures(floor.plan, other) { meets_anchors(floor.surface.anchors, other) }
+
+  shedding_is_lowest(floor, other, low, route)
   stands_where_held(floor, low)
 }
 
@@ -128,26 +129,27 @@ pub proof fn water_stands_only_where_it_must(floor: Floor, low: Size, other: [In
 pub proof fn no_floor_drains_from_lower(floor: Floor, cell: Size, other: [Int], route: [Link]) {
   require is_gentle(floor.surface.mesh, other, floor.plan.slopes.most)
   require meets_fixtures(floor.plan, other) and leaves_bed(floor, other)
-  require runs_to_drain(floor.surface, other, cell, route)
+  require runs_to_drain(floor, other, cell, route)
   claim floor.surface.heights[cell] <= other[cell]
 
-  shedding_is_lowest(floor.surface, other, cell, route)
+  shedding_is_lowest(floor, other, cell, route)
 }
 
 // If this floor was raised to leave the least bed, then one of these heights leaves it everywhere.
 pub spec fn leaves_bed(floor: Floor, heights: [Int]) -> Bool {
-  floor.surface.covers is none
-    or meets_needs(needs_of(floor.plan.job, floor.surface.mesh, floor.surface.slab), heights)
+  floor.covers is none
+    or meets_needs(needs_of(floor.plan.job, floor.surface.mesh, floor.slab), heights)
 }
 
 // On a floor of these heights, the route leads from `cell` to a drain, and falls by at least the
 // least slope all the way, with no crest, drain or pinch in its way. It keeps off the few cells
-// where this surface's ground was raised over its footing and its cover.
-pub spec fn runs_to_drain(surface: Surface, heights: [Int], cell: Size, route: [Link]) -> Bool {
-  require heights.size == surface.mesh.size()
+// where this floor's ground was raised over its footing and its cover.
+pub spec fn runs_to_drain(floor: Floor, heights: [Int], cell: Size, route: [Link]) -> Bool {
+  require heights.size == floor.surface.mesh.size()
   decreases route.size
 
-  if surface.grounds.get(cell)?.floor != footing_at(surface, cell) { return false }
+  surface = floor.surface
+  if surface.grounds.get(cell)?.floor != footing_at(floor, cell) { return false }
   link =
     route.first() else return surface.anchors.get(cell) is some(some(it)) and it.grip == :outlet
   next = if link.a == cell { link.b } else { link.a }
@@ -157,24 +159,24 @@ pub spec fn runs_to_drain(surface: Surface, heights: [Int], cell: Size, route: [
     and has_no_crest(heights, link)
     and not is_blocked(link, cell, surface.grounds)
     and (every it, ground in surface.grounds {
-      not passes(link, it) or ground.hump <= footing_at(surface, it)
+      not passes(link, it) or ground.hump <= footing_at(floor, it)
     })
-    and runs_to_drain(surface, heights, next, route[1..])
+    and runs_to_drain(floor, heights, next, route[1..])
 }
 
-spec fn footing_at(surface: Surface, cell: Int) -> Int {
-  max(surface.demands.get(cell)?.least?.height else 0, cover_at(surface, cell))
+spec fn footing_at(floor: Floor, cell: Int) -> Int {
+  max(floor.surface.demands.get(cell)?.least?.height else 0, cover_at(floor, cell))
 }
 
-spec fn cover_at(surface: Surface, cell: Int) -> Int {
-  if surface.covers is some(covers) and covers.get(cell) is some(it) { it.height } else { 0 }
+spec fn cover_at(floor: Floor, cell: Int) -> Int {
+  if floor.covers is some(covers) and covers.get(cell) is some(it) { it.height } else { 0 }
 }
 
 // These heights meet the fixed ones, keep within the limit, and are nowhere under a cover.
-spec fn keeps_rules(surface: Surface, heights: [Int]) -> Bool {
-  meets_anchors(surface.anchors, heights)
-    and is_gentle(surface.mesh, heights, surface.slopes.most)
-    and if surface.covers is some(covers) {
+spec fn keeps_rules(floor: Floor, heights: [Int]) -> Bool {
+  meets_anchors(floor.surface.anchors, heights)
+    and is_gentle(floor.surface.mesh, heights, floor.surface.slopes.most)
+    and if floor.covers is some(covers) {
       every cell, it in covers { heights[cell] >= it.height }
     }
 }
@@ -205,18 +207,19 @@ pub proof fn stands_where_held(floor: Floor, low: Size) {
 }
 
 // No floor that keeps the rules can shed a cell's water from lower than the height that was found.
-proof fn shedding_is_lowest(surface: Surface, other: [Int], cell: Size, route: [Link]) {
-  require other.size == surface.mesh.size() and runs_to_drain(surface, other, cell, route)
-  claim cell < other.size and surface.demands[cell].shedding is not none
-  claim if keeps_rules(surface, other) {
-    0 <= other[cell] and (surface.demands[cell].shedding?.height else 0) <= other[cell]
+proof fn shedding_is_lowest(floor: Floor, other: [Int], cell: Size, route: [Link]) {
+  require other.size == floor.surface.mesh.size() and runs_to_drain(floor, other, cell, route)
+  claim cell < other.size and floor.surface.demands[cell].shedding is not none
+  claim if keeps_rules(floor, other) {
+    0 <= other[cell] and (floor.surface.demands[cell].shedding?.height else 0) <= other[cell]
   }
 
   decreases route.size
 
+  surface = floor.surface
   if route.first() is some(link) {
     next = if link.a == cell { link.b } else { link.a }
-    shedding_is_lowest(surface, other, next, route[1..])
+    shedding_is_lowest(floor, other, next, route[1..])
     prove is_settled(
       link,
       surface.demands[next].shedding,
@@ -227,7 +230,7 @@ proof fn shedding_is_lowest(surface: Surface, other: [Int], cell: Size, route: [
     )
     under = ground_under(link, surface.grounds)
     prove under.slope == 0
-    prove if keeps_rules(surface, other) {
+    prove if keeps_rules(floor, other) {
       surface.grounds[cell].floor <= other[cell] and under.hump <= other[cell]
     }
   }

@@ -54,7 +54,7 @@ fn needed_over(floor: Floor, ways: [Way], least: [Int]) -> List<Int?> {
 
 // How high each cell has to be for its fixed height, and for as much of its bed as the pins allow.
 fn asked_of(floor: Floor, ways: [Way]) -> List<Int> {
-  Surface { anchors, slab, mesh, .. } = floor.surface
+  Surface { anchors, mesh, .. } = floor.surface
   upside_down = eased(floor, ways, anchors.map(it => if it is some(pin) and pin.is_exact() {
     -pin.height()
   } else {
@@ -62,8 +62,13 @@ fn asked_of(floor: Floor, ways: [Way]) -> List<Int> {
   }))
 
   build_up = (floor.plan.job.tile_mm + floor.plan.job.least_bed_mm) * 1000
-  List.filled_by(slab.size, cell => {
-    bed = if mesh.quarters[cell] > 0 { min(slab[cell] + build_up, -upside_down[cell]) } else { 0 }
+  List.filled_by(mesh.size(), cell => {
+    bed = if mesh.quarters[cell] > 0 {
+      min(floor.slab[cell] + build_up, -upside_down[cell])
+    } else {
+      0
+    }
+
     max(bed, anchors[cell]?.height() else 30_000)
   })
 }

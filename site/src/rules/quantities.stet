@@ -1,8 +1,6 @@
 // Adds up the floor: the area that feeds each drain, and the mortar under it all.
 import ./bed { bed_at, gap_at }
 import ./floor { Floor }
-import ./plan { Job }
-import ./surface { Surface }
 
 // Areas are counted in quarters of a cell.
 pub const quarters_per_square_metre = 400
@@ -66,21 +64,22 @@ pub spec fn area_ending_at(floor: Floor, drain: u32?, count: Int) -> Int {
 // The bed's depths are in micrometres, and its volume is rounded up to a litre.
 pub data Mortar { litres: Int, bags: Int, thinnest: Int, thickest: Int }
 
-pub fn mortar_for(surface: Surface, job: Job) -> Mortar {
+pub fn mortar_for(floor: Floor) -> Mortar {
   // The litres fill the bed, and the bags make those litres and the spare. Neither has one too
   // many. A litre is a million cubic millimetres, and a quarter of a cell is 50 mm square.
   claim is_just_enough(
     result.litres,
     1_000_000 * 1000 / (50 * 50),
-    bed_volume(surface, job, surface.heights.size),
+    bed_volume(floor, floor.surface.heights.size),
   )
+  spec job = floor.plan.job
   claim is_just_enough(result.bags, job.bag_litres * 100, result.litres * (100 + job.spare_percent))
   claim result.litres >= 0 and result.thinnest >= 0
-  claim surface.mesh.quarters.all(it => it == 0) or result.thinnest >= job.least_bed_mm * 1000
+  claim floor.surface.mesh.quarters.all(it => it == 0) or result.thinnest >= job.least_bed_mm * 1000
 
   var volume = 0, thinnest: Int? = none, thickest = 0
-  for cell, quarters in surface.mesh.quarters {
-    depth = bed_at(surface, job, cell)
+  for cell, quarters in floor.surface.mesh.quarters {
+    depth = bed_at(floor, cell)
     volume += depth * quarters
     if quarters > 0 {
       thinnest = min(depth, thinnest else depth)
@@ -89,19 +88,19 @@ pub fn mortar_for(surface: Surface, job: Job) -> Mortar {
   }
 
   litres = volume.ceil_div(quarter_microns_per_litre)
-  bags = (litres * (100 + job.spare_percent)).ceil_div(job.bag_litres * 100)
+  bags = (litres * (100 + floor.plan.job.spare_percent)).ceil_div(floor.plan.job.bag_litres * 100)
   Mortar { litres, bags, thinnest: thinnest else 0, thickest }
 }
 
 // The room between the slab and the tiles, under the first `count` cells, once the slab has been
 // cut just enough to leave the least bed.
-pub spec fn bed_volume(surface: Surface, job: Job, count: Int) -> Int {
-  require 0 <= count <= surface.heights.size
+pub spec fn bed_volume(floor: Floor, count: Int) -> Int {
+  require 0 <= count <= floor.surface.heights.size
   decreases count
 
   if count == 0 { return 0 }
-  depth = max(gap_at(surface, job, count - 1), job.least_bed_mm * 1000)
-  bed_volume(surface, job, count - 1) + depth * surface.mesh.quarters[count - 1]
+  depth = max(gap_at(floor, count - 1), floor.plan.job.least_bed_mm * 1000)
+  bed_volume(floor, count - 1) + depth * floor.surface.mesh.quarters[count - 1]
 }
 
 pub spec fn is_just_enough(count: Int, size: Int, needed: Int) -> Bool {

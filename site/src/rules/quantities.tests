@@ -1,32 +1,37 @@
-import ./plan { Plan }
+import ./plan { Job, Plan }
 import ./samples {
   corridor, corridor_to_pool, drain, exit_corridor, on_slab, plan_of, rect, surface_of, survey_of,
   thing,
 }
 
-fn mortar_in(plan: Plan) -> Mortar { mortar_for(surface_of(plan), plan.job) }
+fn mortar_in(plan: Plan) -> Mortar { mortar_for(Floor(plan)) }
+
+fn with_job(job: Job, take plan: Plan) -> Plan {
+  plan.job = job
+  plan
+}
 
 test "a wedge of mortar is its area times its average depth" {
   // It's 8 m², and the bed goes from 28 mm to 68 mm. With a tenth spare, that's 32.5 bags.
-  expect mortar_for(surface_of(corridor([])), Job {})
+  expect mortar_in(corridor([]))
     == Mortar { litres: 384, bags: 33, thinnest: 28_000, thickest: 68_000 }
 }
 
 test "no mortar goes in a pool" {
   job = Job { tile_mm: 20, spare_percent: 0, bag_litres: 10 }
-  expect mortar_for(surface_of(corridor_to_pool(70)), job)
+  expect mortar_in(with_job(job, corridor_to_pool(70)))
     == Mortar { litres: 210, bags: 21, thinnest: 20_000, thickest: 50_000 }
 }
 
 test "a cone round one drain comes within 1% of its exact volume" {
   // The mean distance from the middle of a square is 0.3826 of its side, so 15.3 mm of fall here.
-  mortar = mortar_for(surface_of(plan_of(40, 40, [drain(20, 20, 30)])), Job { tile_mm: 30 })
+  mortar = mortar_in(with_job(Job { tile_mm: 30 }, plan_of(40, 40, [drain(20, 20, 30)])))
   expect F64(mortar.litres).is_near(16.0 * 15.304, 2.4)
 }
 
 test "a room that's all pool needs nothing" {
-  surface = surface_of(plan_of(20, 20, [thing(:pool, rect(0, 0, 20, 20))]))
-  expect mortar_for(surface, Job {}) == Mortar { litres: 0, bags: 0, thinnest: 0, thickest: 0 }
+  plan = plan_of(20, 20, [thing(:pool, rect(0, 0, 20, 20))])
+  expect mortar_in(plan) == Mortar { litres: 0, bags: 0, thinnest: 0, thickest: 0 }
 }
 
 test "a slab that falls away takes more mortar, and changes no height" {

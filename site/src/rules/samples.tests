@@ -2,6 +2,7 @@
 import random
 import ./arranging { moved }
 import ./fixture { Fixture, Kind, Level, Name, squares_round }
+import ./floor { Floor }
 import ./grid { Compass, Coordinate, Point, Rect, Room, Side, rect_at }
 import ./mesh { Mesh }
 import ./plan { LeastBed, Plan, Slopes }
@@ -37,7 +38,7 @@ pub fn with_slopes(slopes: Slopes, take plan: Plan) -> Plan {
   plan
 }
 
-pub fn surface_of(plan: Plan) -> Surface { Surface(plan, Mesh(plan.room, plan.fixtures)) }
+pub fn surface_of(plan: Plan) -> Surface { Floor(plan).surface }
 
 // A room 4 m by 2 m, with a channel at 40 mm along all of its west wall. Its floor is the same from
 // north to south, so its heights are easy to work out by hand.

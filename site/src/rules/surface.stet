@@ -1,11 +1,8 @@
 // Builds the sloping surface. It's laid as low as it can be while falling to a drain everywhere,
-// and then held within the steepest slope of every fixed height. Where that leaves less than the
-// least bed, it's raised.
+// and then held within the steepest slope of every fixed height. It knows nothing of the slab.
 import ./anchor { Anchor, anchor_at, fixes, microns_per_mm }
 import ./blame { Causes, are_real, is_ramped }
 import ./conflict { Conflict, slope_of, steeper }
-import ./caps { are_bounds, cap_round, cap_ways, first_caps, is_bound, is_no_steeper, overshoots }
-import ./covers { Cover, find_covers, is_called_for }
 import ./crests { crests_in_the_way, has_no_hollows }
 import ./demands {
   Demands, find_demands, is_ground_of, is_highest, is_lowest_shedding, respects, sheds_if_it_can,
@@ -14,8 +11,7 @@ import ./fixture { lowest_level }
 import ./footings { Footing, is_needed }
 import ./groundwork { Groundwork, lay_groundwork }
 import ./mesh { Mesh }
-import ./plan { Job, Plan, Slopes }
-import ./slab { slab_heights }
+import ./plan { Plan, Slopes }
 import ./spread { Ground }
 
 pub type Surface {
@@ -27,15 +23,11 @@ pub type Surface {
   // What water has to get over, which is the footings unless they've had to be raised.
   pub readonly grounds: List<Ground>,
   pub readonly demands: List<Demands>,
-  // Both are in micrometres above zero.
+  // In micrometres above zero.
   pub readonly heights: List<Int>,
-  pub readonly slab: List<Int>,
-  // It's none unless some of the floor was short of its bed, and has been raised if it could be.
-  pub readonly covers: List<Cover>?,
 }
   claim @anchors.size == @mesh.size() and @demands.size == @mesh.size()
   claim @heights.size == @mesh.size() and @footings.size == @mesh.size()
-  claim @slab.size == @mesh.size() and if @covers is some(it) { it.size == @mesh.size() }
   // There's always room for a tile above zero.
   claim every height in @heights { height >= lowest_level * microns_per_mm }
   claim every cell, height in @heights {
@@ -63,44 +55,14 @@ pub fn Surface.causes(self) -> Causes {
   Causes { anchors: @anchors, footings: @footings, strains: @strains, limit: @slopes.most }
 }
 
-// The mesh is passed in because it only changes with the pools and blocks, and is slow to make.
-pub fn Surface.new(plan: Plan, mesh: Mesh) -> Surface {
+// The plain floor, which is the one that's laid when the slab is nowhere in its way. The mesh is
+// passed in because it only changes with the pools and blocks, and is slow to make.
+pub fn lay_plain(plan: Plan, mesh: Mesh) -> Surface {
   proved require mesh.is_for(plan)
-  claim is_surface_of(plan, result)
+  claim result.mesh == mesh and is_surface_of(plan, result)
 
-  // Whatever the slab, the floor is no steeper than it would be with none. If the slab is to be cut
-  // instead, no height changes at all.
-  spec without_slab = lay_plain(mesh, anchors_in(plan), plan.slopes)
-  claim is_no_steeper(without_slab, result.heights)
-  claim if plan.job.is_slab_cut { result.heights == without_slab.heights }
-
-  slab = slab_heights(plan.room, plan.survey)
-  needs = needs_of(plan.job, mesh, slab)
-  plain = lay_plain(mesh, anchors_in(plan), plan.slopes)
-  if every cell, need in needs { plain.heights[cell] >= need } { return Surface { ..plain, slab } }
-  Surface { ..raise(plain, needs), slab }
-}
-
-fn anchors_in(plan: Plan) -> List<Anchor?> {
-  List.filled_by(plan.room.cell_count(), cell => anchor_at(plan, plan.room.point_of(cell)))
-}
-
-// How high the least bed calls for each cell to be. It's 0 where it has no say.
-pub fn needs_of(job: Job, mesh: Mesh, slab: [Int]) -> List<Int> {
-  List.filled_by(mesh.size(), cell => if job.is_slab_cut or mesh.quarters[cell] == 0 {
-    0
-  } else {
-    slab[cell] + job.build_up()
-  })
-}
-
-// The floor as it's laid when the slab is nowhere in its way.
-fn lay_plain(mesh: Mesh, take anchors: List<Anchor?>, slopes: Slopes) -> Surface {
-  proved require anchors.size == mesh.size()
-  claim result.mesh == mesh and result.slopes == slopes and result.anchors == old anchors
-  claim result.covers is none
-
-  Groundwork { footings, floors, strains } = lay_groundwork(mesh, anchors, slopes.most)
+  anchors = List.filled_by(mesh.size(), cell => anchor_at(plan, plan.room.point_of(cell)))
+  Groundwork { footings, floors, strains } = lay_groundwork(mesh, anchors, plan.slopes.most)
   grounds = List.filled_by(mesh.size(), cell => Ground {
     floor: floors[cell],
     hump: floors[cell],
@@ -108,46 +70,11 @@ fn lay_plain(mesh: Mesh, take anchors: List<Anchor?>, slopes: Slopes) -> Surface
     is_closed: mesh.is_pinched(cell),
   })
 
-  settle(mesh, slopes, anchors, footings, strains, grounds)
+  settle(mesh, plan.slopes, anchors, footings, strains, grounds)
 }
 
-// Lays the floor again over the humps that the slab makes. Where heights conflict, clearing a hump
-// may lift a ramp or steepen it. Then the hump is kept lower, and the floor is laid once more.
-fn raise(plain: Surface, needs: [Int]) -> Surface {
-  proved require needs.size == plain.mesh.size()
-  claim result.mesh == plain.mesh and result.slopes == plain.slopes
-  claim result.anchors == plain.anchors and is_no_steeper(plain, result.heights)
-  claim is_raised_for(result, needs)
-
-  Surface { mesh, slopes, anchors, footings, strains, .. } = plain
-  var caps = first_caps(plain), reach = 1
-  loop {
-    invariant caps.size == mesh.size() and are_bounds(plain, caps)
-
-    covers = find_covers(plain, caps, needs)
-    grounds = List.filled_by(mesh.size(), cell => {
-      (was, height) = (plain.grounds[cell], covers[cell].height)
-      hump = if covers[cell].is_raised() { max(was.hump, height) } else { was.hump }
-      Ground { ..was, floor: max(was.floor, height), hump }
-    })
-
-    raised = settle(mesh, slopes, copy anchors, copy footings, strains, grounds)
-    too_high = overshoots(plain, raised)
-    if too_high.is_empty() { return Surface { ..raised, covers } }
-
-    before = copy caps
-    cap_ways(plain, edit caps, too_high)
-
-    // Very rarely that's no help. At worst this comes to cap every cell, which is the plain floor.
-    if caps == before {
-      cap_round(plain, edit caps, too_high[0], reach)
-      reach *= 2
-    }
-  }
-}
-
-// Lays the floor over this ground, on a slab that's at zero.
-fn settle(
+// Lays the floor over this ground.
+pub fn settle(
   mesh: Mesh,
   slopes: Slopes,
   take anchors: List<Anchor?>,
@@ -167,7 +94,6 @@ fn settle(
   proved require every cell, it in footings { is_needed(mesh, anchors, slopes.most, cell, it) }
   proved require every link in mesh.links { is_ramped(first, floors_of(footings), link) }
   claim result.mesh == mesh and result.slopes == slopes and result.anchors == old anchors
-  claim result.covers is none
   claim every cell, ground in old grounds { result.demands[cell].reaches(ground.floor) }
 
   limit = slopes.most
@@ -190,19 +116,7 @@ fn settle(
     crests = crests_in_the_way(mesh, causes, grounds, heights, slopes.least)
     lifts = causes.lifts(mesh, heights)
     if crests.is_empty() and lifts.is_empty() {
-      slab = List.filled(mesh.size(), 0)
-      return Surface {
-        mesh,
-        slopes,
-        anchors,
-        footings,
-        strains,
-        grounds,
-        demands,
-        heights,
-        slab,
-        covers: none,
-      }
+      return Surface { mesh, slopes, anchors, footings, strains, grounds, demands, heights }
     }
 
     found = crests.map(crest => (crest, causes.strain_at(mesh, heights, crest)))
@@ -219,23 +133,7 @@ pub spec fn is_surface_of(plan: Plan, surface: Surface) -> Bool {
   surface.slopes == plan.slopes
     and surface.mesh.is_for(plan)
     and (every cell, it in surface.anchors { it == anchor_at(plan, plan.room.point_of(cell)) })
-    and surface.slab == slab_heights(plan.room, plan.survey)
     and meets_fixtures(plan, surface.heights)
-    and is_raised_for(surface, needs_of(plan.job, surface.mesh, surface.slab))
-}
-
-// Each cell is as high as it needs to be, or else as high as any floor could be there. And no cover
-// asks for more than any floor that met those needs would have.
-pub spec fn is_raised_for(surface: Surface, needs: [Int]) -> Bool {
-  needs.size == surface.heights.size
-    and (every cell, height in surface.heights {
-      height >= needs[cell] or is_bound(surface, cell, height)
-    })
-    and if surface.covers is some(covers) {
-      every cell, it in covers {
-        is_called_for(surface.mesh, surface.slopes.most, needs, cell, it)
-      }
-    }
 }
 
 spec fn floors_of(footings: [Footing?]) -> [Int] { footings.map(it => it?.height else 0) }

@@ -18,7 +18,7 @@ pub fn cuts_in(floor: Floor) -> List<Int> {
   claim result.size == floor.surface.mesh.size()
   claim every cell, cut in result { cut == shortfall_at(floor, cell) }
 
-  List.filled_by(floor.surface.mesh.size(), cell => cut_at(floor.surface, floor.plan.job, cell))
+  List.filled_by(floor.surface.mesh.size(), cell => cut_at(floor, cell))
 }
 
 pub fn thin_patches(floor: Floor) -> List<Thin> {
@@ -57,7 +57,7 @@ pub fn thin_patches(floor: Floor) -> List<Thin> {
 
 fn describe_patch(floor: Floor, patch: Patch) -> Thin {
   cell = patch.worst[patch.worst.size / 2]
-  holder = if floor.surface.covers is some(covers) { covers[cell].holder } else { none }
+  holder = if floor.covers is some(covers) { covers[cell].holder } else { none }
   Thin {
     area: patch.area,
     litres: patch.volume.ceil_div(quarter_microns_per_litre),
@@ -92,7 +92,7 @@ pub spec fn shortfall_at(floor: Floor, cell: Int) -> Int {
   require 0 <= cell < floor.surface.mesh.size()
 
   if floor.surface.mesh.quarters[cell] == 0 { return 0 }
-  max(floor.plan.job.least_bed_mm * 1000 - gap_at(floor.surface, floor.plan.job, cell), 0)
+  max(floor.plan.job.least_bed_mm * 1000 - gap_at(floor, cell), 0)
 }
 
 // The floor really is short of its bed at that place, by just the depth that's given.

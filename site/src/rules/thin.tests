@@ -46,7 +46,7 @@ test "the patches have all the slab that's in the way, and no more than that rou
     floor = Floor(plan)
     var area = 0, litres = 0.0, deepest = 0
     for cell, quarters in floor.surface.mesh.quarters {
-      gap = floor.surface.heights[cell] - plan.job.tile_mm * 1000 - floor.surface.slab[cell]
+      gap = floor.surface.heights[cell] - plan.job.tile_mm * 1000 - floor.slab[cell]
       cut = plan.job.least_bed_mm * 1000 - gap
       if cut <= 0 or quarters == 0 { continue }
       (area, deepest) = (area + quarters, max(deepest, cut))
