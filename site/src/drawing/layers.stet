@@ -72,7 +72,7 @@ pub fn scattered_cells(floor: Floor) -> List<Size> {
       point = Point { x: column * gap + row % 2 * (gap / 2) + 2, y: row * gap + 2 }
       if not room.has(point) { continue }
       cell = room.cell_at(point)
-      if floor.surface.mesh.quarters[cell] == 4 and floor.surface.anchors[cell] is none {
+      if floor.surface.mesh.quarters[cell] == 4 and floor.surface.causes.anchors[cell] is none {
         cells.push(cell)
       }
     }

@@ -56,7 +56,7 @@ fn crest(floor: Floor, headings: [Spot?], cell: Size, step: Int) -> F64? {
   }
 
   // The creases round ground that's too steep would only clutter its hatching.
-  if [cell, cell + step].any(it => floor.surface.demands[it].conflict() is not none) { return none }
+  if [cell, cell + step].any(it => floor.surface.conflict_at(it) is not none) { return none }
 
   // The crest is where the slopes on either side would meet.
   heights = floor.surface.heights

@@ -36,19 +36,18 @@ fn lay_over_slab(plain: Surface, needs: [Int]) -> Bedded {
   proved require needs.size == plain.mesh.size()
   claim is_bedded(plain, needs, result)
 
-  Surface { mesh, slopes, anchors, footings, strains, .. } = plain
   var caps = first_caps(plain), reach = 1
   loop {
-    invariant caps.size == mesh.size() and are_bounds(plain, caps)
+    invariant caps.size == plain.mesh.size() and are_bounds(plain, caps)
 
     covers = find_covers(plain, caps, needs)
-    grounds = List.filled_by(mesh.size(), cell => {
+    grounds = List.filled_by(plain.mesh.size(), cell => {
       (was, height) = (plain.grounds[cell], covers[cell].height)
       hump = if covers[cell].is_raised() { max(was.hump, height) } else { was.hump }
       Ground { ..was, floor: max(was.floor, height), hump }
     })
 
-    raised = settle(mesh, slopes, copy anchors, copy footings, strains, grounds)
+    raised = settle(plain.mesh, plain.slopes, plain.causes, grounds)
     too_high = overshoots(plain, raised)
     if too_high.is_empty() { return Bedded { surface: raised, covers } }
 
@@ -68,7 +67,7 @@ spec fn is_bedded(plain: Surface, needs: [Int], bedded: Bedded) -> Bool {
   Bedded { surface, covers } = bedded
   surface.mesh == plain.mesh
     and surface.slopes == plain.slopes
-    and surface.anchors == plain.anchors
+    and surface.causes.anchors == plain.causes.anchors
     and is_no_steeper(plain, surface.heights)
     and is_raised_for(surface, covers, needs)
 }

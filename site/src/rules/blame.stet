@@ -5,10 +5,20 @@ import ./footings { Footing, is_founded }
 import ./mesh { Link, Mesh }
 import ./plan { Slope }
 
+// What the fixed heights force on the floor, cell by cell, before it's sloped to its drains.
+//
 // A cell's strain is a conflict that makes the ground steep there, and that a link which passes
 // over the cell may be as steep as. Only a drain or a crest is given one, so that the floor behind
 // it can stand clear of a ramp that's in front.
-pub data Causes { anchors: [Anchor?], footings: [Footing?], strains: [Conflict?], limit: Slope }
+pub data Causes {
+  anchors: List<Anchor?>,
+  footings: List<Footing?>,
+  strains: List<Conflict?>,
+  limit: Slope,
+}
+
+// The height of each cell's footing, which is 0 if it has none.
+pub fn Causes.floors(self) -> List<Int> { @footings.map(it => it?.height else 0) }
 
 // The conflict that a link lies in, as seen from `cell`. If neither end is on a ramp, they may both
 // be fixed heights that conflict with each other.

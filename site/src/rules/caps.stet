@@ -14,8 +14,8 @@ pub fn first_caps(plain: Surface) -> List<Cap?> {
 
   List.filled_by(plain.mesh.size(), cell => {
     height = plain.heights[cell]
-    if plain.anchors[cell]?.is_exact() == true { return some(Cap { height, holder: cell }) }
-    plain.footings[cell]?.conflict.map(it => Cap { height, holder: it.low })
+    if plain.causes.anchors[cell]?.is_exact() == true { return some(Cap { height, holder: cell }) }
+    plain.conflict_at(cell).map(it => Cap { height, holder: it.low })
   })
 }
 
@@ -29,7 +29,7 @@ pub spec fn are_bounds(plain: Surface, caps: [Cap?]) -> Bool {
 pub spec fn is_bound(surface: Surface, cell: Int, height: Int) -> Bool {
   0 <= cell < surface.mesh.size() and every other: List<Int> {
     if is_gentle(surface.mesh, other, surface.slopes.most)
-        and meets_anchors(surface.anchors, other) {
+        and meets_anchors(surface.causes.anchors, other) {
       other[cell] <= height
     }
   }
@@ -41,20 +41,19 @@ pub data Overshoot { cell: Size, height: Int, conflict: Conflict }
 // The cells where raising the floor has moved a ramp, or has steepened a link beyond the limit.
 pub fn overshoots(plain: Surface, raised: Surface) -> List<Overshoot> {
   proved require raised.mesh == plain.mesh and raised.slopes == plain.slopes
-  proved require raised.anchors == plain.anchors
+  proved require raised.causes.anchors == plain.causes.anchors
   claim every it in result {
-    is_forced(plain.mesh, plain.anchors, plain.slopes.most, it.conflict)
+    is_forced(plain.mesh, plain.causes.anchors, plain.slopes.most, it.conflict)
   }
 
   claim if result.is_empty() { is_no_steeper(plain, raised.heights) }
 
   var found = List<Overshoot>()
   for cell, height in plain.heights {
-    conflict = plain.footings[cell]?.conflict else continue
+    conflict = plain.conflict_at(cell) else continue
     if raised.heights[cell] != height { found.push(Overshoot { cell, height, conflict }) }
   }
 
-  causes = raised.causes()
   for link in plain.mesh.links {
     (a, b) = (raised.heights[link.a], raised.heights[link.b])
     rise = (plain.heights[link.a] - plain.heights[link.b]).abs()
@@ -63,7 +62,8 @@ pub fn overshoots(plain: Surface, raised: Surface) -> List<Overshoot> {
     found.push(Overshoot {
       cell: if a > b { link.a } else { link.b },
       height: min(a, b) + allowed,
-      conflict: causes.blame(link, link.a, link.b) else panic("only a conflict makes a link steep"),
+      conflict: raised.causes.blame(link, link.a, link.b)
+        else panic("only a conflict makes a link steep"),
     })
   }
 
@@ -73,7 +73,7 @@ pub fn overshoots(plain: Surface, raised: Surface) -> List<Overshoot> {
 // Every ramp is as it was, and no link is over the limit unless it was at least as steep before.
 pub spec fn is_no_steeper(plain: Surface, heights: [Int]) -> Bool {
   heights.size == plain.heights.size
-    and (every cell, it in plain.footings {
+    and (every cell, it in plain.causes.footings {
       it?.conflict is none or heights[cell] == plain.heights[cell]
     })
     and every link in plain.mesh.links {
@@ -123,7 +123,7 @@ fn lower_cap(edit cap: Cap?, other: Cap) {
 
 // The link that lets the cell shed from lowest down, and its far end. A drain needs none.
 fn lowest_way(plain: Surface, cell: Size) -> (Link, Size)? {
-  if plain.anchors[cell]?.grip == :outlet { return none }
+  if plain.causes.anchors[cell]?.grip == :outlet { return none }
   height = (try plain.demands[cell].shedding).height
   var best: (Link, Size)? = none, lowest = height + 1
   for link in plain.mesh.links_at(cell) {

@@ -11,16 +11,17 @@ data Route { from: Size, run: Int }
 // It's an A* search, which only looks for routes that are shorter than the one that's known. `high`
 // and `low` are where the two fixtures lie.
 pub fn closest(surface: Surface, known: Conflict, high: Rect, low: Rect) -> Conflict {
-  proved require is_forced(surface.mesh, surface.anchors, surface.slopes.most, known)
-  claim is_forced(surface.mesh, surface.anchors, surface.slopes.most, result)
-  claim surface.anchors[result.high] == surface.anchors[known.high]
-  claim surface.anchors[result.low] == surface.anchors[known.low] and result.run <= known.run
+  proved require is_forced(surface.mesh, surface.causes.anchors, surface.slopes.most, known)
+  claim is_forced(surface.mesh, surface.causes.anchors, surface.slopes.most, result)
+  claim surface.causes.anchors[result.high] == surface.causes.anchors[known.high]
+  claim surface.causes.anchors[result.low] == surface.causes.anchors[known.low]
+    and result.run <= known.run
 
   room = surface.mesh.room
   var routes = Map<Size, Route>(), queue = Heap<(Int, Size)>()
   for point in high.points() {
     (cell, estimate) = (room.cell_at(point), least_run(point, low))
-    if surface.anchors[cell] == surface.anchors[known.high] and estimate < known.run {
+    if surface.causes.anchors[cell] == surface.causes.anchors[known.high] and estimate < known.run {
       routes[cell] = Route { from: cell, run: 0 }
       queue.push((estimate, cell), (a, b) => a < b)
     }
@@ -30,7 +31,7 @@ pub fn closest(surface: Surface, known: Conflict, high: Rect, low: Rect) -> Conf
     invariant every it, route in routes { is_shortcut(surface, known, it, route) }
 
     Route { from, run } = routes.get(cell) else panic("a cell is queued with its route")
-    if surface.anchors[cell] == surface.anchors[known.low] {
+    if surface.causes.anchors[cell] == surface.causes.anchors[known.low] {
       return Conflict { ..known, high: from, low: cell, run }
     }
 
@@ -66,7 +67,7 @@ fn least_run(point: Point, rect: Rect) -> Int {
 // The route really leads to the cell from the high fixture, and is shorter than the known one.
 spec fn is_shortcut(surface: Surface, known: Conflict, cell: Size, route: Route) -> Bool {
   are_within(surface.mesh, surface.slopes.most, route.from, cell, route.run)
-    and surface.anchors.get(route.from) == surface.anchors.get(known.high)
+    and surface.causes.anchors.get(route.from) == surface.causes.anchors.get(known.high)
     and route.run < known.run
     and (route.run > 0 or route.from == cell)
 }

@@ -38,7 +38,7 @@ test "floor that no drain reaches still gets its bed" {
 fn expect_no_harm(plan: Plan, seed: u32) {
   (plain, raised) = (surface_of(plan), surface_of(roughened(seed, plan)))
   for cell, height in raised.heights {
-    is_kept = plain.anchors[cell]?.is_exact() == true or plain.demands[cell].conflict() is not none
+    is_kept = plain.causes.anchors[cell]?.is_exact() == true or plain.conflict_at(cell) is not none
     expect height >= plain.heights[cell] and (not is_kept or height == plain.heights[cell])
   }
 

@@ -1,22 +1,19 @@
 // Works out how low and how high each cell may lie, given the fixed heights and the slopes.
 import ./anchor { Anchor, microns_per_mm }
 import ./blame { Causes, are_real, is_ramped }
-import ./conflict { Conflict, slope_of }
+import ./conflict { slope_of }
 import ./crests { is_trusted }
 import ./fixture { lowest_level }
-import ./footings { Footing }
 import ./mesh { Link, Mesh, joins }
 import ./plan { Slope }
 import ./spread {
   Ground, Reach, are_within, ground_under, is_blocked, is_settled, leads_down, spread,
 }
 
-// What the fixed heights ask of one cell. `least` is how low it can be without falling too steeply
-// from one of them, and `most` is how high. `shedding` is how high it must be to fall to a drain.
-// `ground` is its least height, or more where that has had to be raised.
-pub data Demands { least: Footing?, most: Reach?, shedding: Reach?, ground: Int }
-
-pub fn Demands.conflict(self) -> Conflict? { (try @least).conflict }
+// What the fixed heights ask of one cell. `most` is how high it can be without falling too steeply
+// to one of them, and `shedding` is how high it must be to fall to a drain. `ground` is the height
+// of its footing, or more where that has had to be raised.
+pub data Demands { most: Reach?, shedding: Reach?, ground: Int }
 
 // The height that the cell is laid at.
 pub fn Demands.height(self) -> Int {
@@ -35,14 +32,10 @@ pub spec fn Demands.reaches(self, height: Int) -> Bool {
 // can't take.
 pub fn find_demands(mesh: Mesh, causes: Causes, least: Slope, grounds: [Ground]) -> List<Demands> {
   proved require are_real(mesh, causes) and least <= causes.limit and is_ground_of(causes, grounds)
-  proved require every link in mesh.links {
-    is_ramped(causes, causes.footings.map(it => it?.height else 0), link)
-  }
+  proved require every link in mesh.links { is_ramped(causes, causes.floors(), link) }
 
   claim result.size == mesh.size()
-  claim every cell, it in result {
-    it.least == causes.footings[cell] and respects(it.height(), causes.anchors[cell])
-  }
+  claim every cell, it in result { respects(it.height(), causes.anchors[cell]) }
 
   claim every cell, it in result { it.reaches(grounds[cell].floor) }
   claim is_lowest_shedding(mesh, causes.anchors, least, grounds, result)
@@ -68,7 +61,6 @@ pub fn find_demands(mesh: Mesh, causes: Causes, least: Slope, grounds: [Ground])
   most = spread(mesh, pins, limit, strained)
   shedding = spread(mesh, outlets, least, grounds)
   demands = List.filled_by(mesh.size(), cell => Demands {
-    least: footings[cell],
     most: most[cell],
     shedding: shedding[cell],
     ground: grounds[cell].floor,

@@ -71,9 +71,9 @@ pub fn Floor.is_cut_off(self, cell: Size) -> Bool { @surface.demands[cell].shedd
 // The drain, pool or door that fixes the height of this cell, which has to have one.
 pub fn Floor.source_at(self, cell: Size) -> Fixture {
   claim @plan.fixtures.has(result) and fixes(@plan, result, @plan.room.point_of(cell))
-  claim @surface.anchors.get(cell) == some(some(anchor_of(result)))
+  claim @surface.causes.anchors.get(cell) == some(some(anchor_of(result)))
 
-  anchor = @surface.anchors[cell] else panic("every demand comes from a fixture")
+  anchor = @surface.causes.anchors[cell] else panic("every demand comes from a fixture")
   @plan.find(anchor.id) else panic("an anchor is made from a fixture")
 }
 

@@ -96,7 +96,7 @@ fn rests_on_bed(floor: Floor, cell: Size, slack: Int) -> Bool {
 
       // No floor is under the lowest level anyway.
       is_in_the_way = height >= least and height > lowest_level * microns_per_mm
-      if is_in_the_way and surface.anchors[it]?.grip != :outlet { it } else { none }
+      if is_in_the_way and surface.causes.anchors[it]?.grip != :outlet { it } else { none }
     }) is :hump(_)
 }
 
@@ -156,12 +156,12 @@ fn maker_at(floor: Floor, cell: Size, height: Int, drain: u32) -> Size? {
   }
 
   if ground < height { return none }
-  source = (try surface.footings[cell]).source
+  source = (try surface.causes.footings[cell]).source
   if outlet_at(surface, source) != drain { return source }
 
   // The slope that falls from the drain may be hiding another that's close by.
   for link in surface.mesh.links_at(cell) {
-    near = surface.footings[if link.a == cell { link.b } else { link.a }] else continue
+    near = surface.causes.footings[if link.a == cell { link.b } else { link.a }] else continue
     is_as_high = near.height - surface.slopes.most * link.length >= height
     if is_as_high and outlet_at(surface, near.source) != drain { return near.source }
   }

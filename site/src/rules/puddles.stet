@@ -119,7 +119,7 @@ pub proof fn water_stands_only_where_it_must(floor: Floor, low: Size, other: [In
     and leaves_bed(floor, other)
     and is_gentle(floor.surface.mesh, other, floor.plan.slopes.most))
 
-  prove if meets_fixtures(floor.plan, other) { meets_anchors(floor.surface.anchors, other) }
+  prove if meets_fixtures(floor.plan, other) { meets_anchors(floor.surface.causes.anchors, other) }
 
   shedding_is_lowest(floor, other, low, route)
   stands_where_held(floor, low)
@@ -150,8 +150,8 @@ pub spec fn runs_to_drain(floor: Floor, heights: [Int], cell: Size, route: [Link
 
   surface = floor.surface
   if surface.grounds.get(cell)?.floor != footing_at(floor, cell) { return false }
-  link =
-    route.first() else return surface.anchors.get(cell) is some(some(it)) and it.grip == :outlet
+  link = route.first()
+    else return surface.causes.anchors.get(cell) is some(some(it)) and it.grip == :outlet
   next = if link.a == cell { link.b } else { link.a }
   surface.mesh.links.has(link)
     and joins(link, cell, next)
@@ -165,7 +165,7 @@ pub spec fn runs_to_drain(floor: Floor, heights: [Int], cell: Size, route: [Link
 }
 
 spec fn footing_at(floor: Floor, cell: Int) -> Int {
-  max(floor.surface.demands.get(cell)?.least?.height else 0, cover_at(floor, cell))
+  max((floor.surface.causes.footings.get(cell) else none)?.height else 0, cover_at(floor, cell))
 }
 
 spec fn cover_at(floor: Floor, cell: Int) -> Int {
@@ -174,7 +174,7 @@ spec fn cover_at(floor: Floor, cell: Int) -> Int {
 
 // These heights meet the fixed ones, keep within the limit, and are nowhere under a cover.
 spec fn keeps_rules(floor: Floor, heights: [Int]) -> Bool {
-  meets_anchors(floor.surface.anchors, heights)
+  meets_anchors(floor.surface.causes.anchors, heights)
     and is_gentle(floor.surface.mesh, heights, floor.surface.slopes.most)
     and if floor.covers is some(covers) {
       every cell, it in covers { heights[cell] >= it.height }
@@ -197,7 +197,7 @@ pub proof fn stands_where_held(floor: Floor, low: Size) {
   require floor.runoff.fates.has(:puddle(low))
   claim low < floor.surface.mesh.size()
   claim if floor.surface.demands[low].shedding is some(needed) {
-    (floor.surface.anchors[low]?.grip == :edge or is_hemmed_in(floor.surface, low))
+    (floor.surface.causes.anchors[low]?.grip == :edge or is_hemmed_in(floor.surface, low))
       and floor.surface.heights[low] < needed.height
   }
 

@@ -33,7 +33,7 @@ fn eased(floor: Floor, ways: [Way], take heights: List<Int>) -> List<Int> {
 
 // How high each cell has to be to run to a drain, on a floor that's nowhere under `least`.
 fn needed_over(floor: Floor, ways: [Way], least: [Int]) -> List<Int?> {
-  is_drain = floor.surface.anchors.map(it => it?.grip == :outlet)
+  is_drain = floor.surface.causes.anchors.map(it => it?.grip == :outlet)
   open = ways.filter(
     way => not way.over.any(it => is_drain[it]) and not floor.surface.mesh.is_pinched(way.to)
   )
@@ -54,7 +54,7 @@ fn needed_over(floor: Floor, ways: [Way], least: [Int]) -> List<Int?> {
 
 // How high each cell has to be for its fixed height, and for as much of its bed as the pins allow.
 fn asked_of(floor: Floor, ways: [Way]) -> List<Int> {
-  Surface { anchors, mesh, .. } = floor.surface
+  (anchors, mesh) = (floor.surface.causes.anchors, floor.surface.mesh)
   upside_down = eased(floor, ways, anchors.map(it => if it is some(pin) and pin.is_exact() {
     -pin.height()
   } else {

@@ -59,7 +59,9 @@ pub spec fn is_runoff_of(surface: Surface, runoff: Runoff) -> Bool {
 // The fate names a drain that's really there, or a cell where water really stops.
 pub spec fn is_an_end(surface: Surface, runoff: Runoff, fate: Fate) -> Bool {
   match fate {
-    :outlet(id) => any anchor in surface.anchors { anchor?.grip == :outlet and anchor?.id == id }
+    :outlet(id) => any anchor in surface.causes.anchors {
+      anchor?.grip == :outlet and anchor?.id == id
+    }
     :puddle(low) => runoff.fates.get(low) == fate and runoff.next.get(low) is some(none)
   }
 }
@@ -76,16 +78,16 @@ pub spec fn is_unbroken(surface: Surface, link: Link, from: Int) -> Bool {
   not surface.mesh.is_pinched(if link.a == from { link.b } else { link.a })
     and every cell, height in surface.heights {
       if passes(link, cell) {
-        surface.anchors[cell]?.grip != :outlet and height <= surface.heights[from]
+        surface.causes.anchors[cell]?.grip != :outlet and height <= surface.heights[from]
       }
     }
 }
 
 pub fn outlet_at(surface: Surface, cell: Size) -> u32? {
-  claim (result is not none) == (surface.anchors[cell]?.grip == :outlet)
-  claim result is none or result == surface.anchors[cell]?.id
+  claim (result is not none) == (surface.causes.anchors[cell]?.grip == :outlet)
+  claim result is none or result == surface.causes.anchors[cell]?.id
 
-  anchor = try surface.anchors[cell]
+  anchor = try surface.causes.anchors[cell]
   if anchor.grip == :outlet { anchor.id } else { none }
 }
 

@@ -173,7 +173,7 @@ fn is_in_the_way(surface: Surface, link: Link) -> Bool {
   top = max(surface.heights[link.a], surface.heights[link.b])
   link.length >= 200
     and [link.a + link.step, link.b - link.step].any(
-      cell => surface.anchors[cell]?.grip == :outlet or surface.heights[cell] > top
+      cell => surface.causes.anchors[cell]?.grip == :outlet or surface.heights[cell] > top
     )
 }
 
@@ -194,7 +194,7 @@ test "water ends where its fate says, and never stands where it could run" (
   for cell, fate in runoff.fates {
     end = runoff.course(cell).last() else panic("a course has its start")
     match fate {
-      :outlet(id) => expect surface.anchors[end]?.id == id
+      :outlet(id) => expect surface.causes.anchors[end]?.id == id
       :puddle(low) => expect low == end and steepest[end] < F64(slopes.least)
     }
   }

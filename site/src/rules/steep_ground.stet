@@ -59,11 +59,11 @@ pub fn steep_areas(floor: Floor) -> List<Steep> {
 }
 
 spec fn is_real(floor: Floor, conflict: Conflict) -> Bool {
-  is_forced(floor.surface.mesh, floor.surface.anchors, floor.plan.slopes.most, conflict)
+  is_forced(floor.surface.mesh, floor.surface.causes.anchors, floor.plan.slopes.most, conflict)
 }
 
 fn ends_of(floor: Floor, conflict: Conflict) -> (Anchor?, Anchor?) {
-  (floor.surface.anchors[conflict.high], floor.surface.anchors[conflict.low])
+  (floor.surface.causes.anchors[conflict.high], floor.surface.causes.anchors[conflict.low])
 }
 
 fn describe_ground(floor: Floor, ground: SteepGround) -> Steep {
@@ -85,8 +85,8 @@ fn describe_ground(floor: Floor, ground: SteepGround) -> Steep {
 
 // The finding is about the same two fixtures as the mark, and has them at least as close.
 pub spec fn reports(floor: Floor, steep: Steep, mark: Conflict) -> Bool {
-  floor.surface.anchors.get(mark.high) is some(some(high))
-    and floor.surface.anchors.get(mark.low) is some(some(low))
+  floor.surface.causes.anchors.get(mark.high) is some(some(high))
+    and floor.surface.causes.anchors.get(mark.low) is some(some(low))
     and (high, low) == (anchor_of(steep.high), anchor_of(steep.low))
     and 0 < steep.run <= mark.run
 }

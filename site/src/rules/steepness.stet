@@ -8,7 +8,7 @@ import ./surface { Surface }
 pub fn mark_steep(surface: Surface) -> List<Conflict?> {
   claim are_marks_of(surface, result)
 
-  causes = surface.causes()
+  causes = surface.causes
   var marks = List<Conflict?>.filled(surface.mesh.size(), none)
   for done, link in surface.mesh.links {
     // The prover can find these two itself, but only by a long search.
@@ -51,7 +51,7 @@ pub spec fn is_shown(surface: Surface, link: Link, marks: [Conflict?]) -> Bool {
 // A marked cell really is too steep, and the two heights that it names leave no way round that.
 pub spec fn is_deserved(surface: Surface, cell: Int, mark: Conflict?) -> Bool {
   if mark is some(conflict) {
-    is_forced(surface.mesh, surface.anchors, surface.slopes.most, conflict)
+    is_forced(surface.mesh, surface.causes.anchors, surface.slopes.most, conflict)
       and any link in surface.mesh.links {
         (link.a == cell or link.b == cell) and is_steep(surface.heights, link, surface.slopes.most)
       }

@@ -26,18 +26,18 @@ pub fn step_at(floor: Floor, door: Fixture) -> Step? {
   rise = height - door.level * microns_per_mm
   if rise <= 0 { return none }
 
-  demands = floor.surface.demands[floor.plan.room.cell_at(place)]
-  least = demands.least else panic("a door makes a demand on its own cells")
+  cell = floor.plan.room.cell_at(place)
+  footing = floor.surface.causes.footings[cell] else panic("a door gives its own cells a footing")
   worst = door.rect.points()
     .filter(it => floor.height_at(it) == height)
     .map(it => floor.plan.room.cell_at(it))
-  if height > least.height and demands.shedding is some(fall) {
+  if height > footing.height and floor.surface.demands[cell].shedding is some(fall) {
     cause = floor.source_at(fall.source)
     return Step { door, place, rise, cause, holdup: holdup_at(floor, worst, height, cause) }
   }
 
   holdup = slab_hump_at(floor, worst, height).map(it => Holdup.slab(it))
-  Step { door, place, rise, cause: floor.source_at(least.source), holdup }
+  Step { door, place, rise, cause: floor.source_at(footing.source), holdup }
 }
 
 // It's at one of the plan's doors, and is the highest step that there is across that door.

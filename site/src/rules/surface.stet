@@ -1,6 +1,6 @@
 // Builds the sloping surface. It's laid as low as it can be while falling to a drain everywhere,
 // and then held within the steepest slope of every fixed height. It knows nothing of the slab.
-import ./anchor { Anchor, anchor_at, fixes, microns_per_mm }
+import ./anchor { anchor_at, fixes, microns_per_mm }
 import ./blame { Causes, are_real, is_ramped }
 import ./conflict { Conflict, slope_of, steeper }
 import ./crests { crests_in_the_way, has_no_hollows }
@@ -8,8 +8,7 @@ import ./demands {
   Demands, find_demands, is_ground_of, is_highest, is_lowest_shedding, respects, sheds_if_it_can,
 }
 import ./fixture { lowest_level }
-import ./footings { Footing, is_needed }
-import ./groundwork { Groundwork, lay_groundwork }
+import ./groundwork { is_groundwork, lay_groundwork }
 import ./mesh { Mesh }
 import ./plan { Plan, Slopes }
 import ./spread { Ground }
@@ -17,43 +16,35 @@ import ./spread { Ground }
 pub type Surface {
   pub readonly mesh: Mesh,
   pub readonly slopes: Slopes,
-  pub readonly anchors: List<Anchor?>,
-  pub readonly footings: List<Footing?>,
-  pub readonly strains: List<Conflict?>,
+  pub readonly causes: Causes,
   // What water has to get over, which is the footings unless they've had to be raised.
   pub readonly grounds: List<Ground>,
   pub readonly demands: List<Demands>,
   // In micrometres above zero.
   pub readonly heights: List<Int>,
 }
-  claim @anchors.size == @mesh.size() and @demands.size == @mesh.size()
-  claim @heights.size == @mesh.size() and @footings.size == @mesh.size()
+  claim @demands.size == @mesh.size() and @heights.size == @mesh.size()
+  claim @causes.limit == @slopes.most and is_groundwork(@mesh, @causes)
   // There's always room for a tile above zero.
   claim every height in @heights { height >= lowest_level * microns_per_mm }
   claim every cell, height in @heights {
-    height == @demands[cell].height()
-      and @demands[cell].least == @footings[cell]
-      and respects(height, @anchors[cell])
+    height == @demands[cell].height() and respects(height, @causes.anchors[cell])
   }
-  // A link is only ever too steep where there's a conflict, and every conflict is real.
-  claim every link in @mesh.links { is_ramped(@causes(), @heights, link) }
-  claim are_real(@mesh, @causes())
-  claim every link in @mesh.links { is_ramped(@causes(), floors_of(@footings), link) }
+  // A link is only ever too steep where there's a conflict.
+  claim every link in @mesh.links { is_ramped(@causes, @heights, link) }
   // It falls towards a drain wherever it can, and water needn't jump a hump to follow it.
-  claim is_ground_of(@causes(), @grounds)
+  claim is_ground_of(@causes, @grounds)
   claim every cell, ground in @grounds { ground.is_closed == @mesh.is_pinched(cell) }
-  claim has_no_hollows(@mesh, @causes(), @grounds, @heights, @slopes.least)
+  claim has_no_hollows(@mesh, @causes, @grounds, @heights, @slopes.least)
   claim every cell in 0..@demands.size {
-    sheds_if_it_can(@mesh, @causes(), @slopes.least, @grounds, @demands, @heights, cell)
+    sheds_if_it_can(@mesh, @causes, @slopes.least, @grounds, @demands, @heights, cell)
   }
   // What it's held between is no more than any floor would be.
-  claim is_lowest_shedding(@mesh, @anchors, @slopes.least, @grounds, @demands)
-  claim every cell, it in @footings { is_needed(@mesh, @anchors, @slopes.most, cell, it) }
-  claim every cell, it in @demands { is_highest(@mesh, @causes(), cell, it.most) }
+  claim is_lowest_shedding(@mesh, @causes.anchors, @slopes.least, @grounds, @demands)
+  claim every cell, it in @demands { is_highest(@mesh, @causes, cell, it.most) }
 
-pub fn Surface.causes(self) -> Causes {
-  Causes { anchors: @anchors, footings: @footings, strains: @strains, limit: @slopes.most }
-}
+// The conflict whose ramp the cell lies on, if there is one.
+pub fn Surface.conflict_at(self, cell: Size) -> Conflict? { @causes.footings[cell]?.conflict }
 
 // The plain floor, which is the one that's laid when the slab is nowhere in its way. The mesh is
 // passed in because it only changes with the pools and blocks, and is slow to make.
@@ -62,7 +53,8 @@ pub fn lay_plain(plan: Plan, mesh: Mesh) -> Surface {
   claim result.mesh == mesh and is_surface_of(plan, result)
 
   anchors = List.filled_by(mesh.size(), cell => anchor_at(plan, plan.room.point_of(cell)))
-  Groundwork { footings, floors, strains } = lay_groundwork(mesh, anchors, plan.slopes.most)
+  causes = lay_groundwork(mesh, anchors, plan.slopes.most)
+  floors = causes.floors()
   grounds = List.filled_by(mesh.size(), cell => Ground {
     floor: floors[cell],
     hump: floors[cell],
@@ -70,59 +62,47 @@ pub fn lay_plain(plan: Plan, mesh: Mesh) -> Surface {
     is_closed: mesh.is_pinched(cell),
   })
 
-  settle(mesh, plan.slopes, anchors, footings, strains, grounds)
+  settle(mesh, plan.slopes, causes, grounds)
 }
 
 // Lays the floor over this ground.
 pub fn settle(
   mesh: Mesh,
   slopes: Slopes,
-  take anchors: List<Anchor?>,
-  take footings: List<Footing?>,
-  first_strains: [Conflict?],
+  take causes: Causes,
   take grounds: List<Ground>,
 ) -> Surface {
-  spec first = Causes {
-    anchors: old anchors,
-    footings: old footings,
-    strains: first_strains,
-    limit: slopes.most,
-  }
-
-  proved require are_real(mesh, first) and is_ground_of(first, grounds)
+  proved require causes.limit == slopes.most and is_groundwork(mesh, causes)
+  proved require is_ground_of(causes, grounds)
   proved require every cell, ground in grounds { ground.is_closed == mesh.is_pinched(cell) }
-  proved require every cell, it in footings { is_needed(mesh, anchors, slopes.most, cell, it) }
-  proved require every link in mesh.links { is_ramped(first, floors_of(footings), link) }
-  claim result.mesh == mesh and result.slopes == slopes and result.anchors == old anchors
+  claim result.mesh == mesh and result.slopes == slopes
+  claim result.causes.anchors == old causes.anchors
   claim every cell, ground in old grounds { result.demands[cell].reaches(ground.floor) }
 
-  limit = slopes.most
-  var strains: List<Conflict?> = first_strains
+  spec first = causes
   spec first_grounds = grounds
 
   // If water would have to jump a crest, the floor is laid again with the ground behind it raised.
   // If going round a drain has left a link too steep, its lower end is lifted. Each pass only
   // raises the floor, and never above its `most`.
   loop {
-    invariant are_real(mesh, Causes { anchors, footings, strains, limit })
-    invariant is_ground_of(Causes { anchors, footings, strains, limit }, grounds)
+    invariant are_real(mesh, causes) and is_ground_of(causes, grounds)
     invariant every cell, ground in grounds { ground.is_closed == mesh.is_pinched(cell) }
-    invariant every cell, it in first_strains { slope_of(strains[cell]) >= slope_of(it) }
+    invariant every cell, it in first.strains { slope_of(causes.strains[cell]) >= slope_of(it) }
     invariant every cell, it in first_grounds { grounds[cell].floor >= it.floor }
 
-    causes = Causes { anchors, footings, strains, limit }
     demands = find_demands(mesh, causes, slopes.least, grounds)
     heights = demands.map(it => it.height())
     crests = crests_in_the_way(mesh, causes, grounds, heights, slopes.least)
     lifts = causes.lifts(mesh, heights)
     if crests.is_empty() and lifts.is_empty() {
-      return Surface { mesh, slopes, anchors, footings, strains, grounds, demands, heights }
+      return Surface { mesh, slopes, causes, grounds, demands, heights }
     }
 
     found = crests.map(crest => (crest, causes.strain_at(mesh, heights, crest)))
     for (crest, strain) in found {
       grounds[crest].hump = max(grounds[crest].hump, heights[crest])
-      strains[crest] = steeper(strains[crest], strain)
+      causes.strains[crest] = steeper(causes.strains[crest], strain)
     }
 
     for (cell, height) in lifts { grounds[cell].floor = max(grounds[cell].floor, height) }
@@ -132,11 +112,11 @@ pub fn settle(
 pub spec fn is_surface_of(plan: Plan, surface: Surface) -> Bool {
   surface.slopes == plan.slopes
     and surface.mesh.is_for(plan)
-    and (every cell, it in surface.anchors { it == anchor_at(plan, plan.room.point_of(cell)) })
+    and (every cell, it in surface.causes.anchors {
+      it == anchor_at(plan, plan.room.point_of(cell))
+    })
     and meets_fixtures(plan, surface.heights)
 }
-
-spec fn floors_of(footings: [Footing?]) -> [Int] { footings.map(it => it?.height else 0) }
 
 // The floor meets every drain, open pool edge and flush door exactly, and is never under a door.
 pub spec fn meets_fixtures(plan: Plan, heights: [Int]) -> Bool {

@@ -74,7 +74,7 @@ test "with only drains at one level, each height is the fall to the nearest" (
   surface = surface_of(generated_plan(kept, slopes))
   outlets = List
     .filled_by(surface.mesh.size(), cell => Size(cell))
-    .filter(it => surface.anchors[it] is not none)
+    .filter(it => surface.causes.anchors[it] is not none)
   for cell, distance in distances_from(surface.mesh, outlets) {
     expect surface.heights[cell] == (distance.map(mm => 40_000 + mm * slopes.least) else 30_000)
   }
