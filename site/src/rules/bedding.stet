@@ -10,13 +10,13 @@ import ./surface { Surface, settle }
 // It has no covers if the plain floor already left the least bed, and so was kept.
 pub data Bedded { surface: Surface, covers: List<Cover>? }
 
-// How high the least bed calls for each cell to be. It's 0 where it has no say.
+// How high the least bed calls for a cell to be. It's 0 where it has no say.
+pub fn need_at(job: Job, mesh: Mesh, slab: [Int], cell: Size) -> Int {
+  if job.is_slab_cut or mesh.quarters[cell] == 0 { 0 } else { slab[cell] + job.build_up() }
+}
+
 pub fn needs_of(job: Job, mesh: Mesh, slab: [Int]) -> List<Int> {
-  List.filled_by(mesh.size(), cell => if job.is_slab_cut or mesh.quarters[cell] == 0 {
-    0
-  } else {
-    slab[cell] + job.build_up()
-  })
+  List.filled_by(mesh.size(), cell => need_at(job, mesh, slab, cell))
 }
 
 pub fn make_room_for_bed(take plain: Surface, needs: [Int]) -> Bedded {

@@ -1,6 +1,6 @@
 // Everything that follows from a plan, worked out together so that the parts always agree.
 import ./anchor { anchor_of, fixes }
-import ./bedding { Bedded, is_raised_for, make_room_for_bed, needs_of }
+import ./bedding { Bedded, is_raised_for, make_room_for_bed, need_at, needs_of }
 import ./caps { is_no_steeper }
 import ./conflict { Conflict }
 import ./covers { Cover }
@@ -64,6 +64,14 @@ fn lay(plan: Plan, mesh: Mesh) -> Floor {
 pub fn Floor.height_at(self, point: Point) -> Int { @surface.heights[@plan.room.cell_at(point)] }
 
 pub fn Floor.has_cell(self, cell: Size) -> Bool { @surface.mesh.quarters[cell] > 0 }
+
+// What the slab asks of a cell. A floor that wasn't raised is its own plain floor, and each cell is
+// only asked for its own least bed.
+pub fn Floor.cover_at(self, cell: Size) -> Cover {
+  if @covers is some(covers) { return covers[cell] }
+  height = need_at(@plan.job, @surface.mesh, @slab, cell)
+  Cover { height, hump: cell, holder: none, plain: @surface.demands[cell] }
+}
 
 // Whether water has no way from this cell to any drain, however the floor is sloped.
 pub fn Floor.is_cut_off(self, cell: Size) -> Bool { @surface.demands[cell].shedding is none }

@@ -165,10 +165,10 @@ pub spec fn runs_to_drain(floor: Floor, heights: [Int], cell: Size, route: [Link
 }
 
 spec fn footing_at(floor: Floor, cell: Int) -> Int {
-  max((floor.surface.causes.footings.get(cell) else none)?.height else 0, cover_at(floor, cell))
+  max((floor.surface.causes.footings.get(cell) else none)?.height else 0, cover_height(floor, cell))
 }
 
-spec fn cover_at(floor: Floor, cell: Int) -> Int {
+spec fn cover_height(floor: Floor, cell: Int) -> Int {
   if floor.covers is some(covers) and covers.get(cell) is some(it) { it.height } else { 0 }
 }
 

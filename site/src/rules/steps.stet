@@ -3,7 +3,7 @@ import ./anchor { microns_per_mm }
 import ./fixture { Fixture }
 import ./floor { Floor }
 import ./grid { Point }
-import ./holdups { Holdup, holdup_at, slab_hump_at }
+import ./holdups { Holdup, holdup_at, slab_to_blame }
 
 // The floor arrives at `place` `rise` micrometres above the door. If that's for the fall, `cause`
 // is the drain that it falls to, and it has a holdup. Otherwise it's something high that's close
@@ -36,7 +36,7 @@ pub fn step_at(floor: Floor, door: Fixture) -> Step? {
     return Step { door, place, rise, cause, holdup: holdup_at(floor, worst, height, cause) }
   }
 
-  holdup = slab_hump_at(floor, worst, height).map(it => Holdup.slab(it))
+  holdup = slab_to_blame(floor, worst, height).map(it => Holdup.slab(it))
   Step { door, place, rise, cause: floor.source_at(footing.source), holdup }
 }
 

@@ -57,13 +57,12 @@ pub fn thin_patches(floor: Floor) -> List<Thin> {
 
 fn describe_patch(floor: Floor, patch: Patch) -> Thin {
   cell = patch.worst[patch.worst.size / 2]
-  holder = if floor.covers is some(covers) { covers[cell].holder } else { none }
   Thin {
     area: patch.area,
     litres: patch.volume.ceil_div(quarter_microns_per_litre),
     deepest: patch.deepest,
     place: floor.plan.room.point_of(cell),
-    holder: holder.map(it => floor.source_at(it)),
+    holder: floor.cover_at(cell).holder.map(it => floor.source_at(it)),
   }
 }
 
