@@ -51,13 +51,13 @@ pub fn Causes.allowed_rise(self, link: Link) -> Int {
 
 // The steepest conflict that makes one of this cell's links too steep.
 pub fn Causes.strain_at(self, mesh: Mesh, heights: [Int], cell: Size) -> Conflict? {
-  proved require are_real(mesh, self)
-  claim is_real(mesh, self, result)
+  proved require are_true_causes(mesh, self)
+  claim is_fair_blame(mesh, self, result)
 
   var strain: Conflict? = none
   for link in mesh.links_at(cell) {
     if not is_steep(heights, link, @limit) { continue }
-    proof blame_is_real(mesh, self, link)
+    proof blame_is_fair(mesh, self, link)
     strain = steeper(strain, steeper(@blame(link, link.a, link.b), @blame(link, link.b, link.a)))
   }
 
@@ -66,7 +66,7 @@ pub fn Causes.strain_at(self, mesh: Mesh, heights: [Int], cell: Size) -> Conflic
 
 // The cells that lie too far below the other end of a link, each with the height that it needs.
 pub fn Causes.lifts(self, mesh: Mesh, heights: [Int]) -> List<(Size, Int)> {
-  proved require are_real(mesh, self) and heights.size == mesh.size()
+  proved require are_true_causes(mesh, self) and heights.size == mesh.size()
   claim if result.is_empty() {
     every link in mesh.links { is_ramped(self, heights, link) }
   }
@@ -100,23 +100,24 @@ pub spec fn is_ramped(causes: Causes, heights: [Int], link: Link) -> Bool {
   (heights[link.a] - heights[link.b]).abs() <= causes.allowed_rise(link)
 }
 
-pub spec fn is_real(mesh: Mesh, causes: Causes, conflict: Conflict?) -> Bool {
+// If a conflict is blamed at all, no floor could get round it.
+pub spec fn is_fair_blame(mesh: Mesh, causes: Causes, conflict: Conflict?) -> Bool {
   if conflict is some(it) { is_forced(mesh, causes.anchors, causes.limit, it) }
 }
 
-pub spec fn are_real(mesh: Mesh, causes: Causes) -> Bool {
+pub spec fn are_true_causes(mesh: Mesh, causes: Causes) -> Bool {
   causes.anchors.size == mesh.size()
     and causes.footings.size == mesh.size()
     and causes.strains.size == mesh.size()
     and (every cell, it in causes.footings {
       is_founded(mesh, causes.anchors, causes.limit, cell, it)
     })
-    and every strain in causes.strains { is_real(mesh, causes, strain) }
+    and every strain in causes.strains { is_fair_blame(mesh, causes, strain) }
 }
 
 // Whatever is blamed for a link is a conflict that no floor could get round.
-pub proof fn blame_is_real(mesh: Mesh, causes: Causes, link: Link) {
-  require are_real(mesh, causes) and mesh.links.has(link)
-  claim is_real(mesh, causes, causes.blame(link, link.a, link.b))
-  claim is_real(mesh, causes, causes.blame(link, link.b, link.a))
+pub proof fn blame_is_fair(mesh: Mesh, causes: Causes, link: Link) {
+  require are_true_causes(mesh, causes) and mesh.links.has(link)
+  claim is_fair_blame(mesh, causes, causes.blame(link, link.a, link.b))
+  claim is_fair_blame(mesh, causes, causes.blame(link, link.b, link.a))
 }

@@ -13,7 +13,7 @@ pub fn crest_on(heights: [Int], link: Link) -> Size? {
   claim (result is none) == has_no_crest(heights, link)
   claim if result is some(cell) { is_crest_on(heights, link, cell) }
 
-  (first, last) = (link.a + link.step, link.b - link.step)
+  (first, last) = (link.a + link.offset, link.b - link.offset)
   highest = if heights[first] > heights[last] { first } else { last }
   if heights[highest] > heights[upper_end(heights, link)] { highest } else { none }
 }

@@ -1,6 +1,6 @@
 // Works out how low and how high each cell may lie, given the fixed heights and the slopes.
 import ./anchor { Anchor, microns_per_mm }
-import ./blame { Causes, are_real, is_ramped }
+import ./blame { Causes, are_true_causes, is_ramped }
 import ./conflict { slope_of }
 import ./crests { is_trusted }
 import ./fixture { lowest_level }
@@ -31,7 +31,9 @@ pub spec fn Demands.reaches(self, height: Int) -> Bool {
 // `grounds` is what water has to get over. The limit holds along every link, even one that water
 // can't take.
 pub fn find_demands(mesh: Mesh, causes: Causes, least: Slope, grounds: [Ground]) -> List<Demands> {
-  proved require are_real(mesh, causes) and least <= causes.limit and is_ground_of(causes, grounds)
+  proved require are_true_causes(mesh, causes)
+    and least <= causes.limit
+    and is_ground_of(causes, grounds)
   proved require every link in mesh.links { is_ramped(causes, causes.floors(), link) }
 
   claim result.size == mesh.size()

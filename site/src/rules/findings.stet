@@ -9,7 +9,7 @@ import ./puddles { Puddle, puddles_on }
 import ./quantities { area_ending_at }
 import ./steep_ground { Steep, is_unavoidable, reports, steep_areas }
 import ./steps { Step, is_true_size, rise_at, step_at }
-import ./thin { Thin, cut_volume, is_real_cut, shortfall_at, thin_area, thin_patches }
+import ./thin { Thin, cut_volume, is_real_cut, missing_bed, thin_area, thin_patches }
 
 // A lip of this height is no more than may be found between two tiles.
 pub const allowed_lip_mm = 2
@@ -55,8 +55,8 @@ pub fn findings_of(floor: Floor) -> List<Finding> {
   claim result.sum(it => if it is :thin(thin) { thin.litres } else { 0 }) * 400_000
     >= cut_volume(floor, cells)
   claim every cell in 0..cells {
-    shortfall_at(floor, cell) == 0 or any it in result {
-      it is :thin(thin) and thin.deepest >= shortfall_at(floor, cell)
+    missing_bed(floor, cell) == 0 or any it in result {
+      it is :thin(thin) and thin.deepest >= missing_bed(floor, cell)
     }
   }
 

@@ -6,8 +6,8 @@ import ./fixture { highest_level }
 import ./mesh { Link, Mesh, is_barred }
 import ./plan { Slope }
 import ./ramps {
-  Ramp, Site, are_real, clears_anchor, is_settled, is_surveyed, lay_ramps, ramp_clears,
-  ramp_is_forced, ramps_are_even,
+  Ramp, Site, are_true_ramps, clears_anchor, is_settled, has_true_least_heights, lay_ramps,
+  ramp_clears, ramp_is_forced, ramps_are_even,
 }
 import ./spread { Ground, Reach, is_gentle, spread }
 
@@ -61,7 +61,7 @@ pub fn find_footings(
 // Falls as steeply as is allowed from every fixed height. That's climbing, when seen from above.
 fn least_heights(mesh: Mesh, anchors: [Anchor?], limit: Slope) -> List<Reach?> {
   proved require anchors.size == mesh.size()
-  claim is_surveyed(Site { mesh, anchors, limit, least: result, barred: [] })
+  claim has_true_least_heights(Site { mesh, anchors, limit, least: result, barred: [] })
   claim every link in mesh.links {
     are_close(result[link.a], result[link.b], limit * link.length)
   }
@@ -155,8 +155,8 @@ proof fn link_is_even(
   cell: Size,
   other: Size,
 ) {
-  require is_surveyed(site)
-    and are_real(site, ramps)
+  require has_true_least_heights(site)
+    and are_true_ramps(site, ramps)
     and footings.size == ramps.size
     and cell < ramps.size
     and other < ramps.size

@@ -2,7 +2,7 @@
 // in line. But the limit holds across a drain, so a ramp is carried over one wherever the ground
 // would otherwise be steeper than anything forces.
 import ./anchor { Anchor }
-import ./blame { Causes, are_real, is_ramped }
+import ./blame { Causes, are_true_causes, is_ramped }
 import ./footings { find_footings, is_needed }
 import ./mesh { Mesh, is_barred }
 import ./plan { Slope }
@@ -43,7 +43,7 @@ pub fn lay_groundwork(mesh: Mesh, anchors: [Anchor?], limit: Slope) -> Causes {
 // Every conflict is real, and no footing is higher than any floor would be. The footings are only
 // too steep where there's a conflict.
 pub spec fn is_groundwork(mesh: Mesh, causes: Causes) -> Bool {
-  are_real(mesh, causes)
+  are_true_causes(mesh, causes)
     and (every cell, it in causes.footings {
       is_needed(mesh, causes.anchors, causes.limit, cell, it)
     })

@@ -6,11 +6,12 @@ import ./plan { Plan }
 
 pub type Millimetres = Int where 1 <= it <= 1000
 
-// From one cell to another that touches it.
-pub type Step = Int where -longest_side - 2 <= it <= longest_side + 2
+// What's added to a cell's number to get to another that touches it.
+pub type Offset = Int where -longest_side - 2 <= it <= longest_side + 2
 
-// A link may pass over other cells. The first of those is `a + step`, and the last is `b - step`.
-pub data Link { a: Size, b: Size, length: Millimetres, step: Step }
+// A link may pass over other cells. The first of those is `a + offset`, and the last is
+// `b - offset`.
+pub data Link { a: Size, b: Size, length: Millimetres, offset: Offset }
 
 pub spec fn joins(link: Link, from: Int, to: Int) -> Bool {
   (link.a == from and link.b == to) or (link.b == from and link.a == to)
@@ -18,7 +19,9 @@ pub spec fn joins(link: Link, from: Int, to: Int) -> Bool {
 
 // Whether the link goes over this cell, on the way between its ends.
 pub spec fn passes(link: Link, cell: Int) -> Bool {
-  cell != link.a and cell != link.b and (cell == link.a + link.step or cell == link.b - link.step)
+  cell != link.a
+    and cell != link.b
+    and (cell == link.a + link.offset or cell == link.b - link.offset)
 }
 
 // The first and last cells that it passes over. It's none if its ends are next to each other.
@@ -27,7 +30,7 @@ pub fn Link.over(self) -> (Int, Int)? {
     passes(self, cell) == (result is some(it) and (cell == it.0 or cell == it.1))
   }
 
-  if @step == 0 or @a + @step == @b { none } else { (@a + @step, @b - @step) }
+  if @offset == 0 or @a + @offset == @b { none } else { (@a + @offset, @b - @offset) }
 }
 
 pub fn is_barred(link: Link, barred: [Bool]) -> Bool {
@@ -169,8 +172,8 @@ fn link_cells(room: Room, is_floor: [Bool]) -> List<Link> {
 
       to = Point { x: from.x + stride.east, y: from.y - stride.north }
       if room.has(to) and is_clear(room, is_floor, from, to) {
-        step = stride.step_east - stride.step_north * (room.width + 1)
-        links.push(Link { a, b: room.cell_at(to), length: stride.length, step })
+        offset = stride.step_east - stride.step_north * (room.width + 1)
+        links.push(Link { a, b: room.cell_at(to), length: stride.length, offset })
       }
     }
   }

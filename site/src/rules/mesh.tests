@@ -66,7 +66,9 @@ test "each square of floor has its corners linked, and every link is over floor"
 test "the cells that a link passes over lie along it, with no gap between them" {
   mesh = mesh_of([])
   for link in mesh.links.filter(it => it.length >= 200) {
-    way = [link.a, link.a + link.step, link.b - link.step, link.b].map(it => mesh.room.point_of(it))
+    way = [link.a, link.a + link.offset, link.b - link.offset, link.b].map(
+      it => mesh.room.point_of(it)
+    )
     (east, south) = (way[3].x - way[0].x, way[3].y - way[0].y)
     for i in 1..4 {
       expect max((way[i].x - way[i - 1].x).abs(), (way[i].y - way[i - 1].y).abs()) == 1

@@ -62,8 +62,8 @@ pub fn puddles_on(floor: Floor) -> List<Puddle> {
 fn describe_basin(floor: Floor, basin: Basin) -> Puddle {
   claim result.area == basin.area
 
-  deepest = basin.lows.map(it => shortfall(floor, it)).max()
-  worst = basin.lows.filter(it => shortfall(floor, it) == deepest)
+  deepest = basin.lows.map(it => missing_fall(floor, it)).max()
+  worst = basin.lows.filter(it => missing_fall(floor, it) == deepest)
   Puddle {
     place: floor.plan.room.point_of(worst[0]),
     area: basin.area,
@@ -98,7 +98,8 @@ fn hold_at(floor: Floor, worst: [Size]) -> Hold? {
   }
 }
 
-fn shortfall(floor: Floor, cell: Size) -> Int {
+// How far a cell is under the height that it needs to fall to a drain.
+fn missing_fall(floor: Floor, cell: Size) -> Int {
   floor.surface.demands[cell].shedding.map(it => it.height - floor.surface.heights[cell]) else 0
 }
 

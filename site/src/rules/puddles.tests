@@ -11,7 +11,7 @@ data Way { from: Size, to: Size, length: Int, over: List<Size> }
 
 fn ways_of(floor: Floor) -> List<Way> {
   floor.surface.mesh.links.flat_map(it => {
-    over: List<Size> = if it.length < 200 { [] } else { [it.a + it.step, it.b - it.step] }
+    over: List<Size> = if it.length < 200 { [] } else { [it.a + it.offset, it.b - it.offset] }
     [
       Way { from: it.a, to: it.b, length: it.length, over },
       Way { from: it.b, to: it.a, length: it.length, over },

@@ -55,8 +55,8 @@ pub data Site { mesh: read Mesh, anchors: [Anchor?], limit: Slope, least: [Reach
 // Ramps grow outward from the pinned cells, for as long as any cell can find a steeper one. A cell
 // with no conflict is left with none.
 pub fn lay_ramps(site: Site) -> List<Ramp?> {
-  proved require is_surveyed(site)
-  claim are_real(site, result)
+  proved require has_true_least_heights(site)
+  claim are_true_ramps(site, result)
   claim every cell, ramp in result { clears_anchor(site, cell, ramp) }
   claim every link in site.mesh.links {
     is_settled(site, result, link, link.a, link.b)
@@ -65,12 +65,12 @@ pub fn lay_ramps(site: Site) -> List<Ramp?> {
 
   var ramps = List.filled_by(site.mesh.size(), cell => pinned_ramp(cell, site.anchors[cell]))
   loop {
-    invariant are_real(site, ramps)
+    invariant are_true_ramps(site, ramps)
 
     var has_changed = start_from_doors(site, edit ramps)
     spec checked = ramps
     for done, link in site.mesh.links {
-      invariant are_real(site, ramps) and (has_changed or ramps == checked)
+      invariant are_true_ramps(site, ramps) and (has_changed or ramps == checked)
       invariant has_changed
         or every it in site.mesh.links[..done] { is_settled(site, checked, it, it.b, it.a) }
 
@@ -83,7 +83,7 @@ pub fn lay_ramps(site: Site) -> List<Ramp?> {
     }
 
     for done, link in reverse site.mesh.links {
-      invariant are_real(site, ramps) and (has_changed or ramps == checked)
+      invariant are_true_ramps(site, ramps) and (has_changed or ramps == checked)
       invariant has_changed
         or every it in site.mesh.links { is_settled(site, checked, it, it.b, it.a) }
       invariant has_changed
@@ -104,13 +104,13 @@ pub fn lay_ramps(site: Site) -> List<Ramp?> {
 // A door that the floor needn't meet isn't pinned, so no link offers it as a high end until its own
 // ramp starts from it. Returns whether that made any ramp steeper.
 fn start_from_doors(site: Site, edit ramps: List<Ramp?>) -> Bool {
-  proved require is_surveyed(site) and are_real(site, ramps)
-  claim are_real(site, ramps)
+  proved require has_true_least_heights(site) and are_true_ramps(site, ramps)
+  claim are_true_ramps(site, ramps)
   claim result or every cell, ramp in ramps { clears_anchor(site, cell, ramp) }
 
   var has_changed = false
   for cell, anchor in site.anchors {
-    invariant are_real(site, ramps)
+    invariant are_true_ramps(site, ramps)
     invariant has_changed or every it in 0..cell { clears_anchor(site, it, ramps[it]) }
 
     door = own_end(cell, anchor else continue)
@@ -137,9 +137,9 @@ fn pinned_ramp(cell: Size, anchor: Anchor?) -> Ramp? {
 // Gives the cell a steeper ramp, by taking an end of the one that's `length` away. It's none if
 // neither end would help.
 fn steepened(site: Site, cell: Size, own: Ramp?, near: Ramp, length: Size) -> Ramp? {
-  proved require is_surveyed(site) and cell < site.mesh.size() and length > 0
-  proved require is_real(site, cell, own) and has_real_ends(site, cell, near, length)
-  claim result is none or is_real(site, cell, result)
+  proved require has_true_least_heights(site) and cell < site.mesh.size() and length > 0
+  proved require is_true_ramp(site, cell, own) and has_true_ends(site, cell, near, length)
+  claim result is none or is_true_ramp(site, cell, result)
   claim result is not none or is_steepest(site, cell, own, near, length)
 
   ramp = own else return first_ramp(site, cell, near.low, length)
@@ -154,10 +154,10 @@ fn steepened(site: Site, cell: Size, own: Ramp?, near: Ramp, length: Size) -> Ra
 
 fn lowered(site: Site, cell: Size, ramp: Ramp, near: Ramp, length: Size) -> Ramp? {
   proved require length > 0
-    and is_real(site, cell, ramp)
-    and has_real_ends(site, cell, near, length)
+    and is_true_ramp(site, cell, ramp)
+    and has_true_ends(site, cell, near, length)
   claim (result is none) == not ramp.is_steeper_to(near.low, length)
-  claim result is none or is_real(site, cell, result)
+  claim result is none or is_true_ramp(site, cell, result)
 
   if not ramp.is_steeper_to(near.low, length) { return none }
   lower = Ramp { ..ramp, low: near.low.further(length) }
@@ -184,7 +184,7 @@ spec fn is_on(ramp: Ramp, height: Int) -> Bool {
 }
 
 // Each of the least heights is asked for by a fixed height, and none is under the cell's own.
-pub spec fn is_surveyed(site: Site) -> Bool {
+pub spec fn has_true_least_heights(site: Site) -> Bool {
   site.anchors.size == site.mesh.size()
     and site.least.size == site.mesh.size()
     and every cell, least in site.least {
@@ -198,23 +198,23 @@ pub spec fn is_surveyed(site: Site) -> Bool {
     }
 }
 
-pub spec fn are_real(site: Site, ramps: [Ramp?]) -> Bool {
-  ramps.size == site.anchors.size and every cell, ramp in ramps { is_real(site, cell, ramp) }
+pub spec fn are_true_ramps(site: Site, ramps: [Ramp?]) -> Bool {
+  ramps.size == site.anchors.size and every cell, ramp in ramps { is_true_ramp(site, cell, ramp) }
 }
 
 // A pinned cell keeps its own ramp. Any other joins two fixed heights, and is over the limit.
-pub spec fn is_real(site: Site, cell: Size, ramp: Ramp?) -> Bool {
+pub spec fn is_true_ramp(site: Site, cell: Size, ramp: Ramp?) -> Bool {
   if site.anchors.get(cell) is some(some(fixed)) and fixed.is_exact() {
     return ramp == pinned_ramp(cell, fixed)
   }
 
   if ramp is some(it) {
-    has_real_ends(site, cell, it, 0) and it.low.run > 0 and it.drop() * 1000 > site.limit * it.run()
+    has_true_ends(site, cell, it, 0) and it.low.run > 0 and it.drop() * 1000 > site.limit * it.run()
   }
 }
 
 // Both ends are fixed heights that are really that close, when `length` is added to their runs.
-pub spec fn has_real_ends(site: Site, cell: Size, ramp: Ramp, length: Int) -> Bool {
+pub spec fn has_true_ends(site: Site, cell: Size, ramp: Ramp, length: Int) -> Bool {
   are_within(site.mesh, site.limit, ramp.high.source, cell, ramp.high.run + length)
     and are_within(site.mesh, site.limit, ramp.low.source, cell, ramp.low.run + length)
     and site.anchors.get(ramp.high.source) is some(some(high))
@@ -247,14 +247,14 @@ pub spec fn is_steepest(site: Site, cell: Size, own: Ramp?, near: Ramp, length: 
 proof fn extend_ramp(site: Site, link: Link, from: Size, to: Size, ramp: Ramp) {
   require site.anchors.size == site.mesh.size()
     and site.mesh.links.has(link)
-    and is_real(site, from, ramp)
+    and is_true_ramp(site, from, ramp)
     and ((from, to) == (link.a, link.b) or (from, to) == (link.b, link.a))
-  claim has_real_ends(site, to, ramp, link.length)
+  claim has_true_ends(site, to, ramp, link.length)
 }
 
-// A ramp that's real is a conflict that no floor could get round.
+// A true ramp is a conflict that no floor could get round.
 pub proof fn ramp_is_forced(site: Site, cell: Size, ramp: Ramp) {
-  require is_real(site, cell, ramp)
+  require is_true_ramp(site, cell, ramp)
   claim if ramp.conflict() is some(it) {
     is_forced(site.mesh, site.anchors, site.limit, it) and it.slope() > site.limit
   }
@@ -262,7 +262,7 @@ pub proof fn ramp_is_forced(site: Site, cell: Size, ramp: Ramp) {
 
 // A ramp is above anything that climbs from its low end at the limit, and above its own door.
 pub proof fn ramp_clears(site: Site, cell: Size, ramp: Ramp) {
-  require is_real(site, cell, ramp) and clears_anchor(site, cell, ramp)
+  require is_true_ramp(site, cell, ramp) and clears_anchor(site, cell, ramp)
   claim ramp.height() >= ramp.low.height() + site.limit * ramp.low.run
   claim if site.anchors.get(cell) is some(some(fixed)) { ramp.height() >= fixed.height() }
 
@@ -285,7 +285,7 @@ pub proof fn ramps_are_even(
   near: Ramp,
   length: Size,
 ) {
-  require is_real(site, cell, own) and is_real(site, other, near)
+  require is_true_ramp(site, cell, own) and is_true_ramp(site, other, near)
   require is_stable(own, near, length) and is_stable(near, own, length)
   claim if own.conflict() is some(it) {
     (own.height() - near.height()).abs() <= it.slope() * length

@@ -93,13 +93,13 @@ pub fn outlet_at(surface: Surface, cell: Size) -> u32? {
 
 fn steepest_falls(surface: Surface) -> List<Fall?> {
   claim result.size == surface.mesh.size()
-  claim every cell, fall in result { is_real(surface, cell, fall) }
+  claim every cell, fall in result { is_true_fall(surface, cell, fall) }
   claim every link in surface.mesh.links { is_covered(surface, link, result) }
 
   var falls = List<Fall?>.filled(surface.mesh.size(), none)
   for done, link in surface.mesh.links {
     // Each fall that's been chosen is along a real link, and gives way only to a better one.
-    invariant every cell, fall in falls { is_real(surface, cell, fall) }
+    invariant every cell, fall in falls { is_true_fall(surface, cell, fall) }
     invariant every it in surface.mesh.links[..done] { is_covered(surface, it, falls) }
 
     grade = grade_of(surface.heights, link)
@@ -124,7 +124,7 @@ pub fn grade_of(heights: [Int], link: Link) -> Int {
   (heights[link.a] - heights[link.b]).abs() * 1000 / link.length
 }
 
-spec fn is_real(surface: Surface, cell: Int, found: Fall?) -> Bool {
+spec fn is_true_fall(surface: Surface, cell: Int, found: Fall?) -> Bool {
   if found is some(fall) {
     any link in surface.mesh.links {
       joins(link, cell, fall.to)

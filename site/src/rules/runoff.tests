@@ -172,7 +172,7 @@ test "if the room were flooded, no water would be left on a cell that's said to 
 fn is_in_the_way(surface: Surface, link: Link) -> Bool {
   top = max(surface.heights[link.a], surface.heights[link.b])
   link.length >= 200
-    and [link.a + link.step, link.b - link.step].any(
+    and [link.a + link.offset, link.b - link.offset].any(
       cell => surface.causes.anchors[cell]?.grip == :outlet or surface.heights[cell] > top
     )
 }

@@ -38,7 +38,7 @@ pub fn steep_areas(floor: Floor) -> List<Steep> {
   var found = Map<(Anchor?, Anchor?), SteepGround>()
   for cell, mark in floor.steep {
     invariant every ends, it in found {
-      ends == ends_of(floor, it.conflict) and is_real(floor, it.conflict)
+      ends == ends_of(floor, it.conflict) and is_forced_on(floor, it.conflict)
     }
 
     invariant every it in floor.steep[..cell] {
@@ -58,7 +58,7 @@ pub fn steep_areas(floor: Floor) -> List<Steep> {
   described
 }
 
-spec fn is_real(floor: Floor, conflict: Conflict) -> Bool {
+spec fn is_forced_on(floor: Floor, conflict: Conflict) -> Bool {
   is_forced(floor.surface.mesh, floor.surface.causes.anchors, floor.plan.slopes.most, conflict)
 }
 
@@ -67,7 +67,7 @@ fn ends_of(floor: Floor, conflict: Conflict) -> (Anchor?, Anchor?) {
 }
 
 fn describe_ground(floor: Floor, ground: SteepGround) -> Steep {
-  proved require is_real(floor, ground.conflict)
+  proved require is_forced_on(floor, ground.conflict)
   claim reports(floor, result, ground.conflict) and is_unavoidable(floor, result)
 
   high = floor.source_at(ground.conflict.high)

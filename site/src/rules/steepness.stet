@@ -1,5 +1,5 @@
 // Marks the ground that's steeper than the limit, and names the heights that are to blame.
-import ./blame { blame_is_real, is_steep }
+import ./blame { blame_is_fair, is_steep }
 import ./conflict { Conflict, is_forced, steeper }
 import ./mesh { Link }
 import ./surface { Surface }
@@ -17,7 +17,7 @@ pub fn mark_steep(surface: Surface) -> List<Conflict?> {
     invariant every it in surface.mesh.links[..done] { is_shown(surface, it, marks) }
 
     if not is_steep(surface.heights, link, surface.slopes.most) { continue }
-    proof blame_is_real(surface.mesh, causes, link)
+    proof blame_is_fair(surface.mesh, causes, link)
     spec before = marks
     marks[link.a] = steeper(marks[link.a], causes.blame(link, link.a, link.b))
     marks[link.b] = steeper(marks[link.b], causes.blame(link, link.b, link.a))

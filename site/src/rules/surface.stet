@@ -1,7 +1,7 @@
 // Builds the sloping surface. It's laid as low as it can be while falling to a drain everywhere,
 // and then held within the steepest slope of every fixed height. It knows nothing of the slab.
 import ./anchor { anchor_at, fixes, microns_per_mm }
-import ./blame { Causes, are_real, is_ramped }
+import ./blame { Causes, are_true_causes, is_ramped }
 import ./conflict { Conflict, slope_of, steeper }
 import ./crests { crests_in_the_way, has_no_hollows }
 import ./demands {
@@ -86,7 +86,7 @@ pub fn settle(
   // If going round a drain has left a link too steep, its lower end is lifted. Each pass only
   // raises the floor, and never above its `most`.
   loop {
-    invariant are_real(mesh, causes) and is_ground_of(causes, grounds)
+    invariant are_true_causes(mesh, causes) and is_ground_of(causes, grounds)
     invariant every cell, ground in grounds { ground.is_closed == mesh.is_pinched(cell) }
     invariant every cell, it in first.strains { slope_of(causes.strains[cell]) >= slope_of(it) }
     invariant every cell, it in first_grounds { grounds[cell].floor >= it.floor }

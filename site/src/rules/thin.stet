@@ -16,7 +16,7 @@ data Patch { area: Int = 0, volume: Int = 0, deepest: Int = 0, worst: List<Size>
 // How far the slab has to be cut down under each cell.
 pub fn cuts_in(floor: Floor) -> List<Int> {
   claim result.size == floor.surface.mesh.size()
-  claim every cell, cut in result { cut == shortfall_at(floor, cell) }
+  claim every cell, cut in result { cut == missing_bed(floor, cell) }
 
   List.filled_by(floor.surface.mesh.size(), cell => cut_at(floor, cell))
 }
@@ -27,7 +27,7 @@ pub fn thin_patches(floor: Floor) -> List<Thin> {
   claim result.sum(it => it.litres) * 400_000 >= cut_volume(floor, cells)
   claim every it in result { is_real_cut(floor, it) }
   claim every cell in 0..cells {
-    shortfall_at(floor, cell) == 0 or any it in result { it.deepest >= shortfall_at(floor, cell) }
+    missing_bed(floor, cell) == 0 or any it in result { it.deepest >= missing_bed(floor, cell) }
   }
 
   (mesh, cuts) = (floor.surface.mesh, cuts_in(floor))
@@ -87,7 +87,7 @@ fn patch_starts(mesh: Mesh, cuts: [Int]) -> List<Size?> {
 }
 
 // How far a cell of floor is short of the least bed, before any cut.
-pub spec fn shortfall_at(floor: Floor, cell: Int) -> Int {
+pub spec fn missing_bed(floor: Floor, cell: Int) -> Int {
   require 0 <= cell < floor.surface.mesh.size()
 
   if floor.surface.mesh.quarters[cell] == 0 { return 0 }
@@ -97,7 +97,7 @@ pub spec fn shortfall_at(floor: Floor, cell: Int) -> Int {
 // The floor really is short of its bed at that place, by just the depth that's given.
 pub spec fn is_real_cut(floor: Floor, thin: Thin) -> Bool {
   thin.deepest > 0 and any cell in 0..floor.surface.mesh.size() {
-    floor.plan.room.point_of(cell) == thin.place and shortfall_at(floor, cell) == thin.deepest
+    floor.plan.room.point_of(cell) == thin.place and missing_bed(floor, cell) == thin.deepest
   }
 }
 
@@ -107,7 +107,7 @@ pub spec fn thin_area(floor: Floor, count: Int) -> Int {
   decreases count
 
   if count == 0 { return 0 }
-  area = if shortfall_at(floor, count - 1) > 0 {
+  area = if missing_bed(floor, count - 1) > 0 {
     Int(floor.surface.mesh.quarters[count - 1])
   } else {
     0
@@ -123,5 +123,5 @@ pub spec fn cut_volume(floor: Floor, count: Int) -> Int {
 
   if count == 0 { return 0 }
   cut_volume(floor, count - 1)
-    + shortfall_at(floor, count - 1) * floor.surface.mesh.quarters[count - 1]
+    + missing_bed(floor, count - 1) * floor.surface.mesh.quarters[count - 1]
 }
