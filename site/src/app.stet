@@ -7,7 +7,7 @@ import widgets/tooltips
 import ./editor
 import ./views/help { Help }
 import ./views/inspector { Inspector }
-import ./views/legend { Legend, Reading }
+import ./views/legend { Legend, Readout }
 import ./views/model_view { ModelTools, ModelView }
 import ./views/plan_files { PlanFiles }
 import ./views/plan_view { PlanView }
@@ -136,7 +136,7 @@ view Workspace() {
           </button>
         </Toolbar>
         <div class="picture"><PlanView is_wet={@is_wet}/></div>
-        <Reading/>
+        <Readout/>
         <Legend/>
       }
     </section>

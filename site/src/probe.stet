@@ -16,7 +16,7 @@ pub live cell: Size? = if @place is some(point) and not editor.is_on_trial {
   none
 }
 
-pub live reading: Text? = @cell.map(it => describe(editor.floor, it))
+pub live readout: Text? = @cell.map(it => describe(editor.floor, it))
 
 pub fn move_to(spot: Spot?) { @place = spot.map(it => it.nearest_point()) }
 

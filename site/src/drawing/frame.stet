@@ -6,10 +6,10 @@ import ./outline { Spot }
 // `unit` is about a hundredth of the picture's width, and sizes whatever isn't drawn to scale.
 pub data Frame { room: Room, unit: F64, margin: F64, width: F64, height: F64 }
 
-// On a phone, words and symbols have to be larger against the room, to be read and touched.
-pub fn frame_for(room: Room, is_on_phone: Bool = false) -> Frame {
+// In a small picture, words and symbols have to be larger against the room, to be read and touched.
+pub fn frame_for(room: Room, is_small: Bool = false) -> Frame {
   unit = max(max(F64(room.width), F64(room.depth) * 1.4), 30.0)
-    / if is_on_phone { 56.0 } else { 100.0 }
+    / if is_small { 56.0 } else { 100.0 }
   margin = wall_thickness + 5.5 * unit
   Frame {
     room,

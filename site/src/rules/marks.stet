@@ -7,8 +7,8 @@ import ./grid { Compass, Point, Rect, steps_per_metre }
 // A line snapped from each mark to the next is never further than this from the floor, in microns.
 pub const tolerance = 1000
 
-// `along` counts steps from the west or north end of the wall, and the rest are in micrometres.
-pub data Mark { along: Int, height: Int, bed: Int }
+// `from_end` counts steps from the wall's own west or north end, and the rest are in micrometres.
+pub data Mark { from_end: Int, height: Int, bed: Int }
 
 // A stretch is a part of a wall that has floor against it all the way, as the marks along it.
 // `slab` has the height that the bed stands on, after any cut, at every step along the wall.
@@ -26,7 +26,7 @@ pub fn Wall.runs_east(self) -> Bool { @line.depth() == 0 }
 
 // How far the mark is from the room's west wall, or on a wall that runs south, from its north wall.
 pub fn Wall.distance_to(self, mark: Mark) -> Int {
-  mark.along + if @runs_east() { @line.left } else { @line.top }
+  mark.from_end + if @runs_east() { @line.left } else { @line.top }
 }
 
 // Leaves out a wall or a face that no floor touches.
@@ -61,7 +61,7 @@ fn mark_wall(floor: Floor, name: Str, line: Rect, looks_back: Bool) -> Wall {
     if goes_on { continue }
     if along > start {
       stops = choose_stops(heights, start, along, it => is_wanted(floor, points, it))
-      stretches.push(stops.map(it => Mark { along: it, height: heights[it], bed: beds[it] }))
+      stretches.push(stops.map(it => Mark { from_end: it, height: heights[it], bed: beds[it] }))
     }
 
     start = along + 1

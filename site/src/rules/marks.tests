@@ -4,7 +4,7 @@ import ./samples { Piece, corridor, corridor_to_pool, generated_plan, rect, thin
 // Each stretch of the named wall, as steps along it and whole millimetres.
 fn marks_on(plan: Plan, name: Str) -> List<List<(Int, Int)>> {
   wall = walls_of(Floor(plan)).first_where(it => it.name == name) else return []
-  wall.stretches.map(marks => marks.map(it => (it.along, it.height / 1000)))
+  wall.stretches.map(marks => marks.map(it => (it.from_end, it.height / 1000)))
 }
 
 test "an even slope is marked at each metre" {
@@ -42,8 +42,8 @@ test "a line between marks stays within a millimetre of the floor" (
     for marks in wall.stretches {
       for i in 1..marks.size {
         (from, to) = (marks[i - 1], marks[i])
-        for along in from.along..=to.along {
-          share = F64(along - from.along) / F64(to.along - from.along)
+        for along in from.from_end..=to.from_end {
+          share = F64(along - from.from_end) / F64(to.from_end - from.from_end)
           snapped = F64(from.height) + share * F64(to.height - from.height)
           expect snapped.is_near(F64(floor.height_at(points[along])), 1000.001)
         }

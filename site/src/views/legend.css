@@ -27,4 +27,4 @@ li { display: flex; align-items: center; gap: 0.4rem; margin: 0 }
   border: 1.5px solid var(--thin);
 }
 
-.reading { max-width: none; margin: 0; padding-inline: 1rem; font-size: 0.85rem; font-variant-numeric: tabular-nums; text-align: center }
+.readout { max-width: none; margin: 0; padding-inline: 1rem; font-size: 0.85rem; font-variant-numeric: tabular-nums; text-align: center }

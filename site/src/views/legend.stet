@@ -14,10 +14,11 @@ pub view Legend() {
   </ul>
 }
 
-pub view Reading() {
-  <p class="reading" class.muted={probe.reading is none}>
+// What the probe finds at the place that's pointed at.
+pub view Readout() {
+  <p class="readout" class.muted={probe.readout is none}>
     {
-      probe.reading
+      probe.readout
         else "Point at the floor, or tab to it and use the arrow keys, to follow its water."
     }
   </p>

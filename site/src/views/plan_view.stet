@@ -23,7 +23,7 @@ const natural_width = 4000.0
 const phone = "(max-width: 36rem)"
 
 var is_on_phone = Window.matches_media(phone)
-live frame = frame_for(editor.plan.room, is_on_phone: @is_on_phone)
+live frame = frame_for(editor.plan.room, is_small: @is_on_phone)
 
 task follow_window {
   loop {

@@ -2,11 +2,11 @@
 import icons { Icon }
 import widgets/toasts
 import ../editor
-import ../rules/raising { raised }
+import ../rules/low_drains { with_drains_raised }
 
 fn raise_drains() {
   before = copy editor.plan
-  after = raised(before, editor.findings)
+  after = with_drains_raised(before, editor.findings)
   editor.change((edit plan) => plan = after)
 
   var sentences = List<Text>()
@@ -22,7 +22,7 @@ fn raise_drains() {
 
 // During a trial, the findings are for places that may not be kept.
 pub view RaiseButton() {
-  if raised(editor.plan, editor.findings) != editor.plan {
+  if with_drains_raised(editor.plan, editor.findings) != editor.plan {
     <button disabled={editor.is_on_trial} on.click={raise_drains()}>
       <Icon name={icons.arrow_up_to_line}/>"Raise the low heights"
     </button>

@@ -7,7 +7,8 @@ import ./fixture_picture { Shape, in_drawing_order }
 import ./floor_picture { Walls }
 
 pub view SlabPicture() {
-  live frame = frame_for(editor.plan.room, is_on_phone: true)
+  // It shares its tab with the survey's table, so it's small on every screen.
+  live frame = frame_for(editor.plan.room, is_small: true)
   live map = slab_map(editor.floor)
   live places = editor.survey.readings().map(it => it.0).filter(it => editor.plan.room.has(it))
 

@@ -6,16 +6,16 @@ import ../rules/marks { Mark, Wall }
 import ../rules/plan { Job }
 import ../words { metres }
 
-// These are in whole millimetres. All but the bed are worked out from one rounded height, so that
-// they add up.
-data Row { along: Int, height: Int, to_tile: Int, to_mortar: Int, bed: Int }
+// `from_room_wall` counts steps from the room's west or north wall. The rest are in whole
+// millimetres, and all but the bed are worked out from one rounded height, so that they add up.
+data Row { from_room_wall: Int, height: Int, to_tile: Int, to_mortar: Int, bed: Int }
 Row is fields.Fields
 
 fn row_for(wall: Wall, mark: Mark, job: Job) -> Row {
   height = to_mm(mark.height)
   to_tile = job.line_mm - height
-  along = wall.distance_to(mark)
-  Row { along, height, to_tile, to_mortar: to_tile + job.tile_mm, bed: to_mm(mark.bed) }
+  from_room_wall = wall.distance_to(mark)
+  Row { from_room_wall, height, to_tile, to_mortar: to_tile + job.tile_mm, bed: to_mm(mark.bed) }
 }
 
 // A block's name may be shared, or missing from the plan, so its faces say where they are.
@@ -35,7 +35,7 @@ fn caption_of(wall: Wall) -> Text {
 pub view WallMarks(wall: Wall, job: Job, lowest: Int, highest: Int) {
   live rows = wall.stretches.flat_map(marks => marks.map(mark => row_for(wall, mark, job)))
   live columns = [
-    ("along", if wall.runs_east() { "From west" } else { "From north" }),
+    ("from_room_wall", if wall.runs_east() { "From west" } else { "From north" }),
     ("height", "Floor"),
     ("to_tile", "To tile"),
     ("to_mortar", "To mortar"),
@@ -43,7 +43,7 @@ pub view WallMarks(wall: Wall, job: Job, lowest: Int, highest: Int) {
   ].map(
     ((field, label)) => data_table.column(field, label, sortable: false, width: 60, numeric: true)
   )
-  live table = data_table.table(@rows, row => "{row.along}", @columns, is_paged: false)
+  live table = data_table.table(@rows, row => "{row.from_room_wall}", @columns, is_paged: false)
 
   <article class="wall">
     <h3>{wall.name}" "<small class.placed={wall.is_on_block}>{caption_of(wall)}</small></h3>
@@ -51,7 +51,7 @@ pub view WallMarks(wall: Wall, job: Job, lowest: Int, highest: Int) {
     <data_table.Table table={@table} label="Marks on {wall.name}" cards={false}>
       view cell(row, field) {
         match field {
-          "along" => "{metres(row.along)}"
+          "from_room_wall" => "{metres(row.from_room_wall)}"
           "height" => "+{row.height}"
           "to_tile" => <strong>"{row.to_tile}"</strong>
           "to_mortar" => "{row.to_mortar}"
@@ -70,8 +70,8 @@ view Elevation(wall: Wall, lowest: Int, highest: Int) {
   live across = drawn_width / F64(wall.length())
   live up = drawn_height / F64(max(highest - lowest, 1))
 
-  fn spot(along: Int, height: Int) -> (F64, F64) {
-    ((F64(along) * @across).round_to(1), (F64(lowest - height) * @up).round_to(1))
+  fn spot(from_end: Int, height: Int) -> (F64, F64) {
+    ((F64(from_end) * @across).round_to(1), (F64(lowest - height) * @up).round_to(1))
   }
 
   <svg
@@ -81,8 +81,8 @@ view Elevation(wall: Wall, lowest: Int, highest: Int) {
   >
     <rect class="slab" width={drawn_width} height="4"/>
     for i, marks in wall.stretches key i {
-      spots = marks.map(it => spot(it.along, it.height))
-      (from, to) = (marks[0].along, marks[marks.size - 1].along)
+      spots = marks.map(it => spot(it.from_end, it.height))
+      (from, to) = (marks[0].from_end, marks[marks.size - 1].from_end)
       base = line_through(List.filled_by(to - from + 1, it => spot(to - it, wall.slab[to - it])))
       <path class="bed" d="M{line_through(spots)}L{base}z"/>
       <path class="slab" d="M{base}V1H{spot(to, 0).0}z"/>

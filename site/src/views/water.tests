@@ -10,11 +10,11 @@ with test_tabs
 test "pointing at the floor reads its height and slope, and traces its water" {
   tab = open_with(corridor_to_pool(35))
   point_to(tab, 5, 7)
-  expect tab.texts(css(".reading"))
+  expect tab.texts(css(".readout"))
     == ["0.5 m east, 0.7 m south · +45 mm · falls 1.0% · runs to Channel · slab 0 mm · bed 33 mm"]
   expect tab.attribute(css(".trickle"), "d") == "M5 7L4 7L3 7L2 7L1 7L0 7"
   point_to(tab, 26, 7)
-  expect tab.texts(css(".reading"))
+  expect tab.texts(css(".readout"))
     == ["2.6 m east, 0.7 m south · +45 mm · falls 2.5% · ends in a puddle · slab 0 mm · bed 33 mm"]
   point_to(tab, 35, 7)
   expect tab.count(css(".trickle")) == 0
@@ -28,7 +28,7 @@ test "it also reads the slab, and the bed's depth or the cut" {
     (30, "+70 mm · falls 1.0% · runs to Channel · slab +40 mm · cut 7 mm"),
   ] {
     point_to(tab, x, 7)
-    expect tab.texts(css(".reading")) == ["{metres(x)} east, 0.7 m south · {ending}"]
+    expect tab.texts(css(".readout")) == ["{metres(x)} east, 0.7 m south · {ending}"]
   }
 }
 
@@ -37,11 +37,11 @@ test "the floor can be read with the arrow keys, starting from its middle" {
   tab.focus("Run the water")
   tab_to(tab, "The floor")
   tab.press("left")
-  expect tab.texts(css(".reading"))
+  expect tab.texts(css(".readout"))
     == ["2.0 m east, 1.0 m south · +60 mm · falls 1.0% · runs to Channel · slab 0 mm · bed 48 mm"]
   tab.press("shift+left")
   tab.press("up")
-  expect tab.texts(css(".reading"))
+  expect tab.texts(css(".readout"))
     == ["1.5 m east, 0.9 m south · +55 mm · falls 1.0% · runs to Channel · slab 0 mm · bed 43 mm"]
   tab.press("tab")
   expect tab.count(css(".trickle")) == 0
@@ -60,19 +60,19 @@ test "the keys read what the pointer does, and step over a pool but not out of t
   var by_keys = List<(List<Text>, Text?)>()
   for (key, x, y) in walk {
     tab.press(key)
-    expect tab.has_text(css(".reading"), "{metres(x)} east, {metres(y)} south")
-    by_keys.push((tab.texts(css(".reading")), tab.attribute(css(".trickle"), "d")))
+    expect tab.has_text(css(".readout"), "{metres(x)} east, {metres(y)} south")
+    by_keys.push((tab.texts(css(".readout")), tab.attribute(css(".trickle"), "d")))
   }
 
   // The pool's own outline takes the pointer along its edge.
   for i, (_, x, y) in walk {
     if y == 6 or y == 14 { continue }
     point_to(tab, x, y)
-    expect by_keys[i] == (tab.texts(css(".reading")), tab.attribute(css(".trickle"), "d"))
+    expect by_keys[i] == (tab.texts(css(".readout")), tab.attribute(css(".trickle"), "d"))
   }
 }
 
-test "a reading goes when the room shrinks from under it" {
+test "the readout goes when the room shrinks from under it" {
   tab = open_with(corridor([]))
   tab.finger_down(css("#plan"), 35.0, 7.0)
   tab.finger_up()

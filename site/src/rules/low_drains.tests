@@ -9,7 +9,7 @@ import ./samples {
 
 fn findings_in(plan: Plan) -> List<Finding> { findings_of(Floor(plan)) }
 
-fn pressed(plan: Plan) -> Plan { raised(plan, findings_in(plan)) }
+fn pressed(plan: Plan) -> Plan { with_drains_raised(plan, findings_in(plan)) }
 
 fn levels_in(plan: Plan) -> List<Int> { plan.fixtures.map(it => Int(it.level)) }
 
@@ -47,7 +47,7 @@ test "a press works from the heights as they were listed, though it raises the h
 test "no drain rises over the highest level that can be fixed" {
   plan = plan_of(20, 10, [channel(0, each(390, 400))])
   thin = Thin { area: 4, litres: 1, deepest: 50_000, place: at(9, 0), holder: plan.fixtures[0] }
-  expect levels_in(raised(plan, [:thin(thin)])) == [400]
+  expect levels_in(with_drains_raised(plan, [:thin(thin)])) == [400]
 }
 
 test "a pool edge or a flush door isn't raised, for a slope or for a bed" {
@@ -101,6 +101,6 @@ test "in crowded rooms, only the drains' heights change, and as a plain model sa
       wanted.put(Fixture { ..it, level })
     }
 
-    expect raised(plan, findings) == wanted
+    expect with_drains_raised(plan, findings) == wanted
   }
 }

@@ -6,7 +6,7 @@ import ./fixture { Fixture, Level, highest_level }
 import ./plan { Plan, Slope }
 
 // `findings` are the plan's own. They're all read against the heights as they were.
-pub fn raised(plan: Plan, findings: [Finding]) -> Plan {
+pub fn with_drains_raised(plan: Plan, findings: [Finding]) -> Plan {
   // Nothing moves or is lowered, and nothing is added or taken away.
   claim (result.name, result.room, result.slopes, result.job, result.survey)
     == (plan.name, plan.room, plan.slopes, plan.job, plan.survey)
