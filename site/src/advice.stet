@@ -1,5 +1,4 @@
 // Puts each finding into words: what's wrong, what forces it, and what would put it right.
-import ./rules/anchor { microns_per_mm }
 import ./rules/findings { Finding }
 import ./rules/fixture { Fixture }
 import ./rules/holdups { Holdup }
@@ -8,6 +7,7 @@ import ./rules/puddles { Puddle }
 import ./rules/steep_ground { Steep }
 import ./rules/steps { Step }
 import ./rules/thin { Thin }
+import ./rules/units { microns_per_mm }
 import ./words { area_text, cut_text, fine_mm, percent, place_text }
 
 pub type Fault = puddle | steep | step | thin

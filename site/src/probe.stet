@@ -2,9 +2,9 @@
 import ./drawing/outline { Spot }
 import ./editor
 import ./rules/bed { bed_at, cut_at }
-import ./rules/findings { to_mm }
 import ./rules/floor { Floor }
 import ./rules/grid { Point, longest_side }
+import ./rules/units { to_mm }
 import ./words { cut_text, height_text, metres }
 
 var place: Point? = none

@@ -1,11 +1,10 @@
 // How the page writes its numbers, and says why something can't be done.
-import ./rules/anchor { microns_per_mm }
-import ./rules/findings { to_mm }
 import ./rules/grid { Point, longest_side }
 import ./rules/plan { Refusal, most_fixtures }
 import ./rules/quantities { quarters_per_square_metre }
 import ./rules/survey { furthest_from_zero, most_lines }
 import ./rules/surveying { BadEntry }
+import ./rules/units { microns_per_mm, to_mm }
 
 // Steps of the grid are tenths of a metre, and a slope is in tenths of a percent.
 pub type Tenths = Decimal(1)

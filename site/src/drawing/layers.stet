@@ -1,8 +1,8 @@
 // The paths that make up the picture of a floor.
-import ../rules/anchor { microns_per_mm }
 import ../rules/floor { Floor }
 import ../rules/grid { Point, Rect }
 import ../rules/thin { cuts_in }
+import ../rules/units { microns_per_mm }
 import ./outline { Outline, Spot, outline, partition, region }
 import ./ridges { heading, inner_ridges }
 

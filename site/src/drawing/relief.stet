@@ -1,8 +1,8 @@
 // A model of the floor, with a tile for each grid square, standing on its bed of mortar.
-import ../rules/anchor { microns_per_mm }
 import ../rules/fixture { Fixture }
 import ../rules/floor { Floor }
 import ../rules/grid { Point }
+import ../rules/units { microns_per_mm }
 import ./frame { hue_of }
 
 // A colour in OKLCH.

@@ -1,7 +1,7 @@
 // The paths that make up the picture of the slab's highs and lows.
-import ../rules/anchor { microns_per_mm }
 import ../rules/floor { Floor }
 import ../rules/grid { Point }
+import ../rules/units { microns_per_mm }
 import ./layers { contour_interval }
 import ./outline { Outline, outline }
 

@@ -2,8 +2,7 @@
 import ./fixture { Fixture, Level, squares_round }
 import ./grid { Point }
 import ./plan { Plan }
-
-pub const microns_per_mm = 1000
+import ./units { microns_per_mm }
 
 // An outlet and an edge pin the floor to their height. A sill only keeps the floor from being
 // lower, since a floor that dipped to a door would send water out through it.

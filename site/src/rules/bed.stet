@@ -1,6 +1,6 @@
 // The mortar between the slab and the tile, and the slab that has to go to make room for it.
-import ./anchor { microns_per_mm }
 import ./floor { Floor }
+import ./units { microns_per_mm }
 
 // How far the slab has to be cut down under this cell, in micrometres. It's 0 unless the cell is
 // floor, and has less than the least bed.

@@ -1,9 +1,10 @@
 // Says which conflict, if any, lets a link be steeper than the limit.
-import ./anchor { Anchor, microns_per_mm }
+import ./anchor { Anchor }
 import ./conflict { Conflict, is_forced, slope_of, steeper }
 import ./footings { Footing, is_founded }
 import ./mesh { Link, Mesh }
 import ./plan { Slope }
+import ./units { microns_per_mm }
 
 // What the fixed heights force on the floor, cell by cell, before it's sloped to its drains.
 //

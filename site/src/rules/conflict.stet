@@ -1,8 +1,9 @@
 // Two fixed heights that no floor could meet without being too steep.
-import ./anchor { Anchor, microns_per_mm }
+import ./anchor { Anchor }
 import ./fixture { highest_level }
 import ./mesh { Mesh }
 import ./spread { are_within }
+import ./units { microns_per_mm }
 
 // The height at the cell `high` is `drop` millimetres above that at `low`, and they're only `run`
 // millimetres apart, which is too close for the slope between them to be kept within the limit.

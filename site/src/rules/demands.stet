@@ -1,5 +1,5 @@
 // Works out how low and how high each cell may lie, given the fixed heights and the slopes.
-import ./anchor { Anchor, microns_per_mm }
+import ./anchor { Anchor }
 import ./blame { Causes, are_true_causes, is_ramped }
 import ./conflict { slope_of }
 import ./crests { is_trusted }
@@ -9,6 +9,7 @@ import ./plan { Slope }
 import ./spread {
   Ground, Reach, are_within, ground_under, is_blocked, is_settled, leads_down, spread,
 }
+import ./units { microns_per_mm }
 
 // What the fixed heights ask of one cell. `most` is how high it can be without falling too steeply
 // to one of them, and `shedding` is how high it must be to fall to a drain. `ground` is the height

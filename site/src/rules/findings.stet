@@ -1,5 +1,4 @@
 // Gathers the cells that have something wrong with them into a few things to tell the tiler.
-import ./anchor { microns_per_mm }
 import ./blame { is_steep }
 import ./fixture { Fixture }
 import ./floor { Floor }
@@ -10,6 +9,7 @@ import ./quantities { area_ending_at }
 import ./steep_ground { Steep, is_unavoidable, reports, steep_areas }
 import ./steps { Step, is_true_size, rise_at, step_at }
 import ./thin { Thin, cut_volume, is_real_cut, missing_bed, thin_area, thin_patches }
+import ./units { microns_per_mm }
 
 // A lip of this height is no more than may be found between two tiles.
 pub const allowed_lip_mm = 2
@@ -98,9 +98,6 @@ pub fn findings_of(floor: Floor) -> List<Finding> {
 
   findings
 }
-
-// Rounds micrometres to the nearest millimetre.
-pub fn to_mm(microns: Int) -> Int { (microns + microns_per_mm / 2).floor_div(microns_per_mm) }
 
 spec fn has_step(floor: Floor, door: Fixture) -> Bool {
   require floor.plan.fixtures.has(door)

@@ -1,6 +1,6 @@
 // Works out how low each cell may lie. The floor falls from every fixed height at the limit, or
 // down a ramp where the limit is too gentle to reach another.
-import ./anchor { Anchor, is_pinned, microns_per_mm }
+import ./anchor { Anchor, is_pinned }
 import ./conflict { Conflict, is_forced }
 import ./fixture { highest_level }
 import ./mesh { Link, Mesh, is_barred }
@@ -10,6 +10,7 @@ import ./ramps {
   ramp_clears, ramp_is_forced, ramps_are_even,
 }
 import ./spread { Ground, Reach, is_gentle, spread }
+import ./units { microns_per_mm }
 
 // The cell can't be under `height`, because of the fixed height at `source`. It has a conflict if
 // it's on a ramp.

@@ -1,6 +1,5 @@
 // Finds what holds the floor up at a step or a puddle, by the three rules that README.md gives
 // under "Advice on steps and puddles". It only reads the floor, and changes no height.
-import ./anchor { microns_per_mm }
 import ./descent { Descent, Hurdle, descent_from }
 import ./fixture { Fixture, lowest_level }
 import ./floor { Floor }
@@ -8,6 +7,7 @@ import ./grid { Point }
 import ./runoff { outlet_at }
 import ./spread { Reach }
 import ./surface { Surface }
+import ./units { microns_per_mm }
 
 // The height comes from a hump that the slab or this fixture makes, or else from the fall to the
 // drain. Even then, lowering that drain may be no help.

@@ -1,9 +1,9 @@
 // Raises the drains that the findings say are too low. A door or a pool edge is never raised, since
 // those heights aren't to be changed to make the floor work.
-import ./anchor { microns_per_mm }
 import ./findings { Finding }
 import ./fixture { Fixture, Level, highest_level }
 import ./plan { Plan, Slope }
+import ./units { microns_per_mm }
 
 // `findings` are the plan's own. They're all read against the heights as they were.
 pub fn with_drains_raised(plan: Plan, findings: [Finding]) -> Plan {

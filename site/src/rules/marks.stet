@@ -1,8 +1,8 @@
 // Chooses the heights to mark on the walls, and on the faces of blocks.
-import ./anchor { microns_per_mm }
 import ./bed { bed_at }
 import ./floor { Floor }
 import ./grid { Compass, Point, Rect, steps_per_metre }
+import ./units { microns_per_mm }
 
 // A line snapped from each mark to the next is never further than this from the floor, in microns.
 pub const tolerance = 1000

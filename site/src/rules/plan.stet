@@ -1,9 +1,9 @@
 // A plan is all that the tiler decides. The floor is worked out from it, and never changes it.
 import json { Json }
-import ./anchor { microns_per_mm }
 import ./fixture { Fixture, Kind, Level, Name, collide, is_shifted, lowest_level, meet_at_corner }
 import ./grid { Rect, Room }
 import ./survey { Survey }
+import ./units { microns_per_mm }
 
 pub const most_fixtures = 60
 pub const steepest_slope = 120

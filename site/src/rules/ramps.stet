@@ -1,13 +1,14 @@
 // Where two fixed heights conflict, something has to be too steep. Each cell there is put on the
 // steepest even ramp that's forced through it. That leaves no cliff, even where one conflict gives
 // way to another, since a cell that was far out of line with the next would be on a steeper ramp.
-import ./anchor { Anchor, microns_per_mm }
+import ./anchor { Anchor }
 import ./conflict { Conflict, is_forced }
 import ./fixture { Level }
 import ./mesh { Link, Mesh, is_barred }
 import ./plan { Slope }
 import ./ratios { cancel_run, falls_less, stays_over }
 import ./spread { Reach, are_within }
+import ./units { microns_per_mm }
 
 // The fixed height at the cell `source`, which is `run` millimetres away.
 pub data End { source: Size, level: Level, run: Int } where run >= 0

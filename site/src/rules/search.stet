@@ -1,11 +1,12 @@
 // Looks for better places for the drains, by trying long moves and then shorter and shorter ones.
 // It takes one try at a time, so that the page can show its progress and be stopped.
 import ./arranging { moved }
-import ./findings { Finding, findings_of, to_mm }
+import ./findings { Finding, findings_of }
 import ./fixture { Fixture, is_shifted }
 import ./floor { Floor }
 import ./grid { Point }
 import ./plan { Plan }
+import ./units { to_mm }
 
 const longest_stride = 16
 

@@ -1,7 +1,7 @@
 // Works out the slab's height under every cell, from the survey.
-import ./anchor { microns_per_mm }
 import ./grid { Point, Room }
 import ./survey { SlabLevel, Survey }
+import ./units { microns_per_mm }
 
 // In micrometres above zero. They're rounded up, so that no bed is thinner than it's thought to be.
 pub fn slab_heights(room: Room, survey: Survey?) -> List<Int> {

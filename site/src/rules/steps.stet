@@ -1,9 +1,9 @@
 // Finds the steps that are left where the floor arrives above a door.
-import ./anchor { microns_per_mm }
 import ./fixture { Fixture }
 import ./floor { Floor }
 import ./grid { Point }
 import ./holdups { Holdup, holdup_at, slab_to_blame }
+import ./units { microns_per_mm }
 
 // The floor arrives at `place` `rise` micrometres above the door. If that's for the fall, `cause`
 // is the drain that it falls to, and it has a holdup. Otherwise it's something high that's close

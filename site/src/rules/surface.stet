@@ -1,6 +1,6 @@
 // Builds the sloping surface. It's laid as low as it can be while falling to a drain everywhere,
 // and then held within the steepest slope of every fixed height. It knows nothing of the slab.
-import ./anchor { anchor_at, fixes, microns_per_mm }
+import ./anchor { anchor_at, fixes }
 import ./blame { Causes, are_true_causes, is_ramped }
 import ./conflict { Conflict, slope_of, steeper }
 import ./crests { crests_in_the_way, has_no_hollows }
@@ -12,6 +12,7 @@ import ./groundwork { is_groundwork, lay_groundwork }
 import ./mesh { Mesh }
 import ./plan { Plan, Slopes }
 import ./spread { Ground }
+import ./units { microns_per_mm }
 
 pub type Surface {
   pub readonly mesh: Mesh,

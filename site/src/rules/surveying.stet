@@ -3,6 +3,7 @@ import unicode
 import ./grid { Coordinate, Point }
 import ./plan { LineHeight }
 import ./survey { Lines, SlabLevel, Survey, most_lines }
+import ./units { whole_number }
 
 pub table Axis | wall: Str {
   column       | "west"
@@ -17,13 +18,6 @@ pub type BadEntry =
   | reading(place: Point, entry: Text)
   | unheaded(row: Int, entry: Text)
   | no_table
-
-// The entry as a whole number of units, of which `per_one` make one of those that are written.
-fn whole_number(entry: Str, per_one: F64) -> Int? {
-  scaled = (try entry.to_float()) * per_one
-  whole = try scaled.round().to_int(-1_000_000, 1_000_000)
-  if scaled.is_near(F64(whole), 0.000001) { whole } else { none }
-}
 
 // A reading is measured down from the level line, and it's none if it's blank.
 fn read_level(entry: Str, place: Point, line_mm: LineHeight) -> SlabLevel? fails BadEntry {

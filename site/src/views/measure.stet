@@ -2,6 +2,7 @@
 import unicode
 import widgets/toasts
 import ../rules/fixture { Name }
+import ../rules/units { whole_number }
 
 // `per_unit` is how many of the plan's own units make one of those shown.
 pub table Unit | symbol: Str | per_unit: F64 | places: Size {
@@ -17,9 +18,7 @@ fn Unit.show(self, amount: Int) -> Text { (F64(amount) / @per_unit).to_fixed(@pl
 // `amount`, `low`, `high` and what's sent to `on.enter` are all in the plan's own units.
 pub view Measure(label: Str, unit: Unit, amount: Int, low: Int, high: Int, on.enter: Int) {
   fn enter(typed: Str) {
-    scaled = (typed.to_float() else F64.nan()) * unit.per_unit
-    if scaled.round().to_int(low, high) is some(entered)
-        and scaled.is_near(F64(entered), 0.000001) {
+    if whole_number(typed, unit.per_unit) is some(entered) and low <= entered <= high {
       on.enter(entered)
     } else {
       range = "from {unit.show(low)} to {unit.show(high)} {unit.symbol}"

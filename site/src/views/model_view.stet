@@ -7,8 +7,8 @@ import ../drawing/faces { Face, faces_of }
 import ../drawing/layers { middle_of }
 import ../drawing/relief { tiles_of }
 import ../editor
-import ../rules/anchor { microns_per_mm }
 import ../rules/fixture { Fixture }
+import ../rules/units { microns_per_mm }
 
 const radians_per_pixel = 0.007
 

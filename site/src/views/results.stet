@@ -5,7 +5,7 @@ import extra/data_table
 import ../advice { Advice, advice_on }
 import ../drawing/frame { hue_of }
 import ../editor
-import ../rules/findings { to_mm }
+import ../rules/units { to_mm }
 import ../words { area_text }
 import ./raise_button { RaiseButton }
 import ./search_button { SearchButton }

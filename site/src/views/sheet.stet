@@ -5,9 +5,9 @@ import extra/data_table
 import ../drawing/frame { frame_for }
 import ../drawing/tags { spot_heights }
 import ../editor
-import ../rules/findings { to_mm }
 import ../rules/fixture { Fixture }
 import ../rules/marks { walls_of }
+import ../rules/units { to_mm }
 import ../words { Tenths, area_text, metres, percent }
 import ./finding_marks { FindingMarks }
 import ./fixture_picture { Label, Shape, in_drawing_order }

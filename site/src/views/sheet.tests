@@ -2,7 +2,6 @@ import random
 import test_tabs { BrowserTab, css }
 import ../examples { Example }
 import ../pages { enter, open_with, saved_plan }
-import ../rules/findings { to_mm }
 import ../rules/fixture { Fixture, Level }
 import ../rules/floor { Floor }
 import ../rules/grid { Coordinate, Point, Room }
@@ -12,6 +11,7 @@ import ../rules/samples {
   plan_of, rect, screened_pool, thing, with_slab_cut,
 }
 import ../rules/survey { SlabLevel, Survey }
+import ../rules/units { to_mm }
 import ../words { Tenths }
 
 with test_tabs

@@ -1,9 +1,9 @@
 // The heights to mark on one wall, as a drawing and as a table.
 import fields
 import extra/data_table
-import ../rules/findings { to_mm }
 import ../rules/marks { Mark, Wall }
 import ../rules/plan { Job }
+import ../rules/units { to_mm }
 import ../words { metres }
 
 // `from_room_wall` counts steps from the room's west or north wall. The rest are in whole
