@@ -72,7 +72,7 @@ fn tile_at(floor: Floor, square: Point, block_height: Int) -> Tile {
 
 // A fault at any corner shows on the whole tile.
 fn paint_for(floor: Floor, cells: [Size]) -> Paint {
-  if cells.any(it => floor.surface.causes.anchors[it]?.grip == :outlet) { return grate }
+  if cells.any(it => floor.surface.is_drain(it)) { return grate }
   if cells.any(it => floor.steep[it] is not none) { return steep }
   if cells.any(it => floor.runoff.fates[it] is :puddle(_)) { return puddle }
   :outlet(drain) = floor.runoff.fates[cells[0]] else return puddle

@@ -14,6 +14,8 @@ pub fn Anchor.height(self) -> Int { @level * microns_per_mm }
 
 pub fn Anchor.is_exact(self) -> Bool { @grip != :sill }
 
+pub fn is_drain(anchor: Anchor?) -> Bool { anchor?.grip == :outlet }
+
 // Whether the floor has to be at exactly one height there.
 pub spec fn is_pinned(anchor: Anchor?) -> Bool { anchor is some(it) and it.is_exact() }
 

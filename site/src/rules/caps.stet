@@ -123,13 +123,13 @@ fn lower_cap(edit cap: Cap?, other: Cap) {
 
 // The link that lets the cell shed from lowest down, and its far end. A drain needs none.
 fn lowest_way(plain: Surface, cell: Size) -> (Link, Size)? {
-  if plain.causes.anchors[cell]?.grip == :outlet { return none }
+  if plain.is_drain(cell) { return none }
   height = (try plain.demands[cell].shedding).height
   var best: (Link, Size)? = none, lowest = height + 1
   for link in plain.mesh.links_at(cell) {
     if is_blocked(link, cell, plain.grounds) { continue }
     if ground_under(link, plain.grounds).hump > height { continue }
-    next = if link.a == cell { link.b } else { link.a }
+    next = link.far_end(cell)
     climbed = (plain.demands[next].shedding else continue).height + plain.slopes.least * link.length
     if climbed < lowest { (best, lowest) = ((link, next), climbed) }
   }

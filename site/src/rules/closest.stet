@@ -36,7 +36,7 @@ pub fn closest(surface: Surface, known: Conflict, high: Rect, low: Rect) -> Conf
     }
 
     for link in surface.mesh.links_at(cell) {
-      (next, further) = (if link.a == cell { link.b } else { link.a }, run + link.length)
+      (next, further) = (link.far_end(cell), run + link.length)
       estimate = further + least_run(room.point_of(next), low)
       if estimate < known.run and further < (routes.get(next)?.run else known.run) {
         proof extend_run(surface.mesh, surface.slopes.most, link, cell, next, Reach {

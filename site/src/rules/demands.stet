@@ -1,5 +1,5 @@
 // Works out how low and how high each cell may lie, given the fixed heights and the slopes.
-import ./anchor { Anchor }
+import ./anchor { Anchor, is_drain }
 import ./blame { Causes, are_true_causes, is_ramped }
 import ./conflict { slope_of }
 import ./crests { is_trusted }
@@ -54,8 +54,7 @@ pub fn find_demands(mesh: Mesh, causes: Causes, least: Slope, grounds: [Ground])
 
   Causes { anchors, footings, strains, limit } = causes
   pins = anchors.map(it => if it is some(a) and a.is_exact() { some(a.height()) } else { none })
-  outlets =
-    anchors.map(it => if it is some(a) and a.grip == :outlet { some(a.height()) } else { none })
+  outlets = anchors.map(it => if is_drain(it) { it?.height() } else { none })
   strained = List.filled_by(mesh.size(), cell => Ground {
     floor: footings[cell]?.height else 0,
     slope: slope_of(strains[cell]),

@@ -31,7 +31,7 @@ pub fn descent_from(surface: Surface, start: Size, start_height: Int) -> Descent
 
     height = shedding_at(surface, cell) else continue
     for link in surface.mesh.links_at(cell) {
-      next = if link.a == cell { link.b } else { link.a }
+      next = link.far_end(cell)
       climbed = (shedding_at(surface, next) else continue) + surface.slopes.least * link.length
       hump = ground_under(link, surface.grounds).hump
       if max(climbed, hump) > height or is_blocked(link, cell, surface.grounds) { continue }

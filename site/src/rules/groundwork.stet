@@ -1,7 +1,7 @@
 // Lays the footings round the drains. A ramp ends at a drain, since the ground behind it needn't be
 // in line. But the limit holds across a drain, so a ramp is carried over one wherever the ground
 // would otherwise be steeper than anything forces.
-import ./anchor { Anchor }
+import ./anchor { Anchor, is_drain }
 import ./blame { Causes, are_true_causes, is_ramped }
 import ./footings { find_footings, is_needed }
 import ./mesh { Mesh, is_barred }
@@ -11,8 +11,7 @@ pub fn lay_groundwork(mesh: Mesh, anchors: [Anchor?], limit: Slope) -> Causes {
   proved require anchors.size == mesh.size()
   claim result.anchors == anchors and result.limit == limit and is_groundwork(mesh, result)
 
-  is_drain = anchors.map(it => it?.grip == :outlet)
-  var barred = copy is_drain
+  var barred = anchors.map(it => is_drain(it))
 
   // Each pass that fails opens up a drain, and with none barred the footings are always even.
   loop {
@@ -24,7 +23,7 @@ pub fn lay_groundwork(mesh: Mesh, anchors: [Anchor?], limit: Slope) -> Causes {
     }
 
     floors = causes.floors()
-    causes.strains = List.filled_by(mesh.size(), cell => if is_drain[cell] {
+    causes.strains = List.filled_by(mesh.size(), cell => if is_drain(anchors[cell]) {
       causes.strain_at(mesh, floors, cell)
     } else {
       none

@@ -98,7 +98,7 @@ fn maker_at(floor: Floor, hurdle: Hurdle, drain: Fixture) -> Size? {
 
   // The slope that falls from the drain may be hiding another that's close by.
   for link in surface.mesh.links_at(cell) {
-    near = footings[if link.a == cell { link.b } else { link.a }] else continue
+    near = footings[link.far_end(cell)] else continue
     is_as_high = near.height - surface.slopes.most * link.length >= height
     if is_as_high and outlet_at(surface, near.source) != drain.id { return near.source }
   }
@@ -135,7 +135,7 @@ fn rests_on_bed(floor: Floor, hurdle: Hurdle) -> Bool {
   height = floor.cover_at(hurdle.cell).height
   height >= hurdle.height
     and height > lowest_level * microns_per_mm
-    and floor.surface.causes.anchors[hurdle.cell]?.grip != :outlet
+    and not floor.surface.is_drain(hurdle.cell)
 }
 
 // The height that the reach would have had, with no hump in its way.

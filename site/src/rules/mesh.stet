@@ -17,6 +17,13 @@ pub spec fn joins(link: Link, from: Int, to: Int) -> Bool {
   (link.a == from and link.b == to) or (link.b == from and link.a == to)
 }
 
+// The other end from `cell`, which is one of its ends.
+pub fn Link.far_end(self, cell: Int) -> Size {
+  claim if cell == @a or cell == @b { joins(self, cell, result) }
+
+  if @a == cell { @b } else { @a }
+}
+
 // Whether the link goes over this cell, on the way between its ends.
 pub spec fn passes(link: Link, cell: Int) -> Bool {
   cell != link.a

@@ -87,8 +87,7 @@ pub fn outlet_at(surface: Surface, cell: Size) -> u32? {
   claim (result is not none) == (surface.causes.anchors[cell]?.grip == :outlet)
   claim result is none or result == surface.causes.anchors[cell]?.id
 
-  anchor = try surface.causes.anchors[cell]
-  if anchor.grip == :outlet { anchor.id } else { none }
+  if surface.is_drain(cell) { surface.causes.anchors[cell]?.id } else { none }
 }
 
 fn steepest_falls(surface: Surface) -> List<Fall?> {
@@ -105,7 +104,7 @@ fn steepest_falls(surface: Surface) -> List<Fall?> {
     grade = grade_of(surface.heights, link)
     from = upper_end(surface.heights, link)
     if grade == 0 or is_blocked(link, from, surface.grounds) { continue }
-    to = if from == link.a { link.b } else { link.a }
+    to = link.far_end(from)
     is_enough = falls_by(surface.heights, link, surface.slopes.least)
     fall = Fall { to, grade, is_open: is_enough and crest_on(surface.heights, link) is none }
     if is_better(fall, falls[from]) { falls[from] = fall }

@@ -36,8 +36,7 @@ pub spec fn climb(link: Link, start: Int, to: Size, slope: Int, grounds: [Ground
 
 // Whether no climb can be made along the link to `upper`, and so no water can run down from there.
 pub fn is_blocked(link: Link, upper: Int, grounds: [Ground]) -> Bool {
-  start = if link.a == upper { link.b } else { link.a }
-  ground_under(link, grounds).is_barred or grounds.get(start)?.is_closed == true
+  ground_under(link, grounds).is_barred or grounds.get(link.far_end(upper))?.is_closed == true
 }
 
 // No link of this surface is steeper than `slope`.

@@ -1,6 +1,6 @@
 // Builds the sloping surface. It's laid as low as it can be while falling to a drain everywhere,
 // and then held within the steepest slope of every fixed height. It knows nothing of the slab.
-import ./anchor { anchor_at, fixes }
+import ./anchor { anchor_at, fixes, is_drain }
 import ./blame { Causes, are_true_causes, is_ramped }
 import ./conflict { Conflict, slope_of, steeper }
 import ./crests { crests_in_the_way, has_no_hollows }
@@ -44,6 +44,8 @@ pub type Surface {
   claim is_lowest_shedding(@mesh, @causes.anchors, @slopes.least, @grounds, @demands)
   claim every cell, it in @demands { is_highest(@mesh, @causes, cell, it.most) }
 
+pub fn Surface.is_drain(self, cell: Size) -> Bool { is_drain(@causes.anchors[cell]) }
+
 // The conflict whose ramp the cell lies on, if there is one.
 pub fn Surface.conflict_at(self, cell: Size) -> Conflict? { @causes.footings[cell]?.conflict }
 
@@ -59,7 +61,7 @@ pub fn lay_plain(plan: Plan, mesh: Mesh) -> Surface {
   grounds = List.filled_by(mesh.size(), cell => Ground {
     floor: floors[cell],
     hump: floors[cell],
-    is_barred: anchors[cell]?.grip == :outlet,
+    is_barred: is_drain(anchors[cell]),
     is_closed: mesh.is_pinched(cell),
   })
 

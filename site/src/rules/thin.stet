@@ -75,7 +75,7 @@ fn patch_starts(mesh: Mesh, cuts: [Int]) -> List<Size?> {
     var pending: List<Size> = [start]
     while pending.pop() is some(cell) {
       for link in mesh.links_at(cell) {
-        next = if link.a == cell { link.b } else { link.a }
+        next = link.far_end(cell)
         if link.over() is not none or cuts[next] == 0 or starts[next] is not none { continue }
         starts[next] = start
         pending.push(next)
