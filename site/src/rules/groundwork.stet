@@ -3,8 +3,8 @@
 // would otherwise be steeper than anything forces.
 import ./anchor { Anchor, is_drain }
 import ./blame { Causes, are_true_causes, is_ramped }
-import ./footings { find_footings, is_needed }
-import ./mesh { Mesh, is_barred }
+import ./footings { are_even, find_footings, is_needed }
+import ./mesh { Link, Mesh, is_barred }
 import ./plan { Slope }
 
 pub fn lay_groundwork(mesh: Mesh, anchors: [Anchor?], limit: Slope) -> Causes {
@@ -32,7 +32,14 @@ pub fn lay_groundwork(mesh: Mesh, anchors: [Anchor?], limit: Slope) -> Causes {
     uneven = mesh.links.filter(
       it => is_barred(it, barred) and (floors[it.a] - floors[it.b]).abs() > causes.allowed_rise(it)
     )
-    if uneven.is_empty() { return causes }
+    if uneven.is_empty() {
+      prove every link in mesh.links { is_ramped(causes, floors, link) } by {
+        if not is_barred(link, barred) { even_link_is_ramped(mesh, causes, link) }
+      }
+
+      return causes
+    }
+
     for link in uneven {
       if link.over() is some((first, last)) { (barred[first], barred[last]) = (false, false) }
     }
@@ -47,4 +54,12 @@ pub spec fn is_groundwork(mesh: Mesh, causes: Causes) -> Bool {
       is_needed(mesh, causes.anchors, causes.limit, cell, it)
     })
     and every link in mesh.links { is_ramped(causes, causes.floors(), link) }
+}
+
+// Whatever slope even footings have along a link, a conflict at its ends allows that much.
+proof fn even_link_is_ramped(mesh: Mesh, causes: Causes, link: Link) {
+  require are_true_causes(mesh, causes) and mesh.links.has(link)
+  require are_even(causes.anchors, causes.footings, causes.limit, link.a, link.b, link.length)
+  require are_even(causes.anchors, causes.footings, causes.limit, link.b, link.a, link.length)
+  claim is_ramped(causes, causes.floors(), link)
 }
