@@ -1,11 +1,5 @@
-/* A finger on the plan drags what it touches, so the browser must not take it for scrolling. */
-svg { user-select: none; touch-action: none }
-
 .floor { fill: none; outline: none; pointer-events: none }
 .floor:focus-visible { stroke: var(--primary); stroke-width: calc(var(--unit) * 0.7) }
-.piece { cursor: grab; outline: none }
-.handle { cursor: crosshair }
-.dragging .piece { cursor: grabbing }
 .reach { fill: transparent }
 .knob { fill: #fff; stroke: #102a2a; stroke-width: calc(var(--unit) * 0.22) }
 

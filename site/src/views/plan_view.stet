@@ -1,24 +1,17 @@
-// The plan that the tiler works on, whose fixtures move with a pointer or the arrow keys.
-import browser
-import page
-import extra/zoomable { Zoom, Zoomable }
-import ../dragging
-import ../drawing/frame { Frame, frame_for }
-import ../drawing/outline { Spot }
+// The plan that the tiler works on, and what the keys do there. pointers.stet has what a mouse or a
+// finger does.
+import ../drawing/frame { frame_for }
 import ../editor
-import ../fingers
 import ../probe
-import ../rules/arranging { Handle, handles_of, moved }
+import ../rules/arranging { handles_of, moved }
 import ../rules/fixture { Fixture }
 import ../rules/grid { Point }
 import ../words { metres }
 import ./finding_marks { FindingMarks }
 import ./fixture_picture { Label, Shape, in_drawing_order }
 import ./floor_picture { Ground, Walls }
+import ./pointers { Draggable, PressableFloor, Stage }
 import ./water { RunningWater, Trickle }
-
-// Zoomable shrinks a picture to fit, but never enlarges one.
-const natural_width = 4000.0
 
 const phone = "(max-width: 36rem)"
 
@@ -35,99 +28,29 @@ task follow_window {
 pub view PlanView(is_wet: Bool) {
   live fixtures = in_drawing_order(editor.plan.fixtures)
 
-  <Stage>
-    <svg
-      id="plan"
-      viewBox={@frame.view_box()}
-      width={natural_width}
-      height={natural_width * @frame.height / @frame.width}
-      style.--unit="{@frame.unit}px"
-      class.dragging={dragging.is_dragging}
-      role="group"
-      aria-label="Fixtures"
-      on.pointerenter={if event.touch or event.pen { finish_typing() }}
-    >
-      <g
-        on.pointerdown={press_floor(event)}
-        on.pointermove={probe.move_to(spot_under(event))}
-        on.pointerleave={if not event.touch { probe.move_to(none) }}
-      >
-        <Ground frame={@frame} shows_arrows={not is_wet}/>
-        if is_wet { <RunningWater/> }
-        <Trickle/>
-        <Walls frame={@frame}/>
-      </g>
-      <FloorForKeys/>
-      for fixture in @fixtures { <Piece fixture={fixture}/> }
-      for fixture in @fixtures { <Label fixture={fixture} frame={@frame}/> }
-      <FindingMarks frame={@frame}/>
-      if editor.selected is some(fixture) {
-        <Halo class="selection" fixture={fixture} reach={1.0}/>
-        for i, handle in handles_of(fixture) key i {
-          <Draggable class="handle" fixture={fixture} handle={handle}>
-            <circle class="reach" cx={handle.point.x} cy={handle.point.y} r={1.5 * @frame.unit}/>
-            <circle class="knob" cx={handle.point.x} cy={handle.point.y} r={0.6 * @frame.unit}/>
-          </Draggable>
-        }
+  <Stage frame={@frame}>
+    <PressableFloor frame={@frame}>
+      <Ground frame={@frame} shows_arrows={not is_wet}/>
+      if is_wet { <RunningWater/> }
+      <Trickle/>
+      <Walls frame={@frame}/>
+    </PressableFloor>
+    <FloorForKeys/>
+    for fixture in @fixtures { <Piece fixture={fixture}/> }
+    for fixture in @fixtures { <Label fixture={fixture} frame={@frame}/> }
+    <FindingMarks frame={@frame}/>
+    if editor.selected is some(fixture) {
+      <Halo class="selection" fixture={fixture} reach={1.0}/>
+      for i, handle in handles_of(fixture) key i {
+        <Draggable class="handle" frame={@frame} fixture={fixture} handle={handle}>
+          <circle class="reach" cx={handle.point.x} cy={handle.point.y} r={1.5 * @frame.unit}/>
+          <circle class="knob" cx={handle.point.x} cy={handle.point.y} r={0.6 * @frame.unit}/>
+        </Draggable>
       }
+    }
 
-      if dragging.blocked is some(fixture) { <Halo class="blocked" fixture={fixture} reach={0.8}/> }
-    </svg>
+    if pointers.blocked is some(fixture) { <Halo class="blocked" fixture={fixture} reach={0.8}/> }
   </Stage>
-}
-
-// Zoomable hears of every finger, in case a second joins it, and takes over its moves. So a drag is
-// followed from here, and while a finger is on a fixture, any pan that it makes is put back.
-view Stage(children: view()) {
-  var zoom = Zoom.new()
-  var zoom_at_touch = Zoom.new()
-
-  fn hold_still() {
-    if fingers.is_on_fixture { @zoom = @zoom_at_touch }
-  }
-
-  <Zoomable
-    label="Floor plan"
-    fills={true}
-    most={4.0}
-    zoom={edit @zoom}
-    on.mount={fingers.forget()}
-    on.pointerenter={
-      if not event.touch { return }
-      fingers.land(event.id)
-      @zoom_at_touch = @zoom
-    }
-    on.pointermove={
-      hold_still()
-      if dragging.is_dragging and spot_under(event) is some(spot) { dragging.pull(event.id, spot) }
-    }
-    on.pointerup={
-      hold_still()
-      dragging.release(event.id)
-    }
-    on.pointercancel={dragging.cancel(event.id)}
-    on.pointerleave={if event.touch { fingers.lift(event.id) }}
-  >
-    children()
-  </Zoomable>
-}
-
-// A press may change the selection, which would take a field away with what's been typed in it.
-// Only a mouse's press makes the field report that first, but a finger enters the plan before it
-// presses.
-fn finish_typing() {
-  if document.query_selector("input:focus") is some(field) { field.blur() }
-}
-
-fn spot_under(event: PointerEvent) -> Spot? {
-  box = try page.rect("#plan")
-  @frame.spot_under(event.client_x - box.x, event.client_y - box.y, box.width, box.height)
-}
-
-// A finger can't hover, so a tap probes the floor too.
-fn press_floor(event: PointerEvent) {
-  if not editor.is_on_trial and not fingers.is_pinching { editor.select(none) }
-  probe.move_to(spot_under(event))
 }
 
 // Only Tab reaches this. A press has to leave the focus with Zoomable, whose keys need it.
@@ -148,6 +71,7 @@ view Piece(fixture: Fixture) {
   <Draggable
     id="fixture-{fixture.id}"
     class="piece"
+    frame={@frame}
     fixture={fixture}
     handle={none}
     role="button"
@@ -163,24 +87,6 @@ view Piece(fixture: Fixture) {
     <Halo class="reach" fixture={fixture} reach={if fixture.kind.is_solid { 0.4 } else { 1.5 }}/>
     <Shape fixture={fixture} frame={@frame}/>
   </Draggable>
-}
-
-// Any press but a finger's stops here, so that the drag doesn't also pan the plan. The empty
-// handler has its moves reported even outside the plan.
-view Draggable(fixture: Fixture, handle: Handle?, children: view(), ...g) {
-  <g
-    on.pointerdown={
-      if event.touch and fingers.is_pinching { return }
-      if event.touch { fingers.press_fixture() } else { event.stop_propagation() }
-      if event.button == 0 and spot_under(event) is some(spot) {
-        dragging.grab(event.id, fixture, handle, spot)
-      }
-    }
-    on.pointermove={}
-    ...
-  >
-    children()
-  </g>
 }
 
 // An outline round a fixture, where `reach` says how far out it is.
