@@ -23,13 +23,6 @@ pub fn saved_fixture(tab: BrowserTab, id: u32) -> Fixture {
 // Moves the pointer to a place on the plan, in steps of the grid.
 pub fn point_to(tab: BrowserTab, x: Int, y: Int) { tab.point_at(css("#plan"), F64(x), F64(y)) }
 
-// Drags from one place to another, and keeps the button down.
-pub fn hold_and_move(tab: BrowserTab, from: (Int, Int), to: (Int, Int)) {
-  point_to(tab, from.0, from.1)
-  tab.pointer_down()
-  point_to(tab, to.0, to.1)
-}
-
 pub fn enter(tab: BrowserTab, field: Str, text: Str) {
   tab.type(field, text)
   tab.press("enter")

@@ -310,3 +310,8 @@ pub fn distances_from(mesh: Mesh, starts: [Size]) -> List<Int?> {
 
   distances
 }
+
+// A drain, which has the id 1, and a pool at 70 mm that's 2 m east of it.
+pub fn small_spa() -> Plan {
+  plan_of(40, 20, [drain(10, 10), thing(:pool, rect(30, 0, 10, 20), 70)])
+}

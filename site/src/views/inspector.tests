@@ -1,5 +1,5 @@
 import test_tabs { BrowserTab, css }
-import ../pages { enter, hold_and_move, open_with, saved_fixture, saved_plan, tab_to }
+import ../pages { enter, open_with, saved_fixture, saved_plan, tab_to }
 import ../rules/plan { Slopes }
 import ../rules/samples {
   corridor, corridor_to_door, corridor_to_pool, drain, named, plan_of, rect, thing,
@@ -57,41 +57,6 @@ test "a height that's left half typed goes to its own fixture, and not to the ne
   tab.click("Round drain on the plan")
   expect saved_plan(tab).fixtures.map(it => it.level) == [40, 55, 75]
   expect tab.value("Grate height") == "55"
-}
-
-test "a height that's just been typed is kept when a finger taps the floor" {
-  tab = open_with(corridor_to_pool(70))
-  tab.click("Pool on the plan")
-  tab.type("Edge height", "75")
-  tab.finger_down(css("#plan"), 15.0, 15.0)
-  tab.finger_up()
-  expect saved_fixture(tab, 2).level == 75 and not tab.is_visible("Edge height")
-}
-
-test "what's been typed is kept, whatever is pressed on the plan next, and that press works too" {
-  set_time_limit(5m)
-  is_finger = each(false, true)
-  tab = open_with(corridor([drain(10, 10), thing(:pool, rect(30, 0, 10, 20), 70)]))
-
-  // It taps the floor and the drain, and drags the drain, the pool's handle and the pool.
-  presses = [(20, 15, 0), (10, 10, 0), (10, 10, 4), (30, 20, -5), (35, 10, -3)]
-  for i, (x, y, shift) in presses {
-    tab.focus("Pool on the plan")
-    tab.type("Edge height", "{71 + i}")
-    if is_finger {
-      tab.finger_down(css("#plan"), F64(x), F64(y))
-      if shift != 0 { tab.finger_move(css("#plan"), F64(x + shift), F64(y)) }
-      tab.finger_up()
-    } else {
-      hold_and_move(tab, (x, y), (x + shift, y))
-      tab.pointer_up()
-    }
-
-    expect saved_fixture(tab, 3).level == 71 + i
-  }
-
-  expect saved_plan(tab).fixtures[1..].map(it => it.rect)
-    == [rect(14, 10, 0, 0), rect(22, 0, 15, 20)]
 }
 
 test "Enter on a fixture goes to its own fields, past the fixtures after it" {
