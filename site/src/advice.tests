@@ -2,9 +2,9 @@ import ./rules/findings { findings_of }
 import ./rules/floor { Floor }
 import ./rules/fixture { Fixture, Level }
 import ./rules/plan { Plan }
-import ./rules/samples {
-  corridor, crowded_plan, drain, on_ridge, on_slab, plan_of, rect, roughened, thing, with_slab_cut,
-}
+import ./testing/builders { drain, on_slab, plan_of, rect, thing, with_slab_cut }
+import ./testing/generators { crowded_plan, roughened }
+import ./testing/rooms { corridor, on_ridge }
 
 // The number that comes straight after these words.
 fn figure_after(text: Str, words: Str) -> F64 {

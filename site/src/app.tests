@@ -1,6 +1,7 @@
 import test_tabs { css, open_tab }
-import ./pages { enter, open_with, saved_fixture }
-import ./rules/samples { drain, plan_of, small_spa }
+import ./testing/builders { drain, plan_of }
+import ./testing/pages { enter, open_with, saved_fixture }
+import ./testing/rooms { small_spa }
 
 with test_tabs
 

@@ -1,7 +1,7 @@
 import ../rules/plan { Slopes }
-import ../rules/samples {
-  Piece, corridor, corridor_to_pool, drain, generated_plan, plan_of, rect, thing,
-}
+import ../testing/builders { drain, plan_of, rect, thing }
+import ../testing/generators { Piece, generated_plan }
+import ../testing/rooms { corridor, corridor_to_pool }
 
 // The corners of the straight lines in an edge or a ridge.
 fn spots_in(path: Str) -> List<Spot> {

@@ -1,5 +1,6 @@
 import ../rules/plan { Plan }
-import ../rules/samples { at, corridor_to_door, corridor_to_pool }
+import ../testing/builders { at }
+import ../testing/rooms { corridor_to_door, corridor_to_pool }
 
 fn tile_in(plan: Plan, x: Int, y: Int) -> Tile {
   tiles_of(Floor(plan)).first_where(it => it.square == at(x, y)) else panic("there's no such tile")

@@ -1,4 +1,4 @@
-import ./samples { at, plan_of, rect, thing }
+import ../testing/builders { at, plan_of, rect, thing }
 
 const room = Room { width: 40, depth: 20 }
 

@@ -1,6 +1,7 @@
+import ../testing/generators { crowded_plan }
+import ../testing/models { cells_fixed_by, distances_from }
 import ./findings { findings_of }
 import ./floor { Floor }
-import ./samples { cells_fixed_by, crowded_plan, distances_from }
 
 test "a finding gives the shortest way over the floor between its two fixtures" (seed: u32) {
   set_time_limit(120s)

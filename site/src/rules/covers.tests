@@ -1,8 +1,8 @@
+import ../testing/answers { surface_of }
+import ../testing/builders { at, on_slab, plan_of, rect, thing, with_slab_cut }
+import ../testing/generators { close_slopes, crowded_plan, pinched_plan, roughened }
+import ../testing/rooms { exit_corridor, on_ridge }
 import ./plan { Plan }
-import ./samples {
-  at, close_slopes, crowded_plan, exit_corridor, on_ridge, on_slab, pinched_plan, plan_of, rect,
-  roughened, surface_of, thing, with_slab_cut,
-}
 
 fn profile(plan: Plan, steps: [Int]) -> List<Int> {
   surface = surface_of(plan)

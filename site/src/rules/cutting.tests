@@ -1,9 +1,8 @@
+import ../testing/builders { rect, thing, with_slab_cut }
+import ../testing/generators { crowded_plan, pinched_plan, roughened }
+import ../testing/rooms { corridor_to_door, exit_corridor, on_ridge }
 import ./fixture { Fixture }
 import ./plan { Plan }
-import ./samples {
-  corridor_to_door, crowded_plan, exit_corridor, on_ridge, pinched_plan, rect, roughened, thing,
-  with_slab_cut,
-}
 
 fn left_in(plan: Plan) -> List<Finding?> {
   floor = Floor(plan)

@@ -1,8 +1,8 @@
+import ../testing/builders { at, drain, plan_of, rect, thing }
+import ../testing/generators { Piece, crowded_plan, generated_plan, pinched_plan }
+import ../testing/models { cells_fixed_by, is_by_pinch }
+import ../testing/rooms { corridor, corridor_to_door, corridor_to_pool, slight_step }
 import ./plan { Plan, Slopes }
-import ./samples {
-  Piece, at, cells_fixed_by, corridor, corridor_to_door, corridor_to_pool, crowded_plan, drain,
-  generated_plan, is_by_pinch, pinched_plan, plan_of, rect, slight_step, thing,
-}
 
 fn findings_in(plan: Plan) -> List<Finding> { findings_of(Floor(plan)) }
 

@@ -1,4 +1,5 @@
-import ./samples { corridor, plan_of, rect, thing }
+import ../testing/builders { plan_of, rect, thing }
+import ../testing/rooms { corridor }
 
 test "a mesh that was kept from other walls, pools or blocks isn't used" {
   plan = corridor([thing(:block, rect(20, 0, 2, 20))])

@@ -1,11 +1,11 @@
+import ../testing/builders { at, drain, on_slab, plan_of, rect, thing, with_slab_cut }
+import ../testing/generators { crowded_plan, roughened }
+import ../testing/models { cells_fixed_by, distances_from }
+import ../testing/rooms { corridor, exit_corridor, low_channels }
 import ./findings { findings_of }
 import ./floor { Floor }
 import ./steep_ground { Steep }
 import ./thin { Thin }
-import ./samples {
-  at, cells_fixed_by, corridor, crowded_plan, distances_from, drain, exit_corridor, low_channels,
-  on_slab, plan_of, rect, roughened, thing, with_slab_cut,
-}
 
 fn findings_in(plan: Plan) -> List<Finding> { findings_of(Floor(plan)) }
 

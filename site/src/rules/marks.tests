@@ -1,5 +1,7 @@
+import ../testing/builders { rect, thing }
+import ../testing/generators { Piece, generated_plan }
+import ../testing/rooms { corridor, corridor_to_pool }
 import ./plan { Plan, Slopes }
-import ./samples { Piece, corridor, corridor_to_pool, generated_plan, rect, thing }
 
 // Each stretch of the named wall, as steps along it and whole millimetres.
 fn marks_on(plan: Plan, name: Str) -> List<List<(Int, Int)>> {

@@ -1,5 +1,7 @@
+import ../testing/builders { at, plan_of, rect, thing }
+import ../testing/generators { Piece, generated_plan }
+import ../testing/rooms { touching }
 import ./plan { Slopes }
-import ./samples { Piece, at, generated_plan, plan_of, rect, thing, touching }
 
 fn mesh_of(fixtures: [Fixture]) -> Mesh {
   plan = plan_of(20, 10, fixtures)

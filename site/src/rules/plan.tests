@@ -1,4 +1,4 @@
-import ./samples { drain, plan_of, rect, thing }
+import ../testing/builders { drain, plan_of, rect, thing }
 
 test "two fixed heights can't share a point, even at an edge" {
   var plan = plan_of(40, 30, [thing(:pool, rect(10, 10, 10, 10))])

@@ -1,10 +1,11 @@
 // Compares the floor with the lowest that any other could be, over every route that water could
 // take. That includes the routes over this floor's crests, which the proofs leave out.
 import random
+import ../testing/builders { at, drain, plan_of, rect, thing, with_slopes }
+import ../testing/generators { crowded_plan, roughened }
 import ./arranging { moved }
 import ./fixture { Kind }
 import ./plan { Plan, Slopes }
-import ./samples { at, crowded_plan, drain, plan_of, rect, roughened, thing, with_slopes }
 
 // A link in one direction. `over` has the cells that it passes.
 data Way { from: Size, to: Size, length: Int, over: List<Size> }

@@ -1,8 +1,7 @@
+import ../testing/answers { surface_of }
+import ../testing/builders { drain, on_slab, plan_of, rect, survey_of, thing }
+import ../testing/rooms { corridor, corridor_to_pool, exit_corridor }
 import ./plan { Job, Plan }
-import ./samples {
-  corridor, corridor_to_pool, drain, exit_corridor, on_slab, plan_of, rect, surface_of, survey_of,
-  thing,
-}
 
 fn mortar_in(plan: Plan) -> Mortar { mortar_for(Floor(plan)) }
 

@@ -1,8 +1,10 @@
+import ../testing/builders { at, drain, plan_of, rect, thing }
+import ../testing/generators { crowded_plan }
+import ../testing/rooms { corridor }
 import ./findings { findings_of }
 import ./floor { Floor }
 import ./plan { Plan }
 import ./runoff { grade_of }
-import ./samples { at, corridor, crowded_plan, drain, plan_of, rect, thing }
 
 // The slopes that the findings give, in millimetres for each metre.
 fn forced_slopes(floor: Floor) -> List<Int> {

@@ -1,12 +1,13 @@
+import ../testing/answers { surface_of }
+import ../testing/builders { at, drain, plan_of, rect, thing }
+import ../testing/generators { Piece, crowded_plan, generated_plan, pinched_plan, roughened }
+import ../testing/models { cells_fixed_by, is_by_pinch }
+import ../testing/rooms { corridor, corridor_to_pool, touching }
 import ./fixture { squares_round }
 import ./floor { Floor }
 import ./grid { Point }
 import ./quantities { areas_of }
 import ./plan { Plan, Slopes }
-import ./samples {
-  Piece, at, cells_fixed_by, corridor, corridor_to_pool, crowded_plan, drain, generated_plan,
-  is_by_pinch, pinched_plan, plan_of, rect, roughened, surface_of, thing, touching,
-}
 
 // The drain that water reaches from each of these steps along the middle of a room.
 fn outlets(plan: Plan, steps: [Int]) -> List<u32?> {

@@ -1,11 +1,10 @@
 import random
 import ../examples { Example }
+import ../testing/builders { at, drain, on_slab, plan_of, rect, thing }
+import ../testing/generators { crowded_plan, pinched_plan }
+import ../testing/rooms { corridor_to_pool, walled_shower }
 import ./fixture { squares_round }
 import ./mesh { Mesh }
-import ./samples {
-  at, corridor_to_pool, crowded_plan, drain, on_slab, pinched_plan, plan_of, rect, thing,
-  walled_shower,
-}
 
 fn searched(plan: Plan) -> Plan {
   var search = Search(plan)

@@ -1,4 +1,5 @@
-import ./samples { at, rough_survey, survey_of }
+import ../testing/builders { at, survey_of }
+import ../testing/generators { rough_survey }
 import ./survey { blank_survey }
 
 const square = Room { width: 40, depth: 40 }

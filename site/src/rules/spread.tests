@@ -1,6 +1,6 @@
+import ../testing/builders { at, plan_of, rect, thing }
 import ./fixture { Fixture }
 import ./grid { Point }
-import ./samples { at, plan_of, rect, thing }
 
 // The reach at each cell of a 4 m by 3 m room, from one seed at height 0 and a slope of 1%.
 fn spread_from(seed: Point, fixtures: [Fixture]) -> (Mesh, List<Reach?>) {

@@ -1,7 +1,8 @@
+import ../testing/builders { at, plan_of, rect, thing }
+import ../testing/generators { close_slopes, crowded_plan }
 import ./findings { findings_of }
 import ./floor { Floor }
 import ./grid { Point }
-import ./samples { at, close_slopes, crowded_plan, plan_of, rect, thing }
 
 // Half of the 32 directions. The rest are their opposites.
 fn directions() -> List<Point> {

@@ -1,8 +1,9 @@
+import ../testing/answers { surface_of }
+import ../testing/builders { at, drain, plan_of, rect, thing }
+import ../testing/generators { Piece, generated_plan }
+import ../testing/models { distances_from }
+import ../testing/rooms { corridor, corridor_to_door, corridor_to_pool, screened_pool }
 import ./fixture { Fixture }
-import ./samples {
-  Piece, at, corridor, corridor_to_door, corridor_to_pool, distances_from, drain, generated_plan,
-  plan_of, rect, screened_pool, surface_of, thing,
-}
 
 // The heights in millimetres along the middle of a room, at each of these steps from its west wall.
 fn profile(plan: Plan, steps: [Int]) -> List<F64> {

@@ -1,5 +1,6 @@
+import ../testing/builders { survey_of }
+import ../testing/rooms { corridor }
 import ./plan { Plan }
-import ./samples { corridor, survey_of }
 
 test "a blank table has a line at every metre, and at the far walls" {
   survey = blank_survey(Room { width: 34, depth: 20 })

@@ -1,4 +1,5 @@
-import ./samples { at, rough_survey, survey_of }
+import ../testing/builders { at, survey_of }
+import ../testing/generators { rough_survey }
 
 const pasted = ",1.0,3.0\n1.0,1000,980\n3.0,1008,"
 

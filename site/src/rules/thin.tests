@@ -1,8 +1,8 @@
+import ../testing/builders { at, on_slab, rect, survey_of, thing, with_slab_cut }
+import ../testing/generators { crowded_plan, pinched_plan, roughened }
+import ../testing/models { cells_fixed_by, distances_from }
+import ../testing/rooms { corridor, exit_corridor, on_ridge }
 import ./plan { Plan }
-import ./samples {
-  at, cells_fixed_by, corridor, crowded_plan, distances_from, exit_corridor, on_ridge, on_slab,
-  pinched_plan, rect, roughened, survey_of, thing, with_slab_cut,
-}
 
 fn patches_in(plan: Plan) -> List<Thin> { thin_patches(Floor(plan)) }
 

@@ -1,6 +1,7 @@
 import test_tabs { BrowserTab, css }
-import ../pages { open_with }
-import ../rules/samples { corridor, rect, thing }
+import ../testing/builders { rect, thing }
+import ../testing/pages { open_with }
+import ../testing/rooms { corridor }
 
 with test_tabs
 

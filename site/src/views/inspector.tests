@@ -1,9 +1,8 @@
 import test_tabs { BrowserTab, css }
-import ../pages { enter, open_with, saved_fixture, saved_plan, tab_to }
 import ../rules/plan { Slopes }
-import ../rules/samples {
-  corridor, corridor_to_door, corridor_to_pool, drain, named, plan_of, rect, thing,
-}
+import ../testing/builders { drain, named, plan_of, rect, thing }
+import ../testing/pages { enter, open_with, saved_fixture, saved_plan, tab_to }
+import ../testing/rooms { corridor, corridor_to_door, corridor_to_pool }
 
 with test_tabs
 

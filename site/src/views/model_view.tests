@@ -1,6 +1,6 @@
 import test_tabs { BrowserTab, css, wait }
-import ../pages { enter, open_with }
-import ../rules/samples { corridor_to_pool }
+import ../testing/pages { enter, open_with }
+import ../testing/rooms { corridor_to_pool }
 
 with test_tabs
 

@@ -1,11 +1,10 @@
 import test_tabs { BrowserTab, css, open_blank_tab, open_tab, wait }
 import ../examples { Example }
-import ../pages { enter, open_with, saved_plan }
 import ../rules/grid { Room }
 import ../rules/plan { Plan, Slopes }
-import ../rules/samples {
-  corridor, corridor_to_pool, drain, on_slab, passage, plan_of, rect, sauna, thing,
-}
+import ../testing/builders { drain, on_slab, plan_of, rect, thing }
+import ../testing/pages { enter, open_with, saved_plan }
+import ../testing/rooms { corridor, corridor_to_pool, passage, sauna }
 
 with test_tabs
 

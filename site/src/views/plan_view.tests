@@ -1,6 +1,7 @@
 import test_tabs
-import ../pages { open_with, saved_fixture, saved_plan }
-import ../rules/samples { corridor, drain, plan_of, rect, thing }
+import ../testing/builders { drain, plan_of, rect, thing }
+import ../testing/pages { open_with, saved_fixture, saved_plan }
+import ../testing/rooms { corridor }
 
 with test_tabs
 

@@ -1,7 +1,8 @@
 import test_tabs { BrowserTab, css, open_blank_tab, open_tab }
 import ../examples { Example }
-import ../pages { open_with, point_to, saved_fixture, saved_plan }
-import ../rules/samples { corridor, corridor_to_pool, drain, plan_of, rect, small_spa, thing }
+import ../testing/builders { drain, plan_of, rect, thing }
+import ../testing/pages { open_with, point_to, saved_fixture, saved_plan }
+import ../testing/rooms { corridor, corridor_to_pool, small_spa }
 
 with test_tabs
 

@@ -1,11 +1,9 @@
 import test_tabs { BrowserTab, css, wait }
 import ../examples { Example }
-import ../pages { open_with, saved_plan }
 import ../rules/fixture { Fixture }
-import ../rules/samples {
-  corridor_to_pool, drain, exit_corridor, low_channels, on_slab, plan_of, rect, thing,
-  with_slab_cut,
-}
+import ../testing/builders { drain, on_slab, plan_of, rect, thing, with_slab_cut }
+import ../testing/pages { open_with, saved_plan }
+import ../testing/rooms { corridor_to_pool, exit_corridor, low_channels }
 
 with test_tabs
 

@@ -1,10 +1,11 @@
 import test_tabs { css }
-import ../pages { enter, open_with }
 import ../rules/fixture { Fixture, Level }
 import ../rules/plan { Plan, Slopes }
-import ../rules/samples {
-  corridor, corridor_to_door, corridor_to_pool, drain, exit_corridor, on_ridge, on_slab, passage,
-  plan_of, sauna, rect, screened_pool, slight_step, thing, touching, with_slab_cut, with_slopes,
+import ../testing/builders { drain, on_slab, plan_of, rect, thing, with_slab_cut, with_slopes }
+import ../testing/pages { enter, open_with }
+import ../testing/rooms {
+  corridor, corridor_to_door, corridor_to_pool, exit_corridor, on_ridge, passage, sauna,
+  screened_pool, slight_step, touching,
 }
 
 with test_tabs

@@ -1,7 +1,8 @@
 import test_tabs { becomes_true, css, wait }
-import ../pages { enter, open_with, saved_fixture, saved_plan }
 import ../rules/plan { Plan }
-import ../rules/samples { corridor_to_pool, drain, plan_of, rect, thing, walled_shower }
+import ../testing/builders { drain, plan_of, rect, thing }
+import ../testing/pages { enter, open_with, saved_fixture, saved_plan }
+import ../testing/rooms { corridor_to_pool, walled_shower }
 
 with test_tabs
 

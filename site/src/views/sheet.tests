@@ -1,17 +1,17 @@
 import random
 import test_tabs { BrowserTab, css }
 import ../examples { Example }
-import ../pages { enter, open_with, saved_plan }
 import ../rules/fixture { Fixture, Level }
 import ../rules/floor { Floor }
 import ../rules/grid { Coordinate, Point, Room }
 import ../rules/plan { Plan }
-import ../rules/samples {
-  at, corridor, corridor_to_door, corridor_to_pool, drain, exit_corridor, named, on_ridge, on_slab,
-  plan_of, rect, screened_pool, thing, with_slab_cut,
-}
 import ../rules/survey { SlabLevel, Survey }
 import ../rules/units { to_mm }
+import ../testing/builders { at, drain, named, on_slab, plan_of, rect, thing, with_slab_cut }
+import ../testing/pages { enter, open_with, saved_plan }
+import ../testing/rooms {
+  corridor, corridor_to_door, corridor_to_pool, exit_corridor, on_ridge, screened_pool,
+}
 import ../words { Tenths }
 
 with test_tabs

@@ -1,6 +1,7 @@
 import test_tabs { css }
-import ../pages { open_with }
-import ../rules/samples { exit_corridor, on_slab, plan_of, rect, thing }
+import ../testing/builders { on_slab, plan_of, rect, thing }
+import ../testing/pages { open_with }
+import ../testing/rooms { exit_corridor }
 
 with test_tabs
 

@@ -1,9 +1,10 @@
 import random
 import test_tabs { BrowserTab, css }
-import ../pages { enter, open_with, saved_plan }
 import ../rules/plan { Plan }
-import ../rules/samples { exit_corridor, on_slab, plan_of, rect, thing }
 import ../rules/survey { SlabLevel }
+import ../testing/builders { on_slab, plan_of, rect, thing }
+import ../testing/pages { enter, open_with, saved_plan }
+import ../testing/rooms { exit_corridor }
 
 with test_tabs
 

@@ -1,8 +1,7 @@
 import test_tabs { css }
-import ../pages { enter, open_with, point_to, tab_to }
-import ../rules/samples {
-  corridor, corridor_to_pool, drain, exit_corridor, on_slab, plan_of, rect, thing, with_slab_cut,
-}
+import ../testing/builders { drain, on_slab, plan_of, rect, thing, with_slab_cut }
+import ../testing/pages { enter, open_with, point_to, tab_to }
+import ../testing/rooms { corridor, corridor_to_pool, exit_corridor }
 import ../words { metres }
 
 with test_tabs

@@ -1,8 +1,8 @@
-// Helpers for tests that open the page.
+// Opening the page in a test, working it and reading it back.
 import json
 import test_tabs { BrowserTab, css, open_blank_tab }
-import ./rules/fixture { Fixture }
-import ./rules/plan { Plan }
+import ../rules/fixture { Fixture }
+import ../rules/plan { Plan }
 
 pub fn open_with(plan: Plan) -> BrowserTab {
   tab = open_blank_tab()
