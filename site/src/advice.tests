@@ -2,6 +2,7 @@ import ./rules/findings { findings_of }
 import ./rules/floor { Floor }
 import ./rules/fixture { Fixture, Level }
 import ./rules/plan { Plan }
+import ./testing/answers { findings_in }
 import ./testing/builders { drain, on_slab, plan_of, rect, thing, with_slab_cut }
 import ./testing/generators { crowded_plan, roughened }
 import ./testing/rooms { corridor, on_ridge }
@@ -19,7 +20,7 @@ test "however narrowly the limit is missed, every figure reads as a miss" {
   drop = (F64(east).hypot(F64(south)) * F64(limit) / 10.0).floor().to_int_clamped(0, 100) + 1
   var plan = plan_of(20, 10, [drain(0, 0), drain(east, south, 40 + drop)])
   plan.slopes = Slopes { least: 10, most: limit }
-  for finding in findings_of(Floor(plan)) {
+  for finding in findings_in(plan) {
     Advice { reason, remedy, .. } = advice_on(finding, plan.slopes)
     expect figure_after(reason, ") is ") < figure_after(remedy, "have to be ")
     expect figure_after(reason, "forces ") > figure_after(reason, "limit is ")
@@ -47,7 +48,7 @@ fn after_lowering(plan: Plan, fixture: Fixture, level: Int, place: u32) -> (Int,
     panic("it hasn't moved")
   }
 
-  for finding in findings_of(Floor(lowered)) {
+  for finding in findings_in(lowered) {
     // Water that now stops beside a pinch is a new trouble, whose height can't be compared.
     if finding is :puddle(it) and it.hold?.holder.holds(it.place) == false { continue }
     if trouble_of(finding) is some((id, height)) and id == place {
@@ -75,20 +76,20 @@ fn expect_lowering_helps(plan: Plan, finding: Finding) {
 test "whatever the tiler is told to lower, lowering it helps" (seed: u32) {
   set_time_limit(120s)
   plan = crowded_plan(seed)
-  for finding in findings_of(Floor(plan)) { expect_lowering_helps(plan, finding) }
+  for finding in findings_in(plan) { expect_lowering_helps(plan, finding) }
 }
 
 test "it helps on a rough slab too" (seed: u32) {
   set_time_limit(120s)
   plan = roughened(seed, crowded_plan(seed))
-  for finding in findings_of(Floor(plan)) { expect_lowering_helps(plan, finding) }
+  for finding in findings_in(plan) { expect_lowering_helps(plan, finding) }
 }
 
 test "a drain isn't to be lowered where the least bed would keep the step as high" {
   // The last two have exactly their least bed, so the floor wasn't raised for it.
   seed = u32(each(231, 3_443_932_687, 8830, 14_395))
   plan = roughened(seed, crowded_plan(seed))
-  for finding in findings_of(Floor(plan)) { expect_lowering_helps(plan, finding) }
+  for finding in findings_in(plan) { expect_lowering_helps(plan, finding) }
 }
 
 test "a step is blamed on the slab just when the slab makes it higher" (seed: u32) {
@@ -110,8 +111,7 @@ test "a step is blamed on the slab just when the slab makes it higher" (seed: u3
 test "a door with a high slab right under it needs that cut back, even with no drain" {
   door = thing(:door, rect(40, 0, 0, 20), 80)
   plan = on_slab([(38, 1000), (40, 925)], 0, each(corridor([door]), plan_of(40, 20, [door])))
-  steps =
-    findings_of(Floor(plan)).filter(it => it is :step(_)).map(it => advice_on(it, plan.slopes))
+  steps = findings_in(plan).filter(it => it is :step(_)).map(it => advice_on(it, plan.slopes))
   expect steps.map(it => (it.reason, it.remedy)) == [
     (
       "The door is fixed at +80 mm, but the floor has to be at +87 mm there, to leave the least bed over the slab at 4.0 m from the west wall, 1.0 m from the north wall.",
@@ -126,7 +126,7 @@ test "a hump in the slab isn't blamed for a step that's in front of it" {
 }
 
 fn remedies(plan: Plan) -> List<Text> {
-  findings_of(Floor(plan)).map(it => advice_on(it, plan.slopes).remedy)
+  findings_in(plan).map(it => advice_on(it, plan.slopes).remedy)
 }
 
 // The only way past the pool is along the north wall, where the floor can't be under 60 mm.
@@ -148,7 +148,7 @@ test "if the drain and a hump hold the floor equally high, the hump is blamed" {
 
 test "a pool that makes its own hump isn't to be lowered" {
   plan = plan_of(60, 20, [drain(0, 0), thing(:pool, rect(30, 1, 10, 19), 100)])
-  [finding] = findings_of(Floor(plan)) else panic("not one finding")
+  [finding] = findings_in(plan) else panic("not one finding")
   advice = advice_on(finding, plan.slopes)
   expect advice.reason.contains("the hump that Pool (+100) makes") and advice.subject == 2
   expect advice.remedy == "Put a drain between the hump and the puddle."
@@ -175,5 +175,5 @@ test "where a low pool keeps a step down, the drain is only to be lowered if it 
 test "nor if a pool beside the drain would keep the floor as high" {
   // The drain and the pool are both at +84, and 10 cm apart.
   plan = crowded_plan(634)
-  for finding in findings_of(Floor(plan)) { expect_lowering_helps(plan, finding) }
+  for finding in findings_in(plan) { expect_lowering_helps(plan, finding) }
 }

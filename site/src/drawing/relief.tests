@@ -1,6 +1,6 @@
 import ../rules/plan { Plan }
 import ../testing/builders { at }
-import ../testing/rooms { corridor_to_door, corridor_to_pool }
+import ../testing/rooms { corridor_to_pool, exit_corridor }
 
 fn tile_in(plan: Plan, x: Int, y: Int) -> Tile {
   tiles_of(Floor(plan)).first_where(it => it.square == at(x, y)) else panic("there's no such tile")
@@ -19,6 +19,6 @@ test "puddles and steep ground have their own colours" {
 }
 
 test "a sill stays at its door's height, under a step" {
-  expect tile_in(corridor_to_door(66), 40, 5).heights == [66_000; 4]
-  expect tile_in(corridor_to_door(66), 39, 5).is_bare[1]
+  expect tile_in(exit_corridor(40, exit: 66), 40, 5).heights == [66_000; 4]
+  expect tile_in(exit_corridor(40, exit: 66), 39, 5).is_bare[1]
 }

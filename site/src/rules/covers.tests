@@ -1,22 +1,17 @@
-import ../testing/answers { surface_of }
-import ../testing/builders { at, on_slab, plan_of, rect, thing, with_slab_cut }
+import ../testing/answers { heights_along, surface_of }
+import ../testing/builders { on_slab, plan_of, with_slab_cut }
 import ../testing/generators { close_slopes, crowded_plan, pinched_plan, roughened }
-import ../testing/rooms { exit_corridor, on_ridge }
+import ../testing/rooms { corridor, exit_corridor, on_ridge }
 import ./plan { Plan }
 
-fn profile(plan: Plan, steps: [Int]) -> List<Int> {
-  surface = surface_of(plan)
-  steps.map(x => surface.heights[plan.room.cell_at(at(x, 10))])
-}
-
 test "the floor rises over a ridge in the slab, and the floor behind it clears that hump" {
-  expect profile(on_ridge(exit_corridor()), [24, 25, 26, 30, 31, 60])
+  expect heights_along(on_ridge(exit_corridor()), [24, 25, 26, 30, 31, 60])
     == [64_000, 65_000, 67_000, 77_000, 77_000, 105_660]
 }
 
 test "it rises from a drain no faster than the limit" {
-  plan = on_slab([], 40, plan_of(60, 20, [thing(:channel, rect(0, 0, 0, 20))]))
-  expect profile(plan, [0, 4, 5, 60]) == [40_000, 50_000, 52_000, 106_000]
+  plan = on_slab([], 40, corridor([], width: 60))
+  expect heights_along(plan, [0, 4, 5, 60]) == [40_000, 50_000, 52_000, 106_000]
 }
 
 test "a slab that can't be covered raises the floor round it no more than one that just can" {
@@ -28,11 +23,11 @@ test "a slab that can't be covered raises the floor round it no more than one th
 
 test "a ramp stays as it is" {
   plan = on_slab([(0, 950)], 20, exit_corridor(20, is_flush: true))
-  expect profile(plan, [0, 10, 19]) == [40_000, 70_000, 97_000]
+  expect heights_along(plan, [0, 10, 19]) == [40_000, 70_000, 97_000]
 }
 
 test "floor that no drain reaches still gets its bed" {
-  expect profile(on_ridge(plan_of(60, 20, [])), [0, 20, 30]) == [37_000, 52_000, 77_000]
+  expect heights_along(on_ridge(plan_of(60, 20, [])), [0, 20, 30]) == [37_000, 52_000, 77_000]
 }
 
 fn expect_no_harm(plan: Plan, seed: u32) {

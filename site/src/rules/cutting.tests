@@ -1,6 +1,7 @@
+import ../testing/answers { findings_in }
 import ../testing/builders { rect, thing, with_slab_cut }
 import ../testing/generators { crowded_plan, pinched_plan, roughened }
-import ../testing/rooms { corridor_to_door, exit_corridor, on_ridge }
+import ../testing/rooms { exit_corridor, on_ridge }
 import ./fixture { Fixture }
 import ./plan { Plan }
 
@@ -10,7 +11,7 @@ fn left_in(plan: Plan) -> List<Finding?> {
 }
 
 test "nothing is left of a step that doesn't blame the slab" {
-  expect left_in(corridor_to_door(66)) == [none]
+  expect left_in(exit_corridor(40, exit: 66)) == [none]
 }
 
 test "a step at one door isn't taken for a step at another" {
@@ -23,7 +24,7 @@ test "a step at one door isn't taken for a step at another" {
 test "nor a puddle by one edge for a puddle by another" {
   var plan = on_ridge(exit_corridor(is_flush: true))
   plan.put(Fixture { ..thing(:door, rect(10, 0, 2, 0), 45), id: 3, is_flush: true })
-  expect findings_of(Floor(plan)) is [:puddle(_), :puddle(_)] and left_in(plan) == [none, none]
+  expect findings_in(plan) is [:puddle(_), :puddle(_)] and left_in(plan) == [none, none]
 }
 
 test "what's left agrees with the heights and the water once the slab is cut" (seed: u32) {

@@ -1,14 +1,14 @@
+import ../testing/answers { findings_in }
 import ../testing/builders { at, drain, plan_of, rect, thing }
 import ../testing/generators { Piece, crowded_plan, generated_plan, pinched_plan }
 import ../testing/models { cells_fixed_by, is_by_pinch }
-import ../testing/rooms { corridor, corridor_to_door, corridor_to_pool, slight_step }
+import ../testing/rooms { corridor, corridor_to_pool, exit_corridor, slight_step }
 import ./plan { Plan, Slopes }
-
-fn findings_in(plan: Plan) -> List<Finding> { findings_of(Floor(plan)) }
 
 test "a floor that works has no findings, right up to the limits" {
   expect findings_in(corridor_to_pool(70)) == [] and findings_in(corridor_to_pool(115)) == []
-  expect findings_in(corridor_to_door(78)) == [] and findings_in(corridor_to_door(140)) == []
+  expect findings_in(exit_corridor(40, exit: 78)) == []
+    and findings_in(exit_corridor(40, exit: 140)) == []
 }
 
 test "a steep area names the two heights and the distance between them" {

@@ -1,3 +1,4 @@
+import ../testing/answers { findings_in }
 import ../testing/builders { at, drain, on_slab, plan_of, rect, thing, with_slab_cut }
 import ../testing/generators { crowded_plan, roughened }
 import ../testing/models { cells_fixed_by, distances_from }
@@ -6,8 +7,6 @@ import ./findings { findings_of }
 import ./floor { Floor }
 import ./steep_ground { Steep }
 import ./thin { Thin }
-
-fn findings_in(plan: Plan) -> List<Finding> { findings_of(Floor(plan)) }
 
 fn pressed(plan: Plan) -> Plan { with_drains_raised(plan, findings_in(plan)) }
 

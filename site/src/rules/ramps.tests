@@ -1,9 +1,9 @@
+import ../testing/answers { heights_along }
 import ../testing/builders { at, drain, plan_of, rect, thing }
 import ../testing/generators { crowded_plan }
 import ../testing/rooms { corridor }
 import ./findings { findings_of }
 import ./floor { Floor }
-import ./plan { Plan }
 import ./runoff { grade_of }
 
 // The slopes that the findings give, in millimetres for each metre.
@@ -20,11 +20,6 @@ fn built_slope(floor: Floor) -> Int {
   )
 }
 
-fn heights_along(plan: Plan, y: Int, steps: [Int]) -> List<Int> {
-  floor = Floor(plan)
-  steps.map(x => floor.height_at(at(x, y)))
-}
-
 test "there's no cliff where one conflict gives way to another" {
   floor = Floor(plan_of(15, 34, [
     drain(13, 16, 41), drain(14, 13, 63), thing(:pool, rect(6, 20, 5, 2), 79),
@@ -35,13 +30,13 @@ test "there's no cliff where one conflict gives way to another" {
 
 test "each side of a high pool has a ramp of its own" {
   plan = corridor([thing(:pool, rect(10, 0, 10, 20), 130), thing(:channel, rect(40, 0, 0, 20), 70)])
-  expect heights_along(plan, 10, [5, 9, 21, 30]) == [85_000, 121_000, 127_000, 100_000]
+  expect heights_along(plan, [5, 9, 21, 30]) == [85_000, 121_000, 127_000, 100_000]
   expect forced_slopes(Floor(plan)) == [30, 90]
 }
 
 test "a door that's too high has a ramp, even though the floor needn't meet it" {
   plan = corridor([thing(:door, rect(40, 0, 0, 20), 160)])
-  expect heights_along(plan, 10, [10, 20, 40]) == [70_000, 100_000, 160_000]
+  expect heights_along(plan, [10, 20, 40]) == [70_000, 100_000, 160_000]
 }
 
 test "two fixed heights that are side by side are blamed for their own step" {
@@ -51,7 +46,7 @@ test "two fixed heights that are side by side are blamed for their own step" {
 
 test "a ramp ends at a channel, and the floor behind falls to it and is marked too" {
   plan = corridor([thing(:channel, rect(10, 0, 0, 20), 120)])
-  expect heights_along(plan, 10, [5, 9, 11, 20]) == [80_000, 112_000, 121_000, 130_000]
+  expect heights_along(plan, [5, 9, 11, 20]) == [80_000, 112_000, 121_000, 130_000]
 
   // From 10 cm in front of the channel to 10 cm behind, it rises 9 mm.
   floor = Floor(plan)
@@ -64,7 +59,7 @@ test "a ramp isn't bent by a lower drain that's behind the channel where it ends
     thing(:channel, rect(30, 0, 0, 20), 70), thing(:door, rect(40, 0, 0, 20), 120),
     drain(28, 10, 30),
   ])
-  expect heights_along(plan, 10, [31, 35, 39]) == [75_000, 95_000, 115_000]
+  expect heights_along(plan, [31, 35, 39]) == [75_000, 95_000, 115_000]
 }
 
 test "it's carried over the channel if a run across would be steeper than anything forces" {

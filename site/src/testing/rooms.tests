@@ -4,36 +4,36 @@ import ../rules/grid { Side }
 import ../rules/plan { Plan, Slopes }
 import ./builders { drain, named, on_slab, plan_of, rect, thing }
 
-// A room 4 m by 2 m, with a channel at 40 mm along all of its west wall. Its floor is the same from
-// north to south, so its heights are easy to work out by hand.
-pub fn corridor(others: [Fixture]) -> Plan {
-  plan_of(40, 20, [thing(:channel, rect(0, 0, 0, 20), 40)] + others)
+// A room whose west wall is all Channel. Its floor is the same from north to south, so its heights
+// are easy to work out by hand.
+pub fn corridor(
+  others: [Fixture],
+  width: Side = 40,
+  depth: Side = 20,
+  channel: Level = 40,
+) -> Plan {
+  plan_of(width, depth, [thing(:channel, rect(0, 0, 0, depth), channel)] + others)
 }
 
-// The corridor, with a pool or a door across all of its east end. A pool's edge is 3 m along.
+// A corridor with a pool across all of its east end, whose edge is 3 m along.
 pub fn corridor_to_pool(level: Level) -> Plan {
   corridor([thing(:pool, rect(30, 0, 10, 20), level)])
 }
 
-pub fn corridor_to_door(level: Level) -> Plan {
-  corridor([thing(:door, rect(40, 0, 0, 20), level)])
+// A corridor whose east wall is all the door Exit.
+pub fn exit_corridor(
+  width: Side = 60,
+  depth: Side = 20,
+  channel: Level = 40,
+  exit: Level = 100,
+  is_flush: Bool = false,
+  others: List<Fixture> = [],
+) -> Plan {
+  door = Fixture { ..named("Exit", thing(:door, rect(width, 0, 0, depth), exit)), is_flush }
+  corridor([door] + others, width: width, depth: depth, channel: channel)
 }
 
-// A room 2 m deep. Its west wall is Channel, at +40, and its east wall is the door Exit, at +100.
-pub fn exit_corridor(width: Side = 60, is_flush: Bool = false, level: Level = 100) -> Plan {
-  exit = Fixture { ..named("Exit", thing(:door, rect(width, 0, 0, 20), level)), is_flush }
-  plan_of(width, 20, [thing(:channel, rect(0, 0, 0, 20), 40), exit])
-}
-
-// A room 6 m by 1 m. Its west wall is a channel, and its east wall is the door Exit.
-pub fn passage(channel: Level, exit: Level, others: [Fixture]) -> Plan {
-  ends = [thing(:channel, rect(0, 0, 0, 10), channel), thing(:door, rect(60, 0, 0, 10), exit)]
-  var plan = plan_of(60, 10, [ends[0], named("Exit", ends[1])] + others)
-  plan.name = "Corridor"
-  plan
-}
-
-// A door halfway along the passage.
+// A door that's halfway along the north wall of a 6 m corridor.
 pub fn sauna(level: Level) -> Fixture { named("Sauna", thing(:door, rect(30, 0, 10, 0), level)) }
 
 // The slab has a ridge at +40 that's 3 m from the west wall, and the least bed is 25 mm.
@@ -42,6 +42,11 @@ pub fn on_ridge(plan: Plan) -> Plan { on_slab([(20, 1000), (30, 960), (40, 1000)
 // A drain, which has the id 1, and a pool at 70 mm that's 2 m east of it.
 pub fn small_spa() -> Plan {
   plan_of(40, 20, [drain(10, 10), thing(:pool, rect(30, 0, 10, 20), 70)])
+}
+
+// The pool is too high for the drain. Moving that west helps, but can never be enough.
+pub fn hopeless() -> Plan {
+  plan_of(40, 10, [drain(27, 5), thing(:pool, rect(30, 0, 10, 10), 150)])
 }
 
 // The floor arrives 2.4 mm above the door.

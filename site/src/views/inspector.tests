@@ -2,7 +2,7 @@ import test_tabs { BrowserTab, css }
 import ../rules/plan { Slopes }
 import ../testing/builders { drain, named, plan_of, rect, thing }
 import ../testing/pages { enter, open_with, saved_fixture, saved_plan, tab_to }
-import ../testing/rooms { corridor, corridor_to_door, corridor_to_pool }
+import ../testing/rooms { corridor, corridor_to_pool, exit_corridor }
 
 with test_tabs
 
@@ -92,10 +92,10 @@ test "Backspace in a field doesn't remove the fixture, and a blank name is turne
 }
 
 test "a flush door trades its step for a puddle, and keeps its height" {
-  tab = open_with(corridor_to_door(66))
-  tab.focus("Door on the plan")
+  tab = open_with(exit_corridor(40, exit: 66))
+  tab.focus("Exit on the plan")
   tab.click("Keep the floor flush, even if water collects")
-  expect tab.texts(css(".findings strong")) == ["Puddle by Door"]
+  expect tab.texts(css(".findings strong")) == ["Puddle by Exit"]
     and saved_fixture(tab, 2).level == 66
 }
 

@@ -2,9 +2,9 @@ import test_tabs { BrowserTab, css, open_blank_tab, open_tab, wait }
 import ../examples { Example }
 import ../rules/grid { Room }
 import ../rules/plan { Plan, Slopes }
-import ../testing/builders { drain, on_slab, plan_of, rect, thing }
+import ../testing/builders { drain, on_slab }
 import ../testing/pages { enter, open_with, saved_plan }
-import ../testing/rooms { corridor, corridor_to_pool, passage, sauna }
+import ../testing/rooms { corridor, corridor_to_pool, exit_corridor, hopeless, sauna }
 
 with test_tabs
 
@@ -18,7 +18,11 @@ fn choose_example(tab: BrowserTab, title: Str) {
   tab.click(title)
 }
 
-fn own_plan() -> Plan { passage(40, 100, [sauna(100)]) }
+fn own_plan() -> Plan {
+  var plan = exit_corridor(depth: 10, others: [sauna(100)])
+  plan.name = "Corridor"
+  plan
+}
 
 test "choosing an example and then reloading doesn't lose a plan" {
   tab = open_with(own_plan())
@@ -57,7 +61,7 @@ test "a plan can be downloaded before it's replaced, and Undo still brings it ba
 }
 
 test "during a search, it's the tiler's plan that's downloaded, and not the one on trial" {
-  plan = plan_of(40, 10, [drain(27, 5), thing(:pool, rect(30, 0, 10, 10), 150)])
+  plan = hopeless()
   tab = open_with(plan)
   tab.click("Find better places for the drains")
   wait(200ms)

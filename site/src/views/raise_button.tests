@@ -3,7 +3,7 @@ import ../examples { Example }
 import ../rules/fixture { Fixture }
 import ../testing/builders { drain, on_slab, plan_of, rect, thing, with_slab_cut }
 import ../testing/pages { open_with, saved_plan }
-import ../testing/rooms { corridor_to_pool, exit_corridor, low_channels }
+import ../testing/rooms { corridor, corridor_to_pool, exit_corridor, hopeless, low_channels }
 
 with test_tabs
 
@@ -36,7 +36,7 @@ test "a puddle and a step have nothing to raise" {
 }
 
 test "a channel rises by the deepest cut, unless the slab is to be cut anyway" {
-  plan = on_slab([], 40, plan_of(60, 20, [thing(:channel, rect(0, 0, 0, 20))]))
+  plan = on_slab([], 40, corridor([], width: 60))
   tab = open_with(plan)
   tab.click(raise)
   expect tab.is_visible("Raised Channel from +40 to +52.")
@@ -88,7 +88,7 @@ test "there's none on the sheet" {
 }
 
 test "it can't be pressed while the search is moving the drains" {
-  tab = open_with(plan_of(40, 10, [drain(27, 5), thing(:pool, rect(30, 0, 10, 10), 150)]))
+  tab = open_with(hopeless())
   tab.click("Find better places for the drains")
   wait(200ms)
   expect tab.is_disabled(raise)

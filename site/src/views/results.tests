@@ -1,11 +1,10 @@
 import test_tabs { css }
-import ../rules/fixture { Fixture, Level }
+import ../rules/fixture { Level }
 import ../rules/plan { Plan, Slopes }
 import ../testing/builders { drain, on_slab, plan_of, rect, thing, with_slab_cut, with_slopes }
 import ../testing/pages { enter, open_with }
 import ../testing/rooms {
-  corridor, corridor_to_door, corridor_to_pool, exit_corridor, on_ridge, passage, sauna,
-  screened_pool, slight_step, touching,
+  corridor, corridor_to_pool, exit_corridor, on_ridge, sauna, screened_pool, slight_step, touching,
 }
 
 with test_tabs
@@ -66,15 +65,15 @@ test "two heights that are barely too close don't read as far enough apart" {
 }
 
 test "a step is measured from the door's own height" {
-  tab = open_with(corridor_to_door(66))
-  expect tab.is_visible("Step of 14 mm at Door") and tab.texts(css(".tag")) == ["1 · 14 mm step"]
+  tab = open_with(exit_corridor(40, exit: 66))
+  expect tab.is_visible("Step of 14 mm at Exit") and tab.texts(css(".tag")) == ["1 · 14 mm step"]
   expect tab.texts(css(".reason")) == [
     "The door is fixed at +66 mm, but the floor has to be at +80 mm there, to fall 1.0% to Channel.",
   ]
 }
 
 test "a step that comes from a hump names the door that makes it" {
-  tab = open_with(passage(each(40, 30), 100, [sauna(100)]))
+  tab = open_with(exit_corridor(depth: 10, channel: each(40, 30), others: [sauna(100)]))
   expect tab.is_visible("1 thing to put right") and tab.is_visible("Step of 8.6 mm at Exit")
   expect tab.texts(css(".reason")) == [
     "The door is fixed at +100 mm, but the floor has to be at +108.6 mm there, to fall 1.0% over the hump that Sauna (+100) makes.",
@@ -83,14 +82,12 @@ test "a step that comes from a hump names the door that makes it" {
     == ["Lower Sauna, or put a drain between the hump and the step. Select Sauna"]
   tab.click("Select Sauna")
   expect tab.attribute("Sauna on the plan", "aria-pressed") == "true"
-  expect open_with(passage(40, 100, [sauna(90)]))
+  expect open_with(exit_corridor(depth: 10, others: [sauna(90)]))
     .is_visible("It all drains, with no steep ground or steps")
 }
 
 test "so does a puddle" {
-  var plan = passage(40, 100, [sauna(100)])
-  plan.put(Fixture { ..plan.fixtures[1], is_flush: true })
-  tab = open_with(plan)
+  tab = open_with(exit_corridor(depth: 10, is_flush: true, others: [sauna(100)]))
   expect tab.is_visible("1 thing to put right") and tab.is_visible("Puddle by Exit")
   expect tab.texts(css(".reason")) == [
     "Water from 0.3 m² collects here. To fall 1.0% over the hump that Sauna (+100) makes, the floor would have to be at +109 mm, but Exit (+100) holds it down.",
@@ -105,7 +102,7 @@ test "with no hump, the drain is to be lowered, unless it's as low as it can be"
     (30, 80, "Bring a drain closer. Select Channel"),
   )
 
-  tab = open_with(passage(channel, exit, []))
+  tab = open_with(exit_corridor(depth: 10, channel: channel, exit: exit))
   expect tab.is_visible("Step of 10 mm at Exit") and tab.texts(css(".remedy")) == [remedy]
 }
 
@@ -153,9 +150,7 @@ test "slab that's to be cut is marked, and measured" {
   expect (tab.attribute(css("path.thin"), "d") else "").contains("M28 5h3v1h-3z")
 }
 
-fn bedded_channel(level: Level) -> Plan {
-  on_slab([], 40, plan_of(60, 20, [thing(:channel, rect(0, 0, 0, 20), level)]))
-}
+fn bedded_channel(level: Level) -> Plan { on_slab([], 40, corridor([], width: 60, channel: level)) }
 
 test "a thin bed names the fixed height that holds the floor down" {
   tab = open_with(bedded_channel(40))
@@ -218,7 +213,7 @@ test "the advice ends with what cutting alone would leave, on the sheet too" {
     ),
   )
 
-  tab = open_with(on_ridge(exit_corridor(is_flush: is_flush, level: 95)))
+  tab = open_with(on_ridge(exit_corridor(exit: 95, is_flush: is_flush)))
   for screen in ["Plan", "Setting-out sheet"] {
     tab.click(screen)
     expect tab.texts(css(".findings strong")) == [title] and tab.texts(css(".remedy")) == [remedy]
@@ -227,7 +222,7 @@ test "the advice ends with what cutting alone would leave, on the sheet too" {
 }
 
 test "it doesn't if cutting would leave only the 2 mm that's allowed" {
-  tab = open_with(on_ridge(exit_corridor(level: 98)))
+  tab = open_with(on_ridge(exit_corridor(exit: 98)))
   expect tab.texts(css(".findings strong")) == ["Step of 7.7 mm at Exit"]
   expect tab.texts(css(".remedy"))
     == ["Cut the slab back there, or put a drain between the hump and the step."]

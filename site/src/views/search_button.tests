@@ -2,7 +2,7 @@ import test_tabs { becomes_true, css, wait }
 import ../rules/plan { Plan }
 import ../testing/builders { drain, plan_of, rect, thing }
 import ../testing/pages { enter, open_with, saved_fixture, saved_plan }
-import ../testing/rooms { corridor_to_pool, walled_shower }
+import ../testing/rooms { corridor_to_pool, hopeless, walled_shower }
 
 with test_tabs
 
@@ -10,11 +10,6 @@ const find = "Find better places for the drains"
 
 fn cramped() -> Plan {
   plan_of(40, 10, [drain(27, 5), thing(:pool, rect(30, 0, 10, 10), 70)])
-}
-
-// Moving the drain west helps, but can never be enough.
-fn hopeless() -> Plan {
-  plan_of(40, 10, [drain(27, 5), thing(:pool, rect(30, 0, 10, 10), 150)])
 }
 
 test "the drains find better places, in one step that can be undone" {

@@ -9,9 +9,7 @@ import ../rules/survey { SlabLevel, Survey }
 import ../rules/units { to_mm }
 import ../testing/builders { at, drain, named, on_slab, plan_of, rect, thing, with_slab_cut }
 import ../testing/pages { enter, open_with, saved_plan }
-import ../testing/rooms {
-  corridor, corridor_to_door, corridor_to_pool, exit_corridor, on_ridge, screened_pool,
-}
+import ../testing/rooms { corridor, corridor_to_pool, exit_corridor, on_ridge, screened_pool }
 import ../words { Tenths }
 
 with test_tabs
@@ -145,12 +143,12 @@ test "the job's settings change the marks and the mortar" {
 }
 
 test "a door is printed at its fixed height, with a warning of its step" {
-  tab = print_sheet(corridor_to_door(66))
+  tab = print_sheet(exit_corridor(40, exit: 66))
   expect tab.texts(css(".fixed td")).chunks(6).list().map(it => it.join(" | ")) == [
     "Channel | 0.0 m | 0.0 to 2.0 m | +40 | 960 | 8.0 m²",
-    "Door | 4.0 m | 0.0 to 2.0 m | +66 | 934 | ",
+    "Exit | 4.0 m | 0.0 to 2.0 m | +66 | 934 | ",
   ]
-  expect tab.is_visible("Step of 14 mm at Door")
+  expect tab.is_visible("Step of 14 mm at Exit")
 }
 
 test "a pool whose edge is all under a block leaves the floor alone" {
