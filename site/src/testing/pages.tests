@@ -37,3 +37,19 @@ pub fn tab_to(tab: BrowserTab, target: Str) {
 
   panic("Tab never reaches {target}")
 }
+
+// Each of these has an item for every finding that's listed, in order. A row is all of its words.
+pub fn finding_rows(tab: BrowserTab) -> List<Text> { tab.texts(css(".findings li")) }
+pub fn finding_titles(tab: BrowserTab) -> List<Text> { tab.texts(css(".findings strong")) }
+pub fn reasons(tab: BrowserTab) -> List<Text> { tab.texts(css(".reason")) }
+pub fn remedies(tab: BrowserTab) -> List<Text> { tab.texts(css(".remedy")) }
+
+// The floor's area, the mortar and the bed's depth, as they're shown beside the plan.
+pub fn totals(tab: BrowserTab) -> List<Text> { tab.texts(css(".totals dd")) }
+pub fn floor_area(tab: BrowserTab) -> Text { totals(tab)[0] }
+pub fn mortar(tab: BrowserTab) -> Text { totals(tab)[1] }
+
+// The floor's area, the mortar and the bags to order, as they're shown on the sheet.
+pub fn sheet_totals(tab: BrowserTab) -> List<Text> {
+  tab.texts(css(".quantities dd:first-of-type"))
+}

@@ -1,6 +1,6 @@
 import test_tabs { css }
 import ../testing/builders { rect, thing }
-import ../testing/pages { open_with }
+import ../testing/pages { floor_area, open_with }
 import ../testing/rooms { corridor }
 
 with test_tabs
@@ -20,5 +20,5 @@ test "pools, doors and blocks are drawn in their places, with their heights" {
     and tab.texts(css(".outside")) == ["Door +62"]
 
   // That's 8 m², less 1.8 for the pool and 0.4 for the block.
-  expect tab.texts(css(".totals dd"))[0] == "5.8 m²"
+  expect floor_area(tab) == "5.8 m²"
 }

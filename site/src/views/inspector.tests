@@ -1,7 +1,9 @@
 import test_tabs { BrowserTab, css }
 import ../rules/plan { Slopes }
 import ../testing/builders { drain, named, plan_of, rect, thing }
-import ../testing/pages { enter, open_with, saved_fixture, saved_plan, tab_to }
+import ../testing/pages {
+  enter, finding_titles, floor_area, open_with, saved_fixture, saved_plan, tab_to,
+}
 import ../testing/rooms { corridor, corridor_to_pool, exit_corridor }
 
 with test_tabs
@@ -95,8 +97,7 @@ test "a flush door trades its step for a puddle, and keeps its height" {
   tab = open_with(exit_corridor(40, exit: 66))
   tab.focus("Exit on the plan")
   tab.click("Keep the floor flush, even if water collects")
-  expect tab.texts(css(".findings strong")) == ["Puddle by Exit"]
-    and saved_fixture(tab, 2).level == 66
+  expect finding_titles(tab) == ["Puddle by Exit"] and saved_fixture(tab, 2).level == 66
 }
 
 test "a door moves to another wall, and a channel turns" {
@@ -136,5 +137,5 @@ test "the room grows, but won't shrink past a pool" {
   enter(tab, "Room width", "3.5")
   expect tab.is_visible("Pool wouldn't fit in the room.") and tab.value("Room width") == "4.0"
   enter(tab, "Room depth", "3")
-  expect tab.texts(css(".totals dd"))[0] == "10.0 m²"
+  expect floor_area(tab) == "10.0 m²"
 }

@@ -3,7 +3,7 @@ import ../examples { Example }
 import ../rules/grid { Room }
 import ../rules/plan { Plan, Slopes }
 import ../testing/builders { drain, on_slab }
-import ../testing/pages { enter, open_with, saved_plan }
+import ../testing/pages { enter, finding_rows, open_with, saved_plan, sheet_totals }
 import ../testing/rooms { corridor, corridor_to_pool, exit_corridor, hopeless, sauna }
 
 with test_tabs
@@ -170,13 +170,13 @@ test "an older file has no survey, and a slab that's 10 mm lower only takes more
   choose_file(tab, old_hall.bytes)
   expect saved_plan(tab) == Example.hall.plan()
   tab.click("Setting-out sheet")
-  (findings, heights) = (tab.texts(css(".findings li")), tab.texts(css(".spot")))
-  expect tab.is_visible("2,481 litres") and tab.is_visible("210 bags") and findings.size == 2
+  (findings, heights) = (finding_rows(tab), tab.texts(css(".spot")))
+  expect sheet_totals(tab)[1..] == ["2,481 litres", "210 bags"] and findings.size == 2
   tab.click("Slab")
   enter(tab, "Reading at 2.0 m east, 1.0 m south", "1010")
   tab.click("Setting-out sheet")
-  expect tab.is_visible("2,968 litres") and tab.is_visible("252 bags")
-  expect (findings, heights) == (tab.texts(css(".findings li")), tab.texts(css(".spot")))
+  expect sheet_totals(tab)[1..] == ["2,968 litres", "252 bags"]
+  expect (findings, heights) == (finding_rows(tab), tab.texts(css(".spot")))
 }
 
 test "a file that isn't a sound plan changes nothing" {

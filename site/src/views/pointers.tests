@@ -1,7 +1,7 @@
 import test_tabs { BrowserTab, css, open_blank_tab, open_tab }
 import ../examples { Example }
 import ../testing/builders { drain, plan_of, rect, thing }
-import ../testing/pages { open_with, point_to, saved_fixture, saved_plan }
+import ../testing/pages { mortar, open_with, point_to, saved_fixture, saved_plan }
 import ../testing/rooms { corridor, corridor_to_pool, small_spa }
 
 with test_tabs
@@ -94,7 +94,7 @@ test "a drag that's let go outside the plan ends there, against the wall" {
 
   tab.click("Undo")
   expect saved_fixture(tab, 3).rect == rect(48, 50, 0, 0) and tab.is_disabled("Undo")
-  expect tab.texts(css(".totals dd"))[1] == "2,481 litres"
+  expect mortar(tab) == "2,481 litres"
 }
 
 test "a drag follows the pointer when the plan is zoomed in" {
@@ -146,8 +146,6 @@ fn away_from(other: (Int, Int), place: (Int, Int)) -> (Int, Int) {
 }
 
 fn plan_width(tab: BrowserTab) -> F64 { tab.bounding_box(css("#plan")).width }
-
-fn mortar(tab: BrowserTab) -> Text { tab.texts(css(".totals dd"))[1] }
 
 test "a finger drags a drain up a phone's screen, and doesn't scroll the page instead" {
   tab = open_phone()

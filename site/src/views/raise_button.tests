@@ -2,21 +2,21 @@ import test_tabs { BrowserTab, css, wait }
 import ../examples { Example }
 import ../rules/fixture { Fixture }
 import ../testing/builders { drain, on_slab, plan_of, rect, thing, with_slab_cut }
-import ../testing/pages { open_with, saved_plan }
+import ../testing/pages { finding_titles, mortar, open_with, saved_plan }
 import ../testing/rooms { corridor, corridor_to_pool, exit_corridor, hopeless, low_channels }
 
 with test_tabs
 
 const raise = "Raise the low heights"
 
-fn titles(tab: BrowserTab) -> List<Text> { tab.texts(css(".findings strong")) }
-
 test "a channel rises until the slope to the door is within the limit" {
   (width, level, litres) = each((20, 50, 252), (23, 43, 273))
   tab = open_with(exit_corridor(width))
   tab.click(raise)
   expect tab.is_visible("Raised Channel from +40 to +{level}.")
-  expect titles(tab) == [] and not tab.is_visible(raise) and tab.is_visible("{litres} litres")
+  expect finding_titles(tab) == []
+    and not tab.is_visible(raise)
+    and mortar(tab) == "{litres} litres"
 }
 
 test "the gallery needs just one drain raised, which survives a reload" {
@@ -26,12 +26,12 @@ test "the gallery needs just one drain raised, which survives a reload" {
   expect tab.is_visible("Raised Drain D from +45 to +55.")
   tab.reload()
   plan.put(Fixture { ..plan.fixtures[3], level: 55 })
-  expect saved_plan(tab) == plan and titles(tab) == [] and tab.is_visible("1,226 litres")
+  expect saved_plan(tab) == plan and finding_titles(tab) == [] and mortar(tab) == "1,226 litres"
 }
 
 test "a puddle and a step have nothing to raise" {
   tab = open_with(Example.hall.plan())
-  expect titles(tab).map(it => Text(it.cut(' ').0)) == ["Puddle", "Step"]
+  expect finding_titles(tab).map(it => Text(it.cut(' ').0)) == ["Puddle", "Step"]
   expect not tab.is_visible(raise)
 }
 
@@ -40,28 +40,28 @@ test "a channel rises by the deepest cut, unless the slab is to be cut anyway" {
   tab = open_with(plan)
   tab.click(raise)
   expect tab.is_visible("Raised Channel from +40 to +52.")
-  expect titles(tab) == [] and tab.is_visible("840 litres")
+  expect finding_titles(tab) == [] and mortar(tab) == "840 litres"
 
   cut = open_with(with_slab_cut(plan))
-  expect titles(cut) == ["Bed too thin"] and not cut.is_visible(raise)
+  expect finding_titles(cut) == ["Bed too thin"] and not cut.is_visible(raise)
 }
 
 test "two findings don't add up, and a step that comes of the press is listed" {
   tab = open_with(on_slab([(0, 950)], 25, exit_corridor(20)))
   tab.click(raise)
   expect tab.is_visible("Raised Channel from +40 to +87.")
-  expect titles(tab) == ["Step of 7 mm at Exit"]
-  expect not tab.is_visible(raise) and tab.is_visible("140 litres")
+  expect finding_titles(tab) == ["Step of 7 mm at Exit"]
+  expect not tab.is_visible(raise) and mortar(tab) == "140 litres"
 }
 
 test "one press raises two channels, and one Undo takes both back" {
   tab = open_with(low_channels())
   tab.click(raise)
   expect tab.is_visible("Raised West from +40 to +47. Raised East from +45 to +57.")
-  expect titles(tab) == [] and tab.is_visible("475 litres")
+  expect finding_titles(tab) == [] and mortar(tab) == "475 litres"
   tab.click("Undo")
   expect saved_plan(tab) == low_channels() and tab.is_disabled("Undo")
-  expect titles(tab) == ["Bed too thin", "Bed too thin"] and tab.is_visible("420 litres")
+  expect finding_titles(tab) == ["Bed too thin", "Bed too thin"] and mortar(tab) == "420 litres"
 }
 
 test "a finding that one press makes can be put right by the next" {
@@ -71,7 +71,7 @@ test "a finding that one press makes can be put right by the next" {
   expect saved_plan(tab).fixtures.map(it => it.level) == [87, 40]
   expect tab.count(css(".finding-steep")) == 1
   tab.click(raise)
-  expect saved_plan(tab).fixtures.map(it => it.level) == [87, 62] and titles(tab) == []
+  expect saved_plan(tab).fixtures.map(it => it.level) == [87, 62] and finding_titles(tab) == []
 }
 
 test "there's no button if only a pool is too low" {

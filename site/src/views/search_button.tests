@@ -1,7 +1,7 @@
 import test_tabs { becomes_true, css, wait }
 import ../rules/plan { Plan }
 import ../testing/builders { drain, plan_of, rect, thing }
-import ../testing/pages { enter, open_with, saved_fixture, saved_plan }
+import ../testing/pages { enter, finding_titles, open_with, saved_fixture, saved_plan }
 import ../testing/rooms { corridor_to_pool, hopeless, walled_shower }
 
 with test_tabs
@@ -66,7 +66,7 @@ test "leaving for another of the page's tabs keeps nothing, and the search can b
 
 test "a walled shower still has its drain, whether the search ends or is stopped" {
   tab = open_with(walled_shower(13))
-  expect tab.texts(css(".findings strong")) == ["Step of 10.7 mm at Door"]
+  expect finding_titles(tab) == ["Step of 10.7 mm at Door"]
   tab.click(find)
   if each(true, false) {
     wait(50ms)

@@ -8,7 +8,7 @@ import ../rules/plan { Plan }
 import ../rules/survey { SlabLevel, Survey }
 import ../rules/units { to_mm }
 import ../testing/builders { at, drain, named, on_slab, plan_of, rect, thing, with_slab_cut }
-import ../testing/pages { enter, open_with, saved_plan }
+import ../testing/pages { enter, finding_rows, open_with, saved_plan, sheet_totals }
 import ../testing/rooms { corridor, corridor_to_pool, exit_corridor, on_ridge, screened_pool }
 import ../words { Tenths }
 
@@ -130,14 +130,14 @@ test "every mark can be found from the sheet alone, and has the floor's height a
 test "the job's settings change the marks and the mortar" {
   tab = open_with(corridor([]))
   tab.click("Setting-out sheet")
-  expect tab.texts(css(".quantities dd:first-of-type")) == ["8.0 m²", "384 litres", "33 bags"]
+  expect sheet_totals(tab) == ["8.0 m²", "384 litres", "33 bags"]
   enter(tab, "Tile and adhesive", "20")
   enter(tab, "Level line", "1200")
   enter(tab, "One bag makes", "10")
   enter(tab, "Spare mortar", "25")
   enter(tab, "Title", "East wing")
   tab.set_printing(true)
-  expect tab.texts(css(".quantities dd:first-of-type")) == ["8.0 m²", "320 litres", "40 bags"]
+  expect sheet_totals(tab) == ["8.0 m²", "320 litres", "40 bags"]
   expect tab.is_visible("20 to 60 mm deep, under 20 mm of tile") and tab.is_visible("East wing")
   expect marks_on(tab, 1)[1] == "1.0 m | +50 | 1150 | 1170 | 30"
 }
@@ -153,18 +153,18 @@ test "a door is printed at its fixed height, with a warning of its step" {
 
 test "a pool whose edge is all under a block leaves the floor alone" {
   tab = open_with(screened_pool(each(Level(200), Level(60)), 30))
-  expect tab.count(css(".findings li")) == 0 and not tab.is_visible("Raise the low heights")
+  expect finding_rows(tab) == [] and not tab.is_visible("Raise the low heights")
   tab.click("Setting-out sheet")
   tab.set_printing(true)
-  expect tab.texts(css(".quantities dd:first-of-type"))[1] == "576 litres"
+  expect sheet_totals(tab)[1] == "576 litres"
   expect marks_on(tab, 4).map(it => it[..11])
     == ["0.0 m | +80", "1.0 m | +80", "2.0 m | +80", "3.0 m | +80"]
 }
 
 test "the floor meets the open part of a pool's edge, right up to the block that hides the rest" {
   tab = print_sheet(screened_pool(100, 20))
-  expect tab.count(css(".findings li")) == 0
-  expect tab.texts(css(".quantities dd:first-of-type"))[1] == "596 litres"
+  expect finding_rows(tab) == []
+  expect sheet_totals(tab)[1] == "596 litres"
   marks = marks_on(tab, 4)
   expect ["0.0 m | +80 ", "1.0 m | +80 ", "2.0 m | +100"].all(
     it => marks.any(m => m.starts_with(it))
@@ -186,7 +186,7 @@ test "each mark has its bed, over the slab as it was surveyed" {
   plan.job.line_mm = 1200
   tab = print_sheet(plan)
   expect marks_on(tab, 2).map(it => it[8..]) == List.filled(3, "+100 | 1100 | 1112 | 118")
-  expect tab.texts(css(".quantities dd:first-of-type")) == ["12.0 m²", "876 litres", "75 bags"]
+  expect sheet_totals(tab) == ["12.0 m²", "876 litres", "75 bags"]
   expect tab.texts(css(".survey th")) == ["From north", "0.0 m", "6.0 m"]
   expect tab.texts(css(".survey td")) == ["0.0 m", "1200", "1230"]
 

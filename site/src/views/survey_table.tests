@@ -3,7 +3,9 @@ import test_tabs { BrowserTab, css }
 import ../rules/plan { Plan }
 import ../rules/survey { SlabLevel }
 import ../testing/builders { on_slab, plan_of, rect, thing }
-import ../testing/pages { enter, open_with, saved_plan }
+import ../testing/pages {
+  enter, finding_rows, finding_titles, mortar, open_with, reasons, saved_plan, sheet_totals, totals,
+}
 import ../testing/rooms { exit_corridor }
 
 with test_tabs
@@ -19,8 +21,6 @@ fn reading(east: Str, south: Str) -> Text { "Reading at {east} m east, {south} m
 fn headings(tab: BrowserTab) -> (List<Text>, List<Text>) {
   (tab.texts(css("thead .heading")), tab.texts(css("tbody .heading")))
 }
-
-fn totals(tab: BrowserTab) -> List<Text> { tab.texts(css(".totals dd"))[1..] }
 
 fn square_room() -> Plan { plan_of(40, 40, [thing(:channel, rect(0, 0, 0, 40))]) }
 
@@ -41,13 +41,13 @@ test "the table starts blank, at every metre and the far walls" {
 
 test "readings change the mortar, and the level line changes only the readings" {
   tab = open_slab(exit_corridor())
-  expect totals(tab) == ["696 litres", "28–88 mm"]
+  expect totals(tab)[1..] == ["696 litres", "28–88 mm"]
   enter(tab, reading("0.0", "0.0"), "1000")
   enter(tab, reading("6.0", "0.0"), "1030")
-  expect totals(tab) == ["876 litres", "28–118 mm"] and tab.count(css(".findings li")) == 0
+  expect totals(tab)[1..] == ["876 litres", "28–118 mm"] and finding_rows(tab) == []
   enter(tab, "Level line", "1200")
   expect (tab.value(reading("0.0", "0.0")), tab.value(reading("6.0", "0.0"))) == ("1200", "1230")
-  expect totals(tab) == ["876 litres", "28–118 mm"]
+  expect totals(tab)[1..] == ["876 litres", "28–118 mm"]
 }
 
 test "a bad reading is turned down, and clearing the last one leaves no survey" {
@@ -69,11 +69,11 @@ test "rows and columns are added in their places, and removed with their reading
   enter(tab, "New row, from the north wall", "0")
   expect tab.is_visible("Two rows can't both be headed “0”.")
   expect headings(tab) == (["0.0", "2.5", "6.0"], ["0.0", "15.0"])
-  expect tab.value(reading("6.0", "0.0")) == "1030" and totals(tab)[0] == "876 litres"
+  expect tab.value(reading("6.0", "0.0")) == "1030" and mortar(tab) == "876 litres"
   tab.click("Remove the column at 0.0 m")
-  expect totals(tab)[0] == "1,056 litres"
+  expect mortar(tab) == "1,056 litres"
   tab.click("Remove the row at 0.0 m")
-  expect headings(tab) == (["2.5", "6.0"], ["15.0"]) and totals(tab)[0] == "696 litres"
+  expect headings(tab) == (["2.5", "6.0"], ["15.0"]) and mortar(tab) == "696 litres"
   tab.click("Remove the row at 15.0 m")
   expect tab.is_visible("There are no rows.")
 }
@@ -86,7 +86,7 @@ test "a pasted table replaces the survey as one step, and a resize leaves it alo
     tab.paste(reading("2.0", "1.0"), pasted.replace(",", "\t"))
   }
 
-  expect headings(tab) == (["1.0", "3.0"], ["1.0", "3.0"]) and totals(tab)[0] == "640 litres"
+  expect headings(tab) == (["1.0", "3.0"], ["1.0", "3.0"]) and mortar(tab) == "640 litres"
   expect tab.value(reading("3.0", "1.0")) == "980" and tab.value(reading("3.0", "3.0")) == ""
   survey = saved_plan(tab).survey
   enter(tab, "Room width", "2")
@@ -121,13 +121,13 @@ test "one bad entry refuses the whole paste, and is named" {
 test "the least bed raises the floor, unless the slab is to be cut" {
   tab = open_slab(on_slab([(20, 1000), (30, 960), (40, 1000)], 0, exit_corridor()))
   enter(tab, "Least bed", "25")
-  expect tab.texts(css(".findings strong")) == ["Step of 5.7 mm at Exit"]
+  expect finding_titles(tab) == ["Step of 5.7 mm at Exit"]
   tab.click("Cut the slab instead of raising the floor")
-  expect tab.texts(css(".findings strong")) == ["Bed too thin"]
+  expect finding_titles(tab) == ["Bed too thin"]
   tab.click("Undo")
   expect not tab.is_checked("Cut the slab instead of raising the floor")
   enter(tab, "Least bed", "101")
-  expect tab.value("Least bed") == "25" and totals(tab) == ["654 litres", "25–94 mm"]
+  expect tab.value("Least bed") == "25" and totals(tab)[1..] == ["654 litres", "25–94 mm"]
 }
 
 test "Delete does nothing here, where the selection can't be seen" {
@@ -154,7 +154,7 @@ test "a paste fills the cell that it's made in, even if that's just been cleared
     tab.click("Setting-out sheet")
     tab.set_printing(true)
     expect tab.texts(css(".survey td")) == ["1.0 m", "1000", "980", "3.0 m", "1008", ""]
-    expect tab.texts(css(".quantities dd:first-of-type"))[1..] == ["640 litres", "55 bags"]
+    expect sheet_totals(tab)[1..] == ["640 litres", "55 bags"]
     tab.set_printing(false)
     tab.reload()
   }
@@ -169,8 +169,8 @@ test "a thin bed that a paste shows is still listed once the cursor has left its
   tab.type(cell, "")
   tab.paste(cell, pasted.replace("980", "950"))
   tab.press("tab")
-  expect tab.texts(css(".findings strong")) == ["Bed too thin"] and totals(tab)[0] == "483 litres"
-  expect tab.has_text(css(".findings"), "with 83 litres of slab to cut out")
+  expect finding_titles(tab) == ["Bed too thin"] and mortar(tab) == "483 litres"
+  expect reasons(tab)[0].contains("with 83 litres of slab to cut out")
 }
 
 table Entry | text: Str {
