@@ -69,6 +69,10 @@ pub fn anchor_at(plan: Plan, point: Point) -> Anchor? {
   anchor_of(try plan.fixtures.first_where(it => fixes(plan, it, point)))
 }
 
+pub fn anchors_in(plan: Plan) -> List<Anchor?> {
+  List.filled_by(plan.room.cell_count(), cell => anchor_at(plan, plan.room.point_of(cell)))
+}
+
 spec fn is_on_floor(plan: Plan, point: Point) -> Bool {
   plan.room.has(point) and any square in squares_round(point) { is_floor(plan, square) }
 }

@@ -1,5 +1,5 @@
 // Everything that follows from a plan, worked out together so that the parts always agree.
-import ./anchor { anchor_of, fixes }
+import ./anchor { anchor_of, anchors_in, fixes }
 import ./bedding { Bedded, is_raised_for, make_room_for_bed, need_at, needs_of }
 import ./caps { is_no_steeper }
 import ./conflict { Conflict }
@@ -50,11 +50,11 @@ fn lay(plan: Plan, mesh: Mesh) -> Floor {
 
   // Whatever the slab, the floor is no steeper than it would be with none. If the slab is to be cut
   // instead, no height changes at all.
-  spec without_slab = lay_plain(plan, mesh)
+  spec without_slab = lay_plain(mesh, anchors_in(plan), plan.slopes)
   claim is_no_steeper(without_slab, result.surface.heights)
   claim if plan.job.is_slab_cut { result.surface.heights == without_slab.heights }
 
-  plain = lay_plain(plan, mesh)
+  plain = lay_plain(mesh, anchors_in(plan), plan.slopes)
   slab = slab_heights(plan.room, plan.survey)
   Bedded { surface, covers } = make_room_for_bed(plain, needs_of(plan.job, mesh, slab))
   Floor { plan, slab, covers, runoff: Runoff(surface), steep: mark_steep(surface), surface }

@@ -1,6 +1,6 @@
 // Builds the sloping surface. It's laid as low as it can be while falling to a drain everywhere,
 // and then held within the steepest slope of every fixed height. It knows nothing of the slab.
-import ./anchor { anchor_at, fixes, is_drain }
+import ./anchor { Anchor, anchor_at, fixes, is_drain }
 import ./blame { Causes, are_true_causes, is_ramped }
 import ./conflict { Conflict, slope_of, steeper }
 import ./crests { crests_in_the_way, has_no_hollows }
@@ -49,14 +49,12 @@ pub fn Surface.is_drain(self, cell: Size) -> Bool { is_drain(@causes.anchors[cel
 // The conflict whose ramp the cell lies on, if there is one.
 pub fn Surface.conflict_at(self, cell: Size) -> Conflict? { @causes.footings[cell]?.conflict }
 
-// The plain floor, which is the one that's laid when the slab is nowhere in its way. The mesh is
-// passed in because it only changes with the pools and blocks, and is slow to make.
-pub fn lay_plain(plan: Plan, mesh: Mesh) -> Surface {
-  proved require mesh.is_for(plan)
-  claim result.mesh == mesh and is_surface_of(plan, result)
+// The plain floor, which is the one that's laid when the slab is nowhere in its way.
+pub fn lay_plain(mesh: Mesh, anchors: [Anchor?], slopes: Slopes) -> Surface {
+  proved require anchors.size == mesh.size()
+  claim result.mesh == mesh and result.slopes == slopes and result.causes.anchors == anchors
 
-  anchors = List.filled_by(mesh.size(), cell => anchor_at(plan, plan.room.point_of(cell)))
-  causes = lay_groundwork(mesh, anchors, plan.slopes.most)
+  causes = lay_groundwork(mesh, anchors, slopes.most)
   floors = causes.floors()
   grounds = List.filled_by(mesh.size(), cell => Ground {
     floor: floors[cell],
@@ -65,7 +63,7 @@ pub fn lay_plain(plan: Plan, mesh: Mesh) -> Surface {
     is_closed: mesh.is_pinched(cell),
   })
 
-  settle(mesh, plan.slopes, causes, grounds)
+  settle(mesh, slopes, causes, grounds)
 }
 
 // Lays the floor over this ground.
