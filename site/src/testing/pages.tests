@@ -53,3 +53,8 @@ pub fn mortar(tab: BrowserTab) -> Text { totals(tab)[1] }
 pub fn sheet_totals(tab: BrowserTab) -> List<Text> {
   tab.texts(css(".quantities dd:first-of-type"))
 }
+
+// The rows of the nth wall's table on the sheet, counting from 1.
+pub fn marks_on(tab: BrowserTab, wall: Int) -> List<Text> {
+  tab.texts(css(".wall:nth-of-type({wall}) td")).chunks(5).list().map(it => it.join(" | "))
+}

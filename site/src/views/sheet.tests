@@ -8,7 +8,7 @@ import ../rules/plan { Plan }
 import ../rules/survey { SlabLevel, Survey }
 import ../rules/units { to_mm }
 import ../testing/builders { at, drain, named, on_slab, plan_of, rect, thing, with_slab_cut }
-import ../testing/pages { enter, finding_rows, open_with, saved_plan, sheet_totals }
+import ../testing/pages { enter, finding_rows, marks_on, open_with, saved_plan, sheet_totals }
 import ../testing/rooms { corridor, corridor_to_pool, exit_corridor, on_ridge, screened_pool }
 import ../words { Tenths }
 
@@ -20,11 +20,6 @@ fn print_sheet(plan: Plan) -> BrowserTab {
   tab.click("Setting-out sheet")
   tab.set_printing(true)
   tab
-}
-
-// The rows of the nth wall's table, counting from 1.
-fn marks_on(tab: BrowserTab, wall: Int) -> List<Text> {
-  tab.texts(css(".wall:nth-of-type({wall}) td")).chunks(5).list().map(it => it.join(" | "))
 }
 
 test "each wall lists its marks, measured down from the level line" {
