@@ -54,6 +54,7 @@ pub fn crests_in_the_way(
     }
 
     from = upper_end(heights, link)
+    if has_way_out[from] { continue }
     if not falls_by(heights, link, slope) or is_blocked(link, from, grounds) { continue }
     match crest_on(heights, link) {
       some(crest) => if is_trusted(causes, grounds, heights, link) { jumps.push((from, crest)) }

@@ -33,8 +33,8 @@ pub fn descent_from(surface: Surface, start: Size, start_height: Int) -> Descent
     for link in surface.mesh.links_at(cell) {
       next = link.far_end(cell)
       climbed = (shedding_at(surface, next) else continue) + surface.slopes.least * link.length
-      hump = ground_under(link, surface.grounds).hump
-      if max(climbed, hump) > height or is_blocked(link, cell, surface.grounds) { continue }
+      if climbed > height or ground_under(link, surface.grounds).hump > height { continue }
+      if is_blocked(link, cell, surface.grounds) { continue }
       (first, last) = link.over() else (cell, cell)
       for it in [cell, first, last] {
         descent.hurdles.push(Hurdle { cell: it, height: height - descent.slack() })

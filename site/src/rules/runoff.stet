@@ -102,12 +102,14 @@ fn steepest_falls(surface: Surface) -> List<Fall?> {
     invariant every it in surface.mesh.links[..done] { is_covered(surface, it, falls) }
 
     grade = grade_of(surface.heights, link)
+    if grade == 0 { continue }
     from = upper_end(surface.heights, link)
-    if grade == 0 or is_blocked(link, from, surface.grounds) { continue }
     to = link.far_end(from)
     is_enough = falls_by(surface.heights, link, surface.slopes.least)
     fall = Fall { to, grade, is_open: is_enough and crest_on(surface.heights, link) is none }
-    if is_better(fall, falls[from]) { falls[from] = fall }
+    if is_better(fall, falls[from]) and not is_blocked(link, from, surface.grounds) {
+      falls[from] = fall
+    }
   }
 
   falls

@@ -187,11 +187,11 @@ fn lower(
 
   // Most links are no help even at their gentlest, which is quicker to see.
   if best[to] is some(end) and end.height <= start.height + slope * link.length { return false }
-  if is_blocked(link, to, grounds) { return false }
   under = ground_under(link, grounds)
   height =
     max(start.height + max(slope, under.slope) * link.length, max(under.hump, grounds[to].floor))
   if best[to] is some(end) and end.height <= height { return false }
+  if is_blocked(link, to, grounds) { return false }
   best[to] = Reach { height, source: start.source, run: start.run + link.length }
   true
 }
