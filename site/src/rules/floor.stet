@@ -11,7 +11,7 @@ import ./plan { Plan }
 import ./runoff { Runoff, is_an_end, is_runoff_of }
 import ./slab { slab_heights }
 import ./steepness { are_marks_of, mark_steep }
-import ./surface { Surface, is_surface_of, lay_plain }
+import ./surface { Surface, anchors_meet_fixtures, is_surface_of, lay_plain }
 
 pub type Floor {
   pub readonly plan: Plan,
@@ -57,6 +57,7 @@ fn lay(plan: Plan, mesh: Mesh) -> Floor {
   plain = lay_plain(mesh, anchors_in(plan), plan.slopes)
   slab = slab_heights(plan.room, plan.survey)
   Bedded { surface, covers } = make_room_for_bed(plain, needs_of(plan.job, mesh, slab))
+  proof anchors_meet_fixtures(plan, surface)
   Floor { plan, slab, covers, runoff: Runoff(surface), steep: mark_steep(surface), surface }
 }
 

@@ -1,6 +1,6 @@
 // Builds the sloping surface. It's laid as low as it can be while falling to a drain everywhere,
 // and then held within the steepest slope of every fixed height. It knows nothing of the slab.
-import ./anchor { Anchor, anchor_at, fixes, is_drain }
+import ./anchor { Anchor, anchor_at, anchors_in, fixes, is_drain }
 import ./blame { Causes, are_true_causes, is_ramped }
 import ./conflict { Conflict, slope_of, steeper }
 import ./crests { crests_in_the_way, has_no_hollows }
@@ -117,6 +117,13 @@ pub spec fn is_surface_of(plan: Plan, surface: Surface) -> Bool {
       it == anchor_at(plan, plan.room.point_of(cell))
     })
     and meets_fixtures(plan, surface.heights)
+}
+
+// Whatever ground it was laid over, a surface that has a plan's anchors meets its fixtures.
+pub proof fn anchors_meet_fixtures(plan: Plan, surface: Surface) {
+  require surface.mesh.is_for(plan) and surface.slopes == plan.slopes
+  require surface.causes.anchors == anchors_in(plan)
+  claim is_surface_of(plan, surface)
 }
 
 // The floor meets every drain, open pool edge and flush door exactly, and is never under a door.
